@@ -2,8 +2,10 @@ import server/access_test { Customer }
 import server/scenarios { anonymous }
 import server/two_worlds
 import ./account { joined, signed_in }
+import ./helpers { Maker, listing, pieced }
 import ./main { play }
 import ./people { invited }
+import ./listings
 
 // This fails if a user can see or change what's another's, or use what's only for the collective.
 // It finds each export by itself, including any that's added later.
@@ -35,13 +37,18 @@ test "only a coordinator can tell what someone's email address is" with scenario
 fn set_up_users(name: Str) -> Customer {
   (buyer, signed_out, admin) = (joined(name), joined("old-{name}"), signed_in("admin"))
   expect signed_out.post("/_calls/sign_out", "").status() == 204
-  ((maker, _), (leaver, leaver_id)) =
+  ((maker, maker_id), (leaver, leaver_id)) =
     (invited("maker-{name}", :maker), invited("left-{name}", :coordinator))
+  share = pieced(Maker { client: maker, id: maker_id }, 300)
+  _ = admin.send(Server.listings.add(listing("Star", [share])))
   Customer {
     people: [buyer],
     staff: [copy admin, copy maker],
-    staff_only: ["/_calls/people/*"],
-    refused: [(signed_out, "/_calls/account/my_name"), (maker, "/_calls/people/*")],
+    staff_only: ["/_calls/people/*", "/_calls/listings/*"],
+    refused: [
+      (signed_out, "/_calls/account/my_name"),
+      (maker, "/_calls/people/* /_calls/listings/*"),
+    ],
     leavers: [(leaver, admin.new_call(Server.people.set_disabled(leaver_id, true)))],
   }
 }

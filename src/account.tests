@@ -16,7 +16,8 @@ pub fn joined(name: Str) -> TestClient {
 }
 
 fn post_join(name: Str, code: Text?) -> Reply {
-  anonymous().post_call(Server.account.join(name, "{name}@example.com", "a-password", code))
+  anonymous()
+    .post_call(Server.account.join(name, "{name.lower_ascii()}@example.com", "a-password", code))
 }
 
 // Returns the code in the newest mail to them, which starts with that or with a link that ends in
@@ -30,7 +31,7 @@ pub fn mailed_code(name: Str, since: Checkpoint) -> Text {
 
 // The settings in `play` add a coordinator, who is `signed_in("admin")`.
 pub fn signed_in(name: Str) -> TestClient {
-  signing_in = Server.account.sign_in("{name}@example.com", "a-password")
+  signing_in = Server.account.sign_in("{name.lower_ascii()}@example.com", "a-password")
   as_user(name).with_login(anonymous().post_call(signing_in))
 }
 
@@ -41,7 +42,7 @@ pub fn join_by_form(tab: BrowserTab, name: Str) {
   }
 
   tab.click("Create an account")
-  tab.type("Email", "{name}@example.com")
+  tab.type("Email", "{name.lower_ascii()}@example.com")
   tab.type("Name", name)
   tab.type("Password", "a-password")
   since = checkpoint()
@@ -51,7 +52,7 @@ pub fn join_by_form(tab: BrowserTab, name: Str) {
 }
 
 pub fn sign_in_by_form(tab: BrowserTab, name: Str, password: Str) {
-  tab.type("Email", "{name}@example.com")
+  tab.type("Email", "{name.lower_ascii()}@example.com")
   tab.type("Password", password)
   tab.click("Sign in")
 }

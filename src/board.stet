@@ -2,6 +2,7 @@
 import server/backend { User }
 import ../share/description { Description }
 import ../share/money { Price }
+import ./access
 import ./state { Availability, Quilt, State }
 
 pub data BoardQuilt {
@@ -21,6 +22,11 @@ pub fn BoardQuilt.new(id: Str, quilt: Quilt) -> BoardQuilt {
 }
 
 // The newest quilts come first.
-export query list(_user: User?, db: State) -> List<BoardQuilt> by anyone {
-  db.quilts.all().reversed().map(row => BoardQuilt(row.key(), row.value()))
+export query list(user: User?, db: State) -> List<BoardQuilt> by anyone {
+  var quilts = List<BoardQuilt>()
+  for row in db.quilts.all().reversed() {
+    if access.is_on_board(user, row.value()) { quilts.push(BoardQuilt(row.key(), row.value())) }
+  }
+
+  quilts
 }

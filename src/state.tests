@@ -1,11 +1,18 @@
 // These tests break each rule in `State.rules` on purpose. The mutations never do, so nothing else
 // would notice if a rule were weakened or removed.
+import ./shares { Share }
 
 fn sample_state() -> State {
   var sample = State {}
   description = Description { title: "Star", width: 60, length: 80 }
   sample.quilts.insert("star", Quilt { description, price: 600 })
+  set_shares(edit sample, 400, 200)
   sample
+}
+
+fn set_shares(edit db: State, ann: Price, bea: Price) {
+  listed: Shares = [Share { maker_id: "ann", amount: ann }, Share { maker_id: "bea", amount: bea }]
+  db.shares.put("star", Private("star", listed))
 }
 
 table role_of(user_id: Str) -> Role {
@@ -38,4 +45,19 @@ test "only a coordinator lists or changes a quilt" {
   expect broken_rule("cora", db => take_down(edit db)) is none
   expect broken_rule(each("ann", "pat"), db => take_down(edit db))
     == "only a coordinator lists or changes a quilt"
+}
+
+test "a maker can't move money from another's share to her own" {
+  expect broken_rule("ann", db => set_shares(edit db, 500, 100))
+    == "only a coordinator lists or changes a quilt"
+}
+
+test "a quilt's price is the total of its shares" {
+  rule = "a quilt's price is the total of its shares"
+  expect broken_rule("cora", db => set_shares(edit db, 500, 100)) is none
+  expect broken_rule("cora", db => set_shares(edit db, 400, 199.99)) == rule
+  expect broken_rule("cora", db => db.shares.remove("star")) == rule
+  expect broken_rule("cora", db => {
+    _ = db.quilts.update("star", quilt => { quilt.price = 599 })
+  }) == rule
 }

@@ -1,0 +1,47 @@
+// Who may see and do what. Queries and mutations get their rows from these functions, and don't
+// test the user themselves. An export that's only for coordinators says so by taking `Staff`.
+import calls
+import server/backend { User }
+import server/private_rows { Reader }
+import ./shares { Shares }
+import ./roles { Role }
+import ./state { Quilt, State }
+
+pub fn is_coordinator(user: User) -> Bool { user.role >= Role.coordinator.rank() }
+
+// ## Quilts
+
+// Anyone may see any quilt, so that a link to one still works after it has been taken down.
+pub fn quilt(db: State, id: Str) -> Quilt {
+  db.quilts.get(id) else fail calls.not_found("There's no such quilt.")
+}
+
+pub fn is_on_board(user: User?, listed: Quilt) -> Bool {
+  listed.availability is not :taken_down or (user is some(person) and is_coordinator(person))
+}
+
+// ## A quilt's books
+
+// The private side of one quilt. Only `find_books` makes one, and nothing else can open those rows.
+pub check Books { reader: Reader, pub readonly shares: Shares }
+
+// Returns none unless the user is a coordinator, or one of this quilt's makers.
+pub fn find_books(db: State, user: User, quilt_id: Str) -> Books? {
+  // A buyer never gets in, even one who is somehow named in the shares.
+  claim if result is not none { user.role >= 1 }
+  claim if result is some(opened) {
+    opened.reader.owner == quilt_id
+      and (user.role >= 5 or any share in opened.shares { share.maker_id == user.id })
+  }
+
+  if user.role < Role.maker.rank() { return none }
+  reader = private_rows.read_as(quilt_id)
+  stored = try db.shares.get(quilt_id)
+  shares = try stored.read(reader)
+  if not is_coordinator(user) and not shares.any(share => share.maker_id == user.id) { return none }
+  Books { shares, reader }
+}
+
+pub fn books(db: State, user: User, quilt_id: Str) -> Books {
+  find_books(db, user, quilt_id) else fail calls.not_found()
+}

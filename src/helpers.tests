@@ -1,0 +1,36 @@
+// The collective that the scenes are played in.
+import server/scenarios { TestClient }
+import ../share/description { Description, Title }
+import ../share/money { Price }
+import ./account { signed_in }
+import ./listings { Listing, ShareLine }
+import ./people { invited }
+
+pub data Maker { client: TestClient, id: Text }
+
+// Cora is the coordinator. Ann, Bea and Cy made the quilt `star`, which is listed at $600.
+pub data Collective { cora: TestClient, ann: Maker, bea: Maker, cy: Maker, star: Text }
+
+pub fn maker(name: Str) -> Maker {
+  (client, id) = invited(name, :maker)
+  Maker { client, id }
+}
+
+pub fn collective() -> Collective {
+  (cora, ann, bea, cy) = (signed_in("admin"), maker("Ann"), maker("Bea"), maker("Cy"))
+  star = cora.send(Server.listings.add(listing("Evening Star", [
+    pieced(ann, 300),
+    ShareLine { maker_id: bea.id, quilted: true, amount: 220 },
+    ShareLine { maker_id: cy.id, bound: true, amount: 80 },
+  ])))
+
+  Collective { cora, ann, bea, cy, star }
+}
+
+pub fn listing(title: Title, shares: List<ShareLine>) -> Listing {
+  Listing { description: Description { title, width: 60, length: 80 }, shares }
+}
+
+pub fn pieced(by: Maker, amount: Price) -> ShareLine {
+  ShareLine { maker_id: by.id, pieced: true, amount }
+}

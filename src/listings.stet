@@ -1,0 +1,88 @@
+// How a coordinator puts a quilt on the board, and corrects it.
+import calls { Edit }
+import server/backend { Staff, Tx, User }
+import server/private_rows { Private }
+import ../share/description { Description }
+import ../share/money { Price }
+import ./shares { Share, Shares }
+import ./access
+import ./account
+import ./roles { Role }
+import ./state { Quilt, State }
+
+pub data ShareLine {
+  key maker_id: Text,
+  amount: Price,
+  pieced: Bool = false,
+  quilted: Bool = false,
+  bound: Bool = false,
+}
+
+pub data Listing { description: Description, shares: List<ShareLine> = [] }
+
+export query one(staff: Staff, db: State, id: Text) -> Listing {
+  books = access.books(db, User.of_staff(staff), id)
+  Listing { description: access.quilt(db, id).description, shares: books.shares.map(line_of) }
+}
+
+// Returns the new quilt's id.
+export mutation add(_: Staff, edit db: State, edit tx: Tx, listing: Listing) -> Text {
+  listed = checked_shares(db, tx, listing.shares)
+  id = tx.new_id()
+  db.quilts.insert(id, Quilt { description: listing.description, price: price_of(listed) })
+  db.shares.insert(id, Private(id, listed))
+  id
+}
+
+export mutation update(
+  staff: Staff,
+  edit db: State,
+  edit tx: Tx,
+  id: Text,
+  change: Edit<Listing>,
+) -> Listing {
+  saved = one(staff, db, id)
+  listing = change.over(saved)
+  var quilt = access.quilt(db, id)
+  quilt.description = listing.description
+  if listing.shares != saved.shares {
+    listed = checked_shares(db, tx, listing.shares)
+    quilt.price = price_of(listed)
+    db.shares.put(id, Private(id, listed))
+  }
+
+  db.quilts.put(id, quilt)
+  listing
+}
+
+fn line_of(share: Share) -> ShareLine {
+  Share { maker_id, amount, pieced, quilted, bound } = share
+  ShareLine { maker_id, amount, pieced, quilted, bound }
+}
+
+fn price_of(listed: Shares) -> Price {
+  Price.of(shares.total(listed))
+    else fail calls.invalid("The shares can't add up to more than $1,000,000.")
+}
+
+fn checked_shares(db: State, tx: Tx, lines: [ShareLine]) -> Shares {
+  if lines.is_empty() { fail calls.invalid("Add at least one maker.") }
+  Shares.of(lines.map(line => checked_share(db, tx, line)))
+    else fail calls.invalid("List each maker once, and no more than 50 of them.")
+}
+
+fn checked_share(db: State, tx: Tx, line: ShareLine) -> Share {
+  ShareLine { maker_id, amount, pieced, quilted, bound } = line
+  member = tx.members.get(maker_id)
+    else fail calls.invalid("One of those makers no longer has an account.")
+  name = account.name_of(db, maker_id)
+  if member.role < Role.maker.rank() {
+    fail calls.invalid("{name} is a buyer, and only a maker can have a share.")
+  }
+
+  if not (pieced or quilted or bound) {
+    fail calls.invalid("Say whether {name} pieced, quilted or bound it.")
+  }
+
+  Share { maker_id, amount, pieced, quilted, bound }
+}
