@@ -3,3 +3,13 @@ pub type Usd = Decimal(2)
 
 // A share, an asking price or an offer.
 pub type Price = Usd where 0.01 <= it <= 1_000_000, "Enter an amount from $0.01 to $1,000,000."
+
+// Leaves off the cents of a whole number of dollars, as a price tag would.
+pub fn dollars(amount: Usd) -> Text {
+  digits = amount.text().with_commas()
+  "${digits.strip_suffix(".00") else digits}"
+}
+
+expect dollars(1_250) == "$1,250"
+expect dollars(0) == "$0"
+expect dollars(80.5) == "$80.50"

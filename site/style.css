@@ -7,7 +7,12 @@
   --font-size: 16px;
   --font-heading: "Iowan Old Style", "Palatino Linotype", Palatino, Charter, "Bitstream Charter", Georgia, serif;
   --radius: 8px;
-  --linen: light-dark(#faf6ee, #1b1815);
+  --linen: #faf6ee;
+  --wall: #eee5d4;
+}
+
+@media (prefers-color-scheme: dark) {
+  :root { --linen: #1b1815; --wall: #2c2722 }
 }
 
 body, .shell { background: var(--linen) }
@@ -30,3 +35,22 @@ h2 { font-size: 1.3rem }
 .sign-in-again > .row { order: -1 }
 .sign-in-again::backdrop { background: var(--background) }
 fieldset[name=code] { display: contents }
+
+/* A quilt hangs on a wall, which keeps its shape whatever the quilt's is. */
+.wall {
+  position: relative;
+  aspect-ratio: 1;
+  overflow: hidden;
+  border-radius: var(--radius);
+  background: var(--wall);
+}
+
+.wall > svg { position: absolute; inset: 7%; width: 86%; height: 86% }
+
+.showcase { display: grid; grid-template-columns: repeat(2, minmax(0, 1fr)); gap: 2.5rem; align-items: start }
+.showcase > .details { --gap: 1.25rem }
+@media (max-width: 48rem) { .showcase { grid-template-columns: minmax(0, 1fr); gap: 1.25rem } }
+
+.price { font-family: var(--font-heading); font-size: 1.9rem; font-weight: 600 }
+.prose { white-space: pre-line; overflow-wrap: anywhere }
+.with-icon { display: inline-flex; align-items: center; gap: 0.35em }

@@ -30,3 +30,7 @@ export query list(user: User?, db: State) -> List<BoardQuilt> by anyone {
 
   quilts
 }
+
+export query one(_user: User?, db: State, id: Text) -> BoardQuilt by anyone {
+  BoardQuilt(id, access.quilt(db, id))
+}

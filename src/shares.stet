@@ -18,3 +18,16 @@ fn has_one_each(shares: [Share]) -> Bool {
 }
 
 pub fn total(shares: [Share]) -> Usd { shares.sum(share => share.amount) }
+
+pub fn Share.work(self) -> Text { work_in_words(@pieced, @quilted, @bound) }
+
+table work_in_words(pieced: Bool, quilted: Bool, bound: Bool) -> Str {
+  true  | true  | true  => "Pieced, quilted and bound"
+  true  | true  | false => "Pieced and quilted"
+  true  | false | true  => "Pieced and bound"
+  false | true  | true  => "Quilted and bound"
+  true  | false | false => "Pieced"
+  false | true  | false => "Quilted"
+  false | false | true  => "Bound"
+  false | false | false => ""
+}

@@ -6,6 +6,7 @@ import ./account_screen
 import ./board_screen
 import ./layout { Frame, Layout }
 import ./people_screen
+import ./quilt_screen
 import ./reset_screens
 import ./sign_in { SignInForm }
 

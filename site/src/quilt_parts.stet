@@ -1,0 +1,21 @@
+// The pieces that show a quilt on more than one screen.
+import ../../share/description { Description }
+import ../../src/board { BoardQuilt }
+import ../../src/state { Availability }
+import ./sketch { Sketch }
+
+pub view Picture(quilt: BoardQuilt) {
+  <div class="wall"><Sketch quilt={quilt.description}/></div>
+}
+
+pub view AvailabilityBadge(availability: Availability) {
+  match availability {
+    :for_sale => {}
+    :taken_down => <span class="badge warning">"Taken down"</span>
+    :sold => <span class="badge">"Sold"</span>
+  }
+}
+
+pub fn pattern_and_size(quilt: Description) -> Text {
+  "{quilt.pattern.label} · {quilt.width} × {quilt.length} in"
+}

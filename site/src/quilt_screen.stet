@@ -1,0 +1,50 @@
+// One quilt. What's under its description depends on who is looking.
+import avatar { Avatar }
+import icons { Icon }
+import ../../share/money { dollars }
+import ../../src/board
+import ../../src/books { QuiltBooks }
+import ./layout { Shell }
+import ./quilt_parts { AvailabilityBadge, Picture, pattern_and_size }
+
+view QuiltScreen(id: Text) at "/quilts/{id}" in Shell {
+  live quilt = await Server.board.one(id)
+  live opened = await Server.books.of_quilt(id)
+  live about = @quilt.description
+
+  <title>{@about.title}</title>
+  <div class="showcase">
+    <Picture quilt={@quilt}/>
+    <div class="stack details">
+      <hgroup>
+        <h1>{@about.title}</h1>
+        <p>{pattern_and_size(@about)}</p>
+      </hgroup>
+      <div class="row">
+        <span class="price">{dollars(@quilt.price)}</span>
+        <span class="muted">"asking price"</span>
+        <AvailabilityBadge availability={@quilt.availability}/>
+      </div>
+      if not @about.story.is_blank() { <p class="prose">{@about.story}</p> }
+      if @opened is some(inside) { <SharesCard inside={inside}/> }
+    </div>
+  </div>
+}
+
+view SharesCard(inside: QuiltBooks) {
+  <div class="card stack">
+    <div class="row">
+      <h2>"Shares"</h2>
+      <small class="muted end with-icon"><Icon name={icons.eye_off}/>"Hidden from buyers"</small>
+    </div>
+    <ul class="list shares">
+      for share in inside.shares {
+        <li>
+          <Avatar name={share.name}/>
+          <div>{share.name}<small>{share.work}</small></div>
+          <strong class="number">{dollars(share.amount)}</strong>
+        </li>
+      }
+    </ul>
+  </div>
+}
