@@ -23,6 +23,7 @@ h2 { font-size: 1.3rem }
 .emblem { width: 1.6rem; height: 1.6rem; flex: none; fill: var(--primary-text); fill-rule: evenodd }
 .account-link { color: inherit; text-decoration: none; flex-wrap: nowrap }
 .columns.top { align-items: start }
+.columns.four { --column-width: 8rem; --gap: 1rem }
 .narrow-card { max-width: 26rem }
 
 .with-aside { display: grid; grid-template-columns: minmax(0, 1fr) 22rem; gap: 2rem; align-items: start }

@@ -1,9 +1,11 @@
+import test_tabs { BrowserTab, css, role }
 import server/scenarios { anonymous }
 import ./account { joined }
 import ./helpers { Maker, collective, listing, pieced }
 import ./main { play }
 import ./people { invited }
 import ./board
+import ./books
 
 with scenarios
 
@@ -67,5 +69,63 @@ test "neither a maker nor a buyer can list a quilt, or open or change a listing"
       expect client.send(Server.listings.update(team.star, Edit.of(was, greedy))) fails e
         and e.kind is :forbidden
     }
+  })
+}
+
+// ## Through the page
+
+fn add_share(tab: BrowserTab, name: Str, work: Str, amount: Str) {
+  tab.type("Add a maker", name)
+  tab.click(role(:option, name))
+  tab.click("{name} {work} it")
+  tab.type("{name}'s share", amount)
+}
+
+test "a coordinator lists a quilt, and is helped past her mistakes" with test_tabs {
+  play(() => {
+    tab = collective().cora.open_tab("/")
+    tab.click("List a quilt")
+    tab.type("Title", "Harvest Geese")
+    tab.type("Width in inches", "72")
+    tab.type("Length in inches", "90")
+    tab.type("Pattern", "Flying Geese")
+    tab.click("Put it on the board")
+    expect tab.is_visible("Add at least one maker.")
+
+    add_share(tab, "Bea", "pieced", "410.50")
+    add_share(tab, "Cy", "bound", "0")
+    tab.click("Put it on the board")
+    expect tab.is_visible("Enter an amount from $0.01 to $1,000,000.")
+    tab.type("Cy's share", "60")
+    tab.click("Bea quilted it")
+    expect tab.texts(css("output")) == ["$470.50"]
+
+    tab.click("Put it on the board")
+    expect tab.is_visible("Flying Geese · 72 × 90 in") and tab.texts(css(".price")) == ["$470.50"]
+    expect tab.texts(css(".shares small")) == ["Pieced and quilted", "Bound"]
+  })
+}
+
+test "a coordinator replaces one of a quilt's makers with herself" with test_tabs {
+  play(() => {
+    team = collective()
+    tab = team.cora.open_tab("/quilts/{team.star}")
+    tab.click("Edit")
+    tab.click("Remove Bea")
+    add_share(tab, "Coordinator", "quilted", "200")
+    tab.click("Save")
+    expect tab.texts(css(".shares strong")) == ["$300", "$80", "$200"]
+    expect tab.texts(css(".price")) == ["$580"]
+    expect team.bea.client.send(Server.books.of_quilt(team.star)) is none
+  })
+}
+
+test "two makers who have the same name are told apart by their addresses" {
+  play(() => {
+    team = collective()
+    _ = invited("Pat")
+    team.cora.send(Server.people.invite("Ann", "ann.lee@example.com", :maker))
+    expect team.cora.send(Server.people.makers()).map(maker => maker.name)
+      == ["Ann (ann.lee@example.com)", "Ann (ann@example.com)", "Bea", "Coordinator", "Cy"]
   })
 }

@@ -50,6 +50,22 @@ export query list(staff: Staff) -> List<Person> {
   })
 }
 
+pub data Maker { key id: Text, name: Text }
+
+// Everyone who can be given a share. Two who have the same name are told apart by their addresses.
+export query makers(staff: Staff) -> List<Maker> {
+  eligible = list(staff).filter(person => person.role is not :buyer)
+  named = eligible.map(person => {
+    is_shared = eligible.count(other => other.name == person.name) > 1
+    Maker {
+      id: person.id,
+      name: if is_shared { "{person.name} ({person.email})" } else { person.name },
+    }
+  })
+
+  named.sorted_by(maker => maker.name.lower_ascii())
+}
+
 // Adds a member, and mails them a link. Until they've used it, inviting them again sends a new one.
 // Checking the mail settings needs a port, which a transaction can't use. So this returns `After`,
 // and Invitation's `save` is the transaction.

@@ -5,6 +5,7 @@ import ../../src/account
 import ./account_screen
 import ./board_screen
 import ./layout { Frame, Layout }
+import ./listing_screens
 import ./people_screen
 import ./quilt_screen
 import ./reset_screens

@@ -1,4 +1,6 @@
 // The first screen, which shows every quilt.
+import icons { Icon }
+import ../../src/account
 import ../../share/money { dollars }
 import ../../src/board { BoardQuilt }
 import ./layout { Shell }
@@ -6,6 +8,7 @@ import ./quilt_parts { AvailabilityBadge, Picture, pattern_and_size }
 
 view BoardScreen() at "/" in Shell {
   live quilts = await Server.board.list()
+  live me = await Server.account.me()
   live for_sale = @quilts.filter(quilt => quilt.availability is :for_sale)
 
   <header>
@@ -15,6 +18,9 @@ view BoardScreen() at "/" in Shell {
         "Pieced, quilted and bound by the collective. If a price is out of reach, make an offer."
       </p>
     </hgroup>
+    if @me?.role is some(:coordinator) {
+      <a class="button primary" href="/new-quilt"><Icon name={icons.plus}/>"List a quilt"</a>
+    }
   </header>
   if @for_sale.is_empty() {
     <p class="empty">"There are no quilts for sale just now."</p>

@@ -2,6 +2,7 @@
 import avatar { Avatar }
 import icons { Icon }
 import ../../share/money { dollars }
+import ../../src/account
 import ../../src/board
 import ../../src/books { QuiltBooks }
 import ./layout { Shell }
@@ -10,6 +11,7 @@ import ./quilt_parts { AvailabilityBadge, Picture, pattern_and_size }
 view QuiltScreen(id: Text) at "/quilts/{id}" in Shell {
   live quilt = await Server.board.one(id)
   live opened = await Server.books.of_quilt(id)
+  live me = await Server.account.me()
   live about = @quilt.description
 
   <title>{@about.title}</title>
@@ -26,6 +28,11 @@ view QuiltScreen(id: Text) at "/quilts/{id}" in Shell {
         <AvailabilityBadge availability={@quilt.availability}/>
       </div>
       if not @about.story.is_blank() { <p class="prose">{@about.story}</p> }
+      if @me?.role is some(:coordinator) {
+        <div class="row">
+          <a class="button" href="/quilts/{id}/edit"><Icon name={icons.pencil}/>"Edit"</a>
+        </div>
+      }
       if @opened is some(inside) { <SharesCard inside={inside}/> }
     </div>
   </div>
