@@ -15,15 +15,17 @@
   :root { --linen: #1b1815; --wall: #2c2722 }
 }
 
-body, .shell { background: var(--linen) }
+body { --background: var(--linen); background: var(--linen) }
 .shell > header { border-bottom: 2px dashed var(--border); background: var(--card) }
-h1 { font-size: 2rem }
-h2 { font-size: 1.3rem }
+h1, h2, h3 { font-family: var(--font-heading) }
+h1 { font-size: 2.1rem }
+h2 { font-size: 1.4rem }
 .brand { font-family: var(--font-heading); font-size: 1.1rem }
 .emblem { width: 1.6rem; height: 1.6rem; flex: none; fill: var(--primary-text); fill-rule: evenodd }
 .account-link { color: inherit; text-decoration: none; flex-wrap: nowrap }
 .columns.top { align-items: start }
 .columns.four { --column-width: 8rem; --gap: 1rem }
+form.full-width { max-width: none }
 .narrow-card { max-width: 26rem }
 
 .with-aside { display: grid; grid-template-columns: minmax(0, 1fr) 22rem; gap: 2rem; align-items: start }

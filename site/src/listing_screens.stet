@@ -15,6 +15,7 @@ view NewListingScreen() at "/new-quilt" in Shell {
   <title>"List a quilt"</title>
   <h1>"List a quilt"</h1>
   <form
+    class="full-width"
     edits={edit @draft}
     key={1}
     on.submit={
@@ -39,6 +40,7 @@ view EditListingScreen(id: Text) at "/quilts/{id}/edit" in Shell {
   <title>"Edit {@listing.description.title}"</title>
   <h1>"Edit {@listing.description.title}"</h1>
   <form
+    class="full-width"
     edits={edit @draft}
     key={id}
     on.submit={

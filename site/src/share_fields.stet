@@ -65,7 +65,7 @@ view ShareRow(edit line: Draft<ShareLine>, name: Str, on.remove) {
     </div>
     <div class="amount">
       <label class="input">
-        "$"
+        <span>"$"</span>
         <input aria-label="{name}'s share" inputmode="decimal" value={edit @line.amount} required/>
       </label>
     </div>
