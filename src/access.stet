@@ -4,6 +4,7 @@ import calls
 import server/backend { User }
 import server/private_rows { Reader }
 import ./shares { Shares }
+import ./offer { Offer }
 import ./roles { Role }
 import ./state { Quilt, State }
 
@@ -18,6 +19,36 @@ pub fn quilt(db: State, id: Str) -> Quilt {
 
 pub fn is_on_board(user: User?, listed: Quilt) -> Bool {
   listed.availability is not :taken_down or (user is some(person) and is_coordinator(person))
+}
+
+// Someone in the collective could see the shares or the concessions, so mustn't be a buyer too.
+pub fn quilt_to_buy(db: State, user: User, id: Str) -> Quilt {
+  if user.role >= Role.maker.rank() {
+    fail calls.forbidden("Makers and coordinators can't make offers.")
+  }
+
+  wanted = quilt(db, id)
+  match wanted.availability {
+    :for_sale => wanted
+    :taken_down => fail calls.invalid("That quilt has been taken down.")
+    :sold => fail calls.invalid("That quilt has been sold.")
+  }
+}
+
+// ## Offers
+
+// By id, oldest first.
+pub fn own_offers(db: State, user: User) -> Map<Text, Offer> {
+  db.offers.all_with_key(it => it.buyer, user.id).to_map()
+}
+
+pub fn own_offer(db: State, user: User, id: Str) -> Offer {
+  if db.offers.get(id) is some(saved) and saved.terms.buyer_id == user.id { return saved }
+  fail calls.not_found()
+}
+
+pub fn check_open(saved: Offer, now: Moment) {
+  if offer.why_closed(saved.status_at(now)) is some(reason) { fail calls.invalid(reason) }
 }
 
 // ## A quilt's books

@@ -6,6 +6,7 @@ import ./helpers { Maker, listing, pieced }
 import ./main { play }
 import ./people { invited }
 import ./listings
+import ./buying
 
 // This fails if a user can see or change what's another's, or use what's only for the collective.
 // It finds each export by itself, including any that's added later.
@@ -15,6 +16,7 @@ test "each route keeps users apart" with scenarios {
     :shared("/_calls/account/join"),
     :shared("/_calls/reset/*"),
     :shared("/_calls/board/*"),
+    :shared_input("/_calls/buying/make_offer", "quilt_id"),
   ])
 }
 
@@ -40,7 +42,8 @@ fn set_up_users(name: Str) -> Customer {
   ((maker, maker_id), (leaver, leaver_id)) =
     (invited("maker-{name}", :maker), invited("left-{name}", :coordinator))
   share = pieced(Maker { client: maker, id: maker_id }, 300)
-  _ = admin.send(Server.listings.add(listing("Star", [share])))
+  star = admin.send(Server.listings.add(listing("Star", [share])))
+  _ = buyer.send(Server.buying.make_offer(star, 250, "A note from {name}"))
   Customer {
     people: [buyer],
     staff: [copy admin, copy maker],

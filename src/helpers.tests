@@ -4,7 +4,9 @@ import ../share/description { Description, Title }
 import ../share/money { Price }
 import ./account { signed_in }
 import ./listings { Listing, ShareLine }
+import ./offer { Status }
 import ./people { invited }
+import ./buying
 
 pub data Maker { client: TestClient, id: Text }
 
@@ -33,4 +35,9 @@ pub fn listing(title: Title, shares: List<ShareLine>) -> Listing {
 
 pub fn pieced(by: Maker, amount: Price) -> ShareLine {
   ShareLine { maker_id: by.id, pieced: true, amount }
+}
+
+// How a buyer's offers stand, newest first.
+pub fn statuses(buyer: TestClient) -> List<Status> {
+  buyer.send(Server.buying.mine()).map(it => it.status)
 }

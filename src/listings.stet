@@ -46,6 +46,10 @@ export mutation update(
   var quilt = access.quilt(db, id)
   quilt.description = listing.description
   if listing.shares != saved.shares {
+    if db.has_had_offer(id) {
+      fail calls.invalid("This quilt has had an offer, so its shares can no longer be changed.")
+    }
+
     listed = checked_shares(db, tx, listing.shares)
     quilt.price = price_of(listed)
     db.shares.put(id, Private(id, listed))

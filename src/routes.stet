@@ -5,6 +5,7 @@ import ./account
 import ./account_mail
 import ./board
 import ./books
+import ./buying
 import ./listings
 import ./people
 import ./reset
@@ -22,6 +23,7 @@ pub fn add(edit router: backend.Router) {
   account.add_routes(edit router)
   board.add_routes(edit router)
   books.add_routes(edit router)
+  buying.add_routes(edit router)
   listings.add_routes(edit router)
   people.add_routes(edit router)
   reset.add_routes(edit router)

@@ -1,13 +1,15 @@
 // What the server saves, and the rules that every change has to follow. Rows are held in memory,
 // and each change is synced to a log on disk before the reply is sent.
 import server/members
-import server/private_rows { Private, Reader }
+import server/private_rows { Private }
 import server/saved_state
 import server/store
 import ../share/description { Description }
 import ../share/money { Price }
 import ./shares { Shares }
+import ./offer { Offer, OfferIndexes }
 import ./roles { Role }
+import ./rules
 
 pub type UserName = Text
   where not it.is_blank() and it.char_count() <= 100, "Enter a name of up to 100 characters."
@@ -19,7 +21,8 @@ pub data Quilt { description: Description, price: Price, availability: Availabil
 pub type State {
   // By user id. Show these to others, and not email addresses.
   pub names: store.Table<Text, UserName> = store.Table(),
-  pub quilts: store.Table<Text, Quilt> = store.Table(),  // by id
+  pub quilts: store.Table<Text, Quilt> = store.Table(),                                // by id
+  pub offers: store.Table<Text, Offer, store.InMemory, OfferIndexes> = store.Table(),  // by id
 
   // A private row's owner is its quilt's id, so one Reader opens just that quilt's books.
   pub shares: store.Table<Text, Private<Shares>> = store.Table(),  // by quilt
@@ -46,8 +49,8 @@ pub State is saved_state.Stored {
   // This runs after every change, whichever mutation, job or sign-up made it. If a rule is broken,
   // nothing is saved. `proved require` also shows that no mutation can break it.
   fn rules(before: State, after: State, edit tx: saved_state.Tx) {
-    State { names, quilts, shares } = after
-    is_coordinator = tx.role >= Role.coordinator.rank()
+    State { names, quilts, offers, shares } = after
+    is_coordinator = rules.is_by_coordinator(tx)
 
     only_own_name = names.all_changes(before.names, (member_id, _, _) => member_id == tx.user_id)
     tx.guard_rule("only a coordinator sets someone else's name", only_own_name or is_coordinator)
@@ -58,20 +61,47 @@ pub State is saved_state.Stored {
     proved require kept_listing
 
     prices_add_up = quilts.all_changes(before.quilts, (id, was, quilt) => {
-      was?.price == quilt?.price or after.price_adds_up(private_rows.read_as(id))
+      was?.price == quilt?.price or rules.price_adds_up(after, private_rows.read_as(id))
     })
       and shares.all_changes(
         before.shares,
-        (id, _, _) => after.price_adds_up(private_rows.read_as(id)),
+        (id, _, _) => rules.price_adds_up(after, private_rows.read_as(id)),
       )
     kept_prices = tx.keeps_rule("a quilt's price is the total of its shares", prices_add_up)
     proved require kept_prices
+
+    shares_are_fixed = shares.all_changes(
+      before.shares,
+      (id, was, _) => was is none or offers.count_by(it => it.quilt, id) == 0,
+    )
+    kept_shares =
+      tx.keeps_rule("shares never change once there has been an offer", shares_are_fixed)
+    proved require kept_shares
+
+    offers_are_buyers = offers.all_changes(before.offers, (_, was, now) => {
+      offer = now else return false
+      if was is some(earlier) {
+        earlier.terms == offer.terms
+      } else {
+        rules.is_buyers_own(after, tx, offer)
+      }
+    })
+
+    kept_offers =
+      tx.keeps_rule("an offer is a buyer's own, and its terms never change", offers_are_buyers)
+    proved require kept_offers
+
+    offers_close_once = offers.all_changes(before.offers, (_, was, now) => {
+      (some(earlier), some(offer)) = (was, now) else return true
+      earlier == offer or rules.is_proper_closing(tx, earlier, offer)
+    })
+
+    kept_closings =
+      tx.keeps_rule("an offer is closed once, by its buyer or a coordinator", offers_close_once)
+    proved require kept_closings
   }
 }
 
-fn State.price_adds_up(self, reader: Reader) -> Bool {
-  quilt = @quilts.get(reader.owner) else return false
-  stored = @shares.get(reader.owner) else return false
-  listed = stored.read(reader) else return false
-  listed.sum(share => share.amount) == quilt.price
+pub fn State.has_had_offer(self, quilt_id: Str) -> Bool {
+  @offers.count_by(it => it.quilt, quilt_id) > 0
 }

@@ -1,5 +1,6 @@
 // These tests break each rule in `State.rules` on purpose. The mutations never do, so nothing else
 // would notice if a rule were weakened or removed.
+import ./offer { Status, Terms }
 import ./shares { Share }
 
 fn sample_state() -> State {
@@ -22,10 +23,14 @@ table role_of(user_id: Str) -> Role {
 }
 
 // Returns the name of the rule that stops `user_id` from making this edit, if one does.
-fn broken_rule(user_id: Str, make_edit: fn(edit State)) -> Text? {
-  before = sample_state()
+fn broken_rule(
+  user_id: Str,
+  before: State = sample_state(),
+  now: Moment = Moment.epoch(),
+  make_edit: fn(edit State),
+) -> Text? {
   var after = copy before
-  var tx = saved_state.fake_tx(user_id, Moment.epoch(), role_of(user_id).rank())
+  var tx = saved_state.fake_tx(user_id, now, role_of(user_id).rank())
   make_edit(edit after)
   saved_state.run_rules(before, after, edit tx)
   tx.broken_rule.map(rule => "{rule.text()}")
@@ -60,4 +65,61 @@ test "a quilt's price is the total of its shares" {
   expect broken_rule("cora", db => {
     _ = db.quilts.update("star", quilt => { quilt.price = 599 })
   }) == rule
+}
+
+// ## Offers
+
+fn offer_by(buyer_id: Str, amount: Price) -> Offer {
+  start = Moment.epoch()
+  Offer {
+    terms: Terms {
+      quilt_id: "star",
+      buyer_id,
+      amount,
+      note: "",
+      made_at: start,
+      lapses_at: start + 1h,
+    },
+  }
+}
+
+// Pat has offered $540, which is $60 short.
+fn offered() -> State {
+  var db = sample_state()
+  db.offers.insert("pats", offer_by("pat", 540))
+  db
+}
+
+fn close(edit db: State, status: Status) {
+  _ = db.offers.update("pats", it => { it.status = status })
+}
+
+test "shares never change once there has been an offer" {
+  expect broken_rule("cora", offered(), db => set_shares(edit db, 500, 100))
+    == "shares never change once there has been an offer"
+}
+
+test "an offer is a buyer's own, and its terms never change" {
+  rule = "an offer is a buyer's own, and its terms never change"
+  expect broken_rule("pat", db => db.offers.put("new", offer_by("pat", 600))) is none
+  expect broken_rule("pat", db => db.offers.put("new", offer_by("pat", 601))) == rule
+  expect broken_rule(each("quinn", "cora"), db => db.offers.put("new", offer_by("pat", 500)))
+    == rule
+  expect broken_rule("ann", db => db.offers.put("new", offer_by("ann", 500))) == rule
+  expect broken_rule("cora", offered(), db => db.offers.put("pats", offer_by("pat", 500))) == rule
+  expect broken_rule("pat", offered(), db => db.offers.remove("pats")) == rule
+}
+
+test "an offer is closed once, by its buyer or a coordinator" {
+  rule = "an offer is closed once, by its buyer or a coordinator"
+  expect broken_rule("pat", offered(), db => close(edit db, :withdrawn)) is none
+  expect broken_rule("cora", offered(), db => close(edit db, :declined)) is none
+  expect broken_rule("cora", offered(), db => close(edit db, :withdrawn)) == rule
+  expect broken_rule("ann", offered(), db => close(edit db, :declined)) == rule
+  expect broken_rule("cora", offered(), Moment.epoch() + 1h, db => close(edit db, :declined))
+    == rule
+
+  var withdrawn = offered()
+  close(edit withdrawn, :withdrawn)
+  expect broken_rule("cora", withdrawn, db => close(edit db, :open)) == rule
 }

@@ -1,0 +1,35 @@
+// What `State.rules` asks of each row that a change touches. No mutation calls these, so a slip in
+// one of those can't bend its rule too. A row is none before it's added, and after it's removed.
+import server/private_rows { Reader }
+import server/saved_state { Tx }
+import ./offer { Offer }
+import ./roles { Role }
+import ./state { State }
+
+pub fn is_by_coordinator(tx: Tx) -> Bool { tx.role >= Role.coordinator.rank() }
+
+pub fn price_adds_up(db: State, reader: Reader) -> Bool {
+  quilt = db.quilts.get(reader.owner) else return false
+  stored = db.shares.get(reader.owner) else return false
+  shares = stored.read(reader) else return false
+  shares.sum(share => share.amount) == quilt.price
+}
+
+pub fn is_buyers_own(db: State, tx: Tx, offer: Offer) -> Bool {
+  quilt = db.quilts.get(offer.terms.quilt_id) else return false
+  offer.terms.buyer_id == tx.user_id
+    and tx.role < Role.maker.rank()
+    and offer.status is :open
+    and quilt.availability is :for_sale
+    and offer.terms.amount <= quilt.price
+}
+
+pub fn is_proper_closing(tx: Tx, was: Offer, offer: Offer) -> Bool {
+  may_close = if offer.status is :withdrawn {
+    was.terms.buyer_id == tx.user_id
+  } else {
+    is_by_coordinator(tx)
+  }
+
+  may_close and was.is_open_at(tx.now)
+}
