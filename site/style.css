@@ -57,3 +57,14 @@ fieldset[name=code] { display: contents }
 .price { font-family: var(--font-heading); font-size: 1.9rem; font-weight: 600 }
 .prose { white-space: pre-line; overflow-wrap: anywhere }
 .with-icon { display: inline-flex; align-items: center; gap: 0.35em }
+
+.plain-list { padding: 0; list-style: none }
+.plain-list > li { margin: 0 }
+.readable { max-width: 48rem }
+.with-thumbnail { display: grid; grid-template-columns: 7rem minmax(0, 1fr); gap: 1.25rem; align-items: start }
+.with-thumbnail h2 a { color: inherit; text-decoration: none }
+.with-thumbnail h2 a:hover { color: var(--primary-text); text-decoration: underline }
+@media (max-width: 48rem) { .with-thumbnail { grid-template-columns: 4rem minmax(0, 1fr); gap: 0.75rem } }
+
+.money { max-width: 11rem }
+.note { margin: 0; padding-inline-start: 0.9rem; border-inline-start: 2px dashed var(--border); color: inherit }

@@ -6,7 +6,7 @@ import ./account
 import ./state { State }
 
 pub data NamedShare { key maker_id: Text, name: Text, work: Text, amount: Price }
-pub data QuiltBooks { shares: List<NamedShare> }
+pub data QuiltBooks { shares: List<NamedShare>, are_shares_fixed: Bool }
 
 // Returns none for anyone who may only see the board.
 export query of_quilt(user: User?, db: State, id: Text) -> QuiltBooks? by anyone {
@@ -18,5 +18,6 @@ export query of_quilt(user: User?, db: State, id: Text) -> QuiltBooks? by anyone
       work: share.work(),
       amount: share.amount,
     }),
+    are_shares_fixed: db.has_had_offer(id),
   }
 }

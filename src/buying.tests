@@ -1,6 +1,7 @@
 import calls { Edit }
-import server/scenarios { anonymous, kill, start, wait }
-import ./account { joined, signed_in }
+import test_tabs { css, open_tab }
+import server/scenarios { anonymous, becomes_true, kill, start, wait }
+import ./account { join_by_form, joined, sign_in_by_form }
 import ./helpers { collective, listing, pieced, statuses }
 import ./main { play }
 import ./listings
@@ -94,5 +95,69 @@ test "after an offer, even a withdrawn one, the title can change and the shares 
     expect team.cora.send(Server.listings.update(team.star, Edit.of(was, cheaper))) fails e
       and e.message.starts_with("This quilt has had an offer")
     _ = team.cora.send(Server.listings.update(team.star, Edit.of(was, listing("Star", was.shares))))
+  })
+}
+
+// ## Through the page
+
+test "a visitor joins from a quilt's screen, makes an offer, and withdraws it" with test_tabs {
+  play(() => {
+    tab = open_tab("/quilts/{collective().star}")
+    tab.click("Sign in to make an offer")
+    join_by_form(tab, "pat")
+    tab.type("Your offer", "6000")
+    tab.type("A note for the makers, if you like", "For my daughter's wedding")
+    tab.click("Send offer")
+    expect tab.is_visible("There's no need to offer more than $600.")
+    tab.type("Your offer", "510.50")
+    tab.click("Send offer")
+    expect tab.is_visible("You offered $510.50") and not tab.is_visible("Send offer")
+
+    tab.click("My offers")
+    expect tab.is_visible("Waiting for an answer") and tab.is_visible("For my daughter's wedding")
+    expect tab.has_text(css("main"), "It stands until Mar 8, 2027")
+    tab.click("Withdraw your offer on Evening Star")
+    tab.click("Withdraw it")
+    expect tab.is_visible("Withdrawn")
+    tab.click("Evening Star")
+    expect tab.is_visible("Send offer")
+  })
+}
+
+test "an offer is made once, whatever the network does" with test_tabs {
+  play(() => {
+    (star, pat) = (collective().star, joined("pat"))
+    tab = pat.open_tab("/quilts/{star}")
+    tab.type("Your offer", "500")
+    tab.set_network(each(:lost_request(1), :lost_reply(1), :repeat(5s)))
+    tab.click("Send offer")
+    wait(45s)
+    expect statuses(pat) == [:open] and tab.is_visible("You offered $500")
+    expect not tab.has_text(css("body"), "already have an offer")
+  })
+}
+
+test "a buyer who signs in is taken to the board, and has no offers yet" with test_tabs {
+  play(() => {
+    (_, tab) = (joined("pat"), open_tab("/"))
+    tab.click("Sign in or join")
+    sign_in_by_form(tab, "pat", "a-password")
+    expect tab.address() == "/"
+    tab.click("My offers")
+    expect tab.has_text(css("main"), "You haven't made an offer yet.")
+  })
+}
+
+test "the listing's form drops an edit of the shares if an offer arrives meanwhile" with test_tabs {
+  play(() => {
+    team = collective()
+    tab = team.cora.open_tab("/quilts/{team.star}/edit")
+    tab.type("Ann's share", "100")
+    _ = joined("pat").send(Server.buying.make_offer(team.star, 450))
+    expect becomes_true(5s, () => not tab.is_visible("Add a maker"))
+    wait(2s)  // The page ignores keys for a moment after the field that had them has gone.
+    tab.type("Title", "Morning Star")
+    tab.click("Save")
+    expect tab.texts(css("h1")) == ["Morning Star"] and tab.texts(css(".price")) == ["$600"]
   })
 }

@@ -1,8 +1,24 @@
-// A user's own account.
+// Signing in, and a user's own account.
 import editing { Draft }
+import router
 import widgets/toasts
 import ../../src/account { UserName }
 import ./layout { Field, Shell }
+import ./sign_in { SignInForm }
+
+// Signing in loads this screen afresh, and it then moves on to the board.
+view SignInScreen() at "/sign-in" in Shell {
+  live me = await Server.account.me()
+
+  task move_on {
+    run while @me is not none
+
+    router.replace("/")
+  }
+
+  <title>"Welcome"</title>
+  if @me is none { <SignInForm/> }
+}
 
 view AccountScreen() at "/account" in Shell {
   live name = await Server.account.my_name()

@@ -4,6 +4,7 @@ import site
 import ../../src/account
 import ./account_screen
 import ./board_screen
+import ./buying_screens
 import ./layout { Frame, Layout }
 import ./listing_screens
 import ./people_screen

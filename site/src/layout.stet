@@ -41,6 +41,11 @@ pub view Frame(me: Me?, children: view()) {
           <a href="/" aria-current={if @section is "" | "quilts" { "page" }}>
             <Icon name={icons.layout_grid}/>"Board"
           </a>
+          if person.role is :buyer {
+            <a href="/my-offers" aria-current={if @section == "my-offers" { "page" }}>
+              <Icon name={icons.tag}/>"My offers"
+            </a>
+          }
           if person.role is :coordinator {
             <a href="/people" aria-current={if @section == "people" { "page" }}>
               <Icon name={icons.users}/>"People"
@@ -52,7 +57,7 @@ pub view Frame(me: Me?, children: view()) {
           <span class="wide-only">{person.name}</span>
         </a>
       } else {
-        <a class="button end" href="/account">"Sign in or join"</a>
+        <a class="button end" href="/sign-in">"Sign in or join"</a>
       }
     </header>
     <main class="flow">children()</main>

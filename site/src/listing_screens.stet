@@ -2,6 +2,7 @@
 import editing { Draft }
 import router
 import ../../share/description { Colorway, Description, Pattern }
+import ../../src/books
 import ../../src/listings { Listing }
 import ../../src/people { Maker }
 import ./layout { Field, Shell }
@@ -35,7 +36,16 @@ view NewListingScreen() at "/new-quilt" in Shell {
 view EditListingScreen(id: Text) at "/quilts/{id}/edit" in Shell {
   live listing = await Server.listings.one(id)
   live makers = await Server.people.makers()
+  live opened = await Server.books.of_quilt(id)
+  live are_shares_fixed = @opened?.are_shares_fixed == true
   var draft = Draft.of(@listing)
+
+  // An offer can arrive while the shares are being edited, and what was typed then has to go.
+  task restore_shares {
+    run while @are_shares_fixed
+
+    @draft.shares.set(@listing.shares)
+  }
 
   <title>"Edit {@listing.description.title}"</title>
   <h1>"Edit {@listing.description.title}"</h1>
@@ -49,7 +59,13 @@ view EditListingScreen(id: Text) at "/quilts/{id}/edit" in Shell {
     }
   >
     <DescriptionFields about={edit @draft.description}/>
-    <ShareFields lines={edit @draft.shares} makers={@makers}/>
+    if @are_shares_fixed {
+      <p class="alert">
+        "This quilt has had an offer, so its shares are fixed. To change its price, take it down and list it again."
+      </p>
+    } else {
+      <ShareFields lines={edit @draft.shares} makers={@makers}/>
+    }
     <footer>
       <button class="primary">"Save"</button>
       <button type="button" on.click={router.push("/quilts/{id}")}>"Cancel"</button>

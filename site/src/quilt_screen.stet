@@ -5,8 +5,10 @@ import ../../share/money { dollars }
 import ../../src/account
 import ../../src/board
 import ../../src/books { QuiltBooks }
+import ./buying_screens { BuyerPanel }
 import ./layout { Shell }
 import ./quilt_parts { AvailabilityBadge, Picture, pattern_and_size }
+import ./sign_in { SignInForm }
 
 view QuiltScreen(id: Text) at "/quilts/{id}" in Shell {
   live quilt = await Server.board.one(id)
@@ -33,9 +35,24 @@ view QuiltScreen(id: Text) at "/quilts/{id}" in Shell {
           <a class="button" href="/quilts/{id}/edit"><Icon name={icons.pencil}/>"Edit"</a>
         </div>
       }
+      if @me?.role is some(:buyer) { <BuyerPanel quilt={@quilt}/> }
+      if @me is none and @quilt.availability is :for_sale { <VisitorPanel/> }
       if @opened is some(inside) { <SharesCard inside={inside}/> }
     </div>
   </div>
+}
+
+// Signing in here brings the visitor back to this quilt.
+view VisitorPanel() {
+  var is_signing_in = false
+
+  if @is_signing_in {
+    <SignInForm/>
+  } else {
+    <div>
+      <button class="primary" on.click={@is_signing_in = true}>"Sign in to make an offer"</button>
+    </div>
+  }
 }
 
 view SharesCard(inside: QuiltBooks) {

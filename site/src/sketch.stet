@@ -19,7 +19,7 @@ pub view Sketch(quilt: Description) {
     class="sketch colorway-{quilt.colorway.name}"
     viewBox="0 0 {@width} {@height}"
     role="img"
-    aria-label="Sketch of a {quilt.pattern.label} quilt in {quilt.colorway.label.lower_ascii()}"
+    aria-label="A sketch: {quilt.pattern.label} in {quilt.colorway.label.lower_ascii()}"
   >
     <rect class="deep" width={@width} height={@height} rx="0.8"/>
     <rect class="medium" x="1" y="1" width={@width - 2} height={@height - 2}/>
