@@ -4,6 +4,9 @@ pub type Usd = Decimal(2)
 // A share, an asking price or an offer.
 pub type Price = Usd where 0.01 <= it <= 1_000_000, "Enter an amount from $0.01 to $1,000,000."
 
+// A concession or a final share, which may be nothing.
+pub type Amount = Usd where 0 <= it <= 1_000_000, "Enter an amount from $0 to $1,000,000."
+
 // Leaves off the cents of a whole number of dollars, as a price tag would.
 pub fn dollars(amount: Usd) -> Text {
   digits = amount.text().with_commas()
