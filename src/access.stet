@@ -3,6 +3,7 @@
 import calls
 import server/backend { User }
 import server/private_rows { Reader }
+import ../share/money { Amount, Price }
 import ./shares { Shares }
 import ./offer { Offer }
 import ./roles { Role }
@@ -75,4 +76,34 @@ pub fn find_books(db: State, user: User, quilt_id: Str) -> Books? {
 
 pub fn books(db: State, user: User, quilt_id: Str) -> Books {
   find_books(db, user, quilt_id) else fail calls.not_found()
+}
+
+pub fn own_share(opened: Books, user: User) -> Price {
+  opened.shares.first_where(share => share.maker_id == user.id)?.amount
+    else fail calls.forbidden("Only this quilt's makers can give up a share of it.")
+}
+
+// ## An offer, with its quilt's books
+
+pub check Case { pub readonly id: Text, pub readonly offer: Offer, pub readonly books: Books }
+
+pub fn find_case(db: State, user: User, id: Str) -> Case? {
+  saved = try db.offers.get(id)
+  Case { id, books: try find_books(db, user, saved.terms.quilt_id), offer: saved }
+}
+
+// An outsider gets the same refusal whether or not there's such an offer.
+pub fn case(db: State, user: User, id: Str) -> Case {
+  find_case(db, user, id) else fail calls.not_found()
+}
+
+// What a maker has volunteered for this offer, or none if she hasn't answered.
+pub fn Case.answer_of(self, db: State, maker_id: Str) -> Amount? {
+  stored = try db.concessions.get((@id, maker_id))
+  stored.read(@books.reader)
+}
+
+// In the order of the shares.
+pub fn Case.answers(self, db: State) -> List<Amount?> {
+  @books.shares.map(share => @answer_of(db, share.maker_id))
 }

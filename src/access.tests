@@ -2,7 +2,7 @@ import server/access_test { Customer }
 import server/scenarios { anonymous }
 import server/two_worlds
 import ./account { joined, signed_in }
-import ./helpers { Maker, listing, pieced }
+import ./helpers { Maker, answer, listing, pieced }
 import ./main { play }
 import ./people { invited }
 import ./listings
@@ -41,13 +41,13 @@ fn set_up_users(name: Str) -> Customer {
   expect signed_out.post("/_calls/sign_out", "").status() == 204
   ((maker, maker_id), (leaver, leaver_id)) =
     (invited("maker-{name}", :maker), invited("left-{name}", :coordinator))
-  share = pieced(Maker { client: maker, id: maker_id }, 300)
-  star = admin.send(Server.listings.add(listing("Star", [share])))
-  _ = buyer.send(Server.buying.make_offer(star, 250, "A note from {name}"))
+  piecer = Maker { client: maker, id: maker_id }
+  star = admin.send(Server.listings.add(listing("Star", [pieced(piecer, 300)])))
+  answer(piecer, buyer.send(Server.buying.make_offer(star, 250, "A note from {name}")), 60)
   Customer {
     people: [buyer],
     staff: [copy admin, copy maker],
-    staff_only: ["/_calls/people/*", "/_calls/listings/*"],
+    staff_only: ["/_calls/people/*", "/_calls/listings/*", "/_calls/offers/*"],
     refused: [
       (signed_out, "/_calls/account/my_name"),
       (maker, "/_calls/people/* /_calls/listings/*"),

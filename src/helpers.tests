@@ -1,12 +1,14 @@
 // The collective that the scenes are played in.
+import calls { Seen }
 import server/scenarios { TestClient }
 import ../share/description { Description, Title }
-import ../share/money { Price }
-import ./account { signed_in }
+import ../share/money { Amount, Price }
+import ./account { joined, signed_in }
 import ./listings { Listing, ShareLine }
 import ./offer { Status }
 import ./people { invited }
 import ./buying
+import ./offers
 
 pub data Maker { client: TestClient, id: Text }
 
@@ -40,4 +42,20 @@ pub fn pieced(by: Maker, amount: Price) -> ShareLine {
 // How a buyer's offers stand, newest first.
 pub fn statuses(buyer: TestClient) -> List<Status> {
   buyer.send(Server.buying.mine()).map(it => it.status)
+}
+
+// Has a new buyer make an offer, and returns its id.
+pub fn offer_from(name: Str, quilt_id: Str, amount: Price) -> Text {
+  joined(name).send(Server.buying.make_offer(quilt_id, amount))
+}
+
+// Has a maker look at an offer, and say what she would give up.
+pub fn answer(by: Maker, offer_id: Str, amount: Amount) {
+  lines = by.client.send(Server.offers.one(offer_id)).lines
+  mine = lines.first_where(line => line.is_mine) else panic("she has a share")
+  by.client.send(Server.offers.volunteer(offer_id, Seen.of(mine.volunteered), amount))
+}
+
+pub fn volunteered(team: Collective, offer_id: Str) -> List<Amount?> {
+  team.cora.send(Server.offers.one(offer_id)).lines.map(line => line.volunteered)
 }

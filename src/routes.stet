@@ -7,6 +7,7 @@ import ./board
 import ./books
 import ./buying
 import ./listings
+import ./offers
 import ./people
 import ./reset
 import ./state { database }
@@ -25,6 +26,7 @@ pub fn add(edit router: backend.Router) {
   books.add_routes(edit router)
   buying.add_routes(edit router)
   listings.add_routes(edit router)
+  offers.add_routes(edit router)
   people.add_routes(edit router)
   reset.add_routes(edit router)
   backend.add_sign_out(edit router, database)

@@ -33,3 +33,10 @@ pub fn is_proper_closing(tx: Tx, was: Offer, offer: Offer) -> Bool {
 
   may_close and was.is_open_at(tx.now)
 }
+
+pub fn is_within_share(db: State, reader: Reader, key: (Text, Text)) -> Bool {
+  (some(stored), some(concession)) =
+    (db.shares.get(reader.owner), db.concessions.get(key)) else return false
+  (some(shares), some(amount)) = (stored.read(reader), concession.read(reader)) else return false
+  shares.any(share => share.maker_id == key.1 and amount <= share.amount)
+}

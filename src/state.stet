@@ -5,7 +5,7 @@ import server/private_rows { Private }
 import server/saved_state
 import server/store
 import ../share/description { Description }
-import ../share/money { Price }
+import ../share/money { Amount, Price }
 import ./shares { Shares }
 import ./offer { Offer, OfferIndexes }
 import ./roles { Role }
@@ -26,6 +26,8 @@ pub type State {
 
   // A private row's owner is its quilt's id, so one Reader opens just that quilt's books.
   pub shares: store.Table<Text, Private<Shares>> = store.Table(),  // by quilt
+  // by offer and maker
+  pub concessions: store.Table<(Text, Text), Private<Amount>> = store.Table(),
 }
 
 pub State is store.Tables
@@ -49,7 +51,7 @@ pub State is saved_state.Stored {
   // This runs after every change, whichever mutation, job or sign-up made it. If a rule is broken,
   // nothing is saved. `proved require` also shows that no mutation can break it.
   fn rules(before: State, after: State, edit tx: saved_state.Tx) {
-    State { names, quilts, offers, shares } = after
+    State { names, quilts, offers, shares, concessions } = after
     is_coordinator = rules.is_by_coordinator(tx)
 
     only_own_name = names.all_changes(before.names, (member_id, _, _) => member_id == tx.user_id)
@@ -99,6 +101,22 @@ pub State is saved_state.Stored {
     kept_closings =
       tx.keeps_rule("an offer is closed once, by its buyer or a coordinator", offers_close_once)
     proved require kept_closings
+
+    only_own_concessions =
+      concessions.all_changes(before.concessions, (key, _, _) => key.1 == tx.user_id)
+    kept_concessions =
+      tx.keeps_rule("nobody concedes on another maker's behalf", only_own_concessions)
+    proved require kept_concessions
+
+    concessions_fit = concessions.all_changes(before.concessions, (key, _, _) => {
+      offer = offers.get(key.0) else return false
+      offer.is_open_at(tx.now)
+        and rules.is_within_share(after, private_rows.read_as(offer.terms.quilt_id), key)
+    })
+
+    kept_limits =
+      tx.keeps_rule("a concession is for an open offer, and within her share", concessions_fit)
+    proved require kept_limits
   }
 }
 

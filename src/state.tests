@@ -123,3 +123,36 @@ test "an offer is closed once, by its buyer or a coordinator" {
   close(edit withdrawn, :withdrawn)
   expect broken_rule("cora", withdrawn, db => close(edit db, :open)) == rule
 }
+
+// ## Concessions
+
+fn concede(edit db: State, maker_id: Str, amount: Amount) {
+  db.concessions.put(("pats", maker_id), Private("star", amount))
+}
+
+// Ann would give up $60 of her $400, and Bea $30 of her $200.
+fn covered() -> State {
+  var db = offered()
+  concede(edit db, "ann", 60)
+  concede(edit db, "bea", 30)
+  db
+}
+
+test "nobody concedes on another maker's behalf" {
+  rule = "nobody concedes on another maker's behalf"
+  other = each("bea", "cora", "pat", "")
+  expect broken_rule("ann", covered(), db => concede(edit db, "ann", 70)) is none
+  expect broken_rule(other, offered(), db => concede(edit db, "ann", 70)) == rule
+  expect broken_rule(other, covered(), db => concede(edit db, "ann", 70)) == rule
+  expect broken_rule(other, covered(), db => db.concessions.remove(("pats", "ann"))) == rule
+}
+
+test "a concession is for an open offer, and within her share" {
+  rule = "a concession is for an open offer, and within her share"
+  expect broken_rule("bea", offered(), db => concede(edit db, "bea", 200)) is none
+  expect broken_rule("bea", offered(), db => concede(edit db, "bea", 200.01)) == rule
+  expect broken_rule("cy", offered(), db => concede(edit db, "cy", 1)) == rule
+  expect broken_rule("bea", db => concede(edit db, "bea", 1)) == rule
+  expect broken_rule("bea", covered(), Moment.epoch() + 1h, db => concede(edit db, "bea", 1))
+    == rule
+}

@@ -1,0 +1,86 @@
+// An offer as its quilt's makers and the coordinators see it: who has volunteered what, and whether
+// that closes the gap.
+import server/backend { User }
+import ../share/money { Amount, Price, Usd }
+import ./access
+import ./access { Case }
+import ./account
+import ./board { BoardQuilt }
+import ./offer { Status }
+import ./settlement { Payout }
+import ./state { State }
+
+// `volunteered` is none until she answers, and `final_share` is none unless the offer could be
+// accepted or has been.
+pub data Line {
+  key maker_id: Text,
+  name: Text,
+  work: Text,
+  share: Price,
+  volunteered: Amount?,
+  final_share: Amount?,
+  is_mine: Bool,
+}
+
+pub data Tally {
+  key id: Text,
+  quilt: BoardQuilt,
+  buyer: Text,
+  amount: Price,
+  note: Text,
+  made_at: Moment,
+  lapses_at: Moment,
+  status: Status,
+  reply: Text,
+  lines: List<Line>,
+  gap: Usd,
+  volunteered: Usd,
+  is_covered: Bool,
+}
+
+// What the makers would be paid if the offer were accepted now.
+pub fn payouts(db: State, case: Case) -> List<Payout>? {
+  volunteered: List<Amount> = case.answers(db).map(answer => answer else 0)
+  settlement.settle(case.books.shares, volunteered, case.offer.terms.amount)
+}
+
+pub fn Tally.new(db: State, user: User, case: Case, now: Moment) -> Tally {
+  (terms, status) = (case.offer.terms, case.offer.status_at(now))
+  quilt = access.quilt(db, terms.quilt_id)
+  paid = payouts(db, case)
+  shown = if status is :open | :accepted { paid } else { none }
+  lines = lines_of(db, user, case, shown)
+  Tally {
+    id: case.id,
+    quilt: BoardQuilt(terms.quilt_id, quilt),
+    buyer: account.name_of(db, terms.buyer_id),
+    amount: terms.amount,
+    note: terms.note,
+    made_at: terms.made_at,
+    lapses_at: terms.lapses_at,
+    status,
+    reply: case.offer.reply,
+    gap: quilt.price - terms.amount,
+    volunteered: lines.sum(line => line.volunteered else 0),
+    is_covered: paid is not none,
+    lines,
+  }
+}
+
+fn lines_of(db: State, user: User, case: Case, paid: List<Payout>?) -> List<Line> {
+  answers = case.answers(db)
+  var lines = List<Line>()
+  for i, share in case.books.shares {
+    lines.push(Line {
+      maker_id: share.maker_id,
+      name: account.name_of(db, share.maker_id),
+      work: share.work(),
+      share: share.amount,
+      volunteered: answers[i],
+      final_share: paid.map(all => all[i].amount),
+      is_mine: share.maker_id == user.id,
+    })
+  }
+
+  lines
+}
