@@ -7,7 +7,7 @@ import ../share/money { Amount, Price }
 import ./shares { Shares }
 import ./offer { Offer }
 import ./roles { Role }
-import ./state { Quilt, State }
+import ./state { Quilt, Sale, State }
 
 pub fn is_coordinator(user: User) -> Bool { user.role >= Role.coordinator.rank() }
 
@@ -28,6 +28,10 @@ pub fn quilt_to_buy(db: State, user: User, id: Str) -> Quilt {
     fail calls.forbidden("Makers and coordinators can't make offers.")
   }
 
+  quilt_for_sale(db, id)
+}
+
+pub fn quilt_for_sale(db: State, id: Str) -> Quilt {
   wanted = quilt(db, id)
   match wanted.availability {
     :for_sale => wanted
@@ -76,6 +80,11 @@ pub fn find_books(db: State, user: User, quilt_id: Str) -> Books? {
 
 pub fn books(db: State, user: User, quilt_id: Str) -> Books {
   find_books(db, user, quilt_id) else fail calls.not_found()
+}
+
+pub fn Books.sale(self, db: State) -> Sale? {
+  stored = try db.sales.get(@reader.owner)
+  stored.read(@reader)
 }
 
 pub fn own_share(opened: Books, user: User) -> Price {

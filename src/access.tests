@@ -47,10 +47,12 @@ fn set_up_users(name: Str) -> Customer {
   Customer {
     people: [buyer],
     staff: [copy admin, copy maker],
-    staff_only: ["/_calls/people/*", "/_calls/listings/*", "/_calls/offers/*"],
+    staff_only: [
+      "/_calls/people/*", "/_calls/listings/*", "/_calls/offers/*", "/_calls/deciding/*",
+    ],
     refused: [
       (signed_out, "/_calls/account/my_name"),
-      (maker, "/_calls/people/* /_calls/listings/*"),
+      (maker, "/_calls/people/* /_calls/listings/* /_calls/deciding/*"),
     ],
     leavers: [(leaver, admin.new_call(Server.people.set_disabled(leaver_id, true)))],
   }

@@ -4,6 +4,7 @@ import server/scenarios { TestClient }
 import ../share/description { Description, Title }
 import ../share/money { Amount, Price }
 import ./account { joined, signed_in }
+import ./deciding { Answers }
 import ./listings { Listing, ShareLine }
 import ./offer { Status }
 import ./people { invited }
@@ -58,4 +59,9 @@ pub fn answer(by: Maker, offer_id: Str, amount: Amount) {
 
 pub fn volunteered(team: Collective, offer_id: Str) -> List<Amount?> {
   team.cora.send(Server.offers.one(offer_id)).lines.map(line => line.volunteered)
+}
+
+// What the coordinator's screen would send with a decision.
+pub fn as_shown(team: Collective, offer_id: Str) -> Seen<Answers> {
+  Seen.of(Answers { offer_id, volunteered: volunteered(team, offer_id) })
 }

@@ -6,6 +6,7 @@ import ./account_mail
 import ./board
 import ./books
 import ./buying
+import ./deciding
 import ./listings
 import ./offers
 import ./people
@@ -25,6 +26,7 @@ pub fn add(edit router: backend.Router) {
   board.add_routes(edit router)
   books.add_routes(edit router)
   buying.add_routes(edit router)
+  deciding.add_routes(edit router)
   listings.add_routes(edit router)
   offers.add_routes(edit router)
   people.add_routes(edit router)

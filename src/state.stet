@@ -6,6 +6,7 @@ import server/saved_state
 import server/store
 import ../share/description { Description }
 import ../share/money { Amount, Price }
+import ./settlement { Payout }
 import ./shares { Shares }
 import ./offer { Offer, OfferIndexes }
 import ./roles { Role }
@@ -18,6 +19,8 @@ pub type Availability = for_sale | taken_down | sold
 
 pub data Quilt { description: Description, price: Price, availability: Availability = :for_sale }
 
+pub data Sale { offer_id: Text, sold_at: Moment, payouts: List<Payout> }
+
 pub type State {
   // By user id. Show these to others, and not email addresses.
   pub names: store.Table<Text, UserName> = store.Table(),
@@ -28,6 +31,7 @@ pub type State {
   pub shares: store.Table<Text, Private<Shares>> = store.Table(),  // by quilt
   // by offer and maker
   pub concessions: store.Table<(Text, Text), Private<Amount>> = store.Table(),
+  pub sales: store.Table<Text, Private<Sale>> = store.Table(),  // by quilt
 }
 
 pub State is store.Tables
@@ -51,7 +55,7 @@ pub State is saved_state.Stored {
   // This runs after every change, whichever mutation, job or sign-up made it. If a rule is broken,
   // nothing is saved. `proved require` also shows that no mutation can break it.
   fn rules(before: State, after: State, edit tx: saved_state.Tx) {
-    State { names, quilts, offers, shares, concessions } = after
+    State { names, quilts, offers, shares, concessions, sales } = after
     is_coordinator = rules.is_by_coordinator(tx)
 
     only_own_name = names.all_changes(before.names, (member_id, _, _) => member_id == tx.user_id)
@@ -117,6 +121,48 @@ pub State is saved_state.Stored {
     kept_limits =
       tx.keeps_rule("a concession is for an open offer, and within her share", concessions_fit)
     proved require kept_limits
+
+    sales_are_confirmed = sales.all_changes(before.sales, (id, was, _) => {
+      was is none
+        and is_coordinator
+        and rules.is_of_open_offer(before, after, tx, private_rows.read_as(id))
+    })
+
+    kept_sales =
+      tx.keeps_rule("a coordinator confirms a sale, once, of an open offer", sales_are_confirmed)
+    proved require kept_sales
+
+    sales_are_recorded = quilts.all_changes(before.quilts, (id, was, now) => {
+      (was?.availability == some(:sold)) == (now?.availability == some(:sold))
+        or (sales.has(id) and not before.sales.has(id))
+    })
+      and offers.all_changes(before.offers, (id, was, now) => {
+        offer = now else return true
+        was?.status == offer.status
+          or offer.status is not :accepted
+          or rules.sale_in(after, private_rows.read_as(offer.terms.quilt_id))?.offer_id == id
+      })
+
+    kept_records =
+      tx.keeps_rule("only a sale makes a quilt sold or an offer accepted", sales_are_recorded)
+    proved require kept_records
+
+    nobody_loses_more = sales.all_changes(before.sales, (id, _, _) => {
+      reader = private_rows.read_as(id)
+      rules.sale_in(after, reader) is some(sale)
+        and rules.keeps_to_concessions(before, reader, sale)
+    })
+
+    kept_promises =
+      tx.keeps_rule("no maker loses more than she volunteered for that offer", nobody_loses_more)
+    proved require kept_promises
+
+    sales_add_up = sales.all_changes(
+      before.sales,
+      (id, _, _) => rules.sale_adds_up(after, private_rows.read_as(id)),
+    )
+    kept_totals = tx.keeps_rule("the final shares add up to the sale price", sales_add_up)
+    proved require kept_totals
   }
 }
 

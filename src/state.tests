@@ -42,13 +42,13 @@ test "only a coordinator sets someone else's name" {
     == "only a coordinator sets someone else's name"
 }
 
-fn take_down(edit db: State) {
-  _ = db.quilts.update("star", quilt => { quilt.availability = :taken_down })
+fn set_availability(edit db: State, availability: Availability) {
+  _ = db.quilts.update("star", quilt => { quilt.availability = availability })
 }
 
 test "only a coordinator lists or changes a quilt" {
-  expect broken_rule("cora", db => take_down(edit db)) is none
-  expect broken_rule(each("ann", "pat"), db => take_down(edit db))
+  expect broken_rule("cora", db => set_availability(edit db, :taken_down)) is none
+  expect broken_rule(each("ann", "pat"), db => set_availability(edit db, :taken_down))
     == "only a coordinator lists or changes a quilt"
 }
 
@@ -155,4 +155,53 @@ test "a concession is for an open offer, and within her share" {
   expect broken_rule("bea", db => concede(edit db, "bea", 1)) == rule
   expect broken_rule("bea", covered(), Moment.epoch() + 1h, db => concede(edit db, "bea", 1))
     == rule
+}
+
+// ## Sales
+
+fn sell(edit db: State, ann: Amount, bea: Amount) {
+  payouts: List<Payout> = [
+    Payout { maker_id: "ann", amount: ann },
+    Payout { maker_id: "bea", amount: bea },
+  ]
+  db.sales.put("star", Private("star", Sale { offer_id: "pats", sold_at: Moment.epoch(), payouts }))
+  set_availability(edit db, :sold)
+  close(edit db, :accepted)
+}
+
+fn sold() -> State {
+  var db = covered()
+  sell(edit db, 360, 180)
+  db
+}
+
+test "a coordinator confirms a sale, once, of an open offer" {
+  rule = "a coordinator confirms a sale, once, of an open offer"
+  expect broken_rule("cora", covered(), db => sell(edit db, 360, 180)) is none
+  expect broken_rule("ann", covered(), db => sell(edit db, 360, 180)) is not none
+  expect broken_rule("cora", sold(), db => sell(edit db, 350, 190)) == rule
+  expect broken_rule("cora", sold(), db => db.sales.remove("star")) == rule
+  expect broken_rule("cora", covered(), db => { db.sales = sold().sales }) == rule
+}
+
+test "only a sale makes a quilt sold or an offer accepted" {
+  rule = "only a sale makes a quilt sold or an offer accepted"
+  expect broken_rule("cora", covered(), db => close(edit db, :accepted)) == rule
+  expect broken_rule("cora", covered(), db => set_availability(edit db, :sold)) == rule
+  expect broken_rule("cora", sold(), db => set_availability(edit db, :for_sale)) == rule
+}
+
+test "no maker loses more than she volunteered for that offer" {
+  rule = "no maker loses more than she volunteered for that offer"
+  expect broken_rule("cora", covered(), db => sell(edit db, 370, 170)) is none
+  expect broken_rule("cora", covered(), db => sell(edit db, 370.01, 169.99)) == rule
+
+  var elsewhere = offered()
+  elsewhere.concessions.put(("quinns", "ann"), Private("star", Amount.of(60) else never))
+  expect broken_rule("cora", elsewhere, db => sell(edit db, 340, 200)) == rule
+}
+
+test "the final shares add up to the sale price" {
+  expect broken_rule("cora", covered(), db => sell(edit db, 360, each(179.99, 180.01)))
+    == "the final shares add up to the sale price"
 }

@@ -40,6 +40,12 @@ pub data Tally {
 
 // What the makers would be paid if the offer were accepted now.
 pub fn payouts(db: State, case: Case) -> List<Payout>? {
+  claim if result is some(paid) {
+    every i, share in case.books.shares {
+      share.amount - paid[i].amount <= (case.answer_of(db, share.maker_id) else 0)
+    }
+  }
+
   volunteered: List<Amount> = case.answers(db).map(answer => answer else 0)
   settlement.settle(case.books.shares, volunteered, case.offer.terms.amount)
 }
@@ -48,7 +54,12 @@ pub fn Tally.new(db: State, user: User, case: Case, now: Moment) -> Tally {
   (terms, status) = (case.offer.terms, case.offer.status_at(now))
   quilt = access.quilt(db, terms.quilt_id)
   paid = payouts(db, case)
-  shown = if status is :open | :accepted { paid } else { none }
+  shown = match status {
+    :open => copy paid
+    :accepted => case.books.sale(db)?.payouts
+    else => none
+  }
+
   lines = lines_of(db, user, case, shown)
   Tally {
     id: case.id,

@@ -1,0 +1,71 @@
+// What a coordinator decides: whether an offer is accepted, and whether a quilt is for sale at all.
+import calls { Seen }
+import server/backend { Staff, Tx, User }
+import server/private_rows { Private }
+import ../share/money { Amount }
+import ./access
+import ./access { Case }
+import ./offer { Note, Offer, Status }
+import ./state { Quilt, Sale, State }
+import ./tally
+
+// All that can change about an open offer: what each maker has volunteered, in the shares' order.
+pub data Answers { offer_id: Text, volunteered: List<Amount?> }
+
+export mutation confirm(staff: Staff, edit db: State, edit tx: Tx, seen: Seen<Answers>) {
+  case = case_as_seen(db, staff, tx.now, seen)
+  quilt_id = case.offer.terms.quilt_id
+  quilt = access.quilt_for_sale(db, quilt_id)
+  payouts = tally.payouts(db, case)
+    else fail calls.invalid("The makers haven't volunteered enough to close the gap.")
+
+  sale = Sale { offer_id: case.id, sold_at: tx.now, payouts }
+  db.sales.insert(quilt_id, Private(quilt_id, sale))
+  db.quilts.put(quilt_id, Quilt { ..quilt, availability: :sold })
+
+  // This offer is closed along with its rivals, and then marked as the one that was accepted.
+  close_open_offers(edit db, tx.now, quilt_id, :sold_elsewhere)
+  db.offers.put(case.id, Offer { ..case.offer, status: :accepted })
+}
+
+export mutation decline(
+  staff: Staff,
+  edit db: State,
+  edit tx: Tx,
+  seen: Seen<Answers>,
+  reply: Note = "",
+) {
+  case = case_as_seen(db, staff, tx.now, seen)
+  db.offers.put(case.id, Offer { ..case.offer, status: :declined, reply })
+}
+
+export mutation take_down(_: Staff, edit db: State, edit tx: Tx, id: Text) {
+  quilt = access.quilt_for_sale(db, id)
+  db.quilts.put(id, Quilt { ..quilt, availability: :taken_down })
+  close_open_offers(edit db, tx.now, id, :taken_down)
+}
+
+export mutation put_back(_: Staff, edit db: State, id: Text) {
+  quilt = access.quilt(db, id)
+  if quilt.availability is :sold { fail calls.invalid("That quilt has been sold.") }
+  db.quilts.put(id, Quilt { ..quilt, availability: :for_sale })
+}
+
+// Refuses if the offer has closed, or a maker has changed her answer, since the coordinator looked.
+fn case_as_seen(db: State, staff: Staff, now: Moment, seen: Seen<Answers>) -> Case {
+  case = access.case(db, User.of_staff(staff), seen.value.offer_id)
+  access.check_open(case.offer, now)
+  seen.check_unchanged(
+    Answers { offer_id: case.id, volunteered: case.answers(db) },
+    message: "A maker has just changed her answer. Look at the figures again before you decide.",
+  )
+  case
+}
+
+fn close_open_offers(edit db: State, now: Moment, quilt_id: Str, status: Status) {
+  for id in db.offers.all_with_key(it => it.quilt, quilt_id).keys() {
+    if db.offers.get(id) is some(other) and other.is_open_at(now) {
+      db.offers.put(id, Offer { ..other, status })
+    }
+  }
+}

@@ -1,0 +1,182 @@
+import calls { Seen }
+import tasks
+import server/scenarios { anonymous, kill, start, wait }
+import ../share/money { Amount }
+import ./account { joined }
+import ./helpers { Collective, answer, as_shown, collective, offer_from, statuses }
+import ./main { play }
+import ./offers
+import ./buying
+import ./board
+
+with scenarios
+
+fn final_shares(team: Collective, id: Str) -> List<Amount?> {
+  team.cora.send(Server.offers.one(id)).lines.map(line => line.final_share)
+}
+
+test "a sale spreads the gap, closes the other offers, and is still there after a restart" {
+  play(() => {
+    (team, pat, quinn) = (collective(), joined("pat"), joined("quinn"))
+    id = pat.send(Server.buying.make_offer(team.star, 510))
+    rival = quinn.send(Server.buying.make_offer(team.star, 400))
+    answer(team.ann, id, 40)
+    answer(team.cy, id, 80)
+    answer(team.bea, rival, 200)
+    team.cora.send(Server.deciding.confirm(as_shown(team, id)))
+    kill()
+    start([])
+
+    expect final_shares(team, id) == [some(270), some(220), some(20)]
+    expect statuses(pat) == [:accepted] and statuses(quinn) == [:sold_elsewhere]
+    expect anonymous().send(Server.board.one(team.star)).availability is :sold
+    expect answer(team.cy, id, 0) fails e and e.message == "That offer has already been accepted."
+    expect pat.send(Server.buying.withdraw(id)) fails e
+      and e.message == "That offer has already been accepted."
+    expect quinn.send(Server.buying.make_offer(team.star, 600)) fails e
+      and e.message == "That quilt has been sold."
+    expect team.cora.send(Server.deciding.put_back(team.star)) fails e
+      and e.message == "That quilt has been sold."
+  })
+}
+
+test "a sale is refused while the makers are a cent short, whatever they gave for another offer" {
+  play(() => {
+    team = collective()
+    (id, rival) = (offer_from("pat", team.star, 510), offer_from("quinn", team.star, 400))
+    answer(team.ann, id, 89.99)
+    answer(team.bea, rival, 200)
+    expect team.cora.send(Server.deciding.confirm(as_shown(team, id))) fails e
+      and e.message == "The makers haven't volunteered enough to close the gap."
+  })
+}
+
+test "an offer of the asking price needs no answers, and costs a volunteer nothing" {
+  play(() => {
+    team = collective()
+    id = offer_from("pat", team.star, 600)
+    answer(team.ann, id, 50)
+    team.cora.send(Server.deciding.confirm(as_shown(team, id)))
+    expect final_shares(team, id) == [some(300), some(220), some(80)]
+  })
+}
+
+test "a decision is refused if a maker has changed her answer since the coordinator looked" {
+  play(() => {
+    team = collective()
+    id = offer_from("pat", team.star, 510)
+    answer(team.ann, id, 90)
+    answer(team.bea, id, 90)
+    seen = as_shown(team, id)
+    answer(team.bea, id, 0)
+    expect team.cora.send(Server.deciding.confirm(seen)) fails e and e.code == "changed_elsewhere"
+    expect team.cora.send(Server.deciding.decline(seen)) fails e and e.code == "changed_elsewhere"
+  })
+}
+
+test "a coordinator can't make up the answers that she confirms" {
+  play(() => {
+    team = collective()
+    forged = Answers {
+      offer_id: offer_from("pat", team.star, 510),
+      volunteered: [some(90), none, none],
+    }
+
+    expect team.cora.send(Server.deciding.confirm(Seen.of(forged))) fails e
+      and e.code == "changed_elsewhere"
+  })
+}
+
+test "an offer that has lapsed or been declined can't be confirmed" {
+  play(() => {
+    (team, pat) = (collective(), joined("pat"))
+    (declined, lapsing) =
+      (pat.send(Server.buying.make_offer(team.star, 600)), offer_from("quinn", team.star, 600))
+    team.cora.send(Server.deciding.decline(as_shown(team, declined), "It's promised to a show."))
+    expect pat.send(Server.buying.mine())[0].reply == "It's promised to a show."
+    expect team.cora.send(Server.deciding.confirm(as_shown(team, declined))) fails e
+      and e.message == "That offer has been declined."
+    wait(168h)
+    expect team.cora.send(Server.deciding.confirm(as_shown(team, lapsing))) fails e
+      and e.message == "That offer has lapsed."
+  })
+}
+
+test "taking a quilt down hides it and closes its offers, which putting it back doesn't reopen" {
+  play(() => {
+    (team, pat) = (collective(), joined("pat"))
+    _ = pat.send(Server.buying.make_offer(team.star, 510))
+    team.cora.send(Server.deciding.take_down(team.star))
+    expect pat.send(Server.board.list()).is_empty()
+      and team.cora.send(Server.board.list()).size == 1
+    expect pat.send(Server.buying.make_offer(team.star, 600)) fails e
+      and e.message == "That quilt has been taken down."
+    team.cora.send(Server.deciding.put_back(team.star))
+    expect pat.send(Server.board.list()).size == 1 and statuses(pat) == [:taken_down]
+  })
+}
+
+test "neither a maker nor a buyer can decide anything" {
+  play(() => {
+    (team, pat) = (collective(), joined("pat"))
+    seen = as_shown(team, pat.send(Server.buying.make_offer(team.star, 600)))
+    decisions = [
+      Server.deciding.confirm(seen),
+      Server.deciding.decline(seen),
+      Server.deciding.take_down(team.star),
+      Server.deciding.put_back(team.star),
+    ]
+
+    for decision in decisions {
+      for client in [copy pat, copy team.ann.client] {
+        expect client.send(decision) fails e and e.kind is :forbidden
+      }
+    }
+  })
+}
+
+// ## At the same moment
+
+test "of two offers that are confirmed at once, exactly one buys the quilt" {
+  play(() => {
+    team = collective()
+    seen = ["pat", "quinn"].map(name => as_shown(team, offer_from(name, team.star, 600)))
+    simulate(only: [], () => {
+      replies = tasks.map_index(2, i => team.cora.post_call(Server.deciding.confirm(seen[i])))
+      expect replies.count(reply => reply.status() == 200) == 1
+    })
+  })
+}
+
+test "if a maker backs out or the buyer withdraws as a sale is confirmed, only one side wins" {
+  play(() => {
+    (team, pat) = (collective(), joined("pat"))
+    id = pat.send(Server.buying.make_offer(team.star, 510))
+    answer(team.ann, id, 90)
+    moves = [
+      (copy team.cora, Server.deciding.confirm(as_shown(team, id))),
+      (copy team.ann.client, Server.offers.volunteer(id, Seen.of(some(90)), 0)),
+      (copy pat, Server.buying.withdraw(id)),
+    ]
+
+    simulate(only: [], () => {
+      worked = tasks.map_index(3, i => moves[i].0.post_call(moves[i].1).status() == 200)
+      expect worked[0] == not (worked[1] or worked[2])
+      expect statuses(pat) == [if worked[0] { :accepted } else { :withdrawn }]
+    })
+  })
+}
+
+test "a sale is saved whole and once, even if the server crashes or its disk fails" {
+  play(() => {
+    (team, pat) = (collective(), joined("pat"))
+    id = pat.send(Server.buying.make_offer(team.star, 510))
+    answer(team.ann, id, 90)
+    confirming = Server.deciding.confirm(as_shown(team, id))
+    same_call = team.cora.with_header("idempotency-key", "the-sale")
+    _ = simulate(() => same_call.post_call(confirming))
+    same_call.send(confirming)
+    expect final_shares(team, id) == [some(210), some(220), some(80)]
+      and statuses(pat) == [:accepted]
+  })
+}
