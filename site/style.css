@@ -26,6 +26,8 @@ h2 { font-size: 1.4rem }
 .columns.top { align-items: start }
 .columns.four { --column-width: 8rem; --gap: 1rem }
 form.full-width { max-width: none }
+.stack.tight { --gap: 0.4rem }
+.stack.roomy { --gap: 1.5rem }
 .narrow-card { max-width: 26rem }
 
 .with-aside { display: grid; grid-template-columns: minmax(0, 1fr) 22rem; gap: 2rem; align-items: start }

@@ -1,4 +1,4 @@
-import calls { Seen }
+import calls { Edit, Seen }
 import tasks
 import server/scenarios { anonymous, kill, start, wait }
 import ../share/money { Amount }
@@ -153,14 +153,19 @@ test "if a maker backs out or the buyer withdraws as a sale is confirmed, only o
     (team, pat) = (collective(), joined("pat"))
     id = pat.send(Server.buying.make_offer(team.star, 510))
     answer(team.ann, id, 90)
-    moves = [
-      (copy team.cora, Server.deciding.confirm(as_shown(team, id))),
-      (copy team.ann.client, Server.offers.volunteer(id, Seen.of(some(90)), 0)),
-      (copy pat, Server.buying.withdraw(id)),
-    ]
+    confirming = Server.deciding.confirm(as_shown(team, id))
 
     simulate(only: [], () => {
-      worked = tasks.map_index(3, i => moves[i].0.post_call(moves[i].1).status() == 200)
+      worked = tasks.map_index(3, i => {
+        reply = match i {
+          0 => team.cora.post_call(confirming)
+          1 => team.ann.client.post_call(Server.offers.volunteer(id, Edit.of(some(90), some(0))))
+          else => pat.post_call(Server.buying.withdraw(id))
+        }
+
+        reply.status() == 200
+      })
+
       expect worked[0] == not (worked[1] or worked[2])
       expect statuses(pat) == [if worked[0] { :accepted } else { :withdrawn }]
     })

@@ -1,5 +1,5 @@
 // The collective that the scenes are played in.
-import calls { Seen }
+import calls { Edit, Seen }
 import server/scenarios { TestClient }
 import ../share/description { Description, Title }
 import ../share/money { Amount, Price }
@@ -54,7 +54,7 @@ pub fn offer_from(name: Str, quilt_id: Str, amount: Price) -> Text {
 pub fn answer(by: Maker, offer_id: Str, amount: Amount) {
   lines = by.client.send(Server.offers.one(offer_id)).lines
   mine = lines.first_where(line => line.is_mine) else panic("she has a share")
-  by.client.send(Server.offers.volunteer(offer_id, Seen.of(mine.volunteered), amount))
+  _ = by.client.send(Server.offers.volunteer(offer_id, Edit.of(mine.volunteered, some(amount))))
 }
 
 pub fn volunteered(team: Collective, offer_id: Str) -> List<Amount?> {

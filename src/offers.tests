@@ -1,4 +1,4 @@
-import calls { Seen }
+import calls { Edit }
 import server/scenarios { anonymous, wait }
 import ./account { joined }
 import ./helpers { answer, collective, maker, offer_from, volunteered }
@@ -51,7 +51,7 @@ test "nobody but a quilt's own makers can volunteer, and outsiders can't tell th
   play(() => {
     (team, pat) = (collective(), joined("pat"))
     id = pat.send(Server.buying.make_offer(team.star, 510))
-    conceding = Server.offers.volunteer(id, Seen.of(none), 50)
+    conceding = Server.offers.volunteer(id, Edit.of(none, some(50)))
     expect team.cora.send(conceding) fails e
       and e.message == "Only this quilt's makers can give up a share of it."
     expect anonymous().send(conceding) fails e and e.kind is :signed_out
@@ -69,8 +69,8 @@ test "an answer that arrives late doesn't undo a newer one" {
     team = collective()
     id = offer_from("pat", team.star, 510)
     answer(team.ann, id, 10)
-    expect team.ann.client.send(Server.offers.volunteer(id, Seen.of(none), 90)) fails e
-      and e.message.starts_with("You've changed your answer on another screen.")
+    expect team.ann.client.send(Server.offers.volunteer(id, Edit.of(none, some(90)))) fails e
+      and e.code == "changed_elsewhere"
     expect volunteered(team, id) == [some(10), none, none]
   })
 }

@@ -3,10 +3,12 @@
 //
 // Nothing here sets a password or an address, since whoever can do that can sign in as anyone, and
 // read what's private to them. People choose their own passwords, by a link that's mailed to them.
+import calls
 import fields
-import server/backend { After, Staff, Tx }
+import server/backend { After, Staff, Tx, User }
 import server/members
 import server/password_reset
+import ./access
 import ./account
 import ./account { UserName }
 import ./account_mail
@@ -48,6 +50,12 @@ export query list(staff: Staff) -> List<Person> {
     is_disabled: member.disabled,
     may_change: member.id != staff.id,
   })
+}
+
+// So that a coordinator can arrange payment and delivery.
+export query buyer_email(staff: Staff, offer_id: Text) -> Text {
+  buyer_id = access.case(database.state(), User.of_staff(staff), offer_id).offer.terms.buyer_id
+  database.members().get(buyer_id)?.name else fail calls.not_found()
 }
 
 pub data Maker { key id: Text, name: Text }

@@ -1,5 +1,6 @@
 // An offer as its quilt's makers and the coordinators see it: who has volunteered what, and whether
 // that closes the gap.
+import fields
 import server/backend { User }
 import ../share/money { Amount, Price, Usd }
 import ./access
@@ -21,6 +22,8 @@ pub data Line {
   final_share: Amount?,
   is_mine: Bool,
 }
+
+pub Line is fields.Fields
 
 pub data Tally {
   key id: Text,

@@ -7,6 +7,7 @@ import ./board_screen
 import ./buying_screens
 import ./layout { Frame, Layout }
 import ./listing_screens
+import ./offer_screen
 import ./people_screen
 import ./quilt_screen
 import ./reset_screens

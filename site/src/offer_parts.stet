@@ -1,5 +1,6 @@
 // The pieces that show an offer, both to its buyer and to the collective.
 import ../../src/offer { Status }
+import ../../src/tally { Tally }
 
 table label(status: Status) -> Str {
   :open           => "Waiting for an answer"
@@ -15,6 +16,19 @@ pub view StatusBadge(status: Status) {
   <span class="badge" class.success={status is :accepted} class.warning={status is :open}>
     {label(status)}
   </span>
+}
+
+// The collective is told more about an open offer than its buyer is.
+pub view StageBadge(tally: Tally) {
+  if tally.status is not :open {
+    <StatusBadge status={tally.status}/>
+  } else if tally.is_covered {
+    <span class="badge success">"Ready to confirm"</span>
+  } else if tally.lines.any(line => line.volunteered is none) {
+    <span class="badge warning">"Waiting for makers"</span>
+  } else {
+    <span class="badge danger">"Falls short"</span>
+  }
 }
 
 pub view Quote(words: Str, by: Str) {

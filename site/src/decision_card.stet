@@ -1,0 +1,101 @@
+// Where a coordinator confirms a sale or declines the offer.
+import calls
+import locale
+import widgets/dialog
+import ../../share/money { dollars }
+import ../../src/deciding { Answers }
+import ../../src/people
+import ../../src/tally { Tally }
+
+pub view DecisionCard(tally: Tally) {
+  live answers = Answers {
+    offer_id: tally.id,
+    volunteered: tally.lines.map(line => line.volunteered),
+  }
+
+  live decision = calls.deciding_on(@answers)
+  var is_declining = false
+
+  <div class="card stack">
+    <h2>"Your decision"</h2>
+    <p class="advice">{advice(tally)}</p>
+    if @is_declining {
+      <form on.submit={await Server.deciding.decline(@decision.seen, form)}>
+        <div>
+          <label>
+            "A reply to {tally.buyer}, if you like"
+            <textarea name="reply" rows="3" autofocus></textarea>
+          </label>
+        </div>
+        <small class="muted">
+          "The buyer reads this, so leave out the shares and the answers."
+        </small>
+        <div class="row">
+          <button class="danger">"Decline the offer"</button>
+          <button type="button" on.click={@is_declining = false}>"Cancel"</button>
+        </div>
+      </form>
+    } else {
+      <div class="row">
+        <button
+          class="primary"
+          disabled={not tally.is_covered}
+          on.click={
+            // The question spells out these figures, so they are the ones that she agrees to.
+            shown = calls.Seen.of(@answers)
+            if await dialog.confirm(
+              question(tally),
+              detail: consequences(tally),
+              accept: "Sell it",
+            ) {
+              await Server.deciding.confirm(shown)
+            }
+          }
+        >
+          "Confirm the sale"
+        </button>
+        <button on.click={@is_declining = true}>"Decline…"</button>
+      </div>
+    }
+  </div>
+}
+
+fn advice(tally: Tally) -> Text {
+  silent = tally.lines.filter(line => line.volunteered is none).map(line => line.name)
+  if tally.gap == 0 { return "No answers are needed." }
+  if silent.is_empty() and tally.is_covered { return "Every maker has answered." }
+  if silent.is_empty() {
+    return "Every maker has answered, and between them they could go down to {dollars(tally.quilt.price - tally.volunteered)}."
+  }
+
+  waiting = "There's no answer yet from {locale.list(silent)}."
+  if tally.is_covered {
+    "{waiting} If you confirm now, the others bear the whole gap."
+  } else {
+    waiting
+  }
+}
+
+fn question(tally: Tally) -> Text {
+  "Sell {tally.quilt.description.title} to {tally.buyer} for {dollars(tally.amount)}?"
+}
+
+fn consequences(tally: Tally) -> Text {
+  payments =
+    tally.lines.filter_map(line => line.final_share.map(paid => "{line.name} {dollars(paid)}"))
+  "The collective will owe {locale.list(payments)}. Any other offers will close. This can't be undone."
+}
+
+pub view SoldCard(tally: Tally) {
+  live address = Server.people.buyer_email(tally.id)
+
+  <div class="card stack">
+    <h2>"Sold"</h2>
+    if @address is some(address) {
+      <p class="prose">
+        "To arrange payment and delivery, write to {tally.buyer} at "
+        <a href="mailto:{address}">{address}</a>"."
+      </p>
+    }
+  </div>
+}

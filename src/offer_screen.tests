@@ -1,0 +1,134 @@
+// An offer's screen, as its makers and the coordinator use it.
+import test_tabs { BrowserTab, css }
+import server/scenarios { becomes_true, wait }
+import ./account { joined }
+import ./helpers { answer, collective, offer_from, statuses, volunteered }
+import ./main { play }
+import ./buying
+import ./people
+
+with scenarios, test_tabs
+
+fn column(tab: BrowserTab, number: Int) -> List<Text> {
+  tab.texts(css(".breakdown tbody td:nth-child({number})"))
+}
+
+fn volunteer(tab: BrowserTab, amount: Str) {
+  tab.type("The most you would give up", amount)
+  tab.click("Save my answer")
+}
+
+test "three makers close the gap, the coordinator confirms, and the buyer is told" {
+  play(() => {
+    (team, pat) = (collective(), joined("pat"))
+    screen = "/offers/{pat.send(Server.buying.make_offer(team.star, 510))}"
+    (office, buyer) = (team.cora.open_tab(screen), pat.open_tab("/my-offers"))
+    volunteer(team.ann.client.open_tab(screen), "40")
+    wait(2s)
+    expect office.texts(css(".verdict")) == ["$50 short of closing the gap."]
+    expect office.is_visible("There's no answer yet from Bea and Cy.")
+    expect column(office, 3) == ["$40", "No answer", "No answer"]
+      and column(office, 5) == ["—", "—", "—"]
+    expect office.is_disabled("Confirm the sale") and not office.is_visible("Your answer")
+
+    volunteer(team.bea.client.open_tab(screen), "0")
+    cy = team.cy.client.open_tab(screen)
+    volunteer(cy, "80")
+    wait(2s)
+    expect not cy.is_visible("Confirm the sale")
+    expect office.texts(css(".stats dd")) == ["$600", "$510", "$90", "$120"]
+    expect office.texts(css(".verdict")) == ["The gap is closed, with $30 to spare."]
+    expect column(office, 2) == ["$300", "$220", "$80"]
+      and column(office, 4) == ["$30", "$0", "$60"]
+    expect buyer.is_visible("Waiting for an answer")
+
+    office.click("Confirm the sale")
+    expect office.has_text(css("dialog"), "The collective will owe Ann $270, Bea $220, and Cy $20.")
+    office.click("Sell it")
+    expect office.is_visible("pat@example.com")
+    expect becomes_true(5s, () => buyer.is_visible("Accepted") and cy.is_visible("Final share"))
+    expect column(cy, 5) == ["$270", "$220", "$20"] and not cy.is_visible("Save my answer")
+  })
+}
+
+test "the strip has a patch for each concession, and a pin at the gap" {
+  play(() => {
+    team = collective()
+    id = offer_from("pat", team.star, 510)
+    answer(team.ann, id, 45)
+    tab = team.cora.open_tab("/offers/{id}")
+    expect tab.attribute(css(".patch"), "style") == "width: 50%;"
+    expect tab.attribute(css(".pin"), "style") == "left: 100%;"
+
+    answer(team.cy, id, 75)
+    wait(2s)
+    expect tab.attribute(css(".patch.fabric-0"), "style") == "width: 37.5%;"
+    expect tab.attribute(css(".patch.fabric-2"), "style") == "width: 62.5%;"
+    expect tab.attribute(css(".pin"), "style") == "left: 75%;"
+  })
+}
+
+test "a maker sees what an answer would mean before she saves it" {
+  play(() => {
+    team = collective()
+    id = offer_from("pat", team.star, 510)
+    answer(team.ann, id, 40)
+    tab = team.bea.client.open_tab("/offers/{id}")
+    tab.click("In line with my share, $33")
+    expect tab.texts(css("output"))
+      == ["That leaves $17 for the others to find. You'd never be paid less than $187."]
+    tab.type("The most you would give up", "80")
+    expect tab.texts(css("output"))
+      == ["As the answers stand, you'd be paid $160. You'd never be paid less than $140."]
+    expect volunteered(team, id) == [some(40), none, none]
+
+    volunteer(tab, "221")
+    expect tab.is_visible("You can't give up more than your share of $220.")
+    tab.click("Close the gap, $50")
+    tab.click("Save my answer")
+    expect tab.texts(css(".verdict")) == ["The gap is closed exactly."]
+    expect tab.is_visible("Close the gap, $50")
+    volunteer(tab, "20")
+    expect volunteered(team, id) == [some(40), some(20), none]
+  })
+}
+
+test "if an answer changes while the coordinator is being asked, she has to look again" {
+  play(() => {
+    (team, pat) = (collective(), joined("pat"))
+    id = pat.send(Server.buying.make_offer(team.star, 510))
+    answer(team.ann, id, 90)
+    answer(team.bea, id, 90)
+    office = team.cora.open_tab("/offers/{id}")
+    expect office.is_visible(
+      "There's no answer yet from Cy. If you confirm now, the others bear the whole gap."
+    )
+    office.click("Confirm the sale")
+    answer(team.bea, id, 0)
+    wait(each(0s, 2s))
+    office.click("Sell it")
+    expect statuses(pat) == [:open] and office.has_text(css("body"), "changed")
+
+    office.click("Confirm the sale")
+    office.click("Sell it")
+    expect column(office, 5) == ["$210", "$220", "$80"] and statuses(pat) == [:accepted]
+  })
+}
+
+test "the coordinator declines an offer that falls short, and the buyer reads her reply" {
+  play(() => {
+    (team, pat) = (collective(), joined("pat"))
+    id = pat.send(Server.buying.make_offer(team.star, 400))
+    for maker in [copy team.ann, copy team.bea, copy team.cy] { answer(maker, id, 25) }
+    office = team.cora.open_tab("/offers/{id}")
+    expect office.is_visible(
+      "Every maker has answered, and between them they could go down to $525."
+    )
+    office.click("Decline…")
+    office.type("A reply to pat, if you like", "Could you come up a little?")
+    office.click("Decline the offer")
+    buyer = pat.open_tab("/quilts/{team.star}")
+    expect buyer.is_visible("Declined") and buyer.is_visible("Could you come up a little?")
+    expect pat.send(Server.people.buyer_email(id)) fails e and e.kind is :forbidden
+  })
+}
