@@ -11,6 +11,10 @@ import ./state { Quilt, Sale, State }
 
 pub fn is_coordinator(user: User) -> Bool { user.role >= Role.coordinator.rank() }
 
+fn check_in_collective(user: User) {
+  if user.role < Role.maker.rank() { fail calls.forbidden("That's only for the collective.") }
+}
+
 // ## Quilts
 
 // Anyone may see any quilt, so that a link to one still works after it has been taken down.
@@ -82,6 +86,10 @@ pub fn books(db: State, user: User, quilt_id: Str) -> Books {
   find_books(db, user, quilt_id) else fail calls.not_found()
 }
 
+pub fn Books.offer_ids(self, db: State) -> List<Text> {
+  db.offers.all_with_key(it => it.quilt, @reader.owner).keys()
+}
+
 pub fn Books.sale(self, db: State) -> Sale? {
   stored = try db.sales.get(@reader.owner)
   stored.read(@reader)
@@ -104,6 +112,12 @@ pub fn find_case(db: State, user: User, id: Str) -> Case? {
 // An outsider gets the same refusal whether or not there's such an offer.
 pub fn case(db: State, user: User, id: Str) -> Case {
   find_case(db, user, id) else fail calls.not_found()
+}
+
+// Every offer whose quilt's books the user may see, oldest first.
+pub fn cases(db: State, user: User) -> List<Case> {
+  check_in_collective(user)
+  db.offers.all().keys().filter_map(id => find_case(db, user, id))
 }
 
 // What a maker has volunteered for this offer, or none if she hasn't answered.

@@ -1,16 +1,26 @@
 // The private side of a quilt, for its makers and the coordinators.
-import server/backend { User }
+import server/backend { Now, User }
 import ../share/money { Price }
 import ./access
 import ./account
 import ./state { State }
+import ./tally { Tally }
 
 pub data NamedShare { key maker_id: Text, name: Text, work: Text, amount: Price }
-pub data QuiltBooks { shares: List<NamedShare>, are_shares_fixed: Bool }
+
+// `offers` has the ones that are open, or the one that was accepted.
+pub data QuiltBooks { shares: List<NamedShare>, are_shares_fixed: Bool, offers: List<Tally> }
 
 // Returns none for anyone who may only see the board.
-export query of_quilt(user: User?, db: State, id: Text) -> QuiltBooks? by anyone {
-  books = try access.find_books(db, try user, id)
+export query of_quilt(user: User?, db: State, now: Now, id: Text) -> QuiltBooks? by anyone {
+  insider = try user
+  books = try access.find_books(db, insider, id)
+  var offers = List<Tally>()
+  for offer_id in books.offer_ids(db) {
+    case = try access.find_case(db, insider, offer_id)
+    if case.offer.status_at(now) is :open | :accepted { offers.push(Tally(db, insider, case, now)) }
+  }
+
   QuiltBooks {
     shares: books.shares.map(share => NamedShare {
       maker_id: share.maker_id,
@@ -19,5 +29,6 @@ export query of_quilt(user: User?, db: State, id: Text) -> QuiltBooks? by anyone
       amount: share.amount,
     }),
     are_shares_fixed: db.has_had_offer(id),
+    offers,
   }
 }

@@ -1,11 +1,56 @@
 // How the collective weighs an offer: each maker says what she would give up for it.
 import calls { Edit }
+import fields
 import server/backend { Now, Tx, User }
 import server/private_rows { Private }
-import ../share/money { Amount, dollars }
+import ../share/money { Amount, Price, dollars }
 import ./access
+import ./access { Case }
+import ./account
+import ./offer { Status }
 import ./state { State }
 import ./tally { Tally }
+
+pub data PastOffer {
+  key id: Text,
+  title: Text,
+  buyer: Text,
+  amount: Price,
+  made_at: Moment,
+  status: Status,
+}
+
+pub PastOffer is fields.Fields
+
+// The ones that will lapse soonest come first.
+export query open(user: User, db: State, now: Now) -> List<Tally> {
+  var cases = access.cases(db, user)
+  cases.retain(case => case.offer.is_open_at(now))
+  cases.map(case => Tally(db, user, case, now))
+}
+
+export query my_turns(user: User, db: State, now: Now) -> Int {
+  open(user, db, now).count(it => it.is_my_turn)
+}
+
+// The newest come first.
+export query past(user: User, db: State, now: Now) -> List<PastOffer> {
+  var cases = access.cases(db, user)
+  cases.retain(case => not case.offer.is_open_at(now))
+  cases.map(case => PastOffer(db, case, now)).reversed()
+}
+
+fn PastOffer.new(db: State, case: Case, now: Moment) -> PastOffer {
+  terms = case.offer.terms
+  PastOffer {
+    id: case.id,
+    title: access.quilt(db, terms.quilt_id).description.title,
+    buyer: account.name_of(db, terms.buyer_id),
+    amount: terms.amount,
+    made_at: terms.made_at,
+    status: case.offer.status_at(now),
+  }
+}
 
 export query one(user: User, db: State, now: Now, id: Text) -> Tally {
   Tally(db, user, access.case(db, user, id), now)

@@ -39,6 +39,7 @@ pub data Tally {
   gap: Usd,
   volunteered: Usd,
   is_covered: Bool,
+  is_my_turn: Bool,
 }
 
 // What the makers would be paid if the offer were accepted now.
@@ -77,8 +78,22 @@ pub fn Tally.new(db: State, user: User, case: Case, now: Moment) -> Tally {
     gap: quilt.price - terms.amount,
     volunteered: lines.sum(line => line.volunteered else 0),
     is_covered: paid is not none,
+    is_my_turn: status is :open
+      and is_turn_of(
+        user,
+        lines,
+        is_covered: paid is not none,
+        has_gap: quilt.price > terms.amount,
+      ),
     lines,
   }
+}
+
+// A maker is asked until she answers. A coordinator is asked once there's something to decide.
+fn is_turn_of(user: User, lines: [Line], is_covered: Bool, has_gap: Bool) -> Bool {
+  silent = lines.filter(line => line.volunteered is none)
+  (has_gap and silent.any(line => line.is_mine))
+    or (access.is_coordinator(user) and (is_covered or silent.is_empty()))
 }
 
 fn lines_of(db: State, user: User, case: Case, paid: List<Payout>?) -> List<Line> {

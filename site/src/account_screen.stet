@@ -6,14 +6,14 @@ import ../../src/account { UserName }
 import ./layout { Field, Shell }
 import ./sign_in { SignInForm }
 
-// Signing in loads this screen afresh, and it then moves on to the board.
+// Signing in loads this screen afresh, and it then moves on. The collective begins with its offers.
 view SignInScreen() at "/sign-in" in Shell {
   live me = await Server.account.me()
 
   task move_on {
     run while @me is not none
 
-    router.replace("/")
+    router.replace(if @me?.role is some(:buyer) { "/" } else { "/offers" })
   }
 
   <title>"Welcome"</title>

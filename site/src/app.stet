@@ -8,6 +8,7 @@ import ./buying_screens
 import ./layout { Frame, Layout }
 import ./listing_screens
 import ./offer_screen
+import ./offers_screen
 import ./people_screen
 import ./quilt_screen
 import ./reset_screens

@@ -5,6 +5,7 @@ import router
 import widgets/dialog
 import widgets/toasts
 import ../../src/account { Me }
+import ../../src/offers
 import ./sign_in { SignInAgain }
 
 // Goes around every screen, including the error page, so it can't await anything.
@@ -45,6 +46,10 @@ pub view Frame(me: Me?, children: view()) {
             <a href="/my-offers" aria-current={if @section == "my-offers" { "page" }}>
               <Icon name={icons.tag}/>"My offers"
             </a>
+          } else {
+            <a href="/offers" aria-current={if @section == "offers" { "page" }}>
+              <Icon name={icons.tag}/>"Offers"<TurnCount/>
+            </a>
           }
           if person.role is :coordinator {
             <a href="/people" aria-current={if @section == "people" { "page" }}>
@@ -62,6 +67,14 @@ pub view Frame(me: Me?, children: view()) {
     </header>
     <main class="flow">children()</main>
   </div>
+}
+
+view TurnCount() {
+  live turns = Server.offers.my_turns()
+
+  if @turns is some(count) and count > 0 {
+    <span class="badge primary" title="Waiting for you">{count}</span>
+  }
 }
 
 view Emblem() {

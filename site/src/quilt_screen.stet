@@ -1,12 +1,11 @@
 // One quilt. What's under its description depends on who is looking.
-import avatar { Avatar }
-import icons { Icon }
 import ../../share/money { dollars }
 import ../../src/account
 import ../../src/board
-import ../../src/books { QuiltBooks }
+import ../../src/books
 import ./buying_screens { BuyerPanel }
 import ./layout { Shell }
+import ./quilt_books { CoordinatorButtons, OffersCard, SharesCard }
 import ./quilt_parts { AvailabilityBadge, Picture, pattern_and_size }
 import ./sign_in { SignInForm }
 
@@ -30,14 +29,13 @@ view QuiltScreen(id: Text) at "/quilts/{id}" in Shell {
         <AvailabilityBadge availability={@quilt.availability}/>
       </div>
       if not @about.story.is_blank() { <p class="prose">{@about.story}</p> }
-      if @me?.role is some(:coordinator) {
-        <div class="row">
-          <a class="button" href="/quilts/{id}/edit"><Icon name={icons.pencil}/>"Edit"</a>
-        </div>
-      }
+      if @me?.role is some(:coordinator) { <CoordinatorButtons quilt={@quilt}/> }
       if @me?.role is some(:buyer) { <BuyerPanel quilt={@quilt}/> }
       if @me is none and @quilt.availability is :for_sale { <VisitorPanel/> }
-      if @opened is some(inside) { <SharesCard inside={inside}/> }
+      if @opened is some(inside) {
+        <OffersCard inside={inside}/>
+        <SharesCard inside={inside}/>
+      }
     </div>
   </div>
 }
@@ -53,22 +51,4 @@ view VisitorPanel() {
       <button class="primary" on.click={@is_signing_in = true}>"Sign in to make an offer"</button>
     </div>
   }
-}
-
-view SharesCard(inside: QuiltBooks) {
-  <div class="card stack">
-    <div class="row">
-      <h2>"Shares"</h2>
-      <small class="muted end with-icon"><Icon name={icons.eye_off}/>"Hidden from buyers"</small>
-    </div>
-    <ul class="list shares">
-      for share in inside.shares {
-        <li>
-          <Avatar name={share.name}/>
-          <div>{share.name}<small>{share.work}</small></div>
-          <strong class="number">{dollars(share.amount)}</strong>
-        </li>
-      }
-    </ul>
-  </div>
 }
