@@ -48,7 +48,8 @@ fn set_up_users(name: Str) -> Customer {
     people: [buyer],
     staff: [copy admin, copy maker],
     staff_only: [
-      "/_calls/people/*", "/_calls/listings/*", "/_calls/offers/*", "/_calls/deciding/*",
+      "/_calls/people/*", "/_calls/listings/*", "/_calls/offers/*", "/_calls/sales/*",
+      "/_calls/deciding/*",
     ],
     refused: [
       (signed_out, "/_calls/account/my_name"),

@@ -50,6 +50,9 @@ pub view Frame(me: Me?, children: view()) {
             <a href="/offers" aria-current={if @section == "offers" { "page" }}>
               <Icon name={icons.tag}/>"Offers"<TurnCount/>
             </a>
+            <a href="/sales" aria-current={if @section == "sales" { "page" }}>
+              <Icon name={icons.hand_coins}/>"Sales"
+            </a>
           }
           if person.role is :coordinator {
             <a href="/people" aria-current={if @section == "people" { "page" }}>

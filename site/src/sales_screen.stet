@@ -1,0 +1,96 @@
+// What each maker is owed for the quilts that have been sold.
+import browser
+import csv
+import icons { Icon }
+import locale
+import time
+import extra/data_table { DataTable }
+import ../../share/money { dollars }
+import ../../src/account
+import ../../src/sales { Earning }
+import ./layout { Shell }
+
+view SalesScreen() at "/sales" in Shell {
+  live earnings = await Server.sales.earnings()
+  live me = await Server.account.me()
+  live is_coordinator = @me?.role is some(:coordinator)
+  live columns = [
+    data_table.column("title", "Quilt"),
+    data_table.column("maker", "Maker", filter: @is_coordinator, hidden: not @is_coordinator),
+    data_table.column("sold_at", "Sold"),
+    data_table.column("sale_price", "Sale price"),
+    data_table.column("share", "Listed share"),
+    data_table.column("given_up", "Given up"),
+    data_table.column("final_share", "Final share"),
+  ]
+  live table = data_table.table(@earnings, row => "{row.offer_id} {row.maker_id}", @columns)
+
+  <title>"Sales"</title>
+  <header>
+    <hgroup>
+      <h1>"Sales"</h1>
+      <p>
+        if @is_coordinator {
+          "Each maker's part of each sale. Filter by maker to see her totals."
+        } else {
+          "Your part of each quilt that has been sold."
+        }
+      </p>
+    </hgroup>
+  </header>
+  if @earnings.is_empty() {
+    <p class="empty">"Nothing has been sold yet. Confirmed sales will be listed here."</p>
+  } else {
+    <Totals rows={@table.matching_rows()}/>
+    <DataTable table={@table} label="Final shares">
+      view buttons() {
+        <button on.click={Files.download(File([spreadsheet(@table.matching_rows())], "sales.csv"))}>
+          <Icon name={icons.download}/>"Download"
+        </button>
+      }
+      view cell(row, field) {
+        match field {
+          "title" => <a class="row-link" href="/offers/{row.offer_id}">{row.title}</a>
+          "maker" => "{row.maker}"
+          "sold_at" => "{locale.moment_date(row.sold_at)}"
+          "sale_price" => "{dollars(row.sale_price)}"
+          "share" => "{dollars(row.share)}"
+          "given_up" => "{dollars(row.given_up)}"
+          else => <strong>{dollars(row.final_share)}</strong>
+        }
+      }
+    </DataTable>
+  }
+}
+
+view Totals(rows: List<Earning>) {
+  <div class="card">
+    <dl class="stats">
+      <div><dt>"Quilts sold"</dt><dd>{Set.of(rows.map(row => row.offer_id)).size}</dd></div>
+      <div><dt>"Listed shares"</dt><dd>{dollars(rows.sum(row => row.share))}</dd></div>
+      <div><dt>"Given up"</dt><dd>{dollars(rows.sum(row => row.given_up))}</dd></div>
+      <div><dt>"Final shares"</dt><dd>{dollars(rows.sum(row => row.final_share))}</dd></div>
+    </dl>
+  </div>
+}
+
+fn spreadsheet(rows: [Earning]) -> Text {
+  var sheet = csv.Writer.for_people(',', [:words, :words])
+  sheet.write_row([
+    "Quilt", "Maker", "Sold", "Sale price", "Listed share", "Given up", "Final share",
+  ])
+  for row in rows {
+    day = locale.local_date(row.sold_at) else time.date(row.sold_at)
+    sheet.write_row([
+      row.title,
+      row.maker,
+      "{day}",
+      "{row.sale_price}",
+      "{row.share}",
+      "{row.given_up}",
+      "{row.final_share}",
+    ])
+  }
+
+  "\u{feff}{sheet.take_text()}"  // Without that mark, Excel garbles accents.
+}

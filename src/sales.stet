@@ -1,0 +1,56 @@
+// What the collective owes its makers for the quilts that it has sold.
+import fields
+import server/backend { User }
+import ../share/money { Amount, Price, Usd }
+import ./access
+import ./access { Case }
+import ./account
+import ./state { State }
+
+// One maker's part of one sale.
+pub data Earning {
+  offer_id: Text,
+  maker_id: Text,
+  maker: Text,
+  title: Text,
+  sold_at: Moment,
+  sale_price: Price,
+  share: Price,
+  given_up: Usd,
+  final_share: Amount,
+}
+
+pub Earning is fields.Fields
+
+// A maker gets her own, and a coordinator gets everyone's. The newest come first.
+export query earnings(user: User, db: State) -> List<Earning> {
+  var all = List<Earning>()
+  for case in access.cases(db, user) {
+    if case.offer.status is :accepted { all.append(earnings_from(db, case)) }
+  }
+
+  all.retain(earning => earning.maker_id == user.id or access.is_coordinator(user))
+  all.sorted_by(earning => -earning.sold_at.ms())
+}
+
+fn earnings_from(db: State, case: Case) -> List<Earning> {
+  sale = case.books.sale(db) else panic("only a sale makes an offer accepted")
+  title = access.quilt(db, case.offer.terms.quilt_id).description.title
+  var earned = List<Earning>()
+  for i, payout in sale.payouts {
+    share = case.books.shares[i].amount
+    earned.push(Earning {
+      offer_id: case.id,
+      maker_id: payout.maker_id,
+      maker: account.name_of(db, payout.maker_id),
+      title,
+      sold_at: sale.sold_at,
+      sale_price: case.offer.terms.amount,
+      share,
+      given_up: share - payout.amount,
+      final_share: payout.amount,
+    })
+  }
+
+  earned
+}

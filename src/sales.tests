@@ -1,0 +1,56 @@
+import test_tabs { css }
+import server/scenarios { wait }
+import ./account { joined }
+import ./helpers { Collective, answer, as_shown, collective, listing, maker, offer_from, pieced }
+import ./main { play }
+import ./listings
+import ./deciding
+
+with scenarios, test_tabs
+
+// Geese is offered for first and sold last, and a third offer is covered but never confirmed.
+fn after_two_sales() -> Collective {
+  team = collective()
+  geese = team.cora.send(Server.listings.add(listing("Geese", [pieced(team.ann, 200)])))
+  cabin = team.cora.send(Server.listings.add(listing("Cabin", [pieced(team.ann, 900)])))
+  (for_geese, for_star) = (offer_from("pat", geese, 187.50), offer_from("quinn", team.star, 510))
+  answer(team.ann, offer_from("rae", cabin, 800), 100)
+  answer(team.ann, for_geese, 20)
+  answer(team.ann, for_star, 40)
+  answer(team.cy, for_star, 80)
+  team.cora.send(Server.deciding.confirm(as_shown(team, for_star)))
+  wait(24h)
+  team.cora.send(Server.deciding.confirm(as_shown(team, for_geese)))
+  team
+}
+
+test "a maker sees her own part of each sale, newest first, with its totals" {
+  play(() => {
+    tab = after_two_sales().ann.client.open_tab("/sales")
+    expect tab.texts(css(".stats dd")) == ["2", "$500", "$42.50", "$457.50"]
+    expect tab.texts(css("tbody tr:first-child td"))
+      == ["Geese", "Mar 2, 2027", "$187.50", "$200", "$12.50", "$187.50"]
+    expect tab.texts(css("tbody strong")) == ["$187.50", "$270"]
+  })
+}
+
+test "a coordinator sees everyone's, narrows them to one maker, and downloads those" {
+  play(() => {
+    tab = after_two_sales().cora.open_tab("/sales")
+    expect tab.texts(css(".stats dd")) == ["2", "$800", "$102.50", "$697.50"]
+    tab.type("Search", "Cy")
+    wait(1s)
+    expect tab.texts(css(".stats dd")) == ["1", "$80", "$60", "$20"]
+    tab.click("Download")
+    expect tab.downloads()[0].text().lines()[1..]
+      == ["Evening Star,Cy,2027-03-01,510.00,80.00,60.00,20.00"]
+  })
+}
+
+test "a maker with no sales has none to see, and a buyer is refused" {
+  play(() => {
+    _ = after_two_sales()
+    expect maker("Di").client.open_tab("/sales").has_text(css("main"), "Nothing has been sold yet.")
+    expect joined("sam").send(Server.sales.earnings()) fails e and e.kind is :forbidden
+  })
+}
