@@ -87,6 +87,7 @@ data Invitation { name: UserName, email: Text, role: Role }
 Invitation is backend.Change {
   fn save(self, staff: Staff, edit db: State, edit tx: Tx) {
     member = password_reset.invite(edit tx, @email, members.as_staff(staff), database)
+    check_may_become(db, staff, tx.now, member.id, @role)  // This may be a second invitation.
     members.set_role(edit tx, member.id, @role.rank(), members.as_staff(staff), database)
     db.names.put(member.id, @name)
   }
@@ -94,11 +95,18 @@ Invitation is backend.Change {
 
 // Removes someone who hasn't accepted, which ends their link and frees their address.
 export mutation withdraw(staff: Staff, edit db: State, edit tx: Tx, id: Text) {
+  if has_share(db, staff, id) {
+    fail calls.invalid(
+      "{account.name_of(db, id)} has a share in a quilt, so the account has to stay."
+    )
+  }
+
   members.withdraw_invitation(edit tx, id, members.as_staff(staff), database)
   db.names.remove(id)
 }
 
-export mutation set_role(staff: Staff, edit _db: State, edit tx: Tx, id: Text, role: Role) {
+export mutation set_role(staff: Staff, edit db: State, edit tx: Tx, id: Text, role: Role) {
+  check_may_become(db, staff, tx.now, id, role)
   members.set_role(edit tx, id, role.rank(), members.as_staff(staff), database)
 }
 
@@ -115,4 +123,23 @@ export mutation set_disabled(
   } else {
     members.enable(edit tx, id, members.as_staff(staff), database)
   }
+}
+
+// Keeps anyone from being on both sides of an offer.
+fn check_may_become(db: State, staff: Staff, now: Moment, id: Str, role: Role) {
+  name = account.name_of(db, id)
+  if role is :buyer and has_share(db, staff, id) {
+    fail calls.invalid("{name} has a share in a quilt, so can't be made a buyer.")
+  }
+
+  if role is not :buyer and db.has_open_offer(id, now) {
+    fail calls.invalid("{name} has an open offer, so has to stay a buyer until that's settled.")
+  }
+}
+
+fn has_share(db: State, staff: Staff, id: Str) -> Bool {
+  db.quilts.all().keys().any(quilt_id => {
+    access.find_books(db, User.of_staff(staff), quilt_id) is some(books)
+      and books.shares.any(share => share.maker_id == id)
+  })
 }

@@ -1,10 +1,15 @@
 import test_tabs { open_tab }
 import server/scenarios { TestClient, anonymous, checkpoint }
 import ./account { mailed_code, signed_in }
+import ./helpers { answer, as_shown, collective, listing, maker, offer_from }
+import ./listings { ShareLine }
 import ./main { play }
 import ./people
 import ./reset
 import ./roles { Role }
+import ./buying
+import ./deciding
+import ./sales
 
 // Returns someone whom the first coordinator has invited, and their account's id.
 pub fn invited(name: Str, role: Role = :buyer) -> (TestClient, Text) {
@@ -58,5 +63,47 @@ test "a coordinator can disable another, even the first, but not herself" with s
     ann.send(Server.people.set_disabled(id_of(ann, "admin"), true))
     expect first.send(Server.people.list()) fails e and e.kind is :signed_out
     expect ann.send(Server.people.set_disabled(ann_id, true)) fails e and e.kind is :forbidden
+  })
+}
+
+test "someone who has a share can't be made a buyer or removed, even before she has accepted"
+    with scenarios {
+  play(() => {
+    team = collective()
+    refusal = "has a share in a quilt"
+    expect team.cora.send(Server.people.set_role(team.ann.id, :buyer)) fails e
+      and e.message.contains(refusal)
+    team.cora.send(Server.people.set_role(maker("Di").id, :buyer))
+
+    team.cora.send(Server.people.invite("Eve", "eve@example.com", :maker))
+    eve = id_of(team.cora, "eve")
+    _ = team.cora.send(Server.listings.add(listing("Geese", [
+      ShareLine { maker_id: eve, amount: 90, bound: true },
+    ])))
+    expect team.cora.send(Server.people.withdraw(eve)) fails e and e.message.contains(refusal)
+    expect team.cora.send(Server.people.invite("Eve", "eve@example.com", :buyer)) fails e
+      and e.message.contains(refusal)
+  })
+}
+
+test "a buyer can't be let into the collective while she has an open offer" with scenarios {
+  play(() => {
+    (team, (pat, pat_id)) = (collective(), invited("Pat"))
+    offer_id = pat.send(Server.buying.make_offer(team.star, 510))
+    promoting = Server.people.set_role(pat_id, each(:maker, :coordinator))
+    expect team.cora.send(promoting) fails e and e.message.starts_with("Pat has an open offer")
+    pat.send(Server.buying.withdraw(offer_id))
+    team.cora.send(promoting)
+  })
+}
+
+test "what a maker has volunteered still stands if her account is disabled" with scenarios {
+  play(() => {
+    team = collective()
+    offer_id = offer_from("pat", team.star, 510)
+    answer(team.ann, offer_id, 90)
+    team.cora.send(Server.people.set_disabled(team.ann.id, true))
+    team.cora.send(Server.deciding.confirm(as_shown(team, offer_id)))
+    expect team.cora.send(Server.sales.earnings()).map(it => it.final_share) == [210, 220, 80]
   })
 }

@@ -169,3 +169,7 @@ pub State is saved_state.Stored {
 pub fn State.has_had_offer(self, quilt_id: Str) -> Bool {
   @offers.count_by(it => it.quilt, quilt_id) > 0
 }
+
+pub fn State.has_open_offer(self, buyer_id: Str, now: Moment) -> Bool {
+  @offers.all_with_key(it => it.buyer, buyer_id).values().any(offer => offer.is_open_at(now))
+}
