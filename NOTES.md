@@ -58,3 +58,6 @@ The brief leaves these open. Each has the answer that the app gives today.
 - Someone who has a share in a quilt can't be made a buyer, and a buyer who has an open offer can't
   be given another role.
 - If a maker's account is disabled, her shares and what she has volunteered still stand.
+- Makers are emailed when a lower offer needs their answer, and when their quilt sells. Coordinators
+  are emailed when an offer's gap is closed or every maker has answered. A buyer is emailed when a
+  coordinator closes their offer, but not when it lapses. No email quotes a share or a concession.

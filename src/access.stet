@@ -62,7 +62,8 @@ pub fn check_open(saved: Offer, now: Moment) {
 
 // ## A quilt's books
 
-// The private side of one quilt. Only `find_books` makes one, and nothing else can open those rows.
+// The private side of one quilt. Only `find_books` makes one, and no query can open those rows
+// without it.
 pub check Books { reader: Reader, pub readonly shares: Shares }
 
 // Returns none unless the user is a coordinator, or one of this quilt's makers.

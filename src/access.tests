@@ -5,6 +5,8 @@ import ./account { joined, signed_in }
 import ./helpers { Maker, answer, listing, pieced }
 import ./main { play }
 import ./people { invited }
+import ./roles { Role }
+import ./secrets { try_to_decide }
 import ./listings
 import ./buying
 
@@ -32,6 +34,7 @@ test "only a coordinator can tell what someone's email address is" with scenario
       () => admin.post_call(Server.people.invite("Ann", "ann@example.com", :maker)),
       () => admin.post_call(Server.people.invite("Ann", "amy@example.com", :maker)),
     )
+    try_to_decide(bo, "no-such-offer", [])
   })
 }
 
@@ -41,6 +44,8 @@ fn set_up_users(name: Str) -> Customer {
   expect signed_out.post("/_calls/sign_out", "").status() == 204
   ((maker, maker_id), (leaver, leaver_id)) =
     (invited("maker-{name}", :maker), invited("left-{name}", :coordinator))
+  (_, newcomer_id) = invited("new-{name}")
+  for role in Role.all { admin.send(Server.people.set_role(newcomer_id, role)) }
   piecer = Maker { client: maker, id: maker_id }
   star = admin.send(Server.listings.add(listing("Star", [pieced(piecer, 300)])))
   answer(piecer, buyer.send(Server.buying.make_offer(star, 250, "A note from {name}")), 60)

@@ -4,6 +4,7 @@ import server/backend { Now, Tx, User }
 import ../share/money { Price, dollars }
 import ./access
 import ./board { BoardQuilt }
+import ./notices
 import ./offer { Note, Offer, Status, Terms, offer_lifetime }
 import ./state { State }
 
@@ -72,6 +73,12 @@ export mutation make_offer(
   }
 
   db.offers.insert(id, Offer { terms })
+  if amount < quilt.price {
+    notices.tell_makers(db, edit tx, quilt_id, id, :answer_wanted)
+  } else {
+    notices.tell_coordinators(edit tx, id)
+  }
+
   id
 }
 

@@ -5,7 +5,9 @@ import server/private_rows { Private }
 import ../share/money { Amount }
 import ./access
 import ./access { Case }
+import ./notices
 import ./offer { Note, Offer, Status }
+import ./rules
 import ./state { Quilt, Sale, State }
 import ./tally
 
@@ -20,12 +22,14 @@ export mutation confirm(staff: Staff, edit db: State, edit tx: Tx, seen: Seen<An
     else fail calls.invalid("The makers haven't volunteered enough to close the gap.")
 
   sale = Sale { offer_id: case.id, sold_at: tx.now, payouts }
+  prove rules.keeps_to_concessions(db, private_rows.read_as(quilt_id), sale)
   db.sales.insert(quilt_id, Private(quilt_id, sale))
   db.quilts.put(quilt_id, Quilt { ..quilt, availability: :sold })
 
   // This offer is closed along with its rivals, and then marked as the one that was accepted.
-  close_open_offers(edit db, tx.now, quilt_id, :sold_elsewhere)
+  close_open_offers(edit db, edit tx, quilt_id, :sold_elsewhere)
   db.offers.put(case.id, Offer { ..case.offer, status: :accepted })
+  notices.tell_makers(db, edit tx, quilt_id, case.id, :sale_made)
 }
 
 export mutation decline(
@@ -37,12 +41,13 @@ export mutation decline(
 ) {
   case = case_as_seen(db, staff, tx.now, seen)
   db.offers.put(case.id, Offer { ..case.offer, status: :declined, reply })
+  notices.tell(edit tx, case.offer.terms.buyer_id, case.id, :offer_closed)
 }
 
 export mutation take_down(_: Staff, edit db: State, edit tx: Tx, id: Text) {
   quilt = access.quilt_for_sale(db, id)
   db.quilts.put(id, Quilt { ..quilt, availability: :taken_down })
-  close_open_offers(edit db, tx.now, id, :taken_down)
+  close_open_offers(edit db, edit tx, id, :taken_down)
 }
 
 export mutation put_back(_: Staff, edit db: State, id: Text) {
@@ -62,10 +67,11 @@ fn case_as_seen(db: State, staff: Staff, now: Moment, seen: Seen<Answers>) -> Ca
   case
 }
 
-fn close_open_offers(edit db: State, now: Moment, quilt_id: Str, status: Status) {
+fn close_open_offers(edit db: State, edit tx: Tx, quilt_id: Str, status: Status) {
   for id in db.offers.all_with_key(it => it.quilt, quilt_id).keys() {
-    if db.offers.get(id) is some(other) and other.is_open_at(now) {
+    if db.offers.get(id) is some(other) and other.is_open_at(tx.now) {
       db.offers.put(id, Offer { ..other, status })
+      notices.tell(edit tx, other.terms.buyer_id, id, :offer_closed)
     }
   }
 }

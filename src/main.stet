@@ -13,13 +13,18 @@ import server/http
 import server/private_rows
 import server/saved_state
 import ./access
+import ./notices
 import ./people
 import ./routes
 import ./state { database }
 
 // Only these can look inside a private row. access.find_books has claims about whom it lets in, and
-// the rules can't send anything.
-claim never uses private_rows.read_as except [access.find_books, state.State.rules]
+// the other two return nothing.
+claim never uses private_rows.read_as except [
+  access.find_books,
+  notices.tell_makers,
+  state.State.rules,
+]
 
 fn main() {
   system.private_file_modes()  // so that this machine's other users can't read what it saves

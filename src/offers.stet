@@ -7,6 +7,7 @@ import ../share/money { Amount, Price, dollars }
 import ./access
 import ./access { Case }
 import ./account
+import ./notices
 import ./offer { Status }
 import ./state { State }
 import ./tally { Tally }
@@ -74,6 +75,8 @@ export mutation volunteer(
     fail calls.invalid("You can't give up more than your share of {dollars(share)}.")
   }
 
+  was_ready = tally.is_ready_to_decide(db, case)
   db.concessions.put((id, user.id), Private(case.offer.terms.quilt_id, amount))
+  if not was_ready and tally.is_ready_to_decide(db, case) { notices.tell_coordinators(edit tx, id) }
   amount
 }

@@ -9,6 +9,7 @@ import ./account
 import ./board { BoardQuilt }
 import ./offer { Status }
 import ./settlement { Payout }
+import ./shares
 import ./state { State }
 
 // `volunteered` is none until she answers, and `final_share` is none unless the offer could be
@@ -78,22 +79,21 @@ pub fn Tally.new(db: State, user: User, case: Case, now: Moment) -> Tally {
     gap: quilt.price - terms.amount,
     volunteered: lines.sum(line => line.volunteered else 0),
     is_covered: paid is not none,
-    is_my_turn: status is :open
-      and is_turn_of(
-        user,
-        lines,
-        is_covered: paid is not none,
-        has_gap: quilt.price > terms.amount,
-      ),
+    is_my_turn: status is :open and is_turn_of(db, user, case),
     lines,
   }
 }
 
-// A maker is asked until she answers. A coordinator is asked once there's something to decide.
-fn is_turn_of(user: User, lines: [Line], is_covered: Bool, has_gap: Bool) -> Bool {
-  silent = lines.filter(line => line.volunteered is none)
-  (has_gap and silent.any(line => line.is_mine))
-    or (access.is_coordinator(user) and (is_covered or silent.is_empty()))
+pub fn is_ready_to_decide(db: State, case: Case) -> Bool {
+  payouts(db, case) is not none or case.answers(db).all(answer => answer is not none)
+}
+
+// A maker is asked until she answers, unless there's no gap to close.
+fn is_turn_of(db: State, user: User, case: Case) -> Bool {
+  owes_answer = case.books.shares.any(share => share.maker_id == user.id)
+    and case.answer_of(db, user.id) is none
+    and case.offer.terms.amount < shares.total(case.books.shares)
+  owes_answer or (access.is_coordinator(user) and is_ready_to_decide(db, case))
 }
 
 fn lines_of(db: State, user: User, case: Case, paid: List<Payout>?) -> List<Line> {

@@ -41,7 +41,7 @@ pub view DecisionCard(tally: Tally) {
           class="primary"
           disabled={not tally.is_covered}
           on.click={
-            // The question spells out these figures, so they are the ones that she agrees to.
+            // allow(unchecked-edit): the question spells out these very figures for her to read.
             shown = calls.Seen.of(@answers)
             if await dialog.confirm(
               question(tally),

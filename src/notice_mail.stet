@@ -1,0 +1,74 @@
+// Writes and sends the notices. They quote no share or concession, since mail gets forwarded.
+import error
+import smtp
+import server/jobs { Queue }
+import server/mail
+import ../share/money { dollars }
+import ./mail_settings { Mailer }
+import ./notices { News, Notice, Notices }
+import ./offer { Offer, Status }
+import ./state { database }
+
+// Runs until the server stops. account_mail.send_links logs what's wrong with the settings.
+pub fn send_notices() {
+  (mailer, site_url) = (mail_settings.mailer(), mail_settings.site_url()) catch _ { return }
+  Notices {}.run_calls(database, :one_peer, job => send(mailer, site_url, job))
+}
+
+// If this fails, it's called again later.
+fn send(mailer: Mailer, site_url: Href, job: jobs.Job<Notice>) {
+  Notice { offer_id, recipient_id, news } = job.value
+  recipient = database.members().get(recipient_id) else return
+  if recipient.disabled { return }
+
+  db = database.state()
+  saved = db.offers.get(offer_id) else panic("an offer is never removed")
+  quilt = db.quilts.get(saved.terms.quilt_id) else panic("a quilt is never removed")
+  if news is :answer_wanted | :decision_wanted and not saved.is_open_at(Clock.now()) { return }
+
+  link: Href = if news is :offer_closed {
+    "{site_url}/my-offers"
+  } else {
+    "{site_url}/offers/{offer_id}"
+  }
+
+  (subject, words) = wording(news, saved, quilt.description.title)
+  address = smtp.Address.parse_international(recipient.name)
+    else fail jobs.give_up(error.other("bad address"))
+  message = smtp.Mail {
+    sender: smtp.Mailbox { name: "", address: mailer.sender },
+    to: [smtp.Mailbox { name: "", address }],
+    subject,
+    text: "{words}\n\n{link}\n",
+  }
+
+  with mail.Transport = mailer.relay {
+    jobs.require_sent(mail.try_send(job.idempotency_key, message))
+  }
+}
+
+// Returns the subject and the text.
+fn wording(news: News, saved: Offer, title: Str) -> (Text, Text) {
+  amount = dollars(saved.terms.amount)
+  match news {
+    :answer_wanted => (
+      "An offer on {title}",
+      "A buyer has offered {amount} for {title}. Please say how much of your share you would give up, if any.",
+    )
+    :decision_wanted => (
+      "An offer on {title} needs your decision",
+      "The offer of {amount} for {title} is waiting for you to confirm or decline it.",
+    )
+    :sale_made =>
+      ("{title} has sold", "{title} has sold for {amount}. Your final share is at this link.")
+    :offer_closed =>
+      ("Your offer on {title}", "You offered {amount} for {title}. {outcome(saved.status)}")
+  }
+}
+
+table outcome(status: Status) -> Str {
+  :accepted       => "It's yours! The coordinator will write to you about payment and delivery."
+  :sold_elsewhere => "We're sorry, but it has been sold to someone else."
+  :taken_down     => "We're sorry, but it's no longer for sale."
+  else            => "We're sorry, but the collective can't accept that."
+}

@@ -1,0 +1,39 @@
+// Decides who is emailed about an offer. Each notice is saved with the change that causes it, and
+// notice_mail.stet sends it afterward.
+import json { Json }
+import server/backend { Tx }
+import server/jobs
+import server/private_rows
+import ./roles { Role }
+import ./state { State }
+
+pub type News = answer_wanted | decision_wanted | sale_made | offer_closed
+pub data Notice { offer_id: Text, recipient_id: Text, news: News }
+
+pub Notice is Json { is_saved = true }
+
+pub data Notices {}
+
+pub Notices is jobs.Queue {
+  name = "notices"
+  Value = Notice
+}
+
+pub fn tell(edit tx: Tx, recipient_id: Str, offer_id: Str, news: News) {
+  Notices {}.add(edit tx, recipient_id, Notice { offer_id, recipient_id, news })
+}
+
+// This runs for a buyer too, who mustn't learn who the makers are, so it returns nothing.
+pub fn tell_makers(db: State, edit tx: Tx, quilt_id: Str, offer_id: Str, news: News) {
+  stored = db.shares.get(quilt_id) else panic("every quilt has shares")
+  listed = stored.read(private_rows.read_as(quilt_id)) else panic("a quilt owns its shares")
+  for share in listed { tell(edit tx, share.maker_id, offer_id, news) }
+}
+
+pub fn tell_coordinators(edit tx: Tx, offer_id: Str) {
+  for member in tx.members.list().items {
+    if member.role >= Role.coordinator.rank() {
+      tell(edit tx, member.id, offer_id, :decision_wanted)
+    }
+  }
+}
