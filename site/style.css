@@ -50,7 +50,7 @@ fieldset[name=code] { display: contents }
   background: var(--wall);
 }
 
-.wall > svg { position: absolute; inset: 7%; width: 86%; height: 86% }
+.wall > svg, .wall > img { position: absolute; inset: 7%; width: 86%; height: 86%; object-fit: contain }
 
 .showcase { display: grid; grid-template-columns: repeat(2, minmax(0, 1fr)); gap: 2.5rem; align-items: start }
 .showcase > .details { --gap: 1.25rem }

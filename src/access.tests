@@ -5,8 +5,9 @@ import ./account { joined, signed_in }
 import ./helpers { Maker, answer, listing, pieced }
 import ./main { play }
 import ./people { invited }
+import ./photos { as_upload, small_png }
 import ./roles { Role }
-import ./secrets { try_to_decide }
+import ./secrets { try_coordinators_calls }
 import ./listings
 import ./buying
 
@@ -18,6 +19,7 @@ test "each route keeps users apart" with scenarios {
     :shared("/_calls/account/join"),
     :shared("/_calls/reset/*"),
     :shared("/_calls/board/*"),
+    :shared("GET /photos/:id"),
     :shared_input("/_calls/buying/make_offer", "quilt_id"),
   ])
 }
@@ -34,7 +36,7 @@ test "only a coordinator can tell what someone's email address is" with scenario
       () => admin.post_call(Server.people.invite("Ann", "ann@example.com", :maker)),
       () => admin.post_call(Server.people.invite("Ann", "amy@example.com", :maker)),
     )
-    try_to_decide(bo, "no-such-offer", [])
+    try_coordinators_calls(bo, "no-such-offer", [])
   })
 }
 
@@ -48,17 +50,18 @@ fn set_up_users(name: Str) -> Customer {
   for role in Role.all { admin.send(Server.people.set_role(newcomer_id, role)) }
   piecer = Maker { client: maker, id: maker_id }
   star = admin.send(Server.listings.add(listing("Star", [pieced(piecer, 300)])))
+  admin.send(Server.photos.set(star, as_upload(small_png())))
   answer(piecer, buyer.send(Server.buying.make_offer(star, 250, "A note from {name}")), 60)
   Customer {
     people: [buyer],
     staff: [copy admin, copy maker],
     staff_only: [
       "/_calls/people/*", "/_calls/listings/*", "/_calls/offers/*", "/_calls/sales/*",
-      "/_calls/deciding/*",
+      "/_calls/photos/*", "/_calls/deciding/*",
     ],
     refused: [
       (signed_out, "/_calls/account/my_name"),
-      (maker, "/_calls/people/* /_calls/listings/* /_calls/deciding/*"),
+      (maker, "/_calls/people/* /_calls/listings/* /_calls/deciding/* /_calls/photos/*"),
     ],
     leavers: [(leaver, admin.new_call(Server.people.set_disabled(leaver_id, true)))],
   }

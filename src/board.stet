@@ -10,6 +10,7 @@ pub data BoardQuilt {
   description: Description,
   price: Price,
   availability: Availability,
+  photo_version: Text?,
 }
 
 pub fn BoardQuilt.new(id: Str, quilt: Quilt) -> BoardQuilt {
@@ -18,6 +19,7 @@ pub fn BoardQuilt.new(id: Str, quilt: Quilt) -> BoardQuilt {
     description: quilt.description,
     price: quilt.price,
     availability: quilt.availability,
+    photo_version: quilt.photo?.version,
   }
 }
 

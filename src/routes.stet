@@ -1,6 +1,7 @@
 // The server's routes.
 import server/backend
 import server/http
+import server/verbs { Verbs }
 import ./account
 import ./account_mail
 import ./board
@@ -11,6 +12,7 @@ import ./listings
 import ./notice_mail
 import ./offers
 import ./people
+import ./photos
 import ./reset
 import ./sales
 import ./state { database }
@@ -32,6 +34,8 @@ pub fn add(edit router: backend.Router) {
   listings.add_routes(edit router)
   offers.add_routes(edit router)
   people.add_routes(edit router)
+  photos.add_routes(edit router)
+  router.stream("GET /photos/:id", photos.send)
   reset.add_routes(edit router)
   sales.add_routes(edit router)
   backend.add_sign_out(edit router, database)

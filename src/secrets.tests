@@ -8,17 +8,19 @@ import ./account { joined }
 import ./deciding { Answers }
 import ./helpers { as_shown, collective, listing, maker, pieced }
 import ./main { play }
+import ./photos { as_upload, small_png }
 import ./listings
 import ./buying
 import ./offers
 
 with scenarios
 
-// The test can't make these calls up by itself, since they have to name a real offer.
-pub fn try_to_decide(outsider: TestClient, offer_id: Str, guess: List<Amount?>) {
+// The test can't make these calls up by itself, since they need a real offer or a file.
+pub fn try_coordinators_calls(outsider: TestClient, offer_id: Str, guess: List<Amount?>) {
   seen = Seen.of(Answers { offer_id, volunteered: guess })
   expect outsider.send(Server.deciding.confirm(seen)) fails _
   expect outsider.send(Server.deciding.decline(seen)) fails _
+  expect outsider.send(Server.photos.set("any", as_upload(small_png()))) fails _
 }
 
 test "a buyer can't tell how a price is shared, or among whom" {
@@ -34,7 +36,7 @@ test "a buyer can't tell how a price is shared, or among whom" {
       () => team.cora.post_call(Server.listings.update(team.star, Edit.of(was, alone))),
       () => team.cora.post_call(Server.listings.update(team.star, Edit.of(was, shared))),
     )
-    try_to_decide(pat, pat.send(Server.buying.make_offer(team.star, 450)), [none])
+    try_coordinators_calls(pat, pat.send(Server.buying.make_offer(team.star, 450)), [none])
   })
 }
 
@@ -47,7 +49,9 @@ test "neither its buyer nor another quilt's maker can tell that an offer's gap h
       team.ann.client.post_call(Server.offers.volunteer(id, Edit.of(none, some(90))))
     })
 
-    for outsider in [copy pat, copy di] { try_to_decide(outsider, id, [some(90), none, none]) }
+    for outsider in [copy pat, copy di] {
+      try_coordinators_calls(outsider, id, [some(90), none, none])
+    }
   })
 }
 
@@ -64,7 +68,7 @@ test "after a sale, its buyer can't tell whose share came down" {
       () => team.bea.client.post_call(conceding),
     )
     team.cora.send(Server.deciding.confirm(as_shown(team, id)))
-    try_to_decide(pat, id, [some(90), none, none])
+    try_coordinators_calls(pat, id, [some(90), none, none])
   })
 }
 
@@ -78,6 +82,8 @@ test "a buyer can't tell what a rival has offered" {
       () => quinn.post_call(Server.buying.make_offer(team.star, 400)),
       () => quinn.post_call(Server.buying.make_offer(team.star, 590)),
     )
-    try_to_decide(pat, pat.send(Server.buying.make_offer(team.star, 450)), [none, none, none])
+    try_coordinators_calls(pat, pat.send(Server.buying.make_offer(team.star, 450)), [
+      none, none, none,
+    ])
   })
 }

@@ -1,5 +1,6 @@
 // What the server saves, and the rules that every change has to follow. Rows are held in memory,
 // and each change is synced to a log on disk before the reply is sent.
+import server/backend_uploads { SavedFile }
 import server/members
 import server/private_rows { Private }
 import server/saved_state
@@ -17,7 +18,15 @@ pub type UserName = Text
 
 pub type Availability = for_sale | taken_down | sold
 
-pub data Quilt { description: Description, price: Price, availability: Availability = :for_sale }
+// `version` goes in the photo's address, so that an open page notices a new one.
+pub data Photo { version: Text, file: SavedFile }
+
+pub data Quilt {
+  description: Description,
+  price: Price,
+  availability: Availability = :for_sale,
+  photo: Photo? = none,
+}
 
 pub data Sale { offer_id: Text, sold_at: Moment, payouts: List<Payout> }
 
@@ -50,6 +59,7 @@ pub const store_options: saved_state.Options = saved_state.Options {
 pub State is saved_state.Stored {
   keeps_members = true
   keeps_jobs = true
+  keeps_files = true
   staff_role = Role.coordinator.rank()
 
   // This runs after every change, whichever mutation, job or sign-up made it. If a rule is broken,

@@ -5,7 +5,17 @@ import ../../src/state { Availability }
 import ./sketch { Sketch }
 
 pub view Picture(quilt: BoardQuilt) {
-  <div class="wall"><Sketch quilt={quilt.description}/></div>
+  <div class="wall">
+    if quilt.photo_version is some(version) {
+      <img
+        src="/photos/{quilt.id}?version={version}"
+        alt="A photo of {quilt.description.title}"
+        loading="lazy"
+      />
+    } else {
+      <Sketch quilt={quilt.description}/>
+    }
+  </div>
 }
 
 pub view AvailabilityBadge(availability: Availability) {

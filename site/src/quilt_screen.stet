@@ -4,6 +4,7 @@ import ../../src/account
 import ../../src/board
 import ../../src/books
 import ./buying_screens { BuyerPanel }
+import ./editable_picture { EditablePicture }
 import ./layout { Shell }
 import ./quilt_books { CoordinatorButtons, OffersCard, SharesCard }
 import ./quilt_parts { AvailabilityBadge, Picture, pattern_and_size }
@@ -13,11 +14,12 @@ view QuiltScreen(id: Text) at "/quilts/{id}" in Shell {
   live quilt = await Server.board.one(id)
   live opened = await Server.books.of_quilt(id)
   live me = await Server.account.me()
+  live is_coordinator = @me?.role is some(:coordinator)
   live about = @quilt.description
 
   <title>{@about.title}</title>
   <div class="showcase">
-    <Picture quilt={@quilt}/>
+    if @is_coordinator { <EditablePicture quilt={@quilt}/> } else { <Picture quilt={@quilt}/> }
     <div class="stack details">
       <hgroup>
         <h1>{@about.title}</h1>
@@ -29,7 +31,7 @@ view QuiltScreen(id: Text) at "/quilts/{id}" in Shell {
         <AvailabilityBadge availability={@quilt.availability}/>
       </div>
       if not @about.story.is_blank() { <p class="prose">{@about.story}</p> }
-      if @me?.role is some(:coordinator) { <CoordinatorButtons quilt={@quilt}/> }
+      if @is_coordinator { <CoordinatorButtons quilt={@quilt}/> }
       if @me?.role is some(:buyer) { <BuyerPanel quilt={@quilt}/> }
       if @me is none and @quilt.availability is :for_sale { <VisitorPanel/> }
       if @opened is some(inside) {
