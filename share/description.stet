@@ -14,6 +14,7 @@ pub table Pattern | label: Str {
   pinwheel        | "Pinwheel"
   nine_patch      | "Nine Patch"
   churn_dash      | "Churn Dash"
+  other           | "Patchwork"
 }
 
 pub table Colorway | label: Str {

@@ -7,10 +7,13 @@ pub type Price = Usd where 0.01 <= it <= 1_000_000, "Enter an amount from $0.01 
 // A concession or a final share, which may be nothing.
 pub type Amount = Usd where 0 <= it <= 1_000_000, "Enter an amount from $0 to $1,000,000."
 
+// For a column of figures, which should line up.
+pub fn dollars_and_cents(amount: Usd) -> Text { "${amount.text().with_commas()}" }
+
 // Leaves off the cents of a whole number of dollars, as a price tag would.
 pub fn dollars(amount: Usd) -> Text {
-  digits = amount.text().with_commas()
-  "${digits.strip_suffix(".00") else digits}"
+  exact = dollars_and_cents(amount)
+  Text(exact.strip_suffix(".00") else exact)
 }
 
 expect dollars(1_250) == "$1,250"

@@ -12,7 +12,7 @@
 }
 
 @media (prefers-color-scheme: dark) {
-  :root { --linen: #1b1815; --wall: #2c2722 }
+  :root { --linen: #13110f; --wall: #2c2722 }
 }
 
 body { --background: var(--linen); background: var(--linen) }
@@ -20,14 +20,19 @@ body { --background: var(--linen); background: var(--linen) }
 h1, h2, h3 { font-family: var(--font-heading) }
 h1 { font-size: 2.1rem }
 h2 { font-size: 1.4rem }
-.brand { font-family: var(--font-heading); font-size: 1.1rem }
+.brand { font-family: var(--font-heading); font-size: 1.1rem; line-height: 1.1 }
+main.flow > section { border-top: 2px dashed var(--border) }
+.shell nav .badge { min-width: 1.3rem; justify-content: center; border-radius: 1rem; background: var(--primary); color: var(--primary-foreground) }
+.card { --background: var(--card) }
+.stats { grid-template-columns: repeat(auto-fit, minmax(8rem, 1fr)); gap: 1rem }
+.stats > div { border: 0; padding-top: 0 }
+.stats dd { font-size: 1.75rem }
 .emblem { width: 1.6rem; height: 1.6rem; flex: none; fill: var(--primary-text); fill-rule: evenodd }
 .account-link { color: inherit; text-decoration: none; flex-wrap: nowrap }
 .columns.top { align-items: start }
 .columns.four { --column-width: 8rem; --gap: 1rem }
 form.full-width { max-width: none }
 .stack.tight { --gap: 0.4rem }
-.stack.roomy { --gap: 1.5rem }
 .narrow-card { max-width: 26rem }
 
 .with-aside { display: grid; grid-template-columns: minmax(0, 1fr) 22rem; gap: 2rem; align-items: start }
@@ -69,4 +74,5 @@ fieldset[name=code] { display: contents }
 @media (max-width: 48rem) { .with-thumbnail { grid-template-columns: 4rem minmax(0, 1fr); gap: 0.75rem } }
 
 .money { max-width: 11rem }
-.note { margin: 0; padding-inline-start: 0.9rem; border-inline-start: 2px dashed var(--border); color: inherit }
+.note > p { margin: 0 }
+.note { display: grid; gap: 0.2rem; margin: 0; padding-inline-start: 0.9rem; border-inline-start: 2px dashed var(--primary); color: inherit }

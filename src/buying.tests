@@ -105,7 +105,7 @@ test "a visitor joins from a quilt's screen, makes an offer, and withdraws it" w
     tab = open_tab("/quilts/{collective().star}")
     tab.click("Sign in to make an offer")
     join_by_form(tab, "pat")
-    tab.type("Your offer", "6000")
+    tab.type("Your offer", "6,000")
     tab.type("A note for the makers, if you like", "For my daughter's wedding")
     tab.click("Send offer")
     expect tab.is_visible("There's no need to offer more than $600.")

@@ -51,11 +51,11 @@ test "a sale is refused while the makers are a cent short, whatever they gave fo
   })
 }
 
-test "an offer of the asking price needs no answers, and costs a volunteer nothing" {
+test "an offer of the asking price needs no answers, and takes none" {
   play(() => {
     team = collective()
     id = offer_from("pat", team.star, 600)
-    answer(team.ann, id, 50)
+    expect answer(team.ann, id, 50) fails e and e.message.ends_with("nothing to give up.")
     team.cora.send(Server.deciding.confirm(as_shown(team, id)))
     expect final_shares(team, id) == [some(300), some(220), some(80)]
   })

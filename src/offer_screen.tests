@@ -27,7 +27,7 @@ test "three makers close the gap, the coordinator confirms, and the buyer is tol
     wait(2s)
     expect office.texts(css(".verdict")) == ["$50 short of closing the gap."]
     expect office.is_visible("There's no answer yet from Bea and Cy.")
-    expect column(office, 3) == ["$40", "No answer", "No answer"]
+    expect column(office, 3) == ["$40.00", "No answer", "No answer"]
       and column(office, 5) == ["—", "—", "—"]
     expect office.is_disabled("Confirm the sale") and not office.is_visible("Your answer")
 
@@ -38,8 +38,9 @@ test "three makers close the gap, the coordinator confirms, and the buyer is tol
     expect not cy.is_visible("Confirm the sale")
     expect office.texts(css(".stats dd")) == ["$600", "$510", "$90", "$120"]
     expect office.texts(css(".verdict")) == ["The gap is closed, with $30 to spare."]
-    expect column(office, 2) == ["$300", "$220", "$80"]
-      and column(office, 4) == ["$30", "$0", "$60"]
+    expect column(office, 2) == ["$300.00", "$220.00", "$80.00"]
+      and column(office, 4) == ["$30.00", "$0.00", "$60.00"]
+    expect office.texts(css(".total strong")) == ["$510.00"]
     expect buyer.is_visible("Waiting for an answer")
 
     office.click("Confirm the sale")
@@ -47,7 +48,7 @@ test "three makers close the gap, the coordinator confirms, and the buyer is tol
     office.click("Sell it")
     expect office.is_visible("pat@example.com")
     expect becomes_true(5s, () => buyer.is_visible("Accepted") and cy.is_visible("Final share"))
-    expect column(cy, 5) == ["$270", "$220", "$20"] and not cy.is_visible("Save my answer")
+    expect column(cy, 5) == ["$270.00", "$220.00", "$20.00"] and not cy.is_visible("Save my answer")
   })
 }
 
@@ -75,11 +76,13 @@ test "a maker sees what an answer would mean before she saves it" {
     answer(team.ann, id, 40)
     tab = team.bea.client.open_tab("/offers/{id}")
     tab.click("In line with my share, $33")
-    expect tab.texts(css("output"))
-      == ["That leaves $17 for the others to find. You'd never be paid less than $187."]
+    expect tab.texts(css("output")) == [
+      "That leaves $17 for the others to find. This offer could never leave you less than $187.",
+    ]
     tab.type("The most you would give up", "80")
-    expect tab.texts(css("output"))
-      == ["As the answers stand, you'd be paid $160. You'd never be paid less than $140."]
+    expect tab.texts(css("output")) == [
+      "As the answers stand, you'd be paid $160. This offer could never leave you less than $140.",
+    ]
     expect volunteered(team, id) == [some(40), none, none]
 
     volunteer(tab, "221")
@@ -111,7 +114,7 @@ test "if an answer changes while the coordinator is being asked, she has to look
 
     office.click("Confirm the sale")
     office.click("Sell it")
-    expect column(office, 5) == ["$210", "$220", "$80"] and statuses(pat) == [:accepted]
+    expect column(office, 5) == ["$210.00", "$220.00", "$80.00"] and statuses(pat) == [:accepted]
   })
 }
 

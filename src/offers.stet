@@ -9,6 +9,7 @@ import ./access { Case }
 import ./account
 import ./notices
 import ./offer { Status }
+import ./shares
 import ./state { State }
 import ./tally { Tally }
 
@@ -69,6 +70,10 @@ export mutation volunteer(
   case = access.case(db, user, id)
   share = access.own_share(case.books, user)
   access.check_open(case.offer, tx.now)
+  if case.offer.terms.amount == shares.total(case.books.shares) {
+    fail calls.invalid("That offer is for the asking price, so there's nothing to give up.")
+  }
+
   amount = change.over(case.answer_of(db, user.id))
     else fail calls.invalid("Enter an amount, even if it's 0.")
   if amount > share {

@@ -29,8 +29,8 @@ test "a maker sees her own part of each sale, newest first, with its totals" {
     tab = after_two_sales().ann.client.open_tab("/sales")
     expect tab.texts(css(".stats dd")) == ["2", "$500", "$42.50", "$457.50"]
     expect tab.texts(css("tbody tr:first-child td"))
-      == ["Geese", "Mar 2, 2027", "$187.50", "$200", "$12.50", "$187.50"]
-    expect tab.texts(css("tbody strong")) == ["$187.50", "$270"]
+      == ["Geese", "Mar 2, 2027", "$187.50", "$200.00", "$12.50", "$187.50"]
+    expect tab.texts(css("tbody strong")) == ["$187.50", "$270.00"]
   })
 }
 

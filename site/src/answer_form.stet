@@ -35,14 +35,12 @@ pub view AnswerForm(tally: Tally, place: Size) {
     <MoneyField label="The most you would give up" value={edit @draft}/>
     <div class="row">
       <Suggestion label="Nothing" amount={0} on.pick={@draft.set(value)}/>
-      if tally.gap > 0 {
-        part = even_part(tally, @mine.share)
-        <Suggestion
-          label="In line with my share, {dollars(part)}"
-          amount={part}
-          on.pick={@draft.set(value)}
-        />
-      }
+      part = even_part(tally, @mine.share)
+      <Suggestion
+        label="In line with my share, {dollars(part)}"
+        amount={part}
+        on.pick={@draft.set(value)}
+      />
       if 0 < @still_needed <= @mine.share {
         <Suggestion
           label="Close the gap, {dollars(@still_needed)}"
@@ -72,7 +70,7 @@ fn preview(tally: Tally, place: Size, amount: Amount) -> Text {
   share = tally.lines[place].share
   var volunteered: List<Cents> = tally.lines.map(line => (line.volunteered else 0).units)
   volunteered[place] = amount.units
-  at_worst = "You'd never be paid less than {dollars(share - amount)}."
+  at_worst = "This offer could never leave you less than {dollars(share - amount)}."
   if spread(tally.gap.units, volunteered) is some(reductions) {
     "As the answers stand, you'd be paid {dollars(share - Usd.units(reductions[place]))}. {at_worst}"
   } else {

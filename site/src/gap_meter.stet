@@ -13,7 +13,7 @@ pub view GapMeter(tally: Tally) {
             <div class="patch fabric-{place % 6}" style.width="{percent(amount, @whole)}%"></div>
           }
         }
-        <div class="pin" style.left="{percent(tally.gap, @whole)}%"></div>
+        <div class="pin" style.left="{percent(tally.gap, @whole)}%"><small>"Gap"</small></div>
       </div>
     }
     <p class="verdict" class.success={tally.is_covered}>{verdict(tally)}</p>

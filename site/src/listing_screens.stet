@@ -113,6 +113,9 @@ view DescriptionFields(edit about: Draft<Description>) {
         </label>
       </div>
     </div>
-    <div class="wall wide-only"><Sketch quilt={@preview}/></div>
+    <div class="stack tight wide-only">
+      <div class="wall"><Sketch quilt={@preview}/></div>
+      <small class="muted">"This sketch stands in until you add a photo."</small>
+    </div>
   </div>
 }

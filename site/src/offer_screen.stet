@@ -2,7 +2,7 @@
 import icons { Icon }
 import locale
 import extra/data_table
-import ../../share/money { Usd, dollars }
+import ../../share/money { Usd, dollars, dollars_and_cents }
 import ../../share/split { max_makers }
 import ../../src/account
 import ../../src/offers
@@ -21,25 +21,23 @@ view OfferScreen(id: Text) at "/offers/{id}" in Shell {
 
   <title>"Offer on {@tally.quilt.description.title}"</title>
   <Heading tally={@tally}/>
-  <div class="with-aside">
-    <div class="stack roomy">
-      <Figures tally={@tally}/>
-      <Breakdown tally={@tally}/>
-    </div>
-    <div class="stack">
+  <div class="offer">
+    <Figures tally={@tally}/>
+    <aside class="stack">
+      <Quote words={@tally.note} by={@tally.buyer}/>
       if @tally.status is :open {
-        if @tally.lines.find_where(line => line.is_mine) is some(place) {
+        if @tally.lines.find_where(line => line.is_mine) is some(place) and @tally.gap > 0 {
           <AnswerForm tally={@tally} place={place} key={id}/>
         }
         if @is_coordinator { <DecisionCard tally={@tally}/> }
       }
       if @tally.status is :accepted and @is_coordinator { <SoldCard tally={@tally}/> }
-      <Quote words={@tally.note} by={@tally.buyer}/>
       <Quote words={@tally.reply} by="The coordinator's reply"/>
       <small class="muted with-icon">
         <Icon name={icons.eye_off}/>"The buyer never sees the shares or the answers."
       </small>
-    </div>
+    </aside>
+    <Breakdown tally={@tally}/>
   </div>
 }
 
@@ -92,13 +90,20 @@ view Breakdown(tally: Tally) {
       view cell(line, field) {
         match field {
           "name" => <MakerCell line={line} place={tally.lines.find(line) else 0}/>
-          "share" => "{dollars(line.share)}"
+          "share" => "{dollars_and_cents(line.share)}"
           "volunteered" => <Figure amount={line.volunteered} missing="No answer"/>
           "loss" => <Figure amount={line.final_share.map(paid => line.share - paid)}/>
           else => <strong><Figure amount={line.final_share}/></strong>
         }
       }
     </data_table.Table>
+    paid = tally.lines.filter_map(line => line.final_share)
+    if not paid.is_empty() {
+      <div class="row total">
+        <span class="end muted">"Together"</span>
+        <strong>{dollars_and_cents(paid.sum(amount => amount))}</strong>
+      </div>
+    }
     <small class="muted">
       "Only the gap is taken, in proportion to what each maker volunteered. Nobody gives more than she said."
     </small>
@@ -122,5 +127,9 @@ view MakerCell(line: Line, place: Int) {
 }
 
 view Figure(amount: Usd?, missing: Str = "—") {
-  if amount is some(known) { {dollars(known)} } else { <span class="muted">{missing}</span> }
+  if amount is some(known) {
+    {dollars_and_cents(known)}
+  } else {
+    <span class="muted">{missing}</span>
+  }
 }

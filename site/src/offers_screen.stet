@@ -71,16 +71,18 @@ view PastOffers(offers: List<PastOffer>) {
 
   <section>
     <h2>"Past offers"</h2>
-    <DataTable table={@table} label="Past offers">
-      view cell(past, field) {
-        match field {
-          "title" => <a class="row-link" href="/offers/{past.id}">{past.title}</a>
-          "made_at" => "{locale.moment_date(past.made_at)}"
-          "amount" => "{dollars(past.amount)}"
-          "status" => <StatusBadge status={past.status}/>
-          else => "{@table.cell_text(past, field)}"
+    <div class="card">
+      <DataTable table={@table} label="Past offers">
+        view cell(past, field) {
+          match field {
+            "title" => <a class="row-link" href="/offers/{past.id}">{past.title}</a>
+            "made_at" => "{locale.moment_date(past.made_at)}"
+            "amount" => "{dollars(past.amount)}"
+            "status" => <StatusBadge status={past.status}/>
+            else => "{@table.cell_text(past, field)}"
+          }
         }
-      }
-    </DataTable>
+      </DataTable>
+    </div>
   </section>
 }

@@ -16,16 +16,19 @@ view PeopleScreen() at "/people" in Shell {
     data_table.column("role", "Role", filter: true),
     data_table.actions_column("Change"),
   ]
-  live table =
-    data_table.table(@everyone, person => person.id, @columns, default_sort: "-role,name")
+  live table = data_table.table(@everyone, person => person.id, @columns, default_sort: "-role")
 
   <title>"People"</title>
-  <hgroup>
-    <h1>"People"</h1>
-    <p>"Whoever joins by themselves is a buyer. Invite your makers, or change their role here."</p>
-  </hgroup>
+  <header>
+    <hgroup>
+      <h1>"People"</h1>
+      <p>
+        "Whoever joins by themselves is a buyer. Invite your makers, or change their role here."
+      </p>
+    </hgroup>
+  </header>
   <div class="with-aside">
-    <div>
+    <div class="card">
       <DataTable table={@table} label="People">
         view cell(person, field) {
           match field {

@@ -5,7 +5,7 @@ import icons { Icon }
 import locale
 import time
 import extra/data_table { DataTable }
-import ../../share/money { dollars }
+import ../../share/money { dollars, dollars_and_cents }
 import ../../src/account
 import ../../src/sales { Earning }
 import ./layout { Shell }
@@ -42,24 +42,28 @@ view SalesScreen() at "/sales" in Shell {
     <p class="empty">"Nothing has been sold yet. Confirmed sales will be listed here."</p>
   } else {
     <Totals rows={@table.matching_rows()}/>
-    <DataTable table={@table} label="Final shares">
-      view buttons() {
-        <button on.click={Files.download(File([spreadsheet(@table.matching_rows())], "sales.csv"))}>
-          <Icon name={icons.download}/>"Download"
-        </button>
-      }
-      view cell(row, field) {
-        match field {
-          "title" => <a class="row-link" href="/offers/{row.offer_id}">{row.title}</a>
-          "maker" => "{row.maker}"
-          "sold_at" => "{locale.moment_date(row.sold_at)}"
-          "sale_price" => "{dollars(row.sale_price)}"
-          "share" => "{dollars(row.share)}"
-          "given_up" => "{dollars(row.given_up)}"
-          else => <strong>{dollars(row.final_share)}</strong>
+    <div class="card">
+      <DataTable table={@table} label="Final shares">
+        view buttons() {
+          <button
+            on.click={Files.download(File([spreadsheet(@table.matching_rows())], "sales.csv"))}
+          >
+            <Icon name={icons.download}/>"Download"
+          </button>
         }
-      }
-    </DataTable>
+        view cell(row, field) {
+          match field {
+            "title" => <a class="row-link" href="/offers/{row.offer_id}">{row.title}</a>
+            "maker" => "{row.maker}"
+            "sold_at" => "{locale.moment_date(row.sold_at)}"
+            "sale_price" => "{dollars_and_cents(row.sale_price)}"
+            "share" => "{dollars_and_cents(row.share)}"
+            "given_up" => "{dollars_and_cents(row.given_up)}"
+            else => <strong>{dollars_and_cents(row.final_share)}</strong>
+          }
+        }
+      </DataTable>
+    </div>
   }
 }
 

@@ -83,6 +83,12 @@ fn block_of(pattern: Pattern) -> Block {
       pale: "M0 0H12V12H0Z",
       accent: "M4 4H8V8H4Z",
     }
+    :other => Block {
+      dark: "M0 0H6L0 6ZM12 12H6L12 6Z",
+      medium: "M6 0H12L6 6ZM0 12H6V6Z",
+      pale: "M6 0H12V6H6ZM0 6H6V12H0Z",
+      accent: "M6 6H12L6 12Z",
+    }
     :churn_dash => Block {
       dark: "M4 0V4H0ZM8 0V4H12ZM0 8H4V12ZM8 8H12L8 12Z",
       medium: "M4 2H8V4H4ZM4 8H8V10H4ZM2 4H4V8H2ZM8 4H10V8H8Z",
