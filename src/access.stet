@@ -4,9 +4,9 @@ import calls
 import server/backend { User }
 import server/private_rows { Reader }
 import ../share/money { Amount, Price }
-import ./shares { Shares }
 import ./offer { Offer }
 import ./roles { Role }
+import ./shares { Shares }
 import ./state { Quilt, Sale, State }
 
 pub fn is_coordinator(user: User) -> Bool { user.role >= Role.coordinator.rank() }
@@ -68,7 +68,8 @@ pub check Books { reader: Reader, pub readonly shares: Shares }
 
 // Returns none unless the user is a coordinator, or one of this quilt's makers.
 pub fn find_books(db: State, user: User, quilt_id: Str) -> Books? {
-  // A buyer never gets in, even one who is somehow named in the shares.
+  // A buyer never gets in, even one who is somehow named in the shares. The ranks are written
+  // out, so that a slip in roles.stet can't change the claim along with the code.
   claim if result is not none { user.role >= 1 }
   claim if result is some(opened) {
     opened.reader.owner == quilt_id

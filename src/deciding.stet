@@ -22,6 +22,8 @@ export mutation confirm(staff: Staff, edit db: State, edit tx: Tx, seen: Seen<An
     else fail calls.invalid("The makers haven't volunteered enough to close the gap.")
 
   sale = Sale { offer_id: case.id, sold_at: tx.now, payouts }
+
+  // This is for the proof of `State.rules`, which would otherwise lose sight of it in the edits.
   prove rules.keeps_to_concessions(db, private_rows.read_as(quilt_id), sale)
   db.sales.insert(quilt_id, Private(quilt_id, sale))
   db.quilts.put(quilt_id, Quilt { ..quilt, availability: :sold })
@@ -69,6 +71,14 @@ fn case_as_seen(db: State, staff: Staff, now: Moment, seen: Seen<Answers>) -> Ca
 
 fn close_open_offers(edit db: State, edit tx: Tx, quilt_id: Str, status: Status) {
   for id in db.offers.all_with_key(it => it.quilt, quilt_id).keys() {
+    // No offer changes but by being closed while it's open.
+    invariant every key: Text {
+      db.offers.row(key) == (old db).offers.row(key)
+        or ((old db).offers.row(key) is some(was)
+          and was.is_open_at(tx.now)
+          and db.offers.row(key) == Offer { ..was, status })
+    }
+
     if db.offers.get(id) is some(other) and other.is_open_at(tx.now) {
       db.offers.put(id, Offer { ..other, status })
       notices.tell(edit tx, other.terms.buyer_id, id, :offer_closed)

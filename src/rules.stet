@@ -1,5 +1,8 @@
-// What `State.rules` asks of each row that a change touches. No mutation calls these, so a slip in
-// one of those can't bend its rule too. A row is none before it's added, and after it's removed.
+// The rules that `State.rules` holds every change to. No mutation calls these, so a slip in one of
+// those can't bend its rule too.
+//
+// `all_changes` tests each row that changed, which is none before it's added and after it's
+// removed. `open` gives a Reader for a quilt's private rows.
 import server/private_rows { Reader }
 import server/saved_state { Tx }
 import ../share/money { Amount }
@@ -7,16 +10,49 @@ import ./offer { Offer }
 import ./roles { Role }
 import ./state { Sale, State }
 
-pub fn is_by_coordinator(tx: Tx) -> Bool { tx.role >= Role.coordinator.rank() }
+fn is_by_coordinator(tx: Tx) -> Bool { tx.role >= Role.coordinator.rank() }
 
-pub fn price_adds_up(db: State, reader: Reader) -> Bool {
+pub fn names_are_own(before: State, after: State, tx: Tx) -> Bool {
+  after.names.all_changes(before.names, (id, _, _) => id == tx.user_id or is_by_coordinator(tx))
+}
+
+// ## Quilts
+
+pub fn coordinators_list(before: State, after: State, tx: Tx) -> Bool {
+  after.quilts.all_changes(before.quilts, (_, _, _) => is_by_coordinator(tx))
+    and after.shares.all_changes(before.shares, (_, _, _) => is_by_coordinator(tx))
+}
+
+pub fn prices_add_up(before: State, after: State, open: fn(Str) -> Reader) -> Bool {
+  after.shares.all_changes(before.shares, (id, _, _) => price_adds_up(after, open(id)))
+    and after.quilts.all_changes(before.quilts, (id, was, now) => {
+      was?.price == now?.price or price_adds_up(after, open(id))
+    })
+}
+
+fn price_adds_up(db: State, reader: Reader) -> Bool {
   quilt = db.quilts.get(reader.owner) else return false
   stored = db.shares.get(reader.owner) else return false
   shares = stored.read(reader) else return false
   shares.sum(share => share.amount) == quilt.price
 }
 
-pub fn is_buyers_own(db: State, tx: Tx, offer: Offer) -> Bool {
+pub fn shares_are_fixed(before: State, after: State) -> Bool {
+  after.shares.all_changes(before.shares, (id, was, _) => {
+    was is none or after.offers.count_by(it => it.quilt, id) == 0
+  })
+}
+
+// ## Offers
+
+pub fn offers_are_buyers_own(before: State, after: State, tx: Tx) -> Bool {
+  after.offers.all_changes(before.offers, (_, was, now) => {
+    offer = now else return false
+    if was is some(earlier) { earlier.terms == offer.terms } else { may_be_made(after, tx, offer) }
+  })
+}
+
+fn may_be_made(db: State, tx: Tx, offer: Offer) -> Bool {
   quilt = db.quilts.get(offer.terms.quilt_id) else return false
   offer.terms.buyer_id == tx.user_id
     and tx.role < Role.maker.rank()
@@ -25,35 +61,71 @@ pub fn is_buyers_own(db: State, tx: Tx, offer: Offer) -> Bool {
     and offer.terms.amount <= quilt.price
 }
 
-pub fn is_proper_closing(tx: Tx, was: Offer, offer: Offer) -> Bool {
-  may_close = if offer.status is :withdrawn {
-    was.terms.buyer_id == tx.user_id
-  } else {
-    is_by_coordinator(tx)
-  }
-
-  may_close and was.is_open_at(tx.now)
+pub fn offers_close_once(before: State, after: State, tx: Tx) -> Bool {
+  after.offers.all_changes(before.offers, (_, was, now) => {
+    (some(earlier), some(offer)) = (was, now) else return true
+    is_buyer = earlier.terms.buyer_id == tx.user_id
+    may_close = if offer.status is :withdrawn { is_buyer } else { is_by_coordinator(tx) }
+    earlier == offer or (may_close and earlier.is_open_at(tx.now))
+  })
 }
 
-pub fn is_within_share(db: State, reader: Reader, key: (Text, Text)) -> Bool {
+// ## Concessions
+
+pub fn concessions_are_own(before: State, after: State, tx: Tx) -> Bool {
+  after.concessions.all_changes(before.concessions, (key, _, _) => key.1 == tx.user_id)
+}
+
+pub fn concessions_fit(before: State, after: State, tx: Tx, open: fn(Str) -> Reader) -> Bool {
+  after.concessions.all_changes(before.concessions, (key, _, _) => {
+    offer = after.offers.get(key.0) else return false
+    offer.is_open_at(tx.now) and is_within_share(after, open(offer.terms.quilt_id), key)
+  })
+}
+
+fn is_within_share(db: State, reader: Reader, key: (Text, Text)) -> Bool {
   (some(stored), some(concession)) =
     (db.shares.get(reader.owner), db.concessions.get(key)) else return false
   (some(shares), some(amount)) = (stored.read(reader), concession.read(reader)) else return false
   shares.any(share => share.maker_id == key.1 and amount <= share.amount)
 }
 
-pub fn sale_in(db: State, reader: Reader) -> Sale? {
-  stored = try db.sales.get(reader.owner)
-  stored.read(reader)
+// ## Sales
+
+pub fn sales_are_confirmed(before: State, after: State, tx: Tx, open: fn(Str) -> Reader) -> Bool {
+  after.sales.all_changes(before.sales, (id, was, _) => {
+    was is none and is_by_coordinator(tx) and is_of_open_offer(before, after, tx, open(id))
+  })
 }
 
-pub fn is_of_open_offer(before: State, after: State, tx: Tx, reader: Reader) -> Bool {
+fn is_of_open_offer(before: State, after: State, tx: Tx, reader: Reader) -> Bool {
   sale = sale_in(after, reader) else return false
   offer = before.offers.get(sale.offer_id) else return false
   offer.terms.quilt_id == reader.owner
     and offer.is_open_at(tx.now)
     and after.offers.get(sale.offer_id)?.status == some(:accepted)
     and after.quilts.get(reader.owner)?.availability == some(:sold)
+}
+
+pub fn sales_are_recorded(before: State, after: State, open: fn(Str) -> Reader) -> Bool {
+  quilts_agree = after.quilts.all_changes(before.quilts, (id, was, now) => {
+    (was?.availability == some(:sold)) == (now?.availability == some(:sold))
+      or (after.sales.has(id) and not before.sales.has(id))
+  })
+
+  quilts_agree and after.offers.all_changes(before.offers, (id, was, now) => {
+    offer = now else return true
+    was?.status == offer.status
+      or offer.status is not :accepted
+      or sale_in(after, open(offer.terms.quilt_id))?.offer_id == id
+  })
+}
+
+pub fn nobody_loses_more(before: State, after: State, open: fn(Str) -> Reader) -> Bool {
+  after.sales.all_changes(before.sales, (id, _, _) => {
+    reader = open(id)
+    sale_in(after, reader) is some(sale) and keeps_to_concessions(before, reader, sale)
+  })
 }
 
 pub fn keeps_to_concessions(db: State, reader: Reader, sale: Sale) -> Bool {
@@ -73,8 +145,15 @@ fn conceded(db: State, reader: Reader, offer_id: Str, maker_id: Str) -> Amount {
   stored.read(reader) else 0
 }
 
-pub fn sale_adds_up(db: State, reader: Reader) -> Bool {
-  sale = sale_in(db, reader) else return false
-  offer = db.offers.get(sale.offer_id) else return false
-  sale.payouts.sum(payout => payout.amount) == offer.terms.amount
+pub fn sales_add_up(before: State, after: State, open: fn(Str) -> Reader) -> Bool {
+  after.sales.all_changes(before.sales, (id, _, _) => {
+    sale = sale_in(after, open(id)) else return false
+    offer = after.offers.get(sale.offer_id) else return false
+    sale.payouts.sum(payout => payout.amount) == offer.terms.amount
+  })
+}
+
+fn sale_in(db: State, reader: Reader) -> Sale? {
+  stored = try db.sales.get(reader.owner)
+  stored.read(reader)
 }
