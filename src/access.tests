@@ -1,7 +1,10 @@
+import calls { Seen }
 import server/access_test { Customer }
-import server/scenarios { anonymous }
+import server/request_search
+import server/scenarios { TestClient, anonymous }
 import server/two_worlds
 import ./account { joined, signed_in }
+import ./deciding { Answers }
 import ./helpers { Maker, answer, listing, pieced }
 import ./main { play }
 import ./people { invited }
@@ -52,6 +55,7 @@ fn set_up_users(name: Str) -> Customer {
   star = admin.send(Server.listings.add(listing("Star", [pieced(piecer, 300)])))
   admin.send(Server.photos.set(star, as_upload(small_png())))
   answer(piecer, buyer.send(Server.buying.make_offer(star, 250, "A note from {name}")), 60)
+  decide_offers(admin, buyer, piecer)
   Customer {
     people: [buyer],
     staff: [copy admin, copy maker],
@@ -65,4 +69,20 @@ fn set_up_users(name: Str) -> Customer {
     ],
     leavers: [(leaver, admin.new_call(Server.people.set_disabled(leaver_id, true)))],
   }
+}
+
+test "no request breaks a rule, or makes the server panic" (seed: request_search.Seed)
+    with scenarios {
+  set_time_limit(10m)
+  request_search.run(play, seed, set_up_users)
+}
+
+// Takes another quilt through a declined offer and then a sale.
+fn decide_offers(admin: TestClient, buyer: TestClient, piecer: Maker) {
+  geese = admin.send(Server.listings.add(listing("Geese", [pieced(piecer, 200)])))
+  too_low = buyer.send(Server.buying.make_offer(geese, 20))
+  admin.send(Server.deciding.decline(Seen.of(Answers { offer_id: too_low, volunteered: [none] })))
+  offer_id = buyer.send(Server.buying.make_offer(geese, 180))
+  answer(piecer, offer_id, 30)
+  admin.send(Server.deciding.confirm(Seen.of(Answers { offer_id, volunteered: [some(30)] })))
 }

@@ -2,10 +2,14 @@
 import test_tabs { BrowserTab, css }
 import server/scenarios { becomes_true, wait }
 import ./account { joined }
-import ./helpers { answer, collective, offer_from, statuses, volunteered }
+import ./helpers {
+  answer, as_shown, collective, listing, maker, offer_from, pieced, statuses, volunteered,
+}
 import ./main { play }
 import ./buying
 import ./people
+import ./listings
+import ./deciding
 
 with scenarios, test_tabs
 
@@ -133,5 +137,43 @@ test "the coordinator declines an offer that falls short, and the buyer reads he
     buyer = pat.open_tab("/quilts/{team.star}")
     expect buyer.is_visible("Declined") and buyer.is_visible("Could you come up a little?")
     expect pat.send(Server.people.buyer_email(id)) fails e and e.kind is :forbidden
+  })
+}
+
+test "signing out takes the shares off every tab" {
+  play(() => {
+    team = collective()
+    tab = team.ann.client.open_tab("/offers/{offer_from("pat", team.star, 510)}")
+    expect tab.is_visible("$220.00")
+    team.ann.client.open_tab("/account").click("Sign out")
+    expect not tab.is_visible("$220.00") and tab.is_visible("Sign in or join")
+  })
+}
+
+test "a maker whose screen is behind is told that the offer has been withdrawn" {
+  play(() => {
+    (team, pat) = (collective(), joined("pat"))
+    id = pat.send(Server.buying.make_offer(team.star, 510))
+    tab = team.ann.client.open_tab("/offers/{id}")
+    tab.set_network(:late_request(2s))
+    volunteer(tab, "90")
+    pat.send(Server.buying.withdraw(id))
+    expect becomes_true(10s, () => tab.has_text(css("body"), "That offer has been withdrawn."))
+    expect volunteered(team, id) == [none, none, none]
+  })
+}
+
+test "all fifty makers of a million-dollar quilt are listed, and paid to the cent" {
+  set_time_limit(5m)
+  play(() => {
+    makers = List.filled_by(50, i => maker("maker{i}"))
+    team = collective()  // after those, since each invitation signs the coordinator in afresh
+    quilt =
+      team.cora.send(Server.listings.add(listing("Raffle", makers.map(it => pieced(it, 20_000)))))
+    id = offer_from("pat", quilt, 0.01)
+    for each_maker in makers { answer(each_maker, id, 20_000) }
+    team.cora.send(Server.deciding.confirm(as_shown(team, id)))
+    paid = column(team.cora.open_tab("/offers/{id}"), 5)
+    expect paid.size == 50 and paid.count(it => it == "$0.00") == 49 and paid[49] == "$0.01"
   })
 }
