@@ -1,4 +1,4 @@
-import calls { Seen }
+import calls { Edit, Seen }
 import server/access_test { Customer }
 import server/request_search
 import server/scenarios { TestClient, anonymous }
@@ -77,9 +77,12 @@ test "no request breaks a rule, or makes the server panic" (seed: request_search
   request_search.run(play, seed, set_up_users)
 }
 
-// Takes another quilt through a declined offer and then a sale.
+// Takes another quilt through a correction, a declined offer and then a sale.
 fn decide_offers(admin: TestClient, buyer: TestClient, piecer: Maker) {
-  geese = admin.send(Server.listings.add(listing("Geese", [pieced(piecer, 200)])))
+  (first, corrected) =
+    (listing("Geese", [pieced(piecer, 20)]), listing("Geese", [pieced(piecer, 200)]))
+  geese = admin.send(Server.listings.add(first))
+  _ = admin.send(Server.listings.update(geese, Edit.of(first, corrected)))
   too_low = buyer.send(Server.buying.make_offer(geese, 20))
   admin.send(Server.deciding.decline(Seen.of(Answers { offer_id: too_low, volunteered: [none] })))
   offer_id = buyer.send(Server.buying.make_offer(geese, 180))
