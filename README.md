@@ -9,8 +9,8 @@ each volunteered. The app records who is owed what, and takes no payments. NOTES
     ADMIN_EMAIL=you@example.com ADMIN_PASSWORD=choose-a-password stet run --watch
 
 Open http://127.0.0.1:8081 and sign in as that coordinator. Invite the makers under People, and list
-a quilt from the board. Anyone who joins by themselves is a buyer. Until mail is set up, each email
-is printed in the terminal, with its link or code. Coordinators can demote or disable each other.
+a quilt from the board. Anyone who joins by themselves is a buyer. Until mail is set up, `stet run`
+prints each email, with its link or code. Coordinators can demote or disable each other.
 
 `stet test` runs the tests, and `stet prove` checks the proofs. The tests and `--watch` need Node
 22.15 or later.

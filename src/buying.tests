@@ -161,3 +161,16 @@ test "the listing's form drops an edit of the shares if an offer arrives meanwhi
     expect tab.texts(css("h1")) == ["Morning Star"] and tab.texts(css(".price")) == ["$600"]
   })
 }
+
+test "an offer on one quilt doesn't stand in the way of one on another" with test_tabs {
+  play(() => {
+    (team, pat) = (collective(), joined("pat"))
+    geese = team.cora.send(Server.listings.add(listing("Geese", [pieced(team.ann, 200)])))
+    _ = pat.send(Server.buying.make_offer(team.star, 450))
+    tab = pat.open_tab("/quilts/{geese}")
+    expect not tab.is_visible("You offered $450")
+    tab.type("Your offer", "150")
+    tab.click("Send offer")
+    expect statuses(pat) == [:open, :open]
+  })
+}

@@ -8,6 +8,7 @@ import ./main { play }
 import ./offers
 import ./buying
 import ./board
+import ./books
 
 with scenarios
 
@@ -37,6 +38,17 @@ test "a sale spreads the gap, closes the other offers, and is still there after 
       and e.message == "That quilt has been sold."
     expect team.cora.send(Server.deciding.put_back(team.star)) fails e
       and e.message == "That quilt has been sold."
+  })
+}
+
+test "a sold quilt leads to the offer that bought it, and a rival that was covered pays nobody" {
+  play(() => {
+    team = collective()
+    (id, rival) = (offer_from("pat", team.star, 600), offer_from("quinn", team.star, 550))
+    answer(team.ann, rival, 50)
+    team.cora.send(Server.deciding.confirm(as_shown(team, id)))
+    expect team.cora.send(Server.books.of_quilt(team.star))?.offers.map(it => it.id) == [id]
+    expect final_shares(team, rival) == [none, none, none]
   })
 }
 

@@ -4,6 +4,7 @@ import ./helpers { answer, as_shown, collective, maker, offer_from }
 import ./main { play }
 import ./buying
 import ./deciding
+import ./people
 
 with scenarios
 
@@ -57,5 +58,15 @@ test "each buyer is told how their own offer ended, and the makers are told of t
       == ["You offered $450 for Evening Star. We're sorry, but it has been sold to someone else."]
     expect mail_to("cy", since)
       == ["Evening Star has sold for $600. Your final share is at this link."]
+  })
+}
+
+test "someone whose account is disabled gets no more mail" {
+  play(() => {
+    team = collective()
+    team.cora.send(Server.people.set_disabled(team.ann.id, true))
+    since = checkpoint()
+    _ = offer_from("pat", team.star, 510)
+    expect mail_to("ann", since).is_empty() and mail_to("bea", since).size == 1
   })
 }

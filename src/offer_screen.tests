@@ -177,3 +177,21 @@ test "all fifty makers of a million-dollar quilt are listed, and paid to the cen
     expect paid.size == 50 and paid.count(it => it == "$0.00") == 49 and paid[49] == "$0.01"
   })
 }
+
+test "if every maker answers in line with her share, odd cents don't leave the gap open" {
+  play(() => {
+    team = collective()
+    screen = "/offers/{offer_from("pat", team.star, 500)}"
+    for (by, part) in [
+      (copy team.ann, "$50"),
+      (copy team.bea, "$36.67"),
+      (copy team.cy, "$13.34"),
+    ] {
+      tab = by.client.open_tab(screen)
+      tab.click("In line with my share, {part}")
+      tab.click("Save my answer")
+    }
+
+    expect team.cora.open_tab(screen).is_visible("The gap is closed, with $0.01 to spare.")
+  })
+}
