@@ -27,8 +27,7 @@ The brief leaves these open. Each has the answer that the app gives today.
 ### The brief's rules
 1. No maker loses more than she volunteered for that particular offer.
 2. The final shares add up exactly to the sale price.
-3. The reduction is spread in proportion to what each maker volunteered, to the nearest cent either
-   way.
+3. The reduction is spread in proportion to what each maker volunteered, to within a cent.
 4. Buyers never see the shares or the concessions, or whether the gap has been closed.
 5. Nobody can concede on another maker's behalf, not even a coordinator.
 6. Only a coordinator confirms a sale.
