@@ -24,6 +24,19 @@ pub fn spread(gap: Cents, volunteered: [Cents]) -> List<Int>? {
     }
   }
 
+  // An odd cent comes from whoever was rounded down the most, and in a tie, from the first. So
+  // nobody is spared a whole cent more than another is, and only a later maker is spared just that.
+  claim if result is some(parts) and gap > 0 {
+    every i in 0..parts.size {
+      every j in 0..parts.size {
+        spared_i = gap * volunteered[i] - parts[i] * volunteered.sum()
+        spared_j = gap * volunteered[j] - parts[j] * volunteered.sum()
+        spared_j - spared_i < volunteered.sum()
+          or (spared_j - spared_i == volunteered.sum() and i < j)
+      }
+    }
+  }
+
   total = volunteered.sum()
   if total < gap { return none }
   if gap == 0 { return List.filled(volunteered.size, 0) }
@@ -53,6 +66,12 @@ pub fn spread(gap: Cents, volunteered: [Cents]) -> List<Int>? {
         and parts[i] * total + remainders[i] == gap * volunteered[i]
     }
 
+    invariant every i in 0..parts.size {
+      every j in 0..parts.size {
+        remainders[j] - remainders[i] < total or (remainders[j] - remainders[i] == total and i < j)
+      }
+    }
+
     next = first_largest(remainders)
     parts[next] += 1
     remainders[next] -= total
@@ -64,6 +83,7 @@ pub fn spread(gap: Cents, volunteered: [Cents]) -> List<Int>? {
 fn first_largest(numbers: [Int]) -> Size {
   require numbers.size > 0
   claim result < numbers.size and every number in numbers { number <= numbers[result] }
+  claim every i in 0..result { numbers[i] < numbers[result] }
 
   var largest: Size = 0
   for at, number in numbers {

@@ -23,8 +23,10 @@ export mutation confirm(staff: Staff, edit db: State, edit tx: Tx, seen: Seen<An
 
   sale = Sale { offer_id: case.id, sold_at: tx.now, payouts }
 
-  // This is for the proof of `State.rules`, which would otherwise lose sight of it in the edits.
+  // These are for the proof of `State.rules`, which would otherwise lose sight of them in the
+  // edits.
   prove rules.keeps_to_concessions(db, private_rows.read_as(quilt_id), sale)
+  prove rules.follows_concessions(db, private_rows.read_as(quilt_id), sale)
   db.sales.insert(quilt_id, Private(quilt_id, sale))
   db.quilts.put(quilt_id, Quilt { ..quilt, availability: :sold })
 

@@ -5,9 +5,11 @@
 // removed. `open` gives a Reader for a quilt's private rows.
 import server/private_rows { Reader }
 import server/saved_state { Tx }
-import ../share/money { Amount }
+import ../share/money { Amount, Price }
 import ./offer { Offer }
 import ./roles { Role }
+import ./settlement { Payout }
+import ./shares { Shares }
 import ./state { Sale, State }
 
 fn is_by_coordinator(tx: Tx) -> Bool { tx.role >= Role.coordinator.rank() }
@@ -151,6 +153,47 @@ pub fn sales_add_up(before: State, after: State, open: fn(Str) -> Reader) -> Boo
     offer = after.offers.get(sale.offer_id) else return false
     sale.payouts.sum(payout => payout.amount) == offer.terms.amount
   })
+}
+
+pub fn sales_are_in_proportion(before: State, after: State, open: fn(Str) -> Reader) -> Bool {
+  after.sales.all_changes(before.sales, (id, _, _) => {
+    reader = open(id)
+    sale_in(after, reader) is some(sale) and follows_concessions(before, reader, sale)
+  })
+}
+
+pub fn follows_concessions(db: State, reader: Reader, sale: Sale) -> Bool {
+  (some(stored), some(offer)) =
+    (db.shares.get(reader.owner), db.offers.get(sale.offer_id)) else return false
+  shares = stored.read(reader) else return false
+  volunteered = shares.map(share => conceded(db, reader, sale.offer_id, share.maker_id))
+  is_in_proportion(shares, volunteered, offer.terms.amount, sale.payouts)
+}
+
+// Of the payouts that add up to the price, this is true of just one list.
+pub fn is_in_proportion(
+  shares: Shares,
+  volunteered: [Amount],
+  price: Price,
+  payouts: [Payout],
+) -> Bool {
+  if volunteered.size != shares.size or payouts.size != shares.size { return false }
+  gap = shares.sum(share => share.amount.units) - price.units
+  if gap == 0 { return true }
+
+  // How much each maker was spared of gap × what she volunteered ÷ what they all did. It's counted
+  // in `offered`ths of a cent, so that nothing is rounded.
+  offered = volunteered.sum(amount => amount.units)
+  spared = List.filled_by(shares.size, i => {
+    gap * volunteered[i].units - (shares[i].amount.units - payouts[i].amount.units) * offered
+  })
+
+  // Each is less than a cent out, and no odd cent should have come from someone else.
+  every i in 0..shares.size {
+    -offered < spared[i] < offered and every j in 0..shares.size {
+      spared[j] - spared[i] < offered or (spared[j] - spared[i] == offered and i < j)
+    }
+  }
 }
 
 fn sale_in(db: State, reader: Reader) -> Sale? {

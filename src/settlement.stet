@@ -1,6 +1,7 @@
 // Works out what each maker is paid if a quilt is sold for less than its shares.
 import ../share/money { Amount, Price, Usd }
 import ../share/split { Cents, spread }
+import ./rules
 import ./shares { Shares }
 
 pub data Payout { maker_id: Text, amount: Amount }
@@ -33,6 +34,9 @@ pub fn settle(listed: Shares, volunteered: [Amount], price: Price) -> List<Payou
       -offered < gap * volunteered[i].units - loss * offered < offered
     }
   }
+
+  // The odd cents fall where `State.rules` wants them.
+  claim if result is some(payouts) { rules.is_in_proportion(listed, volunteered, price, payouts) }
 
   in_cents: List<Cents> = volunteered.map(amount => amount.units)
   reductions = try spread((shares.total(listed) - price).units, in_cents)

@@ -138,6 +138,12 @@ pub State is saved_state.Stored {
       rules.sales_add_up(before, after, id => read_as(id)),
     )
     proved require kept_totals
+
+    kept_proportion = tx.keeps_rule(
+      "the reduction is in proportion to what each maker volunteered",
+      rules.sales_are_in_proportion(before, after, id => read_as(id)),
+    )
+    proved require kept_proportion
   }
 }
 

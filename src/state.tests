@@ -130,13 +130,15 @@ fn concede(edit db: State, maker_id: Str, amount: Amount) {
   db.concessions.put(("pats", maker_id), Private("star", amount))
 }
 
-// Ann would give up $60 of her $400, and Bea $30 of her $200.
-fn covered() -> State {
+fn conceding(ann: Amount, bea: Amount) -> State {
   var db = offered()
-  concede(edit db, "ann", 60)
-  concede(edit db, "bea", 30)
+  concede(edit db, "ann", ann)
+  concede(edit db, "bea", bea)
   db
 }
+
+// Ann would give up $60 of her $400, and Bea $30 of her $200.
+fn covered() -> State { conceding(60, 30) }
 
 test "nobody concedes on another maker's behalf" {
   rule = "nobody concedes on another maker's behalf"
@@ -193,7 +195,7 @@ test "only a sale makes a quilt sold or an offer accepted" {
 
 test "no maker loses more than she volunteered for that offer" {
   rule = "no maker loses more than she volunteered for that offer"
-  expect broken_rule("cora", covered(), db => sell(edit db, 370, 170)) is none
+  expect broken_rule("cora", conceding(30, 30), db => sell(edit db, 370, 170)) is none
   expect broken_rule("cora", covered(), db => sell(edit db, 370.01, 169.99)) == rule
 
   var elsewhere = offered()
@@ -204,4 +206,28 @@ test "no maker loses more than she volunteered for that offer" {
 test "the final shares add up to the sale price" {
   expect broken_rule("cora", covered(), db => sell(edit db, 360, each(179.99, 180.01)))
     == "the final shares add up to the sale price"
+}
+
+const proportion = "the reduction is in proportion to what each maker volunteered"
+
+test "one maker doesn't bear the whole gap, or a cent more than her part" {
+  expect broken_rule("cora", covered(), db => sell(edit db, 340, 200)) == proportion
+  expect broken_rule("cora", covered(), db => sell(edit db, 370, 170)) == proportion
+  expect broken_rule("cora", covered(), db => sell(edit db, 359.99, 180.01)) == proportion
+  expect broken_rule("cora", covered(), db => sell(edit db, 360.01, 179.99)) == proportion
+}
+
+test "an odd cent comes from whoever was rounded down the most" {
+  // Their exact parts are $34.2857 and $25.7143, and then the other way around.
+  expect broken_rule("cora", conceding(40, 30), db => sell(edit db, 365.71, 174.29)) is none
+  expect broken_rule("cora", conceding(40, 30), db => sell(edit db, 365.72, 174.28)) == proportion
+  expect broken_rule("cora", conceding(30, 40), db => sell(edit db, 374.29, 165.71)) is none
+  expect broken_rule("cora", conceding(30, 40), db => sell(edit db, 374.28, 165.72)) == proportion
+}
+
+test "in a tie, an odd cent comes from the maker who is listed first" {
+  // Their exact parts are $0.005 and $59.995.
+  tied = conceding(0.01, 119.99)
+  expect broken_rule("cora", tied, db => sell(edit db, 399.99, 140.01)) is none
+  expect broken_rule("cora", tied, db => sell(edit db, 400, 140)) == proportion
 }
