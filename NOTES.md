@@ -39,7 +39,9 @@ The brief leaves these open. Each has the answer that the app gives today.
 10. A maker can't volunteer more than her share, or answer an offer that has closed.
 11. Only a buyer makes an offer, in their own name, and its amount never changes.
 12. Only its buyer withdraws an offer, and an offer that has closed stays closed.
-13. A quilt is sold once, and the record of a sale never changes.
+13. A quilt is sold once, and only while it's for sale. The record of a sale never changes.
+14. An offer lapses seven days after it's made.
+15. A quilt that's sold or taken down has no open offers.
 
 ## Other rules that a user would notice
 - Amounts are in US dollars and cents. A quilt has up to 50 makers, and costs up to $1,000,000.
@@ -47,12 +49,13 @@ The brief leaves these open. Each has the answer that the app gives today.
 - Odd cents come from the makers whose exact part was rounded down the most, and in a tie, from the
   one who is listed first.
 - An offer may be for the asking price, which needs no concessions, but not for more.
-- An offer lapses after seven days.
+- The seven days go by the server's clock. If that's set back, a lapsed offer is open again until it
+  catches up, unless its quilt has been sold or taken down since.
 - A buyer has one open offer on a quilt at a time, and may make ten offers in 24 hours.
 - A new offer starts with no concessions, even if it's from the same buyer for the same amount.
 - A maker may change her answer until the offer closes. The coordinator confirms the figures that
   she was shown, and is stopped if they have changed.
-- Selling a quilt, or taking it down, closes its other offers.
+- Putting a quilt back on the board doesn't reopen the offers that taking it down closed.
 - Other people are told that a quilt is sold, but not for how much.
 - Someone who has a share in a quilt can't be made a buyer, and a buyer who has an open offer can't
   be given another role.

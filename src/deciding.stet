@@ -71,19 +71,29 @@ fn case_as_seen(db: State, staff: Staff, now: Moment, seen: Seen<Answers>) -> Ca
   case
 }
 
+// An offer that has lapsed is saved as such, or it would reopen if the clock were set back.
 fn close_open_offers(edit db: State, edit tx: Tx, quilt_id: Str, status: Status) {
-  for id in db.offers.all_with_key(it => it.quilt, quilt_id).keys() {
-    // No offer changes but by being closed while it's open.
+  require status is not :open
+
+  ids = db.offers.all_with_key(it => it.quilt, quilt_id).keys()
+  for done, id in ids {
+    // No offer changes but by being closed while it's open, or by lapsing when its time is up.
     invariant every key: Text {
       db.offers.row(key) == (old db).offers.row(key)
         or ((old db).offers.row(key) is some(was)
-          and was.is_open_at(tx.now)
-          and db.offers.row(key) == Offer { ..was, status })
+          and was.status is :open
+          and db.offers.row(key)
+            == Offer { ..was, status: if was.is_open_at(tx.now) { status } else { :lapsed } })
     }
 
-    if db.offers.get(id) is some(other) and other.is_open_at(tx.now) {
+    invariant every i in 0..done { db.offers.row(ids[i])?.status != some(:open) }
+
+    other = db.offers.get(id) else continue
+    if other.is_open_at(tx.now) {
       db.offers.put(id, Offer { ..other, status })
       notices.tell(edit tx, other.terms.buyer_id, id, :offer_closed)
+    } else if other.status is :open {
+      db.offers.put(id, Offer { ..other, status: :lapsed })
     }
   }
 }

@@ -1,6 +1,6 @@
 import calls { Edit, Seen }
 import tasks
-import server/scenarios { anonymous, kill, start, wait }
+import server/scenarios { anonymous, kill, move_clock, start, wait }
 import ../share/money { Amount }
 import ./account { joined }
 import ./helpers { Collective, answer, as_shown, collective, offer_from, statuses }
@@ -125,6 +125,23 @@ test "taking a quilt down hides it and closes its offers, which putting it back 
       and e.message == "That quilt has been taken down."
     team.cora.send(Server.deciding.put_back(team.star))
     expect pat.send(Server.board.list()).size == 1 and statuses(pat) == [:taken_down]
+  })
+}
+
+test "a lapsed offer doesn't reopen on a quilt that was sold or taken down, if the clock goes back" {
+  is_sold = each(true, false)
+  play(() => {
+    (team, pat) = (collective(), joined("pat"))
+    _ = pat.send(Server.buying.make_offer(team.star, 510))
+    wait(168h)
+    if is_sold {
+      team.cora.send(Server.deciding.confirm(as_shown(team, offer_from("quinn", team.star, 600))))
+    } else {
+      team.cora.send(Server.deciding.take_down(team.star))
+    }
+
+    move_clock(-1h)
+    expect statuses(pat) == [:lapsed]
   })
 }
 

@@ -6,7 +6,8 @@ pub const offer_lifetime = 168h
 
 pub type Note = Text where it.char_count() <= 500, "Keep it to 500 characters."
 
-// `lapsed` is never saved, so that no job has to run for a deadline to hold. `status_at` gives it.
+// `status_at` gives `lapsed`, so that no job has to run for a deadline to hold. It's only saved
+// when the offer's quilt is sold or taken down.
 pub type Status = open | lapsed | withdrawn | declined | accepted | sold_elsewhere | taken_down
 
 // What the buyer offered, which never changes.
@@ -32,6 +33,12 @@ pub OfferIndexes is store.Indexes<Text, Offer> {
 }
 
 pub fn Offer.status_at(self, now: Moment) -> Status {
+  claim if @status is :open {
+    result == if now < @terms.lapses_at { :open } else { :lapsed }
+  } else {
+    result == @status
+  }
+
   if @status is :open and now >= @terms.lapses_at { :lapsed } else { @status }
 }
 

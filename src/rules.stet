@@ -68,7 +68,37 @@ pub fn offers_close_once(before: State, after: State, tx: Tx) -> Bool {
     (some(earlier), some(offer)) = (was, now) else return true
     is_buyer = earlier.terms.buyer_id == tx.user_id
     may_close = if offer.status is :withdrawn { is_buyer } else { is_by_coordinator(tx) }
-    earlier == offer or (may_close and earlier.is_open_at(tx.now))
+    earlier == offer or (may_close and earlier.is_open_at(tx.now)) or is_lapse(earlier, offer)
+  })
+}
+
+// `offers_lapse_on_time` says when this may happen.
+fn is_lapse(earlier: Offer, offer: Offer) -> Bool {
+  earlier.status is :open and offer == Offer { ..earlier, status: :lapsed }
+}
+
+// The seven days are written out, so that a slip in `offer_lifetime` can't change the rule too.
+pub fn offers_lapse_on_time(before: State, after: State, tx: Tx) -> Bool {
+  after.offers.all_changes(before.offers, (_, was, now) => {
+    offer = now else return true
+    if was is some(earlier) {
+      earlier.status is :lapsed or offer.status is not :lapsed or tx.now >= offer.terms.lapses_at
+    } else {
+      offer.terms.made_at == tx.now and offer.terms.lapses_at == tx.now + 24h * 7
+    }
+  })
+}
+
+// This goes by the saved status, so it holds whatever the clock does. A quilt can't get an open
+// offer later, since `may_be_made` wants it for sale, and a closed one stays closed.
+pub fn offers_end_with_quilt(before: State, after: State) -> Bool {
+  after.quilts.all_changes(before.quilts, (id, was, now) => {
+    was?.availability != some(:for_sale)
+      or now?.availability == some(:for_sale)
+      or after.offers
+        .all_with_key(it => it.quilt, id)
+        .values()
+        .all(offer => offer.status is not :open)
   })
 }
 
@@ -105,8 +135,15 @@ fn is_of_open_offer(before: State, after: State, tx: Tx, reader: Reader) -> Bool
   offer = before.offers.get(sale.offer_id) else return false
   offer.terms.quilt_id == reader.owner
     and offer.is_open_at(tx.now)
+    and sale.sold_at == tx.now
     and after.offers.get(sale.offer_id)?.status == some(:accepted)
     and after.quilts.get(reader.owner)?.availability == some(:sold)
+}
+
+pub fn sold_quilts_were_for_sale(before: State, after: State) -> Bool {
+  after.sales.all_changes(before.sales, (id, _, _) => {
+    before.quilts.get(id)?.availability == some(:for_sale)
+  })
 }
 
 pub fn sales_are_recorded(before: State, after: State, open: fn(Str) -> Reader) -> Bool {

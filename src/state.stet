@@ -103,6 +103,18 @@ pub State is saved_state.Stored {
     )
     proved require kept_closings
 
+    kept_deadlines = tx.keeps_rule(
+      "an offer lapses seven days after it's made",
+      rules.offers_lapse_on_time(before, after, tx),
+    )
+    proved require kept_deadlines
+
+    kept_endings = tx.keeps_rule(
+      "a quilt that's sold or taken down has no open offers",
+      rules.offers_end_with_quilt(before, after),
+    )
+    proved require kept_endings
+
     kept_concessions = tx.keeps_rule(
       "nobody concedes on another maker's behalf",
       rules.concessions_are_own(before, after, tx),
@@ -120,6 +132,12 @@ pub State is saved_state.Stored {
       rules.sales_are_confirmed(before, after, tx, id => read_as(id)),
     )
     proved require kept_sales
+
+    kept_availability = tx.keeps_rule(
+      "only a quilt that's for sale is sold",
+      rules.sold_quilts_were_for_sale(before, after),
+    )
+    proved require kept_availability
 
     kept_records = tx.keeps_rule(
       "only a sale makes a quilt sold or an offer accepted",

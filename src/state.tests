@@ -69,6 +69,8 @@ test "a quilt's price is the total of its shares" {
 
 // ## Offers
 
+const deadline = Moment.epoch() + 168h
+
 fn offer_by(buyer_id: Str, amount: Price) -> Offer {
   start = Moment.epoch()
   Offer {
@@ -78,7 +80,7 @@ fn offer_by(buyer_id: Str, amount: Price) -> Offer {
       amount,
       note: "",
       made_at: start,
-      lapses_at: start + 1h,
+      lapses_at: deadline,
     },
   }
 }
@@ -116,12 +118,24 @@ test "an offer is closed once, by its buyer or a coordinator" {
   expect broken_rule("cora", offered(), db => close(edit db, :declined)) is none
   expect broken_rule("cora", offered(), db => close(edit db, :withdrawn)) == rule
   expect broken_rule("ann", offered(), db => close(edit db, :declined)) == rule
-  expect broken_rule("cora", offered(), Moment.epoch() + 1h, db => close(edit db, :declined))
-    == rule
+  expect broken_rule("cora", offered(), deadline, db => close(edit db, :declined)) == rule
 
   var withdrawn = offered()
   close(edit withdrawn, :withdrawn)
   expect broken_rule("cora", withdrawn, db => close(edit db, :open)) == rule
+  expect broken_rule("cora", withdrawn, deadline, db => close(edit db, :lapsed)) == rule
+}
+
+test "an offer lapses seven days after it's made" {
+  rule = "an offer lapses seven days after it's made"
+  slip = each(1ms, -1ms)
+  var mistimed = offer_by("pat", 500), misdated = offer_by("pat", 500)
+  mistimed.terms.lapses_at += slip
+  misdated.terms.made_at += slip
+  expect broken_rule("pat", db => db.offers.put("new", mistimed)) == rule
+  expect broken_rule("pat", db => db.offers.put("new", misdated)) == rule
+  expect broken_rule("cora", offered(), deadline, db => close(edit db, :lapsed)) is none
+  expect broken_rule("cora", offered(), deadline - 1ms, db => close(edit db, :lapsed)) == rule
 }
 
 // ## Concessions
@@ -155,8 +169,7 @@ test "a concession is for an open offer, and within her share" {
   expect broken_rule("bea", offered(), db => concede(edit db, "bea", 200.01)) == rule
   expect broken_rule("cy", offered(), db => concede(edit db, "cy", 1)) == rule
   expect broken_rule("bea", db => concede(edit db, "bea", 1)) == rule
-  expect broken_rule("bea", covered(), Moment.epoch() + 1h, db => concede(edit db, "bea", 1))
-    == rule
+  expect broken_rule("bea", covered(), deadline, db => concede(edit db, "bea", 1)) == rule
 }
 
 // ## Sales
@@ -186,10 +199,39 @@ test "a coordinator confirms a sale, once, of an open offer" {
   expect broken_rule("cora", covered(), db => { db.sales = sold().sales }) == rule
 }
 
+test "a sale is dated when it's made, and its offer mustn't have lapsed" {
+  expect broken_rule("cora", covered(), Moment.epoch() + 1ms, db => sell(edit db, 360, 180))
+    == "a coordinator confirms a sale, once, of an open offer"
+  expect broken_rule("cora", covered(), deadline, db => sell(edit db, 360, 180))
+    == "an offer is closed once, by its buyer or a coordinator"
+}
+
+test "only a quilt that's for sale is sold" {
+  var hidden = covered()
+  set_availability(edit hidden, :taken_down)
+  expect broken_rule("cora", hidden, db => sell(edit db, 360, 180))
+    == "only a quilt that's for sale is sold"
+}
+
+test "a quilt that's sold or taken down has no open offers" {
+  rule = "a quilt that's sold or taken down has no open offers"
+  now = each(Moment.epoch(), deadline)
+  expect broken_rule("cora", offered(), now, db => set_availability(edit db, :taken_down)) == rule
+
+  var contested = covered()
+  contested.offers.insert("quinns", offer_by("quinn", 500))
+  expect broken_rule("cora", contested, db => sell(edit db, 360, 180)) == rule
+
+  var gone = sample_state()
+  set_availability(edit gone, each(:sold, :taken_down))
+  expect broken_rule("pat", gone, db => db.offers.put("new", offer_by("pat", 500)))
+    == "an offer is a buyer's own, and its terms never change"
+}
+
 test "only a sale makes a quilt sold or an offer accepted" {
   rule = "only a sale makes a quilt sold or an offer accepted"
   expect broken_rule("cora", covered(), db => close(edit db, :accepted)) == rule
-  expect broken_rule("cora", covered(), db => set_availability(edit db, :sold)) == rule
+  expect broken_rule("cora", db => set_availability(edit db, :sold)) == rule
   expect broken_rule("cora", sold(), db => set_availability(edit db, :for_sale)) == rule
 }
 
