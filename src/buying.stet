@@ -53,6 +53,12 @@ export mutation make_offer(
   amount: Price,
   note: Note = "",
 ) -> Text {
+  claim if succeeds {
+    db.offers.row(result) is some(made)
+      and made.terms.quilt_id == quilt_id
+      and made.terms.amount == amount
+  }
+
   quilt = access.quilt_to_buy(db, user, quilt_id)
   if amount > quilt.price {
     fail calls.invalid(

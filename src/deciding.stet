@@ -7,6 +7,7 @@ import ./access
 import ./access { Case }
 import ./notices
 import ./offer { Note, Offer, Status }
+import ./rows
 import ./rules
 import ./state { Quilt, Sale, State }
 import ./tally
@@ -15,6 +16,16 @@ import ./tally
 pub data Answers { offer_id: Text, volunteered: List<Amount?> }
 
 export mutation confirm(staff: Staff, edit db: State, edit tx: Tx, seen: Seen<Answers>) {
+  // The sale is of the offer that she was shown, and from the answers that she was shown.
+  spec offer_id = seen.value.offer_id
+  claim if succeeds {
+    (old db).offers.row(offer_id) is some(sold)
+      and rows.sale_of(db, sold.terms.quilt_id)?.offer_id == offer_id
+      and rows.shares_of(db, sold.terms.quilt_id) is some(listed)
+      and seen.value.volunteered
+        == listed.map(share => rows.concession(old db, offer_id, share.maker_id))
+  }
+
   case = case_as_seen(db, staff, tx.now, seen)
   quilt_id = case.offer.terms.quilt_id
   quilt = access.quilt_for_sale(db, quilt_id)

@@ -8,6 +8,7 @@ import ./shares { Share, Shares }
 import ./access
 import ./account
 import ./roles { Role }
+import ./rows
 import ./state { Quilt, State }
 
 pub data ShareLine {
@@ -27,6 +28,10 @@ export query one(staff: Staff, db: State, id: Text) -> Listing {
 
 // Returns the new quilt's id.
 export mutation add(_: Staff, edit db: State, edit tx: Tx, listing: Listing) -> Text {
+  claim if succeeds {
+    rows.shares_of(db, result) is some(kept) and are_as_typed(kept, listing.shares)
+  }
+
   listed = checked_shares(db, tx, listing.shares)
   id = tx.new_id()
   db.quilts.insert(id, Quilt { description: listing.description, price: price_of(listed) })
@@ -41,6 +46,11 @@ export mutation update(
   id: Text,
   change: Edit<Listing>,
 ) -> Listing {
+  spec typed = change.stand_in().now
+  claim if succeeds {
+    rows.shares_of(db, id) is some(kept) and are_as_typed(kept, typed.shares)
+  }
+
   saved = one(staff, db, id)
   listing = change.over(saved)
   var quilt = access.quilt(db, id)
@@ -59,6 +69,12 @@ export mutation update(
   listing
 }
 
+spec fn are_as_typed(listed: [Share], typed: [ShareLine]) -> Bool {
+  listed.size == typed.size and every i in 0..typed.size {
+    listed[i].maker_id == typed[i].maker_id and listed[i].amount == typed[i].amount
+  }
+}
+
 fn line_of(share: Share) -> ShareLine {
   Share { maker_id, amount, pieced, quilted, bound } = share
   ShareLine { maker_id, amount, pieced, quilted, bound }
@@ -70,9 +86,12 @@ fn price_of(listed: Shares) -> Price {
 }
 
 fn checked_shares(db: State, tx: Tx, lines: [ShareLine]) -> Shares {
+  claim if succeeds { are_as_typed(result, lines) }
+
   if lines.is_empty() { fail calls.invalid("Add at least one maker.") }
-  Shares.of(lines.map(line => checked_share(db, tx, line)))
-    else fail calls.invalid("List each maker once, and no more than 50 of them.")
+  var checked = List<Share>()
+  for line in lines { checked.push(checked_share(db, tx, line)) }
+  Shares.of(checked) else fail calls.invalid("List each maker once, and no more than 50 of them.")
 }
 
 fn checked_share(db: State, tx: Tx, line: ShareLine) -> Share {

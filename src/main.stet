@@ -14,6 +14,7 @@ import server/private_rows
 import server/saved_state
 import ./access
 import ./notices
+import ./offers
 import ./people
 import ./routes
 import ./state { database }
@@ -25,6 +26,9 @@ claim never uses private_rows.read_as except [
   notices.tell_makers,
   state.State.rules,
 ]
+
+// So every concession is an amount that a maker typed for that offer, as offers.volunteer claims.
+claim never uses state.State.concede except [offers.volunteer]
 
 fn main() {
   system.private_file_modes()  // so that this machine's other users can't read what it saves

@@ -9,6 +9,7 @@ import ./access { Case }
 import ./account
 import ./notices
 import ./offer { Status }
+import ./rows
 import ./shares
 import ./state { State }
 import ./tally { Tally }
@@ -67,6 +68,18 @@ export mutation volunteer(
   id: Text,
   change: Edit<Amount?>,
 ) -> Amount? {
+  // What's saved, and what she's told was saved, is the amount that she typed.
+  spec typed = change.stand_in().now
+  claim if succeeds {
+    typed is not none and rows.concession(db, id, user.id) == typed and result == typed
+  }
+
+  // Nothing else changes, so it counts for no other offer, and leaves no mark that a buyer can see.
+  claim db.concessions.differs_only_at((old db).concessions, (id, user.id))
+  claim identical(db.names, (old db).names)
+    and identical(db.quilts, (old db).quilts)
+    and identical(db.offers, (old db).offers)
+
   case = access.case(db, user, id)
   share = access.own_share(case.books, user)
   access.check_open(case.offer, tx.now)
@@ -81,7 +94,7 @@ export mutation volunteer(
   }
 
   was_ready = tally.is_ready_to_decide(db, case)
-  db.concessions.put((id, user.id), Private(case.offer.terms.quilt_id, amount))
+  db.concede(id, user.id, Private(case.offer.terms.quilt_id, amount))
   if not was_ready and tally.is_ready_to_decide(db, case) { notices.tell_coordinators(edit tx, id) }
   amount
 }

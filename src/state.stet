@@ -39,7 +39,7 @@ pub type State {
   // A private row's owner is its quilt's id, so one Reader opens just that quilt's books. Shares
   // and sales are kept under that id, and a concession under its offer's and its maker's.
   pub shares: store.Table<Text, Private<Shares>> = store.Table(),
-  pub concessions: store.Table<(Text, Text), Private<Amount>> = store.Table(),
+  pub readonly concessions: store.Table<(Text, Text), Private<Amount>> = store.Table(),
   pub sales: store.Table<Text, Private<Sale>> = store.Table(),
 }
 
@@ -163,6 +163,11 @@ pub State is saved_state.Stored {
     )
     proved require kept_proportion
   }
+}
+
+// This is the only way to change a concession, and main.stet says who may call it.
+pub fn State.concede(edit self, offer_id: Str, maker_id: Str, take amount: Private<Amount>) {
+  @concessions.put((offer_id, maker_id), amount)
 }
 
 pub fn State.has_had_offer(self, quilt_id: Str) -> Bool {
