@@ -6,6 +6,7 @@ import server/private_rows { Reader }
 import ../share/money { Amount, Price }
 import ./offer { Offer }
 import ./roles { Role }
+import ./rows
 import ./shares { Shares }
 import ./state { Quilt, Sale, State }
 
@@ -106,7 +107,15 @@ pub fn own_share(opened: Books, user: User) -> Price {
 
 pub check Case { pub readonly id: Text, pub readonly offer: Offer, pub readonly books: Books }
 
+pub spec fn Case.is_from(self, db: State) -> Bool {
+  db.offers.row(@id) == @offer
+    and @books.reader.owner == @offer.terms.quilt_id
+    and rows.shares_of(db, @offer.terms.quilt_id) == @books.shares
+}
+
 pub fn find_case(db: State, user: User, id: Str) -> Case? {
+  claim if result is some(found) { found.id == id and found.is_from(db) }
+
   saved = try db.offers.get(id)
   Case { id, books: try find_books(db, user, saved.terms.quilt_id), offer: saved }
 }
@@ -118,6 +127,10 @@ pub fn case(db: State, user: User, id: Str) -> Case {
 
 // Every offer whose quilt's books the user may see, oldest first.
 pub fn cases(db: State, user: User) -> List<Case> {
+  claim if succeeds {
+    every found in result { found.is_from(db) }
+  }
+
   check_in_collective(user)
   db.offers.all().keys().filter_map(id => find_case(db, user, id))
 }

@@ -13,6 +13,10 @@ pub data QuiltBooks { shares: List<NamedShare>, are_shares_fixed: Bool, offers: 
 
 // Returns none for anyone who may only see the board.
 export query of_quilt(user: User?, db: State, now: Now, id: Text) -> QuiltBooks? by anyone {
+  claim if succeeds and result is some(sent) {
+    every shown in sent.offers { shown.is_true_to(db, now) }
+  }
+
   insider = try user
   books = try access.find_books(db, insider, id)
   var offers = List<Tally>()

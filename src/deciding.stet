@@ -16,11 +16,13 @@ import ./tally
 pub data Answers { offer_id: Text, volunteered: List<Amount?> }
 
 export mutation confirm(staff: Staff, edit db: State, edit tx: Tx, seen: Seen<Answers>) {
-  // The sale is of the offer that she was shown, and from the answers that she was shown.
+  // The sale is of the offer and the answers that she saw, and pays what a Tally shows for them.
   spec offer_id = seen.value.offer_id
   claim if succeeds {
     (old db).offers.row(offer_id) is some(sold)
-      and rows.sale_of(db, sold.terms.quilt_id)?.offer_id == offer_id
+      and rows.sale_of(db, sold.terms.quilt_id) is some(made)
+      and made.offer_id == offer_id
+      and made.payouts == rows.due(old db, offer_id)
       and rows.shares_of(db, sold.terms.quilt_id) is some(listed)
       and seen.value.volunteered
         == listed.map(share => rows.concession(old db, offer_id, share.maker_id))
@@ -34,8 +36,7 @@ export mutation confirm(staff: Staff, edit db: State, edit tx: Tx, seen: Seen<An
 
   sale = Sale { offer_id: case.id, sold_at: tx.now, payouts }
 
-  // These are for the proof of `State.rules`, which would otherwise lose sight of them in the
-  // edits.
+  // The `prove` lines are for `State.rules`, whose proof would otherwise get lost in the edits.
   prove rules.keeps_to_concessions(db, private_rows.read_as(quilt_id), sale)
   prove rules.follows_concessions(db, private_rows.read_as(quilt_id), sale)
   db.sales.insert(quilt_id, Private(quilt_id, sale))
@@ -45,6 +46,7 @@ export mutation confirm(staff: Staff, edit db: State, edit tx: Tx, seen: Seen<An
   close_open_offers(edit db, edit tx, quilt_id, :sold_elsewhere)
   db.offers.put(case.id, Offer { ..case.offer, status: :accepted })
   notices.tell_makers(db, edit tx, quilt_id, case.id, :sale_made)
+  prove rules.is_of_open_offer(old db, db, tx, private_rows.read_as(quilt_id))
 }
 
 export mutation decline(

@@ -27,6 +27,10 @@ pub PastOffer is fields.Fields
 
 // The ones that will lapse soonest come first.
 export query open(user: User, db: State, now: Now) -> List<Tally> {
+  claim if succeeds {
+    every shown in result { shown.is_true_to(db, now) }
+  }
+
   var cases = access.cases(db, user)
   cases.retain(case => case.offer.is_open_at(now))
   cases.map(case => Tally(db, user, case, now))
@@ -56,6 +60,8 @@ fn PastOffer.new(db: State, case: Case, now: Moment) -> PastOffer {
 }
 
 export query one(user: User, db: State, now: Now, id: Text) -> Tally {
+  claim if succeeds { result.id == id and result.is_true_to(db, now) }
+
   Tally(db, user, access.case(db, user, id), now)
 }
 

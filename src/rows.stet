@@ -2,6 +2,7 @@
 // how it reads a row can't change a claim too.
 import server/private_rows { read_as }
 import ../share/money { Amount }
+import ./settlement { Payout }
 import ./shares { Shares }
 import ./state { Sale, State }
 
@@ -19,4 +20,18 @@ pub spec fn concession(db: State, offer_id: Str, maker_id: Str) -> Amount? {
   offer = try db.offers.row(offer_id)
   stored = try db.concessions.row((offer_id, maker_id))
   stored.read(read_as(offer.terms.quilt_id))
+}
+
+// What a sale of this offer would pay, or none if its gap isn't closed. The claims on `settle` say
+// what that is. The two tests are what it requires, and the rules keep any saved row from failing
+// them.
+pub spec fn due(db: State, offer_id: Str) -> List<Payout>? {
+  opaque
+
+  offer = try db.offers.row(offer_id)
+  listed = try shares_of(db, offer.terms.quilt_id)
+  volunteered: List<Amount> = listed.map(share => concession(db, offer_id, share.maker_id) else 0)
+  if any i in 0..listed.size { volunteered[i] > listed[i].amount } { return none }
+  if not (offer.terms.amount <= shares.total(listed) <= 1_000_000) { return none }
+  settlement.settle(listed, volunteered, offer.terms.amount)
 }

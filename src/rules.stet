@@ -130,7 +130,7 @@ pub fn sales_are_confirmed(before: State, after: State, tx: Tx, open: fn(Str) ->
   })
 }
 
-fn is_of_open_offer(before: State, after: State, tx: Tx, reader: Reader) -> Bool {
+pub fn is_of_open_offer(before: State, after: State, tx: Tx, reader: Reader) -> Bool {
   sale = sale_in(after, reader) else return false
   offer = before.offers.get(sale.offer_id) else return false
   offer.terms.quilt_id == reader.owner

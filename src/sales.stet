@@ -5,6 +5,7 @@ import ../share/money { Amount, Price, Usd }
 import ./access
 import ./access { Case }
 import ./account
+import ./rows
 import ./state { State }
 
 // One maker's part of one sale.
@@ -22,8 +23,34 @@ pub data Earning {
 
 pub Earning is fields.Fields
 
+// Whether these figures are those of the saved sale, and of her share.
+spec fn Earning.is_true_to(self, db: State) -> Bool {
+  opaque
+
+  sold = db.offers.row(@offer_id) else return false
+  sale = rows.sale_of(db, sold.terms.quilt_id) else return false
+  listed = rows.shares_of(db, sold.terms.quilt_id) else return false
+  sold.status is :accepted
+    and @sale_price == sold.terms.amount
+    and @sold_at == sale.sold_at
+    and @given_up == @share - @final_share
+    and any i in 0..sale.payouts.size {
+      sale.payouts[i].maker_id == @maker_id
+        and sale.payouts[i].amount == @final_share
+        and listed.get(i)?.amount == @share
+    }
+}
+
 // A maker gets her own, and a coordinator gets everyone's. The newest come first.
 export query earnings(user: User, db: State) -> List<Earning> {
+  claim if succeeds {
+    every earning in result { earning.is_true_to(db) }
+  }
+
+  claim if succeeds and user.role < 5 {
+    every earning in result { earning.maker_id == user.id }
+  }
+
   var all = List<Earning>()
   for case in access.cases(db, user) {
     if case.offer.status is :accepted { all.append(earnings_from(db, case)) }
@@ -34,6 +61,11 @@ export query earnings(user: User, db: State) -> List<Earning> {
 }
 
 fn earnings_from(db: State, case: Case) -> List<Earning> {
+  proved require case.is_from(db) and case.offer.status is :accepted
+  claim if succeeds {
+    every earning in result { earning.is_true_to(db) }
+  }
+
   sale = case.books.sale(db) else panic("only a sale makes an offer accepted")
   title = access.quilt(db, case.offer.terms.quilt_id).description.title
   var earned = List<Earning>()

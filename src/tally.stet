@@ -8,6 +8,7 @@ import ./access { Case }
 import ./account
 import ./board { BoardQuilt }
 import ./offer { Status }
+import ./rows
 import ./settlement { Payout }
 import ./shares
 import ./state { State }
@@ -43,8 +44,36 @@ pub data Tally {
   is_my_turn: Bool,
 }
 
+// Whether a tally's figures are those of the saved rows. Each query that sends one claims this.
+pub spec fn Tally.is_true_to(self, db: State, now: Moment) -> Bool {
+  opaque
+
+  saved = db.offers.row(@id) else return false
+  quilt = db.quilts.row(saved.terms.quilt_id) else return false
+  listed = rows.shares_of(db, saved.terms.quilt_id) else return false
+  paid = match saved.status_at(now) {
+    :open => rows.due(db, @id)
+    :accepted => rows.sale_of(db, saved.terms.quilt_id)?.payouts
+    else => none
+  }
+
+  @amount == saved.terms.amount
+    and @status == saved.status_at(now)
+    and @gap == quilt.price - @amount
+    and @volunteered == @lines.sum(line => line.volunteered else 0)
+    and @is_covered == (rows.due(db, @id) is not none)
+    and @lines.size == listed.size
+    and every i, line in @lines {
+      line.maker_id == listed[i].maker_id
+        and line.share == listed[i].amount
+        and line.volunteered == rows.concession(db, @id, line.maker_id)
+        and line.final_share == paid?.get(i)?.amount
+    }
+}
+
 // What the makers would be paid if the offer were accepted now.
 pub fn payouts(db: State, case: Case) -> List<Payout>? {
+  claim if case.is_from(db) { result == rows.due(db, case.id) }
   claim if result is some(paid) {
     every i, share in case.books.shares {
       share.amount - paid[i].amount <= (case.answer_of(db, share.maker_id) else 0)
@@ -56,6 +85,8 @@ pub fn payouts(db: State, case: Case) -> List<Payout>? {
 }
 
 pub fn Tally.new(db: State, user: User, case: Case, now: Moment) -> Tally {
+  claim if succeeds and case.is_from(db) { result.is_true_to(db, now) }
+
   (terms, status) = (case.offer.terms, case.offer.status_at(now))
   quilt = access.quilt(db, terms.quilt_id)
   paid = payouts(db, case)
@@ -97,6 +128,13 @@ fn is_turn_of(db: State, user: User, case: Case) -> Bool {
 }
 
 fn lines_of(db: State, user: User, case: Case, paid: List<Payout>?) -> List<Line> {
+  claim result.size == case.books.shares.size and every i, share in case.books.shares {
+    result[i].maker_id == share.maker_id
+      and result[i].share == share.amount
+      and result[i].volunteered == case.answer_of(db, share.maker_id)
+      and result[i].final_share == paid?.get(i)?.amount
+  }
+
   answers = case.answers(db)
   var lines = List<Line>()
   for i, share in case.books.shares {
