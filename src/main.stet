@@ -17,6 +17,7 @@ import ./notices
 import ./offers
 import ./people
 import ./routes
+import ./secrecy
 import ./state { database }
 
 // Only these can look inside a private row. access.find_books has claims about whom it lets in, and
