@@ -1,13 +1,15 @@
-// Each of these plays a scene twice, changing only a secret. The outsiders then make every call
-// that the server has, and the test fails if any reply to them differs.
+// `two_worlds` plays a scene twice, changing only a secret. The outsiders then make every call that
+// the server has, and the test fails if any reply to them differs.
 import calls { Edit, Seen }
-import server/scenarios { TestClient, anonymous }
+import test_tabs { BrowserTab }
+import server/scenarios { TestClient, anonymous, wait }
 import server/two_worlds
 import ../share/money { Amount }
 import ./account { joined }
 import ./deciding { Answers }
-import ./helpers { as_shown, collective, listing, maker, pieced }
+import ./helpers { answer, as_shown, collective, listing, maker, offer_from, pieced, statuses }
 import ./main { play }
+import ./offer { Status }
 import ./photos { as_upload, small_png }
 import ./listings
 import ./buying
@@ -72,6 +74,30 @@ test "after a sale, its buyer can't tell whose share came down" {
   })
 }
 
+test "however an offer fails, its buyer can't tell whether the gap had been closed" {
+  set_time_limit(5m)
+  ending: Status = each(:declined, :lapsed, :sold_elsewhere, :taken_down, :withdrawn)
+  two_worlds.run(play, worlds => {
+    (team, pat) = (collective(), joined("pat"))
+    id = pat.send(Server.buying.make_offer(team.star, 510))
+    _ = worlds.secretly(owner: team.cora, outsiders: [pat, anonymous()], () => {
+      team.ann.client.post_call(Server.offers.volunteer(id, Edit.of(none, some(90))))
+    })
+
+    match ending {
+      :declined => team.cora.send(Server.deciding.decline(as_shown(team, id)))
+      :lapsed => wait(168h)
+      :sold_elsewhere =>
+        team.cora.send(Server.deciding.confirm(as_shown(team, offer_from("quinn", team.star, 600))))
+      :taken_down => team.cora.send(Server.deciding.take_down(team.star))
+      else => pat.send(Server.buying.withdraw(id))
+    }
+
+    expect statuses(pat) == [ending]
+    try_coordinators_calls(pat, id, [some(90), none, none])
+  })
+}
+
 test "a buyer can't tell what a rival has offered" {
   set_time_limit(5m)
   two_worlds.run(play, worlds => {
@@ -85,5 +111,62 @@ test "a buyer can't tell what a rival has offered" {
     try_coordinators_calls(pat, pat.send(Server.buying.make_offer(team.star, 450)), [
       none, none, none,
     ])
+  })
+}
+
+// ## A buyer's open page
+
+// Takes three steps, and returns all that reached the browser in the seconds after each, and then
+// in the next minute. So a message that only comes sooner shows up too.
+fn heard_during(tab: BrowserTab, step: fn(Int)) -> List<Text> {
+  wait(2s)
+
+  // Each page follows changes under an id of its own, which begins every such reply.
+  page_id = copy tab.received_text().lines().last()?.cut('.').0 else panic("it has had a reply")
+  expect page_id.size == 32
+  var heard = List<Text>()
+  for i in 0..4 {
+    start = tab.received_text().size
+    if i < 3 { step(i) }
+    wait(if i < 3 { 5s } else { 1m })
+    heard.push(tab.received_text()[start..].replace(page_id, "PAGE"))
+  }
+
+  heard
+}
+
+test "a buyer's open page hears nothing of the answers, and then only that the offer was accepted"
+    with test_tabs {
+  is_on_quilt = each(true, false)
+  play(() => {
+    (team, pat) = (collective(), joined("pat"))
+    id = pat.send(Server.buying.make_offer(team.star, 510))
+    screen: Text = if is_on_quilt { "/quilts/{team.star}" } else { "/my-offers" }
+    when_nobody_answers = heard_during(pat.open_tab(screen, browser: "phone"), _ => {})
+
+    // The first answer falls short, the second closes the gap, and the third is the last one due.
+    tab = pat.open_tab(screen)
+    expect when_nobody_answers == heard_during(tab, i => match i {
+      0 => answer(team.ann, id, 47.31)
+      1 => answer(team.bea, id, 71.93)
+      else => answer(team.cy, id, 13.57)
+    })
+
+    team.cora.send(Server.deciding.confirm(as_shown(team, id)))
+    wait(5s)
+    expect tab.is_visible("Accepted")
+    received = tab.received_text()
+    for line in team.cora.send(Server.offers.one(id)).lines {
+      for secret in [
+        copy line.maker_id,
+        "{line.share}",
+        "{line.volunteered else 0}",
+        "{line.final_share else 0}",
+      ] {
+        expect not received.contains(secret)
+      }
+    }
+
+    expect received.contains("510.00")  // So amounts are sent in the form that was looked for.
   })
 }
