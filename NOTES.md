@@ -63,4 +63,6 @@ The brief leaves these open. Each has the answer that the app gives today.
 - Makers are emailed when a lower offer needs their answer, and when their quilt sells. Coordinators
   are emailed when an offer's gap is closed or every maker has answered. A buyer is emailed when a
   coordinator closes their offer, but not when it lapses. No email quotes a share or a concession.
+- Mail that was held up is dropped if it asks for a decision from someone who is no longer a
+  coordinator.
 - The page shrinks a quilt's photo to 1,600 pixels, which also drops the place where it was taken.

@@ -7,6 +7,7 @@ import ../share/money { dollars }
 import ./mail_settings { Mailer }
 import ./notices { News, Notice, Notices }
 import ./offer { Offer, Status }
+import ./roles { Role }
 import ./state { database }
 
 // Runs until the server stops. account_mail.send_links logs what's wrong with the settings.
@@ -20,6 +21,9 @@ fn send(mailer: Mailer, site_url: Href, job: jobs.Job<Notice>) {
   Notice { offer_id, recipient_id, news } = job.value
   recipient = database.members().get(recipient_id) else return
   if recipient.disabled { return }
+
+  // She may have been made a buyer while this waited, and it hints that a gap has been closed.
+  if news is :decision_wanted and recipient.role < Role.coordinator.rank() { return }
 
   db = database.state()
   saved = db.offers.get(offer_id) else panic("an offer is never removed")

@@ -1,17 +1,42 @@
-import server/scenarios { Checkpoint, checkpoint, wait }
+import server/scenarios { Checkpoint, checkpoint, set_peer, wait }
 import ./account { joined }
-import ./helpers { answer, as_shown, collective, maker, offer_from }
+import ./helpers { answer, as_shown, collective, listing, maker, offer_from, pieced }
 import ./main { play }
 import ./buying
 import ./deciding
-import ./people
+import ./listings
+import ./offers
+import ./people { invited }
 
 with scenarios
 
-// The first line of each mail that someone has been sent.
-fn mail_to(name: Str, since: Checkpoint) -> List<Text> {
+// The whole text of a mail, since a share or a concession could be anywhere in it.
+data Mail { subject: Text, body: Text }
+
+fn mail_to(name: Str, since: Checkpoint) -> List<Mail> {
   wait(1m)
-  since.outgoing_calls("MAIL {name}@example.com").map(call => call.body.lines()[0])
+  since.outgoing_calls("MAIL {name}@example.com")
+    .map(call => Mail { subject: call.header("Subject"), body: call.body })
+}
+
+fn mail(subject: Str, words: Str, path: Str) -> Mail {
+  Mail { subject, body: "{words}\n\nhttps://app.example{path}\n" }
+}
+
+fn decision_wanted(amount: Str, offer_id: Str) -> Mail {
+  mail(
+    "An offer on Evening Star needs your decision",
+    "The offer of {amount} for Evening Star is waiting for you to confirm or decline it.",
+    "/offers/{offer_id}",
+  )
+}
+
+fn offer_closed(amount: Str, outcome: Str) -> Mail {
+  mail(
+    "Your offer on Evening Star",
+    "You offered {amount} for Evening Star. {outcome}",
+    "/my-offers",
+  )
 }
 
 test "a lower offer is mailed to its makers, and to the coordinator once the gap is closed" {
@@ -19,45 +44,121 @@ test "a lower offer is mailed to its makers, and to the coordinator once the gap
     (team, pat, _) = (collective(), joined("pat"), maker("Di"))
     since = checkpoint()
     id = pat.send(Server.buying.make_offer(team.star, 510))
-    asking = "A buyer has offered $510 for Evening Star. Please say how much of your share you would give up, if any."
+    asking = mail(
+      "An offer on Evening Star",
+      "A buyer has offered $510 for Evening Star. Please say how much of your share you would give up, if any.",
+      "/offers/{id}",
+    )
     for name in ["ann", "bea", "cy"] { expect mail_to(name, since) == [asking] }
 
     answer(team.ann, id, 50)
     expect mail_to("admin", since).is_empty()
     answer(team.bea, id, 50)
     answer(team.cy, id, 50)
-    expect mail_to("admin", since)
-      == ["The offer of $510 for Evening Star is waiting for you to confirm or decline it."]
+    expect mail_to("admin", since) == [decision_wanted("$510", id)]
     expect mail_to("pat", since).is_empty() and mail_to("di", since).is_empty()
+  })
+}
+
+test "the coordinator gets the same mail if every maker has answered and the gap is still open" {
+  play(() => {
+    (team, since) = (collective(), checkpoint())
+    id = offer_from("pat", team.star, 510)
+    for by in [copy team.ann, copy team.bea, copy team.cy] { answer(by, id, 10) }
+    expect mail_to("admin", since) == [decision_wanted("$510", id)]
   })
 }
 
 test "an offer of the asking price goes straight to the coordinator" {
   play(() => {
     (team, since) = (collective(), checkpoint())
-    _ = offer_from("pat", team.star, 600)
-    expect mail_to("admin", since).size == 1 and mail_to("ann", since).is_empty()
+    id = offer_from("pat", team.star, 600)
+    expect mail_to("admin", since) == [decision_wanted("$600", id)]
+    expect mail_to("ann", since).is_empty()
   })
 }
 
 test "each buyer is told how their own offer ended, and the makers are told of the sale" {
   play(() => {
     team = collective()
-    (id, declined) = (offer_from("pat", team.star, 600), offer_from("quinn", team.star, 300))
-    _ = offer_from("rae", team.star, 450)
+    (id, declined) = (offer_from("pat", team.star, 510), offer_from("quinn", team.star, 300))
+    rival = offer_from("rae", team.star, 450)
+    for offer_id in [copy id, copy declined, copy rival] { answer(team.ann, offer_id, 200) }
     wait(1m)
     since = checkpoint()
     team.cora.send(Server.deciding.decline(as_shown(team, declined)))
     team.cora.send(Server.deciding.confirm(as_shown(team, id)))
     expect mail_to("pat", since) == [
-      "You offered $600 for Evening Star. It's yours! The coordinator will write to you about payment and delivery.",
+      offer_closed(
+        "$510",
+        "It's yours! The coordinator will write to you about payment and delivery.",
+      ),
     ]
     expect mail_to("quinn", since)
-      == ["You offered $300 for Evening Star. We're sorry, but the collective can't accept that."]
+      == [offer_closed("$300", "We're sorry, but the collective can't accept that.")]
     expect mail_to("rae", since)
-      == ["You offered $450 for Evening Star. We're sorry, but it has been sold to someone else."]
-    expect mail_to("cy", since)
-      == ["Evening Star has sold for $600. Your final share is at this link."]
+      == [offer_closed("$450", "We're sorry, but it has been sold to someone else.")]
+    sold = mail(
+      "Evening Star has sold",
+      "Evening Star has sold for $510. Your final share is at this link.",
+      "/offers/{id}",
+    )
+    for name in ["ann", "bea", "cy"] { expect mail_to(name, since) == [sold] }
+  })
+}
+
+test "when a quilt is taken down, its buyers are told, but not one whose offer had lapsed" {
+  play(() => {
+    (team, pat, quinn) = (collective(), joined("pat"), joined("quinn"))
+    since = checkpoint()
+    _ = pat.send(Server.buying.make_offer(team.star, 450))
+    wait(168h)
+    answer(team.ann, quinn.send(Server.buying.make_offer(team.star, 510)), 90)
+    team.cora.send(Server.deciding.take_down(team.star))
+    expect mail_to("quinn", since)
+      == [offer_closed("$510", "We're sorry, but it's no longer for sale.")]
+    expect mail_to("pat", since).is_empty()
+  })
+}
+
+test "no share, concession or final share reaches any part of a mail, or the log" {
+  play(() => {
+    (team, since) = (collective(), checkpoint())
+    geese = team.cora.send(Server.listings.add(listing("Geese", [
+      pieced(team.ann, 411.17),
+      pieced(team.bea, 263.29),
+    ])))
+    id = offer_from("pat", geese, 601.93)
+    wait(1m)
+    answer(team.ann, id, 83.71)
+    answer(team.bea, id, 47.39)
+    wait(1m)
+    team.cora.send(Server.deciding.confirm(as_shown(team, id)))
+    wait(1m)
+
+    expect since.places_reached("601.93").has(:mail("pat@example.com"))
+    for line in team.cora.send(Server.offers.one(id)).lines {
+      for secret in [line.share, line.volunteered else 0, line.final_share else 0] {
+        expect since.places_reached("{secret}") == []
+      }
+    }
+  })
+}
+
+test "a coordinator who is made a buyer while her mail is held up isn't told that a gap was closed" {
+  play(() => {
+    (team, (_, di)) = (collective(), invited("Di", :coordinator))
+    id = offer_from("pat", team.star, 510)
+    wait(1m)
+    set_peer("smtp", :down)
+    answer(team.ann, id, 90)
+    team.cora.send(Server.people.set_role(di, :buyer))
+    wait(1m)
+    since = checkpoint()
+    set_peer("smtp", :ok)
+    wait(1h)
+    expect mail_to("admin", since) == [decision_wanted("$510", id)]
+    expect mail_to("di", since) == []
   })
 }
 
