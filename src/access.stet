@@ -1,7 +1,7 @@
 // Who may see and do what. Queries and mutations get their rows from these functions, and don't
 // test the user themselves. An export that's only for coordinators says so by taking `Staff`.
 import calls
-import server/backend { User }
+import server/backend { Tx, User }
 import server/private_rows { Reader }
 import ../share/money { Amount, Price }
 import ./offer { Offer }
@@ -28,8 +28,10 @@ pub fn is_on_board(user: User?, listed: Quilt) -> Bool {
 }
 
 // Someone in the collective could see the shares or the concessions, so mustn't be a buyer too.
-pub fn quilt_to_buy(db: State, user: User, id: Str) -> Quilt {
-  if user.role >= Role.maker.rank() {
+pub fn quilt_to_buy(db: State, tx: Tx, user: User, id: Str) -> Quilt {
+  // `user.role` is from when the request began, and they may have been promoted since.
+  latest_role = tx.members.get(user.id)?.role else user.role
+  if max(user.role, latest_role) >= Role.maker.rank() {
     fail calls.forbidden("Makers and coordinators can't make offers.")
   }
 

@@ -59,7 +59,7 @@ export mutation make_offer(
       and made.terms.amount == amount
   }
 
-  quilt = access.quilt_to_buy(db, user, quilt_id)
+  quilt = access.quilt_to_buy(db, tx, user, quilt_id)
   if amount > quilt.price {
     fail calls.invalid(
       "There's no need to offer more than {dollars(quilt.price)}.",

@@ -1,7 +1,8 @@
+import tasks
 import test_tabs { open_tab }
-import server/scenarios { TestClient, anonymous, checkpoint }
-import ./account { mailed_code, signed_in }
-import ./helpers { answer, as_shown, collective, listing, maker, offer_from }
+import server/scenarios { TestClient, anonymous, checkpoint, wait }
+import ./account { Me, joined, mailed_code, signed_in }
+import ./helpers { answer, as_shown, collective, listing, maker, offer_from, statuses }
 import ./listings { ShareLine }
 import ./main { play }
 import ./people
@@ -66,6 +67,30 @@ test "a coordinator can disable another, even the first, but not herself" with s
   })
 }
 
+test "withdrawing an invitation removes the account, ends its link and frees its address"
+    with scenarios {
+  play(() => {
+    (admin, since) = (signed_in("admin"), checkpoint())
+    admin.send(Server.people.invite("Eve", "eve@example.com", :maker))
+    (code, eve) = (mailed_code("eve", since), id_of(admin, "eve"))
+    (ann, _) = invited("Ann", :maker)
+    expect ann.send(Server.people.withdraw(eve)) fails e and e.kind is :forbidden
+
+    admin.send(Server.people.withdraw(eve))
+    expect admin.send(Server.people.list()).map(it => it.name).sorted() == ["Ann", "Coordinator"]
+    expect anonymous().send(Server.reset.set_password(code, "a-password")) fails _
+    expect joined("eve").send(Server.account.me()) == Me { name: "eve", role: :buyer }
+  })
+}
+
+test "an invitation can't be withdrawn once it has been accepted" with scenarios {
+  play(() => {
+    (ann, ann_id) = invited("Ann", :maker)
+    expect signed_in("admin").send(Server.people.withdraw(ann_id)) fails e and e.code == "in_use"
+    expect ann.send(Server.account.me()) == Me { name: "Ann", role: :maker }
+  })
+}
+
 test "someone who has a share can't be made a buyer or removed, even before she has accepted"
     with scenarios {
   play(() => {
@@ -94,6 +119,37 @@ test "a buyer can't be let into the collective while she has an open offer" with
     expect team.cora.send(promoting) fails e and e.message.starts_with("Pat has an open offer")
     pat.send(Server.buying.withdraw(offer_id))
     team.cora.send(promoting)
+  })
+}
+
+test "a buyer whose offer is on its way as she's promoted doesn't end up on both sides of it"
+    with scenarios {
+  play(() => {
+    (team, (pat, pat_id)) = (collective(), invited("Pat"))
+    answers = tasks.map_index(2, i => {
+      if i == 0 {
+        pat.with_slow_body(2s).post_call(Server.buying.make_offer(team.star, 510)).status()
+      } else {
+        wait(500ms)
+        team.cora.post_call(Server.people.set_role(pat_id, :coordinator)).status()
+      }
+    })
+
+    expect answers == [403, 200] and statuses(pat) == []
+  })
+}
+
+test "of an offer and its buyer's promotion at the same moment, exactly one works" with scenarios {
+  play(() => {
+    (team, (pat, pat_id)) = (collective(), invited("Pat"))
+    simulate(only: [], () => {
+      replies = tasks.map_index(2, i => match i {
+        0 => pat.post_call(Server.buying.make_offer(team.star, 510))
+        else => team.cora.post_call(Server.people.set_role(pat_id, :maker))
+      })
+
+      expect replies.count(reply => reply.status() == 200) == 1
+    })
   })
 }
 
