@@ -1,0 +1,189 @@
+// The rules would all hold on a server that refused everything. So this plays generated steps on
+// the server and on a plain model of NOTES.md, which have to accept the same ones and pay the same
+// amounts.
+import calls { Edit, Seen }
+import server/scenarios { TestClient, kill, start, wait }
+import ../share/money { Amount, Price, Usd }
+import ./account { joined }
+import ./deciding { Answers }
+import ./helpers { Collective, collective, statuses }
+import ./main { play }
+import ./offer { Status }
+import ./buying
+import ./offers
+import ./sales
+
+// With so few choices, steps often meet. A step that names a buyer is about their latest offer.
+type Buyer = pat | quinn
+type Maker = ann | bea | cy
+
+table Bid | amount: Price {
+  low     | 450
+  odd     | 520.01
+  asking  | 600
+  over    | 600.01
+}
+
+table Gift  | amount: Amount {
+  nothing   | 0
+  little    | 33.33
+  some_more | 80
+  lots      | 220.01
+}
+
+type Step =
+  | offer(Buyer, Bid)
+  | withdraw(Buyer)
+  | answer(Buyer, Maker, Gift)
+  | confirm(Buyer)
+  | decline(Buyer)
+  | take_down
+  | put_back
+  | four_days
+  | crash
+
+// This keeps a buyer within the ten offers of a day, which the model leaves out.
+type Steps = List<Step> where it.size <= 8
+
+const star_shares: List<Usd> = [300, 220, 80]
+
+data Bidding {
+  id: Text,
+  buyer: Buyer,
+  amount: Usd,
+  status: Status = :open,
+  days: Int = 0,
+  answers: List<Amount?> = [none, none, none],
+}
+
+data Model { offers: List<Bidding> = [], is_up: Bool = true, paid: List<Usd> = [] }
+
+fn Model.latest(self, buyer: Buyer) -> Size? { @offers.find_last_where(it => it.buyer == buyer) }
+
+fn Model.close_all(edit self, status: Status) {
+  for edit bidding in @offers {
+    if bidding.status is :open { bidding.status = status }
+  }
+}
+
+// This divides by the library's method, and not by the app's.
+fn final_shares(bidding: Bidding) -> List<Usd>? {
+  gap = star_shares.sum() - bidding.amount
+  weights = bidding.answers.map(answer => (answer else 0).units)
+  if gap == 0 { return star_shares }
+  if weights.sum() < gap.units { return none }
+  losses = try gap.split_by_weights(weights)
+  List.filled_by(3, i => star_shares[i] - losses[i])
+}
+
+// Takes a step on both, and expects the server to accept it exactly if the model does.
+fn take_step(edit model: Model, team: Collective, buyers: [TestClient], step: Step) {
+  is_for_sale = model.is_up and model.paid.is_empty()
+  match step {
+    :offer(buyer, bid) => {
+      has_open = model.offers.any(it => it.buyer == buyer and it.status is :open)
+      reply = buyers[Int(buyer)].post_call(Server.buying.make_offer(team.star, bid.amount))
+      if check(reply, is_for_sale and not has_open and bid.amount <= 600) {
+        id = buyers[Int(buyer)].send(Server.buying.mine())[0].id
+        model.offers.push(Bidding { id, buyer, amount: bid.amount })
+      }
+    }
+    :withdraw(buyer) => {
+      edit bidding = model.offers[model.latest(buyer) else return]
+      reply = buyers[Int(buyer)].post_call(Server.buying.withdraw(bidding.id))
+      if check(reply, bidding.status is :open) { bidding.status = :withdrawn }
+    }
+    :answer(buyer, maker, gift) => {
+      edit bidding = model.offers[model.latest(buyer) else return]
+      place = Int(maker)
+      change = Edit.of(bidding.answers[place], some(gift.amount))
+      reply = [team.ann, team.bea, team.cy][place].client.post_call(
+        Server.offers.volunteer(bidding.id, change)
+      )
+      if check(
+        reply,
+        bidding.status is :open and bidding.amount < 600 and gift.amount <= star_shares[place],
+      ) {
+        bidding.answers[place] = gift.amount
+      }
+    }
+    :confirm(buyer) => {
+      at = model.latest(buyer) else return
+      due = final_shares(model.offers[at])
+      reply = team.cora.post_call(Server.deciding.confirm(seen(model.offers[at])))
+      if check(reply, model.offers[at].status is :open and due is not none) {
+        model.paid = due else panic("it's covered")
+        model.offers[at].status = :accepted
+        model.close_all(:sold_elsewhere)
+      }
+    }
+    :decline(buyer) => {
+      edit bidding = model.offers[model.latest(buyer) else return]
+      reply = team.cora.post_call(Server.deciding.decline(seen(bidding)))
+      if check(reply, bidding.status is :open) { bidding.status = :declined }
+    }
+    :take_down => if check(team.cora.post_call(Server.deciding.take_down(team.star)), is_for_sale) {
+      model.is_up = false
+      model.close_all(:taken_down)
+    }
+    :put_back => if check(
+      team.cora.post_call(Server.deciding.put_back(team.star)),
+      model.paid.is_empty(),
+    ) {
+      model.is_up = true
+    }
+    :four_days => {
+      wait(96h)
+      for edit bidding in model.offers {
+        bidding.days += 4
+        if bidding.status is :open and bidding.days >= 7 { bidding.status = :lapsed }
+      }
+    }
+    :crash => {
+      kill()
+      start([])
+    }
+  }
+}
+
+fn check(reply: scenarios.Reply, is_valid: Bool) -> Bool {
+  expect reply.status() == if is_valid { 200 } else { 400 }
+  is_valid
+}
+
+fn seen(bidding: Bidding) -> Seen<Answers> {
+  Seen.of(Answers { offer_id: bidding.id, volunteered: bidding.answers })
+}
+
+fn compare(model: Model, team: Collective, buyers: [TestClient]) {
+  for buyer in Buyer.all {
+    own = model.offers.filter(it => it.buyer == buyer)
+    expect statuses(buyers[Int(buyer)]) == own.map(it => it.status).reversed()
+  }
+
+  open = model.offers.filter(it => it.status is :open)
+  shown = team.bea.client.send(Server.offers.open())
+  expect shown.map(it => it.id) == open.map(it => it.id)
+  for i, tally in shown {
+    expect tally.lines.map(line => line.volunteered) == open[i].answers
+    expect tally.lines.filter_map(line => line.final_share) == (final_shares(open[i]) else [])
+  }
+
+  expect team.cora.send(Server.sales.earnings()).map(it => it.final_share) == model.paid
+}
+
+// Random steps seldom get as far as a sale, so these start from an offer and end by confirming.
+test "the server agrees with a plain model" (first: [Gift; 3], steps: Steps) with scenarios {
+  set_time_limit(5m)
+  opening: List<Step> = [:offer(:pat, :odd), :offer(:quinn, :low)]
+  answers: List<Step> = Maker.all.map(maker => :answer(:pat, maker, first[Int(maker)]))
+  closing: List<Step> = [:confirm(:quinn), :confirm(:pat)]
+  play(() => {
+    (team, buyers) = (collective(), [joined("pat"), joined("quinn")])
+    var model = Model {}
+    for step in opening + answers + steps + closing {
+      take_step(edit model, team, buyers, step)
+      compare(model, team, buyers)
+    }
+  })
+}
