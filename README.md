@@ -21,34 +21,62 @@ These hold for every change that the server can make, and are also checked as ea
 - No maker loses more than she volunteered for the offer that was accepted. One who didn't answer
   loses nothing.
 - The final shares add up exactly to the sale price.
+- In a saved sale, each maker's loss is less than a cent from her exact proportion. An odd cent
+  comes from whoever was rounded down the most, and in a tie, from the one who is listed first.
 - Only a maker herself can make or change her concession. It's within her share, and the offer is
   still open.
-- Only a coordinator lists a quilt or confirms a sale. A quilt is sold once, and the record of that
-  never changes.
+- Only a coordinator lists a quilt or confirms a sale. A quilt is sold once, while it's for sale and
+  the offer is open, and the record of that never changes.
 - A quilt's price is the total of its shares, and they never change once there has been an offer.
-- An offer is made by a buyer, in their own name, and its amount never changes. Only they can
-  withdraw it, and once it has been closed it stays closed.
+- An offer is made in its buyer's own name, by someone who was a buyer when they sent it, and its
+  amount never changes. Only they can withdraw it, and once it has been closed it stays closed.
+- An offer lapses seven days after it's made, by the server's clock. Selling a quilt or taking it
+  down leaves it no open offers, and it gets none while it isn't for sale.
 
-So are these, of the functions that they name.
-- `settlement.settle` gives final shares exactly when the concessions close the gap, and each
-  maker's loss is less than a cent from her exact proportion. That a sale saves those very figures,
-  and who bears an odd cent, are only tested.
+These are proved of the server's calls, when they succeed.
+- A concession is saved as the maker typed it, for that offer alone, and no other call can write
+  one. An offer's amount, and a listing's makers and amounts, are saved as they were sent too.
+- A sale is made from the answers that the coordinator sent back as seen, and pays the final shares
+  that the server shows for those answers.
+- The shares, concessions, gap and final shares that are sent for an offer come from its saved rows,
+  and once it's accepted, the final shares are the saved sale's. Each line of the Sales list is a
+  payout of a saved sale, and a maker is sent only her own.
+- `settlement.settle` gives final shares exactly when the concessions close the gap.
+
+These are proved of the secrets.
+- Whatever the shares, concessions and sales are, a buyer or a visitor gets the same reply or
+  refusal from each query of the store. A buyer's own changes are refused in the same words, or save
+  the same offer or name (src/secrecy.stet).
 - `access.find_books` opens a quilt's shares, concessions and sale only to its makers and the
   coordinators, and never to a buyer. The compiler checks that nothing else can open them, but for
   the rules and the function that queues mail to the makers.
 
-The proofs trust Stet's store and its sign-in.
+### Where the proofs stop
+- They trust Stet's store and sign-in, and that Stet keeps others out of a coordinator's calls. They
+  say nothing of a call that panics, of the page, or of rows that an earlier release saved.
+- The proof about buyers covers the calls that src/secrecy.stet lists, so a new one has to be added.
+  It leaves out signing in, photos, mail, ids and timing. Nor does it show that a coordinator's call
+  never copies a secret to where a buyer can read it.
+- An offer that has only lapsed is open again if the server's clock is set back (NOTES.md).
+- A buyer whose offer is accepted can of course tell that its gap was closed.
 
 ## What's only tested
-- That no reply or refusal hints at a share, a concession or a rival's offer (src/secrets.tests).
-  How long a reply takes isn't compared, and nothing checks what a coordinator writes to a buyer.
-- That a call which should work does, and saves the amount that was typed.
+- That a call which should work does, and that the lists of offers and sales leave nothing out.
+  src/model.tests compares generated steps with a plain model.
+- That a buyer learns nothing from how an offer ends, from an open page, or about a rival's amount,
+  and that another quilt's maker learns nothing from a reply (src/secrets.tests).
+- That no email or log line has a share or a concession (src/notices.tests).
+- That nobody ends up on both sides of an offer, even if their role changes as they make it.
 - Screens that are out of date, people acting at once, lost replies, crashes and restarts.
-- Accounts and roles, the limits on offers, the emails, the photos, and all that the page shows.
+- Accounts and roles, the limits on offers, the photos, and all that the page shows or sends.
+
+## What's only checked at run time, or not at all
+- That only a coordinator sets someone else's name is checked as each change is saved.
+- Nothing checks how long a reply takes, or what a coordinator writes to a buyer.
 
 ## Where things are
 - src/ is the server. Start at state.stet, rules.stet and access.stet. A sale then goes through
-  listings, buying, offers and deciding.stet.
+  listings, buying, offers and deciding.stet. rows.stet and secrecy.stet are only for proofs.
 - share/ is what the page uses too, such as split.stet, which spreads the gap.
 - site/ is the page, which starts in site/src/app.stet. It uses Stet's look, data tables, dialogs,
   toasts, menus, combobox and uploads. It leaves out `MultiSelect`, since each chosen maker needs a
