@@ -1,10 +1,11 @@
 import calls { Edit }
 import test_tabs { css, open_tab }
-import server/scenarios { anonymous, becomes_true, kill, start, wait }
+import server/scenarios { anonymous, becomes_true, kill, move_clock, start, wait }
 import ./account { join_by_form, joined, sign_in_by_form }
-import ./helpers { collective, listing, pieced, statuses }
+import ./helpers { answer, as_shown, collective, listing, pieced, statuses }
 import ./main { play }
 import ./listings
+import ./deciding
 
 with scenarios
 
@@ -59,6 +60,19 @@ test "an offer lapses after seven days, and its buyer may then make another" {
     expect pat.send(Server.buying.withdraw(id)) fails e and e.message == "That offer has lapsed."
     _ = pat.send(Server.buying.make_offer(star, 450))
     expect statuses(pat) == [:open, :lapsed]
+  })
+}
+
+test "an offer that has lapsed can't buy the quilt, even if the clock is set back" {
+  play(() => {
+    (team, pat) = (collective(), joined("pat"))
+    id = pat.send(Server.buying.make_offer(team.star, 510))
+    answer(team.ann, id, 90)
+    wait(168h + 1m)
+    move_clock(-1h)
+    expect team.cora.send(Server.deciding.confirm(as_shown(team, id))) fails e
+      and e.message == "That offer has lapsed."
+    expect statuses(pat) == [:lapsed]
   })
 }
 
