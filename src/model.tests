@@ -2,7 +2,7 @@
 // the server and on a plain model of NOTES.md, which have to accept the same ones and pay the same
 // amounts.
 import calls { Edit, Seen }
-import server/scenarios { TestClient, kill, start, wait }
+import server/scenarios { TestClient, kill, move_clock, start, wait }
 import ../share/money { Amount, Price, Usd }
 import ./account { joined }
 import ./deciding { Answers }
@@ -40,6 +40,7 @@ type Step =
   | take_down
   | put_back
   | four_days
+  | clock_back
   | crash
 
 // This keeps a buyer within the ten offers of a day, which the model leaves out.
@@ -139,6 +140,10 @@ fn take_step(edit model: Model, team: Collective, buyers: [TestClient], step: St
         if bidding.status is :open and bidding.days >= 7 { bidding.status = :lapsed }
       }
     }
+    :clock_back => {
+      move_clock(-96h)
+      for edit bidding in model.offers { bidding.days -= 4 }
+    }
     :crash => {
       kill()
       start([])
@@ -172,9 +177,8 @@ fn compare(model: Model, team: Collective, buyers: [TestClient]) {
   expect team.cora.send(Server.sales.earnings()).map(it => it.final_share) == model.paid
 }
 
-// Random steps seldom get as far as a sale, so these start from an offer and end by confirming.
-test "the server agrees with a plain model" (first: [Gift; 3], steps: Steps) with scenarios {
-  set_time_limit(5m)
+// Random steps seldom get as far as a sale, so this starts from an offer and ends by confirming.
+fn play_both(first: [Gift; 3], steps: [Step]) {
   opening: List<Step> = [:offer(:pat, :odd), :offer(:quinn, :low)]
   answers: List<Step> = Maker.all.map(maker => :answer(:pat, maker, first[Int(maker)]))
   closing: List<Step> = [:confirm(:quinn), :confirm(:pat)]
@@ -186,4 +190,18 @@ test "the server agrees with a plain model" (first: [Gift; 3], steps: Steps) wit
       compare(model, team, buyers)
     }
   })
+}
+
+test "the server agrees with a plain model" (first: [Gift; 3], steps: Steps) with scenarios {
+  set_time_limit(5m)
+  play_both(first, steps)
+}
+
+test "however an offer ended, setting the clock back doesn't reopen it" (
+  first: [Gift; 3],
+  steps: Steps,
+) with scenarios {
+  set_time_limit(5m)
+  late: List<Step> = [:four_days, :four_days, :clock_back]
+  play_both(first, steps + late)
 }
