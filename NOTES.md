@@ -13,9 +13,6 @@ The brief leaves these open. Each has the answer that the app gives today.
   again. The app takes the coordinator's word that the listed shares are the ones that were agreed.
 - **Are makers named on the board?** No. If a buyer saw that a quilt had one maker, its price would
   give away her share. The coordinator can credit them in the quilt's story.
-- **Must a lapse be final if the server's clock is set back?** Today it's final only once the quilt
-  has been sold or taken down. Otherwise the offer is open again until the clock catches up, which is
-  the one exception to rule 12. Ending that would take a job that saves each lapse.
 
 ## Rules that must always hold
 
@@ -53,6 +50,8 @@ The brief leaves these open. Each has the answer that the app gives today.
   one who is listed first.
 - An offer may be for the asking price, which needs no concessions, but not for more.
 - A buyer has one open offer on a quilt at a time, and may make ten offers in 24 hours.
+- A lapse is final even if the server's clock is then set back. So a clock that's wrongly a week
+  ahead ends every open offer, and their buyers have to offer again.
 - A new offer starts with no concessions, even if it's from the same buyer for the same amount.
 - A maker may change her answer until the offer closes. The coordinator confirms the figures that
   she was shown, and is stopped if they have changed.

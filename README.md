@@ -57,7 +57,8 @@ These are proved of the secrets.
 - The proof about buyers covers the calls that src/secrecy.stet lists, so a new one has to be added.
   It leaves out signing in, photos, mail, ids and timing. Nor does it show that a coordinator's call
   never copies a secret to where a buyer can read it.
-- An offer that has only lapsed is open again if the server's clock is set back (NOTES.md).
+- A lapse is final once it's saved. That a job saves it on time is only tested, and until then,
+  setting the server's clock back would reopen the offer.
 - A buyer whose offer is accepted can of course tell that its gap was closed.
 
 ## What's only tested

@@ -84,7 +84,7 @@ fn case_as_seen(db: State, staff: Staff, now: Moment, seen: Seen<Answers>) -> Ca
   case
 }
 
-// An offer that has lapsed is saved as such, or it would reopen if the clock were set back.
+// This saves any lapse that lapsing.stet hasn't reached yet, so that no offer is left open.
 fn close_open_offers(edit db: State, edit tx: Tx, quilt_id: Str, status: Status) {
   require status is not :open
 

@@ -129,13 +129,17 @@ test "taking a quilt down hides it and closes its offers, which putting it back 
 }
 
 test "a lapsed offer doesn't reopen on a quilt that was sold or taken down, if the clock goes back" {
-  is_sold = each(true, false)
+  (is_sold, is_sudden) = (each(true, false), each(true, false))
   play(() => {
     (team, pat) = (collective(), joined("pat"))
     _ = pat.send(Server.buying.make_offer(team.star, 510))
-    wait(168h)
+    wait(24h)
+    rival = as_shown(team, offer_from("quinn", team.star, 600))
+
+    // Just after the clock has jumped, the lapse isn't saved yet.
+    if is_sudden { move_clock(144h) } else { wait(144h) }
     if is_sold {
-      team.cora.send(Server.deciding.confirm(as_shown(team, offer_from("quinn", team.star, 600))))
+      team.cora.send(Server.deciding.confirm(rival))
     } else {
       team.cora.send(Server.deciding.take_down(team.star))
     }

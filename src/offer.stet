@@ -6,8 +6,7 @@ pub const offer_lifetime = 168h
 
 pub type Note = Text where it.char_count() <= 500, "Keep it to 500 characters."
 
-// `status_at` gives `lapsed`, so that no job has to run for a deadline to hold. It's only saved
-// when the offer's quilt is sold or taken down.
+// lapsing.stet saves `lapsed`, but it may run late, so ask `status_at` how an offer stands.
 pub type Status = open | lapsed | withdrawn | declined | accepted | sold_elsewhere | taken_down
 
 // What the buyer offered, which never changes.
@@ -23,12 +22,13 @@ pub data Terms {
 // `reply` is the coordinator's note to the buyer.
 pub data Offer { terms: Terms, status: Status = :open, reply: Note = "" }
 
-pub data OfferIndexes { quilt: store.Index<Text>, buyer: store.Index<Text> }
+pub data OfferIndexes { quilt: store.Index<Text>, buyer: store.Index<Text>, lapses: store.Due }
 
 pub OfferIndexes is store.Indexes<Text, Offer> {
   fn add_keys(edit self, _id: Text, offer: Offer) {
     @quilt.add(offer.terms.quilt_id)
     @buyer.add(offer.terms.buyer_id)
+    if offer.status is :open { @lapses.add(offer.terms.lapses_at) }
   }
 }
 

@@ -8,6 +8,7 @@ import ./board
 import ./books
 import ./buying
 import ./deciding
+import ./lapsing
 import ./listings
 import ./notice_mail
 import ./offers
@@ -42,6 +43,7 @@ pub fn add(edit router: backend.Router) {
   router.background(() => account_mail.send_codes(database))
   router.background(() => account_mail.send_links(database))
   router.background(() => notice_mail.send_notices())
+  router.background(() => lapsing.save_lapses())
 }
 
 // Says who sent each request.
