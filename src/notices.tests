@@ -69,6 +69,21 @@ test "the coordinator gets the same mail if every maker has answered and the gap
   })
 }
 
+test "the coordinator is mailed again if the gap is closed after every maker has answered" {
+  play(() => {
+    team = collective()
+    id = offer_from("pat", team.star, 510)
+    for by in [copy team.ann, copy team.bea, copy team.cy] { answer(by, id, 10) }
+    wait(1m)
+    since = checkpoint()
+    answer(team.ann, id, 69.99)
+    expect mail_to("admin", since).is_empty()
+    answer(team.ann, id, 70)
+    answer(team.bea, id, 20)
+    expect mail_to("admin", since) == [decision_wanted("$510", id)]
+  })
+}
+
 test "an offer of the asking price goes straight to the coordinator" {
   play(() => {
     (team, since) = (collective(), checkpoint())
