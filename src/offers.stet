@@ -86,6 +86,11 @@ export mutation volunteer(
     and identical(db.quilts, (old db).quilts)
     and identical(db.offers, (old db).offers)
 
+  // No sale is lost because the coordinators weren't told that it had become possible.
+  claim if succeeds and rows.due(old db, id) is none and rows.due(db, id) is not none {
+    notices.tell_coordinators(offer_id: id) called
+  }
+
   case = access.case(db, user, id)
   share = access.own_share(case.books, user)
   access.check_open(case.offer, tx.now)
