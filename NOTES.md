@@ -61,8 +61,9 @@ The brief leaves these open. Each has the answer that the app gives today.
   be given another role.
 - If a maker's account is disabled, her shares and what she has volunteered still stand.
 - Makers are emailed when a lower offer needs their answer, and when their quilt sells. Coordinators
-  are emailed when an offer's gap is closed or every maker has answered. A buyer is emailed when a
-  coordinator closes their offer, but not when it lapses. No email quotes a share or a concession.
+  are emailed each time an offer's gap is closed, and when the last maker answers and it still isn't.
+  A buyer is emailed when a coordinator closes their offer, but not when it lapses. No email quotes a
+  share or a concession.
 - Mail that was held up is dropped if it asks for a decision from someone who is no longer a
   coordinator.
 - The page shrinks a quilt's photo to 1,600 pixels, which also drops the place where it was taken.

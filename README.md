@@ -36,6 +36,7 @@ These hold for every change that the server can make, and are also checked as ea
 These are proved of the server's calls, when they succeed.
 - A concession is saved as the maker typed it, for that offer alone, and no other call can write
   one. An offer's amount, and a listing's makers and amounts, are saved as they were sent too.
+- An answer that closes the gap asks for mail to the coordinators. Sending it is only tested.
 - A sale is made from the answers that the coordinator sent back as seen, and pays the final shares
   that the server shows for those answers.
 - The shares, concessions, gap and final shares that are sent for an offer come from its saved rows,

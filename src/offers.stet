@@ -104,8 +104,8 @@ export mutation volunteer(
     fail calls.invalid("You can't give up more than your share of {dollars(share)}.")
   }
 
-  was_ready = tally.is_ready_to_decide(db, case)
+  earlier = tally.stage(db, case)
   db.concede(id, user.id, Private(case.offer.terms.quilt_id, amount))
-  if not was_ready and tally.is_ready_to_decide(db, case) { notices.tell_coordinators(edit tx, id) }
+  if Int(tally.stage(db, case)) > Int(earlier) { notices.tell_coordinators(edit tx, id) }
   amount
 }

@@ -115,8 +115,14 @@ pub fn Tally.new(db: State, user: User, case: Case, now: Moment) -> Tally {
   }
 }
 
-pub fn is_ready_to_decide(db: State, case: Case) -> Bool {
-  payouts(db, case) is not none or case.answers(db).all(answer => answer is not none)
+// How far the makers have got with an offer, in order. Past `waiting`, there's a decision to make.
+pub type Stage = waiting | falls_short | covered
+
+pub fn stage(db: State, case: Case) -> Stage {
+  claim if case.is_from(db) { (result is :covered) == (rows.due(db, case.id) is not none) }
+
+  if payouts(db, case) is not none { return :covered }
+  if case.answers(db).all(answer => answer is not none) { :falls_short } else { :waiting }
 }
 
 // A maker is asked until she answers, unless there's no gap to close.
@@ -124,7 +130,7 @@ fn is_turn_of(db: State, user: User, case: Case) -> Bool {
   owes_answer = case.books.shares.any(share => share.maker_id == user.id)
     and case.answer_of(db, user.id) is none
     and case.offer.terms.amount < shares.total(case.books.shares)
-  owes_answer or (access.is_coordinator(user) and is_ready_to_decide(db, case))
+  owes_answer or (access.is_coordinator(user) and stage(db, case) is not :waiting)
 }
 
 fn lines_of(db: State, user: User, case: Case, paid: List<Payout>?) -> List<Line> {
