@@ -1,3 +1,5 @@
+import calls { Edit }
+import csv
 import test_tabs { css }
 import server/scenarios { wait }
 import ./account { joined }
@@ -44,6 +46,19 @@ test "a coordinator sees everyone's, narrows them to one maker, and downloads th
     tab.click("Download")
     expect tab.downloads()[0].text().lines()[1..]
       == ["Evening Star,Cy,2027-03-01,510.00,80.00,60.00,20.00"]
+  })
+}
+
+test "two makers who have the same name aren't paid as one" {
+  play(() => {
+    team = after_two_sales()
+    _ = team.bea.client.send(Server.account.rename(Edit.of("Bea", "Cy")))
+    tab = team.cora.open_tab("/sales")
+    tab.type("Search", "Cy")
+    wait(1s)
+    tab.click("Download")
+    expect csv.rows(tab.downloads()[0].text(), ',')[1..].map(row => "{row[1]}: {row[6]}")
+      == ["Cy (bea@example.com): 220.00", "Cy (cy@example.com): 20.00"]
   })
 }
 
