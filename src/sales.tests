@@ -2,11 +2,12 @@ import calls { Edit }
 import csv
 import test_tabs { css }
 import server/scenarios { wait }
-import ./account { joined }
+import ./account { UserName, joined }
 import ./helpers { Collective, answer, as_shown, collective, listing, maker, offer_from, pieced }
 import ./main { play }
 import ./listings
 import ./deciding
+import ./people
 
 with scenarios, test_tabs
 
@@ -59,6 +60,36 @@ test "two makers who have the same name aren't paid as one" {
     tab.click("Download")
     expect csv.rows(tab.downloads()[0].text(), ',')[1..].map(row => "{row[1]}: {row[6]}")
       == ["Cy (bea@example.com): 220.00", "Cy (cy@example.com): 20.00"]
+  })
+}
+
+// A reader can't see case or spacing, and a spreadsheet's sums ignore case too.
+fn are_told_apart(names: [Text]) -> Bool {
+  Set.of(names.map(name => name.lower_ascii().replace(" ", ""))).size == names.size
+}
+
+test "whatever makers call themselves, the coordinator can tell whom she lists and whom she pays" {
+  names: List<UserName> = ["Di", "Cy Lee", "cy lee", "Cy  Lee ", "Cy Lee (cy@example.com)"]
+  (anns, beas) = (names[each(0..5)], names[each(0..5)])
+  play(() => {
+    team = collective()
+    id = offer_from("pat", team.star, 510)
+    answer(team.ann, id, 90)
+    team.cora.send(Server.deciding.confirm(as_shown(team, id)))
+    _ = team.ann.client.send(Server.account.rename(Edit.of("Ann", anns)))
+    _ = team.bea.client.send(Server.account.rename(Edit.of("Bea", beas)))
+    _ = team.cy.client.send(Server.account.rename(Edit.of("Cy", "Cy Lee")))
+    expect are_told_apart(team.cora.send(Server.people.makers()).map(it => it.name))
+
+    tab = team.cora.open_tab("/sales")
+    tab.click("Download")
+    payees = csv.rows(tab.downloads()[0].text(), ',')[1..].map(row => row[1])
+    expect are_told_apart(payees)
+    expect are_told_apart(tab.texts(css("tbody td:nth-child(2)")))
+
+    tab.click("Filter by Maker")
+    tab.click(payees[2])
+    expect tab.texts(css(".stats dd")) == ["1", "$80", "$0", "$80"]
   })
 }
 
