@@ -46,6 +46,9 @@ The brief leaves these open. Each has the answer that the app gives today.
 ## Other rules that a user would notice
 - Amounts are in US dollars and cents. A quilt has up to 50 makers, and costs up to $1,000,000.
 - A maker has one share in a quilt, however many of the three jobs she did.
+- Where a coordinator lists a quilt, and in Sales and its spreadsheet, makers who have the same name
+  are shown with their email addresses. Case and spacing don't make names different. An offer's
+  screen has names alone, beside each maker's work and share.
 - Odd cents come from the makers whose exact part was rounded down the most, and in a tie, from the
   one who is listed first.
 - An offer may be for the asking price, which needs no concessions, but not for more.

@@ -70,6 +70,7 @@ These are proved of the secrets.
 - That no email or log line has a share or a concession (src/notices.tests).
 - That nobody ends up on both sides of an offer, even if their role changes as they make it.
 - Screens that are out of date, people acting at once, lost replies, crashes and restarts.
+- That each figure has the right maker's name beside it, and that namesakes are told apart in Sales.
 - Accounts and roles, the limits on offers, the photos, and all that the page shows or sends.
 
 ## What's only checked at run time, or not at all

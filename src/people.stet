@@ -5,6 +5,7 @@
 // read what's private to them. People choose their own passwords, by a link that's mailed to them.
 import calls
 import fields
+import unicode
 import server/backend { After, Staff, Tx, User }
 import server/members
 import server/password_reset
@@ -63,15 +64,28 @@ pub data Maker { key id: Text, name: Text }
 // Everyone who can be given a share. Two who have the same name are told apart by their addresses.
 export query makers(staff: Staff) -> List<Maker> {
   eligible = list(staff).filter(person => person.role is not :buyer)
-  named = eligible.map(person => {
-    is_shared = eligible.count(other => other.name == person.name) > 1
-    Maker {
+  keys = eligible.map(person => as_read(person.name))
+  var named = List<Maker>()
+  for i, person in eligible {
+    // A name that has an address in it could pass for someone else's name and address.
+    is_unclear = keys.count(key => key == keys[i]) > 1 or person.name.has('@')
+    named.push(Maker {
       id: person.id,
-      name: if is_shared { "{person.name} ({person.email})" } else { person.name },
-    }
-  })
+      name: if is_unclear { "{person.name} ({person.email})" } else { person.name },
+    })
+  }
 
   named.sorted_by(maker => maker.name.lower_ascii())
+}
+
+// Someone who reads a name takes no notice of its case or its spacing.
+fn as_read(name: Str) -> Text {
+  var letters = ""
+  for letter in unicode.name_key(name).chars {
+    if not letter.is_space() { letters.push_char(letter) }
+  }
+
+  letters
 }
 
 // Adds a member, and mails them a link. Until they've used it, inviting them again sends a new one.

@@ -7,6 +7,7 @@ import time
 import extra/data_table { DataTable }
 import ../../share/money { dollars, dollars_and_cents }
 import ../../src/account
+import ../../src/people
 import ../../src/sales { Earning }
 import ./layout { Shell }
 
@@ -14,16 +15,6 @@ view SalesScreen() at "/sales" in Shell {
   live earnings = await Server.sales.earnings()
   live me = await Server.account.me()
   live is_coordinator = @me?.role is some(:coordinator)
-  live columns = [
-    data_table.column("title", "Quilt"),
-    data_table.column("maker", "Maker", filter: @is_coordinator, hidden: not @is_coordinator),
-    data_table.column("sold_at", "Sold"),
-    data_table.column("sale_price", "Sale price"),
-    data_table.column("share", "Listed share"),
-    data_table.column("given_up", "Given up"),
-    data_table.column("final_share", "Final share"),
-  ]
-  live table = data_table.table(@earnings, row => "{row.offer_id} {row.maker_id}", @columns)
 
   <title>"Sales"</title>
   <header>
@@ -40,31 +31,57 @@ view SalesScreen() at "/sales" in Shell {
   </header>
   if @earnings.is_empty() {
     <p class="empty">"Nothing has been sold yet. Confirmed sales will be listed here."</p>
+  } else if @is_coordinator {
+    <EveryonesEarnings earnings={@earnings}/>
   } else {
-    <Totals rows={@table.matching_rows()}/>
-    <div class="card">
-      <DataTable table={@table} label="Final shares">
-        view buttons() {
-          <button
-            on.click={Files.download(File([spreadsheet(@table.matching_rows())], "sales.csv"))}
-          >
-            <Icon name={icons.download}/>"Download"
-          </button>
-        }
-        view cell(row, field) {
-          match field {
-            "title" => <a class="row-link" href="/offers/{row.offer_id}">{row.title}</a>
-            "maker" => "{row.maker}"
-            "sold_at" => "{locale.moment_date(row.sold_at)}"
-            "sale_price" => "{dollars_and_cents(row.sale_price)}"
-            "share" => "{dollars_and_cents(row.share)}"
-            "given_up" => "{dollars_and_cents(row.given_up)}"
-            else => <strong>{dollars_and_cents(row.final_share)}</strong>
-          }
-        }
-      </DataTable>
-    </div>
+    <Earnings rows={@earnings} shows_makers={false}/>
   }
+}
+
+// A coordinator pays from these, so they go by the names that tell two makers apart.
+view EveryonesEarnings(earnings: List<Earning>) {
+  live makers = Server.people.makers()
+
+  if @makers is some(makers) {
+    names = Map.of(makers, maker => (maker.id, maker.name))
+    rows = earnings.map(row => Earning { ..row, maker: names.get(row.maker_id) else row.maker })
+    <Earnings rows={rows} shows_makers={true}/>
+  }
+}
+
+view Earnings(rows: List<Earning>, shows_makers: Bool) {
+  live columns = [
+    data_table.column("title", "Quilt"),
+    data_table.column("maker", "Maker", filter: shows_makers, hidden: not shows_makers),
+    data_table.column("sold_at", "Sold"),
+    data_table.column("sale_price", "Sale price"),
+    data_table.column("share", "Listed share"),
+    data_table.column("given_up", "Given up"),
+    data_table.column("final_share", "Final share"),
+  ]
+  live table = data_table.table(rows, row => "{row.offer_id} {row.maker_id}", @columns)
+
+  <Totals rows={@table.matching_rows()}/>
+  <div class="card">
+    <DataTable table={@table} label="Final shares">
+      view buttons() {
+        <button on.click={Files.download(File([spreadsheet(@table.matching_rows())], "sales.csv"))}>
+          <Icon name={icons.download}/>"Download"
+        </button>
+      }
+      view cell(row, field) {
+        match field {
+          "title" => <a class="row-link" href="/offers/{row.offer_id}">{row.title}</a>
+          "maker" => "{row.maker}"
+          "sold_at" => "{locale.moment_date(row.sold_at)}"
+          "sale_price" => "{dollars_and_cents(row.sale_price)}"
+          "share" => "{dollars_and_cents(row.share)}"
+          "given_up" => "{dollars_and_cents(row.given_up)}"
+          else => <strong>{dollars_and_cents(row.final_share)}</strong>
+        }
+      }
+    </DataTable>
+  </div>
 }
 
 view Totals(rows: List<Earning>) {
