@@ -41,7 +41,7 @@ The brief leaves these open. Each has the answer that the app gives today.
 12. Only its buyer withdraws an offer, and an offer that has closed stays closed.
 13. A quilt is sold once, and only while it's for sale. The record of a sale never changes.
 14. An offer lapses seven days after it's made.
-15. A quilt that's sold or taken down has no open offers.
+15. A quilt that's sold or taken down has no open offers, and that ends no other quilt's.
 
 ## Other rules that a user would notice
 - Amounts are in US dollars and cents. A quilt has up to 50 makers, and costs up to $1,000,000.

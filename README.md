@@ -31,7 +31,8 @@ These hold for every change that the server can make, and are also checked as ea
 - An offer is made in its buyer's own name, by someone who was a buyer when they sent it, and its
   amount never changes. Only they can withdraw it, and once it has been closed it stays closed.
 - An offer lapses seven days after it's made, by the server's clock. Selling a quilt or taking it
-  down leaves it no open offers, and it gets none while it isn't for sale.
+  down leaves it no open offers, and it gets none while it isn't for sale. A buyer is only told that
+  a quilt went to someone else, or was taken down, if it was.
 
 These are proved of the server's calls, when they succeed.
 - A concession is saved as the maker typed it, for that offer alone, and no other call can write

@@ -95,6 +95,7 @@ fn close_open_offers(edit db: State, edit tx: Tx, quilt_id: Str, status: Status)
       db.offers.row(key) == (old db).offers.row(key)
         or ((old db).offers.row(key) is some(was)
           and was.status is :open
+          and was.terms.quilt_id == quilt_id
           and db.offers.row(key)
             == Offer { ..was, status: if was.is_open_at(tx.now) { status } else { :lapsed } })
     }

@@ -102,6 +102,18 @@ pub fn offers_end_with_quilt(before: State, after: State) -> Bool {
   })
 }
 
+pub fn offers_end_truthfully(before: State, after: State) -> Bool {
+  after.offers.all_changes(before.offers, (_, was, now) => {
+    offer = now else return true
+    availability = after.quilts.get(offer.terms.quilt_id)?.availability
+    was?.status == offer.status or match offer.status {
+      :sold_elsewhere => availability == some(:sold)
+      :taken_down => availability == some(:taken_down)
+      else => true
+    }
+  })
+}
+
 // ## Concessions
 
 pub fn concessions_are_own(before: State, after: State, tx: Tx) -> Bool {

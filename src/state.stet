@@ -115,6 +115,12 @@ pub State is saved_state.Stored {
     )
     proved require kept_endings
 
+    kept_reasons = tx.keeps_rule(
+      "an offer only ends with its own quilt",
+      rules.offers_end_truthfully(before, after),
+    )
+    proved require kept_reasons
+
     kept_concessions = tx.keeps_rule(
       "nobody concedes on another maker's behalf",
       rules.concessions_are_own(before, after, tx),

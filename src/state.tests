@@ -228,6 +228,20 @@ test "a quilt that's sold or taken down has no open offers" {
     == "an offer is a buyer's own, and its terms never change"
 }
 
+test "an offer only ends with its own quilt" {
+  rule = "an offer only ends with its own quilt"
+  expect broken_rule("cora", offered(), db => close(edit db, each(:sold_elsewhere, :taken_down)))
+    == rule
+
+  status: Status = each(:sold_elsewhere, :taken_down)
+  broken = broken_rule("cora", offered(), db => {
+    set_availability(edit db, :taken_down)
+    close(edit db, status)
+  })
+
+  expect broken == if status is :taken_down { none } else { some(rule) }
+}
+
 test "only a sale makes a quilt sold or an offer accepted" {
   rule = "only a sale makes a quilt sold or an offer accepted"
   expect broken_rule("cora", covered(), db => close(edit db, :accepted)) == rule
