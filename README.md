@@ -49,6 +49,9 @@ These are proved of the secrets.
 - Whatever the shares, concessions and sales are, a buyer or a visitor gets the same reply or
   refusal from each query of the store. A buyer's own changes are refused in the same words, or save
   the same offer or name (src/secrecy.stet).
+- Listing, correcting, confirming and declining add nothing to the words that a buyer reads. A
+  description or a reply is saved as the coordinator typed it, a sale changes a quilt only to mark it
+  sold, and only an offer that's declined is given a reply.
 - `access.find_books` opens a quilt's shares, concessions and sale only to its makers and the
   coordinators, and never to a buyer. The compiler checks that nothing else can open them, but for
   the rules and the function that queues mail to the makers.
@@ -57,8 +60,8 @@ These are proved of the secrets.
 - They trust Stet's store and sign-in, and that Stet keeps others out of a coordinator's calls. They
   say nothing of a call that panics, of the page, or of rows that an earlier release saved.
 - The proof about buyers covers the calls that src/secrecy.stet lists, so a new one has to be added.
-  It leaves out signing in, photos, mail, ids and timing. Nor does it show that a coordinator's call
-  never copies a secret to where a buyer can read it.
+  It leaves out signing in, photos, mail, ids and timing. Of a coordinator's calls, only the four
+  above are proved not to copy a secret to where a buyer can read it.
 - A lapse is final once it's saved. That a job saves it on time is only tested, and until then,
   setting the server's clock back would reopen the offer.
 - A buyer whose offer is accepted can of course tell that its gap was closed.

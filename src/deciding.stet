@@ -28,6 +28,13 @@ export mutation confirm(staff: Staff, edit db: State, edit tx: Tx, seen: Seen<An
         == listed.map(share => rows.concession(old db, offer_id, share.maker_id))
   }
 
+  // Buyers read the quilt, so nothing from the books is added to it.
+  claim if succeeds {
+    (old db).offers.row(offer_id) is some(sold)
+      and (old db).quilts.row(sold.terms.quilt_id) is some(was)
+      and db.quilts.row(sold.terms.quilt_id) == Quilt { ..was, availability: :sold }
+  }
+
   case = case_as_seen(db, staff, tx.now, seen)
   quilt_id = case.offer.terms.quilt_id
   quilt = access.quilt_for_sale(db, quilt_id)
@@ -56,6 +63,10 @@ export mutation decline(
   seen: Seen<Answers>,
   reply: Note = "",
 ) {
+  // The buyer reads the reply, so it has to be her own words, with nothing added from the books.
+  claim if succeeds { db.offers.row(seen.value.offer_id)?.reply == reply }
+  claim identical(db.quilts, (old db).quilts)
+
   case = case_as_seen(db, staff, tx.now, seen)
   db.offers.put(case.id, Offer { ..case.offer, status: :declined, reply })
   notices.tell(edit tx, case.offer.terms.buyer_id, case.id, :offer_closed)

@@ -32,6 +32,9 @@ export mutation add(_: Staff, edit db: State, edit tx: Tx, listing: Listing) -> 
     rows.shares_of(db, result) is some(kept) and are_as_typed(kept, listing.shares)
   }
 
+  // Anyone can read the description, so nothing from the shares is added to it.
+  claim if succeeds { db.quilts.row(result)?.description == listing.description }
+
   listed = checked_shares(db, tx, listing.shares)
   id = tx.new_id()
   db.quilts.insert(id, Quilt { description: listing.description, price: price_of(listed) })
@@ -50,6 +53,8 @@ export mutation update(
   claim if succeeds {
     rows.shares_of(db, id) is some(kept) and are_as_typed(kept, typed.shares)
   }
+
+  claim if succeeds { db.quilts.row(id)?.description == typed.description }
 
   saved = one(staff, db, id)
   listing = change.over(saved)

@@ -114,6 +114,14 @@ pub fn offers_end_truthfully(before: State, after: State) -> Bool {
   })
 }
 
+// A buyer reads the reply, and deciding.decline claims that it's what the coordinator typed.
+pub fn replies_come_with_declining(before: State, after: State) -> Bool {
+  after.offers.all_changes(before.offers, (_, was, now) => {
+    offer = now else return true
+    offer.reply == (was?.reply else "") or offer.status is :declined
+  })
+}
+
 // ## Concessions
 
 pub fn concessions_are_own(before: State, after: State, tx: Tx) -> Bool {

@@ -121,6 +121,12 @@ pub State is saved_state.Stored {
     )
     proved require kept_reasons
 
+    kept_replies = tx.keeps_rule(
+      "only an offer that's declined is given a reply",
+      rules.replies_come_with_declining(before, after),
+    )
+    proved require kept_replies
+
     kept_concessions = tx.keeps_rule(
       "nobody concedes on another maker's behalf",
       rules.concessions_are_own(before, after, tx),

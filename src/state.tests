@@ -138,6 +138,15 @@ test "an offer lapses seven days after it's made" {
   expect broken_rule("cora", offered(), deadline - 1ms, db => close(edit db, :lapsed)) == rule
 }
 
+test "only an offer that's declined is given a reply" {
+  rule = "only an offer that's declined is given a reply"
+  answered = Offer { ..offer_by("pat", 540), reply: "Ann gave up $60." }
+  declined = Offer { ..answered, status: :declined }
+  expect broken_rule("cora", offered(), db => db.offers.put("pats", declined)) is none
+  expect broken_rule("cora", offered(), db => db.offers.put("pats", answered)) == rule
+  expect broken_rule("pat", db => db.offers.put("new", answered)) == rule
+}
+
 // ## Concessions
 
 fn concede(edit db: State, maker_id: Str, amount: Amount) {
