@@ -42,7 +42,7 @@ These are proved of the server's calls, when they succeed.
   that the server shows for those answers.
 - The shares, concessions, gap and final shares that are sent for an offer come from its saved rows,
   and once it's accepted, the final shares are the saved sale's. Each line of the Sales list is a
-  payout of a saved sale, and a maker is sent only her own.
+  payout of a saved sale, and a maker is sent only her own. Both are sent under the right names.
 - `settlement.settle` gives final shares exactly when the concessions close the gap.
 
 These are proved of the secrets.
@@ -74,7 +74,7 @@ These are proved of the secrets.
 - That no email or log line has a share or a concession (src/notices.tests).
 - That nobody ends up on both sides of an offer, even if their role changes as they make it.
 - Screens that are out of date, people acting at once, lost replies, crashes and restarts.
-- That each figure has the right maker's name beside it, and that namesakes are told apart in Sales.
+- That makers who have the same name are told apart in Sales, and that every coordinator is mailed.
 - Accounts and roles, the limits on offers, the photos, and all that the page shows or sends.
 
 ## What's only checked at run time, or not at all

@@ -84,11 +84,12 @@ test "the coordinator is mailed again if the gap is closed after every maker has
   })
 }
 
-test "an offer of the asking price goes straight to the coordinator" {
+test "an offer of the asking price goes straight to every coordinator" {
   play(() => {
-    (team, since) = (collective(), checkpoint())
+    (team, _) = (collective(), invited("Di", :coordinator))
+    since = checkpoint()
     id = offer_from("pat", team.star, 600)
-    expect mail_to("admin", since) == [decision_wanted("$600", id)]
+    for name in ["admin", "di"] { expect mail_to(name, since) == [decision_wanted("$600", id)] }
     expect mail_to("ann", since).is_empty()
   })
 }

@@ -23,7 +23,7 @@ pub data Earning {
 
 pub Earning is fields.Fields
 
-// Whether these figures are those of the saved sale, and of her share.
+// Whether these are her name, her share and the figures of the saved sale.
 spec fn Earning.is_true_to(self, db: State) -> Bool {
   opaque
 
@@ -33,6 +33,7 @@ spec fn Earning.is_true_to(self, db: State) -> Bool {
   sold.status is :accepted
     and @sale_price == sold.terms.amount
     and @sold_at == sale.sold_at
+    and @maker == (db.names.row(@maker_id) else "")
     and @given_up == @share - @final_share
     and any i in 0..sale.payouts.size {
       sale.payouts[i].maker_id == @maker_id

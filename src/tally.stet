@@ -65,6 +65,7 @@ pub spec fn Tally.is_true_to(self, db: State, now: Moment) -> Bool {
     and @lines.size == listed.size
     and every i, line in @lines {
       line.maker_id == listed[i].maker_id
+        and line.name == (db.names.row(line.maker_id) else "")
         and line.share == listed[i].amount
         and line.volunteered == rows.concession(db, @id, line.maker_id)
         and line.final_share == paid?.get(i)?.amount
@@ -136,6 +137,7 @@ fn is_turn_of(db: State, user: User, case: Case) -> Bool {
 fn lines_of(db: State, user: User, case: Case, paid: List<Payout>?) -> List<Line> {
   claim result.size == case.books.shares.size and every i, share in case.books.shares {
     result[i].maker_id == share.maker_id
+      and result[i].name == account.name_of(db, share.maker_id)
       and result[i].share == share.amount
       and result[i].volunteered == case.answer_of(db, share.maker_id)
       and result[i].final_share == paid?.get(i)?.amount
