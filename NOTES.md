@@ -1,8 +1,28 @@
 # Notes
 
 ## Open questions
-The brief leaves these open. Each has the answer that the app gives today.
+The brief leaves these open. Each has the answer that the app gives today. The first two are ways
+around the brief's own rules, so they need the owner's answer before a release.
 
+- **Must a maker agree to her listed share?** No, the coordinator's word is taken. So a coordinator
+  can get around rule 5: she takes a $600 quilt down, lists it again with Ann's share $90 lower, and
+  sells it at the new asking price. Ann is only mailed once it has sold. The alternative is that each
+  maker accepts her share before a quilt goes on the board, or at least is mailed when it's listed.
+- **May someone who has seen the books become a buyer?** Yes, unless she has a share. So a
+  coordinator can read what the makers would give up, be made a buyer by another, and offer just
+  that, which gets around rule 4. A buyer who is made a coordinator likewise sees the answers to her
+  closed offers. The alternative is that nobody goes back to being a buyer, though that wouldn't stop
+  her joining under a second address.
+- **Should offers be limited for the whole board?** Today the limit is for each account, and anyone
+  with many addresses can have 600 accounts an hour. 500 accounts made 5,000 offers in half a minute.
+  Each offer is mailed to its makers, and the coordinator's list of them came to 8 MB, or 72 MB with
+  the largest quilts. The alternatives are a daily limit for each quilt, which a prankster could use
+  up, or having buyers invited (share/joining.stet).
+- **May a quilt's description change while it has offers, or once it's sold?** Yes, all of it, so
+  that a mistake can be corrected. The buyer isn't told, their offer stands, and Sales shows the new
+  title. The alternative is to fix the title and size at the first offer, as the shares are.
+- **Should disabling a buyer close their offers?** It doesn't. A coordinator can still confirm one,
+  though the buyer can no longer withdraw it, and isn't mailed. The alternative is to decline them.
 - **May the coordinator confirm before every maker has answered?** Yes, once the gap is closed, so
   that one maker's holiday doesn't lose a sale. A maker who hasn't answered gives up nothing, and
   the coordinator is told who they are before confirming.
@@ -10,9 +30,11 @@ The brief leaves these open. Each has the answer that the app gives today.
   arithmetic. Makers of other quilts may not.
 - **May shares be changed?** Only until the quilt's first offer. After that, lowering a share would
   be conceding on a maker's behalf. To reprice a quilt, the coordinator takes it down and lists it
-  again. The app takes the coordinator's word that the listed shares are the ones that were agreed.
+  again.
 - **Are makers named on the board?** No. If a buyer saw that a quilt had one maker, its price would
-  give away her share. The coordinator can credit them in the quilt's story.
+  give away her share. The coordinator can credit them in the quilt's story. An offer takes a little
+  longer to save for each maker that it's mailed to (0.2 ms more for three than for one), so a buyer
+  who timed a great many could estimate their number. Hiding that would take a job to queue the mail.
 
 ## Rules that must always hold
 
@@ -42,6 +64,7 @@ The brief leaves these open. Each has the answer that the app gives today.
 13. A quilt is sold once, and only while it's for sale. The record of a sale never changes.
 14. An offer lapses seven days after it's made.
 15. A quilt that's sold or taken down has no open offers, and that ends no other quilt's.
+16. Only an offer that's declined is given a reply.
 
 ## Other rules that a user would notice
 - Amounts are in US dollars and cents. A quilt has up to 50 makers, and costs up to $1,000,000.

@@ -31,8 +31,8 @@ These hold for every change that the server can make, and are also checked as ea
 - An offer is made in its buyer's own name, by someone who was a buyer when they sent it, and its
   amount never changes. Only they can withdraw it, and once it has been closed it stays closed.
 - An offer lapses seven days after it's made, by the server's clock. Selling a quilt or taking it
-  down leaves it no open offers, and it gets none while it isn't for sale. A buyer is only told that
-  a quilt went to someone else, or was taken down, if it was.
+  down leaves it no open offers, and it gets none while it isn't for sale. An offer is only closed as
+  sold to someone else, or as taken down, if its own quilt was.
 
 These are proved of the server's calls, when they succeed.
 - A concession is saved as the maker typed it, for that offer alone, and no other call can write
@@ -49,9 +49,9 @@ These are proved of the secrets.
 - Whatever the shares, concessions and sales are, a buyer or a visitor gets the same reply or
   refusal from each query of the store. A buyer's own changes are refused in the same words, or save
   the same offer or name (src/secrecy.stet).
-- Listing, correcting, confirming and declining add nothing to the words that a buyer reads. A
-  description or a reply is saved as the coordinator typed it, a sale changes a quilt only to mark it
-  sold, and only an offer that's declined is given a reply.
+- Listing or correcting a quilt saves its description as it was typed, and declining an offer does
+  the same for the reply. A sale changes its quilt only to mark it sold, and only an offer that's
+  declined is given a reply. So nothing from the books is added to those words.
 - `access.find_books` opens a quilt's shares, concessions and sale only to its makers and the
   coordinators, and never to a buyer. The compiler checks that nothing else can open them, but for
   the rules and the function that queues mail to the makers.
@@ -60,19 +60,21 @@ These are proved of the secrets.
 - They trust Stet's store and sign-in, and that Stet keeps others out of a coordinator's calls. They
   say nothing of a call that panics, of the page, or of rows that an earlier release saved.
 - The proof about buyers covers the calls that src/secrecy.stet lists, so a new one has to be added.
-  It leaves out signing in, photos, mail, ids and timing. Of a coordinator's calls, only the four
-  above are proved not to copy a secret to where a buyer can read it.
+  It leaves out signing in, photos, mail, ids and timing. Beyond those descriptions and replies, it
+  doesn't show that a coordinator's call never copies a secret to where a buyer can read it.
+- They take a listing's shares as agreed. A coordinator can list a quilt again with lower ones
+  (NOTES.md).
 - A lapse is final once it's saved. That a job saves it on time is only tested, and until then,
   setting the server's clock back would reopen the offer.
 - A buyer whose offer is accepted can of course tell that its gap was closed.
 
 ## What's only tested
 - That a call which should work does, and that the lists of offers and sales leave nothing out.
-  src/model.tests compares generated steps with a plain model.
+  src/model.tests compares generated steps with a plain model, which include setting the clock back.
 - That a buyer learns nothing from how an offer ends, from an open page, or about a rival's amount,
   and that another quilt's maker learns nothing from a reply (src/secrets.tests).
 - That no email or log line has a share or a concession (src/notices.tests).
-- That nobody ends up on both sides of an offer, even if their role changes as they make it.
+- That nobody ends up on both sides of an open offer, even if their role changes as they make it.
 - Screens that are out of date, people acting at once, lost replies, crashes and restarts.
 - That makers who have the same name are told apart in Sales, and that every coordinator is mailed.
 - Accounts and roles, the limits on offers, the photos, and all that the page shows or sends.
