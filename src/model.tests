@@ -4,7 +4,7 @@
 import calls { Edit, Seen }
 import server/scenarios { TestClient, kill, move_clock, start, wait }
 import ../share/money { Amount, Price, Usd }
-import ./account { joined }
+import ./account { joined, signed_in }
 import ./deciding { Answers }
 import ./helpers { Collective, collective, statuses }
 import ./main { play }
@@ -183,13 +183,28 @@ fn play_both(first: [Gift; 3], steps: [Step]) {
   answers: List<Step> = Maker.all.map(maker => :answer(:pat, maker, first[Int(maker)]))
   closing: List<Step> = [:confirm(:quinn), :confirm(:pat)]
   play(() => {
-    (team, buyers) = (collective(), [joined("pat"), joined("quinn")])
-    var model = Model {}
+    var team = collective(), buyers = [joined("pat"), joined("quinn")]
+    var model = Model {}, days_signed_in = 0
     for step in opening + answers + steps + closing {
       take_step(edit model, team, buyers, step)
       compare(model, team, buyers)
+
+      // A session lasts 30 days, which the model leaves out.
+      if step is :four_days { days_signed_in += 4 }
+      if days_signed_in == 28 {
+        sign_in_again(edit team)
+        buyers = [signed_in("pat"), signed_in("quinn")]
+        days_signed_in = 0
+      }
     }
   })
+}
+
+fn sign_in_again(edit team: Collective) {
+  team.cora = signed_in("admin")
+  team.ann.client = signed_in("Ann")
+  team.bea.client = signed_in("Bea")
+  team.cy.client = signed_in("Cy")
 }
 
 test "the server agrees with a plain model" (first: [Gift; 3], steps: Steps) with scenarios {
@@ -204,4 +219,8 @@ test "however an offer ended, setting the clock back doesn't reopen it" (
   set_time_limit(5m)
   late: List<Step> = [:four_days, :four_days, :clock_back]
   play_both(first, steps + late)
+}
+
+test "the server agrees with the model after more than a month" with scenarios {
+  play_both([:lots, :nothing, :nothing], List.filled(8, Step.four_days))
 }
