@@ -163,3 +163,31 @@ test "what a maker has volunteered still stands if her account is disabled" with
     expect team.cora.send(Server.sales.earnings()).map(it => it.final_share) == [210, 220, 80]
   })
 }
+
+// ## Nobody goes back to being a buyer
+
+fn role_of(staff: TestClient, id: Str) -> Role? {
+  staff.send(Server.people.list()).first_where(it => it.id == id)?.role
+}
+
+test "a maker or a coordinator isn't made a buyer, by a change of role or a second invitation"
+    with scenarios {
+  play(() => {
+    ((_, eve), cora) = (invited("Eve", :coordinator), signed_in("admin"))
+    refusal = "is in the collective, so can't be made a buyer."
+    expect cora.send(Server.people.set_role(eve, :buyer)) fails e and e.message == "Eve {refusal}"
+    cora.send(Server.people.set_role(eve, :maker))
+    expect cora.send(Server.people.set_role(eve, :buyer)) fails e and e.message == "Eve {refusal}"
+    expect role_of(cora, eve) == some(:maker)
+
+    cora.send(Server.people.invite("Fay", "fay@example.com", :maker))
+    as_buyer = Server.people.invite("Fay", each("fay@example.com", "FAY@Example.com"), :buyer)
+    expect cora.send(as_buyer) fails e and e.message == "Fay {refusal}"
+    expect role_of(cora, id_of(cora, "fay")) == some(:maker)
+
+    // She never accepted, so she has seen nothing.
+    cora.send(Server.people.withdraw(id_of(cora, "fay")))
+    cora.send(as_buyer)
+    expect role_of(cora, id_of(cora, "fay")) == some(:buyer)
+  })
+}
