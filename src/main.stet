@@ -10,6 +10,7 @@ import server/compression
 import server/config
 import server/earlier_pages
 import server/http
+import server/members
 import server/private_rows
 import server/saved_state
 import ./access
@@ -30,6 +31,10 @@ claim never uses private_rows.read_as except [
 
 // So every concession is an amount that a maker typed for that offer, as offers.volunteer claims.
 claim never uses state.State.concede except [offers.volunteer]
+
+// Nobody goes back to being a buyer, since no call ever gives that role. The rank is written out,
+// so that a slip in roles.stet can't change the claim along with the code.
+claim before members.set_role(_, _, rank, _, _) { rank >= 1 }
 
 fn main() {
   system.private_file_modes()  // so that this machine's other users can't read what it saves

@@ -18,6 +18,11 @@ pub fn names_are_own(before: State, after: State, tx: Tx) -> Bool {
   after.names.all_changes(before.names, (id, _, _) => id == tx.user_id or is_by_coordinator(tx))
 }
 
+// Every account starts as a buyer's, so only going back to that would take setting the role.
+pub fn nobody_is_made_a_buyer(tx: Tx) -> Bool {
+  tx.members.new_roles().all(given => given.role >= Role.maker.rank())
+}
+
 // ## Quilts
 
 pub fn coordinators_list(before: State, after: State, tx: Tx) -> Bool {

@@ -73,6 +73,9 @@ pub State is saved_state.Stored {
       rules.names_are_own(before, after, tx),
     )
 
+    // main.stet has the claim that proves this one.
+    tx.guard_rule("nobody goes back to being a buyer", rules.nobody_is_made_a_buyer(tx))
+
     kept_listing = tx.keeps_rule(
       "only a coordinator lists or changes a quilt",
       rules.coordinators_list(before, after, tx),

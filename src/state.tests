@@ -42,6 +42,21 @@ test "only a coordinator sets someone else's name" {
     == "only a coordinator sets someone else's name"
 }
 
+// Returns the account's id.
+fn add_account(edit tx: saved_state.Tx, email: Str) -> Text {
+  members.add_account(edit tx, email, members.no_password(), database).to_member().id
+}
+
+test "nobody goes back to being a buyer" {
+  var tx = saved_state.fake_tx("cora", Moment.epoch(), Role.coordinator.rank())
+  (eve, role) = (add_account(edit tx, "eve@example.com"), each(Role.buyer, :maker, :coordinator))
+  members.set_role(edit tx, eve, Role.maker.rank(), members.allowed_by_app(), database)
+  members.set_role(edit tx, eve, role.rank(), members.allowed_by_app(), database)
+  saved_state.run_rules(State {}, State {}, edit tx)
+  expect tx.broken_rule.map(rule => "{rule.text()}")
+    == if role is :buyer { some("nobody goes back to being a buyer") } else { none }
+}
+
 fn set_availability(edit db: State, availability: Availability) {
   _ = db.quilts.update("star", quilt => { quilt.availability = availability })
 }
