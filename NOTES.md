@@ -1,18 +1,13 @@
 # Notes
 
 ## Open questions
-The brief leaves these open. Each has the answer that the app gives today. The first two are ways
-around the brief's own rules, so they need the owner's answer before a release.
+The brief leaves these open. Each has the answer that the app gives today. The first is a way
+around the brief's own rules, so it needs the owner's answer before a release.
 
 - **Must a maker agree to her listed share?** No, the coordinator's word is taken. So a coordinator
   can get around rule 5: she takes a $600 quilt down, lists it again with Ann's share $90 lower, and
   sells it at the new asking price. Ann is only mailed once it has sold. The alternative is that each
   maker accepts her share before a quilt goes on the board, or at least is mailed when it's listed.
-- **May someone who has seen the books become a buyer?** Yes, unless she has a share. So a
-  coordinator can read what the makers would give up, be made a buyer by another, and offer just
-  that, which gets around rule 4. A buyer who is made a coordinator likewise sees the answers to her
-  closed offers. The alternative is that nobody goes back to being a buyer, though that wouldn't stop
-  her joining under a second address.
 - **Should offers be limited for the whole board?** Today the limit is for each account, and anyone
   with many addresses can have 600 accounts an hour. 500 accounts made 5,000 offers in half a minute.
   Each offer is mailed to its makers, and the coordinator's list of them came to 8 MB, or 72 MB with
@@ -65,6 +60,7 @@ around the brief's own rules, so they need the owner's answer before a release.
 14. An offer lapses seven days after it's made.
 15. A quilt that's sold or taken down has no open offers, and that ends no other quilt's.
 16. Only an offer that's declined is given a reply.
+17. Nobody who is a maker or a coordinator ever becomes a buyer.
 
 ## Other rules that a user would notice
 - Amounts are in US dollars and cents. A quilt has up to 50 makers, and costs up to $1,000,000.
@@ -83,8 +79,10 @@ around the brief's own rules, so they need the owner's answer before a release.
   she was shown, and is stopped if they have changed.
 - Putting a quilt back on the board doesn't reopen the offers that taking it down closed.
 - Other people are told that a quilt is sold, but not for how much.
-- Someone who has a share in a quilt can't be made a buyer, and a buyer who has an open offer can't
-  be given another role.
+- A buyer who has an open offer can't be given another role. Before any other buyer is, People warns
+  that it can't be undone.
+- Withdrawing an invitation that was never accepted removes the account, so its address can then be
+  a buyer's. It can't be withdrawn while she has a share.
 - If a maker's account is disabled, her shares and what she has volunteered still stand.
 - Makers are emailed when a lower offer needs their answer, and when their quilt sells. Coordinators
   are emailed each time an offer's gap is closed, and when the last maker answers and it still isn't.

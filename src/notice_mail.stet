@@ -22,7 +22,7 @@ fn send(mailer: Mailer, site_url: Href, job: jobs.Job<Notice>) {
   recipient = database.members().get(recipient_id) else return
   if recipient.disabled { return }
 
-  // She may have been made a buyer while this waited, and it hints that a gap has been closed.
+  // She may have been made a maker while this waited, and it hints that a gap has been closed.
   if news is :decision_wanted and recipient.role < Role.coordinator.rank() { return }
 
   db = database.state()

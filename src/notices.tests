@@ -161,14 +161,14 @@ test "no share, concession or final share reaches any part of a mail, or the log
   })
 }
 
-test "a coordinator who is made a buyer while her mail is held up isn't told that a gap was closed" {
+test "a coordinator who is made a maker while her mail is held up isn't told that a gap was closed" {
   play(() => {
     (team, (_, di)) = (collective(), invited("Di", :coordinator))
     id = offer_from("pat", team.star, 510)
     wait(1m)
     set_peer("smtp", :down)
     answer(team.ann, id, 90)
-    team.cora.send(Server.people.set_role(di, :buyer))
+    team.cora.send(Server.people.set_role(di, :maker))
     wait(1m)
     since = checkpoint()
     set_peer("smtp", :ok)

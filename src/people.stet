@@ -101,8 +101,7 @@ data Invitation { name: UserName, email: Text, role: Role }
 Invitation is backend.Change {
   fn save(self, staff: Staff, edit db: State, edit tx: Tx) {
     member = password_reset.invite(edit tx, @email, members.as_staff(staff), database)
-    check_may_become(db, staff, tx.now, member.id, @role)  // This may be a second invitation.
-    members.set_role(edit tx, member.id, @role.rank(), members.as_staff(staff), database)
+    give_role(db, edit tx, staff, member.id, @role)  // This may be a second invitation.
     db.names.put(member.id, @name)
   }
 }
@@ -120,8 +119,7 @@ export mutation withdraw(staff: Staff, edit db: State, edit tx: Tx, id: Text) {
 }
 
 export mutation set_role(staff: Staff, edit db: State, edit tx: Tx, id: Text, role: Role) {
-  check_may_become(db, staff, tx.now, id, role)
-  members.set_role(edit tx, id, role.rank(), members.as_staff(staff), database)
+  give_role(db, edit tx, staff, id, role)
 }
 
 // For someone who has left. They're signed out and can't sign in, and their rows stay.
@@ -139,16 +137,21 @@ export mutation set_disabled(
   }
 }
 
-// Keeps anyone from being on both sides of an offer.
-fn check_may_become(db: State, staff: Staff, now: Moment, id: Str, role: Role) {
+// Keeps anyone from being on both sides of an offer. Whoever has been in the collective may have
+// seen the books, so there's no way back.
+fn give_role(db: State, edit tx: Tx, staff: Staff, id: Str, role: Role) {
   name = account.name_of(db, id)
-  if role is :buyer and has_share(db, staff, id) {
-    fail calls.invalid("{name} has a share in a quilt, so can't be made a buyer.")
+  if role is :buyer {
+    member = tx.members.get(id) else fail calls.not_found()
+    if roles.with_rank(member.role) is :buyer { return }
+    fail calls.invalid("{name} is in the collective, so can't be made a buyer.")
   }
 
-  if role is not :buyer and db.has_open_offer(id, now) {
+  if db.has_open_offer(id, tx.now) {
     fail calls.invalid("{name} has an open offer, so has to stay a buyer until that's settled.")
   }
+
+  members.set_role(edit tx, id, role.rank(), members.as_staff(staff), database)
 }
 
 fn has_share(db: State, staff: Staff, id: Str) -> Bool {

@@ -1,8 +1,8 @@
 import tasks
-import test_tabs { open_tab }
+import test_tabs { css, open_tab }
 import server/scenarios { TestClient, anonymous, checkpoint, wait }
 import ./account { Me, joined, mailed_code, signed_in }
-import ./helpers { answer, as_shown, collective, listing, maker, offer_from, statuses }
+import ./helpers { answer, as_shown, collective, listing, offer_from, statuses }
 import ./listings { ShareLine }
 import ./main { play }
 import ./people
@@ -22,7 +22,7 @@ pub fn invited(name: Str, role: Role = :buyer) -> (TestClient, Text) {
 
 pub fn id_of(staff: TestClient, name: Str) -> Text {
   everyone = staff.send(Server.people.list())
-  copy (everyone.first_where(it => it.email == "{name.lower_ascii()}@example.com")
+  copy (everyone.first_where(it => it.email.equals_no_case_ascii("{name}@example.com"))
     else panic("not listed")).id
 }
 
@@ -95,17 +95,17 @@ test "someone who has a share can't be made a buyer or removed, even before she 
     with scenarios {
   play(() => {
     team = collective()
-    refusal = "has a share in a quilt"
+    refusal = "can't be made a buyer"
     expect team.cora.send(Server.people.set_role(team.ann.id, :buyer)) fails e
       and e.message.contains(refusal)
-    team.cora.send(Server.people.set_role(maker("Di").id, :buyer))
 
     team.cora.send(Server.people.invite("Eve", "eve@example.com", :maker))
     eve = id_of(team.cora, "eve")
     _ = team.cora.send(Server.listings.add(listing("Geese", [
       ShareLine { maker_id: eve, amount: 90, bound: true },
     ])))
-    expect team.cora.send(Server.people.withdraw(eve)) fails e and e.message.contains(refusal)
+    expect team.cora.send(Server.people.withdraw(eve)) fails e
+      and e.message.contains("has a share in a quilt")
     expect team.cora.send(Server.people.invite("Eve", "eve@example.com", :buyer)) fails e
       and e.message.contains(refusal)
   })
@@ -189,5 +189,57 @@ test "a maker or a coordinator isn't made a buyer, by a change of role or a seco
     cora.send(Server.people.withdraw(id_of(cora, "fay")))
     cora.send(as_buyer)
     expect role_of(cora, id_of(cora, "fay")) == some(:buyer)
+  })
+}
+
+test "a maker can't become a buyer by joining with the address that she was invited at"
+    with scenarios {
+  play(() => {
+    cora = signed_in("admin")
+    cora.send(Server.people.invite("Fay", "fay@example.com", :maker))
+    wait(1m)
+    since = checkpoint()
+    _ = anonymous().post_call(Server.account.join("Fay", "fay@example.com", "a-password", none))
+    joining = Server.account.join("Fay", "fay@example.com", "a-password", mailed_code("fay", since))
+    expect anonymous().send(joining) fails e and e.code == "invited"
+    expect role_of(cora, id_of(cora, "fay")) == some(:maker)
+  })
+}
+
+test "People warns before a buyer is given another role, and then offers no way back"
+    with scenarios, test_tabs {
+  play(() => {
+    (_, cora) = (joined("Dot"), signed_in("admin"))
+    (dot, office) = (id_of(cora, "dot"), cora.open_tab("/people"))
+    office.click("Change dot@example.com")
+    office.click("Make a maker")
+    expect office.has_text(css("dialog"), "This can't be undone.")
+    office.click("Cancel")
+    expect role_of(cora, dot) == some(:buyer)
+
+    office.click("Change dot@example.com")
+    office.click("Make a maker")
+    office.click("Change the role")
+    expect role_of(cora, dot) == some(:maker)
+    office.click("Change dot@example.com")
+    expect office.texts(css("[role=menuitem]")) == ["Make a coordinator", "Disable"]
+  })
+}
+
+test "People gives the same warning before a buyer is invited again in another role"
+    with scenarios, test_tabs {
+  play(() => {
+    cora = signed_in("admin")
+    cora.send(Server.people.invite("Dot", "dot@example.com", :buyer))
+    (dot, office) = (id_of(cora, "dot"), cora.open_tab("/people"))
+    office.type("Their name", "Dot")
+    office.type("Their email", "Dot@example.com")
+    office.click("Invite")
+    expect office.has_text(css("dialog"), "This can't be undone.")
+    office.click("Cancel")
+    expect role_of(cora, dot) == some(:buyer)
+    office.click("Invite")
+    office.click("Change the role")
+    expect role_of(cora, dot) == some(:maker)
   })
 }

@@ -1,9 +1,12 @@
 // The coordinator's list of accounts. For anyone else the query is refused, and they get the error
 // page.
 import icons { Icon }
+import unicode
 import extra/data_table { DataTable }
+import widgets/dialog
 import widgets/menus { Menu, MenuItem }
 import widgets/toasts
+import ../../src/account { UserName }
 import ../../src/people { Person }
 import ../../src/roles { Role }
 import ./layout { Field, Shell }
@@ -39,7 +42,7 @@ view PeopleScreen() at "/people" in Shell {
         }
       </DataTable>
     </div>
-    <InvitationForm/>
+    <InvitationForm everyone={@everyone}/>
   </div>
 }
 
@@ -55,8 +58,12 @@ view NameCell(person: Person) {
 view PersonMenu(person: Person) {
   <Menu class="ghost icon small" aria-label="Change {person.email}">
     view label() { <Icon name={icons.ellipsis}/> }
-    for role in Role.all if role != person.role key role {
-      <MenuItem on.click={await Server.people.set_role(person.id, role)}>
+    for role in Role.all if role != person.role and role is not :buyer key role {
+      <MenuItem
+        on.click={
+          if await is_sure_of(person, role) { await Server.people.set_role(person.id, role) }
+        }
+      >
         "Make a {role.name}"
       </MenuItem>
     }
@@ -71,13 +78,33 @@ view PersonMenu(person: Person) {
   </Menu>
 }
 
-view InvitationForm() {
+// Only asks about the change that can't be undone.
+fn is_sure_of(person: Person, role: Role) -> Bool {
+  if person.role is not :buyer or role is :buyer { return true }
+  await dialog.confirm(
+    "Make {person.name} a {role.name}?",
+    detail: "This can't be undone. A maker or a coordinator can't make offers, and can never be a buyer again.",
+    accept: "Change the role",
+  )
+}
+
+view InvitationForm(everyone: List<Person>) {
+  // Returns whether it was sent. Inviting someone again sets their role too.
+  fn invite(name: UserName, email: Text, role: Role) -> Bool {
+    address = unicode.lower(email.trim())
+    earlier = everyone.first_where(it => it.is_invited and unicode.lower(it.email) == address)
+    if earlier is some(person) and not await is_sure_of(person, role) { return false }
+    await Server.people.invite(name, email, role)
+    true
+  }
+
   <form
     class="card"
     on.submit={
-      await Server.people.invite(form)
-      form.reset()
-      toasts.show("The invitation is on its way.", kind: :success)
+      if await invite(form) {
+        form.reset()
+        toasts.show("The invitation is on its way.", kind: :success)
+      }
     }
   >
     <h2>"Invite someone"</h2>
