@@ -243,3 +243,24 @@ test "People gives the same warning before a buyer is invited again in another r
     expect role_of(cora, dot) == some(:maker)
   })
 }
+
+// ## Disabling a buyer
+
+test "disabling a buyer declines her open offer for good, and leaves a rival's open"
+    with scenarios {
+  play(() => {
+    (team, (dot, dot_id), pat) = (collective(), invited("Dot"), joined("pat"))
+    offer_id = dot.send(Server.buying.make_offer(team.star, 510))
+    _ = pat.send(Server.buying.make_offer(team.star, 550))
+    answer(team.ann, offer_id, 90)
+    for is_disabled in [true, false] {
+      team.cora.send(Server.people.set_disabled(dot_id, is_disabled))
+      expect team.cora.send(Server.deciding.confirm(as_shown(team, offer_id))) fails e
+        and e.message == "That offer has been declined."
+    }
+
+    [own] = signed_in("Dot").send(Server.buying.mine()) else panic("she made one offer")
+    expect own.status is :declined and own.reply == ""
+    expect statuses(pat) == [:open]
+  })
+}
