@@ -13,6 +13,7 @@ import ./access
 import ./account
 import ./account { UserName }
 import ./account_mail
+import ./offer { Offer, Status }
 import ./roles
 import ./roles { Role }
 import ./state { database, State }
@@ -125,11 +126,22 @@ export mutation set_role(staff: Staff, edit db: State, edit tx: Tx, id: Text, ro
 // For someone who has left. They're signed out and can't sign in, and their rows stay.
 export mutation set_disabled(
   staff: Staff,
-  edit _db: State,
+  edit db: State,
   edit tx: Tx,
   id: Text,
   is_disabled: Bool,
 ) {
+  // Disabling someone ends each offer of theirs that's open, with no reply, and changes no other.
+  claim if succeeds {
+    every key: Text {
+      if (old db).offers.row(key) is some(was) {
+        is_ended = is_disabled and was.terms.buyer_id == id and was.status is :open
+        status: Status = if was.is_open_at(tx.now) { :declined } else { :lapsed }
+        db.offers.row(key) == if is_ended { Offer { ..was, status } } else { was }
+      }
+    }
+  }
+
   if is_disabled {
     members.disable(edit tx, id, members.as_staff(staff), database)
   } else {

@@ -171,6 +171,13 @@ pub fn sold_quilts_were_for_sale(before: State, after: State) -> Bool {
   })
 }
 
+pub fn buyers_are_enabled(before: State, after: State, tx: Tx) -> Bool {
+  after.offers.all_changes(before.offers, (_, _, now) => {
+    offer = now else return true
+    offer.status is not :accepted or tx.members.get(offer.terms.buyer_id)?.disabled != true
+  })
+}
+
 pub fn sales_are_recorded(before: State, after: State, open: fn(Str) -> Reader) -> Bool {
   quilts_agree = after.quilts.all_changes(before.quilts, (id, was, now) => {
     (was?.availability == some(:sold)) == (now?.availability == some(:sold))

@@ -154,6 +154,12 @@ pub State is saved_state.Stored {
     )
     proved require kept_availability
 
+    kept_buyers = tx.keeps_rule(
+      "no quilt is sold to a disabled buyer",
+      rules.buyers_are_enabled(before, after, tx),
+    )
+    proved require kept_buyers
+
     kept_records = tx.keeps_rule(
       "only a sale makes a quilt sold or an offer accepted",
       rules.sales_are_recorded(before, after, id => read_as(id)),

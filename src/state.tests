@@ -237,6 +237,22 @@ test "only a quilt that's for sale is sold" {
     == "only a quilt that's for sale is sold"
 }
 
+test "no quilt is sold to a disabled buyer" {
+  var tx = saved_state.fake_tx("cora", Moment.epoch(), Role.coordinator.rank())
+  (dot, is_disabled) = (add_account(edit tx, "dot@example.com"), each(true, false))
+  if is_disabled {
+    members.disable(edit tx, dot, members.allowed_by_app(), database)
+  }
+
+  var before = covered()
+  before.offers.put("pats", offer_by(dot, 540))
+  var after = copy before
+  sell(edit after, 360, 180)
+  saved_state.run_rules(before, after, edit tx)
+  expect tx.broken_rule.map(rule => "{rule.text()}")
+    == if is_disabled { some("no quilt is sold to a disabled buyer") } else { none }
+}
+
 test "a quilt that's sold or taken down has no open offers" {
   rule = "a quilt that's sold or taken down has no open offers"
   now = each(Moment.epoch(), deadline)
