@@ -16,8 +16,6 @@ around the brief's own rules, so it needs the owner's answer before a release.
 - **May a quilt's description change while it has offers, or once it's sold?** Yes, all of it, so
   that a mistake can be corrected. The buyer isn't told, their offer stands, and Sales shows the new
   title. The alternative is to fix the title and size at the first offer, as the shares are.
-- **Should disabling a buyer close their offers?** It doesn't. A coordinator can still confirm one,
-  though the buyer can no longer withdraw it, and isn't mailed. The alternative is to decline them.
 - **May the coordinator confirm before every maker has answered?** Yes, once the gap is closed, so
   that one maker's holiday doesn't lose a sale. A maker who hasn't answered gives up nothing, and
   the coordinator is told who they are before confirming.
@@ -61,6 +59,7 @@ around the brief's own rules, so it needs the owner's answer before a release.
 15. A quilt that's sold or taken down has no open offers, and that ends no other quilt's.
 16. Only an offer that's declined is given a reply.
 17. Nobody who is a maker or a coordinator ever becomes a buyer.
+18. No quilt is sold to a disabled buyer.
 
 ## Other rules that a user would notice
 - Amounts are in US dollars and cents. A quilt has up to 50 makers, and costs up to $1,000,000.
@@ -83,6 +82,8 @@ around the brief's own rules, so it needs the owner's answer before a release.
   that it can't be undone.
 - Withdrawing an invitation that was never accepted removes the account, so its address can then be
   a buyer's. It can't be withdrawn while she has a share.
+- Disabling a buyer declines their open offers for good, with no reply. One that an earlier release
+  left open can't be confirmed until they're enabled again.
 - If a maker's account is disabled, her shares and what she has volunteered still stand.
 - Makers are emailed when a lower offer needs their answer, and when their quilt sells. Coordinators
   are emailed each time an offer's gap is closed, and when the last maker answers and it still isn't.

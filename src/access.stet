@@ -63,6 +63,13 @@ pub fn check_open(saved: Offer, now: Moment) {
   if offer.why_closed(saved.status_at(now)) is some(reason) { fail calls.invalid(reason) }
 }
 
+// Disabling a buyer declines their offers, but an earlier release left them open.
+pub fn check_buyer_enabled(tx: Tx, saved: Offer) {
+  if tx.members.get(saved.terms.buyer_id)?.disabled == true {
+    fail calls.invalid("That buyer's account is disabled, so the quilt can't be sold to them.")
+  }
+}
+
 // ## A quilt's books
 
 // The private side of one quilt. Only `find_books` makes one, and no query can open those rows
@@ -91,9 +98,7 @@ pub fn books(db: State, user: User, quilt_id: Str) -> Books {
   find_books(db, user, quilt_id) else fail calls.not_found()
 }
 
-pub fn Books.offer_ids(self, db: State) -> List<Text> {
-  db.offers.all_with_key(it => it.quilt, @reader.owner).keys()
-}
+pub fn Books.offer_ids(self, db: State) -> List<Text> { db.offers_on(@reader.owner) }
 
 pub fn Books.sale(self, db: State) -> Sale? {
   stored = try db.sales.get(@reader.owner)

@@ -38,6 +38,7 @@ export mutation confirm(staff: Staff, edit db: State, edit tx: Tx, seen: Seen<An
   case = case_as_seen(db, staff, tx.now, seen)
   quilt_id = case.offer.terms.quilt_id
   quilt = access.quilt_for_sale(db, quilt_id)
+  access.check_buyer_enabled(tx, case.offer)
   payouts = tally.payouts(db, case)
     else fail calls.invalid("The makers haven't volunteered enough to close the gap.")
 
@@ -50,7 +51,7 @@ export mutation confirm(staff: Staff, edit db: State, edit tx: Tx, seen: Seen<An
   db.quilts.put(quilt_id, Quilt { ..quilt, availability: :sold })
 
   // This offer is closed along with its rivals, and then marked as the one that was accepted.
-  close_open_offers(edit db, edit tx, quilt_id, :sold_elsewhere)
+  close_open_offers(edit db, edit tx, db.offers_on(quilt_id), :sold_elsewhere)
   db.offers.put(case.id, Offer { ..case.offer, status: :accepted })
   notices.tell_makers(db, edit tx, quilt_id, case.id, :sale_made)
   prove rules.is_of_open_offer(old db, db, tx, private_rows.read_as(quilt_id))
@@ -75,7 +76,7 @@ export mutation decline(
 export mutation take_down(_: Staff, edit db: State, edit tx: Tx, id: Text) {
   quilt = access.quilt_for_sale(db, id)
   db.quilts.put(id, Quilt { ..quilt, availability: :taken_down })
-  close_open_offers(edit db, edit tx, id, :taken_down)
+  close_open_offers(edit db, edit tx, db.offers_on(id), :taken_down)
 }
 
 export mutation put_back(_: Staff, edit db: State, id: Text) {
@@ -96,17 +97,16 @@ fn case_as_seen(db: State, staff: Staff, now: Moment, seen: Seen<Answers>) -> Ca
 }
 
 // This saves any lapse that lapsing.stet hasn't reached yet, so that no offer is left open.
-fn close_open_offers(edit db: State, edit tx: Tx, quilt_id: Str, status: Status) {
+pub fn close_open_offers(edit db: State, edit tx: Tx, ids: List<Text>, status: Status) {
   require status is not :open
 
-  ids = db.offers.all_with_key(it => it.quilt, quilt_id).keys()
   for done, id in ids {
     // No offer changes but by being closed while it's open, or by lapsing when its time is up.
     invariant every key: Text {
       db.offers.row(key) == (old db).offers.row(key)
         or ((old db).offers.row(key) is some(was)
           and was.status is :open
-          and was.terms.quilt_id == quilt_id
+          and ids.has(key)
           and db.offers.row(key)
             == Offer { ..was, status: if was.is_open_at(tx.now) { status } else { :lapsed } })
     }

@@ -13,6 +13,7 @@ import ./access
 import ./account
 import ./account { UserName }
 import ./account_mail
+import ./deciding
 import ./offer { Offer, Status }
 import ./roles
 import ./roles { Role }
@@ -144,6 +145,7 @@ export mutation set_disabled(
 
   if is_disabled {
     members.disable(edit tx, id, members.as_staff(staff), database)
+    deciding.close_open_offers(edit db, edit tx, db.offers_by(id), :declined)
   } else {
     members.enable(edit tx, id, members.as_staff(staff), database)
   }

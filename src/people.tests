@@ -2,7 +2,7 @@ import tasks
 import test_tabs { css, open_tab }
 import server/scenarios { TestClient, anonymous, checkpoint, wait }
 import ./account { Me, joined, mailed_code, signed_in }
-import ./helpers { answer, as_shown, collective, listing, offer_from, statuses }
+import ./helpers { answer, as_shown, collective, listing, offer_from, pieced, statuses }
 import ./listings { ShareLine }
 import ./main { play }
 import ./people
@@ -10,6 +10,7 @@ import ./reset
 import ./roles { Role }
 import ./buying
 import ./deciding
+import ./offers
 import ./sales
 
 // Returns someone whom the first coordinator has invited, and their account's id.
@@ -262,5 +263,38 @@ test "disabling a buyer declines her open offer for good, and leaves a rival's o
     [own] = signed_in("Dot").send(Server.buying.mine()) else panic("she made one offer")
     expect own.status is :declined and own.reply == ""
     expect statuses(pat) == [:open]
+  })
+}
+
+test "disabling a buyer declines her offers on every quilt, and leaves those that had closed"
+    with scenarios {
+  play(() => {
+    (team, (dot, dot_id)) = (collective(), invited("Dot"))
+    geese = team.cora.send(Server.listings.add(listing("Geese", [pieced(team.ann, 200)])))
+    _ = dot.send(Server.buying.make_offer(team.star, 400))
+    wait(168h)
+    dot.send(Server.buying.withdraw(dot.send(Server.buying.make_offer(team.star, 450))))
+    for quilt in [copy team.star, geese] { _ = dot.send(Server.buying.make_offer(quilt, 150)) }
+    since = checkpoint()
+    team.cora.send(Server.people.set_disabled(dot_id, true))
+    wait(1m)
+    team.cora.send(Server.people.set_disabled(dot_id, false))
+    expect statuses(signed_in("Dot")) == [:declined, :declined, :withdrawn, :lapsed]
+    expect since.outgoing_calls("MAIL dot@example.com").is_empty()
+  })
+}
+
+test "an offer that's on its way as its buyer is disabled isn't left open" with scenarios {
+  play(() => {
+    (team, (dot, dot_id)) = (collective(), invited("Dot"))
+    client = if each(true, false) { dot.with_slow_body(2s) } else { dot }
+    simulate(only: [], () => {
+      _ = tasks.map_index(2, i => match i {
+        0 => client.post_call(Server.buying.make_offer(team.star, 510))
+        else => team.cora.post_call(Server.people.set_disabled(dot_id, true))
+      })
+
+      expect team.cora.send(Server.offers.open()).is_empty()
+    })
   })
 }

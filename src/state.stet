@@ -191,6 +191,14 @@ pub fn State.concede(edit self, offer_id: Str, maker_id: Str, take amount: Priva
   @concessions.put((offer_id, maker_id), amount)
 }
 
+pub fn State.offers_on(self, quilt_id: Str) -> List<Text> {
+  @offers.all_with_key(it => it.quilt, quilt_id).keys()
+}
+
+pub fn State.offers_by(self, buyer_id: Str) -> List<Text> {
+  @offers.all_with_key(it => it.buyer, buyer_id).keys()
+}
+
 pub fn State.has_had_offer(self, quilt_id: Str) -> Bool {
   @offers.count_by(it => it.quilt, quilt_id) > 0
 }
