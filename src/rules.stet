@@ -9,7 +9,7 @@ import ../share/money { Amount, Price }
 import ./offer { Offer }
 import ./roles { Role }
 import ./settlement { Payout }
-import ./shares { Shares }
+import ./shares { Share, Shares }
 import ./state { Sale, State }
 
 fn is_by_coordinator(tx: Tx) -> Bool { tx.role >= Role.coordinator.rank() }
@@ -48,6 +48,72 @@ pub fn shares_are_fixed(before: State, after: State) -> Bool {
   after.shares.all_changes(before.shares, (id, was, _) => {
     was is none or after.offers.count_by(it => it.quilt, id) == 0
   })
+}
+
+// ## Agreements
+
+// A share only comes to be agreed in a change that's its maker's, and that leaves its amount alone.
+pub fn agreements_are_own(before: State, after: State, tx: Tx, open: fn(Str) -> Reader) -> Bool {
+  all_touched_quilts(before, after, id => {
+    reader = open(id)
+    shares_in(after, reader).all(share => {
+      is_awaited(after, reader, share)
+        or has_agreed(before, reader, share)
+        or (is_listed(before, reader, share) and share.maker_id == tx.user_id)
+    })
+  })
+}
+
+pub fn agreements_stand(before: State, after: State, open: fn(Str) -> Reader) -> Bool {
+  all_touched_quilts(before, after, id => {
+    reader = open(id)
+    shares_in(after, reader).all(share => {
+      not has_agreed(before, reader, share) or not is_awaited(after, reader, share)
+    })
+  })
+}
+
+// Other rules say that only a quilt that's for sale takes an offer or is sold. A proof starts from
+// any rows at all, so this says that no change makes a quilt's availability wrong. It's right for a
+// quilt that isn't listed yet, and for one that an earlier release saved.
+pub fn quilts_wait_for_makers(before: State, after: State, open: fn(Str) -> Reader) -> Bool {
+  all_touched_quilts(before, after, id => {
+    reader = open(id)
+    waits_rightly(after, reader) or not waits_rightly(before, reader)
+  })
+}
+
+fn waits_rightly(db: State, reader: Reader) -> Bool {
+  is_anyone_awaited = shares_in(db, reader).any(share => is_awaited(db, reader, share))
+  match db.quilts.get(reader.owner)?.availability {
+    some(:for_sale) => not is_anyone_awaited
+    else => true
+  }
+}
+
+fn all_touched_quilts(before: State, after: State, holds: fn(Str) -> Bool) -> Bool {
+  after.quilts.all_changes(before.quilts, (id, _, _) => holds(id))
+    and after.shares.all_changes(before.shares, (id, _, _) => holds(id))
+    and after.awaited.all_changes(before.awaited, (id, _, _) => holds(id))
+}
+
+fn has_agreed(db: State, reader: Reader, share: Share) -> Bool {
+  is_listed(db, reader, share) and not is_awaited(db, reader, share)
+}
+
+// Her jobs and her place in the list don't count.
+fn is_listed(db: State, reader: Reader, share: Share) -> Bool {
+  shares_in(db, reader).any(it => it.maker_id == share.maker_id and it.amount == share.amount)
+}
+
+fn is_awaited(db: State, reader: Reader, share: Share) -> Bool {
+  stored = db.awaited.get(reader.owner) else return false
+  stored.read(reader) is some(maker_ids) and maker_ids.has(share.maker_id)
+}
+
+fn shares_in(db: State, reader: Reader) -> List<Share> {
+  stored = db.shares.get(reader.owner) else return []
+  stored.read(reader) else []
 }
 
 // ## Offers

@@ -16,7 +16,8 @@ import ./state { State, UserName }
 // Has the private rows of `other`, and all the rest of `db`.
 fn with_secrets_of(db: State, other: State) -> State {
   // A new table won't compile until it's listed here, as public or as secret.
-  State { names, quilts, offers: public_offers, shares: _, concessions: _, sales: _ } = db
+  State { names, quilts, offers: public_offers, shares: _, concessions: _, sales: _, awaited: _ } =
+    db
   var mixed = copy other
   mixed.names = copy names
   mixed.quilts = copy quilts

@@ -41,6 +41,10 @@ pub type State {
   pub shares: store.Table<Text, Private<Shares>> = store.Table(),
   pub readonly concessions: store.Table<(Text, Text), Private<Amount>> = store.Table(),
   pub sales: store.Table<Text, Private<Sale>> = store.Table(),
+
+  // By quilt, the ids of the makers who have yet to agree to their shares. A quilt that was listed
+  // before makers were asked has no row, so its shares count as agreed.
+  pub awaited: store.Table<Text, Private<List<Text>>> = store.Table(),
 }
 
 pub State is store.Tables
@@ -66,7 +70,8 @@ pub State is saved_state.Stored {
   // nothing is saved. `proved require` also shows that no mutation can break it.
   fn rules(before: State, after: State, edit tx: saved_state.Tx) {
     // A new table won't compile until it's listed here, so that it isn't left without a rule.
-    State { names: _, quilts: _, offers: _, shares: _, concessions: _, sales: _ } = after
+    State { names: _, quilts: _, offers: _, shares: _, concessions: _, sales: _, awaited: _ } =
+      after
 
     tx.guard_rule(
       "only a coordinator sets someone else's name",
@@ -93,6 +98,24 @@ pub State is saved_state.Stored {
       rules.shares_are_fixed(before, after),
     )
     proved require kept_shares
+
+    kept_consent = tx.keeps_rule(
+      "only a maker herself agrees to her share, as it stands",
+      rules.agreements_are_own(before, after, tx, id => read_as(id)),
+    )
+    proved require kept_consent
+
+    kept_agreements = tx.keeps_rule(
+      "an agreement stands until her amount changes",
+      rules.agreements_stand(before, after, id => read_as(id)),
+    )
+    proved require kept_agreements
+
+    kept_waiting = tx.keeps_rule(
+      "a quilt waits until all its makers have agreed, and no longer",
+      rules.quilts_wait_for_makers(before, after, id => read_as(id)),
+    )
+    proved require kept_waiting
 
     kept_offers = tx.keeps_rule(
       "an offer is a buyer's own, and its terms never change",
