@@ -1,33 +1,7 @@
 # Notes
 
 ## Open questions
-The brief leaves these open. Each has the answer that the app gives today. The first is a way
-around the brief's own rules, so it needs the owner's answer before a release.
-
-- **Must a maker agree to her listed share?** No, the coordinator's word is taken. So a coordinator
-  can get around rule 5: she takes a $600 quilt down, lists it again with Ann's share $90 lower, and
-  sells it at the new asking price. Ann is only mailed once it has sold. The alternative is that each
-  maker accepts her share before a quilt goes on the board, or at least is mailed when it's listed.
-- **Should offers be limited for the whole board?** Today the limit is for each account, and anyone
-  with many addresses can have 600 accounts an hour. 500 accounts made 5,000 offers in half a minute.
-  Each offer is mailed to its makers, and the coordinator's list of them came to 8 MB, or 72 MB with
-  the largest quilts. The alternatives are a daily limit for each quilt, which a prankster could use
-  up, or having buyers invited (share/joining.stet).
-- **May a quilt's description change while it has offers, or once it's sold?** Yes, all of it, so
-  that a mistake can be corrected. The buyer isn't told, their offer stands, and Sales shows the new
-  title. The alternative is to fix the title and size at the first offer, as the shares are.
-- **May the coordinator confirm before every maker has answered?** Yes, once the gap is closed, so
-  that one maker's holiday doesn't lose a sale. A maker who hasn't answered gives up nothing, and
-  the coordinator is told who they are before confirming.
-- **May a quilt's makers see what each other volunteered?** Yes, so that each can check the
-  arithmetic. Makers of other quilts may not.
-- **May shares be changed?** Only until the quilt's first offer. After that, lowering a share would
-  be conceding on a maker's behalf. To reprice a quilt, the coordinator takes it down and lists it
-  again.
-- **Are makers named on the board?** No. If a buyer saw that a quilt had one maker, its price would
-  give away her share. The coordinator can credit them in the quilt's story. An offer takes a little
-  longer to save for each maker that it's mailed to (0.2 ms more for three than for one), so a buyer
-  who timed a great many could estimate their number. Hiding that would take a job to queue the mail.
+There are none.
 
 ## Rules that must always hold
 
@@ -36,21 +10,23 @@ around the brief's own rules, so it needs the owner's answer before a release.
 |-|-|-|
 | A visitor | The board: each quilt, its asking price, and whether it's sold | Join, as a buyer |
 | A buyer | The board, and their own offers | Make an offer, and withdraw it |
-| A maker | The board. For the quilts that she has a share in: the shares, offers, concessions and sale | Say how much of her own share she would give up for an offer |
+| A maker | The board. For the quilts that she has a share in: the shares, who has agreed, and the offers, every maker's answers and the sale | Agree to her own share, and say how much of it she would give up for an offer |
 | A coordinator | Everything | List, edit and take down quilts, confirm or decline offers, invite people and give roles. She may be a maker too |
 
 ### The brief's rules
 1. No maker loses more than she volunteered for that particular offer.
 2. The final shares add up exactly to the sale price.
 3. The reduction is spread in proportion to what each maker volunteered, to within a cent.
-4. Buyers never see the shares or the concessions, or whether the gap has been closed.
+4. Buyers never see the shares, who has agreed to them, the concessions, or whether the gap has been
+   closed.
 5. Nobody can concede on another maker's behalf, not even a coordinator.
 6. Only a coordinator confirms a sale.
 
 ### The rules that those rest on
 7. A quilt's asking price is the total of its shares.
-8. Only a coordinator lists or changes a quilt.
-9. Once a quilt has had an offer, its shares never change.
+8. Only a coordinator lists or changes a quilt, except that the last agreement ends its wait.
+9. Once a quilt has had an offer, its shares never change. To reprice it, the coordinator takes it
+   down and lists it again.
 10. A maker can't volunteer more than her share, or answer an offer that has closed.
 11. Only a buyer makes an offer, in their own name, and its amount never changes.
 12. Only its buyer withdraws an offer, and an offer that has closed stays closed.
@@ -60,6 +36,11 @@ around the brief's own rules, so it needs the owner's answer before a release.
 16. Only an offer that's declined is given a reply.
 17. Nobody who is a maker or a coordinator ever becomes a buyer.
 18. No quilt is sold to a disabled buyer.
+19. No quilt takes an offer or is sold unless each of its makers has herself agreed to her share as
+    it stands. Shares that were listed before makers were asked count as agreed.
+20. An agreement stands until her amount changes, or she's taken off the quilt. She can't take it
+    back.
+21. A quilt that isn't sold or taken down is on the board exactly when nobody's agreement is missing.
 
 ## Other rules that a user would notice
 - Amounts are in US dollars and cents. A quilt has up to 50 makers, and costs up to $1,000,000.
@@ -67,15 +48,32 @@ around the brief's own rules, so it needs the owner's answer before a release.
 - Where a coordinator lists a quilt, and in Sales and its spreadsheet, makers who have the same name
   are shown with their email addresses. Case and spacing don't make names different. An offer's
   screen has names alone, beside each maker's work and share.
+- Makers aren't named on the board, since the price of a quilt with one maker would give away her
+  share. The coordinator can credit them in its story.
+- A quilt's description can be corrected at any time, even once it's sold. Its buyers aren't told,
+  and their offers stand.
+- A maker who is added, or whose amount goes up or down, has to agree afresh, even if it's changed
+  back. The description, the photo, the jobs and the order of makers affect no agreement.
+- She agrees to the amount that she was shown, and is stopped if her share is now another. Agreeing
+  twice does no harm. A coordinator who has a share, and an invited or disabled maker, are waited for
+  like anyone else.
+- A waiting quilt can be taken down, and its makers can still agree. That doesn't put it back, and
+  putting it back doesn't skip the waiting.
+- A link to a waiting quilt works for anyone, as it does for one that's taken down. A buyer sees its
+  description and price, and that it isn't for sale yet.
 - Odd cents come from the makers whose exact part was rounded down the most, and in a tie, from the
   one who is listed first.
 - An offer may be for the asking price, which needs no concessions, but not for more.
-- A buyer has one open offer on a quilt at a time, and may make ten offers in 24 hours.
+- A buyer has one open offer on a quilt at a time, and may make ten offers in 24 hours. Offers are
+  limited for each account alone, and not for a quilt or the whole board.
 - A lapse is final even if the server's clock is then set back. So a clock that's wrongly a week
   ahead ends every open offer, and their buyers have to offer again.
 - A new offer starts with no concessions, even if it's from the same buyer for the same amount.
 - A maker may change her answer until the offer closes. The coordinator confirms the figures that
   she was shown, and is stopped if they have changed.
+- The coordinator may confirm before every maker has answered, once the gap is closed. She's told
+  who hasn't, and they give up nothing.
+- A quilt's makers see each other's answers. Makers of other quilts don't.
 - Putting a quilt back on the board doesn't reopen the offers that taking it down closed.
 - Other people are told that a quilt is sold, but not for how much.
 - A buyer who has an open offer can't be given another role. Before any other buyer is, People warns

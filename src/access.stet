@@ -18,13 +18,13 @@ fn check_in_collective(user: User) {
 
 // ## Quilts
 
-// Anyone may see any quilt, so that a link to one still works after it has been taken down.
+// Anyone may see any quilt, so that a link to one still works while it's off the board.
 pub fn quilt(db: State, id: Str) -> Quilt {
   db.quilts.get(id) else fail calls.not_found("There's no such quilt.")
 }
 
 pub fn is_on_board(user: User?, listed: Quilt) -> Bool {
-  listed.availability is not :taken_down or (user is some(person) and is_coordinator(person))
+  listed.availability is :for_sale | :sold or (user is some(person) and is_coordinator(person))
 }
 
 // Someone in the collective could see the shares or the concessions, so mustn't be a buyer too.
@@ -42,9 +42,16 @@ pub fn quilt_for_sale(db: State, id: Str) -> Quilt {
   wanted = quilt(db, id)
   match wanted.availability {
     :for_sale => wanted
+    :waiting =>
+      fail calls.invalid("That quilt is waiting for its makers, so it isn't for sale yet.")
     :taken_down => fail calls.invalid("That quilt has been taken down.")
     :sold => fail calls.invalid("That quilt has been sold.")
   }
+}
+
+pub fn quilt_to_take_down(db: State, id: Str) -> Quilt {
+  wanted = quilt(db, id)
+  if wanted.availability is :waiting { wanted } else { quilt_for_sale(db, id) }
 }
 
 // ## Offers
@@ -105,9 +112,17 @@ pub fn Books.sale(self, db: State) -> Sale? {
   stored.read(@reader)
 }
 
-pub fn own_share(opened: Books, user: User) -> Price {
+// The ids of the makers who have yet to agree to their shares, in the shares' order.
+pub fn Books.awaited(self, db: State) -> List<Text> {
+  stored = db.awaited.get(@reader.owner) else return []
+  maker_ids = stored.read(@reader) else panic("a quilt owns its rows")
+  @shares.map(share => share.maker_id).filter(id => maker_ids.has(id))
+}
+
+// `deed` is what she wants to do with it, for the refusal.
+pub fn own_share(opened: Books, user: User, deed: Str) -> Price {
   opened.shares.first_where(share => share.maker_id == user.id)?.amount
-    else fail calls.forbidden("Only this quilt's makers can give up a share of it.")
+    else fail calls.forbidden("Only this quilt's makers can {deed} a share of it.")
 }
 
 // ## An offer, with its quilt's books

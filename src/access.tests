@@ -5,9 +5,9 @@ import server/scenarios { TestClient, anonymous }
 import server/two_worlds
 import ./account { joined, signed_in }
 import ./deciding { Answers }
-import ./helpers { Maker, answer, listing, pieced }
+import ./helpers { Maker, agree, answer, listing, pieced }
 import ./main { play }
-import ./people { invited }
+import ./people { id_of, invited }
 import ./photos { as_upload, small_png }
 import ./roles { Role }
 import ./secrets { try_coordinators_calls }
@@ -50,18 +50,21 @@ fn set_up_users(name: Str) -> Customer {
   ((maker, maker_id), (leaver, leaver_id)) =
     (invited("maker-{name}", :maker), invited("left-{name}", :coordinator))
   (_, newcomer_id) = invited("new-{name}")
-  for role in Role.all { admin.send(Server.people.set_role(newcomer_id, role)) }
   piecer = Maker { client: maker, id: maker_id }
   star = admin.send(Server.listings.add(listing("Star", [pieced(piecer, 300)])))
+  agree(piecer, star)
   admin.send(Server.photos.set(star, as_upload(small_png())))
   answer(piecer, buyer.send(Server.buying.make_offer(star, 250, "A note from {name}")), 60)
   decide_offers(admin, buyer, piecer)
+  for role in Role.all { admin.send(Server.people.set_role(newcomer_id, role)) }
+  admin.send(Server.people.invite("late-{name}", "late-{name}@example.com", :buyer))
+  admin.send(Server.people.withdraw(id_of(admin, "late-{name}")))
   Customer {
     people: [buyer],
     staff: [copy admin, copy maker],
     staff_only: [
       "/_calls/people/*", "/_calls/listings/*", "/_calls/offers/*", "/_calls/sales/*",
-      "/_calls/photos/*", "/_calls/deciding/*",
+      "/_calls/photos/*", "/_calls/deciding/*", "/_calls/agreeing/*",
     ],
     refused: [
       (signed_out, "/_calls/account/my_name"),
@@ -83,6 +86,7 @@ fn decide_offers(admin: TestClient, buyer: TestClient, piecer: Maker) {
     (listing("Geese", [pieced(piecer, 20)]), listing("Geese", [pieced(piecer, 200)]))
   geese = admin.send(Server.listings.add(first))
   _ = admin.send(Server.listings.update(geese, Edit.of(first, corrected)))
+  agree(piecer, geese)
   too_low = buyer.send(Server.buying.make_offer(geese, 20))
   admin.send(Server.deciding.decline(Seen.of(Answers { offer_id: too_low, volunteered: [none] })))
   offer_id = buyer.send(Server.buying.make_offer(geese, 180))

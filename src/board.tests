@@ -1,9 +1,8 @@
 import test_tabs { css, open_tab }
 import server/scenarios { anonymous }
 import ./account { joined }
-import ./helpers { collective, listing, maker, pieced }
+import ./helpers { collective, maker, on_board }
 import ./main { play }
-import ./listings
 import ./books
 
 test "a visitor finds a new server's board empty" with scenarios, test_tabs {
@@ -15,7 +14,7 @@ test "a visitor finds a new server's board empty" with scenarios, test_tabs {
 test "the board shows each quilt's size and price, newest first" with scenarios, test_tabs {
   play(() => {
     team = collective()
-    _ = team.cora.send(Server.listings.add(listing("Geese", [pieced(team.bea, 1_250.50)])))
+    _ = on_board(team.cora, "Geese", [(team.bea, 1_250.50)])
     tab = open_tab("/")
     expect tab.texts(css(".caption h3")) == ["Geese", "Evening Star"]
     expect tab.texts(css(".caption strong")) == ["$1,250.50", "$600"]

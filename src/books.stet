@@ -2,11 +2,19 @@
 import server/backend { Now, User }
 import ../share/money { Price }
 import ./access
+import ./access { Books }
 import ./account
 import ./state { State }
 import ./tally { Tally }
 
-pub data NamedShare { key maker_id: Text, name: Text, work: Text, amount: Price }
+pub data NamedShare {
+  key maker_id: Text,
+  name: Text,
+  work: Text,
+  amount: Price,
+  is_agreed: Bool,
+  is_mine: Bool,
+}
 
 // `offers` has the ones that are open, or the one that was accepted.
 pub data QuiltBooks { shares: List<NamedShare>, are_shares_fixed: Bool, offers: List<Tally> }
@@ -26,13 +34,20 @@ export query of_quilt(user: User?, db: State, now: Now, id: Text) -> QuiltBooks?
   }
 
   QuiltBooks {
-    shares: books.shares.map(share => NamedShare {
-      maker_id: share.maker_id,
-      name: account.name_of(db, share.maker_id),
-      work: share.work(),
-      amount: share.amount,
-    }),
+    shares: named_shares(db, insider, books),
     are_shares_fixed: db.has_had_offer(id),
     offers,
   }
+}
+
+fn named_shares(db: State, user: User, books: Books) -> List<NamedShare> {
+  awaited = books.awaited(db)
+  books.shares.map(share => NamedShare {
+    maker_id: share.maker_id,
+    name: account.name_of(db, share.maker_id),
+    work: share.work(),
+    amount: share.amount,
+    is_agreed: not awaited.has(share.maker_id),
+    is_mine: share.maker_id == user.id,
+  })
 }

@@ -2,7 +2,7 @@ import calls { Edit }
 import test_tabs { css, open_tab }
 import server/scenarios { anonymous, becomes_true, kill, move_clock, start, wait }
 import ./account { join_by_form, joined, sign_in_by_form }
-import ./helpers { answer, as_shown, collective, listing, pieced, statuses }
+import ./helpers { answer, as_shown, collective, listing, on_board, pieced, statuses }
 import ./main { play }
 import ./listings
 import ./deciding
@@ -179,7 +179,7 @@ test "the listing's form drops an edit of the shares if an offer arrives meanwhi
 test "an offer on one quilt doesn't stand in the way of one on another" with test_tabs {
   play(() => {
     (team, pat) = (collective(), joined("pat"))
-    geese = team.cora.send(Server.listings.add(listing("Geese", [pieced(team.ann, 200)])))
+    geese = on_board(team.cora, "Geese", [(team.ann, 200)])
     _ = pat.send(Server.buying.make_offer(team.star, 450))
     tab = pat.open_tab("/quilts/{geese}")
     expect not tab.is_visible("You offered $450")

@@ -5,6 +5,7 @@ import server/private_rows { Private }
 import ../share/money { Amount }
 import ./access
 import ./access { Case }
+import ./agreeing
 import ./notices
 import ./offer { Note, Offer, Status }
 import ./rows
@@ -74,15 +75,16 @@ export mutation decline(
 }
 
 export mutation take_down(_: Staff, edit db: State, edit tx: Tx, id: Text) {
-  quilt = access.quilt_for_sale(db, id)
+  quilt = access.quilt_to_take_down(db, id)
   db.quilts.put(id, Quilt { ..quilt, availability: :taken_down })
   close_open_offers(edit db, edit tx, db.offers_on(id), :taken_down)
 }
 
-export mutation put_back(_: Staff, edit db: State, id: Text) {
+export mutation put_back(staff: Staff, edit db: State, id: Text) {
   quilt = access.quilt(db, id)
   if quilt.availability is :sold { fail calls.invalid("That quilt has been sold.") }
-  db.quilts.put(id, Quilt { ..quilt, availability: :for_sale })
+  awaited = access.books(db, User.of_staff(staff), id).awaited(db)
+  db.quilts.put(id, Quilt { ..quilt, availability: agreeing.availability(awaited) })
 }
 
 // Refuses if the offer has closed, or a maker has changed her answer, since the coordinator looked.

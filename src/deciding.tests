@@ -3,13 +3,12 @@ import tasks
 import server/scenarios { anonymous, kill, move_clock, start, wait }
 import ../share/money { Amount }
 import ./account { joined }
-import ./helpers { Collective, answer, as_shown, collective, listing, offer_from, pieced, statuses }
+import ./helpers { Collective, answer, as_shown, collective, offer_from, on_board, statuses }
 import ./main { play }
 import ./offers
 import ./buying
 import ./board
 import ./books
-import ./listings
 
 with scenarios
 
@@ -132,7 +131,7 @@ test "taking a quilt down hides it and closes its offers, which putting it back 
 test "taking a quilt down leaves the offers on other quilts open" {
   play(() => {
     (team, pat) = (collective(), joined("pat"))
-    geese = team.cora.send(Server.listings.add(listing("Geese", [pieced(team.ann, 200)])))
+    geese = on_board(team.cora, "Geese", [(team.ann, 200)])
     _ = pat.send(Server.buying.make_offer(geese, 150))
     team.cora.send(Server.deciding.take_down(team.star))
     expect statuses(pat) == [:open]

@@ -2,12 +2,15 @@
 // `collective()`'s quilt, Dot offered $510, and Ann volunteered $90 for that. Then Pat offered $600
 // and was disabled, which left his offer open.
 import calls { Seen }
-import server/scenarios { TestClient, wait }
+import server/scenarios { Checkpoint, TestClient, anonymous, wait }
 import ./account { signed_in }
 import ./deciding { Answers }
 import ./main { play_on }
 import ./people { id_of }
+import ./board
+import ./books
 import ./offers
+import ./sales
 
 with scenarios
 
@@ -24,6 +27,19 @@ fn offer_by(buyer: Str, cora: TestClient) -> Seen<Answers> {
   open = cora.send(Server.offers.open())
   tally = open.first_where(it => it.buyer == buyer) else panic("it's still open")
   Seen.of(Answers { offer_id: tally.id, volunteered: tally.lines.map(line => line.volunteered) })
+}
+
+test "shares that were listed before makers were asked count as agreed" {
+  play_on_earlier_data(() => {
+    cora = signed_in("admin")
+    [star] = anonymous().send(Server.board.list()) else panic("there's one quilt")
+    expect star.availability is :for_sale and star.price == 600
+    expect cora.send(Server.books.of_quilt(star.id))?.shares.map(it => it.is_agreed)
+      == [true, true, true]
+    expect Checkpoint {}.outgoing_calls("MAIL").is_empty()
+    cora.send(Server.deciding.confirm(offer_by("Dot", cora)))
+    expect cora.send(Server.sales.earnings()).map(it => it.final_share) == [210, 220, 80]
+  })
 }
 
 test "an earlier offer can't be confirmed while its buyer is disabled" {

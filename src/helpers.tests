@@ -4,10 +4,12 @@ import server/scenarios { TestClient }
 import ../share/description { Description, Title }
 import ../share/money { Amount, Price }
 import ./account { joined, signed_in }
+import ./agreeing { OwnShare }
 import ./deciding { Answers }
 import ./listings { Listing, ShareLine }
 import ./offer { Status }
 import ./people { invited }
+import ./books
 import ./buying
 import ./offers
 
@@ -22,6 +24,13 @@ pub fn maker(name: Str) -> Maker {
 }
 
 pub fn collective() -> Collective {
+  team = just_listed()
+  for by in [copy team.ann, copy team.bea, copy team.cy] { agree(by, team.star) }
+  team
+}
+
+// The same, before any of them has agreed to her share.
+pub fn just_listed() -> Collective {
   (cora, ann, bea, cy) = (signed_in("admin"), maker("Ann"), maker("Bea"), maker("Cy"))
   star = cora.send(Server.listings.add(listing("Evening Star", [
     pieced(ann, 300),
@@ -38,6 +47,21 @@ pub fn listing(title: Title, shares: List<ShareLine>) -> Listing {
 
 pub fn pieced(by: Maker, amount: Price) -> ShareLine {
   ShareLine { maker_id: by.id, pieced: true, amount }
+}
+
+// Has a maker look at her share of a quilt, and agree to it.
+pub fn agree(by: Maker, quilt_id: Str) {
+  shares = by.client.send(Server.books.of_quilt(quilt_id))?.shares else []
+  mine = shares.first_where(share => share.is_mine) else panic("she has a share")
+  by.client.send(Server.agreeing.agree(Seen.of(OwnShare { quilt_id, amount: mine.amount })))
+}
+
+// Lists another quilt, has its makers agree, and returns its id.
+pub fn on_board(cora: TestClient, title: Title, shares: [(Maker, Price)]) -> Text {
+  lines = shares.map(((by, amount)) => pieced(by, amount))
+  id = cora.send(Server.listings.add(listing(title, lines)))
+  for (by, _) in shares { agree(by, id) }
+  id
 }
 
 // How a buyer's offers stand, newest first.

@@ -7,6 +7,7 @@ import ../share/money { Price }
 import ./shares { Share, Shares }
 import ./access
 import ./account
+import ./agreeing
 import ./roles { Role }
 import ./rows
 import ./state { Quilt, State }
@@ -37,8 +38,15 @@ export mutation add(_: Staff, edit db: State, edit tx: Tx, listing: Listing) -> 
 
   listed = checked_shares(db, tx, listing.shares)
   id = tx.new_id()
-  db.quilts.insert(id, Quilt { description: listing.description, price: price_of(listed) })
+  awaited = listed.map(share => share.maker_id)
+  db.quilts.insert(id, Quilt {
+    description: listing.description,
+    price: price_of(listed),
+    availability: agreeing.availability(awaited),
+  })
+
   db.shares.insert(id, Private(id, listed))
+  db.awaited.insert(id, Private(id, awaited))
   id
 }
 
@@ -56,6 +64,15 @@ export mutation update(
 
   claim if succeeds { db.quilts.row(id)?.description == typed.description }
 
+  // A correction agrees to nothing, even for a coordinator who has a share.
+  claim if succeeds and rows.shares_of(db, id) is some(kept) {
+    every share in kept {
+      if rows.awaited_for(old db, id).has(share.maker_id) {
+        rows.awaited_for(db, id).has(share.maker_id)
+      }
+    }
+  }
+
   saved = one(staff, db, id)
   listing = change.over(saved)
   var quilt = access.quilt(db, id)
@@ -66,12 +83,27 @@ export mutation update(
     }
 
     listed = checked_shares(db, tx, listing.shares)
+    books = access.books(db, User.of_staff(staff), id)
+    unanswered = books.awaited(db)
+    awaited = listed
+      .filter(share => is_new(share, books.shares) or unanswered.has(share.maker_id))
+      .map(share => share.maker_id)
     quilt.price = price_of(listed)
+    if quilt.availability is :for_sale | :waiting {
+      quilt.availability = agreeing.availability(awaited)
+    }
+
     db.shares.put(id, Private(id, listed))
+    db.awaited.put(id, Private(id, awaited))
   }
 
   db.quilts.put(id, quilt)
   listing
+}
+
+// Whether its maker has been added, or her amount has changed.
+fn is_new(share: Share, earlier: [Share]) -> Bool {
+  not earlier.any(was => was.maker_id == share.maker_id and was.amount == share.amount)
 }
 
 spec fn are_as_typed(listed: [Share], typed: [ShareLine]) -> Bool {

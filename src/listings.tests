@@ -1,7 +1,7 @@
 import test_tabs { BrowserTab, css, role }
 import server/scenarios { anonymous }
 import ./account { joined }
-import ./helpers { Maker, collective, listing, pieced }
+import ./helpers { Maker, agree, collective, listing, pieced }
 import ./main { play }
 import ./people { invited }
 import ./board
@@ -17,6 +17,7 @@ test "a quilt's asking price is the total of its shares, and follows a correctio
     was = team.cora.send(Server.listings.one(team.star))
     corrected = listing("Morning Star", [pieced(team.ann, 310.25), pieced(team.cy, 80.50)])
     _ = team.cora.send(Server.listings.update(team.star, Edit.of(was, corrected)))
+    for by in [copy team.ann, copy team.cy] { agree(by, team.star) }
     [quilt] = anonymous().send(Server.board.list()) else panic("there's one quilt")
     expect quilt.description.title == "Morning Star" and quilt.price == 390.75
 

@@ -1,10 +1,9 @@
 import server/scenarios { Checkpoint, checkpoint, set_peer, wait }
 import ./account { joined }
-import ./helpers { answer, as_shown, collective, listing, maker, offer_from, pieced }
+import ./helpers { answer, as_shown, collective, maker, offer_from, on_board }
 import ./main { play }
 import ./buying
 import ./deciding
-import ./listings
 import ./offers
 import ./people { invited }
 
@@ -140,10 +139,7 @@ test "when a quilt is taken down, its buyers are told, but not one whose offer h
 test "no share, concession or final share reaches any part of a mail, or the log" {
   play(() => {
     (team, since) = (collective(), checkpoint())
-    geese = team.cora.send(Server.listings.add(listing("Geese", [
-      pieced(team.ann, 411.17),
-      pieced(team.bea, 263.29),
-    ])))
+    geese = on_board(team.cora, "Geese", [(team.ann, 411.17), (team.bea, 263.29)])
     id = offer_from("pat", geese, 601.93)
     wait(1m)
     answer(team.ann, id, 83.71)

@@ -3,13 +3,13 @@ import test_tabs { BrowserTab, css }
 import server/scenarios { becomes_true, wait }
 import ./account { joined }
 import ./helpers {
-  answer, as_shown, collective, listing, maker, offer_from, pieced, statuses, volunteered,
+  answer, as_shown, collective, maker, offer_from, on_board, statuses, volunteered,
 }
 import ./main { play }
 import ./buying
 import ./people
-import ./listings
 import ./deciding
+import ../share/money { Price }
 
 with scenarios, test_tabs
 
@@ -168,8 +168,7 @@ test "all fifty makers of a million-dollar quilt are listed, and paid to the cen
   play(() => {
     makers = List.filled_by(50, i => maker("maker{i}"))
     team = collective()  // after those, since each invitation signs the coordinator in afresh
-    quilt =
-      team.cora.send(Server.listings.add(listing("Raffle", makers.map(it => pieced(it, 20_000)))))
+    quilt = on_board(team.cora, "Raffle", makers.map(it => (it, Price(20_000))))
     id = offer_from("pat", quilt, 0.01)
     for each_maker in makers { answer(each_maker, id, 20_000) }
     team.cora.send(Server.deciding.confirm(as_shown(team, id)))

@@ -92,7 +92,7 @@ export mutation volunteer(
   }
 
   case = access.case(db, user, id)
-  share = access.own_share(case.books, user)
+  share = access.own_share(case.books, user, "give up")
   access.check_open(case.offer, tx.now)
   if case.offer.terms.amount == shares.total(case.books.shares) {
     fail calls.invalid("That offer is for the asking price, so there's nothing to give up.")

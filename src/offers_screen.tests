@@ -2,9 +2,8 @@
 import test_tabs { BrowserTab, css }
 import server/scenarios { becomes_true, wait }
 import ./account { joined }
-import ./helpers { answer, as_shown, collective, listing, maker, offer_from, pieced, statuses }
+import ./helpers { answer, as_shown, collective, maker, offer_from, on_board, statuses }
 import ./main { play }
-import ./listings
 import ./deciding
 import ./offers
 import ./buying
@@ -18,7 +17,7 @@ fn terms_under(tab: BrowserTab, heading: Str) -> List<Text> {
 test "it's a maker's turn until she answers, and the coordinator's once there's a decision to make" {
   play(() => {
     (team, di) = (collective(), maker("Di"))
-    geese = team.cora.send(Server.listings.add(listing("Geese", [pieced(di, 200)])))
+    geese = on_board(team.cora, "Geese", [(di, 200)])
     covered = offer_from("pat", team.star, 510)
     _ = offer_from("quinn", team.star, 450)
     short = offer_from("rae", geese, 100)

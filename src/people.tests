@@ -2,7 +2,7 @@ import tasks
 import test_tabs { css, open_tab }
 import server/scenarios { TestClient, anonymous, checkpoint, wait }
 import ./account { Me, joined, mailed_code, signed_in }
-import ./helpers { answer, as_shown, collective, listing, offer_from, pieced, statuses }
+import ./helpers { answer, as_shown, collective, listing, offer_from, on_board, statuses }
 import ./listings { ShareLine }
 import ./main { play }
 import ./people
@@ -270,7 +270,7 @@ test "disabling a buyer declines her offers on every quilt, and leaves those tha
     with scenarios {
   play(() => {
     (team, (dot, dot_id)) = (collective(), invited("Dot"))
-    geese = team.cora.send(Server.listings.add(listing("Geese", [pieced(team.ann, 200)])))
+    geese = on_board(team.cora, "Geese", [(team.ann, 200)])
     _ = dot.send(Server.buying.make_offer(team.star, 400))
     wait(168h)
     dot.send(Server.buying.withdraw(dot.send(Server.buying.make_offer(team.star, 450))))

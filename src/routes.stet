@@ -4,6 +4,7 @@ import server/http
 import server/verbs { Verbs }
 import ./account
 import ./account_mail
+import ./agreeing
 import ./board
 import ./books
 import ./buying
@@ -28,6 +29,7 @@ pub fn config() -> http.Config {
 // A file's add_routes serves its queries and mutations.
 pub fn add(edit router: backend.Router) {
   account.add_routes(edit router)
+  agreeing.add_routes(edit router)
   board.add_routes(edit router)
   books.add_routes(edit router)
   buying.add_routes(edit router)

@@ -11,6 +11,11 @@ pub spec fn shares_of(db: State, quilt_id: Str) -> Shares? {
   stored.read(read_as(quilt_id))
 }
 
+pub spec fn awaited_for(db: State, quilt_id: Str) -> List<Text> {
+  stored = db.awaited.row(quilt_id) else return []
+  stored.read(read_as(quilt_id)) else []
+}
+
 pub spec fn sale_of(db: State, quilt_id: Str) -> Sale? {
   stored = try db.sales.row(quilt_id)
   stored.read(read_as(quilt_id))

@@ -10,7 +10,7 @@ import ./offer { Offer }
 import ./roles { Role }
 import ./settlement { Payout }
 import ./shares { Share, Shares }
-import ./state { Sale, State }
+import ./state { Quilt, Sale, State }
 
 fn is_by_coordinator(tx: Tx) -> Bool { tx.role >= Role.coordinator.rank() }
 
@@ -26,8 +26,15 @@ pub fn nobody_is_made_a_buyer(tx: Tx) -> Bool {
 // ## Quilts
 
 pub fn coordinators_list(before: State, after: State, tx: Tx) -> Bool {
-  after.quilts.all_changes(before.quilts, (_, _, _) => is_by_coordinator(tx))
-    and after.shares.all_changes(before.shares, (_, _, _) => is_by_coordinator(tx))
+  after.quilts.all_changes(before.quilts, (_, was, now) => {
+    is_by_coordinator(tx) or is_end_of_wait(was, now)
+  }) and after.shares.all_changes(before.shares, (_, _, _) => is_by_coordinator(tx))
+}
+
+// `quilts_wait_for_makers` says when this may happen.
+fn is_end_of_wait(was: Quilt?, now: Quilt?) -> Bool {
+  earlier = was else return false
+  earlier.availability is :waiting and now == Quilt { ..earlier, availability: :for_sale }
 }
 
 pub fn prices_add_up(before: State, after: State, open: fn(Str) -> Reader) -> Bool {
@@ -87,6 +94,7 @@ fn waits_rightly(db: State, reader: Reader) -> Bool {
   is_anyone_awaited = shares_in(db, reader).any(share => is_awaited(db, reader, share))
   match db.quilts.get(reader.owner)?.availability {
     some(:for_sale) => not is_anyone_awaited
+    some(:waiting) => is_anyone_awaited
     else => true
   }
 }

@@ -3,9 +3,8 @@ import csv
 import test_tabs { css }
 import server/scenarios { wait }
 import ./account { UserName, joined }
-import ./helpers { Collective, answer, as_shown, collective, listing, maker, offer_from, pieced }
+import ./helpers { Collective, answer, as_shown, collective, maker, offer_from, on_board }
 import ./main { play }
-import ./listings
 import ./deciding
 import ./people
 
@@ -14,8 +13,8 @@ with scenarios, test_tabs
 // Geese is offered for first and sold last, and a third offer is covered but never confirmed.
 fn after_two_sales() -> Collective {
   team = collective()
-  geese = team.cora.send(Server.listings.add(listing("Geese", [pieced(team.ann, 200)])))
-  cabin = team.cora.send(Server.listings.add(listing("Cabin", [pieced(team.ann, 900)])))
+  geese = on_board(team.cora, "Geese", [(team.ann, 200)])
+  cabin = on_board(team.cora, "Cabin", [(team.ann, 900)])
   (for_geese, for_star) = (offer_from("pat", geese, 187.50), offer_from("quinn", team.star, 510))
   answer(team.ann, offer_from("rae", cabin, 800), 100)
   answer(team.ann, for_geese, 20)

@@ -1,10 +1,11 @@
-// Proves that what a buyer or a visitor is told doesn't depend on any share, concession or sale.
-// Each function makes one call on two stores that differ in all of those, and compares what comes
-// back. Nothing runs this code.
-import calls { Edit }
+// Proves that what a buyer or a visitor is told doesn't depend on any share, agreement, concession
+// or sale. Each function makes one call on two stores that differ in all of those, and compares
+// what comes back. Nothing runs this code.
+import calls { Edit, Seen }
 import server/backend { Now, Tx, User }
 import ../share/money { Amount, Price }
 import ./account
+import ./agreeing { OwnShare }
 import ./board
 import ./books
 import ./buying
@@ -96,6 +97,7 @@ pub fn users_queries_tell_nothing(
 // Every mutation that's given the store and doesn't take `Staff`. Add a case for each new one.
 pub type Mutation =
   | rename(name: Edit<UserName>)
+  | agree(seen: Seen<OwnShare>)
   | make_offer(quilt_id: Text, amount: Price, note: Note)
   | withdraw(id: Text)
   | volunteer(id: Text, change: Edit<Amount?>)
@@ -126,6 +128,10 @@ fn send(user: User, edit db: State, edit tx: Tx, asked: Mutation) -> Text? {
   match asked {
     :rename(name) => {
       _ = account.rename(user, edit db, name)
+      none
+    }
+    :agree(seen) => {
+      agreeing.agree(user, edit db, seen)
       none
     }
     :make_offer(quilt_id, amount, note) =>

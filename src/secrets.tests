@@ -7,13 +7,16 @@ import server/two_worlds
 import ../share/money { Amount }
 import ./account { joined }
 import ./deciding { Answers }
-import ./helpers { answer, as_shown, collective, listing, maker, offer_from, pieced, statuses }
+import ./helpers {
+  agree, answer, as_shown, collective, listing, maker, offer_from, pieced, statuses,
+}
 import ./main { play }
 import ./offer { Status }
 import ./photos { as_upload, small_png }
 import ./listings
 import ./buying
 import ./offers
+import ./books
 
 with scenarios
 
@@ -38,6 +41,10 @@ test "a buyer can't tell how a price is shared, or among whom" {
       () => team.cora.post_call(Server.listings.update(team.star, Edit.of(was, alone))),
       () => team.cora.post_call(Server.listings.update(team.star, Edit.of(was, shared))),
     )
+    for by in [copy team.ann, copy team.bea, copy team.cy] {
+      if by.client.send(Server.books.of_quilt(team.star)) is not none { agree(by, team.star) }
+    }
+
     try_coordinators_calls(pat, pat.send(Server.buying.make_offer(team.star, 450)), [none])
   })
 }

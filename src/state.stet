@@ -16,7 +16,8 @@ import ./shares { Shares }
 pub type UserName = Text
   where not it.is_blank() and it.char_count() <= 100, "Enter a name of up to 100 characters."
 
-pub type Availability = for_sale | taken_down | sold
+// A quilt is `waiting` if it would be for sale, but for a maker who has yet to agree to her share.
+pub type Availability = for_sale | taken_down | sold | waiting
 
 // `version` goes in the photo's address, so that an open page notices a new one.
 pub data Photo { version: Text, file: SavedFile }

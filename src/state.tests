@@ -11,6 +11,7 @@ fn sample_state() -> State {
   sample
 }
 
+// This asks neither of them.
 fn set_shares(edit db: State, ann: Price, bea: Price) {
   listed: Shares = [Share { maker_id: "ann", amount: ann }, Share { maker_id: "bea", amount: bea }]
   db.shares.put("star", Private("star", listed))
@@ -74,12 +75,85 @@ test "a maker can't move money from another's share to her own" {
 
 test "a quilt's price is the total of its shares" {
   rule = "a quilt's price is the total of its shares"
-  expect broken_rule("cora", db => set_shares(edit db, 500, 100)) is none
+  expect broken_rule("cora", db => {
+    set_shares(edit db, 500, 100)
+    wait_for(edit db, ["ann", "bea"])
+  }) is none
+
   expect broken_rule("cora", db => set_shares(edit db, 400, 199.99)) == rule
   expect broken_rule("cora", db => db.shares.remove("star")) == rule
   expect broken_rule("cora", db => {
     _ = db.quilts.update("star", quilt => { quilt.price = 599 })
   }) == rule
+}
+
+// ## Agreements
+
+fn set_awaited(edit db: State, maker_ids: List<Text>) {
+  db.awaited.put("star", Private("star", maker_ids))
+}
+
+fn wait_for(edit db: State, maker_ids: List<Text>) {
+  set_awaited(edit db, maker_ids)
+  set_availability(edit db, if maker_ids.is_empty() { :for_sale } else { :waiting })
+}
+
+fn waiting_for(maker_ids: List<Text>) -> State {
+  var db = sample_state()
+  wait_for(edit db, maker_ids)
+  db
+}
+
+const consent = "only a maker herself agrees to her share, as it stands"
+
+test "nobody agrees on another maker's behalf" {
+  other = each("bea", "cora", "pat", "")
+  expect broken_rule("ann", waiting_for(["ann"]), db => wait_for(edit db, [])) is none
+  expect broken_rule(other, waiting_for(["ann"]), db => wait_for(edit db, [])) == consent
+  expect broken_rule(other, waiting_for(["ann"]), db => db.awaited.remove("star")) == consent
+  expect broken_rule("ann", waiting_for(["ann", "bea"]), db => wait_for(edit db, [])) == consent
+}
+
+test "a share that's new, raised or lowered isn't agreed, even if it's the coordinator's own" {
+  expect broken_rule("cora", db => {
+    set_shares(edit db, 500, 100)
+    wait_for(edit db, [each("ann", "bea")])
+  }) == consent
+
+  own: Shares = [Share { maker_id: "cora", amount: 600 }]
+  expect broken_rule("cora", db => db.shares.put("star", Private("star", own))) == consent
+}
+
+test "an agreement stands until her amount changes" {
+  expect broken_rule(each("ann", "cora"), waiting_for(["bea"]), db => {
+    wait_for(edit db, ["ann", "bea"])
+  }) == "an agreement stands until her amount changes"
+}
+
+test "a quilt waits until all its makers have agreed, and no longer" {
+  rule = "a quilt waits until all its makers have agreed, and no longer"
+  expect broken_rule(each("ann", "cora"), waiting_for(["bea"]), db => {
+    set_availability(edit db, :for_sale)
+  }) == rule
+
+  expect broken_rule("ann", waiting_for(["ann"]), db => set_awaited(edit db, [])) == rule
+  expect broken_rule("cora", db => set_availability(edit db, :waiting)) == rule
+  expect broken_rule("cora", db => {
+    set_shares(edit db, 500, 100)
+    set_awaited(edit db, ["ann", "bea"])
+  }) == rule
+}
+
+test "the last maker to agree changes nothing else about the quilt, and doesn't put it back" {
+  rule = "only a coordinator lists or changes a quilt"
+  expect broken_rule("ann", waiting_for(["ann"]), db => {
+    wait_for(edit db, [])
+    _ = db.quilts.update("star", quilt => { quilt.description.title = "Mine" })
+  }) == rule
+
+  var hidden = waiting_for(["ann"])
+  set_availability(edit hidden, :taken_down)
+  expect broken_rule("ann", hidden, db => wait_for(edit db, [])) == rule
 }
 
 // ## Offers
@@ -232,7 +306,7 @@ test "a sale is dated when it's made, and its offer mustn't have lapsed" {
 
 test "only a quilt that's for sale is sold" {
   var hidden = covered()
-  set_availability(edit hidden, :taken_down)
+  set_availability(edit hidden, each(:taken_down, :waiting))
   expect broken_rule("cora", hidden, db => sell(edit db, 360, 180))
     == "only a quilt that's for sale is sold"
 }
@@ -263,7 +337,7 @@ test "a quilt that's sold or taken down has no open offers" {
   expect broken_rule("cora", contested, db => sell(edit db, 360, 180)) == rule
 
   var gone = sample_state()
-  set_availability(edit gone, each(:sold, :taken_down))
+  set_availability(edit gone, each(:sold, :taken_down, :waiting))
   expect broken_rule("pat", gone, db => db.offers.put("new", offer_by("pat", 500)))
     == "an offer is a buyer's own, and its terms never change"
 }

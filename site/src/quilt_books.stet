@@ -14,7 +14,7 @@ pub view CoordinatorButtons(quilt: BoardQuilt) {
   <div class="row">
     <a class="button" href="/quilts/{quilt.id}/edit"><Icon name={icons.pencil}/>"Edit"</a>
     match quilt.availability {
-      :for_sale => <button
+      :for_sale | :waiting => <button
         on.click={
           detail = "Any open offers on it will close, and won't reopen if you put it back."
           if await dialog.confirm(
