@@ -87,6 +87,8 @@ There are none.
   are emailed each time an offer's gap is closed, and when the last maker answers and it still isn't.
   A buyer is emailed when a coordinator closes their offer, but not when it lapses. No email quotes a
   share or a concession.
+- A maker is emailed each time that she's added to a quilt, her amount changes or she's taken off.
+  Nobody is emailed while their account is disabled, and that mail isn't sent later.
 - Mail that was held up is dropped if it asks for a decision from someone who is no longer a
   coordinator.
 - The page shrinks a quilt's photo to 1,600 pixels, which also drops the place where it was taken.

@@ -8,6 +8,7 @@ import ./shares { Share, Shares }
 import ./access
 import ./account
 import ./agreeing
+import ./notices
 import ./roles { Role }
 import ./rows
 import ./state { Quilt, State }
@@ -47,6 +48,7 @@ export mutation add(_: Staff, edit db: State, edit tx: Tx, listing: Listing) -> 
 
   db.shares.insert(id, Private(id, listed))
   db.awaited.insert(id, Private(id, awaited))
+  tell_of_changes(edit tx, id, [], listed)
   id
 }
 
@@ -95,10 +97,25 @@ export mutation update(
 
     db.shares.put(id, Private(id, listed))
     db.awaited.put(id, Private(id, awaited))
+    tell_of_changes(edit tx, id, books.shares, listed)
   }
 
   db.quilts.put(id, quilt)
   listing
+}
+
+fn tell_of_changes(edit tx: Tx, quilt_id: Str, earlier: [Share], listed: [Share]) {
+  for share in listed {
+    if is_new(share, earlier) {
+      notices.tell_of_share(edit tx, share.maker_id, quilt_id, :agreement_wanted)
+    }
+  }
+
+  for was in earlier {
+    if not listed.any(share => share.maker_id == was.maker_id) {
+      notices.tell_of_share(edit tx, was.maker_id, quilt_id, :taken_off)
+    }
+  }
 }
 
 // Whether its maker has been added, or her amount has changed.

@@ -3,9 +3,10 @@ import error
 import smtp
 import server/jobs { Queue }
 import server/mail
+import server/members { Member }
 import ../share/money { dollars }
 import ./mail_settings { Mailer }
-import ./notices { News, Notice, Notices }
+import ./notices { News, Notice, Notices, ShareNews, ShareNotice, ShareNotices }
 import ./offer { Offer, Status }
 import ./roles { Role }
 import ./state { database }
@@ -37,6 +38,25 @@ fn send(mailer: Mailer, site_url: Href, job: jobs.Job<Notice>) {
   }
 
   (subject, words) = wording(news, saved, quilt.description.title)
+  deliver(mailer, job.idempotency_key, recipient, subject, words, link)
+}
+
+// Runs until the server stops.
+pub fn send_share_notices() {
+  (mailer, site_url) = (mail_settings.mailer(), mail_settings.site_url()) catch _ { return }
+  ShareNotices {}.run_calls(database, :one_peer, job => send_about_share(mailer, site_url, job))
+}
+
+fn send_about_share(mailer: Mailer, site_url: Href, job: jobs.Job<ShareNotice>) {
+  ShareNotice { quilt_id, maker_id, news } = job.value
+  maker = database.members().get(maker_id) else return
+  if maker.disabled { return }
+  quilt = database.state().quilts.get(quilt_id) else panic("a quilt is never removed")
+  (subject, words) = share_wording(news, quilt.description.title)
+  deliver(mailer, job.idempotency_key, maker, subject, words, "{site_url}/quilts/{quilt_id}")
+}
+
+fn deliver(mailer: Mailer, key: Str, recipient: Member, subject: Str, words: Str, link: Href) {
   address = smtp.Address.parse_international(recipient.name)
     else fail jobs.give_up(error.other("bad address"))
   message = smtp.Mail {
@@ -46,9 +66,7 @@ fn send(mailer: Mailer, site_url: Href, job: jobs.Job<Notice>) {
     text: "{words}\n\n{link}\n",
   }
 
-  with mail.Transport = mailer.relay {
-    jobs.require_sent(mail.try_send(job.idempotency_key, message))
-  }
+  with mail.Transport = mailer.relay { jobs.require_sent(mail.try_send(key, message)) }
 }
 
 // Returns the subject and the text.
@@ -67,6 +85,19 @@ fn wording(news: News, saved: Offer, title: Str) -> (Text, Text) {
       ("{title} has sold", "{title} has sold for {amount}. Your final share is at this link.")
     :offer_closed =>
       ("Your offer on {title}", "You offered {amount} for {title}. {outcome(saved.status)}")
+  }
+}
+
+fn share_wording(news: ShareNews, title: Str) -> (Text, Text) {
+  match news {
+    :agreement_wanted => (
+      "Please agree to your share of {title}",
+      "A coordinator has set your share of {title}. It won't be for sale until you agree, so please sign in and look at it.",
+    )
+    :taken_off => (
+      "You no longer have a share of {title}",
+      "A coordinator has taken you off {title}. If that's a mistake, please tell her.",
+    )
   }
 }
 

@@ -1,5 +1,5 @@
-// Decides who is emailed about an offer. Each notice is saved with the change that causes it, and
-// notice_mail.stet sends it afterward.
+// Decides who is emailed about an offer or a share. Each notice is saved with the change that
+// causes it, and notice_mail.stet sends it afterward.
 import json { Json }
 import server/backend { Tx }
 import server/jobs
@@ -36,4 +36,22 @@ pub fn tell_coordinators(edit tx: Tx, offer_id: Str) {
       tell(edit tx, member.id, offer_id, :decision_wanted)
     }
   }
+}
+
+// ## About a maker's share
+
+pub type ShareNews = agreement_wanted | taken_off
+pub data ShareNotice { quilt_id: Text, maker_id: Text, news: ShareNews }
+
+pub ShareNotice is Json { is_saved = true }
+
+pub data ShareNotices {}
+
+pub ShareNotices is jobs.Queue {
+  name = "share_notices"
+  Value = ShareNotice
+}
+
+pub fn tell_of_share(edit tx: Tx, maker_id: Str, quilt_id: Str, news: ShareNews) {
+  ShareNotices {}.add(edit tx, maker_id, ShareNotice { quilt_id, maker_id, news })
 }

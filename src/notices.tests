@@ -1,11 +1,16 @@
+import calls { Edit }
 import server/scenarios { Checkpoint, checkpoint, set_peer, wait }
 import ./account { joined }
-import ./helpers { answer, as_shown, collective, maker, offer_from, on_board }
+import ./agreeing { set_shares, with_anns }
+import ./helpers {
+  agree, just_listed, listing, pieced, answer, as_shown, collective, maker, offer_from, on_board,
+}
 import ./main { play }
 import ./buying
 import ./deciding
 import ./offers
-import ./people { invited }
+import ./listings { ShareLine }
+import ./people { id_of, invited }
 
 with scenarios
 
@@ -181,5 +186,75 @@ test "someone whose account is disabled gets no more mail" {
     since = checkpoint()
     _ = offer_from("pat", team.star, 510)
     expect mail_to("ann", since).is_empty() and mail_to("bea", since).size == 1
+    _ = team.cora.send(Server.listings.add(listing("Geese", with_anns(team, 300))))
+    expect mail_to("ann", since).is_empty() and mail_to("bea", since).size == 2
+  })
+}
+
+// ## About a maker's share
+
+fn agreement_wanted(title: Str, quilt_id: Str) -> Mail {
+  mail(
+    "Please agree to your share of {title}",
+    "A coordinator has set your share of {title}. It won't be for sale until you agree, so please sign in and look at it.",
+    "/quilts/{quilt_id}",
+  )
+}
+
+test "each maker of a new listing gets one mail, even a coordinator or one who is only invited" {
+  play(() => {
+    team = collective()
+    team.cora.send(Server.people.invite("Fay", "fay@example.com", :maker))
+    others = ["admin", "fay"].map(name => {
+      ShareLine { maker_id: id_of(team.cora, name), amount: 10, bound: true }
+    })
+
+    wait(1m)
+    since = checkpoint()
+    geese = team.cora.send(Server.listings.add(listing("Geese", with_anns(team, 300) + others)))
+    agree(team.ann, geese)
+    for name in ["ann", "bea", "cy", "admin", "fay"] {
+      expect mail_to(name, since) == [agreement_wanted("Geese", geese)]
+    }
+  })
+}
+
+test "only a maker whose amount changes is mailed, each time, and no other correction mails anyone" {
+  play(() => {
+    team = if each(true, false) { collective() } else { just_listed() }
+    wait(1m)
+    since = checkpoint()
+    asking = agreement_wanted("Evening Star", team.star)
+    set_shares(team, with_anns(team, 210))
+    expect mail_to("ann", since) == [asking]
+    set_shares(team, with_anns(team, 300))
+    expect mail_to("ann", since) == [asking, asking]
+
+    was = team.cora.send(Server.listings.one(team.star))
+    reordered = listing("Star", [pieced(team.cy, 80), pieced(team.bea, 220), pieced(team.ann, 300)])
+    _ = team.cora.send(Server.listings.update(team.star, Edit.of(was, reordered)))
+    wait(1m)
+    expect since.outgoing_calls("MAIL").size == 2
+  })
+}
+
+test "a maker who is taken off a quilt is mailed, and one who takes her place is asked" {
+  play(() => {
+    team = if each(true, false) { collective() } else { just_listed() }
+    di = maker("Di")
+    wait(1m)
+    since = checkpoint()
+    var lines = with_anns(team, 300)
+    lines[2].maker_id = di.id
+    set_shares(team, lines)
+    expect mail_to("cy", since) == [
+      mail(
+        "You no longer have a share of Evening Star",
+        "A coordinator has taken you off Evening Star. If that's a mistake, please tell her.",
+        "/quilts/{team.star}",
+      ),
+    ]
+    expect mail_to("di", since) == [agreement_wanted("Evening Star", team.star)]
+    expect since.outgoing_calls("MAIL").size == 2
   })
 }
