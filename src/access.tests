@@ -7,7 +7,7 @@ import ./account { joined, signed_in }
 import ./deciding { Answers }
 import ./helpers { Maker, agree, answer, listing, pieced }
 import ./main { play }
-import ./people { id_of, invited }
+import ./people { invited }
 import ./photos { as_upload, small_png }
 import ./roles { Role }
 import ./secrets { try_coordinators_calls }
@@ -50,15 +50,13 @@ fn set_up_users(name: Str) -> Customer {
   ((maker, maker_id), (leaver, leaver_id)) =
     (invited("maker-{name}", :maker), invited("left-{name}", :coordinator))
   (_, newcomer_id) = invited("new-{name}")
+  for role in [Role.maker, :coordinator] { admin.send(Server.people.set_role(newcomer_id, role)) }
   piecer = Maker { client: maker, id: maker_id }
   star = admin.send(Server.listings.add(listing("Star", [pieced(piecer, 300)])))
   agree(piecer, star)
   admin.send(Server.photos.set(star, as_upload(small_png())))
   answer(piecer, buyer.send(Server.buying.make_offer(star, 250, "A note from {name}")), 60)
   decide_offers(admin, buyer, piecer)
-  for role in Role.all { admin.send(Server.people.set_role(newcomer_id, role)) }
-  admin.send(Server.people.invite("late-{name}", "late-{name}@example.com", :buyer))
-  admin.send(Server.people.withdraw(id_of(admin, "late-{name}")))
   Customer {
     people: [buyer],
     staff: [copy admin, copy maker],
