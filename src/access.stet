@@ -7,7 +7,7 @@ import ../share/money { Amount, Price }
 import ./offer { Offer }
 import ./roles { Role }
 import ./rows
-import ./shares { Shares }
+import ./shares { Share, Shares }
 import ./state { Quilt, Sale, State }
 
 pub fn is_coordinator(user: User) -> Bool { user.role >= Role.coordinator.rank() }
@@ -112,11 +112,11 @@ pub fn Books.sale(self, db: State) -> Sale? {
   stored.read(@reader)
 }
 
-// The ids of the makers who have yet to agree to their shares, in the shares' order.
-pub fn Books.awaited(self, db: State) -> List<Text> {
-  stored = db.awaited.get(@reader.owner) else return []
+// Whether its maker has yet to agree to this share.
+pub fn Books.awaits(self, db: State, share: Share) -> Bool {
+  stored = db.awaited.get(@reader.owner) else return false
   maker_ids = stored.read(@reader) else panic("a quilt owns its rows")
-  @shares.map(share => share.maker_id).filter(id => maker_ids.has(id))
+  maker_ids.has(share.maker_id)
 }
 
 // `deed` is what she wants to do with it, for the refusal.

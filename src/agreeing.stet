@@ -6,6 +6,8 @@ import ../share/money { Price }
 import ./access
 import ./rows
 import ./state { Availability, Quilt, State }
+import ./shares
+import ./rules
 
 // What a maker agrees to. It doesn't say whose share it is, since it can only be the caller's.
 pub data OwnShare { quilt_id: Text, amount: Price }
@@ -28,13 +30,20 @@ export mutation agree(user: User, edit db: State, seen: Seen<OwnShare>) {
     message: "Your share has changed. Look at it again before you agree.",
   )
 
-  others = books.awaited(db).filter(maker_id => maker_id != user.id)
+  others =
+    shares.makers_of(books.shares, share => books.awaits(db, share) and share.maker_id != user.id)
   quilt = access.quilt(db, id)
   if quilt.availability is :waiting and others.is_empty() {
     db.quilts.put(id, Quilt { ..quilt, availability: :for_sale })
   }
 
   db.awaited.put(id, Private(id, others))
+
+  // These are for `State.rules`.
+  spec reader = private_rows.read_as(id)
+  prove rules.only_agrees_for(user.id, old db, db, reader)
+  prove rules.keeps_agreements(old db, db, reader)
+  prove rules.waits_rightly(db, reader) or not rules.waits_rightly(old db, reader)
 }
 
 // How a quilt stands if it's neither sold nor taken down.

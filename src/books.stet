@@ -41,13 +41,12 @@ export query of_quilt(user: User?, db: State, now: Now, id: Text) -> QuiltBooks?
 }
 
 fn named_shares(db: State, user: User, books: Books) -> List<NamedShare> {
-  awaited = books.awaited(db)
   books.shares.map(share => NamedShare {
     maker_id: share.maker_id,
     name: account.name_of(db, share.maker_id),
     work: share.work(),
     amount: share.amount,
-    is_agreed: not awaited.has(share.maker_id),
+    is_agreed: not books.awaits(db, share),
     is_mine: share.maker_id == user.id,
   })
 }

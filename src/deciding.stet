@@ -12,6 +12,7 @@ import ./rows
 import ./rules
 import ./state { Quilt, Sale, State }
 import ./tally
+import ./shares
 
 // All that can change about an open offer: what each maker has volunteered, in the shares' order.
 pub data Answers { offer_id: Text, volunteered: List<Amount?> }
@@ -83,7 +84,9 @@ export mutation take_down(_: Staff, edit db: State, edit tx: Tx, id: Text) {
 export mutation put_back(staff: Staff, edit db: State, id: Text) {
   quilt = access.quilt(db, id)
   if quilt.availability is :sold { fail calls.invalid("That quilt has been sold.") }
-  awaited = access.books(db, User.of_staff(staff), id).awaited(db)
+  if quilt.availability is not :taken_down { return }
+  books = access.books(db, User.of_staff(staff), id)
+  awaited = shares.makers_of(books.shares, share => books.awaits(db, share))
   db.quilts.put(id, Quilt { ..quilt, availability: agreeing.availability(awaited) })
 }
 

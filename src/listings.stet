@@ -12,6 +12,7 @@ import ./notices
 import ./roles { Role }
 import ./rows
 import ./state { Quilt, State }
+import ./rules
 
 pub data ShareLine {
   key maker_id: Text,
@@ -86,10 +87,8 @@ export mutation update(
 
     listed = checked_shares(db, tx, listing.shares)
     books = access.books(db, User.of_staff(staff), id)
-    unanswered = books.awaited(db)
-    awaited = listed
-      .filter(share => is_new(share, books.shares) or unanswered.has(share.maker_id))
-      .map(share => share.maker_id)
+    awaited =
+      shares.makers_of(listed, share => is_new(share, books.shares) or books.awaits(db, share))
     quilt.price = price_of(listed)
     if quilt.availability is :for_sale | :waiting {
       quilt.availability = agreeing.availability(awaited)
@@ -101,6 +100,12 @@ export mutation update(
   }
 
   db.quilts.put(id, quilt)
+
+  // These are for `State.rules`.
+  spec reader = private_rows.read_as(id)
+  prove rules.only_agrees_for(tx.user_id, old db, db, reader)
+  prove rules.keeps_agreements(old db, db, reader)
+  prove rules.waits_rightly(db, reader) or not rules.waits_rightly(old db, reader)
   listing
 }
 

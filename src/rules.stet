@@ -59,24 +59,26 @@ pub fn shares_are_fixed(before: State, after: State) -> Bool {
 
 // ## Agreements
 
-// A share only comes to be agreed in a change that's its maker's, and that leaves its amount alone.
 pub fn agreements_are_own(before: State, after: State, tx: Tx, open: fn(Str) -> Reader) -> Bool {
-  all_touched_quilts(before, after, id => {
-    reader = open(id)
-    shares_in(after, reader).all(share => {
-      is_awaited(after, reader, share)
-        or has_agreed(before, reader, share)
-        or (is_listed(before, reader, share) and share.maker_id == tx.user_id)
-    })
+  all_touched_quilts(before, after, id => only_agrees_for(tx.user_id, before, after, open(id)))
+}
+
+// A share only comes to be agreed if it's this user's, and its amount is left alone.
+pub fn only_agrees_for(user_id: Str, before: State, after: State, reader: Reader) -> Bool {
+  shares_in(after, reader).all(share => {
+    is_awaited(after, reader, share)
+      or has_agreed(before, reader, share)
+      or (is_listed(before, reader, share) and share.maker_id == user_id)
   })
 }
 
 pub fn agreements_stand(before: State, after: State, open: fn(Str) -> Reader) -> Bool {
-  all_touched_quilts(before, after, id => {
-    reader = open(id)
-    shares_in(after, reader).all(share => {
-      not has_agreed(before, reader, share) or not is_awaited(after, reader, share)
-    })
+  all_touched_quilts(before, after, id => keeps_agreements(before, after, open(id)))
+}
+
+pub fn keeps_agreements(before: State, after: State, reader: Reader) -> Bool {
+  shares_in(after, reader).all(share => {
+    not has_agreed(before, reader, share) or not is_awaited(after, reader, share)
   })
 }
 
@@ -90,7 +92,7 @@ pub fn quilts_wait_for_makers(before: State, after: State, open: fn(Str) -> Read
   })
 }
 
-fn waits_rightly(db: State, reader: Reader) -> Bool {
+pub fn waits_rightly(db: State, reader: Reader) -> Bool {
   is_anyone_awaited = shares_in(db, reader).any(share => is_awaited(db, reader, share))
   match db.quilts.get(reader.owner)?.availability {
     some(:for_sale) => not is_anyone_awaited

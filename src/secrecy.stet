@@ -114,13 +114,16 @@ pub fn mutations_tell_nothing(
   claim result
 
   if is_insider(user) { return proof_only(true) }
-  agree(db, other, it => {
+  is_same = agree(db, other, it => {
     var changed = copy it, own_tx = copy tx
 
     // allow(lost-edit): the mail that it queues isn't compared.
     offer_id = send(user, edit changed, edit own_tx, asked)
     (copy changed.names, offer_id.map(id => changed.offers.get(id)))
   })
+
+  prove is_same by { cases asked }
+  is_same
 }
 
 // Returns the id of the offer that the call is about. A new one is random, so it isn't compared.

@@ -19,6 +19,14 @@ fn has_one_each(shares: [Share]) -> Bool {
 
 pub fn total(shares: [Share]) -> Usd { shares.sum(share => share.amount) }
 
+// The ids of the makers whose shares pass the test.
+pub fn makers_of(shares: Shares, passes: fn(Share) -> Bool) -> List<Text> {
+  claim every share in shares { result.has(share.maker_id) == passes(share) }
+  claim result.is_empty() == not shares.any(passes)
+
+  shares.filter(passes).map(share => share.maker_id)
+}
+
 pub fn Share.work(self) -> Text { work_in_words(@pieced, @quilted, @bound) }
 
 table work_in_words(pieced: Bool, quilted: Bool, bound: Bool) -> Str {
