@@ -1,6 +1,7 @@
 import calls { Edit, Seen }
 import tasks
-import server/scenarios { anonymous, kill, start }
+import test_tabs { css }
+import server/scenarios { anonymous, becomes_true, kill, start, wait }
 import ./account { joined, signed_in }
 import ./helpers {
   Collective, Maker, agree, as_shown, collective, just_listed, listing, maker, offer_from, pieced,
@@ -215,5 +216,62 @@ test "if Ann agrees and Dot offers just as her share is lowered, it isn't for sa
       expect worked[1] != worked[2]
       expect prices_on_board() == if worked[2] { [] } else { [600] }
     })
+  })
+}
+
+// ## Through the page
+
+test "a maker follows her link, sees all the shares, and agrees to her own" with test_tabs {
+  play(() => {
+    (team, dot) = (just_listed(), joined("Dot"))
+    agree(team.ann, team.star)
+    screen = "/quilts/{team.star}"
+    (bea, office, buyer) =
+      (team.bea.client.open_tab(screen), team.cora.open_tab(screen), dot.open_tab(screen))
+    expect bea.texts(css(".shares strong")) == ["$300", "$220", "$80"]
+    expect bea.is_visible("Waiting for Bea and Cy to agree.")
+    bea.click("Agree to my $220")
+    expect bea.is_visible("Agree to $220 as your share of Evening Star?")
+    bea.click("I agree")
+    expect bea.texts(css(".shares .badge")) == ["Agreed", "Agreed"]
+    expect becomes_true(5s, () => office.is_visible("Waiting for Cy to agree."))
+    for tab in [bea, copy office] { expect not tab.has_text(css("main"), "Agree to my") }
+    expect buyer.is_visible("Not for sale yet") and not buyer.is_visible("Send offer")
+    expect not buyer.has_text(css("main"), "Waiting for")
+
+    agree(team.cy, team.star)
+    expect becomes_true(5s, () => buyer.is_visible("Send offer"))
+    expect becomes_true(5s, () => office.count(css(".awaited")) == 0)
+  })
+}
+
+test "a maker whose share changes while she's deciding is told so, and looks again" with test_tabs {
+  play(() => {
+    team = just_listed()
+    tab = team.ann.client.open_tab("/quilts/{team.star}")
+    tab.click("Agree to my $300")
+    set_shares(team, with_anns(team, 210))
+    wait(each(0s, 5s))
+    tab.click("I agree")
+    expect tab.has_text(css("body"), "Your share has changed. Look at it again before you agree.")
+    expect awaited(team, team.star) == ["Ann", "Bea", "Cy"]
+    wait(5s)
+    tab.click("Agree to my $210")
+    tab.click("I agree")
+    expect awaited(team, team.star) == ["Bea", "Cy"]
+  })
+}
+
+test "a coordinator takes a waiting quilt down, and it still waits when she puts it back"
+    with test_tabs {
+  play(() => {
+    team = just_listed()
+    office = team.cora.open_tab("/quilts/{team.star}")
+    office.click("Take down")
+    office.click("Take it down")
+    expect office.is_visible("Taken down")
+    office.click("Put back on the board")
+    expect office.is_visible("Not for sale yet")
+    expect office.is_visible("Waiting for Ann, Bea, and Cy to agree.")
   })
 }

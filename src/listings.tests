@@ -90,18 +90,18 @@ test "a coordinator lists a quilt, and is helped past her mistakes" with test_ta
     tab.type("Width in inches", "72")
     tab.type("Length in inches", "90")
     tab.type("Pattern", "Flying Geese")
-    tab.click("Put it on the board")
+    tab.click("Ask the makers to agree")
     expect tab.is_visible("Add at least one maker.")
 
     add_share(tab, "Bea", "pieced", "410.50")
     add_share(tab, "Cy", "bound", "0")
-    tab.click("Put it on the board")
+    tab.click("Ask the makers to agree")
     expect tab.is_visible("Enter an amount from $0.01 to $1,000,000.")
     tab.type("Cy's share", "60")
     tab.click("Bea quilted it")
     expect tab.texts(css("output")) == ["$470.50"]
 
-    tab.click("Put it on the board")
+    tab.click("Ask the makers to agree")
     expect tab.is_visible("Flying Geese · 72 × 90 in") and tab.texts(css(".price")) == ["$470.50"]
     expect tab.texts(css(".shares small")) == ["Pieced and quilted", "Bound"]
   })

@@ -27,7 +27,7 @@ view NewListingScreen() at "/new-quilt" in Shell {
     <DescriptionFields about={edit @draft.description}/>
     <ShareFields lines={edit @draft.shares} makers={@makers}/>
     <footer>
-      <button class="primary">"Put it on the board"</button>
+      <button class="primary">"Ask the makers to agree"</button>
       <button type="button" on.click={router.push("/")}>"Cancel"</button>
     </footer>
   </form>

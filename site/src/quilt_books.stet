@@ -1,5 +1,4 @@
 // What a quilt's screen has for its makers and the coordinators.
-import avatar { Avatar }
 import icons { Icon }
 import widgets/dialog
 import ../../share/money { dollars }
@@ -7,21 +6,16 @@ import ../../src/board { BoardQuilt }
 import ../../src/books { QuiltBooks }
 import ../../src/deciding
 import ./offer_parts { StageBadge }
+import ./share_list { ShareList }
 
 pub view CoordinatorButtons(quilt: BoardQuilt) {
-  live title = quilt.description.title
-
   <div class="row">
     <a class="button" href="/quilts/{quilt.id}/edit"><Icon name={icons.pencil}/>"Edit"</a>
     match quilt.availability {
       :for_sale | :waiting => <button
         on.click={
-          detail = "Any open offers on it will close, and won't reopen if you put it back."
-          if await dialog.confirm(
-            "Take {@title} off the board?",
-            detail: detail,
-            accept: "Take it down",
-          ) {
+          (question, detail) = taking_down(quilt)
+          if await dialog.confirm(question, detail: detail, accept: "Take it down") {
             await Server.deciding.take_down(quilt.id)
           }
         }
@@ -34,6 +28,22 @@ pub view CoordinatorButtons(quilt: BoardQuilt) {
       :sold => {}
     }
   </div>
+}
+
+// Returns the question to ask first, and its detail.
+fn taking_down(quilt: BoardQuilt) -> (Text, Text) {
+  title = quilt.description.title
+  if quilt.availability is :waiting {
+    (
+      "Take {title} down?",
+      "It will stay off the board until you put it back, even if they all agree.",
+    )
+  } else {
+    (
+      "Take {title} off the board?",
+      "Any open offers on it will close, and won't reopen if you put it back.",
+    )
+  }
 }
 
 pub view OffersCard(inside: QuiltBooks) {
@@ -52,20 +62,12 @@ pub view OffersCard(inside: QuiltBooks) {
   }
 }
 
-pub view SharesCard(inside: QuiltBooks) {
+pub view SharesCard(quilt: BoardQuilt, inside: QuiltBooks) {
   <div class="card stack">
     <div class="row">
       <h2>"Shares"</h2>
       <small class="muted end with-icon"><Icon name={icons.eye_off}/>"Hidden from buyers"</small>
     </div>
-    <ul class="list shares">
-      for share in inside.shares {
-        <li>
-          <Avatar name={share.name}/>
-          <div>{share.name}<small>{share.work}</small></div>
-          <strong class="number">{dollars(share.amount)}</strong>
-        </li>
-      }
-    </ul>
+    <ShareList quilt={quilt} shares={inside.shares}/>
   </div>
 }

@@ -17,7 +17,9 @@ pub view ShareFields(edit lines: Draft<List<ShareLine>>, makers: List<Maker>) {
   <div class="card stack">
     <hgroup>
       <h2>"Shares"</h2>
-      <p>"Buyers see only the total. The shares can't be changed once there has been an offer."</p>
+      <p>
+        "Buyers see only the total. The quilt is off the board until each maker has agreed to her amount. The shares can't be changed once there has been an offer."
+      </p>
     </hgroup>
     for i, line in @lines {
       name =
