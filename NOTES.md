@@ -47,7 +47,7 @@ There are none.
 - A maker has one share in a quilt, however many of the three jobs she did.
 - Where a coordinator lists a quilt, and in Sales and its spreadsheet, makers who have the same name
   are shown with their email addresses. Case and spacing don't make names different. An offer's
-  screen has names alone, beside each maker's work and share.
+  screen and a list of shares have names alone, beside each maker's work and share.
 - Makers aren't named on the board, since the price of a quilt with one maker would give away her
   share. The coordinator can credit them in its story.
 - A quilt's description can be corrected at any time, even once it's sold. Its buyers aren't told,
@@ -59,6 +59,8 @@ There are none.
   like anyone else.
 - A waiting quilt can be taken down, and its makers can still agree. That doesn't put it back, and
   putting it back doesn't skip the waiting.
+- Waiting lists the quilts that lack an agreement: her own for a maker, and all for a coordinator.
+  Those that are taken down come last, and aren't counted as her turn.
 - A link to a waiting quilt works for anyone, as it does for one that's taken down. A buyer sees its
   description and price, and that it isn't for sale yet.
 - Odd cents come from the makers whose exact part was rounded down the most, and in a tie, from the

@@ -29,6 +29,8 @@ main.flow > section { border-top: 2px dashed var(--border) }
 .stats dd { font-size: 1.75rem }
 .emblem { width: 1.6rem; height: 1.6rem; flex: none; fill: var(--primary-text); fill-rule: evenodd }
 .account-link { color: inherit; text-decoration: none; flex-wrap: nowrap }
+/* On a tablet, a coordinator's links leave no room for these. */
+@media (48rem < width <= 64rem) { .account-link .wide-only, .shell > header nav svg { display: none } }
 .columns.top { align-items: start }
 .columns.four { --column-width: 8rem; --gap: 1rem }
 form.full-width { max-width: none }

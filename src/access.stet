@@ -105,6 +105,18 @@ pub fn books(db: State, user: User, quilt_id: Str) -> Books {
   find_books(db, user, quilt_id) else fail calls.not_found()
 }
 
+// By quilt, the books that the user may see of the quilts that aren't on the board. Oldest first.
+pub fn books_off_board(db: State, user: User) -> Map<Text, Books> {
+  check_in_collective(user)
+  var found = Map<Text, Books>()
+  for row in db.quilts.all() {
+    if row.value().availability is :for_sale | :sold { continue }
+    if find_books(db, user, row.key()) is some(opened) { found[row.key()] = opened }
+  }
+
+  found
+}
+
 pub fn Books.offer_ids(self, db: State) -> List<Text> { db.offers_on(@reader.owner) }
 
 pub fn Books.sale(self, db: State) -> Sale? {

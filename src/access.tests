@@ -62,7 +62,8 @@ fn set_up_users(name: Str) -> Customer {
     staff: [copy admin, copy maker],
     staff_only: [
       "/_calls/people/*", "/_calls/listings/*", "/_calls/offers/*", "/_calls/sales/*",
-      "/_calls/photos/*", "/_calls/deciding/*", "/_calls/agreeing/*",
+      "/_calls/photos/*", "/_calls/deciding/*", "/_calls/agreeing/*", "/_calls/books/waiting",
+      "/_calls/books/my_turns",
     ],
     refused: [
       (signed_out, "/_calls/account/my_name"),

@@ -221,7 +221,7 @@ test "if Ann agrees and Dot offers just as her share is lowered, it isn't for sa
 
 // ## Through the page
 
-test "a maker follows her link, sees all the shares, and agrees to her own" with test_tabs {
+test "a maker sees all the shares on a quilt's screen, and agrees to her own" with test_tabs {
   play(() => {
     (team, dot) = (just_listed(), joined("Dot"))
     agree(team.ann, team.star)
@@ -236,7 +236,7 @@ test "a maker follows her link, sees all the shares, and agrees to her own" with
     expect bea.texts(css(".shares .badge")) == ["Agreed", "Agreed"]
     expect becomes_true(5s, () => office.is_visible("Waiting for Cy to agree."))
     for tab in [bea, copy office] { expect not tab.has_text(css("main"), "Agree to my") }
-    expect buyer.is_visible("Not for sale yet") and not buyer.is_visible("Send offer")
+    expect buyer.is_visible("This quilt isn't for sale yet.") and not buyer.is_visible("Send offer")
     expect not buyer.has_text(css("main"), "Waiting for")
 
     agree(team.cy, team.star)
@@ -271,7 +271,7 @@ test "a coordinator takes a waiting quilt down, and it still waits when she puts
     office.click("Take it down")
     expect office.is_visible("Taken down")
     office.click("Put back on the board")
-    expect office.is_visible("Not for sale yet")
+    expect office.is_visible("This quilt isn't for sale yet.")
     expect office.is_visible("Waiting for Ann, Bea, and Cy to agree.")
   })
 }

@@ -4,6 +4,7 @@ import ../share/money { Price }
 import ./access
 import ./access { Books }
 import ./account
+import ./board { BoardQuilt }
 import ./state { State }
 import ./tally { Tally }
 
@@ -39,6 +40,30 @@ export query of_quilt(user: User?, db: State, now: Now, id: Text) -> QuiltBooks?
     offers,
   }
 }
+
+// `is_my_turn` is false while it's taken down, so that a listing that was dropped doesn't nag her.
+pub data WaitingQuilt {
+  key id: Text,
+  quilt: BoardQuilt,
+  shares: List<NamedShare>,
+  is_my_turn: Bool,
+}
+
+// The quilts that someone has yet to agree to, including any that are taken down. Oldest first.
+export query waiting(user: User, db: State) -> List<WaitingQuilt> {
+  var quilts = List<WaitingQuilt>()
+  for id, books in access.books_off_board(db, user) {
+    (quilt, shares) = (access.quilt(db, id), named_shares(db, user, books))
+    if shares.all(share => share.is_agreed) { continue }
+    is_my_turn =
+      quilt.availability is :waiting and shares.any(share => share.is_mine and not share.is_agreed)
+    quilts.push(WaitingQuilt { id, quilt: BoardQuilt(id, quilt), shares, is_my_turn })
+  }
+
+  quilts
+}
+
+export query my_turns(user: User, db: State) -> Int { waiting(user, db).count(it => it.is_my_turn) }
 
 fn named_shares(db: State, user: User, books: Books) -> List<NamedShare> {
   books.shares.map(share => NamedShare {

@@ -36,6 +36,7 @@ test "shares that were listed before makers were asked count as agreed" {
     expect star.availability is :for_sale and star.price == 600
     expect cora.send(Server.books.of_quilt(star.id))?.shares.map(it => it.is_agreed)
       == [true, true, true]
+    expect signed_in("Ann").send(Server.books.waiting()).is_empty()
     expect Checkpoint {}.outgoing_calls("MAIL").is_empty()
     cora.send(Server.deciding.confirm(offer_by("Dot", cora)))
     expect cora.send(Server.sales.earnings()).map(it => it.final_share) == [210, 220, 80]

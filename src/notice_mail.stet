@@ -53,7 +53,15 @@ fn send_about_share(mailer: Mailer, site_url: Href, job: jobs.Job<ShareNotice>) 
   if maker.disabled { return }
   quilt = database.state().quilts.get(quilt_id) else panic("a quilt is never removed")
   (subject, words) = share_wording(news, quilt.description.title)
-  deliver(mailer, job.idempotency_key, maker, subject, words, "{site_url}/quilts/{quilt_id}")
+
+  // A quilt's own screen is open to visitors, so it wouldn't ask her to sign in.
+  link: Href = if news is :agreement_wanted {
+    "{site_url}/waiting"
+  } else {
+    "{site_url}/quilts/{quilt_id}"
+  }
+
+  deliver(mailer, job.idempotency_key, maker, subject, words, link)
 }
 
 fn deliver(mailer: Mailer, key: Str, recipient: Member, subject: Str, words: Str, link: Href) {

@@ -193,11 +193,11 @@ test "someone whose account is disabled gets no more mail" {
 
 // ## About a maker's share
 
-fn agreement_wanted(title: Str, quilt_id: Str) -> Mail {
+fn agreement_wanted(title: Str) -> Mail {
   mail(
     "Please agree to your share of {title}",
     "A coordinator has set your share of {title}. It won't be for sale until you agree, so please sign in and look at it.",
-    "/quilts/{quilt_id}",
+    "/waiting",
   )
 }
 
@@ -214,7 +214,7 @@ test "each maker of a new listing gets one mail, even a coordinator or one who i
     geese = team.cora.send(Server.listings.add(listing("Geese", with_anns(team, 300) + others)))
     agree(team.ann, geese)
     for name in ["ann", "bea", "cy", "admin", "fay"] {
-      expect mail_to(name, since) == [agreement_wanted("Geese", geese)]
+      expect mail_to(name, since) == [agreement_wanted("Geese")]
     }
   })
 }
@@ -224,7 +224,7 @@ test "only a maker whose amount changes is mailed, each time, and no other corre
     team = if each(true, false) { collective() } else { just_listed() }
     wait(1m)
     since = checkpoint()
-    asking = agreement_wanted("Evening Star", team.star)
+    asking = agreement_wanted("Evening Star")
     set_shares(team, with_anns(team, 210))
     expect mail_to("ann", since) == [asking]
     set_shares(team, with_anns(team, 300))
@@ -254,7 +254,7 @@ test "a maker who is taken off a quilt is mailed, and one who takes her place is
         "/quilts/{team.star}",
       ),
     ]
-    expect mail_to("di", since) == [agreement_wanted("Evening Star", team.star)]
+    expect mail_to("di", since) == [agreement_wanted("Evening Star")]
     expect since.outgoing_calls("MAIL").size == 2
   })
 }

@@ -49,6 +49,8 @@ pub type OpenQuery = me | board_list | board_one(id: Text) | books_of_quilt(id: 
 pub type UsersQuery =
   | my_name
   | own_offers
+  | waiting_quilts
+  | turns_to_agree
   | open_offers
   | my_turns
   | past_offers
@@ -86,6 +88,8 @@ pub fn users_queries_tell_nothing(
   match asked {
     :my_name => agree(db, other, it => account.my_name(user, it))
     :own_offers => agree(db, other, it => buying.mine(user, it, now))
+    :waiting_quilts => agree(db, other, it => books.waiting(user, it))
+    :turns_to_agree => agree(db, other, it => books.my_turns(user, it))
     :open_offers => agree(db, other, it => offers.open(user, it, now))
     :my_turns => agree(db, other, it => offers.my_turns(user, it, now))
     :past_offers => agree(db, other, it => offers.past(user, it, now))

@@ -14,6 +14,7 @@ import ./quilt_screen
 import ./reset_screens
 import ./sales_screen
 import ./sign_in { SignInForm }
+import ./waiting_screen
 
 const config = site.Config {}
 

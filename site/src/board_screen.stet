@@ -27,6 +27,10 @@ view BoardScreen() at "/" in Shell {
   } else {
     <Gallery quilts={@for_sale}/>
   }
+  <Shelf
+    title="Waiting for their makers"
+    quilts={@quilts.filter(quilt => quilt.availability is :waiting)}
+  />
   <Shelf title="Taken down" quilts={@quilts.filter(quilt => quilt.availability is :taken_down)}/>
   <Shelf title="Gone to new homes" quilts={@quilts.filter(quilt => quilt.availability is :sold)}/>
 }

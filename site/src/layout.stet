@@ -5,6 +5,7 @@ import router
 import widgets/dialog
 import widgets/toasts
 import ../../src/account { Me }
+import ../../src/books
 import ../../src/offers
 import ./sign_in { SignInAgain }
 
@@ -47,8 +48,11 @@ pub view Frame(me: Me?, children: view()) {
               <Icon name={icons.tag}/>"My offers"
             </a>
           } else {
+            <a href="/waiting" aria-current={if @section == "waiting" { "page" }}>
+              <Icon name={icons.hourglass}/>"Waiting"<SharesToAgree/>
+            </a>
             <a href="/offers" aria-current={if @section == "offers" { "page" }}>
-              <Icon name={icons.tag}/>"Offers"<TurnCount/>
+              <Icon name={icons.tag}/>"Offers"<OffersToAnswer/>
             </a>
             <a href="/sales" aria-current={if @section == "sales" { "page" }}>
               <Icon name={icons.hand_coins}/>"Sales"
@@ -72,10 +76,20 @@ pub view Frame(me: Me?, children: view()) {
   </div>
 }
 
-view TurnCount() {
+view SharesToAgree() {
+  live turns = Server.books.my_turns()
+
+  <TurnCount turns={@turns}/>
+}
+
+view OffersToAnswer() {
   live turns = Server.offers.my_turns()
 
-  if @turns is some(count) and count > 0 {
+  <TurnCount turns={@turns}/>
+}
+
+view TurnCount(turns: Int?) {
+  if turns is some(count) and count > 0 {
     <span class="badge primary" title="Waiting for you">{count}</span>
   }
 }

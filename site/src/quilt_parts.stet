@@ -21,7 +21,7 @@ pub view Picture(quilt: BoardQuilt) {
 pub view AvailabilityBadge(availability: Availability) {
   match availability {
     :for_sale => {}
-    :waiting => <span class="badge warning">"Not for sale yet"</span>
+    :waiting => <span class="badge warning">"Waiting"</span>
     :taken_down => <span class="badge warning">"Taken down"</span>
     :sold => <span class="badge">"Sold"</span>
   }

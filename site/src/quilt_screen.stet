@@ -31,6 +31,7 @@ view QuiltScreen(id: Text) at "/quilts/{id}" in Shell {
         <AvailabilityBadge availability={@quilt.availability}/>
       </div>
       if not @about.story.is_blank() { <p class="prose">{@about.story}</p> }
+      if @quilt.availability is :waiting { <p class="muted">"This quilt isn't for sale yet."</p> }
       if @is_coordinator { <CoordinatorButtons quilt={@quilt}/> }
       if @me?.role is some(:buyer) { <BuyerPanel quilt={@quilt}/> }
       if @me is none and @quilt.availability is :for_sale { <VisitorPanel/> }
