@@ -9,6 +9,7 @@ import ./deciding { Answers }
 import ./helpers { Collective, collective, statuses }
 import ./main { play }
 import ./offer { Status }
+import ./people { id_of }
 import ./buying
 import ./offers
 import ./sales
@@ -37,6 +38,7 @@ type Step =
   | answer(Buyer, Maker, Gift)
   | confirm(Buyer)
   | decline(Buyer)
+  | disable_and_enable(Buyer)
   | take_down
   | put_back
   | four_days
@@ -78,7 +80,7 @@ fn final_shares(bidding: Bidding) -> List<Usd>? {
 }
 
 // Takes a step on both, and expects the server to accept it exactly if the model does.
-fn take_step(edit model: Model, team: Collective, buyers: [TestClient], step: Step) {
+fn take_step(edit model: Model, team: Collective, edit buyers: [TestClient], step: Step) {
   is_for_sale = model.is_up and model.paid.is_empty()
   match step {
     :offer(buyer, bid) => {
@@ -122,6 +124,17 @@ fn take_step(edit model: Model, team: Collective, buyers: [TestClient], step: St
       edit bidding = model.offers[model.latest(buyer) else return]
       reply = team.cora.post_call(Server.deciding.decline(seen(bidding)))
       if check(reply, bidding.status is :open) { bidding.status = :declined }
+    }
+    :disable_and_enable(buyer) => {
+      id = id_of(team.cora, buyer.name)
+      for is_disabled in [true, false] {
+        team.cora.send(Server.people.set_disabled(id, is_disabled))
+      }
+
+      buyers[Int(buyer)] = signed_in(buyer.name)
+      for edit bidding in model.offers {
+        if bidding.buyer == buyer and bidding.status is :open { bidding.status = :declined }
+      }
     }
     :take_down => if check(team.cora.post_call(Server.deciding.take_down(team.star)), is_for_sale) {
       model.is_up = false
@@ -186,7 +199,7 @@ fn play_both(first: [Gift; 3], steps: [Step]) {
     var team = collective(), buyers = [joined("pat"), joined("quinn")]
     var model = Model {}, days_signed_in = 0
     for step in opening + answers + steps + closing {
-      take_step(edit model, team, buyers, step)
+      take_step(edit model, team, edit buyers, step)
       compare(model, team, buyers)
 
       // A session lasts 30 days, which the model leaves out.

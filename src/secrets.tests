@@ -6,9 +6,11 @@ import server/scenarios { TestClient, anonymous, wait }
 import server/two_worlds
 import ../share/money { Amount }
 import ./account { joined }
+import ./agreeing { OwnShare }
 import ./deciding { Answers }
 import ./helpers {
-  agree, answer, as_shown, collective, listing, maker, offer_from, pieced, statuses,
+  agree, answer, as_shown, collective, just_listed, listing, maker, offer_from, on_board, pieced,
+  statuses,
 }
 import ./main { play }
 import ./offer { Status }
@@ -46,6 +48,25 @@ test "a buyer can't tell how a price is shared, or among whom" {
     }
 
     try_coordinators_calls(pat, pat.send(Server.buying.make_offer(team.star, 450)), [none])
+  })
+}
+
+test "neither a buyer nor another quilt's maker can tell who has agreed to a waiting quilt" {
+  set_time_limit(5m)
+  two_worlds.run(play, worlds => {
+    (team, pat, di) = (just_listed(), joined("pat"), maker("Di").client)
+    agreeing_to_hers = Server.agreeing.agree(Seen.of(OwnShare { quilt_id: team.star, amount: 300 }))
+    _ = worlds.secretly(owner: team.ann.client, outsiders: [pat, di, anonymous()], () => {
+      team.ann.client.post_call(agreeing_to_hers)
+    })
+
+    // The test needs an offer that works, so that it can try one on the waiting quilt.
+    _ = pat.send(Server.buying.make_offer(on_board(team.cora, "Geese", [(team.bea, 200)]), 150))
+    for outsider in [copy pat, copy di] {
+      expect outsider.send(agreeing_to_hers) fails _
+      expect outsider.send(Server.buying.make_offer(team.star, 600)) fails _
+      try_coordinators_calls(outsider, "no-such-offer", [])
+    }
   })
 }
 
@@ -175,5 +196,16 @@ test "a buyer's open page hears nothing of the answers, and then only that the o
     }
 
     expect received.contains("510.00")  // So amounts are sent in the form that was looked for.
+  })
+}
+
+test "a buyer's open page hears nothing of the agreements before the last" with test_tabs {
+  play(() => {
+    (team, pat) = (just_listed(), joined("pat"))
+    screen = "/quilts/{team.star}"
+    when_nobody_agrees = heard_during(pat.open_tab(screen, browser: "phone"), _ => {})
+    expect when_nobody_agrees == heard_during(pat.open_tab(screen), i => {
+      agree(if i == 0 { team.ann } else { team.bea }, team.star)
+    })
   })
 }
