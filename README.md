@@ -1,16 +1,24 @@
 # Whose Share Comes Down
 
-A quilting collective's sales board. Each quilt is listed with what its makers are owed. A buyer may
-offer less than the total, and each maker then says how much of her own share she would give up. If
-that closes the gap, the coordinator confirms the sale, and the gap is spread in proportion to what
-each volunteered. The app records who is owed what, and takes no payments. NOTES.md has the rules.
+A quilting collective's sales board. Each quilt is listed with what its makers are owed, and goes on
+the board once each has agreed to her share. A buyer may offer less than the total, and each maker
+then says how much of her own share she would give up. If that closes the gap, the coordinator
+confirms the sale, and the gap is spread in proportion to what each volunteered. The app records who
+is owed what, and takes no payments. NOTES.md has the rules.
+
+There are two things that it can't know:
+- **Who really made a quilt.** A coordinator could leave someone out of a listing. A maker is mailed
+  if she's taken off one, but not if she was never on it, as when a quilt is listed again without her.
+- **Who is behind an address.** Nothing stops a person from joining under a second one, so someone
+  who has seen the shares could still make an offer that way.
 
 ## Starting it
     ADMIN_EMAIL=you@example.com ADMIN_PASSWORD=choose-a-password stet run --watch
 
 Open http://127.0.0.1:8081 and sign in as that coordinator. Invite the makers under People, and list
-a quilt from the board. Anyone who joins by themselves is a buyer. Until mail is set up, `stet run`
-prints each email, with its link or code. Coordinators can demote or disable each other.
+a quilt from the board. Its makers agree to their shares under Waiting. Anyone who joins by
+themselves is a buyer. Until mail is set up, `stet run` prints each email, with its link or code.
+Coordinators can disable each other, or make each other makers.
 
 `stet test` runs the tests, and `stet prove` checks the proofs. The tests and `--watch` need Node
 22.15 or later.
@@ -18,6 +26,11 @@ prints each email, with its link or code. Coordinators can demote or disable eac
 ## What's proved
 These hold for every change that the server can make, and are also checked as each one is saved
 (src/rules.stet).
+- No quilt takes an offer or is sold unless each of its makers has herself agreed to her share as it
+  stands. A share that's new, or whose amount changes, isn't agreed until she agrees to it afterward.
+  Shares that were listed before makers were asked count as agreed.
+- An agreement stands until her amount changes or she's taken off the quilt, and a quilt stops
+  waiting as soon as nobody's is missing. No maker can put back one that's taken down.
 - No maker loses more than she volunteered for the offer that was accepted. One who didn't answer
   loses nothing.
 - The final shares add up exactly to the sale price.
@@ -26,7 +39,8 @@ These hold for every change that the server can make, and are also checked as ea
 - Only a maker herself can make or change her concession. It's within her share, and the offer is
   still open.
 - Only a coordinator lists a quilt or confirms a sale. A quilt is sold once, while it's for sale and
-  the offer is open, and the record of that never changes.
+  the offer is open, and the record of that never changes. It's never sold to a disabled buyer.
+- No change gives an account the role of buyer, so a maker's or a coordinator's never goes back to it.
 - A quilt's price is the total of its shares, and they never change once there has been an offer.
 - An offer is made in its buyer's own name, by someone who was a buyer when they sent it, and its
   amount never changes. Only they can withdraw it, and once it has been closed it stays closed.
@@ -35,6 +49,9 @@ These hold for every change that the server can make, and are also checked as ea
   sold to someone else, or as taken down, if its own quilt was.
 
 These are proved of the server's calls, when they succeed.
+- A maker's agreement is only taken if the amount that she sends back is her share, and it counts for
+  that quilt alone. Correcting a listing agrees to nothing, even the coordinator's own share.
+- Disabling a buyer declines each of their open offers, adds no reply, and changes no other offer.
 - A concession is saved as the maker typed it, for that offer alone, and no other call can write
   one. An offer's amount, and a listing's makers and amounts, are saved as they were sent too.
 - An answer that closes the gap asks for mail to the coordinators. Sending it is only tested.
@@ -46,15 +63,15 @@ These are proved of the server's calls, when they succeed.
 - `settlement.settle` gives final shares exactly when the concessions close the gap.
 
 These are proved of the secrets.
-- Whatever the shares, concessions and sales are, a buyer or a visitor gets the same reply or
-  refusal from each query of the store. A buyer's own changes are refused in the same words, or save
-  the same offer or name (src/secrecy.stet).
+- Whatever the shares, agreements, concessions and sales are, a buyer or a visitor gets the same
+  reply or refusal from each query of the store. A buyer's own changes are refused in the same words,
+  or save the same offer or name (src/secrecy.stet).
 - Listing or correcting a quilt saves its description as it was typed, and declining an offer does
   the same for the reply. A sale changes its quilt only to mark it sold, and only an offer that's
   declined is given a reply. So nothing from the books is added to those words.
-- `access.find_books` opens a quilt's shares, concessions and sale only to its makers and the
-  coordinators, and never to a buyer. The compiler checks that nothing else can open them, but for
-  the rules and the function that queues mail to the makers.
+- `access.find_books` opens a quilt's shares, agreements, concessions and sale only to its makers
+  and the coordinators, and never to a buyer. The compiler checks that nothing else can open them,
+  but for the rules and the function that queues mail to the makers.
 
 ### Where the proofs stop
 - They trust Stet's store and sign-in, and that Stet keeps others out of a coordinator's calls. They
@@ -62,15 +79,22 @@ These are proved of the secrets.
 - The proof about buyers covers the calls that src/secrecy.stet lists, so a new one has to be added.
   It leaves out signing in, photos, mail, ids and timing. Beyond those descriptions and replies, it
   doesn't show that a coordinator's call never copies a secret to where a buyer can read it.
-- They take a listing's shares as agreed. A coordinator can list a quilt again with lower ones
-  (NOTES.md).
+- They go by accounts. An invitation that was never accepted can be withdrawn, and its address can
+  then be a new buyer's.
 - A lapse is final once it's saved. That a job saves it on time is only tested, and until then,
   setting the server's clock back would reopen the offer.
-- A buyer whose offer is accepted can of course tell that its gap was closed.
+- A quilt's price, and whether it's waiting, aren't secret. So a buyer can tell when the last maker
+  has agreed, and by how much a correction moved the price. One whose offer is accepted can of course
+  tell that its gap was closed.
 
 ## What's only tested
-- That a call which should work does, and that the lists of offers and sales leave nothing out.
-  src/model.tests compares generated steps with a plain model, which include setting the clock back.
+- That a call which should work does, and that the lists of waiting quilts, offers and sales leave
+  nothing out. src/model.tests and src/agreement_model.tests compare generated steps with plain
+  models. The first includes setting the clock back.
+- That a waiting quilt is left off the board, that its makers are shown the right shares and
+  agreements, and that each is mailed when she's asked or taken off.
+- That data from before makers were asked opens with its quilts still for sale
+  (src/earlier_data.tests).
 - That a buyer learns nothing from how an offer ends, from an open page, or about a rival's amount,
   and that another quilt's maker learns nothing from a reply (src/secrets.tests).
 - That no email or log line has a share or a concession (src/notices.tests).
@@ -85,7 +109,8 @@ These are proved of the secrets.
 
 ## Where things are
 - src/ is the server. Start at state.stet, rules.stet and access.stet. A sale then goes through
-  listings, buying, offers and deciding.stet. rows.stet and secrecy.stet are only for proofs.
+  listings, agreeing, buying, offers and deciding.stet. rows.stet and secrecy.stet are only for
+  proofs.
 - share/ is what the page uses too, such as split.stet, which spreads the gap.
 - site/ is the page, which starts in site/src/app.stet. It uses Stet's look, data tables, dialogs,
   toasts, menus, combobox and uploads. It leaves out `MultiSelect`, since each chosen maker needs a
