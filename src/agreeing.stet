@@ -5,9 +5,9 @@ import server/private_rows { Private }
 import ../share/money { Price }
 import ./access
 import ./rows
-import ./state { Availability, Quilt, State }
-import ./shares
 import ./rules
+import ./shares
+import ./state { Availability, Quilt, State }
 
 // What a maker agrees to. It doesn't say whose share it is, since it can only be the caller's.
 pub data OwnShare { quilt_id: Text, amount: Price }

@@ -10,9 +10,9 @@ import ./notices
 import ./offer { Note, Offer, Status }
 import ./rows
 import ./rules
+import ./shares
 import ./state { Quilt, Sale, State }
 import ./tally
-import ./shares
 
 // All that can change about an open offer: what each maker has volunteered, in the shares' order.
 pub data Answers { offer_id: Text, volunteered: List<Amount?> }

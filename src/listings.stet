@@ -11,8 +11,8 @@ import ./agreeing
 import ./notices
 import ./roles { Role }
 import ./rows
-import ./state { Quilt, State }
 import ./rules
+import ./state { Quilt, State }
 
 pub data ShareLine {
   key maker_id: Text,
