@@ -1,7 +1,8 @@
 # Notes
 
 ## Open questions
-There are none.
+- May a quilt's makers read why its sale was cancelled? The ticket only keeps that from the buyer.
+  For now they may, as they see the rest of the sale, and the coordinator is told so as she types.
 
 ## Rules that must always hold
 
@@ -9,16 +10,16 @@ There are none.
 | | May see | May do |
 |-|-|-|
 | A visitor | The board: each quilt, its asking price, and whether it's sold | Join, as a buyer |
-| A buyer | The board, and their own offers | Make an offer, and withdraw it |
-| A maker | The board. For the quilts that she has a share in: the shares, who has agreed, and the offers, every maker's answers and the sale | Agree to her own share, and say how much of it she would give up for an offer |
-| A coordinator | Everything | List, edit and take down quilts, confirm or decline offers, invite people and give roles. She may be a maker too |
+| A buyer | The board, their own offers, and what they've paid and still owe | Make an offer, and withdraw it |
+| A maker | The board. For the quilts that she has a share in: the shares, who has agreed, and the offers, every maker's answers and the sales. How her own lines stand, and the payments to her | Agree to her own share, and say how much of it she would give up for an offer |
+| A coordinator | Everything | List, edit and take down quilts, confirm or decline offers, record and void payments, cancel sales, invite people and give roles. She may be a maker too |
 
 ### The brief's rules
 1. No maker loses more than she volunteered for that particular offer.
 2. The final shares add up exactly to the sale price.
 3. The reduction is spread in proportion to what each maker volunteered, to within a cent.
-4. Buyers never see the shares, who has agreed to them, the concessions, or whether the gap has been
-   closed.
+4. Buyers never see the shares, who has agreed to them, the concessions, whether the gap has been
+   closed, or anything about payments to makers.
 5. Nobody can concede on another maker's behalf, not even a coordinator.
 6. Only a coordinator confirms a sale.
 
@@ -30,7 +31,8 @@ There are none.
 10. A maker can't volunteer more than her share, or answer an offer that has closed.
 11. Only a buyer makes an offer, in their own name, and its amount never changes.
 12. Only its buyer withdraws an offer, and an offer that has closed stays closed.
-13. A quilt is sold once, and only while it's for sale. The record of a sale never changes.
+13. A quilt has at most one sale that isn't cancelled, and is only sold while it's for sale. A
+    sale's figures never change.
 14. An offer lapses seven days after it's made.
 15. A quilt that's sold or taken down has no open offers, and that ends no other quilt's.
 16. Only an offer that's declined is given a reply.
@@ -41,6 +43,21 @@ There are none.
 20. An agreement stands until her amount changes, or she's taken off the quilt. She can't take it
     back.
 21. A quilt that isn't sold or taken down is on the board exactly when nobody's agreement is missing.
+
+### The money after a sale
+22. No sale ever pays out more than its buyer has paid in, and a maker is paid for it once at most,
+    exactly her final share.
+23. Only a coordinator records or voids a payment, or cancels a sale. Who did it and when are kept.
+24. A payment is never edited or erased. It can be voided, whole and for good, with a reason, and
+    then counts for nothing.
+25. A buyer's payment is at least a cent, and together they never exceed the sale price.
+26. A maker's line is Awaiting buyer until the whole price is in, and then Due until she's Paid. Only
+    a Due line takes a payment. A final share of $0 is Paid whenever the whole price is in.
+27. A buyer's payment isn't voided while a payment to a maker for that sale stands.
+28. A sale is only cancelled while none of its payments stands, for good and with a reason. Its lines
+    are then Cancelled, count in no total and take no payments, and its quilt is back on the board.
+29. A maker sees no payment but those to her, nor whether another maker has been paid. A buyer sees
+    no payment's note, and no reason for voiding or cancelling.
 
 ## Other rules that a user would notice
 - Amounts are in US dollars and cents. A quilt has up to 50 makers, and costs up to $1,000,000.
@@ -83,7 +100,8 @@ There are none.
 - Withdrawing an invitation that was never accepted removes the account, so its address can then be
   a buyer's. It can't be withdrawn while she has a share.
 - Disabling a buyer declines their open offers for good, with no reply. One that an earlier release
-  left open can't be confirmed until they're enabled again.
+  left open can't be confirmed until they're enabled again. People asks first if the buyer has any
+  open offers when Disable is pressed.
 - If a maker's account is disabled, her shares and what she has volunteered still stand.
 - Makers are emailed when a lower offer needs their answer, and when their quilt sells. Coordinators
   are emailed each time an offer's gap is closed, and when the last maker answers and it still isn't.
@@ -93,4 +111,19 @@ There are none.
   Nobody is emailed while their account is disabled, and that mail isn't sent later.
 - Mail that was held up is dropped if it asks for a decision from someone who is no longer a
   coordinator.
+- A payment is dated when it's recorded. A note or a reason has up to 500 characters, and a reason
+  can't be blank.
+- One payment to a maker covers the Due lines that the coordinator chooses, which start as all that
+  were Due when she opened the form. One that comes Due later isn't added. If a chosen one is no
+  longer Due, nothing is recorded.
+- A coordinator may record a payment to herself, or one from or to someone who is disabled.
+- Two payments of the same amount from a buyer both count, even if two coordinators meant the same
+  check. A sale's screen lists its payments, so that one can be voided.
+- A buyer sees the total that they've paid, and not each payment. A maker sees neither.
+- A cancelled sale's offer shows as "Sale cancelled". The offers that it closed still show as sold to
+  someone else. Its lines keep their figures in Sales and its spreadsheet, beside their state.
+- In the spreadsheet of payments, a void one has its amount, but nothing under Received or Paid out.
+- A maker is emailed when a payment to her is recorded or voided. The buyer and the makers are emailed
+  when a sale is cancelled, and mail about the sale that's still held up is then dropped. These emails
+  have no amounts, notes or reasons.
 - The page shrinks a quilt's photo to 1,600 pixels, which also drops the place where it was taken.
