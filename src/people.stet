@@ -6,7 +6,7 @@
 import calls
 import fields
 import unicode
-import server/backend { After, Staff, Tx, User }
+import server/backend { After, Now, Staff, Tx, User }
 import server/members
 import server/password_reset
 import ./access
@@ -59,6 +59,11 @@ export query list(staff: Staff) -> List<Person> {
 export query buyer_email(staff: Staff, offer_id: Text) -> Text {
   buyer_id = access.case(database.state(), User.of_staff(staff), offer_id).offer.terms.buyer_id
   database.members().get(buyer_id)?.name else fail calls.not_found()
+}
+
+// How many offers would be declined if this person were disabled now.
+export query open_offer_count(_: Staff, db: State, now: Now, id: Text) -> Int {
+  db.open_offer_count(id, now)
 }
 
 pub data Maker { key id: Text, name: Text }
@@ -161,7 +166,7 @@ fn give_role(db: State, edit tx: Tx, staff: Staff, id: Str, role: Role) {
     fail calls.invalid("{name} is in the collective, so can't be made a buyer.")
   }
 
-  if db.has_open_offer(id, tx.now) {
+  if db.open_offer_count(id, tx.now) > 0 {
     fail calls.invalid("{name} has an open offer, so has to stay a buyer until that's settled.")
   }
 

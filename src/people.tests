@@ -298,3 +298,31 @@ test "an offer that's on its way as its buyer is disabled isn't left open" with 
     })
   })
 }
+
+test "People asks before disabling a buyer who has open offers, even ones made since it was opened"
+    with scenarios, test_tabs {
+  play(() => {
+    (team, dot) = (collective(), joined("Dot"))
+    geese = on_board(team.cora, "Geese", [(team.ann, 200)])
+    office = team.cora.open_tab("/people")
+    for quilt in [copy team.star, geese] { _ = dot.send(Server.buying.make_offer(quilt, 150)) }
+    office.click("Change dot@example.com")
+    office.click("Disable")
+    expect office.has_text(css("dialog"), "This declines their 2 open offers for good")
+    office.click("Cancel")
+    expect statuses(dot) == [:open, :open]
+
+    office.click("Change dot@example.com")
+    office.click("Disable")
+    office.click("Disable and decline")
+    expect statuses(dot) fails e and e.kind is :signed_out
+    office.click("Change dot@example.com")
+    office.click("Enable")
+    expect statuses(signed_in("Dot")) == [:declined, :declined]
+
+    // She has none left, so there's nothing to ask.
+    office.click("Change dot@example.com")
+    office.click("Disable")
+    expect office.is_visible("Disabled")
+  })
+}

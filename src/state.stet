@@ -227,6 +227,6 @@ pub fn State.has_had_offer(self, quilt_id: Str) -> Bool {
   @offers.count_by(it => it.quilt, quilt_id) > 0
 }
 
-pub fn State.has_open_offer(self, buyer_id: Str, now: Moment) -> Bool {
-  @offers.all_with_key(it => it.buyer, buyer_id).values().any(offer => offer.is_open_at(now))
+pub fn State.open_offer_count(self, buyer_id: Str, now: Moment) -> Int {
+  @offers.all_with_key(it => it.buyer, buyer_id).values().count(offer => offer.is_open_at(now))
 }

@@ -67,7 +67,15 @@ view PersonMenu(person: Person) {
         "Make a {role.name}"
       </MenuItem>
     }
-    <MenuItem on.click={await Server.people.set_disabled(person.id, not person.is_disabled)}>
+    <MenuItem
+      on.click={
+        if person.is_disabled {
+          await Server.people.set_disabled(person.id, false)
+        } else if await is_sure_of_disabling(person) {
+          await Server.people.set_disabled(person.id, true)
+        }
+      }
+    >
       if person.is_disabled { "Enable" } else { "Disable" }
     </MenuItem>
     if person.is_invited {
@@ -85,6 +93,18 @@ fn is_sure_of(person: Person, role: Role) -> Bool {
     "Make {person.name} a {role.name}?",
     detail: "This can't be undone. A maker or a coordinator can't make offers, and can never be a buyer again.",
     accept: "Change the role",
+  )
+}
+
+// The offers are counted now, since one may have been made since the list was drawn.
+fn is_sure_of_disabling(person: Person) -> Bool {
+  count = await Server.people.open_offer_count(person.id)
+  if count == 0 { return true }
+  await dialog.confirm(
+    "Disable {person.name}?",
+    detail: "This declines their {count.with_noun("open offer", "open offers")} for good, even if you enable them again.",
+    accept: "Disable and decline",
+    is_destructive: true,
   )
 }
 
