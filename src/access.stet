@@ -5,6 +5,7 @@ import server/backend { Tx, User }
 import server/private_rows { Reader }
 import ../share/money { Amount, Price }
 import ./offer { Offer }
+import ./payment { Payment }
 import ./roles { Role }
 import ./rows
 import ./shares { Share, Shares }
@@ -178,4 +179,26 @@ pub fn Case.answer_of(self, db: State, maker_id: Str) -> Amount? {
 // In the order of the shares.
 pub fn Case.answers(self, db: State) -> List<Amount?> {
   @books.shares.map(share => @answer_of(db, share.maker_id))
+}
+
+// ## Sales and payments
+
+pub fn standing_sale(db: State, user: User, offer_id: Str) -> Case {
+  sold = case(db, user, offer_id)
+  if sold.offer.status is not :accepted { fail calls.invalid("That offer hasn't been accepted.") }
+  sold
+}
+
+// Oldest first. `find_payment` says which of them the user may see.
+pub fn payment_ids(db: State, user: User) -> List<Text> {
+  check_in_collective(user)
+  db.payments.all().keys()
+}
+
+// Returns none unless the user is a coordinator.
+pub fn find_payment(db: State, user: User, id: Str) -> Payment? {
+  stored = try db.payments.get(id)
+  opened = try find_books(db, user, stored.owner)
+  found = try stored.read(opened.reader)
+  if is_coordinator(user) { found } else { none }
 }

@@ -13,6 +13,7 @@ import ./roles { Role }
 import ./secrets { try_coordinators_calls }
 import ./listings
 import ./buying
+import ./paying
 
 // This fails if a user can see or change what's another's, or use what's only for the collective.
 // It finds each export by itself, including any that's added later.
@@ -63,11 +64,12 @@ fn set_up_users(name: Str) -> Customer {
     staff_only: [
       "/_calls/people/*", "/_calls/listings/*", "/_calls/offers/*", "/_calls/sales/*",
       "/_calls/photos/*", "/_calls/deciding/*", "/_calls/agreeing/*", "/_calls/books/waiting",
-      "/_calls/books/my_turns",
+      "/_calls/books/my_turns", "/_calls/paying/*", "/_calls/ledger/*",
     ],
     refused: [
       (signed_out, "/_calls/account/my_name"),
       (maker, "/_calls/people/* /_calls/listings/* /_calls/deciding/* /_calls/photos/*"),
+      (maker, "/_calls/paying/* /_calls/ledger/of_sale"),
     ],
     leavers: [(leaver, admin.new_call(Server.people.set_disabled(leaver_id, true)))],
   }
@@ -79,7 +81,7 @@ test "no request breaks a rule, or makes the server panic" (seed: request_search
   request_search.run(play, seed, set_up_users)
 }
 
-// Takes another quilt through a correction, a declined offer and then a sale.
+// Takes another quilt through a correction, a declined offer, a sale and its payments.
 fn decide_offers(admin: TestClient, buyer: TestClient, piecer: Maker) {
   (first, corrected) =
     (listing("Geese", [pieced(piecer, 20)]), listing("Geese", [pieced(piecer, 200)]))
@@ -91,4 +93,5 @@ fn decide_offers(admin: TestClient, buyer: TestClient, piecer: Maker) {
   offer_id = buyer.send(Server.buying.make_offer(geese, 180))
   answer(piecer, offer_id, 30)
   admin.send(Server.deciding.confirm(Seen.of(Answers { offer_id, volunteered: [some(30)] })))
+  _ = admin.send(Server.paying.from_buyer(offer_id, 100))
 }

@@ -1,7 +1,7 @@
 // What a buyer does. Nothing here opens a quilt's books, so no answer or refusal can hint at them.
 import calls
 import server/backend { Now, Tx, User }
-import ../share/money { Price, dollars }
+import ../share/money { Amount, Price, dollars }
 import ./access
 import ./board { BoardQuilt }
 import ./notices
@@ -20,6 +20,7 @@ pub data OwnOffer {
   lapses_at: Moment,
   status: Status,
   reply: Text,
+  paid: Amount,
 }
 
 // The newest come first.
@@ -38,6 +39,7 @@ export query mine(user: User, db: State, now: Now) -> List<OwnOffer> {
       lapses_at,
       status,
       reply: saved.reply,
+      paid: db.paid_for(id),
     })
   }
 

@@ -12,6 +12,7 @@ import ./people { invited }
 import ./books
 import ./buying
 import ./offers
+import ./paying
 
 pub data Maker { client: TestClient, id: Text }
 
@@ -88,4 +89,31 @@ pub fn volunteered(team: Collective, offer_id: Str) -> List<Amount?> {
 // What the coordinator's screen would send with a decision.
 pub fn as_shown(team: Collective, offer_id: Str) -> Seen<Answers> {
   Seen.of(Answers { offer_id, volunteered: volunteered(team, offer_id) })
+}
+
+// Sells `star` for $510, with final shares of $270, $220 and $20. Returns the offer's id.
+pub fn sell_star(team: Collective, buyer: TestClient) -> Text {
+  id = buyer.send(Server.buying.make_offer(team.star, 510))
+  answer(team.ann, id, 40)
+  answer(team.cy, id, 80)
+  team.cora.send(Server.deciding.confirm(as_shown(team, id)))
+  id
+}
+
+// Lists another quilt, and sells it at its asking price. Returns the offer's id.
+pub fn sell_new(
+  team: Collective,
+  buyer: TestClient,
+  title: Title,
+  shares: [(Maker, Price)],
+) -> Text {
+  quilt_id = on_board(team.cora, title, shares)
+  id = buyer.send(Server.buying.make_offer(quilt_id, shares.sum(share => share.1)))
+  team.cora.send(Server.deciding.confirm(as_shown(team, id)))
+  id
+}
+
+// Has Cora record a payment from a sale's buyer, and returns its id.
+pub fn receive(team: Collective, offer_id: Str, amount: Price) -> Text {
+  team.cora.send(Server.paying.from_buyer(offer_id, amount))
 }

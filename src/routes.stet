@@ -10,9 +10,11 @@ import ./books
 import ./buying
 import ./deciding
 import ./lapsing
+import ./ledger
 import ./listings
 import ./notice_mail
 import ./offers
+import ./paying
 import ./people
 import ./photos
 import ./reset
@@ -34,8 +36,10 @@ pub fn add(edit router: backend.Router) {
   books.add_routes(edit router)
   buying.add_routes(edit router)
   deciding.add_routes(edit router)
+  ledger.add_routes(edit router)
   listings.add_routes(edit router)
   offers.add_routes(edit router)
+  paying.add_routes(edit router)
   people.add_routes(edit router)
   photos.add_routes(edit router)
   router.stream("GET /photos/:id", photos.send)

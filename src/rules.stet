@@ -3,10 +3,11 @@
 //
 // `all_changes` tests each row that changed, which is none before it's added and after it's
 // removed. `open` gives a Reader for a quilt's private rows.
-import server/private_rows { Reader }
+import server/private_rows { Private, Reader }
 import server/saved_state { Tx }
 import ../share/money { Amount, Price }
 import ./offer { Offer }
+import ./payment { Entry, Payment }
 import ./roles { Role }
 import ./settlement { Payout }
 import ./shares { Share, Shares }
@@ -344,4 +345,48 @@ pub fn is_in_proportion(
 fn sale_in(db: State, reader: Reader) -> Sale? {
   stored = try db.sales.get(reader.owner)
   stored.read(reader)
+}
+
+// ## Payments
+
+pub fn payments_are_kept(before: State, after: State, tx: Tx, open: fn(Str) -> Reader) -> Bool {
+  after.payments.all_changes(before.payments, (_, was, now) => {
+    payment = opened(now, open) else return false
+    was is none and is_signed(payment.recorded, tx)
+  })
+}
+
+fn is_signed(entry: Entry, tx: Tx) -> Bool {
+  is_by_coordinator(tx) and entry.by == tx.user_id and entry.at == tx.now
+}
+
+pub fn paid_in_adds_up(before: State, after: State, open: readonly fn(Str) -> Reader) -> Bool {
+  after.payments.totals_match(
+    before.payments,
+    key: stored => received(stored, open(stored.owner)).0,
+    amount: stored => received(stored, open(stored.owner)).1,
+    totals: after.paid_in,
+    totals_before: before.paid_in,
+    total: paid => paid.units,
+  )
+}
+
+// The sale that a payment counts toward, and the cents that it brings in.
+fn received(stored: Private<Payment>, reader: Reader) -> (Text, Int) {
+  payment = stored.read(reader) else return ("", 0)
+  match payment.transfer {
+    :from_buyer(offer_id, amount) => (offer_id, amount.units)
+  }
+}
+
+pub fn buyers_pay_within_price(before: State, after: State) -> Bool {
+  after.paid_in.all_changes(before.paid_in, (id, _, now) => {
+    offer = after.offers.get(id) else return false
+    offer.status is :accepted and (now else 0) <= offer.terms.amount
+  })
+}
+
+fn opened(row: Private<Payment>?, open: fn(Str) -> Reader) -> Payment? {
+  stored = try row
+  stored.read(open(stored.owner))
 }

@@ -1,6 +1,6 @@
-// Proves that what a buyer or a visitor is told doesn't depend on any share, agreement, concession
-// or sale. Each function makes one call on two stores that differ in all of those, and compares
-// what comes back. Nothing runs this code.
+// Proves that what a buyer or a visitor is told doesn't depend on any share, agreement, concession,
+// sale or payment, beyond the total that a buyer has paid. Each function makes one call on two
+// stores that differ in all of those, and compares what comes back. Nothing runs this code.
 import calls { Edit, Seen }
 import server/backend { Now, Tx, User }
 import ../share/money { Amount, Price }
@@ -9,6 +9,7 @@ import ./agreeing { OwnShare }
 import ./board
 import ./books
 import ./buying
+import ./ledger
 import ./offer { Note }
 import ./offers
 import ./sales
@@ -17,12 +18,23 @@ import ./state { State, UserName }
 // Has the private rows of `other`, and all the rest of `db`.
 fn with_secrets_of(db: State, other: State) -> State {
   // A new table won't compile until it's listed here, as public or as secret.
-  State { names, quilts, offers: public_offers, shares: _, concessions: _, sales: _, awaited: _ } =
-    db
+  State {
+    names,
+    quilts,
+    offers: public_offers,
+    shares: _,
+    concessions: _,
+    sales: _,
+    awaited: _,
+    payments: _,
+    paid_in,
+  } = db
+
   var mixed = copy other
   mixed.names = copy names
   mixed.quilts = copy quilts
   mixed.offers = copy public_offers
+  mixed.paid_in = copy paid_in
   mixed
 }
 
@@ -56,6 +68,7 @@ pub type UsersQuery =
   | past_offers
   | one_offer(id: Text)
   | earnings
+  | payments
 
 pub fn open_queries_tell_nothing(
   db: State,
@@ -95,6 +108,7 @@ pub fn users_queries_tell_nothing(
     :past_offers => agree(db, other, it => offers.past(user, it, now))
     :one_offer(id) => agree(db, other, it => offers.one(user, it, now, id))
     :earnings => agree(db, other, it => sales.earnings(user, it))
+    :payments => agree(db, other, it => ledger.payments(user, it))
   }
 }
 

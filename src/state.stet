@@ -8,6 +8,7 @@ import server/store
 import ../share/description { Description }
 import ../share/money { Amount, Price }
 import ./offer { Offer, OfferIndexes }
+import ./payment { Payment, PaymentIndexes }
 import ./roles { Role }
 import ./rules
 import ./settlement { Payout }
@@ -46,6 +47,12 @@ pub type State {
   // By quilt, the ids of the makers who have yet to agree to their shares. A quilt that was listed
   // before makers were asked has no row, so its shares count as agreed.
   pub awaited: store.Table<Text, Private<List<Text>>> = store.Table(),
+
+  // By id. A payment is in its quilt's books, but `access.find_payment` says who may see it.
+  pub payments: store.Table<Text, Private<Payment>, store.InMemory, PaymentIndexes> = store.Table(),
+
+  // By offer, what its buyer has paid. It's all that they may know of the payments.
+  pub paid_in: store.Table<Text, Amount> = store.Table(),
 }
 
 pub State is store.Tables
@@ -71,8 +78,17 @@ pub State is saved_state.Stored {
   // nothing is saved. `proved require` also shows that no mutation can break it.
   fn rules(before: State, after: State, edit tx: saved_state.Tx) {
     // A new table won't compile until it's listed here, so that it isn't left without a rule.
-    State { names: _, quilts: _, offers: _, shares: _, concessions: _, sales: _, awaited: _ } =
-      after
+    State {
+      names: _,
+      quilts: _,
+      offers: _,
+      shares: _,
+      concessions: _,
+      sales: _,
+      awaited: _,
+      payments: _,
+      paid_in: _,
+    } = after
 
     tx.guard_rule(
       "only a coordinator sets someone else's name",
@@ -207,6 +223,21 @@ pub State is saved_state.Stored {
       rules.sales_are_in_proportion(before, after, id => read_as(id)),
     )
     proved require kept_proportion
+
+    tx.guard_rule(
+      "a coordinator records a payment, and it's never edited or erased",
+      rules.payments_are_kept(before, after, tx, id => read_as(id)),
+    )
+
+    tx.guard_rule(
+      "what a buyer has paid is the total of their payments that stand",
+      rules.paid_in_adds_up(before, after, id => read_as(id)),
+    )
+
+    tx.guard_rule(
+      "a buyer pays for a sale that stands, and no more than its price",
+      rules.buyers_pay_within_price(before, after),
+    )
   }
 }
 
@@ -230,3 +261,5 @@ pub fn State.has_had_offer(self, quilt_id: Str) -> Bool {
 pub fn State.open_offer_count(self, buyer_id: Str, now: Moment) -> Int {
   @offers.all_with_key(it => it.buyer, buyer_id).values().count(offer => offer.is_open_at(now))
 }
+
+pub fn State.paid_for(self, offer_id: Str) -> Amount { @paid_in.get(offer_id) else 0 }

@@ -1,6 +1,7 @@
 // These tests break each rule in `State.rules` on purpose. The mutations never do, so nothing else
 // would notice if a rule were weakened or removed.
 import ./offer { Status, Terms }
+import ./payment { Entry, Transfer }
 import ./shares { Share }
 
 fn sample_state() -> State {
@@ -400,4 +401,49 @@ test "in a tie, an odd cent comes from the maker who is listed first" {
   tied = conceding(0.01, 119.99)
   expect broken_rule("cora", tied, db => sell(edit db, 399.99, 140.01)) is none
   expect broken_rule("cora", tied, db => sell(edit db, 400, 140)) == proportion
+}
+
+// ## Payments
+
+fn entry_by(user_id: Str) -> Entry { Entry { by: user_id, at: Moment.epoch(), words: "Why" } }
+
+fn record(edit db: State, id: Str, transfer: Transfer, by: Str = "cora") {
+  db.payments.put(id, Private("star", Payment { transfer, recorded: entry_by(by) }))
+}
+
+fn pay_in(edit db: State, amount: Price, by: Str = "cora") {
+  record(edit db, "in", :from_buyer("pats", amount), by)
+  db.paid_in.put("pats", amount)
+}
+
+fn having_received(amount: Price) -> State {
+  var db = sold()
+  pay_in(edit db, amount)
+  db
+}
+
+const keeping = "a coordinator records a payment, and it's never edited or erased"
+
+test "a coordinator records a payment, and it's never edited or erased" {
+  other = each("ann", "pat")
+  expect broken_rule("cora", sold(), db => pay_in(edit db, 200)) is none
+  expect broken_rule(other, sold(), db => pay_in(edit db, 200, other)) == keeping
+  expect broken_rule("cora", sold(), db => pay_in(edit db, 200, other)) == keeping
+  expect broken_rule("cora", sold(), deadline, db => pay_in(edit db, 200)) == keeping
+  expect broken_rule("cora", having_received(200), db => pay_in(edit db, 201)) == keeping
+  expect broken_rule("cora", having_received(200), db => db.payments.remove("in")) == keeping
+}
+
+test "what a buyer has paid is the total of their payments that stand" {
+  rule = "what a buyer has paid is the total of their payments that stand"
+  expect broken_rule("cora", sold(), db => db.paid_in.put("pats", 1)) == rule
+  expect broken_rule("cora", sold(), db => record(edit db, "in", :from_buyer("pats", 1))) == rule
+  expect broken_rule("cora", having_received(200), db => db.paid_in.remove("pats")) == rule
+}
+
+test "a buyer pays for a sale that stands, and no more than its price" {
+  rule = "a buyer pays for a sale that stands, and no more than its price"
+  expect broken_rule("cora", sold(), db => pay_in(edit db, 540)) is none
+  expect broken_rule("cora", sold(), db => pay_in(edit db, 540.01)) == rule
+  expect broken_rule("cora", covered(), db => pay_in(edit db, 1)) == rule
 }

@@ -1,0 +1,75 @@
+// The payments that have been recorded.
+import fields
+import server/backend { Staff, User }
+import ../share/money { Price, Usd }
+import ./access
+import ./account
+import ./offer { Terms }
+import ./payment { Entry, Payment }
+import ./state { State }
+
+pub data NamedEntry { by: Text, name: Text, at: Moment, words: Text }
+
+pub NamedEntry is fields.Fields
+
+pub fn NamedEntry.new(db: State, entry: Entry) -> NamedEntry {
+  NamedEntry { by: entry.by, name: account.name_of(db, entry.by), at: entry.at, words: entry.words }
+}
+
+// What one sale has of a payment.
+pub data Part { key offer_id: Text, title: Text, amount: Price }
+
+pub Part is fields.Fields
+
+pub data ListedPayment {
+  key id: Text,
+  person_id: Text,
+  person: Text,
+  amount: Usd,
+  parts: List<Part>,
+  recorded: NamedEntry,
+}
+
+pub ListedPayment is fields.Fields
+
+// The newest come first.
+export query payments(user: User, db: State) -> List<ListedPayment> {
+  listed(db, user, access.payment_ids(db, user))
+}
+
+export query of_sale(staff: Staff, db: State, offer_id: Text) -> List<ListedPayment> {
+  listed(db, User.of_staff(staff), db.payments.all_with_key(it => it.sale, offer_id).keys())
+}
+
+fn listed(db: State, user: User, ids: [Text]) -> List<ListedPayment> {
+  ids.reversed()
+    .filter_map(id => some(ListedPayment(db, id, try access.find_payment(db, user, id))))
+}
+
+fn ListedPayment.new(db: State, id: Str, payment: Payment) -> ListedPayment {
+  var parts = List<Part>()
+  person_id = match payment.transfer {
+    :from_buyer(offer_id, amount) => {
+      parts.push(Part(db, offer_id, amount))
+      terms_of(db, offer_id).buyer_id
+    }
+  }
+
+  ListedPayment {
+    id,
+    person_id,
+    person: account.name_of(db, person_id),
+    amount: payment.amount(),
+    parts,
+    recorded: NamedEntry(db, payment.recorded),
+  }
+}
+
+fn Part.new(db: State, offer_id: Str, amount: Price) -> Part {
+  quilt = access.quilt(db, terms_of(db, offer_id).quilt_id)
+  Part { offer_id, title: quilt.description.title, amount }
+}
+
+fn terms_of(db: State, offer_id: Str) -> Terms {
+  db.offers.get(offer_id)?.terms else panic("an offer is never removed")
+}
