@@ -183,6 +183,12 @@ pub fn Case.answers(self, db: State) -> List<Amount?> {
 
 // ## Sales and payments
 
+// Returns none if this offer never bought its quilt.
+pub fn Case.sale(self, db: State) -> Sale? {
+  sale = try @books.sale(db)
+  if sale.offer_id == @id { sale } else { none }
+}
+
 pub fn standing_sale(db: State, user: User, offer_id: Str) -> Case {
   sold = case(db, user, offer_id)
   if sold.offer.status is not :accepted { fail calls.invalid("That offer hasn't been accepted.") }
@@ -195,10 +201,11 @@ pub fn payment_ids(db: State, user: User) -> List<Text> {
   db.payments.all().keys()
 }
 
-// Returns none unless the user is a coordinator.
+// Returns none unless the user is a coordinator, or the maker who was paid.
 pub fn find_payment(db: State, user: User, id: Str) -> Payment? {
   stored = try db.payments.get(id)
   opened = try find_books(db, user, stored.owner)
   found = try stored.read(opened.reader)
-  if is_coordinator(user) { found } else { none }
+  is_hers = found.transfer is :to_maker(maker_id, _) and maker_id == user.id
+  if is_hers or is_coordinator(user) { found } else { none }
 }

@@ -9,6 +9,7 @@ import ./deciding { Answers }
 import ./listings { Listing, ShareLine }
 import ./offer { Status }
 import ./people { invited }
+import ./sales { LineState }
 import ./books
 import ./buying
 import ./offers
@@ -116,4 +117,14 @@ pub fn sell_new(
 // Has Cora record a payment from a sale's buyer, and returns its id.
 pub fn receive(team: Collective, offer_id: Str, amount: Price) -> Text {
   team.cora.send(Server.paying.from_buyer(offer_id, amount))
+}
+
+// Has Cora record one payment to a maker for these sales, and returns its id.
+pub fn pay(team: Collective, to: Maker, offer_ids: List<Text>) -> Text {
+  team.cora.send(Server.paying.to_maker(to.id, offer_ids))
+}
+
+// How the lines that someone sees in Sales stand, newest first.
+pub fn line_states(client: TestClient) -> List<LineState> {
+  client.send(Server.sales.earnings()).map(it => it.state)
 }

@@ -21,8 +21,12 @@ pub data Part { key offer_id: Text, title: Text, amount: Price }
 
 pub Part is fields.Fields
 
+pub type Direction = from_buyer | to_maker
+
+// `person` is that buyer or that maker.
 pub data ListedPayment {
   key id: Text,
+  direction: Direction,
   person_id: Text,
   person: Text,
   amount: Usd,
@@ -32,7 +36,7 @@ pub data ListedPayment {
 
 pub ListedPayment is fields.Fields
 
-// The newest come first.
+// A maker gets those to her, and a coordinator gets them all. The newest come first.
 export query payments(user: User, db: State) -> List<ListedPayment> {
   listed(db, user, access.payment_ids(db, user))
 }
@@ -48,15 +52,20 @@ fn listed(db: State, user: User, ids: [Text]) -> List<ListedPayment> {
 
 fn ListedPayment.new(db: State, id: Str, payment: Payment) -> ListedPayment {
   var parts = List<Part>()
-  person_id = match payment.transfer {
+  (direction, person_id) = match payment.transfer {
     :from_buyer(offer_id, amount) => {
       parts.push(Part(db, offer_id, amount))
-      terms_of(db, offer_id).buyer_id
+      (Direction.from_buyer, terms_of(db, offer_id).buyer_id)
+    }
+    :to_maker(maker_id, by_sale) => {
+      for offer_id, amount in by_sale { parts.push(Part(db, offer_id, amount)) }
+      (Direction.to_maker, maker_id)
     }
   }
 
   ListedPayment {
     id,
+    direction,
     person_id,
     person: account.name_of(db, person_id),
     amount: payment.amount(),

@@ -4,8 +4,11 @@ import server/backend { Staff, Tx, User }
 import server/private_rows { Private }
 import ../share/money { Price, dollars }
 import ./access
+import ./access { Case }
+import ./account
 import ./offer { Note }
 import ./payment { Entry, Payment }
+import ./sales
 import ./state { State }
 
 // Returns the new payment's id.
@@ -31,6 +34,44 @@ export mutation from_buyer(
   db.payments.insert(id, Private(terms.quilt_id, payment))
   db.paid_in.put(offer_id, paid + amount)
   id
+}
+
+// Pays her for just these sales, so one that has come due since isn't swept in. Returns the new
+// payment's id.
+export mutation to_maker(
+  staff: Staff,
+  edit db: State,
+  edit tx: Tx,
+  maker_id: Text,
+  offer_ids: List<Text>,
+  note: Note = "",
+) -> Text {
+  user = User.of_staff(staff)
+  first = offer_ids.first() else fail calls.invalid("Choose at least one quilt to pay for.")
+  quilt_id = access.case(db, user, first).offer.terms.quilt_id
+  var by_sale = Map<Text, Price>()
+  for offer_id in offer_ids {
+    by_sale[offer_id] = amount_due(db, access.case(db, user, offer_id), maker_id)
+  }
+
+  id = tx.new_id()
+  payment = Payment { transfer: :to_maker(maker_id, by_sale), recorded: entry(tx, note) }
+  db.payments.insert(id, Private(quilt_id, payment))
+  id
+}
+
+fn amount_due(db: State, sold: Case, maker_id: Str) -> Price {
+  sale = sold.sale(db) else fail calls.invalid("That offer hasn't been accepted.")
+  payout = sale.payouts.first_where(it => it.maker_id == maker_id)
+    else fail calls.invalid("That maker has no share of that sale.")
+  if sales.state_of(db, sold, payout) is not :due {
+    title = access.quilt(db, sold.offer.terms.quilt_id).description.title
+    fail calls.invalid(
+      "{account.name_of(db, maker_id)}'s share of {title} isn't due now, so nothing was recorded."
+    )
+  }
+
+  payout.amount
 }
 
 fn entry(tx: Tx, words: Note) -> Entry { Entry { by: tx.user_id, at: tx.now, words } }

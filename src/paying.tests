@@ -2,11 +2,14 @@ import tasks
 import server/scenarios { TestClient }
 import ../share/money { Amount }
 import ./account { joined }
-import ./helpers { collective, offer_from, receive, sell_new, sell_star }
+import ./helpers {
+  Maker, answer, as_shown, collective, line_states, offer_from, pay, receive, sell_new, sell_star,
+}
 import ./main { play }
-import ./people { invited }
+import ./people { id_of, invited }
 import ./buying
 import ./ledger
+import ./deciding
 
 with scenarios
 
@@ -74,7 +77,108 @@ test "a payment is listed under its own sale, with who recorded it, and a maker 
   })
 }
 
+// ## To the makers
+
+test "no line is due until the whole price is in" {
+  play(() => {
+    team = collective()
+    sale = sell_star(team, joined("Dot"))
+    _ = receive(team, sale, 200)
+    _ = receive(team, sale, 309.99)
+    expect line_states(team.cora) == [:awaiting_buyer, :awaiting_buyer, :awaiting_buyer]
+    expect pay(team, team.ann, [sale]) fails e
+      and e.message == "Ann's share of Evening Star isn't due now, so nothing was recorded."
+    _ = receive(team, sale, 0.01)
+    expect line_states(team.cora) == [:due, :due, :due]
+    expect team.cora.send(Server.sales.earnings()).map(it => it.final_share) == [270, 220, 20]
+  })
+}
+
+test "one payment covers several of a maker's lines, and only she and the coordinators see it" {
+  play(() => {
+    (team, gil) = (collective(), joined("Gil"))
+    star = sell_star(team, joined("Dot"))
+    geese = sell_new(team, gil, "Geese", [(team.ann, 450), (team.cy, 125.50)])
+    _ = receive(team, star, 510)
+    _ = receive(team, geese, 575.50)
+    _ = team.cora.send(Server.paying.to_maker(team.ann.id, [star, geese], "check 1041"))
+    [check] = team.ann.client.send(Server.ledger.payments()) else panic("she has one payment")
+    expect check.amount == 720 and check.recorded.words == "check 1041"
+    expect check.parts.map(it => "{it.title} {it.amount}")
+      == ["Evening Star 270.00", "Geese 450.00"]
+    expect line_states(team.ann.client) == [:paid, :paid]
+    expect line_states(team.cy.client) == [:due, :due]
+    expect team.cy.client.send(Server.ledger.payments()).is_empty()
+    expect team.cora.send(Server.ledger.of_sale(geese)).map(it => it.amount) == [720, 575.50]
+  })
+}
+
+test "if any chosen line isn't due nothing is recorded, and one that's chosen twice is paid once" {
+  play(() => {
+    (team, dot) = (collective(), joined("Dot"))
+    rival = offer_from("Gil", team.star, 500)
+    (star, unpaid) = (sell_star(team, dot), sell_new(team, dot, "Geese", [(team.ann, 100)]))
+    beas = sell_new(team, dot, "Cabin", [(team.bea, 50)])
+    _ = receive(team, star, 510)
+    _ = receive(team, beas, 50)
+    for other in [unpaid, beas, rival] {
+      expect pay(team, team.ann, [star, other]) fails e and e.kind is :invalid
+    }
+
+    expect pay(team, team.ann, []) fails e and e.message == "Choose at least one quilt to pay for."
+    expect team.ann.client.send(Server.paying.to_maker(team.ann.id, [star])) fails e
+      and e.kind is :forbidden
+    _ = pay(team, team.ann, [star, star])
+    expect pay(team, team.ann, [star]) fails e and e.kind is :invalid
+    expect team.ann.client.send(Server.ledger.payments()).map(it => it.amount) == [270]
+  })
+}
+
+test "a share of $0 is paid with no payment, and disabled people pay and are paid" {
+  play(() => {
+    team = collective()
+    sale = offer_from("Dot", team.star, 520)
+    answer(team.cy, sale, 80)
+    team.cora.send(Server.deciding.confirm(as_shown(team, sale)))
+    for name in ["Dot", "Bea"] {
+      team.cora.send(Server.people.set_disabled(id_of(team.cora, name), true))
+    }
+
+    expect line_states(team.cy.client) == [:awaiting_buyer]
+    _ = receive(team, sale, 520)
+    expect line_states(team.cora) == [:due, :due, :paid]
+    expect pay(team, team.cy, [sale]) fails e and e.kind is :invalid
+    for to in [copy team.ann, copy team.bea] { _ = pay(team, to, [sale]) }
+    expect team.cora.send(Server.ledger.payments()).map(it => it.amount) == [220, 300, 520]
+  })
+}
+
+test "a coordinator pays herself, and one payment may be more than any quilt costs" {
+  play(() => {
+    (team, dot) = (collective(), joined("Dot"))
+    herself = Maker { client: team.cora, id: id_of(team.cora, "admin") }
+    sold = ["Geese", "Cabin"].map(title => sell_new(team, dot, title, [(herself, 1_000_000)]))
+    for sale in sold { _ = receive(team, sale, 1_000_000) }
+    _ = pay(team, herself, sold)
+    expect team.cora.send(Server.ledger.payments())[0].amount == 2_000_000
+  })
+}
+
 // ## At the same moment
+
+test "of two coordinators who pay the same line at once, exactly one does" {
+  play(() => {
+    (team, (eve, _)) = (collective(), invited("Eve", :coordinator))
+    sale = sell_star(team, joined("Dot"))
+    _ = receive(team, sale, 510)
+    (paying, coordinators) = (Server.paying.to_maker(team.ann.id, [sale]), [copy team.cora, eve])
+    simulate(only: [], () => {
+      replies = tasks.map_index(2, i => coordinators[i].post_call(paying))
+      expect replies.map(reply => reply.status()).sorted() == [200, 400]
+      expect team.ann.client.send(Server.ledger.payments()).size == 1
+    })
+  })
+}
 
 test "of two payments that would together be too much, exactly one is recorded" {
   play(() => {

@@ -7,24 +7,40 @@ import ./offer { Note }
 // Which coordinator did something and when, with her note or her reason.
 pub data Entry { by: Text, at: Moment, words: Note }
 
-// A sale goes by its offer's id.
-pub type Transfer = | from_buyer(offer_id: Text, amount: Price)
+// A sale goes by its offer's id. A payment to a maker has her final share of each sale that it's
+// for.
+pub type Transfer =
+  | from_buyer(offer_id: Text, amount: Price)
+  | to_maker(maker_id: Text, by_sale: Map<Text, Price>)
 
 pub data Payment { transfer: Transfer, recorded: Entry }
 
 pub fn Payment.amount(self) -> Usd {
   match @transfer {
     :from_buyer(_, amount) => amount
+    :to_maker(_, by_sale) => by_sale.values().sum(amount => amount)
   }
 }
 
-pub data PaymentIndexes { sale: store.Index<Text> }
+// `paid_out` has each sale that a maker has been paid for, and `line` has it with her id.
+pub data PaymentIndexes {
+  sale: store.Index<Text>,
+  paid_out: store.Index<Text>,
+  line: store.Index<(Text, Text)>,
+}
 
 pub PaymentIndexes is store.Indexes<Text, Private<Payment>> {
   fn add_keys(edit self, _id: Text, stored: Private<Payment>) {
     payment = stored.read_for_index(@sale)
     match payment.transfer {
       :from_buyer(offer_id, _) => @sale.add(offer_id)
+      :to_maker(maker_id, by_sale) => {
+        for offer_id, _ in by_sale {
+          @sale.add(offer_id)
+          @paid_out.add(offer_id)
+          @line.add((offer_id, maker_id))
+        }
+      }
     }
   }
 }

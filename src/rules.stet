@@ -376,6 +376,7 @@ fn received(stored: Private<Payment>, reader: Reader) -> (Text, Int) {
   payment = stored.read(reader) else return ("", 0)
   match payment.transfer {
     :from_buyer(offer_id, amount) => (offer_id, amount.units)
+    :to_maker(_, _) => ("", 0)
   }
 }
 
@@ -384,6 +385,27 @@ pub fn buyers_pay_within_price(before: State, after: State) -> Bool {
     offer = after.offers.get(id) else return false
     offer.status is :accepted and (now else 0) <= offer.terms.amount
   })
+}
+
+pub fn makers_are_paid_what_is_due(before: State, after: State, open: fn(Str) -> Reader) -> Bool {
+  after.payments.all_changes(before.payments, (_, _, now) => {
+    payment = opened(now, open) else return true
+    :to_maker(maker_id, by_sale) = payment.transfer else return true
+    not by_sale.is_empty() and by_sale.all((offer_id, amount) => {
+      offer = after.offers.get(offer_id) else return false
+      is_payable(after, open(offer.terms.quilt_id), offer_id, Payout { maker_id, amount })
+        and after.payments.count_by(it => it.line, (offer_id, maker_id)) == 1
+    })
+  })
+}
+
+// Whether this is a payout of a sale that stands, and whose whole price is in.
+pub fn is_payable(db: State, reader: Reader, offer_id: Str, payout: Payout) -> Bool {
+  (some(offer), some(sale)) = (db.offers.get(offer_id), sale_in(db, reader)) else return false
+  sale.offer_id == offer_id
+    and offer.status is :accepted
+    and db.paid_in.get(offer_id) == offer.terms.amount
+    and sale.payouts.has(payout)
 }
 
 fn opened(row: Private<Payment>?, open: fn(Str) -> Reader) -> Payment? {

@@ -6,7 +6,15 @@ import ./access
 import ./access { Case }
 import ./account
 import ./rows
+import ./settlement { Payout }
 import ./state { State }
+
+pub type LineState = awaiting_buyer | due | paid
+
+pub fn state_of(db: State, sold: Case, payout: Payout) -> LineState {
+  if db.paid_for(sold.id) != sold.offer.terms.amount { return :awaiting_buyer }
+  if payout.amount == 0 or db.has_paid(sold.id, payout.maker_id) { :paid } else { :due }
+}
 
 // One maker's part of one sale.
 pub data Earning {
@@ -19,6 +27,7 @@ pub data Earning {
   share: Price,
   given_up: Usd,
   final_share: Amount,
+  state: LineState,
 }
 
 pub Earning is fields.Fields
@@ -82,6 +91,7 @@ fn earnings_from(db: State, case: Case) -> List<Earning> {
       share,
       given_up: share - payout.amount,
       final_share: payout.amount,
+      state: state_of(db, case, payout),
     })
   }
 

@@ -48,7 +48,7 @@ pub type State {
   // before makers were asked has no row, so its shares count as agreed.
   pub awaited: store.Table<Text, Private<List<Text>>> = store.Table(),
 
-  // By id. A payment is in its quilt's books, but `access.find_payment` says who may see it.
+  // By id. A payment is in its first quilt's books, but `access.find_payment` says who may see it.
   pub payments: store.Table<Text, Private<Payment>, store.InMemory, PaymentIndexes> = store.Table(),
 
   // By offer, what its buyer has paid. It's all that they may know of the payments.
@@ -238,6 +238,11 @@ pub State is saved_state.Stored {
       "a buyer pays for a sale that stands, and no more than its price",
       rules.buyers_pay_within_price(before, after),
     )
+
+    tx.guard_rule(
+      "a maker is paid once for a sale that's paid for, and exactly her final share",
+      rules.makers_are_paid_what_is_due(before, after, id => read_as(id)),
+    )
   }
 }
 
@@ -263,3 +268,7 @@ pub fn State.open_offer_count(self, buyer_id: Str, now: Moment) -> Int {
 }
 
 pub fn State.paid_for(self, offer_id: Str) -> Amount { @paid_in.get(offer_id) else 0 }
+
+pub fn State.has_paid(self, offer_id: Str, maker_id: Str) -> Bool {
+  @payments.count_by(it => it.line, (offer_id, maker_id)) > 0
+}

@@ -447,3 +447,30 @@ test "a buyer pays for a sale that stands, and no more than its price" {
   expect broken_rule("cora", sold(), db => pay_in(edit db, 540.01)) == rule
   expect broken_rule("cora", covered(), db => pay_in(edit db, 1)) == rule
 }
+
+fn pay_out(edit db: State, id: Str, maker_id: Str, amount: Price) {
+  var by_sale = Map<Text, Price>()
+  by_sale["pats"] = amount
+  record(edit db, id, :to_maker(maker_id, by_sale))
+}
+
+fn having_paid_ann() -> State {
+  var db = having_received(540)
+  pay_out(edit db, "out", "ann", 360)
+  db
+}
+
+test "a maker is paid once for a sale that's paid for, and exactly her final share" {
+  rule = "a maker is paid once for a sale that's paid for, and exactly her final share"
+  (all_in, short) = (having_received(540), having_received(539.99))
+  expect broken_rule("cora", having_paid_ann(), db => pay_out(edit db, "new", "bea", 180)) is none
+  expect broken_rule("cora", having_paid_ann(), db => pay_out(edit db, "new", "ann", 360)) == rule
+  expect broken_rule("cora", short, db => pay_out(edit db, "new", "bea", 180)) == rule
+  expect broken_rule("cora", all_in, db => pay_out(edit db, "new", "cy", 180)) == rule
+  expect broken_rule("cora", all_in, db => pay_out(edit db, "new", "bea", each(179.99, 200)))
+    == rule
+  expect broken_rule("cora", all_in, db => record(edit db, "new", :to_maker("bea", Map()))) == rule
+  expect broken_rule("cora", all_in, db => {
+    for id in ["one", "two"] { pay_out(edit db, id, "bea", 180) }
+  }) == rule
+}
