@@ -93,6 +93,8 @@ fn decide_offers(admin: TestClient, buyer: TestClient, piecer: Maker) {
   offer_id = buyer.send(Server.buying.make_offer(geese, 180))
   answer(piecer, offer_id, 30)
   admin.send(Server.deciding.confirm(Seen.of(Answers { offer_id, volunteered: [some(30)] })))
+  mistaken = admin.send(Server.paying.from_buyer(offer_id, 18))
+  admin.send(Server.paying.void(mistaken, "Mistyped"))
   _ = admin.send(Server.paying.from_buyer(offer_id, 180))
   _ = admin.send(Server.paying.to_maker(piecer.id, [offer_id]))
 }

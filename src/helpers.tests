@@ -8,6 +8,7 @@ import ./agreeing { OwnShare }
 import ./deciding { Answers }
 import ./listings { Listing, ShareLine }
 import ./offer { Status }
+import ./payment { Reason }
 import ./people { invited }
 import ./sales { LineState }
 import ./books
@@ -122,6 +123,10 @@ pub fn receive(team: Collective, offer_id: Str, amount: Price) -> Text {
 // Has Cora record one payment to a maker for these sales, and returns its id.
 pub fn pay(team: Collective, to: Maker, offer_ids: List<Text>) -> Text {
   team.cora.send(Server.paying.to_maker(to.id, offer_ids))
+}
+
+pub fn undo(team: Collective, payment_id: Str, reason: Reason = "A mistake") {
+  team.cora.send(Server.paying.void(payment_id, reason))
 }
 
 // How the lines that someone sees in Sales stand, newest first.

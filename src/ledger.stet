@@ -32,6 +32,7 @@ pub data ListedPayment {
   amount: Usd,
   parts: List<Part>,
   recorded: NamedEntry,
+  voided: NamedEntry?,
 }
 
 pub ListedPayment is fields.Fields
@@ -71,6 +72,7 @@ fn ListedPayment.new(db: State, id: Str, payment: Payment) -> ListedPayment {
     amount: payment.amount(),
     parts,
     recorded: NamedEntry(db, payment.recorded),
+    voided: payment.voided.map(entry => NamedEntry(db, entry)),
   }
 }
 

@@ -7,7 +7,7 @@ import ./access
 import ./access { Case }
 import ./account
 import ./offer { Note }
-import ./payment { Entry, Payment }
+import ./payment { Entry, Payment, Reason }
 import ./sales
 import ./state { State }
 
@@ -72,6 +72,23 @@ fn amount_due(db: State, sold: Case, maker_id: Str) -> Price {
   }
 
   payout.amount
+}
+
+export mutation void(staff: Staff, edit db: State, edit tx: Tx, id: Text, reason: Reason) {
+  stored = db.payments.get(id) else fail calls.not_found()
+  payment = access.find_payment(db, User.of_staff(staff), id) else fail calls.not_found()
+  if payment.voided is not none { fail calls.invalid("That payment has already been voided.") }
+  if payment.transfer is :from_buyer(offer_id, amount) {
+    if db.has_paid_out(offer_id) {
+      fail calls.invalid(
+        "A maker has been paid for that sale. Void the payments to its makers first."
+      )
+    }
+
+    db.paid_in.put(offer_id, db.paid_for(offer_id) - amount)
+  }
+
+  db.payments.put(id, Private(stored.owner, Payment { ..payment, voided: entry(tx, reason) }))
 }
 
 fn entry(tx: Tx, words: Note) -> Entry { Entry { by: tx.user_id, at: tx.now, words } }

@@ -1,9 +1,10 @@
 import tasks
-import server/scenarios { TestClient }
+import server/scenarios { TestClient, kill, start, wait }
 import ../share/money { Amount }
 import ./account { joined }
 import ./helpers {
   Maker, answer, as_shown, collective, line_states, offer_from, pay, receive, sell_new, sell_star,
+  undo,
 }
 import ./main { play }
 import ./people { id_of, invited }
@@ -164,7 +165,88 @@ test "a coordinator pays herself, and one payment may be more than any quilt cos
   })
 }
 
+// ## Putting things right
+
+test "a buyer's payment is only voided after the makers' are, and void ones stay on record" {
+  play(() => {
+    (team, dot, (eve, _)) = (collective(), joined("Dot"), invited("Eve", :coordinator))
+    sale = sell_star(team, dot)
+    _ = receive(team, sale, 200)
+    rest = receive(team, sale, 310)
+    anns = eve.send(Server.paying.to_maker(team.ann.id, [sale]))
+    expect undo(team, rest) fails e
+      and e.message == "A maker has been paid for that sale. Void the payments to its makers first."
+    wait(1h)
+    undo(team, anns, "check never sent")
+    expect line_states(team.ann.client) == [:due]
+    undo(team, rest, "bounced")
+    kill()
+    start([])
+
+    expect line_states(eve) == [:awaiting_buyer, :awaiting_buyer, :awaiting_buyer]
+    expect paid_by(dot) == [200]
+    all = eve.send(Server.ledger.payments())
+    expect all.map(it => it.amount) == [270, 310, 200]
+    expect all.map(it => it.voided.map(entry => "{entry.name}: {entry.words}") else "")
+      == ["Coordinator: check never sent", "Coordinator: bounced", ""]
+    expect all[0].recorded.name == "Eve"
+    expect all[0].voided is some(entry) and 1h <= entry.at - all[0].recorded.at < 61m
+    expect team.ann.client.send(Server.ledger.payments()) == [all[0]]
+  })
+}
+
+test "only a coordinator voids a payment, once, and its line can then be paid again" {
+  play(() => {
+    (team, dot) = (collective(), joined("Dot"))
+    sale = sell_star(team, dot)
+    mistaken = receive(team, sale, 200)
+    undo(team, mistaken)
+    _ = receive(team, sale, 510)
+    anns = pay(team, team.ann, [sale])
+    for client in [copy team.ann.client, copy dot] {
+      expect client.send(Server.paying.void(anns, "Mine")) fails e and e.kind is :forbidden
+    }
+
+    undo(team, anns)
+    _ = pay(team, team.ann, [sale])
+    for id in [mistaken, anns] {
+      expect undo(team, id) fails e and e.message == "That payment has already been voided."
+    }
+
+    expect paid_by(dot) == [510] and line_states(team.cora) == [:paid, :due, :due]
+  })
+}
+
+test "a share of $0 doesn't stop a buyer's payment from being voided, and then awaits them again" {
+  play(() => {
+    team = collective()
+    sale = offer_from("Dot", team.star, 520)
+    answer(team.cy, sale, 80)
+    team.cora.send(Server.deciding.confirm(as_shown(team, sale)))
+    undo(team, receive(team, sale, 520))
+    expect line_states(team.cy.client) == [:awaiting_buyer]
+  })
+}
+
 // ## At the same moment
+
+test "if a buyer's payment is voided as a maker is paid, only one of them happens" {
+  play(() => {
+    team = collective()
+    sale = sell_star(team, joined("Dot"))
+    dots = receive(team, sale, 510)
+    simulate(only: [], () => {
+      replies = tasks.map_index(2, i => match i {
+        0 => team.cora.post_call(Server.paying.to_maker(team.ann.id, [sale]))
+        else => team.cora.post_call(Server.paying.void(dots, "bounced"))
+      })
+
+      expect replies.map(reply => reply.status()).sorted() == [200, 400]
+      expect line_states(team.ann.client)
+        == [if replies[0].status() == 200 { :paid } else { :awaiting_buyer }]
+    })
+  })
+}
 
 test "of two coordinators who pay the same line at once, exactly one does" {
   play(() => {

@@ -4,6 +4,9 @@ import server/store
 import ../share/money { Price, Usd }
 import ./offer { Note }
 
+pub type Reason = Text
+  where not it.is_blank() and it.char_count() <= 500, "Give a reason, of up to 500 characters."
+
 // Which coordinator did something and when, with her note or her reason.
 pub data Entry { by: Text, at: Moment, words: Note }
 
@@ -13,7 +16,7 @@ pub type Transfer =
   | from_buyer(offer_id: Text, amount: Price)
   | to_maker(maker_id: Text, by_sale: Map<Text, Price>)
 
-pub data Payment { transfer: Transfer, recorded: Entry }
+pub data Payment { transfer: Transfer, recorded: Entry, voided: Entry? = none }
 
 pub fn Payment.amount(self) -> Usd {
   match @transfer {
@@ -22,7 +25,8 @@ pub fn Payment.amount(self) -> Usd {
   }
 }
 
-// `paid_out` has each sale that a maker has been paid for, and `line` has it with her id.
+// `paid_out` has each sale that a maker has been paid for, and `line` has it with her id. Those
+// two leave out void payments.
 pub data PaymentIndexes {
   sale: store.Index<Text>,
   paid_out: store.Index<Text>,
@@ -37,6 +41,7 @@ pub PaymentIndexes is store.Indexes<Text, Private<Payment>> {
       :to_maker(maker_id, by_sale) => {
         for offer_id, _ in by_sale {
           @sale.add(offer_id)
+          if payment.voided is not none { continue }
           @paid_out.add(offer_id)
           @line.add((offer_id, maker_id))
         }

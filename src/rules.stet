@@ -352,12 +352,24 @@ fn sale_in(db: State, reader: Reader) -> Sale? {
 pub fn payments_are_kept(before: State, after: State, tx: Tx, open: fn(Str) -> Reader) -> Bool {
   after.payments.all_changes(before.payments, (_, was, now) => {
     payment = opened(now, open) else return false
-    was is none and is_signed(payment.recorded, tx)
+    if was is none {
+      return payment.voided is none and is_signed(payment.recorded, tx)
+    }
+
+    // The one change that a payment can have is to be voided.
+    was?.owner == now?.owner
+      and opened(was, open) == Payment { ..payment, voided: none }
+      and payment.voided is some(entry)
+      and is_explained(entry, tx)
   })
 }
 
 fn is_signed(entry: Entry, tx: Tx) -> Bool {
   is_by_coordinator(tx) and entry.by == tx.user_id and entry.at == tx.now
+}
+
+fn is_explained(entry: Entry, tx: Tx) -> Bool {
+  is_signed(entry, tx) and not entry.words.is_blank()
 }
 
 pub fn paid_in_adds_up(before: State, after: State, open: readonly fn(Str) -> Reader) -> Bool {
@@ -375,8 +387,8 @@ pub fn paid_in_adds_up(before: State, after: State, open: readonly fn(Str) -> Re
 fn received(stored: Private<Payment>, reader: Reader) -> (Text, Int) {
   payment = stored.read(reader) else return ("", 0)
   match payment.transfer {
-    :from_buyer(offer_id, amount) => (offer_id, amount.units)
-    :to_maker(_, _) => ("", 0)
+    :from_buyer(offer_id, amount) if payment.voided is none => (offer_id, amount.units)
+    else => ("", 0)
   }
 }
 
@@ -391,6 +403,7 @@ pub fn makers_are_paid_what_is_due(before: State, after: State, open: fn(Str) ->
   after.payments.all_changes(before.payments, (_, _, now) => {
     payment = opened(now, open) else return true
     :to_maker(maker_id, by_sale) = payment.transfer else return true
+    if payment.voided is not none { return true }
     not by_sale.is_empty() and by_sale.all((offer_id, amount) => {
       offer = after.offers.get(offer_id) else return false
       is_payable(after, open(offer.terms.quilt_id), offer_id, Payout { maker_id, amount })
@@ -406,6 +419,12 @@ pub fn is_payable(db: State, reader: Reader, offer_id: Str, payout: Payout) -> B
     and offer.status is :accepted
     and db.paid_in.get(offer_id) == offer.terms.amount
     and sale.payouts.has(payout)
+}
+
+pub fn paid_out_stays_paid_in(before: State, after: State) -> Bool {
+  after.paid_in.all_changes(before.paid_in, (id, _, _) => {
+    after.payments.count_by(it => it.paid_out, id) == 0
+  })
 }
 
 fn opened(row: Private<Payment>?, open: fn(Str) -> Reader) -> Payment? {

@@ -243,6 +243,11 @@ pub State is saved_state.Stored {
       "a maker is paid once for a sale that's paid for, and exactly her final share",
       rules.makers_are_paid_what_is_due(before, after, id => read_as(id)),
     )
+
+    tx.guard_rule(
+      "a buyer's payment stands while a payment to a maker for that sale does",
+      rules.paid_out_stays_paid_in(before, after),
+    )
   }
 }
 
@@ -268,6 +273,10 @@ pub fn State.open_offer_count(self, buyer_id: Str, now: Moment) -> Int {
 }
 
 pub fn State.paid_for(self, offer_id: Str) -> Amount { @paid_in.get(offer_id) else 0 }
+
+pub fn State.has_paid_out(self, offer_id: Str) -> Bool {
+  @payments.count_by(it => it.paid_out, offer_id) > 0
+}
 
 pub fn State.has_paid(self, offer_id: Str, maker_id: Str) -> Bool {
   @payments.count_by(it => it.line, (offer_id, maker_id)) > 0

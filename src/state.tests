@@ -474,3 +474,38 @@ test "a maker is paid once for a sale that's paid for, and exactly her final sha
     for id in ["one", "two"] { pay_out(edit db, id, "bea", 180) }
   }) == rule
 }
+
+fn set_voided(edit db: State, id: Str, voided: Entry?) {
+  stored = db.payments.get(id) else panic("it was recorded")
+  payment = stored.read(read_as("star")) else panic("it's in this quilt's books")
+  db.payments.put(id, Private("star", Payment { ..payment, voided }))
+}
+
+test "a coordinator voids a payment for good, with a reason, and changes nothing else about it" {
+  (paid, coras) = (having_paid_ann(), entry_by("cora"))
+  expect broken_rule("cora", paid, db => set_voided(edit db, "out", coras)) is none
+  expect broken_rule(each("ann", "cora"), paid, db => set_voided(edit db, "out", entry_by("ann")))
+    == keeping
+  expect broken_rule("cora", paid, db => set_voided(edit db, "out", Entry { ..coras, words: " " }))
+    == keeping
+  expect broken_rule("cora", paid, db => {
+    pay_out(edit db, "out", "ann", 1)
+    set_voided(edit db, "out", coras)
+  }) == keeping
+
+  var voided = having_paid_ann()
+  set_voided(edit voided, "out", coras)
+  again: Entry? = each(none, some(Entry { ..coras, words: "Another reason" }))
+  expect broken_rule("cora", voided, db => set_voided(edit db, "out", again)) == keeping
+}
+
+fn refund(edit db: State) {
+  set_voided(edit db, "in", entry_by("cora"))
+  db.paid_in.put("pats", 0)
+}
+
+test "a buyer's payment stands while a payment to a maker for that sale does" {
+  expect broken_rule("cora", having_received(540), db => refund(edit db)) is none
+  expect broken_rule("cora", having_paid_ann(), db => refund(edit db))
+    == "a buyer's payment stands while a payment to a maker for that sale does"
+}
