@@ -9,7 +9,7 @@ import ./payment { Payment }
 import ./roles { Role }
 import ./rows
 import ./shares { Share, Shares }
-import ./state { Quilt, Sale, State }
+import ./state { CancelledSale, Quilt, Sale, State }
 
 pub fn is_coordinator(user: User) -> Bool { user.role >= Role.coordinator.rank() }
 
@@ -120,11 +120,6 @@ pub fn books_off_board(db: State, user: User) -> Map<Text, Books> {
 
 pub fn Books.offer_ids(self, db: State) -> List<Text> { db.offers_on(@reader.owner) }
 
-pub fn Books.sale(self, db: State) -> Sale? {
-  stored = try db.sales.get(@reader.owner)
-  stored.read(@reader)
-}
-
 // Whether its maker has yet to agree to this share.
 pub fn Books.awaits(self, db: State, share: Share) -> Bool {
   stored = db.awaited.get(@reader.owner) else return false
@@ -183,14 +178,22 @@ pub fn Case.answers(self, db: State) -> List<Amount?> {
 
 // ## Sales and payments
 
-// Returns none if this offer never bought its quilt.
+pub fn Case.cancelled_sale(self, db: State) -> CancelledSale? {
+  stored = try db.cancelled_sales.get(@id)
+  stored.read(@books.reader)
+}
+
+// This offer's own sale, even if that was cancelled and the quilt has been sold again.
 pub fn Case.sale(self, db: State) -> Sale? {
-  sale = try @books.sale(db)
+  if @offer.status is :cancelled { return @cancelled_sale(db)?.sale }
+  stored = try db.sales.get(@books.reader.owner)
+  sale = try stored.read(@books.reader)
   if sale.offer_id == @id { sale } else { none }
 }
 
 pub fn standing_sale(db: State, user: User, offer_id: Str) -> Case {
   sold = case(db, user, offer_id)
+  if sold.offer.status is :cancelled { fail calls.invalid("That sale has been cancelled.") }
   if sold.offer.status is not :accepted { fail calls.invalid("That offer hasn't been accepted.") }
   sold
 }

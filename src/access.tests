@@ -81,7 +81,8 @@ test "no request breaks a rule, or makes the server panic" (seed: request_search
   request_search.run(play, seed, set_up_users)
 }
 
-// Takes another quilt through a correction, a declined offer, a sale and its payments.
+// Takes another quilt through a correction, a declined offer, a cancelled sale and one that's paid
+// for.
 fn decide_offers(admin: TestClient, buyer: TestClient, piecer: Maker) {
   (first, corrected) =
     (listing("Geese", [pieced(piecer, 20)]), listing("Geese", [pieced(piecer, 200)]))
@@ -90,6 +91,9 @@ fn decide_offers(admin: TestClient, buyer: TestClient, piecer: Maker) {
   agree(piecer, geese)
   too_low = buyer.send(Server.buying.make_offer(geese, 20))
   admin.send(Server.deciding.decline(Seen.of(Answers { offer_id: too_low, volunteered: [none] })))
+  unpaid = buyer.send(Server.buying.make_offer(geese, 200))
+  admin.send(Server.deciding.confirm(Seen.of(Answers { offer_id: unpaid, volunteered: [none] })))
+  admin.send(Server.deciding.cancel_sale(unpaid, "Never paid"))
   offer_id = buyer.send(Server.buying.make_offer(geese, 180))
   answer(piecer, offer_id, 30)
   admin.send(Server.deciding.confirm(Seen.of(Answers { offer_id, volunteered: [some(30)] })))

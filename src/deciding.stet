@@ -1,17 +1,19 @@
-// What a coordinator decides: whether an offer is accepted, and whether a quilt is for sale at all.
+// What a coordinator decides: whether an offer is accepted, whether its sale stands, and whether a
+// quilt is for sale at all.
 import calls { Seen }
 import server/backend { Staff, Tx, User }
 import server/private_rows { Private }
 import ../share/money { Amount }
 import ./access
-import ./access { Case }
+import ./access { Books, Case }
 import ./agreeing
 import ./notices
 import ./offer { Note, Offer, Status }
+import ./payment { Entry, Reason }
 import ./rows
 import ./rules
 import ./shares
-import ./state { Quilt, Sale, State }
+import ./state { CancelledSale, Quilt, Sale, State }
 import ./tally
 
 // All that can change about an open offer: what each maker has volunteered, in the shares' order.
@@ -75,6 +77,28 @@ export mutation decline(
   notices.tell(edit tx, case.offer.terms.buyer_id, case.id, :offer_closed)
 }
 
+// This goes by the offer, so that a screen that's out of date can't cancel the quilt's next sale.
+export mutation cancel_sale(
+  staff: Staff,
+  edit db: State,
+  edit tx: Tx,
+  offer_id: Text,
+  reason: Reason,
+) {
+  sold = access.standing_sale(db, User.of_staff(staff), offer_id)
+  if db.paid_for(offer_id) > 0 or db.has_paid_out(offer_id) {
+    fail calls.invalid("That sale has payments. Void them before you cancel it.")
+  }
+
+  quilt_id = sold.offer.terms.quilt_id
+  sale = sold.sale(db) else panic("only a sale makes an offer accepted")
+  db.quilts.put(quilt_id, back_on_board(db, access.quilt(db, quilt_id), sold.books))
+  db.sales.remove(quilt_id)
+  record = CancelledSale { sale, cancelled: Entry(tx, reason) }
+  db.cancelled_sales.insert(offer_id, Private(quilt_id, record))
+  db.offers.put(offer_id, Offer { ..sold.offer, status: :cancelled })
+}
+
 export mutation take_down(_: Staff, edit db: State, edit tx: Tx, id: Text) {
   quilt = access.quilt_to_take_down(db, id)
   db.quilts.put(id, Quilt { ..quilt, availability: :taken_down })
@@ -85,9 +109,12 @@ export mutation put_back(staff: Staff, edit db: State, id: Text) {
   quilt = access.quilt(db, id)
   if quilt.availability is :sold { fail calls.invalid("That quilt has been sold.") }
   if quilt.availability is not :taken_down { return }
-  books = access.books(db, User.of_staff(staff), id)
+  db.quilts.put(id, back_on_board(db, quilt, access.books(db, User.of_staff(staff), id)))
+}
+
+fn back_on_board(db: State, quilt: Quilt, books: Books) -> Quilt {
   awaited = shares.makers_of(books.shares, share => books.awaits(db, share))
-  db.quilts.put(id, Quilt { ..quilt, availability: agreeing.availability(awaited) })
+  Quilt { ..quilt, availability: agreeing.availability(awaited) }
 }
 
 // Refuses if the offer has closed, or a maker has changed her answer, since the coordinator looked.

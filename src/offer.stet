@@ -6,8 +6,17 @@ pub const offer_lifetime = 168h
 
 pub type Note = Text where it.char_count() <= 500, "Keep it to 500 characters."
 
-// lapsing.stet saves `lapsed`, but it may run late, so ask `status_at` how an offer stands.
-pub type Status = open | lapsed | withdrawn | declined | accepted | sold_elsewhere | taken_down
+// lapsing.stet saves `lapsed`, but it may run late, so ask `status_at` how an offer stands. One
+// that's `cancelled` was accepted, and its sale then fell through.
+pub type Status =
+  | open
+  | lapsed
+  | withdrawn
+  | declined
+  | accepted
+  | sold_elsewhere
+  | taken_down
+  | cancelled
 
 // What the buyer offered, which never changes.
 pub data Terms {
@@ -58,4 +67,5 @@ pub table why_closed(status: Status) -> Str? {
   :accepted       => "That offer has already been accepted."
   :sold_elsewhere => "That quilt has been sold to someone else."
   :taken_down     => "That quilt has been taken down."
+  :cancelled      => "That sale has been cancelled."
 }

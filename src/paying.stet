@@ -30,7 +30,7 @@ export mutation from_buyer(
   }
 
   id = tx.new_id()
-  payment = Payment { transfer: :from_buyer(offer_id, amount), recorded: entry(tx, note) }
+  payment = Payment { transfer: :from_buyer(offer_id, amount), recorded: Entry(tx, note) }
   db.payments.insert(id, Private(terms.quilt_id, payment))
   db.paid_in.put(offer_id, paid + amount)
   id
@@ -55,7 +55,7 @@ export mutation to_maker(
   }
 
   id = tx.new_id()
-  payment = Payment { transfer: :to_maker(maker_id, by_sale), recorded: entry(tx, note) }
+  payment = Payment { transfer: :to_maker(maker_id, by_sale), recorded: Entry(tx, note) }
   db.payments.insert(id, Private(quilt_id, payment))
   id
 }
@@ -88,7 +88,5 @@ export mutation void(staff: Staff, edit db: State, edit tx: Tx, id: Text, reason
     db.paid_in.put(offer_id, db.paid_for(offer_id) - amount)
   }
 
-  db.payments.put(id, Private(stored.owner, Payment { ..payment, voided: entry(tx, reason) }))
+  db.payments.put(id, Private(stored.owner, Payment { ..payment, voided: Entry(tx, reason) }))
 }
-
-fn entry(tx: Tx, words: Note) -> Entry { Entry { by: tx.user_id, at: tx.now, words } }

@@ -1,4 +1,5 @@
 // A payment, as it's saved. The app only records it, and moves no money.
+import server/backend { Tx }
 import server/private_rows { Private }
 import server/store
 import ../share/money { Price, Usd }
@@ -9,6 +10,8 @@ pub type Reason = Text
 
 // Which coordinator did something and when, with her note or her reason.
 pub data Entry { by: Text, at: Moment, words: Note }
+
+pub fn Entry.new(tx: Tx, words: Note) -> Entry { Entry { by: tx.user_id, at: tx.now, words } }
 
 // A sale goes by its offer's id. A payment to a maker has her final share of each sale that it's
 // for.

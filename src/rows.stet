@@ -21,6 +21,18 @@ pub spec fn sale_of(db: State, quilt_id: Str) -> Sale? {
   stored.read(read_as(quilt_id))
 }
 
+// The sale that was made of this offer, whether it stands or was cancelled.
+pub spec fn sale_from(db: State, offer_id: Str) -> Sale? {
+  offer = try db.offers.row(offer_id)
+  if offer.status is :cancelled {
+    stored = try db.cancelled_sales.row(offer_id)
+    return stored.read(read_as(offer.terms.quilt_id))?.sale
+  }
+
+  sale = try sale_of(db, offer.terms.quilt_id)
+  if sale.offer_id == offer_id { sale } else { none }
+}
+
 pub spec fn concession(db: State, offer_id: Str, maker_id: Str) -> Amount? {
   offer = try db.offers.row(offer_id)
   stored = try db.concessions.row((offer_id, maker_id))

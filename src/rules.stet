@@ -11,7 +11,7 @@ import ./payment { Entry, Payment }
 import ./roles { Role }
 import ./settlement { Payout }
 import ./shares { Share, Shares }
-import ./state { Quilt, Sale, State }
+import ./state { CancelledSale, Quilt, Sale, State }
 
 fn is_by_coordinator(tx: Tx) -> Bool { tx.role >= Role.coordinator.rank() }
 
@@ -150,13 +150,21 @@ pub fn offers_close_once(before: State, after: State, tx: Tx) -> Bool {
     (some(earlier), some(offer)) = (was, now) else return true
     is_buyer = earlier.terms.buyer_id == tx.user_id
     may_close = if offer.status is :withdrawn { is_buyer } else { is_by_coordinator(tx) }
-    earlier == offer or (may_close and earlier.is_open_at(tx.now)) or is_lapse(earlier, offer)
+    earlier == offer
+      or (may_close and earlier.is_open_at(tx.now))
+      or is_lapse(earlier, offer)
+      or is_cancellation(earlier, offer)
   })
 }
 
 // `offers_lapse_on_time` says when this may happen.
 fn is_lapse(earlier: Offer, offer: Offer) -> Bool {
   earlier.status is :open and offer == Offer { ..earlier, status: :lapsed }
+}
+
+// `cancelled_sales_are_kept` says when this may happen.
+fn is_cancellation(earlier: Offer, offer: Offer) -> Bool {
+  earlier.status is :accepted and offer == Offer { ..earlier, status: :cancelled }
 }
 
 // The seven days are written out, so that a slip in `offer_lifetime` can't change the rule too.
@@ -225,9 +233,11 @@ fn is_within_share(db: State, reader: Reader, key: (Text, Text)) -> Bool {
 }
 
 // ## Sales
+// These are about a sale as it's made. `cancelled_sales_are_kept` says when one may be removed.
 
 pub fn sales_are_confirmed(before: State, after: State, tx: Tx, open: fn(Str) -> Reader) -> Bool {
-  after.sales.all_changes(before.sales, (id, was, _) => {
+  after.sales.all_changes(before.sales, (id, was, now) => {
+    if now is none { return true }
     was is none and is_by_coordinator(tx) and is_of_open_offer(before, after, tx, open(id))
   })
 }
@@ -243,8 +253,8 @@ pub fn is_of_open_offer(before: State, after: State, tx: Tx, reader: Reader) -> 
 }
 
 pub fn sold_quilts_were_for_sale(before: State, after: State) -> Bool {
-  after.sales.all_changes(before.sales, (id, _, _) => {
-    before.quilts.get(id)?.availability == some(:for_sale)
+  after.sales.all_changes(before.sales, (id, _, now) => {
+    now is none or before.quilts.get(id)?.availability == some(:for_sale)
   })
 }
 
@@ -257,8 +267,8 @@ pub fn buyers_are_enabled(before: State, after: State, tx: Tx) -> Bool {
 
 pub fn sales_are_recorded(before: State, after: State, open: fn(Str) -> Reader) -> Bool {
   quilts_agree = after.quilts.all_changes(before.quilts, (id, was, now) => {
-    (was?.availability == some(:sold)) == (now?.availability == some(:sold))
-      or (after.sales.has(id) and not before.sales.has(id))
+    (was_sold, is_sold) = (was?.availability == some(:sold), now?.availability == some(:sold))
+    was_sold == is_sold or (before.sales.has(id) == was_sold and after.sales.has(id) == is_sold)
   })
 
   quilts_agree and after.offers.all_changes(before.offers, (id, was, now) => {
@@ -270,7 +280,8 @@ pub fn sales_are_recorded(before: State, after: State, open: fn(Str) -> Reader) 
 }
 
 pub fn nobody_loses_more(before: State, after: State, open: fn(Str) -> Reader) -> Bool {
-  after.sales.all_changes(before.sales, (id, _, _) => {
+  after.sales.all_changes(before.sales, (id, _, now) => {
+    if now is none { return true }
     reader = open(id)
     sale_in(after, reader) is some(sale) and keeps_to_concessions(before, reader, sale)
   })
@@ -294,7 +305,8 @@ fn conceded(db: State, reader: Reader, offer_id: Str, maker_id: Str) -> Amount {
 }
 
 pub fn sales_add_up(before: State, after: State, open: fn(Str) -> Reader) -> Bool {
-  after.sales.all_changes(before.sales, (id, _, _) => {
+  after.sales.all_changes(before.sales, (id, _, now) => {
+    if now is none { return true }
     sale = sale_in(after, open(id)) else return false
     offer = after.offers.get(sale.offer_id) else return false
     sale.payouts.sum(payout => payout.amount) == offer.terms.amount
@@ -302,7 +314,8 @@ pub fn sales_add_up(before: State, after: State, open: fn(Str) -> Reader) -> Boo
 }
 
 pub fn sales_are_in_proportion(before: State, after: State, open: fn(Str) -> Reader) -> Bool {
-  after.sales.all_changes(before.sales, (id, _, _) => {
+  after.sales.all_changes(before.sales, (id, _, now) => {
+    if now is none { return true }
     reader = open(id)
     sale_in(after, reader) is some(sale) and follows_concessions(before, reader, sale)
   })
@@ -345,6 +358,47 @@ pub fn is_in_proportion(
 fn sale_in(db: State, reader: Reader) -> Sale? {
   stored = try db.sales.get(reader.owner)
   stored.read(reader)
+}
+
+// ## Cancelled sales
+
+// Removing a sale, recording it as cancelled and marking its offer only ever happen together.
+pub fn cancelled_sales_are_kept(
+  before: State,
+  after: State,
+  tx: Tx,
+  open: fn(Str) -> Reader,
+) -> Bool {
+  sales_agree = after.sales.all_changes(before.sales, (id, _, now) => {
+    now is not none or cancelled_offer(before, after, tx, open(id)) is not none
+  })
+
+  records_agree = after.cancelled_sales.all_changes(before.cancelled_sales, (id, was, now) => {
+    was is none
+      and now is some(stored)
+      and cancelled_offer(before, after, tx, open(stored.owner)) == id
+  })
+
+  sales_agree and records_agree and after.offers.all_changes(before.offers, (id, _, now) => {
+    offer = now else return true
+    offer.status is not :cancelled
+      or cancelled_offer(before, after, tx, open(offer.terms.quilt_id)) == id
+  })
+}
+
+// If this change cancels the quilt's sale as it should, returns the id of that sale's offer.
+pub fn cancelled_offer(before: State, after: State, tx: Tx, reader: Reader) -> Text? {
+  id = (try sale_in(before, reader)).offer_id
+  stored = try after.cancelled_sales.get(id)
+  CancelledSale { sale, cancelled } = try stored.read(reader)
+  is_right = sale_in(before, reader) == sale
+    and is_explained(cancelled, tx)
+    and not after.sales.has(reader.owner)
+    and after.offers.get(id)?.status == some(:cancelled)
+    and after.quilts.get(reader.owner)?.availability is some(:for_sale | :waiting)
+    and (after.paid_in.get(id) else 0) == 0
+    and after.payments.count_by(it => it.paid_out, id) == 0
+  if is_right { id } else { none }
 }
 
 // ## Payments

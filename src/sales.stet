@@ -9,9 +9,10 @@ import ./rows
 import ./settlement { Payout }
 import ./state { State }
 
-pub type LineState = awaiting_buyer | due | paid
+pub type LineState = awaiting_buyer | due | paid | cancelled
 
 pub fn state_of(db: State, sold: Case, payout: Payout) -> LineState {
+  if sold.offer.status is :cancelled { return :cancelled }
   if db.paid_for(sold.id) != sold.offer.terms.amount { return :awaiting_buyer }
   if payout.amount == 0 or db.has_paid(sold.id, payout.maker_id) { :paid } else { :due }
 }
@@ -37,9 +38,9 @@ spec fn Earning.is_true_to(self, db: State) -> Bool {
   opaque
 
   sold = db.offers.row(@offer_id) else return false
-  sale = rows.sale_of(db, sold.terms.quilt_id) else return false
+  sale = rows.sale_from(db, @offer_id) else return false
   listed = rows.shares_of(db, sold.terms.quilt_id) else return false
-  sold.status is :accepted
+  sold.status is :accepted | :cancelled
     and @sale_price == sold.terms.amount
     and @sold_at == sale.sold_at
     and @maker == (db.names.row(@maker_id) else "")
@@ -63,7 +64,7 @@ export query earnings(user: User, db: State) -> List<Earning> {
 
   var all = List<Earning>()
   for case in access.cases(db, user) {
-    if case.offer.status is :accepted { all.append(earnings_from(db, case)) }
+    if case.offer.status is :accepted | :cancelled { all.append(earnings_from(db, case)) }
   }
 
   all.retain(earning => earning.maker_id == user.id or access.is_coordinator(user))
@@ -71,12 +72,12 @@ export query earnings(user: User, db: State) -> List<Earning> {
 }
 
 fn earnings_from(db: State, case: Case) -> List<Earning> {
-  proved require case.is_from(db) and case.offer.status is :accepted
+  proved require case.is_from(db) and case.offer.status is :accepted | :cancelled
   claim if succeeds {
     every earning in result { earning.is_true_to(db) }
   }
 
-  sale = case.books.sale(db) else panic("only a sale makes an offer accepted")
+  sale = case.sale(db) else panic("only a sale makes an offer accepted")
   title = access.quilt(db, case.offer.terms.quilt_id).description.title
   var earned = List<Earning>()
   for i, payout in sale.payouts {

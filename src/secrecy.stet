@@ -26,6 +26,7 @@ fn with_secrets_of(db: State, other: State) -> State {
     concessions: _,
     sales: _,
     awaited: _,
+    cancelled_sales: _,
     payments: _,
     paid_in,
   } = db

@@ -8,7 +8,7 @@ import server/store
 import ../share/description { Description }
 import ../share/money { Amount, Price }
 import ./offer { Offer, OfferIndexes }
-import ./payment { Payment, PaymentIndexes }
+import ./payment { Entry, Payment, PaymentIndexes }
 import ./roles { Role }
 import ./rules
 import ./settlement { Payout }
@@ -31,6 +31,7 @@ pub data Quilt {
 }
 
 pub data Sale { offer_id: Text, sold_at: Moment, payouts: List<Payout> }
+pub data CancelledSale { sale: Sale, cancelled: Entry }
 
 pub type State {
   // By user id. Show these to others, and not email addresses.
@@ -47,6 +48,9 @@ pub type State {
   // By quilt, the ids of the makers who have yet to agree to their shares. A quilt that was listed
   // before makers were asked has no row, so its shares count as agreed.
   pub awaited: store.Table<Text, Private<List<Text>>> = store.Table(),
+
+  // By offer. Cancelling a sale moves it here, so `sales` has just the one that stands.
+  pub cancelled_sales: store.Table<Text, Private<CancelledSale>> = store.Table(),
 
   // By id. A payment is in its first quilt's books, but `access.find_payment` says who may see it.
   pub payments: store.Table<Text, Private<Payment>, store.InMemory, PaymentIndexes> = store.Table(),
@@ -86,6 +90,7 @@ pub State is saved_state.Stored {
       concessions: _,
       sales: _,
       awaited: _,
+      cancelled_sales: _,
       payments: _,
       paid_in: _,
     } = after
@@ -247,6 +252,11 @@ pub State is saved_state.Stored {
     tx.guard_rule(
       "a buyer's payment stands while a payment to a maker for that sale does",
       rules.paid_out_stays_paid_in(before, after),
+    )
+
+    tx.guard_rule(
+      "a coordinator cancels a sale that has no payments, and it stays on record",
+      rules.cancelled_sales_are_kept(before, after, tx, id => read_as(id)),
     )
   }
 }

@@ -294,7 +294,7 @@ test "a coordinator confirms a sale, once, of an open offer" {
   expect broken_rule("cora", covered(), db => sell(edit db, 360, 180)) is none
   expect broken_rule("ann", covered(), db => sell(edit db, 360, 180)) is not none
   expect broken_rule("cora", sold(), db => sell(edit db, 350, 190)) == rule
-  expect broken_rule("cora", sold(), db => db.sales.remove("star")) == rule
+  expect broken_rule("cora", sold(), db => db.sales.remove("star")) == cancelling
   expect broken_rule("cora", covered(), db => { db.sales = sold().sales }) == rule
 }
 
@@ -508,4 +508,62 @@ test "a buyer's payment stands while a payment to a maker for that sale does" {
   expect broken_rule("cora", having_received(540), db => refund(edit db)) is none
   expect broken_rule("cora", having_paid_ann(), db => refund(edit db))
     == "a buyer's payment stands while a payment to a maker for that sale does"
+}
+
+// ## Cancelled sales
+
+const cancelling = "a coordinator cancels a sale that has no payments, and it stays on record"
+
+fn record_cancelled(edit db: State, cancelled: Entry = entry_by("cora"), anns: Amount = 360) {
+  stored = sold().sales.get("star") else panic("it was sold")
+  var sale = copy stored.read(read_as("star")) else panic("a quilt owns its sale")
+  sale.payouts[0].amount = anns
+  db.cancelled_sales.put("pats", Private("star", CancelledSale { sale, cancelled }))
+}
+
+fn cancel(edit db: State) {
+  record_cancelled(edit db)
+  db.sales.remove("star")
+  set_availability(edit db, :for_sale)
+  close(edit db, :cancelled)
+}
+
+test "only a coordinator cancels a sale, and only while none of its payments stands" {
+  expect broken_rule("cora", sold(), db => cancel(edit db)) is none
+  expect broken_rule(each("ann", "pat"), sold(), db => cancel(edit db)) is not none
+  var paid = having_received(0.01)
+  expect broken_rule("cora", paid, db => cancel(edit db)) == cancelling
+  refund(edit paid)
+  expect broken_rule("cora", paid, db => cancel(edit db)) is none
+}
+
+test "a sale is cancelled whole, with its figures, who did it and why" {
+  slip = each(0..6)
+  expect broken_rule("cora", sold(), db => {
+    cancel(edit db)
+    match slip {
+      0 => record_cancelled(edit db, anns: 359)
+      1 => record_cancelled(edit db, entry_by("ann"))
+      2 => record_cancelled(edit db, Entry { ..entry_by("cora"), words: "" })
+      3 => db.cancelled_sales.remove("pats")
+      4 => set_availability(edit db, :taken_down)
+      else => close(edit db, :accepted)
+    }
+  }) == cancelling
+
+  expect broken_rule("cora", sold(), db => record_cancelled(edit db)) == cancelling
+  for before in [offered(), sold()] {
+    expect broken_rule("cora", before, db => close(edit db, :cancelled)) == cancelling
+  }
+}
+
+test "a sale is cancelled for good, and takes no payments" {
+  var gone = sold()
+  cancel(edit gone)
+  expect broken_rule("cora", gone, db => record_cancelled(edit db, anns: 359)) == cancelling
+  expect broken_rule("cora", gone, db => db.cancelled_sales.remove("pats")) == cancelling
+  expect broken_rule("cora", gone, db => sell(edit db, 360, 180))
+    == "an offer is closed once, by its buyer or a coordinator"
+  expect broken_rule("cora", gone, db => pay_in(edit db, 1))
+    == "a buyer pays for a sale that stands, and no more than its price"
 }

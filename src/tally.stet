@@ -7,6 +7,7 @@ import ./access
 import ./access { Case }
 import ./account
 import ./board { BoardQuilt }
+import ./ledger { NamedEntry }
 import ./offer { Status }
 import ./rows
 import ./settlement { Payout }
@@ -37,6 +38,7 @@ pub data Tally {
   lapses_at: Moment,
   status: Status,
   reply: Text,
+  cancelled: NamedEntry?,
   lines: List<Line>,
   gap: Usd,
   volunteered: Usd,
@@ -53,7 +55,7 @@ pub spec fn Tally.is_true_to(self, db: State, now: Moment) -> Bool {
   listed = rows.shares_of(db, saved.terms.quilt_id) else return false
   paid = match saved.status_at(now) {
     :open => rows.due(db, @id)
-    :accepted => rows.sale_of(db, saved.terms.quilt_id)?.payouts
+    :accepted | :cancelled => rows.sale_from(db, @id)?.payouts
     else => none
   }
 
@@ -93,7 +95,7 @@ pub fn Tally.new(db: State, user: User, case: Case, now: Moment) -> Tally {
   paid = payouts(db, case)
   shown = match status {
     :open => copy paid
-    :accepted => case.books.sale(db)?.payouts
+    :accepted | :cancelled => case.sale(db)?.payouts
     else => none
   }
 
@@ -108,6 +110,7 @@ pub fn Tally.new(db: State, user: User, case: Case, now: Moment) -> Tally {
     lapses_at: terms.lapses_at,
     status,
     reply: case.offer.reply,
+    cancelled: case.cancelled_sale(db).map(it => NamedEntry(db, it.cancelled)),
     gap: quilt.price - terms.amount,
     volunteered: lines.sum(line => line.volunteered else 0),
     is_covered: paid is not none,

@@ -10,6 +10,7 @@ table label(status: Status) -> Str {
   :accepted       => "Accepted"
   :sold_elsewhere => "Sold to someone else"
   :taken_down     => "Quilt taken down"
+  :cancelled      => "Sale cancelled"
 }
 
 pub view StatusBadge(status: Status) {
