@@ -97,6 +97,8 @@ export mutation cancel_sale(
   record = CancelledSale { sale, cancelled: Entry(tx, reason) }
   db.cancelled_sales.insert(offer_id, Private(quilt_id, record))
   db.offers.put(offer_id, Offer { ..sold.offer, status: :cancelled })
+  notices.tell(edit tx, sold.offer.terms.buyer_id, offer_id, :purchase_cancelled)
+  notices.tell_makers(db, edit tx, quilt_id, offer_id, :sale_cancelled)
 }
 
 export mutation take_down(_: Staff, edit db: State, edit tx: Tx, id: Text) {

@@ -6,7 +6,10 @@ import server/mail
 import server/members { Member }
 import ../share/money { dollars }
 import ./mail_settings { Mailer }
-import ./notices { News, Notice, Notices, ShareNews, ShareNotice, ShareNotices }
+import ./notices {
+  News, Notice, Notices, PaymentNews, PaymentNotice, PaymentNotices, ShareNews, ShareNotice,
+  ShareNotices,
+}
 import ./offer { Offer, Status }
 import ./roles { Role }
 import ./state { database }
@@ -31,7 +34,10 @@ fn send(mailer: Mailer, site_url: Href, job: jobs.Job<Notice>) {
   quilt = db.quilts.get(saved.terms.quilt_id) else panic("a quilt is never removed")
   if news is :answer_wanted | :decision_wanted and not saved.is_open_at(Clock.now()) { return }
 
-  link: Href = if news is :offer_closed {
+  // It's too late to announce a sale that was cancelled while this waited.
+  if news is :sale_made | :offer_closed and saved.status is :cancelled { return }
+
+  link: Href = if news is :offer_closed | :purchase_cancelled {
     "{site_url}/my-offers"
   } else {
     "{site_url}/offers/{offer_id}"
@@ -64,6 +70,19 @@ fn send_about_share(mailer: Mailer, site_url: Href, job: jobs.Job<ShareNotice>) 
   deliver(mailer, job.idempotency_key, maker, subject, words, link)
 }
 
+// Runs until the server stops.
+pub fn send_payment_notices() {
+  (mailer, site_url) = (mail_settings.mailer(), mail_settings.site_url()) catch _ { return }
+  PaymentNotices {}.run_calls(database, :one_peer, job => send_about_payment(mailer, site_url, job))
+}
+
+fn send_about_payment(mailer: Mailer, site_url: Href, job: jobs.Job<PaymentNotice>) {
+  maker = database.members().get(job.value.maker_id) else return
+  if maker.disabled { return }
+  (subject, words) = payment_wording(job.value.news)
+  deliver(mailer, job.idempotency_key, maker, subject, words, "{site_url}/payments")
+}
+
 fn deliver(mailer: Mailer, key: Str, recipient: Member, subject: Str, words: Str, link: Href) {
   address = smtp.Address.parse_international(recipient.name)
     else fail jobs.give_up(error.other("bad address"))
@@ -93,6 +112,14 @@ fn wording(news: News, saved: Offer, title: Str) -> (Text, Text) {
       ("{title} has sold", "{title} has sold for {amount}. Your final share is at this link.")
     :offer_closed =>
       ("Your offer on {title}", "You offered {amount} for {title}. {outcome(saved.status)}")
+    :sale_cancelled => (
+      "The sale of {title} was cancelled",
+      "A coordinator has cancelled the sale of {title}, and put it back on the board.",
+    )
+    :purchase_cancelled => (
+      "Your purchase of {title} was cancelled",
+      "The collective has cancelled the sale of {title} to you.",
+    )
   }
 }
 
@@ -105,6 +132,19 @@ fn share_wording(news: ShareNews, title: Str) -> (Text, Text) {
     :taken_off => (
       "You no longer have a share of {title}",
       "A coordinator has taken you off {title}. If that's a mistake, please tell her.",
+    )
+  }
+}
+
+fn payment_wording(news: PaymentNews) -> (Text, Text) {
+  match news {
+    :recorded => (
+      "A payment to you was recorded",
+      "A coordinator has recorded a payment to you. You can see it at this link.",
+    )
+    :voided => (
+      "A payment to you was voided",
+      "A coordinator has voided a payment to you. You can see why at this link.",
     )
   }
 }

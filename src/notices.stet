@@ -1,5 +1,5 @@
-// Decides who is emailed about an offer or a share. Each notice is saved with the change that
-// causes it, and notice_mail.stet sends it afterward.
+// Decides who is emailed about an offer, a share or a payment. Each notice is saved with the change
+// that causes it, and notice_mail.stet sends it afterward.
 import json { Json }
 import server/backend { Tx }
 import server/jobs
@@ -7,7 +7,15 @@ import server/private_rows
 import ./roles { Role }
 import ./state { State }
 
-pub type News = answer_wanted | decision_wanted | sale_made | offer_closed
+// The makers hear of a cancellation as `sale_cancelled`, and the buyer as `purchase_cancelled`.
+pub type News =
+  | answer_wanted
+  | decision_wanted
+  | sale_made
+  | offer_closed
+  | sale_cancelled
+  | purchase_cancelled
+
 pub data Notice { offer_id: Text, recipient_id: Text, news: News }
 
 pub Notice is Json { is_saved = true }
@@ -54,4 +62,24 @@ pub ShareNotices is jobs.Queue {
 
 pub fn tell_of_share(edit tx: Tx, maker_id: Str, quilt_id: Str, news: ShareNews) {
   ShareNotices {}.add(edit tx, maker_id, ShareNotice { quilt_id, maker_id, news })
+}
+
+// ## About a payment to a maker
+
+pub type PaymentNews = recorded | voided
+
+// This doesn't say which payment, so its mail can't quote an amount, a note or a reason.
+pub data PaymentNotice { maker_id: Text, news: PaymentNews }
+
+pub PaymentNotice is Json { is_saved = true }
+
+pub data PaymentNotices {}
+
+pub PaymentNotices is jobs.Queue {
+  name = "payment_notices"
+  Value = PaymentNotice
+}
+
+pub fn tell_of_payment(edit tx: Tx, maker_id: Str, news: PaymentNews) {
+  PaymentNotices {}.add(edit tx, maker_id, PaymentNotice { maker_id, news })
 }

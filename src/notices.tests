@@ -4,11 +4,13 @@ import ./account { joined }
 import ./agreeing { set_shares, with_anns }
 import ./helpers {
   agree, just_listed, listing, pieced, answer, as_shown, collective, maker, offer_from, on_board,
+  pay, receive, sell_new, sell_star, undo,
 }
 import ./main { play }
 import ./buying
 import ./deciding
 import ./offers
+import ./paying
 import ./listings { ShareLine }
 import ./people { id_of, invited }
 
@@ -256,5 +258,69 @@ test "a maker who is taken off a quilt is mailed, and one who takes her place is
     ]
     expect mail_to("di", since) == [agreement_wanted("Evening Star")]
     expect since.outgoing_calls("MAIL").size == 2
+  })
+}
+
+// ## After a sale
+
+test "only the maker is mailed of a payment, once when it's recorded and once when it's voided" {
+  play(() => {
+    (team, dot) = (collective(), joined("dot"))
+    (star, geese) = (sell_star(team, dot), sell_new(team, dot, "Geese", [(team.ann, 450.17)]))
+    team.cora.send(Server.people.set_disabled(team.bea.id, true))
+    wait(1m)
+    since = checkpoint()
+    undo(team, receive(team, star, 200))
+    _ = receive(team, star, 510)
+    _ = receive(team, geese, 450.17)
+    undo(team, pay(team, team.bea, [star]))
+    anns = team.cora.send(Server.paying.to_maker(team.ann.id, [star, geese], "check 1041"))
+    recorded = mail(
+      "A payment to you was recorded",
+      "A coordinator has recorded a payment to you. You can see it at this link.",
+      "/payments",
+    )
+    expect mail_to("ann", since) == [recorded]
+
+    undo(team, anns, "check never sent")
+    voided = mail(
+      "A payment to you was voided",
+      "A coordinator has voided a payment to you. You can see why at this link.",
+      "/payments",
+    )
+    expect mail_to("ann", since) == [recorded, voided]
+    expect since.outgoing_calls("MAIL").size == 2
+    for secret in ["720.17", "check 1041", "check never sent"] {
+      expect since.places_reached(secret) == []
+    }
+  })
+}
+
+test "the buyer and the makers are mailed of a cancellation, and no longer that the quilt has sold" {
+  is_held_up = each(true, false)
+  play(() => {
+    (team, dot) = (collective(), joined("dot"))
+    if is_held_up { set_peer("smtp", :down) }
+    sale = sell_star(team, dot)
+    wait(1m)
+    since = checkpoint()
+    team.cora.send(Server.deciding.cancel_sale(sale, "Her check bounced"))
+    set_peer("smtp", :ok)
+    wait(1h)
+    expect mail_to("dot", since) == [
+      mail(
+        "Your purchase of Evening Star was cancelled",
+        "The collective has cancelled the sale of Evening Star to you.",
+        "/my-offers",
+      ),
+    ]
+    cancelled = mail(
+      "The sale of Evening Star was cancelled",
+      "A coordinator has cancelled the sale of Evening Star, and put it back on the board.",
+      "/offers/{sale}",
+    )
+    for name in ["ann", "bea", "cy"] { expect mail_to(name, since) == [cancelled] }
+    expect since.outgoing_calls("MAIL").size == 4
+    expect since.places_reached("Her check bounced") == []
   })
 }

@@ -6,6 +6,7 @@ import ../share/money { Price, dollars }
 import ./access
 import ./access { Case }
 import ./account
+import ./notices
 import ./offer { Note }
 import ./payment { Entry, Payment, Reason }
 import ./sales
@@ -57,6 +58,7 @@ export mutation to_maker(
   id = tx.new_id()
   payment = Payment { transfer: :to_maker(maker_id, by_sale), recorded: Entry(tx, note) }
   db.payments.insert(id, Private(quilt_id, payment))
+  notices.tell_of_payment(edit tx, maker_id, :recorded)
   id
 }
 
@@ -78,14 +80,12 @@ export mutation void(staff: Staff, edit db: State, edit tx: Tx, id: Text, reason
   stored = db.payments.get(id) else fail calls.not_found()
   payment = access.find_payment(db, User.of_staff(staff), id) else fail calls.not_found()
   if payment.voided is not none { fail calls.invalid("That payment has already been voided.") }
-  if payment.transfer is :from_buyer(offer_id, amount) {
-    if db.has_paid_out(offer_id) {
-      fail calls.invalid(
-        "A maker has been paid for that sale. Void the payments to its makers first."
-      )
-    }
-
-    db.paid_in.put(offer_id, db.paid_for(offer_id) - amount)
+  match payment.transfer {
+    :from_buyer(offer_id, _) if db.has_paid_out(offer_id) => fail calls.invalid(
+      "A maker has been paid for that sale. Void the payments to its makers first."
+    )
+    :from_buyer(offer_id, amount) => db.paid_in.put(offer_id, db.paid_for(offer_id) - amount)
+    :to_maker(maker_id, _) => notices.tell_of_payment(edit tx, maker_id, :voided)
   }
 
   db.payments.put(id, Private(stored.owner, Payment { ..payment, voided: Entry(tx, reason) }))

@@ -50,6 +50,7 @@ pub fn add(edit router: backend.Router) {
   router.background(() => account_mail.send_links(database))
   router.background(() => notice_mail.send_notices())
   router.background(() => notice_mail.send_share_notices())
+  router.background(() => notice_mail.send_payment_notices())
   router.background(() => lapsing.save_lapses())
 }
 
