@@ -2,10 +2,13 @@ import calls { Edit }
 import test_tabs { css, open_tab }
 import server/scenarios { anonymous, becomes_true, kill, move_clock, start, wait }
 import ./account { join_by_form, joined, sign_in_by_form }
-import ./helpers { answer, as_shown, collective, listing, on_board, pieced, statuses }
+import ./helpers {
+  answer, as_shown, collective, listing, on_board, pieced, sell_star, statuses, undo,
+}
 import ./main { play }
 import ./listings
 import ./deciding
+import ./paying
 
 with scenarios
 
@@ -186,5 +189,25 @@ test "an offer on one quilt doesn't stand in the way of one on another" with tes
     tab.type("Your offer", "150")
     tab.click("Send offer")
     expect statuses(pat) == [:open, :open]
+  })
+}
+
+test "a buyer sees what she has paid and still owes, or that her sale was cancelled, and not why"
+    with scenarios, test_tabs {
+  play(() => {
+    (team, dot) = (collective(), joined("Dot"))
+    sale = sell_star(team, dot)
+    tab = dot.open_tab("/my-offers")
+    expect tab.texts(css(".stats dd")) == ["$0", "$510"]
+    deposit = team.cora.send(Server.paying.from_buyer(sale, 200, "A private note"))
+    wait(5s)
+    expect tab.texts(css(".stats dt")) == ["You've paid", "You still owe"]
+    expect tab.texts(css(".stats dd")) == ["$200", "$310"]
+
+    undo(team, deposit, "A private reason")
+    team.cora.send(Server.deciding.cancel_sale(sale, "A private matter"))
+    wait(5s)
+    expect tab.is_visible("Sale cancelled") and tab.count(css(".stats")) == 0
+    expect not tab.received_text().contains("A private")
   })
 }

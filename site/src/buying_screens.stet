@@ -80,6 +80,13 @@ view OwnOfferDetails(own: OwnOffer) {
     <p class="alert success">
       "It's yours! The coordinator will email you about payment and delivery."
     </p>
+    <dl class="stats">
+      <div><dt>"You've paid"</dt><dd>{dollars(own.paid)}</dd></div>
+      <div><dt>"You still owe"</dt><dd>{dollars(own.amount - own.paid)}</dd></div>
+    </dl>
+  }
+  if own.status is :cancelled {
+    <p class="alert">"This sale was cancelled, so you owe nothing for it."</p>
   }
   if own.status is :open {
     <div class="row">

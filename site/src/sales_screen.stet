@@ -8,7 +8,7 @@ import extra/data_table { DataTable }
 import ../../share/money { dollars, dollars_and_cents }
 import ../../src/account
 import ../../src/people
-import ../../src/sales { Earning }
+import ../../src/sales { Earning, LineState }
 import ./layout { Shell }
 
 view SalesScreen() at "/sales" in Shell {
@@ -58,6 +58,7 @@ view Earnings(rows: List<Earning>, shows_makers: Bool) {
     data_table.column("share", "Listed share"),
     data_table.column("given_up", "Given up"),
     data_table.column("final_share", "Final share"),
+    data_table.column("state", "State", filter: true),
   ]
   live table = data_table.table(rows, row => "{row.offer_id} {row.maker_id}", @columns)
 
@@ -77,6 +78,7 @@ view Earnings(rows: List<Earning>, shows_makers: Bool) {
           "sale_price" => "{dollars_and_cents(row.sale_price)}"
           "share" => "{dollars_and_cents(row.share)}"
           "given_up" => "{dollars_and_cents(row.given_up)}"
+          "state" => <StateBadge state={row.state}/>
           else => <strong>{dollars_and_cents(row.final_share)}</strong>
         }
       }
@@ -84,13 +86,37 @@ view Earnings(rows: List<Earning>, shows_makers: Bool) {
   </div>
 }
 
+table label(state: LineState) -> Str {
+  :awaiting_buyer => "Awaiting buyer"
+  :due            => "Due"
+  :paid           => "Paid"
+  :cancelled      => "Cancelled"
+}
+
+view StateBadge(state: LineState) {
+  <span
+    class="badge"
+    class.warning={state is :due}
+    class.success={state is :paid}
+    class.danger={state is :cancelled}
+  >
+    {label(state)}
+  </span>
+}
+
 view Totals(rows: List<Earning>) {
+  live counted = rows.filter(row => row.state is not :cancelled)
+
   <div class="card">
     <dl class="stats">
-      <div><dt>"Quilts sold"</dt><dd>{Set.of(rows.map(row => row.offer_id)).size}</dd></div>
-      <div><dt>"Listed shares"</dt><dd>{dollars(rows.sum(row => row.share))}</dd></div>
-      <div><dt>"Given up"</dt><dd>{dollars(rows.sum(row => row.given_up))}</dd></div>
-      <div><dt>"Final shares"</dt><dd>{dollars(rows.sum(row => row.final_share))}</dd></div>
+      <div><dt>"Quilts sold"</dt><dd>{Set.of(@counted.map(row => row.offer_id)).size}</dd></div>
+      <div><dt>"Listed shares"</dt><dd>{dollars(@counted.sum(row => row.share))}</dd></div>
+      <div><dt>"Given up"</dt><dd>{dollars(@counted.sum(row => row.given_up))}</dd></div>
+      <div><dt>"Final shares"</dt><dd>{dollars(@counted.sum(row => row.final_share))}</dd></div>
+      for state in LineState.all if state is not :cancelled key state {
+        total = rows.filter(row => row.state == state).sum(row => row.final_share)
+        <div><dt>{label(state)}</dt><dd>{dollars(total)}</dd></div>
+      }
     </dl>
   </div>
 }
@@ -98,7 +124,7 @@ view Totals(rows: List<Earning>) {
 fn spreadsheet(rows: [Earning]) -> Text {
   var sheet = csv.Writer.for_people(',', [:words, :words])
   sheet.write_row([
-    "Quilt", "Maker", "Sold", "Sale price", "Listed share", "Given up", "Final share",
+    "Quilt", "Maker", "Sold", "Sale price", "Listed share", "Given up", "Final share", "State",
   ])
   for row in rows {
     day = locale.local_date(row.sold_at) else time.date(row.sold_at)
@@ -110,6 +136,7 @@ fn spreadsheet(rows: [Earning]) -> Text {
       "{row.share}",
       "{row.given_up}",
       "{row.final_share}",
+      label(row.state),
     ])
   }
 
