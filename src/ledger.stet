@@ -19,8 +19,6 @@ pub fn NamedEntry.new(db: State, entry: Entry) -> NamedEntry {
 // What one sale has of a payment.
 pub data Part { key offer_id: Text, title: Text, amount: Price }
 
-pub Part is fields.Fields
-
 pub type Direction = from_buyer | to_maker
 
 // `person` is that buyer or that maker.
@@ -34,8 +32,6 @@ pub data ListedPayment {
   recorded: NamedEntry,
   voided: NamedEntry?,
 }
-
-pub ListedPayment is fields.Fields
 
 // A maker gets those to her, and a coordinator gets them all. The newest come first.
 export query payments(user: User, db: State) -> List<ListedPayment> {

@@ -68,21 +68,27 @@ export query open_offer_count(_: Staff, db: State, now: Now, id: Text) -> Int {
 
 pub data Maker { key id: Text, name: Text }
 
-// Everyone who can be given a share. Two who have the same name are told apart by their addresses.
+// Everyone who can be given a share.
 export query makers(staff: Staff) -> List<Maker> {
   eligible = list(staff).filter(person => person.role is not :buyer)
-  keys = eligible.map(person => as_read(person.name))
-  var named = List<Maker>()
-  for i, person in eligible {
-    // A name that has an address in it could pass for someone else's name and address.
-    is_unclear = keys.count(key => key == keys[i]) > 1 or person.name.has('@')
-    named.push(Maker {
-      id: person.id,
-      name: if is_unclear { "{person.name} ({person.email})" } else { person.name },
-    })
-  }
+  told_apart(eligible)
+    .map((id, name) => Maker { id, name })
+    .sorted_by(maker => maker.name.lower_ascii())
+}
 
-  named.sorted_by(maker => maker.name.lower_ascii())
+// By id, for the lists of who has paid and been paid.
+export query clear_names(staff: Staff) -> Map<Text, Text> { told_apart(list(staff)) }
+
+// Their names, by id. Two who have the same name are told apart by their addresses.
+fn told_apart(everyone: [Person]) -> Map<Text, Text> {
+  var counts = Map<Text, Int>()
+  for person in everyone { counts.get_or_insert(as_read(person.name), 0) += 1 }
+
+  Map.of(everyone, person => {
+    // A name that has an address in it could pass for someone else's name and address.
+    is_unclear = counts.get(as_read(person.name)) != 1 or person.name.has('@')
+    (person.id, if is_unclear { "{person.name} ({person.email})" } else { person.name })
+  })
 }
 
 // Someone who reads a name takes no notice of its case or its spacing.

@@ -9,6 +9,7 @@ import ./layout { Frame, Layout }
 import ./listing_screens
 import ./offer_screen
 import ./offers_screen
+import ./payments_screen
 import ./people_screen
 import ./quilt_screen
 import ./reset_screens

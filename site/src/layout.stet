@@ -57,6 +57,9 @@ pub view Frame(me: Me?, children: view()) {
             <a href="/sales" aria-current={if @section == "sales" { "page" }}>
               <Icon name={icons.hand_coins}/>"Sales"
             </a>
+            <a href="/payments" aria-current={if @section == "payments" { "page" }}>
+              <Icon name={icons.banknote}/>"Payments"
+            </a>
           }
           if person.role is :coordinator {
             <a href="/people" aria-current={if @section == "people" { "page" }}>

@@ -1,0 +1,159 @@
+// A list of payments, which can be downloaded, and from which a coordinator voids one.
+import browser
+import csv
+import fields
+import icons { Icon }
+import locale
+import time
+import extra/data_table { DataTable }
+import ../../share/money { Usd, dollars, dollars_and_cents }
+import ../../src/ledger { Direction, ListedPayment, NamedEntry }
+import ../../src/paying
+import ./reason_dialog { ReasonDialog }
+
+data Row {
+  id: Text,
+  direction: Direction,
+  person: Text,
+  quilts: Text,
+  amount: Usd,
+  recorded: NamedEntry,
+  voided: NamedEntry?,
+}
+
+Row is fields.Fields
+
+fn Row.new(payment: ListedPayment, names: Map<Text, Text>) -> Row {
+  ListedPayment { id, direction, person_id, person, amount, parts, recorded, voided } = payment
+  quilts = parts.map(part => if parts.size == 1 {
+    part.title
+  } else {
+    "{part.title} ({dollars(part.amount)})"
+  })
+
+  Row {
+    id,
+    direction,
+    person: names.get(person_id) else person,
+    quilts: quilts.join(", "),
+    amount,
+    recorded: renamed(recorded, names),
+    voided: voided.map(entry => renamed(entry, names)),
+  }
+}
+
+fn renamed(entry: NamedEntry, names: Map<Text, Text>) -> NamedEntry {
+  NamedEntry { ..entry, name: names.get(entry.by) else entry.name }
+}
+
+fn Row.in_words(self) -> Text {
+  "{dollars(@amount)} {if @direction is :from_buyer { "from" } else { "to" }} {@person}"
+}
+
+// A coordinator has `names`, which tell two people apart.
+pub view PaymentTable(payments: List<ListedPayment>, names: Map<Text, Text>, may_void: Bool) {
+  live columns = [
+    data_table.column("person", "From or to"),
+    data_table.column("quilts", "For", cell_class: "wrap"),
+    data_table.column("recorded.at", "Recorded", also_shows: ["recorded.name"]),
+    data_table.column("recorded.words", "Note", cell_class: "wrap", also_shows: ["voided.words"]),
+    data_table.column("amount", "Amount"),
+    data_table.actions_column("Void", width: 72),
+  ]
+  live rows = payments.map(payment => Row(payment, names))
+  live table = data_table.table(@rows, row => row.id, @columns)
+  var voiding: Row? = none
+
+  <DataTable table={@table} label="Payments">
+    view buttons() {
+      <button
+        on.click={Files.download(File([spreadsheet(@table.matching_rows())], "payments.csv"))}
+      >
+        <Icon name={icons.download}/>"Download"
+      </button>
+    }
+    view cell(row, field) {
+      match field {
+        "person" => "{if row.direction is :from_buyer { "From" } else { "To" }} {row.person}"
+        "quilts" => "{row.quilts}"
+        "recorded.at" => <div>
+          <div>{locale.date_time(row.recorded.at)}</div>
+          <small class="muted">"by {row.recorded.name}"</small>
+        </div>
+        "recorded.words" => <NoteCell row={row}/>
+        "amount" => if row.voided is none {
+          <strong>{dollars_and_cents(row.amount)}</strong>
+        } else {
+          <del class="muted">{dollars_and_cents(row.amount)}</del>
+        }
+        else => if row.voided is not none {
+          <span class="badge danger">"Void"</span>
+        } else if may_void {
+          <button class="ghost small" aria-label="Void {row.in_words()}" on.click={@voiding = row}>
+            "Void…"
+          </button>
+        }
+      }
+    }
+  </DataTable>
+  if @voiding is some(row) {
+    <ReasonDialog
+      key={row.id}
+      question="Void the payment of {row.in_words()}?"
+      detail="It will stay listed, and count for nothing. This can't be undone. {who_reads_why(row.direction)}"
+      accept="Void it"
+      on.accept={await Server.paying.void(row.id, value)}
+      on.close={@voiding = none}
+    />
+  }
+}
+
+table who_reads_why(direction: Direction) -> Str {
+  :from_buyer => "Only coordinators can read the reason."
+  :to_maker   => "She can read the reason."
+}
+
+view NoteCell(row: Row) {
+  <div class="prose">
+    <div>{row.recorded.words}</div>
+    if row.voided is some(voided) {
+      <small class="danger">
+        "Voided by {voided.name} on {locale.date_time(voided.at)}: {voided.words}"
+      </small>
+    }
+  </div>
+}
+
+// Received and Paid out leave out what's void, so that they can be added up.
+fn spreadsheet(rows: [Row]) -> Text {
+  var sheet = csv.Writer.for_people(',', [
+    :general, :words, :words, :words, :general, :general, :general, :words, :words, :general,
+    :words, :words,
+  ])
+  sheet.write_row([
+    "Recorded", "Kind", "From or to", "For", "Amount", "Received", "Paid out", "Recorded by",
+    "Note", "Voided", "Voided by", "Reason",
+  ])
+  for row in rows {
+    is_received = row.direction is :from_buyer
+    counted: Text = if row.voided is none { "{row.amount}" } else { "" }
+    sheet.write_row([
+      day_of(row.recorded),
+      if is_received { "From a buyer" } else { "To a maker" },
+      row.person,
+      row.quilts,
+      "{row.amount}",
+      if is_received { counted } else { "" },
+      if is_received { "" } else { counted },
+      row.recorded.name,
+      row.recorded.words,
+      row.voided.map(day_of) else "",
+      row.voided?.name else "",
+      row.voided?.words else "",
+    ])
+  }
+
+  "\u{feff}{sheet.take_text()}"  // Without that mark, Excel garbles accents.
+}
+
+fn day_of(entry: NamedEntry) -> Text { "{locale.local_date(entry.at) else time.date(entry.at)}" }

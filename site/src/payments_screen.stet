@@ -1,0 +1,47 @@
+// A coordinator's view of the collective's money, or a maker's of the payments to her.
+import ../../src/account
+import ../../src/ledger { ListedPayment }
+import ../../src/people
+import ./layout { Shell }
+import ./payment_table { PaymentTable }
+
+view PaymentsScreen() at "/payments" in Shell {
+  live payments = await Server.ledger.payments()
+  live me = await Server.account.me()
+  live is_coordinator = @me?.role is some(:coordinator)
+
+  <title>"Payments"</title>
+  <header>
+    <hgroup>
+      <h1>"Payments"</h1>
+      <p>
+        if @is_coordinator {
+          "These are records, and no money moves. Open a sale to record its buyer's payment."
+        } else {
+          "What the collective has paid you. "<a href="/sales">"See what's still due."</a>
+        }
+      </p>
+    </hgroup>
+  </header>
+  if @is_coordinator {
+    <Everyones payments={@payments}/>
+  } else {
+    <Payments payments={@payments} names={Map()} may_void={false}/>
+  }
+}
+
+view Everyones(payments: List<ListedPayment>) {
+  live names = Server.people.clear_names()
+
+  if @names is some(names) {
+    <Payments payments={payments} names={names} may_void={true}/>
+  }
+}
+
+view Payments(payments: List<ListedPayment>, names: Map<Text, Text>, may_void: Bool) {
+  if payments.is_empty() {
+    <p class="empty">"No payments have been recorded yet."</p>
+  } else {
+    <div class="card"><PaymentTable payments={payments} names={names} may_void={may_void}/></div>
+  }
+}
