@@ -72,7 +72,7 @@ fn ListedPayment.new(db: State, id: Str, payment: Payment) -> ListedPayment {
   }
 }
 
-fn Part.new(db: State, offer_id: Str, amount: Price) -> Part {
+pub fn Part.new(db: State, offer_id: Str, amount: Price) -> Part {
   quilt = access.quilt(db, terms_of(db, offer_id).quilt_id)
   Part { offer_id, title: quilt.description.title, amount }
 }

@@ -8,6 +8,7 @@ import ./helpers {
 }
 import ./main { play }
 import ./people { id_of, invited }
+import ./balances
 import ./buying
 import ./ledger
 import ./deciding
@@ -151,6 +152,7 @@ test "a share of $0 is paid with no payment, and disabled people pay and are pai
     expect pay(team, team.cy, [sale]) fails e and e.kind is :invalid
     for to in [copy team.ann, copy team.bea] { _ = pay(team, to, [sale]) }
     expect team.cora.send(Server.ledger.payments()).map(it => it.amount) == [220, 300, 520]
+    expect team.cora.send(Server.balances.all()).held == 0
   })
 }
 

@@ -1,14 +1,18 @@
 import calls { Edit }
 import csv
-import test_tabs { css }
+import test_tabs { BrowserTab, css }
 import server/scenarios { wait }
 import ./account { joined }
 import ./helpers { Collective, collective, pay, receive, sell_new, sell_star }
 import ./main { play }
 import ./people { invited }
+import ./ledger
 import ./paying
 
 with scenarios, test_tabs
+
+fn owing(tab: BrowserTab) -> List<Text> { tab.texts(css(".owing .who, .owing strong")) }
+fn due(tab: BrowserTab) -> List<Text> { tab.texts(css(".due .who, .due strong")) }
 
 // Dot has paid $200 and then $310, and Ann has been paid her $270.
 fn after_paying_ann() -> Collective {
@@ -42,6 +46,8 @@ test "a coordinator voids payments with reasons, and they stay in the list and i
     office.click("Void it")
     expect office.texts(css("tbody del")) == ["$270.00", "$310.00"]
     expect office.texts(css("tbody strong")) == ["$200.00"]
+    expect office.texts(css(".stats dd")) == ["$200", "$0", "$200"]
+    expect owing(office) == ["Dot", "$310"] and due(office) == []
     [anns, dots] = office.texts(css("tbody small.danger")) else panic("two are void")
     expect anns.starts_with("Voided by Eve on Mar 2, 2027") and anns.ends_with(": check never sent")
     expect dots.ends_with(": bounced")
@@ -78,5 +84,91 @@ test "people who have the same name are told apart in the spreadsheet of payment
       "Dot (dot@example.com)|310.00|",
       "Dot (dot@example.com)|200.00|",
     ]
+  })
+}
+
+// ## Balances, and paying a maker
+
+test "a coordinator sees who owes and who is due, and writes one check for several quilts" {
+  play(() => {
+    (team, gil) = (collective(), joined("Gil"))
+    office = team.cora.open_tab("/payments")
+    expect office.is_visible("Nobody owes anything.") and office.is_visible("Nothing is due.")
+    star = sell_star(team, joined("Dot"))
+    geese = sell_new(team, gil, "Geese", [(team.ann, 450), (team.cy, 125.50)])
+    _ = sell_new(team, gil, "Cabin", [(team.ann, 100)])
+    _ = receive(team, star, 200)
+    wait(5s)
+    expect owing(office) == ["Dot", "$310", "Gil", "$675.50"] and due(office) == []
+    expect office.texts(css(".stats dd")) == ["$200", "$0", "$200"]
+
+    _ = receive(team, star, 310)
+    _ = receive(team, geese, 575.50)
+    wait(5s)
+    expect due(office) == ["Ann", "$720", "Bea", "$220", "Cy", "$145.50"]
+    office.click("Pay Ann")
+    office.type("A note that she can read, if you like", "check 1041")
+    office.click("Record $720 as paid")
+    expect office.texts(css(".stats dd")) == ["$1,085.50", "$720", "$365.50"]
+    expect owing(office) == ["Gil", "$100"] and due(office) == ["Bea", "$220", "Cy", "$145.50"]
+    expect office.is_visible("Evening Star ($270), Geese ($450)")
+      and office.is_visible("check 1041")
+
+    office.click("Pay Cy")
+    office.click(css("dialog label", text: "Evening Star, $20"))
+    office.click(css("dialog label", text: "Geese, $125.50"))
+    expect office.is_disabled("Record $0 as paid")
+    office.click(css("dialog label", text: "Evening Star, $20"))
+    office.set_network(:lost_reply(1))
+    office.click("Record $20 as paid")
+    wait(1m)
+    expect due(office) == ["Bea", "$220", "Cy", "$125.50"] and office.count(css("dialog")) == 0
+    expect team.cy.client.send(Server.ledger.payments()).map(it => it.recorded.words) == [""]
+  })
+}
+
+test "a coordinator is told if another has just paid the line that she has chosen" {
+  play(() => {
+    (team, (eve, _)) = (collective(), invited("Eve", :coordinator))
+    _ = receive(team, sell_star(team, joined("Dot")), 510)
+    (coras, eves) = (team.cora.open_tab("/payments"), eve.open_tab("/payments"))
+    coras.click("Pay Ann")
+    eves.click("Pay Ann")
+    coras.click("Record $270 as paid")
+    wait(5s)
+    eves.click("Record $270 as paid")
+    expect eves.has_text(
+      css("dialog"),
+      "Ann's share of Evening Star isn't due now, so nothing was recorded.",
+    )
+    expect team.ann.client.send(Server.ledger.payments()).size == 1
+  })
+}
+
+test "a line that comes due while she's choosing isn't added to her payment" {
+  play(() => {
+    (team, dot) = (collective(), joined("Dot"))
+    _ = receive(team, sell_star(team, dot), 510)
+    cabin = sell_new(team, dot, "Cabin", [(team.bea, 50)])
+    office = team.cora.open_tab("/payments")
+    office.click("Pay Bea")
+    _ = receive(team, cabin, 50)
+    wait(5s)
+    office.click("Record $220 as paid")
+    expect team.bea.client.send(Server.ledger.payments()).map(it => it.amount) == [220]
+    expect due(office) == ["Ann", "$270", "Bea", "$50", "Cy", "$20"]
+  })
+}
+
+test "a note that was begun for one maker doesn't turn up in the payment to another" {
+  play(() => {
+    team = collective()
+    _ = receive(team, sell_star(team, joined("Dot")), 510)
+    office = team.cora.open_tab("/payments")
+    office.click("Pay Ann")
+    office.type("A note that she can read, if you like", "For Ann alone")
+    if each(true, false) { office.reload() } else { office.click("Cancel") }
+    office.click("Pay Bea")
+    expect office.value("A note that she can read, if you like") == ""
   })
 }

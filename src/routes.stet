@@ -5,6 +5,7 @@ import server/verbs { Verbs }
 import ./account
 import ./account_mail
 import ./agreeing
+import ./balances
 import ./board
 import ./books
 import ./buying
@@ -32,6 +33,7 @@ pub fn config() -> http.Config {
 pub fn add(edit router: backend.Router) {
   account.add_routes(edit router)
   agreeing.add_routes(edit router)
+  balances.add_routes(edit router)
   board.add_routes(edit router)
   books.add_routes(edit router)
   buying.add_routes(edit router)

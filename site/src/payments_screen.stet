@@ -1,7 +1,9 @@
 // A coordinator's view of the collective's money, or a maker's of the payments to her.
 import ../../src/account
+import ../../src/balances
 import ../../src/ledger { ListedPayment }
 import ../../src/people
+import ./balance_cards { BalanceCards }
 import ./layout { Shell }
 import ./payment_table { PaymentTable }
 
@@ -32,9 +34,14 @@ view PaymentsScreen() at "/payments" in Shell {
 
 view Everyones(payments: List<ListedPayment>) {
   live names = Server.people.clear_names()
+  live standing = Server.balances.all()
 
-  if @names is some(names) {
-    <Payments payments={payments} names={names} may_void={true}/>
+  if @names is some(names) and @standing is some(standing) {
+    <BalanceCards standing={standing} names={names}/>
+    <section>
+      <h2>"Every payment"</h2>
+      <Payments payments={payments} names={names} may_void={true}/>
+    </section>
   }
 }
 
