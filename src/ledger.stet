@@ -1,7 +1,7 @@
 // The payments that have been recorded.
 import fields
 import server/backend { Staff, User }
-import ../share/money { Price, Usd }
+import ../share/money { Amount, Price, Usd }
 import ./access
 import ./account
 import ./offer { Terms }
@@ -41,6 +41,8 @@ export query payments(user: User, db: State) -> List<ListedPayment> {
 export query of_sale(staff: Staff, db: State, offer_id: Text) -> List<ListedPayment> {
   listed(db, User.of_staff(staff), db.payments.all_with_key(it => it.sale, offer_id).keys())
 }
+
+export query paid_for(_: Staff, db: State, offer_id: Text) -> Amount { db.paid_for(offer_id) }
 
 fn listed(db: State, user: User, ids: [Text]) -> List<ListedPayment> {
   ids.reversed()

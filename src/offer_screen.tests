@@ -3,7 +3,8 @@ import test_tabs { BrowserTab, css }
 import server/scenarios { becomes_true, wait }
 import ./account { joined }
 import ./helpers {
-  answer, as_shown, collective, maker, offer_from, on_board, statuses, volunteered,
+  answer, as_shown, collective, maker, offer_from, on_board, statuses, volunteered, receive,
+  sell_star,
 }
 import ./main { play }
 import ./buying
@@ -192,5 +193,61 @@ test "if every maker answers in line with her share, odd cents don't leave the g
     }
 
     expect team.cora.open_tab(screen).is_visible("The gap is closed, with $0.01 to spare.")
+  })
+}
+
+// ## After the sale
+
+test "a coordinator records a buyer's payments on the sale's screen" {
+  play(() => {
+    team = collective()
+    sale = sell_star(team, joined("Dot"))
+    office = team.cora.open_tab("/offers/{sale}")
+    office.type("Amount received", "200")
+    office.type("A note for the coordinators, if you like", "cash at the fair")
+    office.click("Record the payment")
+    expect office.is_visible("Dot has paid $200, and still owes $310.")
+    expect office.is_visible("cash at the fair") and office.value("Amount received") == ""
+    office.type("Amount received", "310.01")
+    office.click("Record the payment")
+    expect office.is_visible("That's more than the $310 that's still owed.")
+    office.type("Amount received", "0")
+    office.click("Record the payment")
+    expect office.is_visible("Enter an amount from $0.01 to $1,000,000.")
+    office.type("Amount received", "310")
+    office.click("Record the payment")
+    expect office.is_visible("Dot has paid the whole $510.")
+    expect office.texts(css(".sale-payments strong")) == ["$310.00", "$200.00"]
+
+    anns = team.ann.client.open_tab("/offers/{sale}")
+    expect anns.is_visible("Accepted") and not anns.received_text().contains("cash at the fair")
+  })
+}
+
+test "a coordinator voids a deposit, is asked before she cancels the sale, and its makers see why" {
+  play(() => {
+    (team, dot) = (collective(), joined("Dot"))
+    sale = sell_star(team, dot)
+    _ = receive(team, sale, 200)
+    office = team.cora.open_tab("/offers/{sale}")
+    expect office.is_disabled("Cancel the sale…")
+    office.click("Void $200 from Dot")
+    office.type("The reason", "refunded")
+    office.click("Void it")
+    office.click("Cancel the sale…")
+    expect office.has_text(css("dialog"), "Cancel the sale of Evening Star to Dot?")
+    expect office.value("The reason") == ""
+    office.click("Keep it")
+    expect statuses(dot) == [:accepted]
+
+    office.click("Cancel the sale…")
+    office.type("The reason", "She moved away")
+    office.click("Cancel the sale")
+    expect office.is_visible("Sale cancelled") and office.count(css("dialog")) == 0
+    expect office.texts(css(".sale-payments del")) == ["$200.00"]
+    anns = team.ann.client.open_tab("/offers/{sale}")
+    expect anns.is_visible("She moved away")
+      and anns.has_text(css("aside"), "Coordinator, Mar 1, 2027")
+    expect anns.texts(css("tbody strong")) == ["$270.00", "$220.00", "$20.00"]
   })
 }

@@ -4,7 +4,6 @@ import locale
 import widgets/dialog
 import ../../share/money { dollars }
 import ../../src/deciding { Answers }
-import ../../src/people
 import ../../src/tally { Tally }
 
 pub view DecisionCard(tally: Tally) {
@@ -83,19 +82,5 @@ fn question(tally: Tally) -> Text {
 fn consequences(tally: Tally) -> Text {
   payments =
     tally.lines.filter_map(line => line.final_share.map(paid => "{line.name} {dollars(paid)}"))
-  "The collective will owe {locale.list(payments)}. Any other offers will close. This can't be undone."
-}
-
-pub view SoldCard(tally: Tally) {
-  live address = Server.people.buyer_email(tally.id)
-
-  <div class="card stack">
-    <h2>"Sold"</h2>
-    if @address is some(address) {
-      <p class="prose">
-        "To arrange payment and delivery, write to {tally.buyer} at "
-        <a href="mailto:{address}">{address}</a>"."
-      </p>
-    }
-  </div>
+  "The collective will owe {locale.list(payments)}. Those figures can't be changed, and any other offers will close for good."
 }

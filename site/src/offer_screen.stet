@@ -8,11 +8,12 @@ import ../../src/account
 import ../../src/offers
 import ../../src/tally { Line, Tally }
 import ./answer_form { AnswerForm }
-import ./decision_card { DecisionCard, SoldCard }
+import ./decision_card { DecisionCard }
 import ./gap_meter { GapMeter, Swatch }
 import ./layout { Shell }
 import ./offer_parts { Quote, StageBadge }
 import ./quilt_parts { Picture }
+import ./sale_cards { CancelledCard, SalePayments, SoldCard }
 
 view OfferScreen(id: Text) at "/offers/{id}" in Shell {
   live tally = await Server.offers.one(id)
@@ -32,6 +33,7 @@ view OfferScreen(id: Text) at "/offers/{id}" in Shell {
         if @is_coordinator { <DecisionCard tally={@tally}/> }
       }
       if @tally.status is :accepted and @is_coordinator { <SoldCard tally={@tally}/> }
+      if @tally.cancelled is some(entry) { <CancelledCard entry={entry}/> }
       <Quote words={@tally.reply} by="The coordinator's reply"/>
       <small class="muted with-icon">
         <Icon name={icons.eye_off}/>"The buyer never sees the shares or the answers."
@@ -39,6 +41,7 @@ view OfferScreen(id: Text) at "/offers/{id}" in Shell {
     </aside>
     <Breakdown tally={@tally}/>
   </div>
+  if @tally.status is :accepted | :cancelled and @is_coordinator { <SalePayments offer_id={id}/> }
 }
 
 view Heading(tally: Tally) {
@@ -79,7 +82,10 @@ view Breakdown(tally: Tally) {
     figure("share", "Share"),
     figure("volunteered", "Volunteered"),
     figure("loss", "Comes down by"),
-    figure("final", if tally.status is :accepted { "Final share" } else { "Would be paid" }),
+    figure(
+      "final",
+      if tally.status is :accepted | :cancelled { "Final share" } else { "Would be paid" },
+    ),
   ]
   live one_page = data_table.Query { page_size: max_makers }
   live table = data_table.table(tally.lines, line => line.maker_id, @columns, @one_page)
