@@ -58,13 +58,13 @@ pub view PaymentTable(payments: List<ListedPayment>, names: Map<Text, Text>, may
     data_table.column("recorded.at", "Recorded", also_shows: ["recorded.name"]),
     data_table.column("recorded.words", "Note", cell_class: "wrap", also_shows: ["voided.words"]),
     data_table.column("amount", "Amount"),
-    data_table.actions_column("Void", width: 72),
+    data_table.actions_column("Void", width: 88),
   ]
   live rows = payments.map(payment => Row(payment, names))
   live table = data_table.table(@rows, row => row.id, @columns)
   var voiding: Row? = none
 
-  <DataTable table={@table} label="Payments">
+  <DataTable table={@table} label="Payments" class="in-pane">
     view buttons() {
       <button
         on.click={Files.download(File([spreadsheet(@table.matching_rows())], "payments.csv"))}
@@ -87,9 +87,9 @@ pub view PaymentTable(payments: List<ListedPayment>, names: Map<Text, Text>, may
           <del class="muted">{dollars_and_cents(row.amount)}</del>
         }
         else => if row.voided is not none {
-          <span class="badge danger">"Void"</span>
+          <span class="badge danger">"Voided"</span>
         } else if may_void {
-          <button class="ghost small" aria-label="Void {row.in_words()}" on.click={@voiding = row}>
+          <button class="small" aria-label="Void {row.in_words()}" on.click={@voiding = row}>
             "Void…"
           </button>
         }
