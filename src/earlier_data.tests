@@ -7,8 +7,11 @@ import ./account { signed_in }
 import ./deciding { Answers }
 import ./main { play_on }
 import ./people { id_of }
+import ./balances
 import ./board
 import ./books
+import ./buying
+import ./ledger
 import ./offers
 import ./sales
 
@@ -16,8 +19,8 @@ with scenarios
 
 const journal: [u8] = embed "earlier_data.journal"
 
-fn play_on_earlier_data(scene: fn()) {
-  play_on([("data/state.0", journal)], () => {
+fn play_on_earlier_data(saved: [u8] = journal, scene: fn()) {
+  play_on([("data/state.0", saved)], () => {
     wait(48h)  // Every scene uses the same idempotency keys, so the saved ones have to expire.
     scene()
   })
@@ -51,5 +54,25 @@ test "an earlier offer can't be confirmed while its buyer is disabled" {
       and e.message == "That buyer's account is disabled, so the quilt can't be sold to them."
     cora.send(Server.people.set_disabled(id_of(cora, "Pat"), false))
     cora.send(confirming)
+  })
+}
+
+// Commit 6a01203 saved this, before payments were recorded. It has the sale that `sell_star` makes.
+const journal_with_sale: [u8] = embed "earlier_sale.journal"
+
+test "an earlier sale starts with no payments, mails nobody, and can be cancelled" {
+  play_on_earlier_data(journal_with_sale, () => {
+    cora = signed_in("admin")
+    lines = cora.send(Server.sales.earnings())
+    expect lines.map(it => it.final_share) == [270, 220, 20]
+    expect lines.all(it => it.state is :awaiting_buyer)
+    expect cora.send(Server.ledger.payments()).is_empty()
+    expect cora.send(Server.balances.all()).owing.map(it => it.parts[0].amount) == [510]
+    expect signed_in("Dot").send(Server.buying.mine()).map(it => it.amount - it.paid) == [510]
+    expect Checkpoint {}.outgoing_calls("MAIL").is_empty()
+
+    cora.send(Server.deciding.cancel_sale(lines[0].offer_id, "Never paid"))
+    [star] = anonymous().send(Server.board.list()) else panic("there's one quilt")
+    expect star.availability is :for_sale and star.price == 600
   })
 }
