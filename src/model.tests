@@ -38,6 +38,7 @@ type Step =
   | answer(Buyer, Maker, Gift)
   | confirm(Buyer)
   | decline(Buyer)
+  | cancel(Buyer)
   | disable_and_enable(Buyer)
   | take_down
   | put_back
@@ -125,6 +126,14 @@ fn take_step(edit model: Model, team: Collective, edit buyers: [TestClient], ste
       reply = team.cora.post_call(Server.deciding.decline(seen(bidding)))
       if check(reply, bidding.status is :open) { bidding.status = :declined }
     }
+    :cancel(buyer) => {
+      edit bidding = model.offers[model.latest(buyer) else return]
+      reply = team.cora.post_call(Server.deciding.cancel_sale(bidding.id, "Never paid"))
+      if check(reply, bidding.status is :accepted) {
+        bidding.status = :cancelled
+        model.paid = []
+      }
+    }
     :disable_and_enable(buyer) => {
       id = id_of(team.cora, buyer.name)
       for is_disabled in [true, false] {
@@ -187,7 +196,13 @@ fn compare(model: Model, team: Collective, buyers: [TestClient]) {
     expect tally.lines.filter_map(line => line.final_share) == (final_shares(open[i]) else [])
   }
 
-  expect team.cora.send(Server.sales.earnings()).map(it => it.final_share) == model.paid
+  lines = team.cora.send(Server.sales.earnings())
+  expect lines.filter(it => it.state is not :cancelled).map(it => it.final_share) == model.paid
+  for bidding in model.offers {
+    kept = lines.filter(it => it.offer_id == bidding.id and it.state is :cancelled)
+    expect kept.map(it => it.final_share)
+      == if bidding.status is :cancelled { final_shares(bidding) else [] } else { [] }
+  }
 }
 
 // Random steps seldom get as far as a sale, so this starts from an offer and ends by confirming.
@@ -232,6 +247,13 @@ test "however an offer ended, setting the clock back doesn't reopen it" (
   set_time_limit(5m)
   late: List<Step> = [:four_days, :four_days, :clock_back]
   play_both(first, steps + late)
+}
+
+test "the server agrees with the model once a sale has been cancelled" (steps: Steps)
+    with scenarios {
+  set_time_limit(5m)
+  falling_through: List<Step> = [:confirm(:pat), :cancel(:pat), :offer(:quinn, :asking)]
+  play_both([:some_more, :nothing, :little], falling_through + steps)
 }
 
 test "the server agrees with the model after more than a month" with scenarios {
