@@ -5,7 +5,7 @@ import server/scenarios { TestClient, anonymous }
 import server/two_worlds
 import ./account { joined, signed_in }
 import ./deciding { Answers }
-import ./helpers { Maker, agree, answer, listing, pieced }
+import ./helpers { Maker, agree, answer, listing, on_board, pieced }
 import ./main { play }
 import ./people { invited }
 import ./photos { as_upload, small_png }
@@ -81,19 +81,17 @@ test "no request breaks a rule, or makes the server panic" (seed: request_search
   request_search.run(play, seed, set_up_users)
 }
 
-// Takes another quilt through a correction, a declined offer, a cancelled sale and one that's paid
-// for.
+// Takes another quilt through a correction, a declined offer, a sale and its payments, and a third
+// through a sale that's cancelled.
 fn decide_offers(admin: TestClient, buyer: TestClient, piecer: Maker) {
   (first, corrected) =
     (listing("Geese", [pieced(piecer, 20)]), listing("Geese", [pieced(piecer, 200)]))
   geese = admin.send(Server.listings.add(first))
   _ = admin.send(Server.listings.update(geese, Edit.of(first, corrected)))
   agree(piecer, geese)
+  cabin = on_board(admin, "Cabin", [(piecer, 200)])
   too_low = buyer.send(Server.buying.make_offer(geese, 20))
   admin.send(Server.deciding.decline(Seen.of(Answers { offer_id: too_low, volunteered: [none] })))
-  unpaid = buyer.send(Server.buying.make_offer(geese, 200))
-  admin.send(Server.deciding.confirm(Seen.of(Answers { offer_id: unpaid, volunteered: [none] })))
-  admin.send(Server.deciding.cancel_sale(unpaid, "Never paid"))
   offer_id = buyer.send(Server.buying.make_offer(geese, 180))
   answer(piecer, offer_id, 30)
   admin.send(Server.deciding.confirm(Seen.of(Answers { offer_id, volunteered: [some(30)] })))
@@ -101,4 +99,7 @@ fn decide_offers(admin: TestClient, buyer: TestClient, piecer: Maker) {
   admin.send(Server.paying.void(mistaken, "Mistyped"))
   _ = admin.send(Server.paying.from_buyer(offer_id, 180))
   _ = admin.send(Server.paying.to_maker(piecer.id, [offer_id]))
+  unpaid = buyer.send(Server.buying.make_offer(cabin, 200))
+  admin.send(Server.deciding.confirm(Seen.of(Answers { offer_id: unpaid, volunteered: [none] })))
+  admin.send(Server.deciding.cancel_sale(unpaid, "Never paid"))
 }

@@ -10,15 +10,18 @@ import ./agreeing { OwnShare }
 import ./deciding { Answers }
 import ./helpers {
   agree, answer, as_shown, collective, just_listed, listing, maker, offer_from, on_board, pieced,
-  statuses,
+  pay, receive, sell_star, statuses, undo,
 }
 import ./main { play }
 import ./offer { Status }
+import ./people { id_of }
 import ./photos { as_upload, small_png }
 import ./listings
 import ./buying
 import ./offers
 import ./books
+import ./ledger
+import ./paying
 
 with scenarios
 
@@ -27,6 +30,12 @@ pub fn try_coordinators_calls(outsider: TestClient, offer_id: Str, guess: List<A
   seen = Seen.of(Answers { offer_id, volunteered: guess })
   expect outsider.send(Server.deciding.confirm(seen)) fails _
   expect outsider.send(Server.deciding.decline(seen)) fails _
+  expect outsider.send(Server.deciding.cancel_sale(offer_id, "Any")) fails _
+  expect outsider.send(Server.deciding.take_down("any")) fails _
+  expect outsider.send(Server.deciding.put_back("any")) fails _
+  expect outsider.send(Server.paying.from_buyer(offer_id, 1)) fails _
+  expect outsider.send(Server.paying.to_maker("any", [offer_id])) fails _
+  expect outsider.send(Server.paying.void("any", "Any")) fails _
   expect outsider.send(Server.photos.set("any", as_upload(small_png()))) fails _
 }
 
@@ -142,6 +151,78 @@ test "a buyer can't tell what a rival has offered" {
   })
 }
 
+// ## After a sale
+
+test "neither a buyer nor the quilt's other makers can tell that a maker has been paid" {
+  set_time_limit(5m)
+  two_worlds.run(play, worlds => {
+    (team, dot) = (collective(), joined("Dot"))
+    sale = sell_star(team, dot)
+    _ = receive(team, sale, 510)
+    outsiders = [dot, joined("Gil"), copy team.bea.client, copy team.cy.client]
+    _ = worlds.secretly(owner: team.cora, outsiders: outsiders, () => {
+      team.cora.post_call(Server.paying.to_maker(team.ann.id, [sale], "check 1041"))
+    })
+
+    for outsider in outsiders { try_coordinators_calls(outsider, sale, []) }
+  })
+}
+
+test "neither its buyer nor a maker can read the note on a buyer's payment, or why it was voided" {
+  set_time_limit(5m)
+  is_note = each(true, false)
+  two_worlds.run(play, worlds => {
+    (team, dot) = (collective(), joined("Dot"))
+    sale = sell_star(team, dot)
+    deposit = receive(team, sale, 200)
+    _ = worlds.secretly_either(
+      owner: team.cora,
+      outsiders: [dot, team.ann.client],
+      () => write_words(team.cora, is_note, sale, deposit, "A check"),
+      () => write_words(team.cora, is_note, sale, deposit, "Some cash"),
+    )
+    for outsider in [copy dot, copy team.ann.client] { try_coordinators_calls(outsider, sale, []) }
+  })
+}
+
+fn write_words(
+  cora: TestClient,
+  is_note: Bool,
+  sale: Str,
+  payment: Str,
+  words: Str,
+) -> scenarios.Reply {
+  if is_note {
+    cora.post_call(Server.paying.from_buyer(sale, 10, words))
+  } else {
+    cora.post_call(Server.paying.void(payment, words))
+  }
+}
+
+test "a buyer can't tell why their sale was cancelled" {
+  set_time_limit(5m)
+  two_worlds.run(play, worlds => {
+    (team, dot) = (collective(), joined("Dot"))
+    sale = sell_star(team, dot)
+    _ = worlds.secretly_either(
+      owner: team.cora,
+      outsiders: [dot, anonymous()],
+      () => team.cora.post_call(Server.deciding.cancel_sale(sale, "Never paid")),
+      () => team.cora.post_call(Server.deciding.cancel_sale(sale, "Rude")),
+    )
+    try_coordinators_calls(dot, sale, [])
+  })
+}
+
+test "a buyer who is made a maker still can't read the notes on her own payments" {
+  play(() => {
+    (team, dot) = (collective(), joined("Dot"))
+    _ = receive(team, sell_star(team, dot), 200)
+    team.cora.send(Server.people.set_role(id_of(team.cora, "Dot"), :maker))
+    expect dot.send(Server.ledger.payments()).is_empty()
+  })
+}
+
 // ## A buyer's open page
 
 // Takes three steps, and returns all that reached the browser in the seconds after each, and then
@@ -206,6 +287,22 @@ test "a buyer's open page hears nothing of the agreements before the last" with 
     when_nobody_agrees = heard_during(pat.open_tab(screen, browser: "phone"), _ => {})
     expect when_nobody_agrees == heard_during(pat.open_tab(screen), i => {
       agree(if i == 0 { team.ann } else { team.bea }, team.star)
+    })
+  })
+}
+
+test "neither a buyer's open page nor another maker's hears of a payment to a maker"
+    with test_tabs {
+  screen: Text = each("/my-offers", "/sales", "/payments")
+  play(() => {
+    (team, dot) = (collective(), joined("Dot"))
+    sale = sell_star(team, dot)
+    _ = receive(team, sale, 510)
+    outsider = if screen == "/my-offers" { dot } else { team.bea.client }
+    when_nobody_is_paid = heard_during(outsider.open_tab(screen, browser: "phone"), _ => {})
+    expect when_nobody_is_paid == heard_during(outsider.open_tab(screen), i => {
+      id = pay(team, if i == 0 { team.ann } else { team.cy }, [sale])
+      if i == 1 { undo(team, id) }
     })
   })
 }
