@@ -92,7 +92,9 @@ export mutation cancel_sale(
 
   quilt_id = sold.offer.terms.quilt_id
   sale = sold.sale(db) else panic("only a sale makes an offer accepted")
-  db.quilts.put(quilt_id, back_on_board(db, access.quilt(db, quilt_id), sold.books))
+  quilt = access.quilt(db, quilt_id)
+  if quilt.availability is not :sold { panic("a quilt is sold while its sale stands") }
+  db.quilts.put(quilt_id, back_on_board(db, quilt, sold.books))
   db.sales.remove(quilt_id)
   record = CancelledSale { sale, cancelled: Entry(tx, reason) }
   db.cancelled_sales.insert(offer_id, Private(quilt_id, record))

@@ -4,13 +4,14 @@ import server/backend { Staff, Tx, User }
 import server/private_rows { Private }
 import ../share/money { Price, dollars }
 import ./access
-import ./access { Case }
 import ./account
 import ./notices
 import ./offer { Note }
 import ./payment { Entry, Payment, Reason }
+import ./rules
 import ./sales
 import ./state { State }
+import ./rows
 
 // Returns the new payment's id.
 export mutation from_buyer(
@@ -51,8 +52,18 @@ export mutation to_maker(
   first = offer_ids.first() else fail calls.invalid("Choose at least one quilt to pay for.")
   quilt_id = access.case(db, user, first).offer.terms.quilt_id
   var by_sale = Map<Text, Price>()
-  for offer_id in offer_ids {
-    by_sale[offer_id] = amount_due(db, access.case(db, user, offer_id), maker_id)
+  for done, offer_id in offer_ids {
+    invariant every key: Text { by_sale.has(key) == offer_ids[..done].has(key) }
+    invariant every key, amount in by_sale { rows.is_due(db, key, maker_id, amount) }
+
+    by_sale[offer_id] = amount_due(db, user, offer_id, maker_id)
+  }
+
+  // These are for `State.rules`.
+  prove by_sale.has(first)
+  prove not by_sale.is_empty()
+  prove every key, amount in by_sale {
+    rules.is_earned(db, key, maker_id, amount, owner => private_rows.read_as(owner))
   }
 
   id = tx.new_id()
@@ -62,8 +73,11 @@ export mutation to_maker(
   id
 }
 
-fn amount_due(db: State, sold: Case, maker_id: Str) -> Price {
-  sale = sold.sale(db) else fail calls.invalid("That offer hasn't been accepted.")
+fn amount_due(db: State, user: User, offer_id: Str, maker_id: Str) -> Price {
+  claim if succeeds { rows.is_due(db, offer_id, maker_id, result) }
+
+  sold = access.standing_sale(db, user, offer_id)
+  sale = sold.sale(db) else panic("only a sale makes an offer accepted")
   payout = sale.payouts.first_where(it => it.maker_id == maker_id)
     else fail calls.invalid("That maker has no share of that sale.")
   if sales.state_of(db, sold, payout) is not :due {

@@ -28,6 +28,16 @@ pub fn Payment.amount(self) -> Usd {
   }
 }
 
+// What this pays a maker for a sale, or none if it doesn't or is void.
+pub spec fn Payment.paid_to(self, maker_id: Str, offer_id: Str) -> Price? {
+  :to_maker(payee, by_sale) = @transfer else return none
+  if payee == maker_id and @voided is none { by_sale.get(offer_id) } else { none }
+}
+
+spec fn Payment.pays_out(self, offer_id: Str) -> Bool {
+  @voided is none and @transfer is :to_maker(_, by_sale) and by_sale.has(offer_id)
+}
+
 // `paid_out` has each sale that a maker has been paid for, and `line` has it with her id. Those
 // two leave out void payments.
 pub data PaymentIndexes {
@@ -38,15 +48,35 @@ pub data PaymentIndexes {
 
 pub PaymentIndexes is store.Indexes<Text, Private<Payment>> {
   fn add_keys(edit self, _id: Text, stored: Private<Payment>) {
+    spec saved = stored.read_for_index(old @sale)
+    claim every id: Text {
+      @paid_out.has(id) == ((old @paid_out).has(id) or saved.pays_out(id))
+    }
+
+    claim every id: Text {
+      every maker: Text {
+        @line.has((id, maker))
+          == ((old @line).has((id, maker)) or saved.paid_to(maker, id) is not none)
+      }
+    }
+
     payment = stored.read_for_index(@sale)
     match payment.transfer {
       :from_buyer(offer_id, _) => @sale.add(offer_id)
       :to_maker(maker_id, by_sale) => {
         for offer_id, _ in by_sale {
+          invariant every id: Text {
+            is_added = payment.pays_out(id) and not _rest.has(id)
+            @paid_out.has(id) == ((old @paid_out).has(id) or is_added) and every maker: Text {
+              @line.has((id, maker))
+                == ((old @line).has((id, maker)) or (is_added and maker == maker_id))
+            }
+          }
+
           @sale.add(offer_id)
           if payment.voided is not none { continue }
           @paid_out.add(offer_id)
-          @line.add((offer_id, maker_id))
+          @line.add_unique((offer_id, maker_id))
         }
       }
     }

@@ -52,3 +52,16 @@ pub spec fn due(db: State, offer_id: Str) -> List<Payout>? {
   if not (offer.terms.amount <= shares.total(listed) <= 1_000_000) { return none }
   settlement.settle(listed, volunteered, offer.terms.amount)
 }
+
+// Whether this is her final share of a sale that stands, and whose whole price is in.
+pub spec fn is_earned(db: State, offer_id: Str, maker_id: Str, amount: Amount) -> Bool {
+  offer = db.offers.row(offer_id) else return false
+  sale = sale_from(db, offer_id) else return false
+  offer.status is :accepted
+    and db.paid_in.row(offer_id) == offer.terms.amount
+    and sale.payouts.any(payout => payout.maker_id == maker_id and payout.amount == amount)
+}
+
+pub spec fn is_due(db: State, offer_id: Str, maker_id: Str, amount: Amount) -> Bool {
+  is_earned(db, offer_id, maker_id, amount) and not db.has_paid(offer_id, maker_id)
+}

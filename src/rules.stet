@@ -447,37 +447,45 @@ fn received(stored: Private<Payment>, reader: Reader) -> (Text, Int) {
 }
 
 pub fn buyers_pay_within_price(before: State, after: State) -> Bool {
-  after.paid_in.all_changes(before.paid_in, (id, _, now) => {
+  after.paid_in.all_changes(before.paid_in, (id, was, now) => {
+    if (now else 0) <= (was else 0) { return true }
     offer = after.offers.get(id) else return false
     offer.status is :accepted and (now else 0) <= offer.terms.amount
   })
 }
 
+// The index `line` is unique, so one change can't pay a line twice either.
 pub fn makers_are_paid_what_is_due(before: State, after: State, open: fn(Str) -> Reader) -> Bool {
   after.payments.all_changes(before.payments, (_, _, now) => {
     payment = opened(now, open) else return true
     :to_maker(maker_id, by_sale) = payment.transfer else return true
     if payment.voided is not none { return true }
     not by_sale.is_empty() and by_sale.all((offer_id, amount) => {
-      offer = after.offers.get(offer_id) else return false
-      is_payable(after, open(offer.terms.quilt_id), offer_id, Payout { maker_id, amount })
-        and after.payments.count_by(it => it.line, (offer_id, maker_id)) == 1
+      is_earned(before, offer_id, maker_id, amount, open)
+        and before.payments.count_by(it => it.line, (offer_id, maker_id)) == 0
     })
   })
 }
 
-// Whether this is a payout of a sale that stands, and whose whole price is in.
-pub fn is_payable(db: State, reader: Reader, offer_id: Str, payout: Payout) -> Bool {
-  (some(offer), some(sale)) = (db.offers.get(offer_id), sale_in(db, reader)) else return false
+// Whether this is her final share of a sale that stands, and whose whole price is in.
+pub fn is_earned(
+  db: State,
+  offer_id: Str,
+  maker_id: Str,
+  amount: Price,
+  open: fn(Str) -> Reader,
+) -> Bool {
+  offer = db.offers.get(offer_id) else return false
+  sale = sale_in(db, open(offer.terms.quilt_id)) else return false
   sale.offer_id == offer_id
     and offer.status is :accepted
     and db.paid_in.get(offer_id) == offer.terms.amount
-    and sale.payouts.has(payout)
+    and sale.payouts.any(payout => payout.maker_id == maker_id and payout.amount == amount)
 }
 
 pub fn paid_out_stays_paid_in(before: State, after: State) -> Bool {
-  after.paid_in.all_changes(before.paid_in, (id, _, _) => {
-    after.payments.count_by(it => it.paid_out, id) == 0
+  after.paid_in.all_changes(before.paid_in, (id, was, now) => {
+    (now else 0) >= (was else 0) or after.payments.count_by(it => it.paid_out, id) == 0
   })
 }
 

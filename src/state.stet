@@ -229,35 +229,41 @@ pub State is saved_state.Stored {
     )
     proved require kept_proportion
 
-    tx.guard_rule(
+    kept_payments = tx.keeps_rule(
       "a coordinator records a payment, and it's never edited or erased",
       rules.payments_are_kept(before, after, tx, id => read_as(id)),
     )
+    proved require kept_payments
 
-    tx.guard_rule(
+    kept_receipts = tx.keeps_rule(
       "what a buyer has paid is the total of their payments that stand",
       rules.paid_in_adds_up(before, after, id => read_as(id)),
     )
+    proved require kept_receipts
 
-    tx.guard_rule(
+    kept_within_price = tx.keeps_rule(
       "a buyer pays for a sale that stands, and no more than its price",
       rules.buyers_pay_within_price(before, after),
     )
+    proved require kept_within_price
 
-    tx.guard_rule(
+    kept_payouts = tx.keeps_rule(
       "a maker is paid once for a sale that's paid for, and exactly her final share",
       rules.makers_are_paid_what_is_due(before, after, id => read_as(id)),
     )
+    proved require kept_payouts
 
-    tx.guard_rule(
+    kept_cover = tx.keeps_rule(
       "a buyer's payment stands while a payment to a maker for that sale does",
       rules.paid_out_stays_paid_in(before, after),
     )
+    proved require kept_cover
 
-    tx.guard_rule(
+    kept_cancellations = tx.keeps_rule(
       "a coordinator cancels a sale that has no payments, and it stays on record",
       rules.cancelled_sales_are_kept(before, after, tx, id => read_as(id)),
     )
+    proved require kept_cancellations
   }
 }
 

@@ -470,9 +470,11 @@ test "a maker is paid once for a sale that's paid for, and exactly her final sha
   expect broken_rule("cora", all_in, db => pay_out(edit db, "new", "bea", each(179.99, 200)))
     == rule
   expect broken_rule("cora", all_in, db => record(edit db, "new", :to_maker("bea", Map()))) == rule
-  expect broken_rule("cora", all_in, db => {
-    for id in ["one", "two"] { pay_out(edit db, id, "bea", 180) }
-  }) == rule
+}
+
+test "the store itself refuses two payments for one line, even in the same change" {
+  payments = having_paid_ann().payments
+  expect payments.has_conflict("again", payments.get("out") else panic("it was recorded"))
 }
 
 fn set_voided(edit db: State, id: Str, voided: Entry?) {
