@@ -10,6 +10,7 @@ import ./offer { Note }
 import ./payment { Entry, Payment, Reason }
 import ./rules
 import ./sales
+import ./solvency
 import ./state { State }
 import ./rows
 
@@ -70,6 +71,21 @@ export mutation to_maker(
   payment = Payment { transfer: :to_maker(maker_id, by_sale), recorded: Entry(tx, note) }
   db.payments.insert(id, Private(quilt_id, payment))
   notices.tell_of_payment(edit tx, maker_id, :recorded)
+  prove every other: Text {
+    every sale: Text {
+      every maker: Text {
+        if rows.paid(db, other, sale, maker) is some(amount) {
+          if other == id {
+            rows.is_due(old db, sale, maker, amount)
+          } else {
+            rows.paid(old db, other, sale, maker) == amount
+          }
+        }
+      }
+    }
+  }
+
+  prove if solvency.is_solvent(old db) { solvency.is_solvent(db) }
   id
 }
 

@@ -1,7 +1,8 @@
 // What's in the private rows, for claims to compare with. The server never runs these, so a slip in
 // how it reads a row can't change a claim too.
 import server/private_rows { read_as }
-import ../share/money { Amount }
+import ../share/money { Amount, Price }
+import ./payment { Payment }
 import ./settlement { Payout }
 import ./shares { Shares }
 import ./state { Sale, State }
@@ -53,6 +54,16 @@ pub spec fn due(db: State, offer_id: Str) -> List<Payout>? {
   settlement.settle(listed, volunteered, offer.terms.amount)
 }
 
+pub spec fn payment_with(db: State, id: Str) -> Payment? {
+  stored = try db.payments.row(id)
+  stored.read(read_as(stored.owner))
+}
+
+// What the payment `id` pays a maker for a sale, or none if it doesn't or is void.
+pub spec fn paid(db: State, id: Str, offer_id: Str, maker_id: Str) -> Price? {
+  (try payment_with(db, id)).paid_to(maker_id, offer_id)
+}
+
 // Whether this is her final share of a sale that stands, and whose whole price is in.
 pub spec fn is_earned(db: State, offer_id: Str, maker_id: Str, amount: Amount) -> Bool {
   offer = db.offers.row(offer_id) else return false
@@ -63,5 +74,7 @@ pub spec fn is_earned(db: State, offer_id: Str, maker_id: Str, amount: Amount) -
 }
 
 pub spec fn is_due(db: State, offer_id: Str, maker_id: Str, amount: Amount) -> Bool {
-  is_earned(db, offer_id, maker_id, amount) and not db.has_paid(offer_id, maker_id)
+  is_earned(db, offer_id, maker_id, amount)
+    and not db.has_paid(offer_id, maker_id)
+    and every id: Text { paid(db, id, offer_id, maker_id) is none }
 }

@@ -13,6 +13,7 @@ import ./roles { Role }
 import ./rules
 import ./settlement { Payout }
 import ./shares { Shares }
+import ./solvency
 
 pub type UserName = Text
   where not it.is_blank() and it.char_count() <= 100, "Enter a name of up to 100 characters."
@@ -264,6 +265,11 @@ pub State is saved_state.Stored {
       rules.cancelled_sales_are_kept(before, after, tx, id => read_as(id)),
     )
     proved require kept_cancellations
+
+    // The `if` leaves out the tests that break a rule on purpose.
+    if not tx.skips_proof {
+      proved require if solvency.is_solvent(before) { solvency.is_solvent(after) }
+    }
   }
 }
 
