@@ -206,6 +206,13 @@ pub fn payment_ids(db: State, user: User) -> List<Text> {
 
 // Returns none unless the user is a coordinator, or the maker who was paid.
 pub fn find_payment(db: State, user: User, id: Str) -> Payment? {
+  claim if result is some(shown) {
+    rows.payment_with(db, id) is some(saved)
+      and identical(saved, shown)
+      and user.role >= 1
+      and (user.role >= 5 or (shown.transfer is :to_maker(payee, _) and payee == user.id))
+  }
+
   stored = try db.payments.get(id)
   opened = try find_books(db, user, stored.owner)
   found = try stored.read(opened.reader)

@@ -85,6 +85,16 @@ export mutation cancel_sale(
   offer_id: Text,
   reason: Reason,
 ) {
+  // Only this offer changes, and neither it nor its quilt is given the reason, since buyers read
+  // them.
+  claim db.offers.differs_only_at((old db).offers, offer_id)
+  claim if succeeds {
+    (old db).offers.row(offer_id) is some(was)
+      and db.offers.row(offer_id) == Offer { ..was, status: :cancelled }
+      and db.quilts.row(was.terms.quilt_id) is some(back)
+      and (old db).quilts.row(was.terms.quilt_id) == Quilt { ..back, availability: :sold }
+  }
+
   sold = access.standing_sale(db, User.of_staff(staff), offer_id)
   if db.paid_for(offer_id) > 0 or db.has_paid_out(offer_id) {
     fail calls.invalid("That sale has payments. Void them before you cancel it.")

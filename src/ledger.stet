@@ -35,6 +35,10 @@ pub data ListedPayment {
 
 // A maker gets those to her, and a coordinator gets them all. The newest come first.
 export query payments(user: User, db: State) -> List<ListedPayment> {
+  claim if succeeds and user.role < 5 {
+    every shown in result { shown.direction is :to_maker and shown.person_id == user.id }
+  }
+
   listed(db, user, access.payment_ids(db, user))
 }
 

@@ -23,6 +23,14 @@ export mutation from_buyer(
   amount: Price,
   note: Note = "",
 ) -> Text {
+  claim if succeeds {
+    rows.payment_with(db, result) is some(saved)
+      and saved.transfer == :from_buyer(offer_id, amount)
+      and saved.recorded.words == note
+  }
+
+  claim keeps_public_words(old db, db)
+
   terms = access.standing_sale(db, User.of_staff(staff), offer_id).offer.terms
   paid = db.paid_for(offer_id)
   if amount > terms.amount - paid {
@@ -49,16 +57,31 @@ export mutation to_maker(
   offer_ids: List<Text>,
   note: Note = "",
 ) -> Text {
+  // It adds one payment, for just the lines that she chose, and each of those was due.
+  claim if succeeds {
+    (old db).payments.row(result) is none and db.payments.differs_only_at((old db).payments, result)
+  }
+
+  claim if succeeds {
+    rows.payment_with(db, result) is some(saved)
+      and saved.recorded == Entry { by: tx.user_id, at: tx.now, words: note }
+      and saved.voided is none
+      and saved.transfer is :to_maker(payee, lines)
+      and payee == maker_id
+      and not lines.is_empty()
+      and every key: Text { lines.has(key) == offer_ids.has(key) }
+      and every key, amount in lines { rows.is_due(old db, key, maker_id, amount) }
+  }
+
+  claim if solvency.is_solvent(old db) { solvency.is_solvent(db) }
+
+  // It leaves no mark that a buyer can see.
+  claim keeps_public_words(old db, db) and identical(db.paid_in, (old db).paid_in)
+
   user = User.of_staff(staff)
   first = offer_ids.first() else fail calls.invalid("Choose at least one quilt to pay for.")
   quilt_id = access.case(db, user, first).offer.terms.quilt_id
-  var by_sale = Map<Text, Price>()
-  for done, offer_id in offer_ids {
-    invariant every key: Text { by_sale.has(key) == offer_ids[..done].has(key) }
-    invariant every key, amount in by_sale { rows.is_due(db, key, maker_id, amount) }
-
-    by_sale[offer_id] = amount_due(db, user, offer_id, maker_id)
-  }
+  by_sale = amounts_due(db, user, offer_ids, maker_id)
 
   // These are for `State.rules`.
   prove by_sale.has(first)
@@ -85,8 +108,28 @@ export mutation to_maker(
     }
   }
 
-  prove if solvency.is_solvent(old db) { solvency.is_solvent(db) }
   id
+}
+
+// By sale, so one that's chosen twice counts once.
+fn amounts_due(db: State, user: User, offer_ids: [Text], maker_id: Str) -> Map<Text, Price> {
+  claim if succeeds {
+    every key: Text { result.has(key) == offer_ids.has(key) }
+  }
+
+  claim if succeeds {
+    every key, amount in result { rows.is_due(db, key, maker_id, amount) }
+  }
+
+  var by_sale = Map<Text, Price>()
+  for done, offer_id in offer_ids {
+    invariant every key: Text { by_sale.has(key) == offer_ids[..done].has(key) }
+    invariant every key, amount in by_sale { rows.is_due(db, key, maker_id, amount) }
+
+    by_sale[offer_id] = amount_due(db, user, offer_id, maker_id)
+  }
+
+  by_sale
 }
 
 fn amount_due(db: State, user: User, offer_id: Str, maker_id: Str) -> Price {
@@ -107,6 +150,10 @@ fn amount_due(db: State, user: User, offer_id: Str, maker_id: Str) -> Price {
 }
 
 export mutation void(staff: Staff, edit db: State, edit tx: Tx, id: Text, reason: Reason) {
+  claim if succeeds { rows.payment_with(db, id)?.voided?.words == reason }
+  claim db.payments.differs_only_at((old db).payments, id)
+  claim keeps_public_words(old db, db)
+
   stored = db.payments.get(id) else fail calls.not_found()
   payment = access.find_payment(db, User.of_staff(staff), id) else fail calls.not_found()
   if payment.voided is not none { fail calls.invalid("That payment has already been voided.") }
@@ -119,4 +166,11 @@ export mutation void(staff: Staff, edit db: State, edit tx: Tx, id: Text, reason
   }
 
   db.payments.put(id, Private(stored.owner, Payment { ..payment, voided: Entry(tx, reason) }))
+}
+
+// So no note or reason gets to where a buyer could read it.
+spec fn keeps_public_words(before: State, after: State) -> Bool {
+  identical(after.names, before.names)
+    and identical(after.quilts, before.quilts)
+    and identical(after.offers, before.offers)
 }

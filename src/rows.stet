@@ -64,6 +64,10 @@ pub spec fn paid(db: State, id: Str, offer_id: Str, maker_id: Str) -> Price? {
   (try payment_with(db, id)).paid_to(maker_id, offer_id)
 }
 
+pub spec fn is_paid(db: State, offer_id: Str, maker_id: Str) -> Bool {
+  any id: Text { paid(db, id, offer_id, maker_id) is not none }
+}
+
 // Whether this is her final share of a sale that stands, and whose whole price is in.
 pub spec fn is_earned(db: State, offer_id: Str, maker_id: Str, amount: Amount) -> Bool {
   offer = db.offers.row(offer_id) else return false
@@ -76,5 +80,5 @@ pub spec fn is_earned(db: State, offer_id: Str, maker_id: Str, amount: Amount) -
 pub spec fn is_due(db: State, offer_id: Str, maker_id: Str, amount: Amount) -> Bool {
   is_earned(db, offer_id, maker_id, amount)
     and not db.has_paid(offer_id, maker_id)
-    and every id: Text { paid(db, id, offer_id, maker_id) is none }
+    and not is_paid(db, offer_id, maker_id)
 }

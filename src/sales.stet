@@ -33,14 +33,26 @@ pub data Earning {
 
 pub Earning is fields.Fields
 
-// Whether these are her name, her share and the figures of the saved sale.
+// Whether these are her name, her share and the figures of the saved sale, and the state that its
+// payments give the line.
 spec fn Earning.is_true_to(self, db: State) -> Bool {
   opaque
 
   sold = db.offers.row(@offer_id) else return false
   sale = rows.sale_from(db, @offer_id) else return false
   listed = rows.shares_of(db, sold.terms.quilt_id) else return false
+  state: LineState = if sold.status is :cancelled {
+    :cancelled
+  } else if db.paid_in.row(@offer_id) != sold.terms.amount {
+    :awaiting_buyer
+  } else if @final_share == 0 or rows.is_paid(db, @offer_id, @maker_id) {
+    :paid
+  } else {
+    :due
+  }
+
   sold.status is :accepted | :cancelled
+    and @state == state
     and @sale_price == sold.terms.amount
     and @sold_at == sale.sold_at
     and @maker == (db.names.row(@maker_id) else "")

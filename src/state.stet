@@ -10,6 +10,7 @@ import ../share/money { Amount, Price }
 import ./offer { Offer, OfferIndexes }
 import ./payment { Entry, Payment, PaymentIndexes }
 import ./roles { Role }
+import ./rows
 import ./rules
 import ./settlement { Payout }
 import ./shares { Shares }
@@ -297,9 +298,13 @@ pub fn State.open_offer_count(self, buyer_id: Str, now: Moment) -> Int {
 pub fn State.paid_for(self, offer_id: Str) -> Amount { @paid_in.get(offer_id) else 0 }
 
 pub fn State.has_paid_out(self, offer_id: Str) -> Bool {
+  claim result or every maker_id: Text { not rows.is_paid(self, offer_id, maker_id) }
+
   @payments.count_by(it => it.paid_out, offer_id) > 0
 }
 
 pub fn State.has_paid(self, offer_id: Str, maker_id: Str) -> Bool {
+  claim result == rows.is_paid(self, offer_id, maker_id)
+
   @payments.count_by(it => it.line, (offer_id, maker_id)) > 0
 }
