@@ -64,7 +64,8 @@
 - A maker has one share in a quilt, however many of the three jobs she did.
 - Where a coordinator lists a quilt, and in Sales and its spreadsheet, makers who have the same name
   are shown with their email addresses. Case and spacing don't make names different. An offer's
-  screen and a list of shares have names alone, beside each maker's work and share.
+  screen and a list of shares have names alone, beside each maker's work and share. A coordinator's
+  lists of payments and balances tell everyone apart in the same way, buyers included.
 - Makers aren't named on the board, since the price of a quilt with one maker would give away her
   share. The coordinator can credit them in its story.
 - A quilt's description can be corrected at any time, even once it's sold. Its buyers aren't told,

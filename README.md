@@ -3,8 +3,13 @@
 A quilting collective's sales board. Each quilt is listed with what its makers are owed, and goes on
 the board once each has agreed to her share. A buyer may offer less than the total, and each maker
 then says how much of her own share she would give up. If that closes the gap, the coordinator
-confirms the sale, and the gap is spread in proportion to what each volunteered. The app records who
-is owed what, and takes no payments. NOTES.md has the rules.
+confirms the sale, and the gap is spread in proportion to what each volunteered. Coordinators then
+record what the buyer has paid and what each maker has been paid, or cancel a sale that falls
+through. The app keeps those records, and moves no money. NOTES.md has the rules.
+
+**A buyer's payment can't be voided while a payment to a maker for that sale stands.** So if a buyer's
+check bounces after the makers were paid, the app can't show that until their payments are voided.
+Each is voided whole, even if it covered other quilts too, and those then have to be recorded again.
 
 There are two things that it can't know:
 - **Who really made a quilt.** A coordinator could leave someone out of a listing. A maker is mailed
@@ -19,6 +24,9 @@ Open http://127.0.0.1:8081 and sign in as that coordinator. Invite the makers un
 a quilt from the board. Its makers agree to their shares under Waiting. Anyone who joins by
 themselves is a buyer. Until mail is set up, `stet run` prints each email, with its link or code.
 Coordinators can disable each other, or make each other makers.
+
+Record a buyer's payment, or cancel a sale, on that sale's screen. Payments shows who still owes, who
+is due and what the collective holds. Pay the makers there, and void or download any payment.
 
 `stet test` runs the tests, and `stet prove` checks the proofs. The tests and `--watch` need Node
 22.15 or later.
@@ -38,8 +46,17 @@ These hold for every change that the server can make, and are also checked as ea
   comes from whoever was rounded down the most, and in a tie, from the one who is listed first.
 - Only a maker herself can make or change her concession. It's within her share, and the offer is
   still open.
-- Only a coordinator lists a quilt or confirms a sale. A quilt is sold once, while it's for sale and
-  the offer is open, and the record of that never changes. It's never sold to a disabled buyer.
+- Only a coordinator lists a quilt or confirms a sale. A quilt is sold only while it's for sale and
+  the offer is open, and never to a disabled buyer. It has at most one sale that isn't cancelled, and
+  a sale's figures never change.
+- Only a coordinator cancels a sale, for good, with a reason, and while none of its payments stands.
+  The sale is kept, with who cancelled it and when, and its quilt is no longer sold or taken down.
+- Only a coordinator records a payment, and it keeps who and when. It's never erased, and never
+  changes but to be voided once, by a coordinator, with a reason.
+- What a buyer has paid is the total of their payments that aren't void. It only rises while the
+  sale stands, and never above its price.
+- A maker is only paid for a sale that stands and whose whole price is in, once, and exactly her
+  final share. While that payment stands, none of the buyer's can be voided.
 - No change gives an account the role of buyer, so a maker's or a coordinator's never goes back to it.
 - A quilt's price is the total of its shares, and they never change once there has been an offer.
 - An offer is made in its buyer's own name, by someone who was a buyer when they sent it, and its
@@ -47,6 +64,9 @@ These hold for every change that the server can make, and are also checked as ea
 - An offer lapses seven days after it's made, by the server's clock. Selling a quilt or taking it
   down leaves it no open offers, and it gets none while it isn't for sale. An offer is only closed as
   sold to someone else, or as taken down, if its own quilt was.
+
+So no sale ever pays out more than its buyer has paid in. src/solvency.stet states that of all the
+payments at once. It's proved of a store that has none, and that every change keeps it true.
 
 These are proved of the server's calls, when they succeed.
 - A maker's agreement is only taken if the amount that she sends back is her share, and it counts for
@@ -58,14 +78,23 @@ These are proved of the server's calls, when they succeed.
 - A sale is made from the answers that the coordinator sent back as seen, and pays the final shares
   that the server shows for those answers.
 - The shares, concessions, gap and final shares that are sent for an offer come from its saved rows,
-  and once it's accepted, the final shares are the saved sale's. Each line of the Sales list is a
-  payout of a saved sale, and a maker is sent only her own. Both are sent under the right names.
+  and once it's accepted, the final shares are its own sale's, even if that's cancelled. Each line of
+  the Sales list is a payout of a saved sale, in the state that its payments give it, and a maker is
+  sent only her own. Both are sent under the right names.
+- A buyer's payment is saved for the sale and the amount that were sent, and a maker's for just the
+  lines that were chosen. A payment's note, and the reason for voiding it, are saved as typed.
+- Cancelling a sale changes no other offer, and nothing about its quilt but that it's sold.
 - `settlement.settle` gives final shares exactly when the concessions close the gap.
 
 These are proved of the secrets.
-- Whatever the shares, agreements, concessions and sales are, a buyer or a visitor gets the same
-  reply or refusal from each query of the store. A buyer's own changes are refused in the same words,
-  or save the same offer or name (src/secrecy.stet).
+- Whatever the shares, agreements, concessions, sales, payments, notes and reasons are, a buyer or a
+  visitor gets the same reply or refusal from each query of the store, so long as the totals that
+  buyers have paid are the same. A buyer's own changes are refused in the same words, or save the
+  same offer or name (src/secrecy.stet).
+- Recording or voiding a payment changes no name, quilt or offer, and paying a maker changes no
+  buyer's total. The reason for cancelling a sale isn't added to its offer or its quilt.
+- `access.find_payment` opens a payment only to a coordinator or the maker whom it paid, and a
+  maker's list of payments has only those to her.
 - Listing or correcting a quilt saves its description as it was typed, and declining an offer does
   the same for the reply. A sale changes its quilt only to mark it sold, and only an offer that's
   declined is given a reply. So nothing from the books is added to those words.
@@ -77,7 +106,7 @@ These are proved of the secrets.
 - They trust Stet's store and sign-in, and that Stet keeps others out of a coordinator's calls. They
   say nothing of a call that panics, of the page, or of rows that an earlier release saved.
 - The proof about buyers covers the calls that src/secrecy.stet lists, so a new one has to be added.
-  It leaves out signing in, photos, mail, ids and timing. Beyond those descriptions and replies, it
+  It leaves out signing in, photos, mail, ids and timing. Beyond the calls named above, it
   doesn't show that a coordinator's call never copies a secret to where a buyer can read it.
 - They go by accounts. An invitation that was never accepted can be withdrawn, and its address can
   then be a new buyer's.
@@ -86,21 +115,29 @@ These are proved of the secrets.
 - A quilt's price, and whether it's waiting, aren't secret. So a buyer can tell when the last maker
   has agreed, and by how much a correction moved the price. One whose offer is accepted can of course
   tell that its gap was closed.
+- A maker can work out a little from the rules: while her own line awaits the buyer nobody has been
+  paid for that sale, and once it doesn't, a final share of $0 counts as paid.
 
 ## What's only tested
-- That a call which should work does, and that the lists of waiting quilts, offers and sales leave
-  nothing out. src/model.tests and src/agreement_model.tests compare generated steps with plain
-  models. The first includes setting the clock back.
+- That a call which should work does, and that the lists of waiting quilts, offers, sales and payments
+  leave nothing out. src/model.tests, src/agreement_model.tests and src/payment_model.tests compare
+  generated steps with plain models. The first includes setting the clock back.
+- The figures in the list of payments, what each buyer is shown to owe, what's due to each maker,
+  what the collective holds, the totals in Sales, and both spreadsheets.
+- That no other reply, and no open page, tells a maker whether another has been paid, and that a
+  buyer is shown only their own total (src/secrets.tests, src/access.tests).
 - That a waiting quilt is left off the board, that its makers are shown the right shares and
   agreements, and that each is mailed when she's asked or taken off.
-- That data from before makers were asked opens with its quilts still for sale
-  (src/earlier_data.tests).
+- That data from before makers were asked opens with its quilts still for sale, and that a sale
+  from before payments were recorded opens with none (src/earlier_data.tests).
 - That a buyer learns nothing from how an offer ends, from an open page, or about a rival's amount,
   and that another quilt's maker learns nothing from a reply (src/secrets.tests).
-- That no email or log line has a share or a concession (src/notices.tests).
+- That no email or log line has a share or a concession, and that the right people are mailed of a
+  payment or a cancellation, with no amount, note or reason (src/notices.tests).
 - That nobody ends up on both sides of an open offer, even if their role changes as they make it.
 - Screens that are out of date, people acting at once, lost replies, crashes and restarts.
-- That makers who have the same name are told apart in Sales, and that every coordinator is mailed.
+- That people who have the same name are told apart in Sales and Payments, and that every
+  coordinator is mailed.
 - Accounts and roles, the limits on offers, the photos, and all that the page shows or sends.
 
 ## What's only checked at run time, or not at all
@@ -109,8 +146,8 @@ These are proved of the secrets.
 
 ## Where things are
 - src/ is the server. Start at state.stet, rules.stet and access.stet. A sale then goes through
-  listings, agreeing, buying, offers and deciding.stet. rows.stet and secrecy.stet are only for
-  proofs.
+  listings, agreeing, buying, offers, deciding and paying.stet, and is reported by sales, ledger and
+  balances.stet. rows.stet, secrecy.stet and solvency.stet are only for proofs.
 - share/ is what the page uses too, such as split.stet, which spreads the gap.
 - site/ is the page, which starts in site/src/app.stet. It uses Stet's look, data tables, dialogs,
   toasts, menus, combobox and uploads. It leaves out `MultiSelect`, since each chosen maker needs a
@@ -126,3 +163,5 @@ For a hosting service, run `stet release --verify --target x86_64-linux-gnu` and
 - SMTP is the mail relay's HOST:PORT, and SMTP_LOGIN is user:password@HOST if it needs a login. MAIL_FROM is the sender's address, and SITE_URL is where a mail's links lead.
 
 A release from before makers agreed to their shares won't start on data that has any agreement or waiting quilt, so going back to one takes a backup. Don't force it to drop them, since it could then sell shares that nobody agreed to.
+
+A release from before payments were recorded won't start on data that has a payment or a cancelled sale, so back up before this one too.
