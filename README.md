@@ -83,7 +83,7 @@ These are proved of the server's calls, when they succeed.
   sent only her own. Both are sent under the right names.
 - A buyer's payment is saved for the sale and the amount that were sent, and a maker's for just the
   lines that were chosen. A payment's note, and the reason for voiding it, are saved as typed.
-- Cancelling a sale changes no other offer, and nothing about its quilt but that it's sold.
+- Cancelling a sale changes no other offer, and nothing about its quilt but whether it's sold.
 - `settlement.settle` gives final shares exactly when the concessions close the gap.
 
 These are proved of the secrets.
