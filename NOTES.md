@@ -1,8 +1,10 @@
 # Notes
 
 ## Open questions
-- May a quilt's makers read why its sale was cancelled? The ticket only keeps that from the buyer.
-  For now they may, as they see the rest of the sale, and the coordinator is told so as she types.
+- Should payments to makers have numbers too? For now only buyers' payments do. If they shared the
+  count, a gap on a receipt would tell a buyer that makers had been paid, which rule 4 forbids.
+- Does a buyer who is later made a maker keep her receipts? For now she does, as she's still those
+  sales' buyer. Her menu no longer has My offers, but its address and her receipts' links still work.
 
 ## Rules that must always hold
 
@@ -10,8 +12,8 @@
 | | May see | May do |
 |-|-|-|
 | A visitor | The board: each quilt, its asking price, and whether it's sold | Join, as a buyer |
-| A buyer | The board, their own offers, and what they've paid and still owe | Make an offer, and withdraw it |
-| A maker | The board. For the quilts that she has a share in: the shares, who has agreed, and the offers, every maker's answers and the sales. How her own lines stand, and the payments to her | Agree to her own share, and say how much of it she would give up for an offer |
+| A buyer | The board, their own offers, and the receipt for each of their purchases | Make an offer, and withdraw it |
+| A maker | The board. For the quilts that she has a share in: the shares, who has agreed, and the offers, every maker's answers and the sales, with why one was cancelled. How her own lines stand, and the payments to her | Agree to her own share, and say how much of it she would give up for an offer |
 | A coordinator | Everything | List, edit and take down quilts, confirm or decline offers, record and void payments, cancel sales, invite people and give roles. She may be a maker too |
 
 ### The brief's rules
@@ -56,8 +58,15 @@
 27. A buyer's payment isn't voided while a payment to a maker for that sale stands.
 28. A sale is only cancelled while none of its payments stands, for good and with a reason. Its lines
     are then Cancelled, count in no total and take no payments, and its quilt is back on the board.
-29. A maker sees no payment but those to her, nor whether another maker has been paid. A buyer sees
-    no payment's note, and no reason for voiding or cancelling.
+29. A maker sees no payment but those to her, and any that she made as a buyer, nor whether another
+    maker has been paid. A buyer sees no payment's note, and no reason for voiding or cancelling.
+
+### Receipts
+30. A receipt's payments that aren't void add up to what it shows as paid, which agrees with My offers
+    and the coordinators' figures.
+31. Buyers' payments are numbered from 1, across the whole collective, in the order that they were
+    recorded. A number never changes, and never goes to another payment, even if its own is voided.
+32. Only its buyer and the coordinators can open a receipt.
 
 ## Other rules that a user would notice
 - Amounts are in US dollars and cents. A quilt has up to 50 makers, and costs up to $1,000,000.
@@ -120,7 +129,13 @@
 - A coordinator may record a payment to herself, or one from or to someone who is disabled.
 - Two payments of the same amount from a buyer both count, even if two coordinators meant the same
   check. A sale's screen lists its payments, so that one can be voided.
-- A buyer sees the total that they've paid, and not each payment. A maker sees neither.
+- Each sale has a receipt, even once it's cancelled, and an offer that never became a sale has none.
+  It lists the buyer's payments in the order of their numbers, and doesn't say who recorded them.
+- A receipt has the quilt's title and the buyer's name as they are now, and its dates are in the
+  reader's time zone.
+- A cancelled sale's receipt says that nothing is owed, and never "Paid in full".
+- A coordinator's lists of payments have each number, and it's the last column of her spreadsheet.
+  Search finds a number among any other text that has those digits, and Number finds just that one.
 - A cancelled sale's offer shows as "Sale cancelled". The offers that it closed still show as sold to
   someone else. Its lines keep their figures in Sales and its spreadsheet, beside their state.
 - In the spreadsheet of payments, a void one has its amount, but nothing under Received or Paid out.
