@@ -13,6 +13,7 @@ import ./books
 import ./buying
 import ./ledger
 import ./offers
+import ./paying
 import ./sales
 
 with scenarios
@@ -74,5 +75,23 @@ test "an earlier sale starts with no payments, mails nobody, and can be cancelle
     cora.send(Server.deciding.cancel_sale(lines[0].offer_id, "Never paid"))
     [star] = anonymous().send(Server.board.list()) else panic("there's one quilt")
     expect star.availability is :for_sale and star.price == 600
+  })
+}
+
+// Commit 6943d3b saved this, before payments had numbers. It has that sale, and Gil's purchase of
+// Little Log Cabin for $100. Dot paid $200, which was voided, Gil paid $25, Dot paid $510, and then
+// Ann was paid her $270.
+const journal_with_payments: [u8] = embed "earlier_payments.journal"
+
+test "earlier payments are numbered in the order that they were recorded, and nobody is mailed" {
+  play_on_earlier_data(journal_with_payments, () => {
+    (cora, gil) = (signed_in("admin"), signed_in("Gil"))
+    [cabin] = gil.send(Server.buying.mine()) else panic("he bought one quilt")
+    _ = cora.send(Server.paying.from_buyer(cabin.id, 75))
+    listed = cora.send(Server.ledger.payments()).reversed()
+    expect listed.map(it => it.amount) == [200, 25, 510, 270, 75]
+    expect listed.map(it => it.number) == [some(1), some(2), some(3), none, some(4)]
+    wait(1m)
+    expect Checkpoint {}.outgoing_calls("MAIL").is_empty()
   })
 }

@@ -21,9 +21,10 @@ pub data Part { key offer_id: Text, title: Text, amount: Price }
 
 pub type Direction = from_buyer | to_maker
 
-// `person` is that buyer or that maker.
+// `person` is that buyer or that maker. Only a buyer's payment has a number.
 pub data ListedPayment {
   key id: Text,
+  number: Int?,
   direction: Direction,
   person_id: Text,
   person: Text,
@@ -68,6 +69,7 @@ fn ListedPayment.new(db: State, id: Str, payment: Payment) -> ListedPayment {
 
   ListedPayment {
     id,
+    number: if direction is :from_buyer { db.payment_number(id) } else { none },
     direction,
     person_id,
     person: account.name_of(db, person_id),

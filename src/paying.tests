@@ -1,5 +1,5 @@
 import tasks
-import server/scenarios { TestClient, kill, start, wait }
+import server/scenarios { TestClient, kill, move_clock, start, wait }
 import ../share/money { Amount }
 import ./account { joined }
 import ./helpers {
@@ -230,7 +230,62 @@ test "a share of $0 doesn't stop a buyer's payment from being voided, and then a
   })
 }
 
+// ## Numbers
+
+// Oldest first, with 0 for a payment that has none.
+fn numbers(client: TestClient) -> List<Int> {
+  client.send(Server.ledger.payments()).map(it => it.number else 0).reversed()
+}
+
+test "buyers' payments are numbered across the collective, and a payment to a maker takes no number" {
+  play(() => {
+    team = collective()
+    star = sell_star(team, joined("Dot"))
+    cabin = sell_new(team, joined("Gil"), "Little Log Cabin", [(team.ann, 100)])
+    _ = receive(team, cabin, 25)
+    _ = receive(team, star, 510)
+    _ = pay(team, team.ann, [star])
+    _ = receive(team, cabin, 75)
+    expect numbers(team.cora) == [1, 2, 0, 3] and numbers(team.ann.client) == [0]
+    expect team.cora.send(Server.ledger.of_sale(cabin)).map(it => it.number else 0) == [3, 1]
+  })
+}
+
+test "a payment keeps its number if the clock is set back, with or without a restart" {
+  is_restarted = each(true, false)
+  play(() => {
+    team = collective()
+    sale = sell_star(team, joined("Dot"))
+    wait(2h)
+    _ = receive(team, sale, 200)
+    if is_restarted { kill() }
+    move_clock(-1h)
+    if is_restarted { start([]) }
+    _ = receive(team, sale, 20)
+    expect team.cora.send(Server.ledger.payments()).map(it => it.amount) == [20, 200]
+    expect numbers(team.cora) == [1, 2]
+  })
+}
+
 // ## At the same moment
+
+test "payments that are recorded at once get different numbers, which they keep" {
+  play(() => {
+    (team, (eve, _)) = (collective(), invited("Eve", :coordinator))
+    (sale, coordinators) = (sell_star(team, joined("Dot")), [copy team.cora, eve])
+    simulate(only: [], () => {
+      first_seen = tasks.map_index(4, i => {
+        id = coordinators[i % 2].send(Server.paying.from_buyer(sale, 10))
+        listed = coordinators[i % 2].send(Server.ledger.payments())
+        listed.first_where(it => it.id == id) else panic("it was recorded")
+      })
+
+      expect first_seen.sorted_by(it => it.number else 0).reversed()
+        == team.cora.send(Server.ledger.payments())
+      expect numbers(team.cora) == [1, 2, 3, 4]
+    })
+  })
+}
 
 test "if a buyer's payment is voided as a maker is paid, only one of them happens" {
   play(() => {

@@ -41,6 +41,7 @@ spec fn Payment.pays_out(self, offer_id: Str) -> Bool {
 // `paid_out` has each sale that a maker has been paid for, and `line` has it with her id. Those
 // two leave out void payments.
 pub data PaymentIndexes {
+  is_from_buyer: store.Index<Bool>,
   sale: store.Index<Text>,
   paid_out: store.Index<Text>,
   line: store.Index<(Text, Text)>,
@@ -61,6 +62,7 @@ pub PaymentIndexes is store.Indexes<Text, Private<Payment>> {
     }
 
     payment = stored.read_for_index(@sale)
+    @is_from_buyer.add(payment.transfer is :from_buyer(_, _))
     match payment.transfer {
       :from_buyer(offer_id, _) => @sale.add(offer_id)
       :to_maker(maker_id, by_sale) => {

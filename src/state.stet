@@ -237,6 +237,11 @@ pub State is saved_state.Stored {
     )
     proved require kept_payments
 
+    tx.guard_rule(
+      "a new payment goes after every one that has a number",
+      rules.new_payments_go_last(before, after),
+    )
+
     kept_receipts = tx.keeps_rule(
       "what a buyer has paid is the total of their payments that stand",
       rules.paid_in_adds_up(before, after, id => read_as(id)),
@@ -296,6 +301,13 @@ pub fn State.open_offer_count(self, buyer_id: Str, now: Moment) -> Int {
 }
 
 pub fn State.paid_for(self, offer_id: Str) -> Amount { @paid_in.get(offer_id) else 0 }
+
+// A buyer's payment is numbered by its place among all the buyers' payments. None is ever erased,
+// and a new one goes last, so that never changes. Payments to makers aren't counted, or a gap in
+// the numbers would tell a buyer of them.
+pub fn State.payment_number(self, id: Str) -> Int {
+  @payments.all_with_key(it => it.is_from_buyer, true).through(id).count()
+}
 
 pub fn State.has_paid_out(self, offer_id: Str) -> Bool {
   claim result or every maker_id: Text { not rows.is_paid(self, offer_id, maker_id) }

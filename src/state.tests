@@ -434,6 +434,17 @@ test "a coordinator records a payment, and it's never edited or erased" {
   expect broken_rule("cora", having_received(200), db => db.payments.remove("in")) == keeping
 }
 
+fn pay_in_again(edit db: State, id: Str) {
+  record(edit db, id, :from_buyer("pats", 10))
+  db.paid_in.put("pats", 210)
+}
+
+test "a new payment goes after every one that has a number" {
+  expect broken_rule("cora", having_received(200), db => pay_in_again(edit db, "later")) is none
+  expect broken_rule("cora", having_received(200), db => pay_in_again(edit db, "earlier"))
+    == "a new payment goes after every one that has a number"
+}
+
 test "what a buyer has paid is the total of their payments that stand" {
   rule = "what a buyer has paid is the total of their payments that stand"
   expect broken_rule("cora", sold(), db => db.paid_in.put("pats", 1)) == rule

@@ -24,7 +24,7 @@ data Row {
 Row is fields.Fields
 
 fn Row.new(payment: ListedPayment, names: Map<Text, Text>) -> Row {
-  ListedPayment { id, direction, person_id, person, amount, parts, recorded, voided } = payment
+  ListedPayment { id, direction, person_id, person, amount, parts, recorded, voided, .. } = payment
   quilts = parts.map(part => if parts.size == 1 {
     part.title
   } else {
