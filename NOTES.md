@@ -135,7 +135,7 @@
   reader's time zone.
 - A cancelled sale's receipt says that nothing is owed, and never "Paid in full".
 - A coordinator's lists of payments have each number, and it's the last column of her spreadsheet.
-  Search finds a number among any other text that has those digits, and Number finds just that one.
+  Search finds a number along with whatever else has those digits, and Payment number finds it alone.
 - A cancelled sale's offer shows as "Sale cancelled". The offers that it closed still show as sold to
   someone else. Its lines keep their figures in Sales and its spreadsheet, beside their state.
 - In the spreadsheet of payments, a void one has its amount, but nothing under Received or Paid out.

@@ -54,9 +54,9 @@ test "a coordinator voids payments with reasons, and they stay in the list and i
 
     office.click("Download")
     expect office.downloads()[0].text().lines()[1..] == [
-      "2027-03-01,To a maker,Ann,Evening Star,270.00,,,Coordinator,check 1041,2027-03-02,Eve,check never sent",
-      "2027-03-01,From a buyer,Dot,Evening Star,310.00,,,Coordinator,,2027-03-02,Eve,bounced",
-      "2027-03-01,From a buyer,Dot,Evening Star,200.00,200.00,,Coordinator,,,,",
+      "2027-03-01,To a maker,Ann,Evening Star,270.00,,,Coordinator,check 1041,2027-03-02,Eve,check never sent,",
+      "2027-03-01,From a buyer,Dot,Evening Star,310.00,,,Coordinator,,2027-03-02,Eve,bounced,2",
+      "2027-03-01,From a buyer,Dot,Evening Star,200.00,200.00,,Coordinator,,,,,1",
     ]
   })
 }
@@ -84,6 +84,67 @@ test "people who have the same name are told apart in the spreadsheet of payment
       "Dot (dot@example.com)|310.00|",
       "Dot (dot@example.com)|200.00|",
     ]
+  })
+}
+
+// ## Numbers
+
+fn numbers(tab: BrowserTab) -> List<Text> { tab.texts(css(".payment-number")) }
+fn amounts(tab: BrowserTab) -> List<Text> { tab.texts(css("tbody strong")) }
+
+test "a coordinator's lists and spreadsheet have each number, and she finds a payment by it" {
+  play(() => {
+    (team, (eve, _)) = (collective(), invited("Eve", :coordinator))
+    star = sell_star(team, joined("Dot"))
+    cabin = sell_new(team, joined("Gil"), "Little Log Cabin", [(team.ann, 100)])
+    _ = receive(team, star, 200)
+    _ = eve.send(Server.paying.from_buyer(cabin, 25))
+    _ = receive(team, star, 300)
+    office = team.cora.open_tab("/offers/{star}")
+    expect numbers(office) == ["Number 3", "Number 1"]
+    office.click("Payments")
+    expect numbers(office) == ["Number 3", "Number 2", "Number 1"]
+    office.click("Download")
+    expect csv.rows(office.downloads()[0].text(), ',').map(row => "{row[12]}|{row[4]}")
+      == ["Number|Amount", "3|300.00", "2|25.00", "1|200.00"]
+    office.type("Payment number", "3")
+    expect amounts(office) == ["$300.00"]
+  })
+}
+
+test "Search finds a number too, and Payment number finds no other that has the same digits" {
+  play(() => {
+    team = collective()
+    sale = sell_star(team, joined("Dot"))
+    for _ in 0..12 { _ = receive(team, sale, 5) }
+    _ = receive(team, sale, 450)
+    _ = pay(team, team.ann, [sale])
+    office = team.cora.open_tab("/payments")
+    office.type(css("input[type=search]"), "13")
+    wait(1s)
+    expect amounts(office) == ["$450.00"]
+    office.click("Reset")
+    for typed in ["1", " #1", "01"] {
+      office.type("Payment number", typed)
+      expect numbers(office) == ["Number 1"]
+    }
+
+    for typed in ["14", "0", "Ann", "1,3"] {
+      office.type("Payment number", typed)
+      expect amounts(office) == [] and office.value("Payment number") == typed
+    }
+
+    office.click("Reset")
+    expect amounts(office).size == 14 and office.value("Payment number") == ""
+  })
+}
+
+test "a maker's list and spreadsheet have no numbers" {
+  play(() => {
+    tab = after_paying_ann().ann.client.open_tab("/payments")
+    expect numbers(tab) == [] and not tab.is_visible("Payment number")
+    tab.click("Download")
+    expect csv.rows(tab.downloads()[0].text(), ',').map(row => row.size) == [12, 12]
   })
 }
 

@@ -13,6 +13,7 @@ import ./reason_dialog { ReasonDialog }
 
 data Row {
   id: Text,
+  number: Int?,
   direction: Direction,
   person: Text,
   quilts: Text,
@@ -24,7 +25,8 @@ data Row {
 Row is fields.Fields
 
 fn Row.new(payment: ListedPayment, names: Map<Text, Text>) -> Row {
-  ListedPayment { id, direction, person_id, person, amount, parts, recorded, voided, .. } = payment
+  ListedPayment { id, number, direction, person_id, person, amount, parts, recorded, voided } =
+    payment
   quilts = parts.map(part => if parts.size == 1 {
     part.title
   } else {
@@ -33,6 +35,7 @@ fn Row.new(payment: ListedPayment, names: Map<Text, Text>) -> Row {
 
   Row {
     id,
+    number,
     direction,
     person: names.get(person_id) else person,
     quilts: quilts.join(", "),
@@ -50,31 +53,67 @@ fn Row.in_words(self) -> Text {
   "{dollars(@amount)} {if @direction is :from_buyer { "from" } else { "to" }} {@person}"
 }
 
-// A coordinator has `names`, which tell two people apart.
-pub view PaymentTable(payments: List<ListedPayment>, names: Map<Text, Text>, may_void: Bool) {
+// Whether it has just this number. A blank fits every payment.
+fn Row.fits_number(self, typed: Str) -> Bool {
+  digits = typed.replace("#", "").trim()
+  digits.is_empty() or (@number is not none and @number == digits.to_int())
+}
+
+// A coordinator has `names`, which tell two people apart. A maker's payments have no numbers.
+pub view PaymentTable(payments: List<ListedPayment>, names: Map<Text, Text>, is_coordinator: Bool) {
   live columns = [
-    data_table.column("person", "From or to"),
+    data_table.column("person", "From or to", also_shows: ["number"]),
     data_table.column("quilts", "For", cell_class: "wrap"),
     data_table.column("recorded.at", "Recorded", also_shows: ["recorded.name"]),
     data_table.column("recorded.words", "Note", cell_class: "wrap", also_shows: ["voided.words"]),
     data_table.column("amount", "Amount"),
     data_table.actions_column("Void", width: 88),
   ]
-  live rows = payments.map(payment => Row(payment, names))
-  live table = data_table.table(@rows, row => row.id, @columns)
+  var query = data_table.Query {}
+  live wanted = @query.filter_value("exact")
+  live every_row = payments.map(payment => Row(payment, names))
+  live rows = @every_row.filter(row => row.fits_number(@wanted))
+  live table = data_table.table(
+    @rows,
+    row => row.id,
+    @columns,
+    @query,
+    own_filters: ["exact"],
+    on.query: @query = value,
+  )
   var voiding: Row? = none
 
   <DataTable table={@table} label="Payments" class="in-pane">
+    // A search for 3 also finds every date and amount that has a 3 in it.
+    view filters() {
+      if is_coordinator {
+        <input
+          aria-label="Payment number"
+          placeholder="Payment number"
+          inputmode="numeric"
+          autocomplete="off"
+          value={@wanted}
+          on.input={@table.show(@query.with_filter_value("exact", value))}
+        />
+      }
+    }
     view buttons() {
       <button
-        on.click={Files.download(File([spreadsheet(@table.matching_rows())], "payments.csv"))}
+        on.click={Files.download(
+          File([spreadsheet(@table.matching_rows(), is_coordinator)], "payments.csv")
+        )}
       >
         <Icon name={icons.download}/>"Download"
       </button>
     }
     view cell(row, field) {
       match field {
-        "person" => "{if row.direction is :from_buyer { "From" } else { "To" }} {row.person}"
+        "person" => <div>
+          <div>"{if row.direction is :from_buyer { "From" } else { "To" }} {row.person}"</div>
+          if row.number is some(number) {
+            <small class="muted payment-number">"Number {number}"</small>
+          }
+        </div>
         "quilts" => "{row.quilts}"
         "recorded.at" => <div>
           <div>{locale.date_time(row.recorded.at)}</div>
@@ -88,7 +127,7 @@ pub view PaymentTable(payments: List<ListedPayment>, names: Map<Text, Text>, may
         }
         else => if row.voided is not none {
           <span class="badge danger">"Voided"</span>
-        } else if may_void {
+        } else if is_coordinator {
           <button class="small" aria-label="Void {row.in_words()}" on.click={@voiding = row}>
             "Void…"
           </button>
@@ -125,19 +164,21 @@ view NoteCell(row: Row) {
 }
 
 // Received and Paid out leave out what's void, so that they can be added up.
-fn spreadsheet(rows: [Row]) -> Text {
+fn spreadsheet(rows: [Row], has_numbers: Bool) -> Text {
   var sheet = csv.Writer.for_people(',', [
     :general, :words, :words, :words, :general, :general, :general, :words, :words, :general,
-    :words, :words,
+    :words, :words, :general,
   ])
-  sheet.write_row([
+  width = if has_numbers { 13 } else { 12 }
+  headings: List<Text> = [
     "Recorded", "Kind", "From or to", "For", "Amount", "Received", "Paid out", "Recorded by",
-    "Note", "Voided", "Voided by", "Reason",
-  ])
+    "Note", "Voided", "Voided by", "Reason", "Number",
+  ]
+  sheet.write_row(headings[..width])
   for row in rows {
     is_received = row.direction is :from_buyer
     counted: Text = if row.voided is none { "{row.amount}" } else { "" }
-    sheet.write_row([
+    cells: List<Text> = [
       day_of(row.recorded),
       if is_received { "From a buyer" } else { "To a maker" },
       row.person,
@@ -150,7 +191,9 @@ fn spreadsheet(rows: [Row]) -> Text {
       row.voided.map(day_of) else "",
       row.voided?.name else "",
       row.voided?.words else "",
-    ])
+      row.number.map(number => "{number}") else "",
+    ]
+    sheet.write_row(cells[..width])
   }
 
   "\u{feff}{sheet.take_text()}"  // Without that mark, Excel garbles accents.

@@ -28,7 +28,7 @@ view PaymentsScreen() at "/payments" in Shell {
   if @is_coordinator {
     <Everyones payments={@payments}/>
   } else {
-    <Payments payments={@payments} names={Map()} may_void={false}/>
+    <Payments payments={@payments} names={Map()} is_coordinator={false}/>
   }
 }
 
@@ -40,15 +40,17 @@ view Everyones(payments: List<ListedPayment>) {
     <BalanceCards standing={standing} names={names}/>
     <section>
       <h2>"Every payment"</h2>
-      <Payments payments={payments} names={names} may_void={true}/>
+      <Payments payments={payments} names={names} is_coordinator={true}/>
     </section>
   }
 }
 
-view Payments(payments: List<ListedPayment>, names: Map<Text, Text>, may_void: Bool) {
+view Payments(payments: List<ListedPayment>, names: Map<Text, Text>, is_coordinator: Bool) {
   if payments.is_empty() {
     <p class="empty">"No payments have been recorded yet."</p>
   } else {
-    <div class="card"><PaymentTable payments={payments} names={names} may_void={may_void}/></div>
+    <div class="card">
+      <PaymentTable payments={payments} names={names} is_coordinator={is_coordinator}/>
+    </div>
   }
 }

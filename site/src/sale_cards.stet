@@ -84,7 +84,7 @@ pub view SalePayments(offer_id: Str) {
   if @payments is some(payments) and @names is some(names) and not payments.is_empty() {
     <div class="card stack sale-payments">
       <h2>"Payments for this sale"</h2>
-      <PaymentTable payments={payments} names={names} may_void={true}/>
+      <PaymentTable payments={payments} names={names} is_coordinator={true}/>
     </div>
   }
 }
