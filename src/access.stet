@@ -4,8 +4,8 @@ import calls
 import server/backend { Tx, User }
 import server/private_rows { Reader }
 import ../share/money { Amount, Price }
-import ./offer { Offer }
-import ./payment { Payment }
+import ./offer { Offer, Status }
+import ./payment { Installment, Payment }
 import ./roles { Role }
 import ./rows
 import ./shares { Share, Shares }
@@ -81,7 +81,7 @@ pub fn check_buyer_enabled(tx: Tx, saved: Offer) {
 // ## A quilt's books
 
 // The private side of one quilt. Only `find_books` makes one, and no query can open those rows
-// without it.
+// without it, beyond what `find_purchase` gives for a receipt.
 pub check Books { reader: Reader, pub readonly shares: Shares }
 
 // Returns none unless the user is a coordinator, or one of this quilt's makers.
@@ -183,12 +183,18 @@ pub fn Case.cancelled_sale(self, db: State) -> CancelledSale? {
   stored.read(@books.reader)
 }
 
+pub fn Case.sale(self, db: State) -> Sale? { sale_from(db, @books.reader, @id, @offer.status) }
+
 // This offer's own sale, even if that was cancelled and the quilt has been sold again.
-pub fn Case.sale(self, db: State) -> Sale? {
-  if @offer.status is :cancelled { return @cancelled_sale(db)?.sale }
-  stored = try db.sales.get(@books.reader.owner)
-  sale = try stored.read(@books.reader)
-  if sale.offer_id == @id { sale } else { none }
+fn sale_from(db: State, reader: Reader, offer_id: Str, status: Status) -> Sale? {
+  if status is :cancelled {
+    record = try db.cancelled_sales.get(offer_id)
+    return record.read(reader)?.sale
+  }
+
+  stored = try db.sales.get(reader.owner)
+  sale = try stored.read(reader)
+  if sale.offer_id == offer_id { sale } else { none }
 }
 
 pub fn standing_sale(db: State, user: User, offer_id: Str) -> Case {
@@ -218,4 +224,42 @@ pub fn find_payment(db: State, user: User, id: Str) -> Payment? {
   found = try stored.read(opened.reader)
   is_hers = found.transfer is :to_maker(maker_id, _) and maker_id == user.id
   if is_hers or is_coordinator(user) { found } else { none }
+}
+
+// ## Receipts
+
+// All that a buyer may know of their sale. It has no Reader, so it opens nothing else.
+pub data Purchase { offer: Offer, sold_at: Moment, payments: List<Installment> }
+
+// Returns none unless the offer became a sale, and the user is its buyer or a coordinator.
+pub fn find_purchase(db: State, user: User, offer_id: Str) -> Purchase? {
+  claim if result is not none {
+    user.role >= 5 or db.offers.row(offer_id)?.terms.buyer_id == user.id
+  }
+
+  saved = try db.offers.get(offer_id)
+  if saved.terms.buyer_id != user.id and not is_coordinator(user) { return none }
+  if saved.status is not :accepted | :cancelled { return none }
+  reader = private_rows.read_as(saved.terms.quilt_id)
+  sale =
+    sale_from(db, reader, offer_id, saved.status) else panic("only a sale makes an offer accepted")
+  ids = db.payments.all_with_key(it => it.sale, offer_id).keys()
+  Purchase {
+    offer: saved,
+    sold_at: sale.sold_at,
+    payments: ids.filter_map(id => installment(db, reader, id)),
+  }
+}
+
+// Returns none for a payment to a maker.
+fn installment(db: State, reader: Reader, id: Str) -> Installment? {
+  stored = try db.payments.get(id)
+  paid = try stored.read(reader)
+  :from_buyer(_, amount) = paid.transfer else return none
+  Installment {
+    number: db.payment_number(id),
+    at: paid.recorded.at,
+    amount,
+    is_void: paid.voided is not none,
+  }
 }

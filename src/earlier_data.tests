@@ -7,6 +7,7 @@ import ./account { signed_in }
 import ./deciding { Answers }
 import ./main { play_on }
 import ./people { id_of }
+import ./receipts { figures }
 import ./balances
 import ./board
 import ./books
@@ -91,6 +92,9 @@ test "earlier payments are numbered in the order that they were recorded, and no
     listed = cora.send(Server.ledger.payments()).reversed()
     expect listed.map(it => it.amount) == [200, 25, 510, 270, 75]
     expect listed.map(it => it.number) == [some(1), some(2), some(3), none, some(4)]
+    expect figures(gil, cabin.id) == ["2: 25.00", "4: 75.00", "paid 100.00", "owed 0.00"]
+    expect figures(signed_in("Dot"), listed[0].parts[0].offer_id)
+      == ["1: 200.00 void", "3: 510.00", "paid 510.00", "owed 0.00"]
     wait(1m)
     expect Checkpoint {}.outgoing_calls("MAIL").is_empty()
   })

@@ -21,10 +21,11 @@ import ./routes
 import ./secrecy
 import ./state { database }
 
-// Only these can look inside a private row. access.find_books has claims about whom it lets in, and
-// the other two return nothing.
+// Only these can look inside a private row. The two in access.stet have claims about whom they let
+// in, and the others return nothing.
 claim never uses private_rows.read_as except [
   access.find_books,
+  access.find_purchase,
   notices.tell_makers,
   state.State.rules,
 ]

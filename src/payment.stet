@@ -1,4 +1,5 @@
 // A payment, as it's saved. The app only records it, and moves no money.
+import fields
 import server/backend { Tx }
 import server/private_rows { Private }
 import server/store
@@ -27,6 +28,11 @@ pub fn Payment.amount(self) -> Usd {
     :to_maker(_, by_sale) => by_sale.values().sum(amount => amount)
   }
 }
+
+// All that a buyer may know of one of their payments. It isn't saved.
+pub data Installment { key number: Int, at: Moment, amount: Price, is_void: Bool }
+
+pub Installment is fields.Fields
 
 // What this pays a maker for a sale, or none if it doesn't or is void.
 pub spec fn Payment.paid_to(self, maker_id: Str, offer_id: Str) -> Price? {

@@ -18,6 +18,7 @@ import ./offers
 import ./paying
 import ./people
 import ./photos
+import ./receipts
 import ./reset
 import ./sales
 import ./state { database }
@@ -45,6 +46,7 @@ pub fn add(edit router: backend.Router) {
   people.add_routes(edit router)
   photos.add_routes(edit router)
   router.stream("GET /photos/:id", photos.send)
+  receipts.add_routes(edit router)
   reset.add_routes(edit router)
   sales.add_routes(edit router)
   backend.add_sign_out(edit router, database)
