@@ -78,3 +78,9 @@ fieldset[name=code] { display: contents }
 .money { max-width: 11rem }
 .note > p { margin: 0 }
 .note { display: grid; gap: 0.2rem; margin: 0; padding-inline-start: 0.9rem; border-inline-start: 2px dashed var(--primary); color: inherit }
+
+/* A printed receipt has nothing around it. */
+@media print {
+  .shell:has(.receipt) > header { display: none }
+  body:has(.receipt) { background: none }
+}

@@ -12,6 +12,7 @@ import ./offers_screen
 import ./payments_screen
 import ./people_screen
 import ./quilt_screen
+import ./receipt_screen
 import ./reset_screens
 import ./sales_screen
 import ./sign_in { SignInForm }

@@ -7,6 +7,7 @@ import ../../src/buying { OwnOffer }
 import ./layout { Shell }
 import ./offer_parts { MoneyField, Quote, StatusBadge }
 import ./quilt_parts { Picture }
+import ./receipt_screen { ReceiptLink }
 
 view MyOffersScreen() at "/my-offers" in Shell {
   live offers = await Server.buying.mine()
@@ -87,6 +88,9 @@ view OwnOfferDetails(own: OwnOffer) {
   }
   if own.status is :cancelled {
     <p class="alert">"This sale was cancelled, so you owe nothing for it."</p>
+  }
+  if own.status is :accepted | :cancelled {
+    <ReceiptLink offer_id={own.id} title={own.quilt.description.title}/>
   }
   if own.status is :open {
     <div class="row">

@@ -13,12 +13,14 @@ import ./gap_meter { GapMeter, Swatch }
 import ./layout { Shell }
 import ./offer_parts { Quote, StageBadge }
 import ./quilt_parts { Picture }
+import ./receipt_screen { ReceiptLink }
 import ./sale_cards { CancelledCard, SalePayments, SoldCard }
 
 view OfferScreen(id: Text) at "/offers/{id}" in Shell {
   live tally = await Server.offers.one(id)
   live me = await Server.account.me()
   live is_coordinator = @me?.role is some(:coordinator)
+  live is_sale = @tally.status is :accepted | :cancelled
 
   <title>"Offer on {@tally.quilt.description.title}"</title>
   <Heading tally={@tally}/>
@@ -34,6 +36,9 @@ view OfferScreen(id: Text) at "/offers/{id}" in Shell {
       }
       if @tally.status is :accepted and @is_coordinator { <SoldCard tally={@tally}/> }
       if @tally.cancelled is some(entry) { <CancelledCard entry={entry}/> }
+      if @is_sale and @is_coordinator {
+        <ReceiptLink offer_id={id} title={@tally.quilt.description.title}/>
+      }
       <Quote words={@tally.reply} by="The coordinator's reply"/>
       <small class="muted with-icon">
         <Icon name={icons.eye_off}/>"The buyer never sees the shares or the answers."
@@ -41,7 +46,7 @@ view OfferScreen(id: Text) at "/offers/{id}" in Shell {
     </aside>
     <Breakdown tally={@tally}/>
   </div>
-  if @tally.status is :accepted | :cancelled and @is_coordinator { <SalePayments offer_id={id}/> }
+  if @is_sale and @is_coordinator { <SalePayments offer_id={id}/> }
 }
 
 view Heading(tally: Tally) {
