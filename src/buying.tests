@@ -3,7 +3,7 @@ import test_tabs { css, open_tab }
 import server/scenarios { anonymous, becomes_true, kill, move_clock, start, wait }
 import ./account { join_by_form, joined, sign_in_by_form }
 import ./helpers {
-  answer, as_shown, collective, listing, on_board, pieced, sell_star, statuses, undo,
+  answer, as_shown, collective, listing, on_board, pieced, receive, sell_star, statuses, undo,
 }
 import ./main { play }
 import ./listings
@@ -209,5 +209,26 @@ test "a buyer sees what she has paid and still owes, or that her sale was cancel
     wait(5s)
     expect tab.is_visible("Sale cancelled") and tab.count(css(".stats")) == 0
     expect not tab.received_text().contains("A private")
+  })
+}
+
+test "a buyer who has paid in full is told so, and not to expect an email about payment"
+    with scenarios, test_tabs {
+  is_on_quilt = each(true, false)
+  play(() => {
+    (team, dot) = (collective(), joined("Dot"))
+    sale = sell_star(team, dot)
+    _ = receive(team, sale, 509.99)
+    screen: Text = if is_on_quilt { "/quilts/{team.star}" } else { "/my-offers" }
+    tab = dot.open_tab(screen)
+    expect tab.screen().contains("email you about payment") and not tab.is_visible("Paid in full")
+    last_cent = receive(team, sale, 0.01)
+    wait(5s)
+    expect tab.texts(css(".stats dd")) == ["$510", "Paid in full"]
+    expect not tab.screen().contains("email") and not tab.screen().contains("owe")
+
+    undo(team, last_cent)
+    wait(5s)
+    expect tab.texts(css(".stats dd")) == ["$509.99", "$0.01"]
   })
 }

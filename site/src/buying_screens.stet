@@ -77,7 +77,13 @@ view OwnOfferDetails(own: OwnOffer) {
   </div>
   <Quote words={own.note} by="Your note"/>
   <Quote words={own.reply} by="The collective's reply"/>
-  if own.status is :accepted {
+  if own.status is :accepted and own.paid == own.amount {
+    <p class="alert success">"It's yours!"</p>
+    <dl class="stats">
+      <div><dt>"You've paid"</dt><dd>{dollars(own.paid)}</dd></div>
+      <div><dt>"Balance"</dt><dd>"Paid in full"</dd></div>
+    </dl>
+  } else if own.status is :accepted {
     <p class="alert success">
       "It's yours! The coordinator will email you about payment and delivery."
     </p>
