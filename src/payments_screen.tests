@@ -233,3 +233,18 @@ test "a note that was begun for one maker doesn't turn up in the payment to anot
     expect office.value("A note that she can read, if you like") == ""
   })
 }
+
+test "on a phone, no amount that's due or owed is cut off, however long the title" {
+  title: Text = each("Geese over the Marsh", "W".repeat(80))
+  play(() => {
+    (team, gil) = (collective(), joined("Gil"))
+    _ = receive(team, sell_star(team, joined("Dot")), 510)
+    _ = receive(team, sell_new(team, gil, title, [(team.ann, 450), (team.cy, 125.50)]), 575.50)
+    _ = sell_new(team, gil, title, [(team.bea, 1_000_000)])
+    office = team.cora.open_tab("/payments")
+    office.resize(390, 800)
+    expect office.texts(css(".due li:last-child :is(.who, small, strong)"))
+      == ["Cy", "Evening Star, $20", "{title}, $125.50", "$145.50"]
+    expect not office.overflows_horizontally(css("html, .list li, .list li > div, .list small"))
+  })
+}
