@@ -11,6 +11,7 @@ import ./buying
 import ./deciding
 import ./ledger
 import ./paying
+import ./receipts
 
 // Which sale or payment, counting back from the newest and going round again.
 type Pick = Int where 0 <= it <= 3
@@ -33,10 +34,17 @@ type Steps = List<Step> where it.size <= 14
 // Cy gives up all $80 of her share of the star. She has none in the other quilt.
 data Sold { id: Text, quilt_id: Text, final_shares: List<Usd>, is_cancelled: Bool = false }
 
-// `maker` is none if it's from the buyer.
-data Paid { id: Text, maker: Int?, sales: List<Text>, amount: Usd, is_void: Bool = false }
+// `maker` is none if it's from the buyer, and only then has it a number.
+data Paid {
+  id: Text,
+  maker: Int?,
+  sales: List<Text>,
+  amount: Usd,
+  number: Int? = none,
+  is_void: Bool = false,
+}
 
-data Model { sales: List<Sold> = [], payments: List<Paid> = [] }
+data Model { sales: List<Sold> = [], payments: List<Paid> = [], last_number: Int = 0 }
 data Cast { team: Collective, makers: List<Maker>, dot: TestClient, geese: Text }
 
 fn Model.standing(self, sale: Sold) -> List<Paid> {
@@ -72,11 +80,13 @@ fn take_step(edit model: Model, cast: Cast, step: Step) {
       if amount <= 0 { return }
       reply = cora.post_call(Server.paying.from_buyer(sale.id, amount))
       if check(reply, not sale.is_cancelled and amount <= owed) {
+        model.last_number += 1
         model.payments.push(Paid {
           id: newest_payment(cora),
           maker: none,
           sales: [sale.id],
           amount,
+          number: model.last_number,
         })
       }
     }
@@ -138,10 +148,12 @@ fn check(reply: scenarios.Reply, is_valid: Bool) -> Bool {
 
 fn compare(model: Model, cast: Cast) {
   (sold, paid) = (model.sales.reversed(), model.payments.reversed())
-  expect cast.team.cora.send(Server.ledger.payments()).map(it => (it.amount, it.voided is not none))
-    == paid.map(it => (it.amount, it.is_void))
+  expect cast.team.cora.send(Server.ledger.payments())
+      .map(it => (it.number, it.amount, it.voided is not none))
+    == paid.map(it => (it.number, it.amount, it.is_void))
   expect cast.dot.send(Server.buying.mine()).map(it => it.paid)
     == sold.map(sale => model.paid_in(sale))
+  for sale in sold { compare_receipt(model, cast, sale) }
 
   shown = cast.team.cora.send(Server.balances.all())
   expect shown.held == paid
@@ -160,6 +172,18 @@ fn compare(model: Model, cast: Cast) {
         .map(part => part.amount)
       == due.map(sale => sale.final_shares[place])
   }
+}
+
+fn compare_receipt(model: Model, cast: Cast, sale: Sold) {
+  shown = cast.dot.send(Server.receipts.one(sale.id))
+  expect shown == cast.team.cora.send(Server.receipts.one(sale.id))
+  expect shown.payments.map(it => (some(it.number), it.amount.units, it.is_void))
+    == model.payments
+      .filter(it => it.maker is none and it.sales.has(sale.id))
+      .map(it => (it.number, it.amount.units, it.is_void))
+  expect shown.price == sale.final_shares.sum() and shown.is_cancelled == sale.is_cancelled
+  expect shown.paid == model.paid_in(sale)
+  expect shown.owed == if sale.is_cancelled { 0 } else { shown.price - model.paid_in(sale) }
 }
 
 // Random steps seldom pay a whole price, so this starts with one or both of the quilts paid for.

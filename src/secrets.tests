@@ -10,7 +10,7 @@ import ./agreeing { OwnShare }
 import ./deciding { Answers }
 import ./helpers {
   agree, answer, as_shown, collective, just_listed, listing, maker, offer_from, on_board, pieced,
-  pay, receive, sell_star, statuses, undo,
+  pay, receive, sell_new, sell_star, statuses, undo,
 }
 import ./main { play }
 import ./offer { Status }
@@ -22,6 +22,7 @@ import ./offers
 import ./books
 import ./ledger
 import ./paying
+import ./receipts
 
 with scenarios
 
@@ -168,6 +169,22 @@ test "neither a buyer nor the quilt's other makers can tell that a maker has bee
   })
 }
 
+test "a buyer can't tell from their next payment's number that a maker has been paid" {
+  set_time_limit(5m)
+  two_worlds.run(play, worlds => {
+    (team, dot) = (collective(), joined("Dot"))
+    (star, cabin) = (sell_star(team, dot), sell_new(team, dot, "Cabin", [(team.ann, 100)]))
+    _ = receive(team, star, 510)
+    _ = worlds.secretly(owner: team.cora, outsiders: [dot], () => {
+      team.cora.post_call(Server.paying.to_maker(team.ann.id, [star]))
+    })
+
+    _ = receive(team, cabin, 25)
+    expect dot.send(Server.receipts.one(cabin)).payments.map(it => it.number) == [2]
+    try_coordinators_calls(dot, star, [])
+  })
+}
+
 test "neither its buyer nor a maker can read the note on a buyer's payment, or why it was voided" {
   set_time_limit(5m)
   is_note = each(true, false)
@@ -293,12 +310,13 @@ test "a buyer's open page hears nothing of the agreements before the last" with 
 
 test "neither a buyer's open page nor another maker's hears of a payment to a maker"
     with test_tabs {
-  screen: Text = each("/my-offers", "/sales", "/payments")
+  section: Text = each("/my-offers", "/receipts", "/sales", "/payments")
   play(() => {
     (team, dot) = (collective(), joined("Dot"))
     sale = sell_star(team, dot)
     _ = receive(team, sale, 510)
-    outsider = if screen == "/my-offers" { dot } else { team.bea.client }
+    screen: Text = if section == "/receipts" { "{section}/{sale}" } else { section }
+    outsider = if section is "/my-offers" | "/receipts" { dot } else { team.bea.client }
     when_nobody_is_paid = heard_during(outsider.open_tab(screen, browser: "phone"), _ => {})
     expect when_nobody_is_paid == heard_during(outsider.open_tab(screen), i => {
       id = pay(team, if i == 0 { team.ann } else { team.cy }, [sale])
