@@ -233,33 +233,46 @@ pub data Purchase { offer: Offer, sold_at: Moment, payments: List<Installment> }
 
 // Returns none unless the offer became a sale, and the user is its buyer or a coordinator.
 pub fn find_purchase(db: State, user: User, offer_id: Str) -> Purchase? {
-  claim if result is not none {
-    user.role >= 5 or db.offers.row(offer_id)?.terms.buyer_id == user.id
+  claim (result is not none)
+    == (db.offers.row(offer_id) is some(made)
+      and made.status is :accepted | :cancelled
+      and (user.role >= 5 or made.terms.buyer_id == user.id))
+  claim if result is some(found) {
+    db.offers.row(offer_id) == found.offer
+      and rows.sale_from(db, offer_id)?.sold_at == found.sold_at
+      and rows.are_installments(db, offer_id, found.payments)
   }
 
   saved = try db.offers.get(offer_id)
   if saved.terms.buyer_id != user.id and not is_coordinator(user) { return none }
   if saved.status is not :accepted | :cancelled { return none }
-  reader = private_rows.read_as(saved.terms.quilt_id)
-  sale =
-    sale_from(db, reader, offer_id, saved.status) else panic("only a sale makes an offer accepted")
+  sale = sale_from(db, private_rows.read_as(saved.terms.quilt_id), offer_id, saved.status)
+    else panic("only a sale makes an offer accepted")
   ids = db.payments.all_with_key(it => it.sale, offer_id).keys()
-  Purchase {
-    offer: saved,
-    sold_at: sale.sold_at,
-    payments: ids.filter_map(id => installment(db, reader, id)),
-  }
-}
+  var payments = List<Installment>()
+  for done, id in ids {
+    invariant every shown in payments {
+      any i in 0..done {
+        rows.is_from_buyer(db, ids[i], offer_id) and rows.is_installment(db, ids[i], shown)
+      }
+    }
 
-// Returns none for a payment to a maker.
-fn installment(db: State, reader: Reader, id: Str) -> Installment? {
-  stored = try db.payments.get(id)
-  paid = try stored.read(reader)
-  :from_buyer(_, amount) = paid.transfer else return none
-  Installment {
-    number: db.payment_number(id),
-    at: paid.recorded.at,
-    amount,
-    is_void: paid.voided is not none,
+    invariant every i in 0..done {
+      if rows.is_from_buyer(db, ids[i], offer_id) {
+        any shown in payments { rows.is_installment(db, ids[i], shown) }
+      }
+    }
+
+    stored = db.payments.get(id) else panic("it's in the index")
+    paid = stored.read(private_rows.read_as(stored.owner)) else panic("that's its owner")
+    :from_buyer(_, amount) = paid.transfer else continue
+    payments.push(Installment {
+      number: db.payment_number(id),
+      at: paid.recorded.at,
+      amount,
+      is_void: paid.voided is not none,
+    })
   }
+
+  Purchase { offer: saved, sold_at: sale.sold_at, payments }
 }

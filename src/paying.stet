@@ -6,6 +6,7 @@ import ../share/money { Price, dollars }
 import ./access
 import ./account
 import ./notices
+import ./numbering
 import ./offer { Note }
 import ./payment { Entry, Payment, Reason }
 import ./rules
@@ -29,6 +30,7 @@ export mutation from_buyer(
       and saved.recorded.words == note
   }
 
+  claim numbering.only_appends(old db, db)
   claim keeps_public_words(old db, db)
 
   terms = access.standing_sale(db, User.of_staff(staff), offer_id).offer.terms
@@ -40,7 +42,9 @@ export mutation from_buyer(
     )
   }
 
+  // Its number depends on this. The store promises it, but a proof doesn't know that.
   id = tx.new_id()
+  if db.payments.all().after(id).count() > 0 { panic("ids ascend, even if the clock goes back") }
   payment = Payment { transfer: :from_buyer(offer_id, amount), recorded: Entry(tx, note) }
   db.payments.insert(id, Private(terms.quilt_id, payment))
   db.paid_in.put(offer_id, paid + amount)
@@ -77,6 +81,9 @@ export mutation to_maker(
 
   // It leaves no mark that a buyer can see.
   claim keeps_public_words(old db, db) and identical(db.paid_in, (old db).paid_in)
+  claim every key: Text {
+    numbering.is_numbered(db, key) == numbering.is_numbered(old db, key)
+  }
 
   user = User.of_staff(staff)
   first = offer_ids.first() else fail calls.invalid("Choose at least one quilt to pay for.")
@@ -152,6 +159,7 @@ fn amount_due(db: State, user: User, offer_id: Str, maker_id: Str) -> Price {
 export mutation void(staff: Staff, edit db: State, edit tx: Tx, id: Text, reason: Reason) {
   claim if succeeds { rows.payment_with(db, id)?.voided?.words == reason }
   claim db.payments.differs_only_at((old db).payments, id)
+  claim numbering.is_numbered(db, id) == numbering.is_numbered(old db, id)
   claim keeps_public_words(old db, db)
 
   stored = db.payments.get(id) else fail calls.not_found()

@@ -44,6 +44,13 @@ spec fn Payment.pays_out(self, offer_id: Str) -> Bool {
   @voided is none and @transfer is :to_maker(_, by_sale) and by_sale.has(offer_id)
 }
 
+spec fn Payment.is_for(self, offer_id: Str) -> Bool {
+  match @transfer {
+    :from_buyer(sale, _) => sale == offer_id
+    :to_maker(_, by_sale) => by_sale.has(offer_id)
+  }
+}
+
 // `paid_out` has each sale that a maker has been paid for, and `line` has it with her id. Those
 // two leave out void payments.
 pub data PaymentIndexes {
@@ -56,6 +63,12 @@ pub data PaymentIndexes {
 pub PaymentIndexes is store.Indexes<Text, Private<Payment>> {
   fn add_keys(edit self, _id: Text, stored: Private<Payment>) {
     spec saved = stored.read_for_index(old @sale)
+    claim every key: Bool {
+      @is_from_buyer.has(key)
+        == ((old @is_from_buyer).has(key) or key == (saved.transfer is :from_buyer(_, _)))
+    }
+
+    claim every id: Text { @sale.has(id) == ((old @sale).has(id) or saved.is_for(id)) }
     claim every id: Text {
       @paid_out.has(id) == ((old @paid_out).has(id) or saved.pays_out(id))
     }
@@ -73,6 +86,10 @@ pub PaymentIndexes is store.Indexes<Text, Private<Payment>> {
       :from_buyer(offer_id, _) => @sale.add(offer_id)
       :to_maker(maker_id, by_sale) => {
         for offer_id, _ in by_sale {
+          invariant every id: Text {
+            @sale.has(id) == ((old @sale).has(id) or (by_sale.has(id) and not _rest.has(id)))
+          }
+
           invariant every id: Text {
             is_added = payment.pays_out(id) and not _rest.has(id)
             @paid_out.has(id) == ((old @paid_out).has(id) or is_added) and every maker: Text {

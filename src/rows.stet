@@ -2,7 +2,8 @@
 // how it reads a row can't change a claim too.
 import server/private_rows { read_as }
 import ../share/money { Amount, Price }
-import ./payment { Payment }
+import ./numbering
+import ./payment { Installment, Payment }
 import ./settlement { Payout }
 import ./shares { Shares }
 import ./state { Sale, State }
@@ -81,4 +82,33 @@ pub spec fn is_due(db: State, offer_id: Str, maker_id: Str, amount: Amount) -> B
   is_earned(db, offer_id, maker_id, amount)
     and not db.has_paid(offer_id, maker_id)
     and not is_paid(db, offer_id, maker_id)
+}
+
+pub spec fn is_from_buyer(db: State, id: Str, offer_id: Str) -> Bool {
+  payment_with(db, id)?.transfer is some(:from_buyer(sale, _)) and sale == offer_id
+}
+
+// Whether this is what a receipt should say of the payment `id`. It names every field.
+pub spec fn is_installment(db: State, id: Str, shown: Installment) -> Bool {
+  Installment { number, at, amount, is_void } = shown
+  saved = payment_with(db, id) else return false
+  :from_buyer(_, received) = saved.transfer else return false
+  number == min(numbering.number(db, id), 1 << 50)
+    and at == saved.recorded.at
+    and amount == received
+    and is_void == (saved.voided is not none)
+}
+
+// Whether the list has each of the buyer's payments for this sale, and nothing else.
+pub spec fn are_installments(db: State, offer_id: Str, listed: [Installment]) -> Bool {
+  (every shown in listed {
+    any id: Text {
+      is_from_buyer(db, id, offer_id) and is_installment(db, id, shown)
+    }
+  })
+    and every id: Text {
+      if is_from_buyer(db, id, offer_id) {
+        any shown in listed { is_installment(db, id, shown) }
+      }
+    }
 }

@@ -418,11 +418,12 @@ pub fn payments_are_kept(before: State, after: State, tx: Tx, open: fn(Str) -> R
   })
 }
 
-// One that went in between could change the numbers of those after it.
-pub fn new_payments_go_last(before: State, after: State) -> Bool {
-  after.payments.all_changes(before.payments, (id, was, _) => {
+// One that went in between would change the numbers of those after it.
+pub fn new_payments_go_last(before: State, after: State, open: fn(Str) -> Reader) -> Bool {
+  after.payments.all_changes(before.payments, (id, was, now) => {
     was is not none
-      or before.payments.all_with_key(it => it.is_from_buyer, true).after(id).count() == 0
+      or opened(now, open)?.transfer is not some(:from_buyer(_, _))
+      or before.payments.all().after(id).count() == 0
   })
 }
 

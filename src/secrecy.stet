@@ -1,6 +1,6 @@
 // Proves that what a buyer or a visitor is told doesn't depend on any share, agreement, concession,
-// sale or payment, beyond the total that a buyer has paid. Each function makes one call on two
-// stores that differ in all of those, and compares what comes back. Nothing runs this code.
+// sale or payment, beyond a buyer's total and their own receipts. Each function makes one call on
+// two stores that differ in all of those, and compares what comes back. Nothing runs this code.
 import calls { Edit, Seen }
 import server/backend { Now, Tx, User }
 import ../share/money { Amount, Price }
@@ -12,6 +12,7 @@ import ./buying
 import ./ledger
 import ./offer { Note }
 import ./offers
+import ./receipts
 import ./sales
 import ./state { State, UserName }
 
@@ -70,6 +71,7 @@ pub type UsersQuery =
   | one_offer(id: Text)
   | earnings
   | payments
+  | receipt(offer_id: Text)
 
 pub fn open_queries_tell_nothing(
   db: State,
@@ -110,6 +112,10 @@ pub fn users_queries_tell_nothing(
     :one_offer(id) => agree(db, other, it => offers.one(user, it, now, id))
     :earnings => agree(db, other, it => sales.earnings(user, it))
     :payments => agree(db, other, it => ledger.payments(user, it))
+
+    // `receipts.one` claims all that's in a buyer's own.
+    :receipt(id) if db.offers.get(id)?.terms.buyer_id == user.id => proof_only(true)
+    :receipt(id) => agree(db, other, it => receipts.one(user, it, id))
   }
 }
 

@@ -7,6 +7,7 @@ import server/saved_state
 import server/store
 import ../share/description { Description }
 import ../share/money { Amount, Price }
+import ./numbering
 import ./offer { Offer, OfferIndexes }
 import ./payment { Entry, Payment, PaymentIndexes }
 import ./roles { Role }
@@ -237,10 +238,11 @@ pub State is saved_state.Stored {
     )
     proved require kept_payments
 
-    tx.guard_rule(
-      "a new payment goes after every one that has a number",
-      rules.new_payments_go_last(before, after),
+    kept_order = tx.keeps_rule(
+      "a buyer's payment goes after all the earlier ones",
+      rules.new_payments_go_last(before, after, id => read_as(id)),
     )
+    proved require kept_order
 
     kept_receipts = tx.keeps_rule(
       "what a buyer has paid is the total of their payments that stand",
@@ -275,6 +277,7 @@ pub State is saved_state.Stored {
     // The `if` leaves out the tests that break a rule on purpose.
     if not tx.skips_proof {
       proved require if solvency.is_solvent(before) { solvency.is_solvent(after) }
+      proved require numbering.only_appends(before, after)
     }
   }
 }
@@ -306,7 +309,15 @@ pub fn State.paid_for(self, offer_id: Str) -> Amount { @paid_in.get(offer_id) el
 // and a new one goes last, so that never changes. Payments to makers aren't counted, or a gap in
 // the numbers would tell a buyer of them.
 pub fn State.payment_number(self, id: Str) -> Int {
-  @payments.all_with_key(it => it.is_from_buyer, true).through(id).count()
+  claim result == min(numbering.number(self, id), 1 << 50)
+
+  counted = @payments.all_with_key(it => it.is_from_buyer, true).through(id)
+  prove every key: Text {
+    counted.plan.rows.has(key) == (numbering.is_numbered(self, key) and key <= id)
+  }
+
+  proof numbering.same_size(counted.plan.rows, numbering.up_to(self, id))
+  counted.count()
 }
 
 pub fn State.has_paid_out(self, offer_id: Str) -> Bool {

@@ -439,10 +439,10 @@ fn pay_in_again(edit db: State, id: Str) {
   db.paid_in.put("pats", 210)
 }
 
-test "a new payment goes after every one that has a number" {
+test "a buyer's payment goes after all the earlier ones" {
   expect broken_rule("cora", having_received(200), db => pay_in_again(edit db, "later")) is none
   expect broken_rule("cora", having_received(200), db => pay_in_again(edit db, "earlier"))
-    == "a new payment goes after every one that has a number"
+    == "a buyer's payment goes after all the earlier ones"
 }
 
 test "what a buyer has paid is the total of their payments that stand" {
