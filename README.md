@@ -5,7 +5,8 @@ the board once each has agreed to her share. A buyer may offer less than the tot
 then says how much of her own share she would give up. If that closes the gap, the coordinator
 confirms the sale, and the gap is spread in proportion to what each volunteered. Coordinators then
 record what the buyer has paid and what each maker has been paid, or cancel a sale that falls
-through. The app keeps those records, and moves no money. NOTES.md has the rules.
+through. The app keeps those records, and moves no money. Each sale has a receipt, which its buyer
+can print. NOTES.md has the rules.
 
 **A buyer's payment can't be voided while a payment to a maker for that sale stands.** So if a buyer's
 check bounces after the makers were paid, the app can't show that until their payments are voided.
@@ -25,8 +26,9 @@ a quilt from the board. Its makers agree to their shares under Waiting. Anyone w
 themselves is a buyer. Until mail is set up, `stet run` prints each email, with its link or code.
 Coordinators can disable each other, or make each other makers.
 
-Record a buyer's payment, or cancel a sale, on that sale's screen. Payments shows who still owes, who
-is due and what the collective holds. Pay the makers there, and void or download any payment.
+Record a buyer's payment, open the receipt, or cancel a sale, on that sale's screen. Payments shows
+who still owes, who is due and what the collective holds. Pay the makers there, void or download any
+payment, and find one by the number that a buyer quotes. Only buyers' payments have numbers.
 
 `stet test` runs the tests, and `stet prove` checks the proofs. The tests and `--watch` need Node
 22.15 or later.
@@ -68,7 +70,16 @@ These hold for every change that the server can make, and are also checked as ea
 So no sale ever pays out more than its buyer has paid in. src/solvency.stet states that of all the
 payments at once. It's proved of a store that has none, and that every change keeps it true.
 
+No change alters the number of a buyer's payment, and no two have the same one (src/numbering.stet).
+A number is the payment's place among all the buyers' payments, in the order of their ids. That a new
+id comes last is the store's promise, and is checked on every call.
+
 These are proved of the server's calls, when they succeed.
+- A receipt is only sent to its buyer or a coordinator, and only for an offer that became a sale.
+- It has the quilt's title, the buyer's name, that sale's date and price, and whether it's cancelled.
+  It lists every payment from the buyer for that sale and no other, each with its number, date and
+  amount, and whether it's void. It has the buyer's saved total, and owes the rest of the price, or
+  nothing if it's cancelled. That its payments add up to that total is checked on every call.
 - A maker's agreement is only taken if the amount that she sends back is her share, and it counts for
   that quilt alone. Correcting a listing agrees to nothing, even the coordinator's own share.
 - Disabling a buyer declines each of their open offers, adds no reply, and changes no other offer.
@@ -90,9 +101,10 @@ These are proved of the secrets.
 - Whatever the shares, agreements, concessions, sales, payments, notes and reasons are, a buyer or a
   visitor gets the same reply or refusal from each query of the store, so long as the totals that
   buyers have paid are the same. A buyer's own changes are refused in the same words, or save the
-  same offer or name (src/secrecy.stet).
+  same offer or name (src/secrecy.stet). The one exception is asking for the receipt of their own
+  offer, which has only what's listed above.
 - Recording or voiding a payment changes no name, quilt or offer, and paying a maker changes no
-  buyer's total. The reason for cancelling a sale isn't added to its offer or its quilt.
+  buyer's total or number. The reason for cancelling a sale isn't added to its offer or its quilt.
 - `access.find_payment` opens a payment only to a coordinator or the maker whom it paid, and a
   maker's list of payments has only those to her.
 - Listing or correcting a quilt saves its description as it was typed, and declining an offer does
@@ -100,7 +112,8 @@ These are proved of the secrets.
   declined is given a reply. So nothing from the books is added to those words.
 - `access.find_books` opens a quilt's shares, agreements, concessions and sale only to its makers
   and the coordinators, and never to a buyer. The compiler checks that nothing else can open them,
-  but for the rules and the function that queues mail to the makers.
+  but for the rules, the function that queues mail to the makers, and `access.find_purchase`, which
+  gives just a sale's date and its buyer's payments, without their notes or reasons.
 
 ### Where the proofs stop
 - They trust Stet's store and sign-in, and that Stet keeps others out of a coordinator's calls. They
@@ -115,6 +128,9 @@ These are proved of the secrets.
 - A quilt's price, and whether it's waiting, aren't secret. So a buyer can tell when the last maker
   has agreed, and by how much a correction moved the price. One whose offer is accepted can of course
   tell that its gap was closed.
+- From the gaps between their numbers, a buyer can tell how many payments other buyers have made.
+- Restoring a backup forgets the payments that were recorded after it, and so frees their numbers.
+  Enter them again in the same order before any new one, and the printed receipts keep their numbers.
 - A maker can work out a little from the rules: while her own line awaits the buyer nobody has been
   paid for that sale, and once it doesn't, a final share of $0 counts as paid.
 
@@ -124,12 +140,15 @@ These are proved of the secrets.
   generated steps with plain models. The first includes setting the clock back.
 - The figures in the list of payments, what each buyer is shown to owe, what's due to each maker,
   what the collective holds, the totals in Sales, and both spreadsheets.
+- That a receipt's payments are oldest first, each once, and that My offers and the coordinators'
+  lists and spreadsheet have the same totals and numbers. How a receipt prints.
 - That no other reply, and no open page, tells a maker whether another has been paid, and that a
-  buyer is shown only their own total (src/secrets.tests, src/access.tests).
+  buyer's list of offers has only their own totals (src/secrets.tests, src/access.tests).
 - That a waiting quilt is left off the board, that its makers are shown the right shares and
   agreements, and that each is mailed when she's asked or taken off.
-- That data from before makers were asked opens with its quilts still for sale, and that a sale
-  from before payments were recorded opens with none (src/earlier_data.tests).
+- That data from before makers were asked opens with its quilts still for sale, that a sale
+  from before payments were recorded opens with none, and that earlier payments are numbered in
+  order (src/earlier_data.tests).
 - That a buyer learns nothing from how an offer ends, from an open page, or about a rival's amount,
   and that another quilt's maker learns nothing from a reply (src/secrets.tests).
 - That no email or log line has a share or a concession, and that the right people are mailed of a
@@ -146,8 +165,8 @@ These are proved of the secrets.
 
 ## Where things are
 - src/ is the server. Start at state.stet, rules.stet and access.stet. A sale then goes through
-  listings, agreeing, buying, offers, deciding and paying.stet, and is reported by sales, ledger and
-  balances.stet. rows.stet, secrecy.stet and solvency.stet are only for proofs.
+  listings, agreeing, buying, offers, deciding and paying.stet, and is reported by sales, ledger,
+  balances and receipts.stet. rows, secrecy, solvency and numbering.stet are only for proofs.
 - share/ is what the page uses too, such as split.stet, which spreads the gap.
 - site/ is the page, which starts in site/src/app.stet. It uses Stet's look, data tables, dialogs,
   toasts, menus, combobox and uploads. It leaves out `MultiSelect`, since each chosen maker needs a
