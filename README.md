@@ -184,3 +184,5 @@ For a hosting service, run `stet release --verify --target x86_64-linux-gnu` and
 A release from before makers agreed to their shares won't start on data that has any agreement or waiting quilt, so going back to one takes a backup. Don't force it to drop them, since it could then sell shares that nobody agreed to.
 
 A release from before payments were recorded won't start on data that has a payment or a cancelled sale, so back up before this one too.
+
+Receipts save nothing new. The release before them starts on the same data, and whatever it records is numbered when you come back.
