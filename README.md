@@ -39,8 +39,8 @@ These hold for every change that the server can make, and are also checked as ea
 - No quilt takes an offer or is sold unless each of its makers has herself agreed to her share as it
   stands. A share that's new, or whose amount changes, isn't agreed until she agrees to it afterward.
   Shares that were listed before makers were asked count as agreed.
-- An agreement stands until her amount changes or she's taken off the quilt, and a quilt stops
-  waiting as soon as nobody's is missing. No maker can put back one that's taken down.
+- A maker's agreement stands until her amount changes or she's taken off the quilt. A quilt stops
+  waiting as soon as all its makers have agreed. No maker can put back a quilt that's taken down.
 - No maker loses more than she volunteered for the offer that was accepted. One who didn't answer
   loses nothing.
 - The final shares add up exactly to the sale price.
@@ -55,73 +55,77 @@ These hold for every change that the server can make, and are also checked as ea
   The sale is kept, with who cancelled it and when, and its quilt is no longer sold or taken down.
 - Only a coordinator records a payment, and it keeps who and when. It's never erased, and never
   changes but to be voided once, by a coordinator, with a reason.
-- What a buyer has paid is the total of their payments that aren't void. It only rises while the
-  sale stands, and never above its price.
-- A maker is only paid for a sale that stands and whose whole price is in, once, and exactly her
-  final share. While that payment stands, none of the buyer's can be voided.
+- What a buyer has paid is the total of their payments that aren't void. A payment is only taken for
+  a sale that stands, and never brings that total above the price.
+- A maker is only paid for a sale that stands and whose whole price is in, and she's paid exactly her
+  final share. Unless that payment is voided, she can't be paid for the sale again, and none of its
+  buyer's payments can be voided.
 - No change gives an account the role of buyer, so a maker's or a coordinator's never goes back to it.
 - A quilt's price is the total of its shares, and they never change once there has been an offer.
 - An offer is made in its buyer's own name, by someone who was a buyer when they sent it, and its
   amount never changes. Only they can withdraw it, and once it has been closed it stays closed.
-- An offer lapses seven days after it's made, by the server's clock. Selling a quilt or taking it
-  down leaves it no open offers, and it gets none while it isn't for sale. An offer is only closed as
-  sold to someone else, or as taken down, if its own quilt was.
+- An offer lapses seven days after it's made, by the server's clock.
+- Selling a quilt or taking it down leaves it no open offers, and it gets none while it isn't for
+  sale. An offer is only closed as sold to someone else, or as taken down, if its own quilt was.
 
-So no sale ever pays out more than its buyer has paid in. src/solvency.stet states that of all the
-payments at once. It's proved of a store that has none, and that every change keeps it true.
-
-No change alters the number of a buyer's payment, and no two have the same one (src/numbering.stet).
-A number is the payment's place among all the buyers' payments, in the order of their ids. That a new
-id comes last is the store's promise, and is checked on every call.
+These are proved of all the payments together.
+- No sale ever pays out more than its buyer has paid in (src/solvency.stet).
+- A buyer's payment keeps its number, and no two have the same one (src/numbering.stet). This relies
+  on each new payment being saved after the earlier ones, which is checked on every call.
 
 These are proved of the server's calls, when they succeed.
 - A receipt is only sent to its buyer or a coordinator, and only for an offer that became a sale.
-- It has the quilt's title, the buyer's name, that sale's date and price, and whether it's cancelled.
-  It lists every payment from the buyer for that sale and no other, each with its number, date and
-  amount, and whether it's void. It has the buyer's saved total, and owes the rest of the price, or
-  nothing if it's cancelled. That its payments add up to that total is checked on every call.
+- A receipt has the quilt's title and the buyer's name as they are now, the sale's date and price,
+  and whether it's cancelled. It lists every payment from the buyer for that sale and no other, each
+  with its number, date and amount, and whether it's void.
+- A receipt gives what the buyer has paid, and the rest of the price as owed, or nothing if the sale
+  is cancelled. That its payments add up to what's paid is checked on every call.
 - A maker's agreement is only taken if the amount that she sends back is her share, and it counts for
   that quilt alone. Correcting a listing agrees to nothing, even the coordinator's own share.
 - Disabling a buyer declines each of their open offers, adds no reply, and changes no other offer.
 - A concession is saved as the maker typed it, for that offer alone, and no other call can write
   one. An offer's amount, and a listing's makers and amounts, are saved as they were sent too.
 - An answer that closes the gap asks for mail to the coordinators. Sending it is only tested.
-- A sale is made from the answers that the coordinator sent back as seen, and pays the final shares
-  that the server shows for those answers.
-- The shares, concessions, gap and final shares that are sent for an offer come from its saved rows,
-  and once it's accepted, the final shares are its own sale's, even if that's cancelled. Each line of
-  the Sales list is a payout of a saved sale, in the state that its payments give it, and a maker is
-  sent only her own. Both are sent under the right names.
+- A sale only goes through if the makers' answers are still those that the coordinator confirmed,
+  and it pays the final shares that were shown for those answers.
+- An offer's screen is sent that offer's own shares, concessions, gap and final shares, each under
+  its maker's name. Once it's accepted, the final shares are its sale's, even if that's cancelled.
+- An offer's gap counts as closed exactly when its concessions add up to at least the gap.
+- Each line of Sales is sent with a maker's name, her final share of a saved sale, and the state that
+  the sale's payments give it. A maker is sent only her own lines.
 - A buyer's payment is saved for the sale and the amount that were sent, and a maker's for just the
   lines that were chosen. A payment's note, and the reason for voiding it, are saved as typed.
 - Cancelling a sale changes no other offer, and nothing about its quilt but whether it's sold.
-- `settlement.settle` gives final shares exactly when the concessions close the gap.
 
 These are proved of the secrets.
-- Whatever the shares, agreements, concessions, sales, payments, notes and reasons are, a buyer or a
-  visitor gets the same reply or refusal from each query of the store, so long as the totals that
-  buyers have paid are the same. A buyer's own changes are refused in the same words, or save the
-  same offer or name (src/secrecy.stet). The one exception is asking for the receipt of their own
-  offer, which has only what's listed above.
+- Whatever a buyer or a visitor is told, even in a refusal, comes only from people's names, the quilts,
+  the offers and the total paid on each sale (src/secrecy.stet). It never comes from a share, an
+  agreement, a concession, or the record of a sale or a payment. The one exception is a buyer's own
+  receipt, which has only what's listed above. That a buyer can't see another's offers or totals is
+  only tested.
 - Recording or voiding a payment changes no name, quilt or offer, and paying a maker changes no
   buyer's total or number. The reason for cancelling a sale isn't added to its offer or its quilt.
-- `access.find_payment` opens a payment only to a coordinator or the maker whom it paid, and a
-  maker's list of payments has only those to her.
+- A maker's list of payments has only those to her.
 - Listing or correcting a quilt saves its description as it was typed, and declining an offer does
   the same for the reply. A sale changes its quilt only to mark it sold, and only an offer that's
   declined is given a reply. So nothing from the books is added to those words.
-- `access.find_books` opens a quilt's shares, agreements, concessions and sale only to its makers
-  and the coordinators, and never to a buyer. The compiler checks that nothing else can open them,
-  but for the rules, the function that queues mail to the makers, and `access.find_purchase`, which
-  gives just a sale's date and its buyer's payments, without their notes or reasons.
+- The check that guards a quilt's shares, agreements, concessions and sale admits only its makers
+  and the coordinators. The one for a payment admits only the coordinators and the maker who was
+  paid (src/access.stet). Only the rules, the mail to makers and receipts can go around the first,
+  and a receipt gets just the sale's date and its buyer's payments, without notes or reasons.
 
 ### Where the proofs stop
 - They trust Stet's store and sign-in, and that Stet keeps others out of a coordinator's calls. They
   say nothing of a call that panics, of the page, or of rows that an earlier release saved.
+- Except on a receipt, they don't show that figures come with the right quilt's title or the right
+  buyer's name. Nor do they cover the names in a coordinator's Sales and Payments, which the page
+  looks up again to tell people apart.
+- For makers, they cover just the two checks in src/access.stet, and her own Sales and Payments. That
+  no other reply tells her of another quilt's shares, or who else has been paid, is only tested.
 - The proof about buyers covers the calls that src/secrecy.stet lists, so a new one has to be added.
   It leaves out signing in, photos, mail, ids and timing. Beyond the calls named above, it
   doesn't show that a coordinator's call never copies a secret to where a buyer can read it.
-- They go by accounts. An invitation that was never accepted can be withdrawn, and its address can
+- The proofs go by accounts. An invitation that was never accepted can be withdrawn, and its address can
   then be a new buyer's.
 - A lapse is final once it's saved. That a job saves it on time is only tested, and until then,
   setting the server's clock back would reopen the offer.
@@ -130,7 +134,8 @@ These are proved of the secrets.
   tell that its gap was closed.
 - From the gaps between their numbers, a buyer can tell how many payments other buyers have made.
 - Restoring a backup forgets the payments that were recorded after it, and so frees their numbers.
-  Enter them again in the same order before any new one, and the printed receipts keep their numbers.
+  To keep the numbers on printed receipts, enter the buyers' payments again in the same order, void
+  ones included, before any new one. They will have new dates.
 - A maker can work out a little from the rules: while her own line awaits the buyer nobody has been
   paid for that sale, and once it doesn't, a final share of $0 counts as paid.
 
