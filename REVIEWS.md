@@ -55,3 +55,54 @@ README.md or NOTES.md names each of these gaps. I tried them, and each could hur
   from her own account. The sale was confirmed, with Bea bearing the whole gap.
 - **A rival isn't told that a sale fell through.** Gil offered the asking price, and lost. After that
   sale was cancelled and the quilt was for sale again, his offer still stood as sold to someone else.
+
+## 2027-01-09, a second look at the same code (70c6108)
+
+I looked where the review above didn't, and found one bug, in mail that has been held up. I found no
+wrong figure, lost data or leak. The code hasn't changed, so the two bugs above are still open.
+
+### What I tried
+I used the built server throughout, with a mail relay that could be made to fail, and Chromium.
+- **Mail:** a relay that's down or slow, one recipient who is refused among others, and changes that
+  are made while mail waits, including disabling and enabling its recipient.
+- **Accounts:** odd addresses, a link or a session after disabling or a new password, two coordinators
+  demoting each other at once, ADMIN_EMAIL naming an existing account, and Back after signing out.
+- **Photos:** rotated, cut short, empty, SVG and 108 megapixels, leaving mid-upload, and a kill.
+- **The page:** Back and Forward with a form half filled or a dialog open, one answer in two tabs,
+  removing rows from a listing, markup in names and notes, Sales filtered by oddly named makers, long
+  names on a phone, and an offer of a cent on a $1,000,000 share.
+- **Size:** 1,500 quilts of up to 50 makers. The final shares of 1,000 sales matched my own arithmetic
+  to the cent, and one payment covered 941 of them. The slowest screen was the board, at 3 seconds.
+- **Other releases:** the one before receipts runs on today's data, and its payments are then
+  numbered. The one before payments refuses that data, and so does a second server while it's in use.
+- **Not tried:** `stet deploy docker` and out/backup, since this toolchain lacks the tool for them.
+
+### Bugs, worst first
+**1. After a short mail outage, a buyer's last email cancels a purchase that stands.** Makers are
+misled in the same way about a sale, a share or a payment.
+- Input: Dot has bought Evening Star for $510. The mail relay goes down, and Cora cancels the sale.
+  After 100 seconds Dot buys the quilt again for $600, as in the ticket's case 4, and the relay comes
+  back.
+- Right: the last email that each person gets agrees with how things stand. Either the news comes in
+  the order that it happened, or what has been overtaken is dropped. NOTES.md has that for the
+  opposite case, where held-up mail about a sale is dropped once it's cancelled.
+- Seen: Dot got "You offered $600 for Evening Star. It's yours!", and 24 seconds later "The collective
+  has cancelled the sale of Evening Star to you." That text has no amount or date to show that it means
+  the earlier sale, so she has every reason not to pay. Each maker got "Evening Star has sold for
+  $600", and then that a coordinator has cancelled the sale "and put it back on the board".
+- The same for a share: in that outage Cy was taken off Log Cabin, and put back 100 seconds later.
+  She got "Please agree to your share", and then "You no longer have a share of Log Cabin", though
+  the quilt is waiting for her to agree.
+- The same for a payment: one to Ann was recorded in an outage, and voided 100 seconds later. She got
+  "A payment to you was voided", and then "A payment to you was recorded", though none stands.
+
+### For the owner to decide
+NOTES.md names each of these gaps, and the review above doesn't. I tried them, and each could hurt
+someone.
+- **Disabling a maker locks in her concession.** Ann volunteered $50 of her $100, and was disabled.
+  She couldn't take it back, the sale went through with her share at $50, and she got no email of it.
+- **A quilt can be changed under an open offer.** With Dot's offer open, its title was changed, and
+  its size from 60 × 80 to 10 × 10 inches. Nobody was emailed, and the sale was then confirmed.
+- **Any stranger can fix a quilt's shares, and flood its makers.** Three accounts, at z+0@, z+1@ and
+  z+2@example.com, each made and withdrew ten offers of a cent. Bea got 30 emails in a few seconds,
+  and the shares could no longer be corrected without listing the quilt again.
