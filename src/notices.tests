@@ -1,5 +1,7 @@
 import calls { Edit }
-import server/scenarios { Checkpoint, checkpoint, set_peer, wait }
+import server/scenarios {
+  Behavior, Checkpoint, checkpoint, kill, set_peer, set_peer_behavior, start, wait,
+}
 import ./account { joined }
 import ./agreeing { set_shares, with_anns }
 import ./helpers {
@@ -322,5 +324,86 @@ test "the buyer and the makers are mailed of a cancellation, and no longer that 
     for name in ["ann", "bea", "cy"] { expect mail_to(name, since) == [cancelled] }
     expect since.outgoing_calls("MAIL").size == 4
     expect since.places_reached("Her check bounced") == []
+  })
+}
+
+// ## Mail that's held up
+
+// Oldest first.
+pub fn subjects(name: Str, since: Checkpoint) -> List<Text> {
+  since.outgoing_calls("MAIL {name}@example.com").map(call => call.header("Subject"))
+}
+
+// Has the relay answer with this code for one address, and take everyone else's mail.
+pub fn turn_away(name: Str, code: Int) {
+  set_peer("smtp", :ok)
+  set_peer_behavior(
+    "smtp",
+    Behavior { response: :status(code), path: "{name}@example.com" },
+    optional: true,
+  )
+}
+
+test "after an outage, the last mail about a quilt that was sold again says how it stands" {
+  (is_dot_again, restarts) = (each(true, false), each(true, false))
+  play(() => {
+    (team, dot, gil) = (collective(), joined("dot"), joined("gil"))
+    first = sell_star(team, dot)
+    wait(1m)
+    since = checkpoint()
+    set_peer("smtp", :down)
+    team.cora.send(Server.deciding.cancel_sale(first, "Never paid"))
+    wait(100s)
+    second = (if is_dot_again { dot } else { gil }).send(Server.buying.make_offer(team.star, 600))
+    team.cora.send(Server.deciding.confirm(as_shown(team, second)))
+    if restarts {
+      kill()
+      start([])
+    }
+
+    set_peer("smtp", :ok)
+    wait(1h)
+    cancelled: List<Text> = ["Your purchase of Evening Star was cancelled"]
+    expect subjects("dot", since)
+      == if is_dot_again { cancelled + ["Your offer on Evening Star"] } else { cancelled }
+    expect mail_to(if is_dot_again { "dot" } else { "gil" }, since).last() == offer_closed(
+      "$600",
+      "It's yours! The coordinator will write to you about payment and delivery.",
+    )
+    for name in ["ann", "bea", "cy"] {
+      expect subjects(name, since)
+        == ["The sale of Evening Star was cancelled", "Evening Star has sold"]
+      expect mail_to(name, since)[1].body.starts_with("Evening Star has sold for $600.")
+    }
+  })
+}
+
+test "news of a share or a payment comes in order, and one address doesn't hold up another" {
+  is_ann_put_off = each(true, false)
+  play(() => {
+    team = collective()
+    sale = sell_star(team, joined("dot"))
+    _ = receive(team, sale, 510)
+    cabin = on_board(team.cora, "Log Cabin", [(team.ann, 100), (team.cy, 50)])
+    with_cy = team.cora.send(Server.listings.one(cabin))
+    without_cy = listing("Log Cabin", [pieced(team.ann, 100)])
+    wait(1m)
+    since = checkpoint()
+    set_peer("smtp", :down)
+    _ = team.cora.send(Server.listings.update(cabin, Edit.of(with_cy, without_cy)))
+    payment = pay(team, team.ann, [sale])
+    wait(100s)
+    _ = team.cora.send(Server.listings.update(cabin, Edit.of(without_cy, with_cy)))
+    undo(team, payment)
+    if is_ann_put_off { turn_away("ann", 451) } else { set_peer("smtp", :ok) }
+    wait(10m)
+    expect subjects("cy", since)
+      == ["You no longer have a share of Log Cabin", "Please agree to your share of Log Cabin"]
+    expect subjects("ann", since).is_empty() == is_ann_put_off
+
+    set_peer("smtp", :ok)
+    wait(1h)
+    expect subjects("ann", since)
+      == ["A payment to you was recorded", "A payment to you was voided"]
   })
 }
