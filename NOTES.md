@@ -68,6 +68,11 @@
     recorded. A number never changes, and never goes to another payment, even if its own is voided.
 32. Only its buyer and the coordinators can open a receipt.
 
+### Mail
+33. No email arrives after a later one that it contradicts. Each person's mail about offers, shares
+    and payments goes out one at a time, in the order that things happened.
+34. Trouble with one address holds up nobody else's mail.
+
 ## Other rules that a user would notice
 - Amounts are in US dollars and cents. A quilt has up to 50 makers, and costs up to $1,000,000.
 - A maker has one share in a quilt, however many of the three jobs she did.
@@ -118,7 +123,10 @@
   A buyer is emailed when a coordinator closes their offer, but not when it lapses. No email quotes a
   share or a concession.
 - A maker is emailed each time that she's added to a quilt, her amount changes or she's taken off.
-  Nobody is emailed while their account is disabled, and that mail isn't sent later.
+  Nobody is emailed while their account is disabled, and that mail isn't sent later. Nor is any of
+  theirs that was still held up, since what they missed may have overtaken it.
+- Mail waits out an outage, however long. An email that the relay refuses for good is given up. So is
+  one that it has put off for three days, if the same person has later mail waiting behind it.
 - Mail that was held up is dropped if it asks for a decision from someone who is no longer a
   coordinator.
 - A payment is dated when it's recorded. A note or a reason has up to 500 characters, and a reason

@@ -158,6 +158,9 @@ These are proved of the secrets.
   and that another quilt's maker learns nothing from a reply (src/secrets.tests).
 - That no email or log line has a share or a concession, and that the right people are mailed of a
   payment or a cancellation, with no amount, note or reason (src/notices.tests).
+- That each person's mail arrives in order through outages and restarts, that news which still holds
+  isn't lost, and that one address holds up no other (src/mail_model.tests). That includes mail that
+  an earlier release left held up, which is put in order by the time that it was queued.
 - That nobody ends up on both sides of an open offer, even if their role changes as they make it.
 - Screens that are out of date, people acting at once, lost replies, crashes and restarts.
 - That people who have the same name are told apart in Sales and Payments, and that every
@@ -166,12 +169,16 @@ These are proved of the secrets.
 
 ## What's only checked at run time, or not at all
 - That only a coordinator sets someone else's name is checked as each change is saved.
+- That mail joins the end of its recipient's line, and leaves from the front, is checked likewise. The
+  order only holds as far as the relay, which could still delay one email that it has taken. Someone
+  who was disabled for a while has missed that time's mail, so their last email can be out of date.
 - Nothing checks how long a reply takes, or what a coordinator writes to a buyer.
 
 ## Where things are
 - src/ is the server. Start at state.stet, rules.stet and access.stet. A sale then goes through
   listings, agreeing, buying, offers, deciding and paying.stet, and is reported by sales, ledger,
-  balances and receipts.stet. rows, secrecy, solvency and numbering.stet are only for proofs.
+  balances and receipts.stet. rows, secrecy, solvency and numbering.stet are only for proofs. Mail
+  is put in the outbox by notices.stet, and sent by notice_mail.stet.
 - share/ is what the page uses too, such as split.stet, which spreads the gap.
 - site/ is the page, which starts in site/src/app.stet. It uses Stet's look, data tables, dialogs,
   toasts, menus, combobox and uploads. It leaves out `MultiSelect`, since each chosen maker needs a

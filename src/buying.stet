@@ -82,9 +82,9 @@ export mutation make_offer(
 
   db.offers.insert(id, Offer { terms })
   if amount < quilt.price {
-    notices.tell_makers(db, edit tx, quilt_id, id, :answer_wanted)
+    notices.tell_makers(edit db, edit tx, quilt_id, id, :answer_wanted)
   } else {
-    notices.tell_coordinators(edit tx, id)
+    notices.tell_coordinators(edit db, edit tx, id)
   }
 
   id

@@ -57,7 +57,7 @@ export mutation confirm(staff: Staff, edit db: State, edit tx: Tx, seen: Seen<An
   // This offer is closed along with its rivals, and then marked as the one that was accepted.
   close_open_offers(edit db, edit tx, db.offers_on(quilt_id), :sold_elsewhere)
   db.offers.put(case.id, Offer { ..case.offer, status: :accepted })
-  notices.tell_makers(db, edit tx, quilt_id, case.id, :sale_made)
+  notices.tell_makers(edit db, edit tx, quilt_id, case.id, :sale_made)
   prove rules.is_of_open_offer(old db, db, tx, private_rows.read_as(quilt_id))
 }
 
@@ -74,7 +74,7 @@ export mutation decline(
 
   case = case_as_seen(db, staff, tx.now, seen)
   db.offers.put(case.id, Offer { ..case.offer, status: :declined, reply })
-  notices.tell(edit tx, case.offer.terms.buyer_id, case.id, :offer_closed)
+  notices.tell(edit db, edit tx, case.offer.terms.buyer_id, :about_offer(case.id, :offer_closed))
 }
 
 // This goes by the offer, so that a screen that's out of date can't cancel the quilt's next sale.
@@ -109,8 +109,13 @@ export mutation cancel_sale(
   record = CancelledSale { sale, cancelled: Entry(tx, reason) }
   db.cancelled_sales.insert(offer_id, Private(quilt_id, record))
   db.offers.put(offer_id, Offer { ..sold.offer, status: :cancelled })
-  notices.tell(edit tx, sold.offer.terms.buyer_id, offer_id, :purchase_cancelled)
-  notices.tell_makers(db, edit tx, quilt_id, offer_id, :sale_cancelled)
+  notices.tell(
+    edit db,
+    edit tx,
+    sold.offer.terms.buyer_id,
+    :about_offer(offer_id, :purchase_cancelled),
+  )
+  notices.tell_makers(edit db, edit tx, quilt_id, offer_id, :sale_cancelled)
 }
 
 export mutation take_down(_: Staff, edit db: State, edit tx: Tx, id: Text) {
@@ -162,7 +167,7 @@ pub fn close_open_offers(edit db: State, edit tx: Tx, ids: List<Text>, status: S
     other = db.offers.get(id) else continue
     if other.is_open_at(tx.now) {
       db.offers.put(id, Offer { ..other, status })
-      notices.tell(edit tx, other.terms.buyer_id, id, :offer_closed)
+      notices.tell(edit db, edit tx, other.terms.buyer_id, :about_offer(id, :offer_closed))
     } else if other.status is :open {
       db.offers.put(id, Offer { ..other, status: :lapsed })
     }

@@ -2,10 +2,11 @@
 // `collective()`'s quilt, Dot offered $510, and Ann volunteered $90 for that. Then Pat offered $600
 // and was disabled, which left his offer open.
 import calls { Seen }
-import server/scenarios { Checkpoint, TestClient, anonymous, wait }
+import server/scenarios { Checkpoint, TestClient, anonymous, kill, start, wait }
 import ./account { signed_in }
 import ./deciding { Answers }
 import ./main { play_on }
+import ./notices { subjects }
 import ./people { id_of }
 import ./receipts { figures }
 import ./balances
@@ -97,5 +98,29 @@ test "earlier payments are numbered in the order that they were recorded, and no
       == ["1: 200.00 void", "3: 510.00", "paid 510.00", "owed 0.00"]
     wait(1m)
     expect Checkpoint {}.outgoing_calls("MAIL").is_empty()
+  })
+}
+
+// Commit 1a26b07 saved this while the relay was down. Cora had cancelled that sale, taken Cy off
+// Log Cabin and paid Ann for Geese. Then she sold the quilt to Dot again, put Cy back and voided
+// that payment.
+const journal_with_mail: [u8] = embed "earlier_mail.journal"
+
+test "mail that an earlier release left held up arrives in order, and once" {
+  play_on_earlier_data(journal_with_mail, () => {
+    kill()
+    start([])
+    wait(1h)
+    (cancelled, sold) = ("The sale of Evening Star was cancelled", "Evening Star has sold")
+    expect subjects("dot", Checkpoint {})
+      == ["Your purchase of Evening Star was cancelled", "Your offer on Evening Star"]
+    expect subjects("ann", Checkpoint {})
+      == [cancelled, "A payment to you was recorded", sold, "A payment to you was voided"]
+    expect subjects("cy", Checkpoint {}) == [
+      cancelled,
+      "You no longer have a share of Log Cabin",
+      sold,
+      "Please agree to your share of Log Cabin",
+    ]
   })
 }

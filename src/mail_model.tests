@@ -9,7 +9,7 @@ import ./helpers {
   Collective, as_shown, collective, listing, on_board, pay, pieced, receive, sell_new, undo,
 }
 import ./main { play }
-import ./notices { turn_away }
+import ./notices { inbox, turn_away }
 import ./buying
 import ./deciding
 import ./listings
@@ -112,17 +112,6 @@ fn World.take_step(edit self, step: Step) {
     }
     :clock_back => move_clock(-10m)
   }
-}
-
-// A mail may come again straight after itself, if the relay didn't say that it had it.
-fn inbox(name: Str, since: Checkpoint) -> List<Text> {
-  var arrived = List<Text>(), last_id = ""
-  for call in since.outgoing_calls("MAIL {name}@example.com") {
-    if call.header("Message-ID") != last_id { arrived.push(call.header("Subject")) }
-    last_id = call.header("Message-ID")
-  }
-
-  arrived
 }
 
 fn World.compare(self, name: Str, since: Checkpoint) {

@@ -1,41 +1,89 @@
-// Writes and sends the notices. They quote no share or concession, since mail gets forwarded.
+// Writes and sends the letters, each person's in order. They quote no share or concession, since
+// mail gets forwarded.
 import error
+import logging
 import smtp
-import server/jobs { Queue }
+import server/backend { Tx }
+import server/jobs { Job, Queue }
 import server/mail
 import server/members { Member }
 import ../share/money { dollars }
 import ./mail_settings { Mailer }
-import ./notices {
-  News, Notice, Notices, PaymentNews, PaymentNotice, PaymentNotices, ShareNews, ShareNotice,
-  ShareNotices,
-}
+import ./notices { Deliveries, Letter, News, PaymentNews, ShareNews }
 import ./offer { Offer, Status }
 import ./roles { Role }
-import ./state { database }
+import ./state { State, database }
+
+// How long a letter that the relay keeps putting off may hold up the same person's later ones.
+const patience = 72h
 
 // Runs until the server stops. account_mail.send_links logs what's wrong with the settings.
-pub fn send_notices() {
+pub fn send_letters() {
   (mailer, site_url) = (mail_settings.mailer(), mail_settings.site_url()) catch _ { return }
-  Notices {}.run_calls(database, :one_peer, job => send(mailer, site_url, job))
+  Deliveries {}.run(
+    database,
+    :one_peer,
+    job => send_oldest(mailer, site_url, job),
+    move_on,
+    options: jobs.Options { give_up: :not_ever },
+  )
 }
 
-// If this fails, it's called again later.
-fn send(mailer: Mailer, site_url: Href, job: jobs.Job<Notice>) {
-  Notice { offer_id, recipient_id, news } = job.value
-  recipient = database.members().get(recipient_id) else return
-  if recipient.disabled { return }
+// Returns the key of the letter that it's done with. If this fails, it's called again later.
+fn send_oldest(mailer: Mailer, site_url: Href, job: Job<Text>) -> (Text, Text)? {
+  keys = database.state().outbox.all().under(job.value).limit(2).keys()
+  key = copy try keys.first()
+  recipient = database.members().get(job.value) else return key
+  message = compose(database.state(), key, recipient, site_url) else return key
+  is_out_of_time = keys.size > 1 and Clock.now() - job.added_at > patience
+  match deliver(mailer, key.1, recipient, message) {
+    :give_up(reason, _) => logging.warn("a mail was given up: {reason}")
+    :retry(reason) if is_out_of_time => logging.warn("a mail was given up: {reason}")
+    verdict => jobs.require_sent(verdict)
+  }
 
+  key
+}
+
+// This is saved as the job is removed, so the next letter can't set out before the last is done.
+fn move_on(edit db: State, edit tx: Tx, recipient_id: Text, done: (Text, Text)?) {
+  if done is some(key) { db.outbox.remove(key) }
+  if db.outbox.count_under(recipient_id) > 0 {
+    Deliveries {}.add(edit tx, recipient_id, recipient_id)
+  }
+}
+
+data Message { subject: Text, words: Text, link: Href }
+
+// Returns none if the letter is no longer to be sent.
+fn compose(db: State, key: (Text, Text), recipient: Member, site_url: Href) -> Message? {
+  if recipient.disabled { return none }
+  match try db.outbox.get(key) {
+    :about_offer(offer_id, news) => about_offer(db, offer_id, news, recipient, site_url)
+    :about_share(quilt_id, news) => about_share(db, quilt_id, news, site_url)
+    :about_payment(news) => {
+      (subject, words) = payment_wording(news)
+      Message { subject, words, link: "{site_url}/payments" }
+    }
+  }
+}
+
+fn about_offer(
+  db: State,
+  offer_id: Str,
+  news: News,
+  recipient: Member,
+  site_url: Href,
+) -> Message? {
   // She may have been made a maker while this waited, and it hints that a gap has been closed.
-  if news is :decision_wanted and recipient.role < Role.coordinator.rank() { return }
+  if news is :decision_wanted and recipient.role < Role.coordinator.rank() { return none }
 
-  db = database.state()
   saved = db.offers.get(offer_id) else panic("an offer is never removed")
   quilt = db.quilts.get(saved.terms.quilt_id) else panic("a quilt is never removed")
-  if news is :answer_wanted | :decision_wanted and not saved.is_open_at(Clock.now()) { return }
+  if news is :answer_wanted | :decision_wanted and not saved.is_open_at(Clock.now()) { return none }
 
   // It's too late to announce a sale that was cancelled while this waited.
-  if news is :sale_made | :offer_closed and saved.status is :cancelled { return }
+  if news is :sale_made | :offer_closed and saved.status is :cancelled { return none }
 
   link: Href = if news is :offer_closed | :purchase_cancelled {
     "{site_url}/my-offers"
@@ -44,20 +92,11 @@ fn send(mailer: Mailer, site_url: Href, job: jobs.Job<Notice>) {
   }
 
   (subject, words) = wording(news, saved, quilt.description.title)
-  deliver(mailer, job.idempotency_key, recipient, subject, words, link)
+  Message { subject, words, link }
 }
 
-// Runs until the server stops.
-pub fn send_share_notices() {
-  (mailer, site_url) = (mail_settings.mailer(), mail_settings.site_url()) catch _ { return }
-  ShareNotices {}.run_calls(database, :one_peer, job => send_about_share(mailer, site_url, job))
-}
-
-fn send_about_share(mailer: Mailer, site_url: Href, job: jobs.Job<ShareNotice>) {
-  ShareNotice { quilt_id, maker_id, news } = job.value
-  maker = database.members().get(maker_id) else return
-  if maker.disabled { return }
-  quilt = database.state().quilts.get(quilt_id) else panic("a quilt is never removed")
+fn about_share(db: State, quilt_id: Str, news: ShareNews, site_url: Href) -> Message {
+  quilt = db.quilts.get(quilt_id) else panic("a quilt is never removed")
   (subject, words) = share_wording(news, quilt.description.title)
 
   // A quilt's own screen is open to visitors, so it wouldn't ask her to sign in.
@@ -67,33 +106,20 @@ fn send_about_share(mailer: Mailer, site_url: Href, job: jobs.Job<ShareNotice>) 
     "{site_url}/quilts/{quilt_id}"
   }
 
-  deliver(mailer, job.idempotency_key, maker, subject, words, link)
+  Message { subject, words, link }
 }
 
-// Runs until the server stops.
-pub fn send_payment_notices() {
-  (mailer, site_url) = (mail_settings.mailer(), mail_settings.site_url()) catch _ { return }
-  PaymentNotices {}.run_calls(database, :one_peer, job => send_about_payment(mailer, site_url, job))
-}
-
-fn send_about_payment(mailer: Mailer, site_url: Href, job: jobs.Job<PaymentNotice>) {
-  maker = database.members().get(job.value.maker_id) else return
-  if maker.disabled { return }
-  (subject, words) = payment_wording(job.value.news)
-  deliver(mailer, job.idempotency_key, maker, subject, words, "{site_url}/payments")
-}
-
-fn deliver(mailer: Mailer, key: Str, recipient: Member, subject: Str, words: Str, link: Href) {
+fn deliver(mailer: Mailer, key: Str, recipient: Member, message: Message) -> error.Verdict<Text> {
   address = smtp.Address.parse_international(recipient.name)
-    else fail jobs.give_up(error.other("bad address"))
-  message = smtp.Mail {
+    else return :give_up(error.other("bad address"), none)
+  email = smtp.Mail {
     sender: smtp.Mailbox { name: "", address: mailer.sender },
     to: [smtp.Mailbox { name: "", address }],
-    subject,
-    text: "{words}\n\n{link}\n",
+    subject: message.subject,
+    text: "{message.words}\n\n{message.link}\n",
   }
 
-  with mail.Transport = mailer.relay { jobs.require_sent(mail.try_send(key, message)) }
+  with mail.Transport = mailer.relay { mail.try_send(key, email) }
 }
 
 // Returns the subject and the text.

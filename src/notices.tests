@@ -5,8 +5,8 @@ import server/scenarios {
 import ./account { joined }
 import ./agreeing { set_shares, with_anns }
 import ./helpers {
-  agree, just_listed, listing, pieced, answer, as_shown, collective, maker, offer_from, on_board,
-  pay, receive, sell_new, sell_star, undo,
+  Collective, agree, just_listed, listing, pieced, answer, as_shown, collective, maker, offer_from,
+  on_board, pay, receive, sell_new, sell_star, undo,
 }
 import ./main { play }
 import ./buying
@@ -334,6 +334,18 @@ pub fn subjects(name: Str, since: Checkpoint) -> List<Text> {
   since.outgoing_calls("MAIL {name}@example.com").map(call => call.header("Subject"))
 }
 
+// The same, without a copy that came straight after itself, as one may if the relay's answer is
+// lost.
+pub fn inbox(name: Str, since: Checkpoint) -> List<Text> {
+  var arrived = List<Text>(), last_id = ""
+  for call in since.outgoing_calls("MAIL {name}@example.com") {
+    if call.header("Message-ID") != last_id { arrived.push(call.header("Subject")) }
+    last_id = call.header("Message-ID")
+  }
+
+  arrived
+}
+
 // Has the relay answer with this code for one address, and take everyone else's mail.
 pub fn turn_away(name: Str, code: Int) {
   set_peer("smtp", :ok)
@@ -405,5 +417,82 @@ test "news of a share or a payment comes in order, and one address doesn't hold 
     wait(1h)
     expect subjects("ann", since)
       == ["A payment to you was recorded", "A payment to you was voided"]
+  })
+}
+
+// Sells Evening Star and has it paid for, and then returns the sale once its mail is out.
+fn paid_sale(team: Collective) -> Text {
+  sale = sell_star(team, joined("dot"))
+  _ = receive(team, sale, 510)
+  wait(1m)
+  sale
+}
+
+const was_recorded = "A payment to you was recorded"
+const was_voided = "A payment to you was voided"
+
+test "no mail is lost or put out of order by an outage of a week, a crash or a full disk" {
+  set_time_limit(5m)
+  play(() => {
+    team = collective()
+    (sale, since) = (paid_sale(team), checkpoint())
+    set_peer("smtp", :down)
+    undo(team, pay(team, team.ann, [sale]))
+    wait(168h)
+    expect subjects("ann", since) == []
+    kill()
+    set_peer("smtp", :ok)
+    start([])
+    simulate(only: [:crash, :power_loss, :disk_full], () => wait(11m, jumps: 10))
+    wait(1h, jumps: 10)
+    expect inbox("ann", since) == [was_recorded, was_voided]
+  })
+}
+
+test "a mail that the relay refuses is given up, and the same person's next one goes" {
+  play(() => {
+    team = collective()
+    (sale, since) = (paid_sale(team), checkpoint())
+    turn_away("ann", 550)
+    payment = pay(team, team.ann, [sale])
+    wait(1m)
+    expect since.was_logged("a mail was given up")
+    set_peer("smtp", :ok)
+    undo(team, payment)
+    wait(1m)
+    expect subjects("ann", since) == [was_voided]
+  })
+}
+
+test "a mail that's put off holds up the next for three days, and the newest is never given up" {
+  days = each(2, 10)
+  play(() => {
+    team = collective()
+    (sale, since) = (paid_sale(team), checkpoint())
+    turn_away("ann", 451)
+    undo(team, pay(team, team.ann, [sale]))
+    wait(24h * days)
+    set_peer("smtp", :ok)
+    wait(1h)
+    expect subjects("ann", since)
+      == if days == 2 { [was_recorded, was_voided] } else { [was_voided] }
+  })
+}
+
+test "someone who missed news while she was disabled isn't then sent what it overtook" {
+  play(() => {
+    team = collective()
+    (sale, since) = (paid_sale(team), checkpoint())
+    set_peer("smtp", :down)
+    payment = pay(team, team.ann, [sale])
+    wait(1h)
+    team.cora.send(Server.people.set_disabled(team.ann.id, true))
+    undo(team, payment)
+    team.cora.send(Server.people.set_disabled(team.ann.id, false))
+    set_peer("smtp", :ok)
+    wait(1h)
+    expect subjects("ann", since) == []
+    _ = pay(team, team.ann, [sale])
+    expect mail_to("ann", since).map(it => it.subject) == [was_recorded]
   })
 }

@@ -52,9 +52,7 @@ pub fn add(edit router: backend.Router) {
   backend.add_sign_out(edit router, database)
   router.background(() => account_mail.send_codes(database))
   router.background(() => account_mail.send_links(database))
-  router.background(() => notice_mail.send_notices())
-  router.background(() => notice_mail.send_share_notices())
-  router.background(() => notice_mail.send_payment_notices())
+  router.background(() => notice_mail.send_letters())
   router.background(() => lapsing.save_lapses())
 }
 

@@ -24,6 +24,15 @@ pub fn nobody_is_made_a_buyer(tx: Tx) -> Bool {
   tx.members.new_roles().all(given => given.role >= Role.maker.rank())
 }
 
+// A letter joins the end of its recipient's line, and leaves from the front.
+pub fn mail_keeps_its_order(before: State, after: State) -> Bool {
+  after.outbox.all_changes(before.outbox, (key, was, now) => match (was, now) {
+    (none, _) => before.outbox.all().under(key.0).after(key).count() == 0
+    (_, none) => after.outbox.all().under(key.0).before(key).count() == 0
+    else => was == now
+  })
+}
+
 // ## Quilts
 
 pub fn coordinators_list(before: State, after: State, tx: Tx) -> Bool {

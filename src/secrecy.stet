@@ -30,6 +30,7 @@ fn with_secrets_of(db: State, other: State) -> State {
     cancelled_sales: _,
     payments: _,
     paid_in,
+    outbox: _,
   } = db
 
   var mixed = copy other

@@ -7,6 +7,7 @@ import server/saved_state
 import server/store
 import ../share/description { Description }
 import ../share/money { Amount, Price }
+import ./notices { Letter }
 import ./numbering
 import ./offer { Offer, OfferIndexes }
 import ./payment { Entry, Payment, PaymentIndexes }
@@ -60,6 +61,9 @@ pub type State {
 
   // By offer, what its buyer has paid. It's all that they may know of the payments.
   pub paid_in: store.Table<Text, Amount> = store.Table(),
+
+  // The mail that has yet to go, by its recipient and then an id, so each person's is in order.
+  pub outbox: store.Table<(Text, Text), Letter> = store.Table(),
 }
 
 pub State is store.Tables
@@ -96,12 +100,15 @@ pub State is saved_state.Stored {
       cancelled_sales: _,
       payments: _,
       paid_in: _,
+      outbox: _,
     } = after
 
     tx.guard_rule(
       "only a coordinator sets someone else's name",
       rules.names_are_own(before, after, tx),
     )
+
+    tx.guard_rule("each person's mail keeps its order", rules.mail_keeps_its_order(before, after))
 
     // main.stet has the claim that proves this one.
     tx.guard_rule("nobody goes back to being a buyer", rules.nobody_is_made_a_buyer(tx))

@@ -59,6 +59,17 @@ test "nobody goes back to being a buyer" {
     == if role is :buyer { some("nobody goes back to being a buyer") } else { none }
 }
 
+test "each person's mail keeps its order" {
+  rule = "each person's mail keeps its order"
+  (recorded, voided) = (Letter.about_payment(:recorded), Letter.about_payment(:voided))
+  var held = sample_state()
+  for key in [("ann", "2"), ("ann", "4"), ("bea", "5")] { held.outbox.insert(key, recorded) }
+  expect broken_rule("cora", held, db => db.outbox.put((each("ann", "cy"), "5"), voided)) is none
+  expect broken_rule("cora", held, db => db.outbox.put(("ann", each("3", "4")), voided)) == rule
+  expect broken_rule("", held, db => db.outbox.remove(each(("ann", "2"), ("bea", "5")))) is none
+  expect broken_rule("", held, db => db.outbox.remove(("ann", "4"))) == rule
+}
+
 fn set_availability(edit db: State, availability: Availability) {
   _ = db.quilts.update("star", quilt => { quilt.availability = availability })
 }
