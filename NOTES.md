@@ -1,10 +1,7 @@
 # Notes
 
 ## Open questions
-- Should payments to makers have numbers too? For now only buyers' payments do. If they shared the
-  count, a gap on a receipt would tell a buyer that makers had been paid, which rule 4 forbids.
-- Does a buyer who is later made a maker keep her receipts? For now she does, as she's still those
-  sales' buyer. Her menu no longer has My offers, but its address and her receipts' links still work.
+None.
 
 ## Rules that must always hold
 
@@ -142,6 +139,9 @@
 - A receipt has the quilt's title and the buyer's name as they are now, and its dates are in the
   reader's time zone.
 - A cancelled sale's receipt says that nothing is owed, and never "Paid in full".
+- A buyer who is made a maker keeps her receipts. Her menu no longer has My offers, but its address
+  and her receipts' links still work.
+- Payments to makers have no numbers.
 - A coordinator's lists of payments have each number, and it's the last column of her spreadsheet.
   Search finds a number along with whatever else has those digits, and Payment number finds it alone.
 - A cancelled sale's offer shows as "Sale cancelled". The offers that it closed still show as sold to
