@@ -11,6 +11,7 @@ import ./offer { Status }
 import ./payment { Reason }
 import ./people { invited }
 import ./sales { LineState }
+import ./board
 import ./books
 import ./buying
 import ./offers
@@ -132,4 +133,21 @@ pub fn undo(team: Collective, payment_id: Str, reason: Reason = "A mistake") {
 // How the lines that someone sees in Sales stand, newest first.
 pub fn line_states(client: TestClient) -> List<LineState> {
   client.send(Server.sales.earnings()).map(it => it.state)
+}
+
+// The path of each screen that shows what has been saved. Add any new one.
+pub fn every_screen(team: Collective) -> List<Text> {
+  var paths: List<Text> = [
+    "/", "/account", "/my-offers", "/new-quilt", "/offers", "/payments", "/people", "/sales", "/waiting",
+  ]
+  for quilt in team.cora.send(Server.board.list()) {
+    paths.extend(["/quilts/{quilt.id}", "/quilts/{quilt.id}/edit"])
+  }
+
+  for open in team.cora.send(Server.offers.open()) { paths.push("/offers/{open.id}") }
+  for past in team.cora.send(Server.offers.past()) {
+    paths.extend(["/offers/{past.id}", "/receipts/{past.id}"])
+  }
+
+  paths
 }

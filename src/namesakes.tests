@@ -4,8 +4,13 @@ import csv
 import test_tabs { css }
 import server/scenarios
 import ./account { UserName, joined }
-import ./helpers { Collective, answer, collective, listing, offer_from, pieced, receive, sell_star }
+import ./helpers {
+  Collective, Maker, answer, collective, every_screen, listing, offer_from, pay, pieced, receive,
+  sell_new, sell_star, undo,
+}
 import ./main { play }
+import ./people { invited }
+import ./deciding
 import ./listings
 
 with scenarios, test_tabs
@@ -64,6 +69,35 @@ test "a coordinator sees namesakes' addresses on an offer, a quilt and Waiting, 
     expect cys.texts(css(".maker > div > div")) == ["Ann", "Ann", "Cy (you)"]
     cys.visit("/quilts/{team.star}")
     expect cys.texts(css(".shares li > div")) == ["Ann Pieced", "Ann Quilted", "Cy Bound"]
+    expect not cys.received_text().contains("@example.com")
+  })
+}
+
+// One Ann is a coordinator too, so that she's named for what she has recorded and cancelled.
+test "no screen names a namesake to a coordinator without her address, or gives a maker one" {
+  set_time_limit(5m)
+  play(() => {
+    (client, id) = invited("Eve", :coordinator)
+    (team, dot, eve) = (collective(), joined("Dot"), Maker { client, id })
+    cancelled = sell_star(team, dot)
+    eve.client.send(Server.deciding.cancel_sale(cancelled, "Never paid"))
+    answer(team.ann, offer_from("Gil", team.star, 510), 90)
+    geese = sell_new(team, dot, "Geese", [(team.ann, 100), (eve, 50), (team.cy, 20)])
+    _ = receive(team, geese, 170)
+    undo(Collective { ..team, cora: eve.client }, pay(team, team.ann, [geese]))
+    waiting = listing("Cabin", [pieced(team.ann, 100), pieced(eve, 50), pieced(team.cy, 20)])
+    _ = team.cora.send(Server.listings.add(waiting))
+    _ = eve.client.send(Server.account.rename(Edit.of("Eve", "Ann")))
+
+    (office, cys) = (team.cora.open_tab("/"), team.cy.client.open_tab("/"))
+    for path in every_screen(team) {
+      cys.visit(path)
+      if path == "/people" { continue }  // It has a column of addresses.
+      office.visit(path)
+      rest = office.texts(css("main"))[0].replace(ann, "").replace("Ann (eve@example.com)", "")
+      expect not rest.contains("Ann")
+    }
+
     expect not cys.received_text().contains("@example.com")
   })
 }
