@@ -73,10 +73,12 @@ None.
 ## Other rules that a user would notice
 - Amounts are in US dollars and cents. A quilt has up to 50 makers, and costs up to $1,000,000.
 - A maker has one share in a quilt, however many of the three jobs she did.
-- Where a coordinator lists a quilt, and in Sales and its spreadsheet, makers who have the same name
-  are shown with their email addresses. Case and spacing don't make names different. An offer's
-  screen and a list of shares have names alone, beside each maker's work and share. A coordinator's
-  lists of payments and balances tell everyone apart in the same way, buyers included.
+- A coordinator sees the email addresses of makers who have the same name: where she lists a quilt, on
+  an offer's screen, in a list of shares, under Waiting, and in Sales and its spreadsheet. Her lists
+  of payments and balances tell everyone apart in the same way, buyers included. Makers see names
+  alone.
+- Case, spacing and characters that don't show make no difference between names. A name that has an @
+  in it, or nothing that shows, always comes with its address.
 - Makers aren't named on the board, since the price of a quilt with one maker would give away her
   share. The coordinator can credit them in its story.
 - A quilt's description can be corrected at any time, even once it's sold. Its buyers aren't told,

@@ -12,11 +12,13 @@ can print. NOTES.md has the rules.
 check bounces after the makers were paid, the app can't show that until their payments are voided.
 Each is voided whole, even if it covered other quilts too, and those then have to be recorded again.
 
-There are two things that it can't know:
+There are three things that it can't know:
 - **Who really made a quilt.** A coordinator could leave someone out of a listing. A maker is mailed
   if she's taken off one, but not if she was never on it, as when a quilt is listed again without her.
 - **Who is behind an address.** Nothing stops a person from joining under a second one, so someone
   who has seen the shares could still make an offer that way.
+- **Which letters only look alike.** A coordinator is shown the addresses of makers who have the same
+  name. But "Ann" with a Cyrillic А counts as a different name from "Ann", so neither gets one.
 
 ## Starting it
     ADMIN_EMAIL=you@example.com ADMIN_PASSWORD=choose-a-password stet run --watch
@@ -118,8 +120,8 @@ These are proved of the secrets.
 - They trust Stet's store and sign-in, and that Stet keeps others out of a coordinator's calls. They
   say nothing of a call that panics, of the page, or of rows that an earlier release saved.
 - Except on a receipt, they don't show that figures come with the right quilt's title or the right
-  buyer's name. Nor do they cover the names in a coordinator's Sales and Payments, which the page
-  looks up again to tell people apart.
+  buyer's name. Nor do they cover the makers' names on a coordinator's screens, or any in her
+  Payments, which the page looks up again to tell people apart.
 - For makers, they cover just the two checks in src/access.stet, and her own Sales and Payments. That
   no other reply tells her of another quilt's shares, or who else has been paid, is only tested.
 - The proof about buyers covers the calls that src/secrecy.stet lists, so a new one has to be added.
@@ -163,8 +165,8 @@ These are proved of the secrets.
   an earlier release left held up, which is put in order by the time that it was queued.
 - That nobody ends up on both sides of an open offer, even if their role changes as they make it.
 - Screens that are out of date, people acting at once, lost replies, crashes and restarts.
-- That people who have the same name are told apart in Sales and Payments, and that every
-  coordinator is mailed.
+- That a coordinator can tell namesakes apart on every screen, whatever unseen characters they use,
+  and that a maker is sent no address (src/namesakes.tests). That every coordinator is mailed.
 - Accounts and roles, the limits on offers, the photos, and all that the page shows or sends.
 
 ## What's only checked at run time, or not at all

@@ -138,7 +138,8 @@ pub fn line_states(client: TestClient) -> List<LineState> {
 // The path of each screen that shows what has been saved. Add any new one.
 pub fn every_screen(team: Collective) -> List<Text> {
   var paths: List<Text> = [
-    "/", "/account", "/my-offers", "/new-quilt", "/offers", "/payments", "/people", "/sales", "/waiting",
+    "/", "/account", "/my-offers", "/new-quilt", "/offers", "/payments", "/people", "/sales",
+    "/waiting",
   ]
   for quilt in team.cora.send(Server.board.list()) {
     paths.extend(["/quilts/{quilt.id}", "/quilts/{quilt.id}/edit"])

@@ -5,8 +5,8 @@ import test_tabs { css }
 import server/scenarios
 import ./account { UserName, joined }
 import ./helpers {
-  Collective, Maker, answer, collective, every_screen, listing, offer_from, pay, pieced, receive,
-  sell_new, sell_star, undo,
+  Collective, Maker, answer, collective, every_screen, listing, maker, offer_from, on_board, pay,
+  pieced, receive, sell_new, sell_star, undo,
 }
 import ./main { play }
 import ./people { invited }
@@ -99,5 +99,25 @@ test "no screen names a namesake to a coordinator without her address, or gives 
     }
 
     expect not cys.received_text().contains("@example.com")
+  })
+}
+
+test "a long address pushes nothing off the screen" {
+  width = each(390, 1280)
+  play(() => {
+    (long, team) = (maker("annabelle.featherstonehaugh.quilts"), collective())
+    _ = long.client.send(
+      Server.account.rename(Edit.of("annabelle.featherstonehaugh.quilts", "Ann"))
+    )
+    id = offer_from("Dot", on_board(team.cora, "Geese", [(team.ann, 300), (long, 300)]), 510)
+    answer(team.ann, id, 90)
+    _ = team.cora.send(Server.listings.add(listing("Cabin", [pieced(long, 50)])))
+    office = team.cora.open_tab("/waiting")
+    office.resize(width, 800)
+    expect not office.overflows_horizontally(css(".awaited"))
+    office.visit("/offers/{id}")
+    for part in [".advice", ".breakdown"] { expect not office.overflows_horizontally(css(part)) }
+    office.click("Confirm the sale")
+    expect not office.overflows_horizontally(css("dialog"))
   })
 }

@@ -86,19 +86,28 @@ fn told_apart(everyone: [Person]) -> Map<Text, Text> {
 
   Map.of(everyone, person => {
     // A name that has an address in it could pass for someone else's name and address.
-    is_unclear = counts.get(as_read(person.name)) != 1 or person.name.has('@')
+    letters = as_read(person.name)
+    is_unclear = counts.get(letters) != 1 or letters.is_empty() or letters.has('@')
     (person.id, if is_unclear { "{person.name} ({person.email})" } else { person.name })
   })
 }
 
-// Someone who reads a name takes no notice of its case or its spacing.
+// Someone who reads a name takes no notice of its case, its spacing or what doesn't show.
 fn as_read(name: Str) -> Text {
   var letters = ""
-  for letter in unicode.name_key(name).chars {
-    if not letter.is_space() { letters.push_char(letter) }
+  for letter in name.chars {
+    if leaves_a_mark(letter) { letters.push_char(letter) }
   }
 
-  letters
+  unicode.name_key(letters)
+}
+
+fn leaves_a_mark(letter: Char) -> Bool {
+  // A blank in Braille, the stand-in for an object, and a note with no head.
+  if letter is '\u{2800}' | '\u{fffc}' | '\u{1d159}' { return false }
+  unicode.category(letter) is not :control | :format
+    and not letter.is_space()
+    and not unicode.is_default_ignorable(letter)
 }
 
 // Adds a member, and mails them a link. Until they've used it, inviting them again sends a new one.

@@ -11,7 +11,9 @@ import ./answer_form { AnswerForm }
 import ./decision_card { DecisionCard }
 import ./gap_meter { GapMeter, Swatch }
 import ./layout { Shell }
+import ./maker_names { MakerNames }
 import ./offer_parts { Quote, StageBadge }
+import ./payment_table
 import ./quilt_parts { Picture }
 import ./receipt_screen { ReceiptLink }
 import ./sale_cards { CancelledCard, SalePayments, SoldCard }
@@ -20,33 +22,50 @@ view OfferScreen(id: Text) at "/offers/{id}" in Shell {
   live tally = await Server.offers.one(id)
   live me = await Server.account.me()
   live is_coordinator = @me?.role is some(:coordinator)
-  live is_sale = @tally.status is :accepted | :cancelled
 
   <title>"Offer on {@tally.quilt.description.title}"</title>
   <Heading tally={@tally}/>
+  <MakerNames is_coordinator={@is_coordinator}>
+    view content(names) {
+      <Details tally={renamed(@tally, names)} is_coordinator={@is_coordinator}/>
+    }
+  </MakerNames>
+}
+
+fn renamed(tally: Tally, names: Map<Text, Text>) -> Tally {
+  Tally {
+    ..tally,
+    lines: tally.lines.map(line => Line { ..line, name: names.get(line.maker_id) else line.name }),
+    cancelled: tally.cancelled.map(entry => payment_table.renamed(entry, names)),
+  }
+}
+
+view Details(tally: Tally, is_coordinator: Bool) {
+  live is_sale = tally.status is :accepted | :cancelled
+
   <div class="offer">
-    <Figures tally={@tally}/>
+    <Figures tally={tally}/>
     <aside class="stack">
-      <Quote words={@tally.note} by={@tally.buyer}/>
-      if @tally.status is :open {
-        if @tally.lines.find_where(line => line.is_mine) is some(place) and @tally.gap > 0 {
-          <AnswerForm tally={@tally} place={place} key={id}/>
+      <Quote words={tally.note} by={tally.buyer}/>
+      if tally.status is :open {
+        if tally.lines.find_where(line => line.is_mine) is some(place) and tally.gap > 0 {
+          <AnswerForm tally={tally} place={place} key={tally.id}/>
         }
-        if @is_coordinator { <DecisionCard tally={@tally}/> }
+        if is_coordinator { <DecisionCard tally={tally}/> }
       }
-      if @tally.status is :accepted and @is_coordinator { <SoldCard tally={@tally}/> }
-      if @tally.cancelled is some(entry) { <CancelledCard entry={entry}/> }
-      if @is_sale and @is_coordinator {
-        <ReceiptLink offer_id={id} title={@tally.quilt.description.title}/>
+      if tally.status is :accepted and is_coordinator { <SoldCard tally={tally}/> }
+      if tally.cancelled is some(entry) { <CancelledCard entry={entry}/> }
+      if @is_sale and is_coordinator {
+        <ReceiptLink offer_id={tally.id} title={tally.quilt.description.title}/>
       }
-      <Quote words={@tally.reply} by="The coordinator's reply"/>
+      <Quote words={tally.reply} by="The coordinator's reply"/>
       <small class="muted with-icon">
         <Icon name={icons.eye_off}/>"The buyer never sees the shares or the answers."
       </small>
     </aside>
-    <Breakdown tally={@tally}/>
+    <Breakdown tally={tally}/>
   </div>
-  if @is_sale and @is_coordinator { <SalePayments offer_id={id}/> }
+  if @is_sale and is_coordinator { <SalePayments offer_id={tally.id}/> }
 }
 
 view Heading(tally: Tally) {

@@ -45,7 +45,7 @@ fn Row.new(payment: ListedPayment, names: Map<Text, Text>) -> Row {
   }
 }
 
-fn renamed(entry: NamedEntry, names: Map<Text, Text>) -> NamedEntry {
+pub fn renamed(entry: NamedEntry, names: Map<Text, Text>) -> NamedEntry {
   NamedEntry { ..entry, name: names.get(entry.by) else entry.name }
 }
 

@@ -5,6 +5,7 @@ import ../../share/money { dollars }
 import ../../src/board { BoardQuilt }
 import ../../src/books { QuiltBooks }
 import ../../src/deciding
+import ./maker_names { MakerNames }
 import ./offer_parts { StageBadge }
 import ./share_list { ShareList }
 
@@ -62,12 +63,16 @@ pub view OffersCard(inside: QuiltBooks) {
   }
 }
 
-pub view SharesCard(quilt: BoardQuilt, inside: QuiltBooks) {
+pub view SharesCard(quilt: BoardQuilt, inside: QuiltBooks, is_coordinator: Bool) {
   <div class="card stack">
     <div class="row">
       <h2>"Shares"</h2>
       <small class="muted end with-icon"><Icon name={icons.eye_off}/>"Hidden from buyers"</small>
     </div>
-    <ShareList quilt={quilt} shares={inside.shares}/>
+    <MakerNames is_coordinator={is_coordinator}>
+      view content(names) {
+        <ShareList quilt={quilt} shares={inside.shares} names={names}/>
+      }
+    </MakerNames>
   </div>
 }

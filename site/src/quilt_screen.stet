@@ -37,7 +37,7 @@ view QuiltScreen(id: Text) at "/quilts/{id}" in Shell {
       if @me is none and @quilt.availability is :for_sale { <VisitorPanel/> }
       if @opened is some(inside) {
         <OffersCard inside={inside}/>
-        <SharesCard quilt={@quilt} inside={inside}/>
+        <SharesCard quilt={@quilt} inside={inside} is_coordinator={@is_coordinator}/>
       }
     </div>
   </div>

@@ -7,9 +7,9 @@ import time
 import extra/data_table { DataTable }
 import ../../share/money { dollars, dollars_and_cents }
 import ../../src/account
-import ../../src/people
 import ../../src/sales { Earning, LineState }
 import ./layout { Shell }
+import ./maker_names { MakerNames }
 
 view SalesScreen() at "/sales" in Shell {
   live earnings = await Server.sales.earnings()
@@ -31,21 +31,14 @@ view SalesScreen() at "/sales" in Shell {
   </header>
   if @earnings.is_empty() {
     <p class="empty">"Nothing has been sold yet. Confirmed sales will be listed here."</p>
-  } else if @is_coordinator {
-    <EveryonesEarnings earnings={@earnings}/>
   } else {
-    <Earnings rows={@earnings} shows_makers={false}/>
-  }
-}
-
-// A coordinator pays from these, so they go by the names that tell two makers apart.
-view EveryonesEarnings(earnings: List<Earning>) {
-  live makers = Server.people.makers()
-
-  if @makers is some(makers) {
-    names = Map.of(makers, maker => (maker.id, maker.name))
-    rows = earnings.map(row => Earning { ..row, maker: names.get(row.maker_id) else row.maker })
-    <Earnings rows={rows} shows_makers={true}/>
+    <MakerNames is_coordinator={@is_coordinator}>
+      view content(names) {
+        rows =
+          @earnings.map(row => Earning { ..row, maker: names.get(row.maker_id) else row.maker })
+        <Earnings rows={rows} shows_makers={@is_coordinator}/>
+      }
+    </MakerNames>
   }
 }
 

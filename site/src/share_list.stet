@@ -8,17 +8,23 @@ import ../../src/agreeing { OwnShare }
 import ../../src/board { BoardQuilt }
 import ../../src/books { NamedShare }
 
-pub view ShareList(quilt: BoardQuilt, shares: List<NamedShare>) {
+fn name_of(share: NamedShare, names: Map<Text, Text>) -> Text {
+  names.get(share.maker_id) else share.name
+}
+
+// `names` are from MakerNames.
+pub view ShareList(quilt: BoardQuilt, shares: List<NamedShare>, names: Map<Text, Text>) {
   live awaited = shares.filter(share => not share.is_agreed)
 
   if not @awaited.is_empty() {
-    <p class="awaited">"Waiting for {locale.list(@awaited.map(share => share.name))} to agree."</p>
+    whom = locale.list(@awaited.map(share => name_of(share, names)))
+    <p class="awaited">"Waiting for {whom} to agree."</p>
   }
   <ul class="list shares">
     for share in shares {
       <li>
         <Avatar name={share.name}/>
-        <div>{share.name}<small>{share.work}</small></div>
+        <div>{name_of(share, names)}<small>{share.work}</small></div>
         if share.is_agreed and not @awaited.is_empty() {
           <span class="badge success">"Agreed"</span>
         }

@@ -1,12 +1,15 @@
 // The quilts that are waiting for their makers to agree, with those that need the reader first.
 import ../../share/money { dollars }
+import ../../src/account
 import ../../src/books { WaitingQuilt }
 import ./layout { Shell }
+import ./maker_names { MakerNames }
 import ./quilt_parts { Picture, pattern_and_size }
 import ./share_list { ShareList }
 
 view WaitingScreen() at "/waiting" in Shell {
   live quilts = await Server.books.waiting()
+  live me = await Server.account.me()
   live still_up = @quilts.filter(it => it.quilt.availability is :waiting)
 
   <title>"Waiting quilts"</title>
@@ -17,15 +20,24 @@ view WaitingScreen() at "/waiting" in Shell {
     </hgroup>
   </header>
   if @still_up.is_empty() { <p class="empty">"No quilts are waiting just now."</p> }
-  <WaitingCards title="Your turn" quilts={@still_up.filter(it => it.is_my_turn)}/>
-  <WaitingCards title="Waiting for others" quilts={@still_up.filter(it => not it.is_my_turn)}/>
-  <WaitingCards
-    title="Taken down"
-    quilts={@quilts.filter(it => it.quilt.availability is :taken_down)}
-  />
+  <MakerNames is_coordinator={@me?.role is some(:coordinator)}>
+    view content(names) {
+      <WaitingCards title="Your turn" quilts={@still_up.filter(it => it.is_my_turn)} names={names}/>
+      <WaitingCards
+        title="Waiting for others"
+        quilts={@still_up.filter(it => not it.is_my_turn)}
+        names={names}
+      />
+      <WaitingCards
+        title="Taken down"
+        quilts={@quilts.filter(it => it.quilt.availability is :taken_down)}
+        names={names}
+      />
+    }
+  </MakerNames>
 }
 
-view WaitingCards(title: Str, quilts: List<WaitingQuilt>) {
+view WaitingCards(title: Str, quilts: List<WaitingQuilt>, names: Map<Text, Text>) {
   if not quilts.is_empty() {
     <section aria-label={title}>
       <h2>{title}</h2>
@@ -39,7 +51,7 @@ view WaitingCards(title: Str, quilts: List<WaitingQuilt>) {
                 <h3><a href="/quilts/{waiting.id}">{about.title}</a></h3>
                 <p>"{pattern_and_size(about)} · {dollars(waiting.quilt.price)}"</p>
               </hgroup>
-              <ShareList quilt={waiting.quilt} shares={waiting.shares}/>
+              <ShareList quilt={waiting.quilt} shares={waiting.shares} names={names}/>
             </div>
           </li>
         }
