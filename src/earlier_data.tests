@@ -2,6 +2,7 @@
 // `collective()`'s quilt, Dot offered $510, and Ann volunteered $90 for that. Then Pat offered $600
 // and was disabled, which left his offer open.
 import calls { Seen }
+import test_tabs { css }
 import server/scenarios { Checkpoint, TestClient, anonymous, kill, start, wait }
 import ./account { signed_in }
 import ./deciding { Answers }
@@ -122,5 +123,23 @@ test "mail that an earlier release left held up arrives in order, and once" {
       sold,
       "Please agree to your share of Log Cabin",
     ]
+  })
+}
+
+// Commit 1a26b07 saved this too. Dot has a right-to-left override after her name, and has offered
+// $510. Ann has volunteered $40, and Cy $80.
+const journal_with_override: [u8] = embed "earlier_name.journal"
+
+test "a name that was saved with an override turns nothing backward" with test_tabs {
+  play_on_earlier_data(journal_with_override, () => {
+    cora = signed_in("admin")
+    office = cora.open_tab("/offers/{cora.send(Server.offers.open())[0].id}")
+    expect office.texts(css("h1")) == ["Dot offered $510"]
+    office.click("Confirm the sale")
+    expect office.is_visible("Sell Evening Star to Dot for $510?")
+    office.click("Sell it")
+    office.type("Amount received", "125")
+    office.click("Record the payment")
+    expect office.is_visible("Dot has paid $125, and still owes $385.")
   })
 }
