@@ -4,7 +4,7 @@ import ./offer { Status, Terms }
 import ./payment { Entry, Transfer }
 import ./shares { Share }
 
-fn sample_state() -> State {
+pub fn sample_state() -> State {
   var sample = State {}
   description = Description { title: "Star", width: 60, length: 80 }
   sample.quilts.insert("star", Quilt { description, price: 600 })
