@@ -70,6 +70,10 @@ None.
     and payments goes out one at a time, in the order that things happened.
 34. Trouble with one address holds up nobody else's mail.
 
+### Names
+35. Nothing that a buyer types, or has already saved, changes how the words and amounts beside it
+    read, on any screen.
+
 ## Other rules that a user would notice
 - Amounts are in US dollars and cents. A quilt has up to 50 makers, and costs up to $1,000,000.
 - A maker has one share in a quilt, however many of the three jobs she did.
@@ -79,6 +83,9 @@ None.
   alone.
 - Case, spacing and characters that don't show make no difference between names. A name that has an @
   in it, or nothing that shows, always comes with its address.
+- A name is saved as it's typed. It's shown without the marks that set the direction of text, and
+  with a space for any control character or line break. A buyer's note is shown as typed, in a
+  paragraph of its own.
 - Makers aren't named on the board, since the price of a quilt with one maker would give away her
   share. The coordinator can credit them in its story.
 - A quilt's description can be corrected at any time, even once it's sold. Its buyers aren't told,

@@ -165,6 +165,8 @@ These are proved of the secrets.
   an earlier release left held up, which is put in order by the time that it was queued.
 - That nobody ends up on both sides of an open offer, even if their role changes as they make it.
 - Screens that are out of date, people acting at once, lost replies, crashes and restarts.
+- That no name or note turns the words and amounts beside it around, and that a name loses nothing
+  else when it's shown (src/direction.tests). The proofs mean a name as it's shown.
 - That a coordinator can tell namesakes apart on every screen, whatever unseen characters they use,
   and that a maker is sent no address (src/namesakes.tests). That every coordinator is mailed.
 - Accounts and roles, the limits on offers, the photos, and all that the page shows or sends.

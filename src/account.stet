@@ -2,13 +2,15 @@
 import calls { Edit }
 import server/backend { Password, Session, User }
 import ../share/joining { anyone_may_join }
+import ../share/names
 import ./account_mail
 import ./roles { Role }
 import ./state { database, State }
 
 pub type UserName = state.UserName
 
-pub fn name_of(db: State, user_id: Str) -> Text { db.names.get(user_id) else "" }
+// Get any name that's to be shown from here, and not from the table.
+pub fn name_of(db: State, user_id: Str) -> Text { names.plain(db.names.get(user_id) else "") }
 
 pub data Me { name: Text, role: Role }
 

@@ -109,3 +109,26 @@ test "no name or note disturbs a sentence, on any screen or in any question" {
     }
   })
 }
+
+test "a name in Hebrew is accepted, and shown as it was typed" {
+  play(() => {
+    (team, gil) = (collective(), joined("Gil"))
+    own = gil.open_tab("/account")
+    own.type("Your name", "רחל")
+    own.click("Save name")
+    expect own.texts(css(".account-link .wide-only")) == ["רחל"]
+    office = team.cora.open_tab("/offers/{gil.send(Server.buying.make_offer(team.star, 510))}")
+    expect office.texts(css("h1")) == ["רחל offered $510"]
+  })
+}
+
+test "a name that's nothing but an override breaks no screen" {
+  play(() => {
+    (team, dot) = (collective(), joined("Dot"))
+    _ = dot.send(Server.account.rename(Edit.of("Dot", "\u{202e}")))
+    sale = sell_star(team, dot)
+    expect dot.open_tab("/my-offers").is_visible("You offered $510")
+    expect team.cora.open_tab("/offers/{sale}").texts(css("h1")) == ["offered $510"]
+    expect team.cora.open_tab("/payments").texts(css(".owing .who")) == ["(dot@example.com)"]
+  })
+}

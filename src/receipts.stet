@@ -26,7 +26,7 @@ spec fn Receipt.is_true_to(self, db: State, offer_id: Str) -> Bool {
   sold = db.offers.row(offer_id) else return false
   sold.status is :accepted | :cancelled
     and db.quilts.row(sold.terms.quilt_id)?.description.title == title
-    and buyer == (db.names.row(sold.terms.buyer_id) else "")
+    and buyer == rows.name(db, sold.terms.buyer_id)
     and rows.sale_from(db, offer_id)?.sold_at == sold_at
     and price == sold.terms.amount
     and is_cancelled == (sold.status is :cancelled)

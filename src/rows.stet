@@ -2,11 +2,14 @@
 // how it reads a row can't change a claim too.
 import server/private_rows { read_as }
 import ../share/money { Amount, Price }
+import ../share/names
 import ./numbering
 import ./payment { Installment, Payment }
 import ./settlement { Payout }
 import ./shares { Shares }
 import ./state { Sale, State }
+
+pub spec fn name(db: State, user_id: Str) -> Text { names.plain(db.names.row(user_id) else "") }
 
 pub spec fn shares_of(db: State, quilt_id: Str) -> Shares? {
   stored = try db.shares.row(quilt_id)

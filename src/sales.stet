@@ -55,7 +55,7 @@ spec fn Earning.is_true_to(self, db: State) -> Bool {
     and @state == state
     and @sale_price == sold.terms.amount
     and @sold_at == sale.sold_at
-    and @maker == (db.names.row(@maker_id) else "")
+    and @maker == rows.name(db, @maker_id)
     and @given_up == @share - @final_share
     and any i in 0..sale.payouts.size {
       sale.payouts[i].maker_id == @maker_id

@@ -67,7 +67,7 @@ pub spec fn Tally.is_true_to(self, db: State, now: Moment) -> Bool {
     and @lines.size == listed.size
     and every i, line in @lines {
       line.maker_id == listed[i].maker_id
-        and line.name == (db.names.row(line.maker_id) else "")
+        and line.name == rows.name(db, line.maker_id)
         and line.share == listed[i].amount
         and line.volunteered == rows.concession(db, @id, line.maker_id)
         and line.final_share == paid?.get(i)?.amount

@@ -3,6 +3,7 @@ import calls
 import locale
 import widgets/dialog
 import ../../share/money { dollars }
+import ../../share/names { isolated }
 import ../../src/deciding { Answers }
 import ../../src/tally { Tally }
 
@@ -60,7 +61,7 @@ pub view DecisionCard(tally: Tally) {
 }
 
 fn advice(tally: Tally) -> Text {
-  silent = tally.lines.filter(line => line.volunteered is none).map(line => line.name)
+  silent = tally.lines.filter(line => line.volunteered is none).map(line => isolated(line.name))
   if tally.gap == 0 { return "No answers are needed." }
   if silent.is_empty() and tally.is_covered { return "Every maker has answered." }
   if silent.is_empty() {
@@ -80,7 +81,8 @@ fn question(tally: Tally) -> Text {
 }
 
 fn consequences(tally: Tally) -> Text {
-  payments =
-    tally.lines.filter_map(line => line.final_share.map(paid => "{line.name} {dollars(paid)}"))
+  payments = tally.lines.filter_map(
+    line => line.final_share.map(paid => "{isolated(line.name)} {dollars(paid)}")
+  )
   "The collective will owe {locale.list(payments)}. Those figures can't be changed, and any other offers will close for good."
 }

@@ -2,6 +2,7 @@
 import locale
 import widgets/toasts
 import ../../share/money { dollars }
+import ../../share/names { isolated }
 import ../../src/deciding
 import ../../src/ledger { NamedEntry }
 import ../../src/paying
@@ -72,7 +73,7 @@ view PaymentForm(offer_id: Str) {
 pub view CancelledCard(entry: NamedEntry) {
   <div class="card stack">
     <h2>"This sale was cancelled"</h2>
-    <Quote words={entry.words} by="{entry.name}, {locale.date_time(entry.at)}"/>
+    <Quote words={entry.words} by="{isolated(entry.name)}, {locale.date_time(entry.at)}"/>
   </div>
 }
 

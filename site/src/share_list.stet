@@ -4,6 +4,7 @@ import calls
 import locale
 import widgets/dialog
 import ../../share/money { Price, dollars }
+import ../../share/names { isolated }
 import ../../src/agreeing { OwnShare }
 import ../../src/board { BoardQuilt }
 import ../../src/books { NamedShare }
@@ -17,7 +18,7 @@ pub view ShareList(quilt: BoardQuilt, shares: List<NamedShare>, names: Map<Text,
   live awaited = shares.filter(share => not share.is_agreed)
 
   if not @awaited.is_empty() {
-    whom = locale.list(@awaited.map(share => name_of(share, names)))
+    whom = locale.list(@awaited.map(share => isolated(name_of(share, names))))
     <p class="awaited">"Waiting for {whom} to agree."</p>
   }
   <ul class="list shares">
