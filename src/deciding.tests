@@ -1,11 +1,12 @@
 import calls { Edit, Seen }
 import tasks
-import server/scenarios { anonymous, kill, move_clock, start, wait }
+import test_tabs
+import server/scenarios { TestClient, anonymous, checkpoint, kill, move_clock, start, wait }
 import ../share/money { Amount }
 import ./account { joined }
 import ./agreeing { set_shares, with_anns }
 import ./helpers {
-  Collective, answer, as_shown, collective, line_states, offer_from, on_board, pay, receive,
+  Collective, Maker, answer, as_shown, collective, line_states, offer_from, on_board, pay, receive,
   sell_star, statuses, undo, volunteered,
 }
 import ./main { play }
@@ -14,6 +15,7 @@ import ./buying
 import ./board
 import ./books
 import ./paying
+import ./people
 import ./sales
 
 with scenarios
@@ -312,5 +314,77 @@ test "a sale is saved whole and once, even if the server crashes or its disk fai
     same_call.send(confirming)
     expect final_shares(team, id) == [some(210), some(220), some(80)]
       and statuses(pat) == [:accepted]
+  })
+}
+
+// ## A maker who is disabled
+
+// Dot has offered $510. Ann has volunteered $40 and Cy $80, and Bea hasn't answered.
+fn the_offer(team: Collective, dot: TestClient) -> Text {
+  id = dot.send(Server.buying.make_offer(team.star, 510))
+  answer(team.ann, id, 40)
+  answer(team.cy, id, 80)
+  id
+}
+
+fn set_disabled(team: Collective, who: Maker, is_disabled: Bool) {
+  team.cora.send(Server.people.set_disabled(who.id, is_disabled))
+}
+
+test "a sale that would cost a disabled maker waits until she's enabled, and its buyer can't tell"
+    with test_tabs {
+  play(() => {
+    (team, dot) = (collective(), joined("Dot"))
+    id = the_offer(team, dot)
+    wait(1m)
+    (dots_offers, since) = (dot.send(Server.buying.mine()), checkpoint())
+    set_disabled(team, team.cy, true)
+    office = team.cora.open_tab("/offers/{id}")
+    office.click("Confirm the sale")
+    office.click("Sell it")
+    expect office.is_visible(
+      "Cy is disabled, and this sale would bring down her share. Enable her first, or decline the offer."
+    )
+    wait(1m)
+    expect volunteered(team, id) == [some(40), none, some(80)]
+    expect dot.send(Server.buying.mine()) == dots_offers and statuses(dot) == [:open]
+    expect since.outgoing_calls("MAIL").is_empty()
+
+    set_disabled(team, team.cy, false)
+    office.click("Confirm the sale")
+    office.click("Sell it")
+    expect final_shares(team, id) == [some(270), some(220), some(20)]
+      and statuses(dot) == [:accepted]
+  })
+}
+
+test "a disabled maker stops no sale if she would lose nothing, even having volunteered a cent" {
+  beas: Amount? = each(none, some(0), some(0.01))
+  play(() => {
+    (team, dot) = (collective(), joined("Dot"))
+    id = dot.send(Server.buying.make_offer(team.star, 510))
+    answer(team.ann, id, if beas == some(0.01) { 300 } else { 90 })
+    if beas is some(amount) { answer(team.bea, id, amount) }
+    set_disabled(team, team.bea, true)
+    team.cora.send(Server.deciding.confirm(as_shown(team, id)))
+    expect final_shares(team, id) == [some(210), some(220), some(80)]
+  })
+}
+
+test "the offer is confirmed without a disabled Bea, or declined and made again without Cy" {
+  is_bea = each(true, false)
+  play(() => {
+    (team, dot) = (collective(), joined("Dot"))
+    var id = the_offer(team, dot)
+    set_disabled(team, if is_bea { team.bea } else { team.cy }, true)
+    if not is_bea {
+      team.cora.send(Server.deciding.decline(as_shown(team, id)))
+      id = dot.send(Server.buying.make_offer(team.star, 510))
+      answer(team.ann, id, 90)
+    }
+
+    team.cora.send(Server.deciding.confirm(as_shown(team, id)))
+    expect final_shares(team, id).filter_map(it => it)
+      == if is_bea { [270, 220, 20] } else { [210, 220, 80] }
   })
 }
