@@ -37,6 +37,7 @@ type Step =
   | withdraw(Buyer)
   | answer(Buyer, Maker, Gift)
   | confirm(Buyer)
+  | confirm_while_disabled(Buyer, Maker)
   | decline(Buyer)
   | cancel(Buyer)
   | disable_and_enable(Buyer)
@@ -81,7 +82,7 @@ fn final_shares(bidding: Bidding) -> List<Usd>? {
 }
 
 // Takes a step on both, and expects the server to accept it exactly if the model does.
-fn take_step(edit model: Model, team: Collective, edit buyers: [TestClient], step: Step) {
+fn take_step(edit model: Model, edit team: Collective, edit buyers: [TestClient], step: Step) {
   is_for_sale = model.is_up and model.paid.is_empty()
   match step {
     :offer(buyer, bid) => {
@@ -111,15 +112,13 @@ fn take_step(edit model: Model, team: Collective, edit buyers: [TestClient], ste
         bidding.answers[place] = gift.amount
       }
     }
-    :confirm(buyer) => {
-      at = model.latest(buyer) else return
-      due = final_shares(model.offers[at])
-      reply = team.cora.post_call(Server.deciding.confirm(seen(model.offers[at])))
-      if check(reply, model.offers[at].status is :open and due is not none) {
-        model.paid = due else panic("it's covered")
-        model.offers[at].status = :accepted
-        model.close_all(:sold_elsewhere)
-      }
+    :confirm(buyer) => confirm(edit model, team, buyer, none)
+    :confirm_while_disabled(buyer, maker) => {
+      id = id_of(team.cora, maker.name)
+      team.cora.send(Server.people.set_disabled(id, true))
+      confirm(edit model, team, buyer, maker)
+      team.cora.send(Server.people.set_disabled(id, false))
+      sign_in_again(edit team)
     }
     :decline(buyer) => {
       edit bidding = model.offers[model.latest(buyer) else return]
@@ -173,6 +172,19 @@ fn take_step(edit model: Model, team: Collective, edit buyers: [TestClient], ste
   }
 }
 
+fn confirm(edit model: Model, team: Collective, buyer: Buyer, disabled: Maker?) {
+  at = model.latest(buyer) else return
+  due = final_shares(model.offers[at])
+  is_fair =
+    due is some(paid) and (disabled.map(it => paid[Int(it)] == star_shares[Int(it)]) else true)
+  reply = team.cora.post_call(Server.deciding.confirm(seen(model.offers[at])))
+  if check(reply, model.offers[at].status is :open and is_fair) {
+    model.paid = due else panic("it's covered")
+    model.offers[at].status = :accepted
+    model.close_all(:sold_elsewhere)
+  }
+}
+
 fn check(reply: scenarios.Reply, is_valid: Bool) -> Bool {
   expect reply.status() == if is_valid { 200 } else { 400 }
   is_valid
@@ -214,7 +226,7 @@ fn play_both(first: [Gift; 3], steps: [Step]) {
     var team = collective(), buyers = [joined("pat"), joined("quinn")]
     var model = Model {}, days_signed_in = 0
     for step in opening + answers + steps + closing {
-      take_step(edit model, team, edit buyers, step)
+      take_step(edit model, edit team, edit buyers, step)
       compare(model, team, buyers)
 
       // A session lasts 30 days, which the model leaves out.
@@ -254,6 +266,12 @@ test "the server agrees with the model once a sale has been cancelled" (steps: S
   set_time_limit(5m)
   falling_through: List<Step> = [:confirm(:pat), :cancel(:pat), :offer(:quinn, :asking)]
   play_both([:some_more, :nothing, :little], falling_through + steps)
+}
+
+test "the server agrees with the model while a maker is disabled" (first: [Gift; 3], away: Maker)
+    with scenarios {
+  set_time_limit(5m)
+  play_both(first, [:confirm_while_disabled(:pat, away)])
 }
 
 test "the server agrees with the model after more than a month" with scenarios {

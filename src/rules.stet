@@ -274,6 +274,27 @@ pub fn buyers_are_enabled(before: State, after: State, tx: Tx) -> Bool {
   })
 }
 
+pub fn disabled_makers_lose_nothing(
+  before: State,
+  after: State,
+  tx: Tx,
+  open: fn(Str) -> Reader,
+) -> Bool {
+  after.sales.all_changes(before.sales, (id, _, now) => {
+    if now is none { return true }
+    reader = open(id)
+    sale_in(after, reader) is some(sale) and spares_the_disabled(before, tx, reader, sale)
+  })
+}
+
+pub fn spares_the_disabled(db: State, tx: Tx, reader: Reader, sale: Sale) -> Bool {
+  shares = shares_in(db, reader)
+  every i in 0..shares.size {
+    tx.members.get(shares[i].maker_id)?.disabled != true
+      or sale.payouts.get(i)?.amount == shares[i].amount
+  }
+}
+
 pub fn sales_are_recorded(before: State, after: State, open: fn(Str) -> Reader) -> Bool {
   quilts_agree = after.quilts.all_changes(before.quilts, (id, was, now) => {
     (was_sold, is_sold) = (was?.availability == some(:sold), now?.availability == some(:sold))

@@ -227,6 +227,12 @@ pub State is saved_state.Stored {
     )
     proved require kept_promises
 
+    kept_disabled = tx.keeps_rule(
+      "no sale brings down the share of a maker who is disabled",
+      rules.disabled_makers_lose_nothing(before, after, tx, id => read_as(id)),
+    )
+    proved require kept_disabled
+
     kept_totals = tx.keeps_rule(
       "the final shares add up to the sale price",
       rules.sales_add_up(before, after, id => read_as(id)),

@@ -284,10 +284,10 @@ test "a concession is for an open offer, and within her share" {
 
 // ## Sales
 
-fn sell(edit db: State, ann: Amount, bea: Amount) {
+fn sell(edit db: State, ann: Amount, bea: Amount, second_maker: Str = "bea") {
   payouts: List<Payout> = [
     Payout { maker_id: "ann", amount: ann },
-    Payout { maker_id: "bea", amount: bea },
+    Payout { maker_id: second_maker, amount: bea },
   ]
   db.sales.put("star", Private("star", Sale { offer_id: "pats", sold_at: Moment.epoch(), payouts }))
   set_availability(edit db, :sold)
@@ -337,6 +337,30 @@ test "no quilt is sold to a disabled buyer" {
   saved_state.run_rules(before, after, edit tx)
   expect tx.broken_rule.map(rule => "{rule.text()}")
     == if is_disabled { some("no quilt is sold to a disabled buyer") } else { none }
+}
+
+test "no sale brings down the share of a maker who is disabled" {
+  var tx = saved_state.fake_tx("cora", Moment.epoch(), Role.coordinator.rank())
+  (cy, is_disabled) = (add_account(edit tx, "cy@example.com"), each(true, false))
+  if is_disabled {
+    members.disable(edit tx, cy, members.allowed_by_app(), database)
+  }
+
+  loss: Amount = each(0, 0.01)
+  var before = offered()
+  listed: Shares = [Share { maker_id: "ann", amount: 400 }, Share { maker_id: cy, amount: 200 }]
+  before.shares.put("star", Private("star", listed))
+  concede(edit before, "ann", 60 - loss)
+  concede(edit before, cy, loss)
+  var after = copy before
+  sell(edit after, 340 + loss, 200 - loss, second_maker: cy)
+  saved_state.run_rules(before, after, edit tx)
+  expect tx.broken_rule.map(rule => "{rule.text()}")
+    == if is_disabled and loss > 0 {
+      some("no sale brings down the share of a maker who is disabled")
+    } else {
+      none
+    }
 }
 
 test "a quilt that's sold or taken down has no open offers" {
