@@ -74,6 +74,10 @@ None.
 35. Nothing that a buyer types, or has already saved, changes how the words and amounts beside it
     read, on any screen.
 
+### Disabled makers
+36. No sale brings down the share of a maker who is disabled when it's confirmed. One who would lose
+    nothing stops no sale.
+
 ## Other rules that a user would notice
 - Amounts are in US dollars and cents. A quilt has up to 50 makers, and costs up to $1,000,000.
 - A maker has one share in a quilt, however many of the three jobs she did.
@@ -123,7 +127,10 @@ None.
 - Disabling a buyer declines their open offers for good, with no reply. One that an earlier release
   left open can't be confirmed until they're enabled again. People asks first if the buyer has any
   open offers when Disable is pressed.
-- If a maker's account is disabled, her shares and what she has volunteered still stand.
+- If a maker's account is disabled, her shares and her answers are kept. A sale that would cost her
+  anything is refused, and the coordinator is told who that is. The offer stays open, and can be
+  declined, or confirmed once she's enabled. It's shown and mailed as ready all the same, and its buyer
+  is told nothing.
 - Makers are emailed when a lower offer needs their answer, and when their quilt sells. Coordinators
   are emailed each time an offer's gap is closed, and when the last maker answers and it still isn't.
   A buyer is emailed when a coordinator closes their offer, but not when it lapses. No email quotes a

@@ -45,6 +45,7 @@ These hold for every change that the server can make, and are also checked as ea
   waiting as soon as all its makers have agreed. No maker can put back a quilt that's taken down.
 - No maker loses more than she volunteered for the offer that was accepted. One who didn't answer
   loses nothing.
+- No sale brings down the share of a maker who is disabled when it's confirmed.
 - The final shares add up exactly to the sale price.
 - In a saved sale, each maker's loss is less than a cent from her exact proportion. An odd cent
   comes from whoever was rounded down the most, and in a tie, from the one who is listed first.

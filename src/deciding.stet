@@ -6,13 +6,16 @@ import server/private_rows { Private }
 import ../share/money { Amount }
 import ./access
 import ./access { Books, Case }
+import ./account
 import ./agreeing
 import ./notices
 import ./offer { Note, Offer, Status }
 import ./payment { Entry, Reason }
+import ./people
 import ./rows
 import ./rules
-import ./shares
+import ./settlement { Payout }
+import ./shares { Share }
 import ./state { CancelledSale, Quilt, Sale, State }
 import ./tally
 
@@ -45,12 +48,14 @@ export mutation confirm(staff: Staff, edit db: State, edit tx: Tx, seen: Seen<An
   access.check_buyer_enabled(tx, case.offer)
   payouts = tally.payouts(db, case)
     else fail calls.invalid("The makers haven't volunteered enough to close the gap.")
+  check_disabled_lose_nothing(staff, db, tx, case.books.shares, payouts)
 
   sale = Sale { offer_id: case.id, sold_at: tx.now, payouts }
 
   // The `prove` lines are for `State.rules`, whose proof would otherwise get lost in the edits.
   prove rules.keeps_to_concessions(db, private_rows.read_as(quilt_id), sale)
   prove rules.follows_concessions(db, private_rows.read_as(quilt_id), sale)
+  prove rules.spares_the_disabled(db, tx, private_rows.read_as(quilt_id), sale)
   db.sales.insert(quilt_id, Private(quilt_id, sale))
   db.quilts.put(quilt_id, Quilt { ..quilt, availability: :sold })
 
@@ -59,6 +64,37 @@ export mutation confirm(staff: Staff, edit db: State, edit tx: Tx, seen: Seen<An
   db.offers.put(case.id, Offer { ..case.offer, status: :accepted })
   notices.tell_makers(edit db, edit tx, quilt_id, case.id, :sale_made)
   prove rules.is_of_open_offer(old db, db, tx, private_rows.read_as(quilt_id))
+}
+
+// A maker who is disabled can't take her answer back, so she isn't held to it.
+fn check_disabled_lose_nothing(
+  staff: Staff,
+  db: State,
+  tx: Tx,
+  listed: [Share],
+  payouts: [Payout],
+) {
+  claim succeeds == every i in 0..listed.size {
+    tx.members.get(listed[i].maker_id)?.disabled != true or payouts[i].amount == listed[i].amount
+  }
+
+  var losers = List<Text>()
+  for i, share in listed {
+    if tx.members.get(share.maker_id)?.disabled == true and payouts[i].amount != share.amount {
+      losers.push(share.maker_id)
+    }
+  }
+
+  if losers.is_empty() { return }
+  names = people.maker_names(staff, db, tx.members)
+  who = losers.map(id => names.get(id) else account.name_of(db, id)).join(" and ")
+  fail calls.invalid(
+    if losers.size == 1 {
+      "{who} is disabled, and this sale would bring down her share. Enable her first, or decline the offer."
+    } else {
+      "{who} are disabled, and this sale would bring down their shares. Enable them first, or decline the offer."
+    }
+  )
 }
 
 export mutation decline(

@@ -388,3 +388,30 @@ test "the offer is confirmed without a disabled Bea, or declined and made again 
       == if is_bea { [270, 220, 20] } else { [210, 220, 80] }
   })
 }
+
+test "the refusal names each disabled maker who would lose, and tells her from a namesake" {
+  play(() => {
+    team = collective()
+    id = the_offer(team, joined("Dot"))
+    _ = team.bea.client.send(Server.account.rename(Edit.of("Bea", "Ann")))
+    for who in [copy team.ann, copy team.bea, copy team.cy] { set_disabled(team, who, true) }
+    expect team.cora.send(Server.deciding.confirm(as_shown(team, id))) fails e
+      and e.message.starts_with("Ann (ann@example.com) and Cy are disabled,")
+  })
+}
+
+test "if a maker is disabled as her sale is confirmed, it's either made whole or refused" {
+  play(() => {
+    (team, dot) = (collective(), joined("Dot"))
+    confirming = Server.deciding.confirm(as_shown(team, the_offer(team, dot)))
+    simulate(only: [], () => {
+      replies = tasks.map_index(2, i => match i {
+        0 => team.cora.post_call(confirming)
+        else => team.cora.post_call(Server.people.set_disabled(team.cy.id, true))
+      })
+
+      expect replies[1].status() == 200
+      expect (replies[0].status(), statuses(dot)) is (200, [:accepted]) | (400, [:open])
+    })
+  })
+}

@@ -7,7 +7,7 @@ import calls
 import fields
 import unicode
 import server/backend { After, Now, Staff, Tx, User }
-import server/members
+import server/members { Members }
 import server/password_reset
 import ./access
 import ./account
@@ -44,9 +44,13 @@ pub data Person {
 pub Person is fields.Fields
 
 export query list(staff: Staff) -> List<Person> {
-  database.members().list().items.map(member => Person {
+  described(staff, database.state(), database.members())
+}
+
+fn described(staff: Staff, db: State, accounts: Members) -> List<Person> {
+  accounts.list().items.map(member => Person {
     id: member.id,
-    name: account.name_of(database.state(), member.id),
+    name: account.name_of(db, member.id),
     email: member.name,
     role: roles.with_rank(member.role),
     is_invited: member.invited,
@@ -70,10 +74,14 @@ pub data Maker { key id: Text, name: Text }
 
 // Everyone who can be given a share.
 export query makers(staff: Staff) -> List<Maker> {
-  eligible = list(staff).filter(person => person.role is not :buyer)
-  told_apart(eligible)
+  maker_names(staff, database.state(), database.members())
     .map((id, name) => Maker { id, name })
     .sorted_by(maker => maker.name.lower_ascii())
+}
+
+// By id. They may have addresses in them, which is why this takes `Staff`.
+pub fn maker_names(staff: Staff, db: State, accounts: Members) -> Map<Text, Text> {
+  told_apart(described(staff, db, accounts).filter(person => person.role is not :buyer))
 }
 
 // By id, for the lists of who has paid and been paid.

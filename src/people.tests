@@ -155,13 +155,16 @@ test "of an offer and its buyer's promotion at the same moment, exactly one work
   })
 }
 
-test "what a maker has volunteered still stands if her account is disabled" with scenarios {
+test "what a maker has volunteered is kept while her account is disabled" with scenarios {
   play(() => {
     team = collective()
     offer_id = offer_from("pat", team.star, 510)
     answer(team.ann, offer_id, 90)
     team.cora.send(Server.people.set_disabled(team.ann.id, true))
-    team.cora.send(Server.deciding.confirm(as_shown(team, offer_id)))
+    confirming = Server.deciding.confirm(as_shown(team, offer_id))
+    expect team.cora.send(confirming) fails e and e.kind is :invalid
+    team.cora.send(Server.people.set_disabled(team.ann.id, false))
+    team.cora.send(confirming)
     expect team.cora.send(Server.sales.earnings()).map(it => it.final_share) == [210, 220, 80]
   })
 }
