@@ -3,7 +3,7 @@ import calls { Edit, Seen }
 import server/scenarios { TestClient }
 import ../share/description { Description, Title }
 import ../share/money { Amount, Price }
-import ./account { joined, signed_in }
+import ./account { UserName, joined, signed_in }
 import ./agreeing { OwnShare }
 import ./deciding { Answers }
 import ./listings { Listing, ShareLine }
@@ -66,6 +66,15 @@ pub fn on_board(cora: TestClient, title: Title, shares: [(Maker, Price)]) -> Tex
   id = cora.send(Server.listings.add(listing(title, lines)))
   for (by, _) in shares { agree(by, id) }
   id
+}
+
+pub fn rename(client: TestClient, name: UserName) {
+  _ = client.send(Server.account.rename(Edit.of(client.send(Server.account.my_name()), name)))
+}
+
+pub fn retitle(team: Collective, quilt_id: Str, title: Title) {
+  was = team.cora.send(Server.listings.one(quilt_id))
+  _ = team.cora.send(Server.listings.update(quilt_id, Edit.of(was, listing(title, was.shares))))
 }
 
 // How a buyer's offers stand, newest first.

@@ -1,7 +1,9 @@
 import test_tabs { BrowserTab, css }
-import server/scenarios { anonymous, wait }
+import server/scenarios { anonymous, kill, start, wait }
 import ./account { joined }
-import ./helpers { answer, as_shown, collective, receive, sell_new, sell_star, undo }
+import ./helpers {
+  answer, as_shown, collective, receive, rename, retitle, sell_new, sell_star, undo,
+}
 import ./main { play }
 import ./people { invited }
 import ./buying
@@ -124,5 +126,31 @@ test "the largest amounts fit on a phone" {
     expect payments(tab) == ["1 Mar 1, 2027 Void $1,000,000.00"]
     (amount, margin) = (tab.bounding_box(css("del")), tab.bounding_box(css(".balance")))
     expect amount.x + amount.width < margin.x + margin.width + 1
+  })
+}
+
+test "a receipt keeps the name and the title of its sale, while other screens have today's" {
+  play(() => {
+    (team, dot) = (collective(), joined("Dot"))
+    first = sell_star(team, dot)
+    rename(dot, "Someone Else")
+    retitle(team, team.star, "Morning Star")
+    for _ in 0..2 {
+      for client in [copy dot, copy team.cora] {
+        expect terms(client.open_tab("/receipts/{first}"))[..2] == ["Evening Star", "Dot"]
+      }
+
+      kill()
+      start([])
+    }
+
+    expect dot.open_tab("/").texts(css("h3")) == ["Morning Star"]
+    expect team.cora.open_tab("/offers/{first}").is_visible("Someone Else offered $510")
+
+    team.cora.send(Server.deciding.cancel_sale(first, "Never paid"))
+    second = dot.send(Server.buying.make_offer(team.star, 600))
+    team.cora.send(Server.deciding.confirm(as_shown(team, second)))
+    expect terms(dot.open_tab("/receipts/{first}"))[..2] == ["Evening Star", "Dot"]
+    expect terms(dot.open_tab("/receipts/{second}"))[..2] == ["Morning Star", "Someone Else"]
   })
 }
