@@ -3,7 +3,9 @@
 import server/scenarios { TestClient, kill, start }
 import ../share/money { Usd }
 import ./account { joined }
-import ./helpers { Collective, Maker, answer, as_shown, collective, line_states, on_board }
+import ./helpers {
+  Collective, Maker, answer, as_shown, collective, line_states, on_board, rename, retitle,
+}
 import ./main { play }
 import ./sales { LineState }
 import ./balances
@@ -26,13 +28,21 @@ type Step =
   | void(Pick)
   | cancel(Pick)
   | sell_what_is_unsold
+  | rename_everything
   | crash
 
 // This keeps the buyer within the ten offers of a day, which the model leaves out.
 type Steps = List<Step> where it.size <= 14
 
 // Cy gives up all $80 of her share of the star. She has none in the other quilt.
-data Sold { id: Text, quilt_id: Text, final_shares: List<Usd>, is_cancelled: Bool = false }
+data Sold {
+  id: Text,
+  quilt_id: Text,
+  title: Text,
+  buyer: Text,
+  final_shares: List<Usd>,
+  is_cancelled: Bool = false,
+}
 
 // `maker` is none if it's from the buyer, and only then has it a number.
 data Paid {
@@ -44,7 +54,13 @@ data Paid {
   is_void: Bool = false,
 }
 
-data Model { sales: List<Sold> = [], payments: List<Paid> = [], last_number: Int = 0 }
+data Model {
+  sales: List<Sold> = [],
+  payments: List<Paid> = [],
+  last_number: Int = 0,
+  renamings: Int = 0,
+}
+
 data Cast { team: Collective, makers: List<Maker>, dot: TestClient, geese: Text }
 
 fn Model.standing(self, sale: Sold) -> List<Paid> {
@@ -124,6 +140,12 @@ fn take_step(edit model: Model, cast: Cast, step: Step) {
       sell(edit model, cast, cast.team.star, [300, 220, 0])
       sell(edit model, cast, cast.geese, [450, 125.50])
     }
+    :rename_everything => {
+      model.renamings += 1
+      rename(cast.dot, "Dot {model.renamings}")
+      retitle(cast.team, cast.team.star, "Star {model.renamings}")
+      retitle(cast.team, cast.geese, "Geese {model.renamings}")
+    }
     :crash => {
       kill()
       start([])
@@ -136,7 +158,8 @@ fn sell(edit model: Model, cast: Cast, quilt_id: Str, final_shares: List<Usd>) {
   id = cast.dot.send(Server.buying.make_offer(quilt_id, final_shares.sum()))
   if quilt_id == cast.team.star { answer(cast.team.cy, id, 80) }
   cast.team.cora.send(Server.deciding.confirm(as_shown(cast.team, id)))
-  model.sales.push(Sold { id, quilt_id, final_shares })
+  title: Text = "{if quilt_id == cast.geese { "Geese" } else { "Star" }} {model.renamings}"
+  model.sales.push(Sold { id, quilt_id, title, buyer: "Dot {model.renamings}", final_shares })
 }
 
 fn newest_payment(cora: TestClient) -> Text { cora.send(Server.ledger.payments())[0].id }
@@ -181,6 +204,7 @@ fn compare_receipt(model: Model, cast: Cast, sale: Sold) {
     == model.payments
       .filter(it => it.maker is none and it.sales.has(sale.id))
       .map(it => (it.number, it.amount.units, it.is_void))
+  expect (shown.title, shown.buyer) == (sale.title, sale.buyer)
   expect shown.price == sale.final_shares.sum() and shown.is_cancelled == sale.is_cancelled
   expect shown.paid == model.paid_in(sale)
   expect shown.owed == if sale.is_cancelled { 0 } else { shown.price - model.paid_in(sale) }
@@ -190,6 +214,7 @@ fn compare_receipt(model: Model, cast: Cast, sale: Sold) {
 test "the payments agree with a plain model" (paid_for: Pick, steps: Steps) with scenarios {
   set_time_limit(5m)
   opening: List<Step> = [
+    :rename_everything,
     :sell_what_is_unsold,
     :receive(1, :the_rest),
     :receive(paid_for, :the_rest),
