@@ -64,18 +64,21 @@ None.
 31. Buyers' payments are numbered from 1, across the whole collective, in the order that they were
     recorded. A number never changes, and never goes to another payment, even if its own is voided.
 32. Only its buyer and the coordinators can open a receipt.
+33. A receipt has the quilt's title and the buyer's name as they were when the sale was confirmed, and
+    those never change. Other screens have today's, and so does the receipt of a sale from before
+    they were kept.
 
 ### Mail
-33. No email arrives after a later one that it contradicts. Each person's mail about offers, shares
+34. No email arrives after a later one that it contradicts. Each person's mail about offers, shares
     and payments goes out one at a time, in the order that things happened.
-34. Trouble with one address holds up nobody else's mail.
+35. Trouble with one address holds up nobody else's mail.
 
 ### Names
-35. Nothing that a buyer types, or has already saved, changes how the words and amounts beside it
+36. Nothing that a buyer types, or has already saved, changes how the words and amounts beside it
     read, on any screen.
 
 ### Disabled makers
-36. No sale brings down the share of a maker who is disabled when it's confirmed. One who would lose
+37. No sale brings down the share of a maker who is disabled when it's confirmed. One who would lose
     nothing stops no sale.
 
 ## Other rules that a user would notice
@@ -152,8 +155,7 @@ None.
   check. A sale's screen lists its payments, so that one can be voided.
 - Each sale has a receipt, even once it's cancelled, and an offer that never became a sale has none.
   It lists the buyer's payments in the order of their numbers, and doesn't say who recorded them.
-- A receipt has the quilt's title and the buyer's name as they are now, and its dates are in the
-  reader's time zone.
+- A receipt's dates are in the reader's time zone.
 - A cancelled sale's receipt says that nothing is owed, and never "Paid in full".
 - A buyer who is made a maker keeps her receipts. Her menu no longer has My offers, but its address
   and her receipts' links still work.

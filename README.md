@@ -8,6 +8,9 @@ record what the buyer has paid and what each maker has been paid, or cancel a sa
 through. The app keeps those records, and moves no money. Each sale has a receipt, which its buyer
 can print. NOTES.md has the rules.
 
+A receipt keeps the buyer's name and the quilt's title as they were when the sale was confirmed.
+**Sales from before receipts kept those still show today's name and title,** so theirs can change.
+
 **A buyer's payment can't be voided while a payment to a maker for that sale stands.** So if a buyer's
 check bounces after the makers were paid, the app can't show that until their payments are voided.
 Each is voided whole, even if it covered other quilts too, and those then have to be recorded again.
@@ -54,6 +57,8 @@ These hold for every change that the server can make, and are also checked as ea
 - Only a coordinator lists a quilt or confirms a sale. A quilt is sold only while it's for sale and
   the offer is open, and never to a disabled buyer. It has at most one sale that isn't cancelled, and
   a sale's figures never change.
+- A sale saves the quilt's title and the buyer's name as they are when it's confirmed. Those never
+  change, even if it's cancelled.
 - Only a coordinator cancels a sale, for good, with a reason, and while none of its payments stands.
   The sale is kept, with who cancelled it and when, and its quilt is no longer sold or taken down.
 - Only a coordinator records a payment, and it keeps who and when. It's never erased, and never
@@ -78,9 +83,9 @@ These are proved of all the payments together.
 
 These are proved of the server's calls, when they succeed.
 - A receipt is only sent to its buyer or a coordinator, and only for an offer that became a sale.
-- A receipt has the quilt's title and the buyer's name as they are now, the sale's date and price,
-  and whether it's cancelled. It lists every payment from the buyer for that sale and no other, each
-  with its number, date and amount, and whether it's void.
+- A receipt has the title and the name that its sale saved, or today's if it saved none. It has the
+  sale's date and price, and whether it's cancelled. It lists every payment from the buyer for that
+  sale and no other, each with its number, date and amount, and whether it's void.
 - A receipt gives what the buyer has paid, and the rest of the price as owed, or nothing if the sale
   is cancelled. That its payments add up to what's paid is checked on every call.
 - A maker's agreement is only taken if the amount that she sends back is her share, and it counts for
@@ -115,7 +120,8 @@ These are proved of the secrets.
 - The check that guards a quilt's shares, agreements, concessions and sale admits only its makers
   and the coordinators. The one for a payment admits only the coordinators and the maker who was
   paid (src/access.stet). Only the rules, the mail to makers and receipts can go around the first,
-  and a receipt gets just the sale's date and its buyer's payments, without notes or reasons.
+  and a receipt gets just the sale's date, title and name, and its buyer's payments, without notes or
+  reasons.
 
 ### Where the proofs stop
 - They trust Stet's store and sign-in, and that Stet keeps others out of a coordinator's calls. They

@@ -9,7 +9,7 @@ import ./payment { Installment, Payment }
 import ./roles { Role }
 import ./rows
 import ./shares { Share, Shares }
-import ./state { CancelledSale, Quilt, Sale, State }
+import ./state { CancelledSale, Heading, Quilt, Sale, State }
 
 pub fn is_coordinator(user: User) -> Bool { user.role >= Role.coordinator.rank() }
 
@@ -229,7 +229,7 @@ pub fn find_payment(db: State, user: User, id: Str) -> Payment? {
 // ## Receipts
 
 // All that a buyer may know of their sale. It has no Reader, so it opens nothing else.
-pub data Purchase { offer: Offer, sold_at: Moment, payments: List<Installment> }
+pub data Purchase { offer: Offer, sold_at: Moment, heading: Heading?, payments: List<Installment> }
 
 // Returns none unless the offer became a sale, and the user is its buyer or a coordinator.
 pub fn find_purchase(db: State, user: User, offer_id: Str) -> Purchase? {
@@ -239,7 +239,9 @@ pub fn find_purchase(db: State, user: User, offer_id: Str) -> Purchase? {
       and (user.role >= 5 or made.terms.buyer_id == user.id))
   claim if result is some(found) {
     db.offers.row(offer_id) == found.offer
-      and rows.sale_from(db, offer_id)?.sold_at == found.sold_at
+      and rows.sale_from(db, offer_id) is some(made)
+      and made.sold_at == found.sold_at
+      and made.heading == found.heading
       and rows.are_installments(db, offer_id, found.payments)
   }
 
@@ -274,5 +276,5 @@ pub fn find_purchase(db: State, user: User, offer_id: Str) -> Purchase? {
     })
   }
 
-  Purchase { offer: saved, sold_at: sale.sold_at, payments }
+  Purchase { offer: saved, sold_at: sale.sold_at, heading: sale.heading, payments }
 }

@@ -12,6 +12,7 @@ import ./notices
 import ./offer { Note, Offer, Status }
 import ./payment { Entry, Reason }
 import ./people
+import ./receipts
 import ./rows
 import ./rules
 import ./settlement { Payout }
@@ -50,12 +51,14 @@ export mutation confirm(staff: Staff, edit db: State, edit tx: Tx, seen: Seen<An
     else fail calls.invalid("The makers haven't volunteered enough to close the gap.")
   check_disabled_lose_nothing(staff, db, tx, case.books.shares, payouts)
 
-  sale = Sale { offer_id: case.id, sold_at: tx.now, payouts }
+  heading = receipts.heading_today(db, case.offer.terms)
+  sale = Sale { offer_id: case.id, sold_at: tx.now, payouts, heading }
 
   // The `prove` lines are for `State.rules`, whose proof would otherwise get lost in the edits.
   prove rules.keeps_to_concessions(db, private_rows.read_as(quilt_id), sale)
   prove rules.follows_concessions(db, private_rows.read_as(quilt_id), sale)
   prove rules.spares_the_disabled(db, tx, private_rows.read_as(quilt_id), sale)
+  prove rules.has_heading_from(db, quilt_id, sale)
   db.sales.insert(quilt_id, Private(quilt_id, sale))
   db.quilts.put(quilt_id, Quilt { ..quilt, availability: :sold })
 

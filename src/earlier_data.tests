@@ -6,6 +6,7 @@ import test_tabs { css }
 import server/scenarios { Checkpoint, TestClient, anonymous, kill, start, wait }
 import ./account { signed_in }
 import ./deciding { Answers }
+import ./helpers { rename }
 import ./main { play_on }
 import ./notices { subjects }
 import ./people { id_of }
@@ -99,6 +100,16 @@ test "earlier payments are numbered in the order that they were recorded, and no
       == ["1: 200.00 void", "3: 510.00", "paid 510.00", "owed 0.00"]
     wait(1m)
     expect Checkpoint {}.outgoing_calls("MAIL").is_empty()
+  })
+}
+
+test "an earlier sale's receipt goes on using today's name" {
+  play_on_earlier_data(journal_with_payments, () => {
+    dot = signed_in("Dot")
+    [star] = dot.send(Server.buying.mine()) else panic("she bought one quilt")
+    rename(dot, "Someone Else")
+    shown = dot.send(Server.receipts.one(star.id))
+    expect (shown.title, shown.buyer) == ("Evening Star", "Someone Else")
   })
 }
 

@@ -4,9 +4,10 @@ import server/backend { User }
 import ../share/money { Amount, Price }
 import ./access
 import ./account
+import ./offer { Terms }
 import ./payment { Installment }
 import ./rows
-import ./state { State }
+import ./state { Heading, State }
 
 // `payments` are oldest first.
 pub data Receipt {
@@ -24,10 +25,17 @@ pub data Receipt {
 spec fn Receipt.is_true_to(self, db: State, offer_id: Str) -> Bool {
   Receipt { title, buyer, sold_at, price, is_cancelled, payments, paid, owed } = self
   sold = db.offers.row(offer_id) else return false
+  sale = rows.sale_from(db, offer_id) else return false
+  is_headed_rightly = if sale.heading is some(kept) {
+    title == kept.title and buyer == kept.buyer
+  } else {
+    db.quilts.row(sold.terms.quilt_id)?.description.title == title
+      and buyer == rows.name(db, sold.terms.buyer_id)
+  }
+
   sold.status is :accepted | :cancelled
-    and db.quilts.row(sold.terms.quilt_id)?.description.title == title
-    and buyer == rows.name(db, sold.terms.buyer_id)
-    and rows.sale_from(db, offer_id)?.sold_at == sold_at
+    and is_headed_rightly
+    and sale.sold_at == sold_at
     and price == sold.terms.amount
     and is_cancelled == (sold.status is :cancelled)
     and rows.are_installments(db, offer_id, payments)
@@ -55,14 +63,22 @@ export query one(user: User, db: State, offer_id: Text) -> Receipt {
     panic("what a buyer has paid is the total of their payments that stand")
   }
 
+  heading = bought.heading else heading_today(db, terms)
   Receipt {
-    title: access.quilt(db, terms.quilt_id).description.title,
-    buyer: account.name_of(db, terms.buyer_id),
+    title: heading.title,
+    buyer: heading.buyer,
     sold_at: bought.sold_at,
     price: terms.amount,
     is_cancelled,
     payments: bought.payments,
     paid,
     owed: if is_cancelled { 0 } else { terms.amount - paid },
+  }
+}
+
+pub fn heading_today(db: State, terms: Terms) -> Heading {
+  Heading {
+    title: access.quilt(db, terms.quilt_id).description.title,
+    buyer: account.name_of(db, terms.buyer_id),
   }
 }

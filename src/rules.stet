@@ -6,12 +6,13 @@
 import server/private_rows { Private, Reader }
 import server/saved_state { Tx }
 import ../share/money { Amount, Price }
+import ../share/names
 import ./offer { Offer }
 import ./payment { Entry, Payment }
 import ./roles { Role }
 import ./settlement { Payout }
 import ./shares { Share, Shares }
-import ./state { CancelledSale, Quilt, Sale, State }
+import ./state { CancelledSale, Heading, Quilt, Sale, State }
 
 fn is_by_coordinator(tx: Tx) -> Bool { tx.role >= Role.coordinator.rank() }
 
@@ -383,6 +384,21 @@ pub fn is_in_proportion(
       spared[j] - spared[i] < offered or (spared[j] - spared[i] == offered and i < j)
     }
   }
+}
+
+// Buyers read the heading, and this leaves no room in it for anything from the books.
+pub fn sales_keep_headings(before: State, after: State, open: fn(Str) -> Reader) -> Bool {
+  after.sales.all_changes(before.sales, (id, _, now) => {
+    if now is none { return true }
+    sale_in(after, open(id)) is some(sale) and has_heading_from(before, id, sale)
+  })
+}
+
+pub fn has_heading_from(db: State, quilt_id: Str, sale: Sale) -> Bool {
+  (some(quilt), some(offer)) =
+    (db.quilts.get(quilt_id), db.offers.get(sale.offer_id)) else return false
+  buyer = names.plain(db.names.get(offer.terms.buyer_id) else "")
+  sale.heading == Heading { title: quilt.description.title, buyer }
 }
 
 fn sale_in(db: State, reader: Reader) -> Sale? {

@@ -34,7 +34,11 @@ pub data Quilt {
   photo: Photo? = none,
 }
 
-pub data Sale { offer_id: Text, sold_at: Moment, payouts: List<Payout> }
+// The quilt's title and the buyer's name, for a sale's receipt.
+pub data Heading { title: Text, buyer: Text }
+
+// `heading` is as of the sale, and is none if a release that didn't keep one made it.
+pub data Sale { offer_id: Text, sold_at: Moment, payouts: List<Payout>, heading: Heading? = none }
 pub data CancelledSale { sale: Sale, cancelled: Entry }
 
 pub type State {
@@ -244,6 +248,12 @@ pub State is saved_state.Stored {
       rules.sales_are_in_proportion(before, after, id => read_as(id)),
     )
     proved require kept_proportion
+
+    kept_headings = tx.keeps_rule(
+      "a sale keeps its quilt's title and its buyer's name",
+      rules.sales_keep_headings(before, after, id => read_as(id)),
+    )
+    proved require kept_headings
 
     kept_payments = tx.keeps_rule(
       "a coordinator records a payment, and it's never edited or erased",

@@ -189,6 +189,7 @@ fn offer_by(buyer_id: Str, amount: Price) -> Offer {
 // Pat has offered $540, which is $60 short.
 fn offered() -> State {
   var db = sample_state()
+  db.names.insert("pat", "Pat")
   db.offers.insert("pats", offer_by("pat", 540))
   db
 }
@@ -289,7 +290,9 @@ fn sell(edit db: State, ann: Amount, bea: Amount, second_maker: Str = "bea") {
     Payout { maker_id: "ann", amount: ann },
     Payout { maker_id: second_maker, amount: bea },
   ]
-  db.sales.put("star", Private("star", Sale { offer_id: "pats", sold_at: Moment.epoch(), payouts }))
+  heading = Heading { title: "Star", buyer: "Pat" }
+  sale = Sale { offer_id: "pats", sold_at: Moment.epoch(), payouts, heading }
+  db.sales.put("star", Private("star", sale))
   set_availability(edit db, :sold)
   close(edit db, :accepted)
 }
@@ -331,6 +334,7 @@ test "no quilt is sold to a disabled buyer" {
   }
 
   var before = covered()
+  before.names.put(dot, "Pat")
   before.offers.put("pats", offer_by(dot, 540))
   var after = copy before
   sell(edit after, 360, 180)
@@ -436,6 +440,33 @@ test "in a tie, an odd cent comes from the maker who is listed first" {
   tied = conceding(0.01, 119.99)
   expect broken_rule("cora", tied, db => sell(edit db, 399.99, 140.01)) is none
   expect broken_rule("cora", tied, db => sell(edit db, 400, 140)) == proportion
+}
+
+fn sale_headed(heading: Heading?) -> Sale {
+  stored = sold().sales.get("star") else panic("it was sold")
+  Sale { ..stored.read(read_as("star")) else panic("a quilt owns its sale"), heading }
+}
+
+test "a sale keeps its quilt's title and its buyer's name, for good" {
+  wrong = sale_headed(
+    each(
+      none,
+      some(Heading { title: "Star", buyer: "Someone Else" }),
+      some(Heading { title: "Moon", buyer: "Pat" }),
+    )
+  )
+  expect broken_rule("cora", covered(), db => {
+    sell(edit db, 360, 180)
+    db.sales.put("star", Private("star", wrong))
+  }) == "a sale keeps its quilt's title and its buyer's name"
+
+  expect broken_rule("cora", sold(), db => db.sales.put("star", Private("star", wrong)))
+    == "a coordinator confirms a sale, once, of an open offer"
+  expect broken_rule("cora", sold(), db => {
+    cancel(edit db)
+    record = CancelledSale { sale: wrong, cancelled: entry_by("cora") }
+    db.cancelled_sales.put("pats", Private("star", record))
+  }) == cancelling
 }
 
 // ## Payments
