@@ -66,6 +66,13 @@ export mutation confirm(staff: Staff, edit db: State, edit tx: Tx, seen: Seen<An
   close_open_offers(edit db, edit tx, db.offers_on(quilt_id), :sold_elsewhere)
   db.offers.put(case.id, Offer { ..case.offer, status: :accepted })
   notices.tell_makers(edit db, edit tx, quilt_id, case.id, :sale_made)
+  prove db.sales.differs_only_at((old db).sales, quilt_id) and (old db).sales.row(quilt_id) is none
+  prove db.quilts.differs_only_at((old db).quilts, quilt_id)
+  prove rows.sale_of(db, quilt_id) is some(made) and rules.has_heading_from(old db, quilt_id, made)
+  prove every key: Text {
+    if db.offers.row(key) is some(it) and it.terms.quilt_id == quilt_id { it.status is not :open }
+  }
+
   prove rules.is_of_open_offer(old db, db, tx, private_rows.read_as(quilt_id))
 }
 
@@ -77,6 +84,7 @@ fn check_disabled_lose_nothing(
   listed: [Share],
   payouts: [Payout],
 ) {
+  require payouts.size == listed.size
   claim succeeds == every i in 0..listed.size {
     tx.members.get(listed[i].maker_id)?.disabled != true or payouts[i].amount == listed[i].amount
   }
@@ -189,6 +197,16 @@ fn case_as_seen(db: State, staff: Staff, now: Moment, seen: Seen<Answers>) -> Ca
 // This saves any lapse that lapsing.stet hasn't reached yet, so that no offer is left open.
 pub fn close_open_offers(edit db: State, edit tx: Tx, ids: List<Text>, status: Status) {
   require status is not :open
+  claim if succeeds {
+    every key: Text {
+      if (old db).offers.row(key) is some(was) and was.status is :open and ids.has(key) {
+        ended: Status = if was.is_open_at(tx.now) { status } else { :lapsed }
+        db.offers.row(key) == Offer { ..was, status: ended }
+      } else {
+        db.offers.row(key) == (old db).offers.row(key)
+      }
+    }
+  }
 
   for done, id in ids {
     // No offer changes but by being closed while it's open, or by lapsing when its time is up.

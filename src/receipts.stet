@@ -2,8 +2,8 @@
 import calls
 import server/backend { User }
 import ../share/money { Amount, Price }
+import ../share/names
 import ./access
-import ./account
 import ./offer { Terms }
 import ./payment { Installment }
 import ./rows
@@ -27,7 +27,7 @@ spec fn Receipt.is_true_to(self, db: State, offer_id: Str) -> Bool {
   sold = db.offers.row(offer_id) else return false
   sale = rows.sale_from(db, offer_id) else return false
   is_headed_rightly = if sale.heading is some(kept) {
-    title == kept.title and buyer == kept.buyer
+    title == kept.title and buyer == names.plain(kept.buyer)
   } else {
     db.quilts.row(sold.terms.quilt_id)?.description.title == title
       and buyer == rows.name(db, sold.terms.buyer_id)
@@ -66,7 +66,7 @@ export query one(user: User, db: State, offer_id: Text) -> Receipt {
   heading = bought.heading else heading_today(db, terms)
   Receipt {
     title: heading.title,
-    buyer: heading.buyer,
+    buyer: names.plain(heading.buyer),
     sold_at: bought.sold_at,
     price: terms.amount,
     is_cancelled,
@@ -79,6 +79,6 @@ export query one(user: User, db: State, offer_id: Text) -> Receipt {
 pub fn heading_today(db: State, terms: Terms) -> Heading {
   Heading {
     title: access.quilt(db, terms.quilt_id).description.title,
-    buyer: account.name_of(db, terms.buyer_id),
+    buyer: db.names.get(terms.buyer_id) else "",
   }
 }

@@ -6,7 +6,6 @@
 import server/private_rows { Private, Reader }
 import server/saved_state { Tx }
 import ../share/money { Amount, Price }
-import ../share/names
 import ./offer { Offer }
 import ./payment { Entry, Payment }
 import ./roles { Role }
@@ -397,7 +396,7 @@ pub fn sales_keep_headings(before: State, after: State, open: fn(Str) -> Reader)
 pub fn has_heading_from(db: State, quilt_id: Str, sale: Sale) -> Bool {
   (some(quilt), some(offer)) =
     (db.quilts.get(quilt_id), db.offers.get(sale.offer_id)) else return false
-  buyer = names.plain(db.names.get(offer.terms.buyer_id) else "")
+  buyer = db.names.get(offer.terms.buyer_id) else ""
   sale.heading == Heading { title: quilt.description.title, buyer }
 }
 

@@ -34,7 +34,7 @@ pub data Quilt {
   photo: Photo? = none,
 }
 
-// The quilt's title and the buyer's name, for a sale's receipt.
+// The quilt's title and the buyer's name as they were typed, for a sale's receipt.
 pub data Heading { title: Text, buyer: Text }
 
 // `heading` is as of the sale, and is none if a release that didn't keep one made it.
