@@ -66,7 +66,7 @@ fieldset[name=code] { display: contents }
 .price { font-family: var(--font-heading); font-size: 1.9rem; font-weight: 600 }
 .prose { white-space: pre-line; overflow-wrap: anywhere }
 /* A name can come with a long address. */
-.advice, .awaited, .maker, .note small, dialog p { overflow-wrap: anywhere }
+.advice, .awaited, .maker, .note small, dialog p, [role="alert"] { overflow-wrap: anywhere }
 .with-icon { display: inline-flex; align-items: center; gap: 0.35em }
 
 .plain-list { padding: 0; list-style: none }
