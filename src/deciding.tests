@@ -7,7 +7,7 @@ import ./account { joined }
 import ./agreeing { set_shares, with_anns }
 import ./helpers {
   Collective, Maker, answer, as_shown, collective, line_states, offer_from, on_board, pay, receive,
-  sell_star, statuses, undo, volunteered,
+  rename, sell_star, statuses, undo, volunteered,
 }
 import ./main { play }
 import ./offers
@@ -393,7 +393,7 @@ test "the refusal names each disabled maker who would lose, and tells her from a
   play(() => {
     team = collective()
     id = the_offer(team, joined("Dot"))
-    _ = team.bea.client.send(Server.account.rename(Edit.of("Bea", "Ann")))
+    rename(team.bea.client, "Ann")
     for who in [copy team.ann, copy team.bea, copy team.cy] { set_disabled(team, who, true) }
     expect team.cora.send(Server.deciding.confirm(as_shown(team, id))) fails e
       and e.message.starts_with("Ann (ann@example.com) and Cy are disabled,")

@@ -1,12 +1,12 @@
 // Nothing that someone types may change how the words and amounts beside it read. A browser lays
 // text out by Unicode's bidirectional algorithm, and `stays_in_place` is what that needs here.
-import calls { Edit }
 import test_tabs { BrowserTab, css, open_blank_tab }
 import unicode
 import server/scenarios
 import ./account { UserName, joined, name_of }
 import ./helpers {
-  answer, collective, every_screen, listing, pay, pieced, receive, sell_new, sell_star, undo,
+  answer, collective, every_screen, listing, pay, pieced, receive, rename, sell_new, sell_star,
+  undo,
 }
 import ./main { play }
 import ./state { sample_state }
@@ -74,8 +74,7 @@ test "no name or note disturbs a sentence, on any screen or in any question" {
     (team, dot) = (collective(), joined("Dot"))
     people = [dot, team.ann.client, team.bea.client, team.cora]
     for i, client in people {
-      typed: UserName = "\u{2069}\u{202b}{shown_names[i]}\u{2067}\u{202e}"
-      _ = client.send(Server.account.rename(Edit.of(client.send(Server.account.my_name()), typed)))
+      rename(client, "\u{2069}\u{202b}{shown_names[i]}\u{2067}\u{202e}")
     }
 
     team.cora.send(Server.deciding.cancel_sale(sell_star(team, dot), "Never paid"))
@@ -125,7 +124,7 @@ test "a name in Hebrew is accepted, and shown as it was typed" {
 test "a name that's nothing but an override breaks no screen" {
   play(() => {
     (team, dot) = (collective(), joined("Dot"))
-    _ = dot.send(Server.account.rename(Edit.of("Dot", "\u{202e}")))
+    rename(dot, "\u{202e}")
     sale = sell_star(team, dot)
     expect dot.open_tab("/my-offers").is_visible("You offered $510")
     expect team.cora.open_tab("/offers/{sale}").texts(css("h1")) == ["offered $510"]

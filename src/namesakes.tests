@@ -1,12 +1,11 @@
 // How a coordinator tells apart two makers whose names read the same.
-import calls { Edit }
 import csv
 import test_tabs { css }
 import server/scenarios
 import ./account { UserName, joined }
 import ./helpers {
   Collective, Maker, answer, collective, every_screen, listing, maker, offer_from, on_board, pay,
-  pieced, receive, sell_new, sell_star, undo,
+  pieced, receive, rename, sell_new, sell_star, undo,
 }
 import ./main { play }
 import ./people { invited }
@@ -17,16 +16,12 @@ with scenarios, test_tabs
 
 const ann = "Ann (ann@example.com)"
 
-fn rename_bea(team: Collective, name: UserName) {
-  _ = team.bea.client.send(Server.account.rename(Edit.of("Bea", name)))
-}
-
 test "a character that doesn't show doesn't hide a namesake from whoever writes the checks" {
   name: UserName = each("Ann\u{200b}", "An\u{ad}n", "Ann\u{2060}")
   play(() => {
     team = collective()
     _ = receive(team, sell_star(team, joined("Dot")), 510)
-    rename_bea(team, name)
+    rename(team.bea.client, name)
     bea: Text = "{name} (bea@example.com)"
     office = team.cora.open_tab("/payments")
     expect office.texts(css(".due .who, .due strong")) == [ann, "$270", bea, "$220", "Cy", "$20"]
@@ -48,7 +43,7 @@ test "a coordinator sees namesakes' addresses on an offer, a quilt and Waiting, 
     id = offer_from("Dot", team.star, 510)
     answer(team.ann, id, 40)
     answer(team.cy, id, 80)
-    rename_bea(team, "Ann")
+    rename(team.bea.client, "Ann")
     bea = "Ann (bea@example.com)"
     office = team.cora.open_tab("/offers/{id}")
     expect office.texts(css(".maker > div > div")) == [ann, bea, "Cy"]
@@ -87,7 +82,7 @@ test "no screen names a namesake to a coordinator without her address, or gives 
     undo(Collective { ..team, cora: eve.client }, pay(team, team.ann, [geese]))
     waiting = listing("Cabin", [pieced(team.ann, 100), pieced(eve, 50), pieced(team.cy, 20)])
     _ = team.cora.send(Server.listings.add(waiting))
-    _ = eve.client.send(Server.account.rename(Edit.of("Eve", "Ann")))
+    rename(eve.client, "Ann")
 
     (office, cys) = (team.cora.open_tab("/"), team.cy.client.open_tab("/"))
     for path in every_screen(team) {
@@ -106,9 +101,7 @@ test "a long address pushes nothing off the screen" {
   width = each(390, 1280)
   play(() => {
     (long, team) = (maker("annabelle.featherstonehaugh.quilts"), collective())
-    _ = long.client.send(
-      Server.account.rename(Edit.of("annabelle.featherstonehaugh.quilts", "Ann"))
-    )
+    rename(long.client, "Ann")
     id = offer_from("Dot", on_board(team.cora, "Geese", [(team.ann, 300), (long, 300)]), 510)
     answer(team.ann, id, 90)
     _ = team.cora.send(Server.listings.add(listing("Cabin", [pieced(long, 50)])))
