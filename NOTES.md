@@ -139,8 +139,8 @@ None.
   A buyer is emailed when a coordinator closes their offer, but not when it lapses. No email quotes a
   share or a concession.
 - A maker is emailed each time that she's added to a quilt, her amount changes or she's taken off.
-  Nobody is emailed while their account is disabled, and that mail isn't sent later. Nor is any of
-  theirs that was still held up, since what they missed may have overtaken it.
+  Nobody is emailed while their account is disabled, and that mail isn't sent later. If they miss any
+  that way, their earlier mail that's still held up is dropped too, since it may have been overtaken.
 - Mail waits out an outage, however long. An email that the relay refuses for good is given up. So is
   one that it has put off for three days, if the same person has later mail waiting behind it.
 - Mail that was held up is dropped if it asks for a decision from someone who is no longer a

@@ -162,7 +162,7 @@ These are proved of the secrets.
   agreements, and that each is mailed when she's asked or taken off.
 - That data from before makers were asked opens with its quilts still for sale, that a sale
   from before payments were recorded opens with none, and that earlier payments are numbered in
-  order (src/earlier_data.tests).
+  order (src/earlier_data.tests). That an earlier sale's receipt still opens.
 - That a buyer learns nothing from how an offer ends, from an open page, or about a rival's amount,
   and that another quilt's maker learns nothing from a reply (src/secrets.tests).
 - That no email or log line has a share or a concession, and that the right people are mailed of a
@@ -170,10 +170,12 @@ These are proved of the secrets.
 - That each person's mail arrives in order through outages and restarts, that news which still holds
   isn't lost, and that one address holds up no other (src/mail_model.tests). That includes mail that
   an earlier release left held up, which is put in order by the time that it was queued.
+- That a refused sale names the disabled makers who would lose, and tells its buyer nothing.
 - That nobody ends up on both sides of an open offer, even if their role changes as they make it.
 - Screens that are out of date, people acting at once, lost replies, crashes and restarts.
 - That no name or note turns the words and amounts beside it around, and that a name loses nothing
-  else when it's shown (src/direction.tests). The proofs mean a name as it's shown.
+  else when it's shown (src/direction.tests). The proofs mean a name as it's shown. A name can still
+  be made of misleading words.
 - That a coordinator can tell namesakes apart on every screen, whatever unseen characters they use,
   and that a maker is sent no address (src/namesakes.tests). That every coordinator is mailed.
 - Accounts and roles, the limits on offers, the photos, and all that the page shows or sends.
@@ -208,4 +210,4 @@ A release from before makers agreed to their shares won't start on data that has
 
 A release from before payments were recorded won't start on data that has a payment or a cancelled sale, so back up before this one too.
 
-Receipts save nothing new. The release before them starts on the same data, and whatever it records is numbered when you come back.
+A release from before receipts kept their name and title won't start on data that has a newer sale or any mail waiting, so back up before this one as well. Mail that such a release left held up is still sent.

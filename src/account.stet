@@ -9,7 +9,7 @@ import ./state { database, State }
 
 pub type UserName = state.UserName
 
-// Get any name that's to be shown from here, and not from the table.
+// The name as it's shown. The table has it as it was typed.
 pub fn name_of(db: State, user_id: Str) -> Text { names.plain(db.names.get(user_id) else "") }
 
 pub data Me { name: Text, role: Role }
