@@ -84,7 +84,7 @@ export mutation make_offer(
   if amount < quilt.price {
     notices.tell_makers(edit db, edit tx, quilt_id, id, :answer_wanted)
   } else {
-    notices.tell_coordinators(edit db, edit tx, id)
+    notices.tell_coordinators(edit db.outbox, edit tx, id)
   }
 
   id

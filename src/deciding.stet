@@ -121,7 +121,12 @@ export mutation decline(
 
   case = case_as_seen(db, staff, tx.now, seen)
   db.offers.put(case.id, Offer { ..case.offer, status: :declined, reply })
-  notices.tell(edit db, edit tx, case.offer.terms.buyer_id, :about_offer(case.id, :offer_closed))
+  notices.tell(
+    edit db.outbox,
+    edit tx,
+    case.offer.terms.buyer_id,
+    :about_offer(case.id, :offer_closed),
+  )
 }
 
 // This goes by the offer, so that a screen that's out of date can't cancel the quilt's next sale.
@@ -157,7 +162,7 @@ export mutation cancel_sale(
   db.cancelled_sales.insert(offer_id, Private(quilt_id, record))
   db.offers.put(offer_id, Offer { ..sold.offer, status: :cancelled })
   notices.tell(
-    edit db,
+    edit db.outbox,
     edit tx,
     sold.offer.terms.buyer_id,
     :about_offer(offer_id, :purchase_cancelled),
@@ -224,7 +229,7 @@ pub fn close_open_offers(edit db: State, edit tx: Tx, ids: List<Text>, status: S
     other = db.offers.get(id) else continue
     if other.is_open_at(tx.now) {
       db.offers.put(id, Offer { ..other, status })
-      notices.tell(edit db, edit tx, other.terms.buyer_id, :about_offer(id, :offer_closed))
+      notices.tell(edit db.outbox, edit tx, other.terms.buyer_id, :about_offer(id, :offer_closed))
     } else if other.status is :open {
       db.offers.put(id, Offer { ..other, status: :lapsed })
     }

@@ -38,7 +38,7 @@ pub fn move_to_outbox() {
   database.change(rules.no_caller(), (db, tx) => {
     for member in tx.members.list().items {
       for (_, letter) in take_letters(edit tx, member.id).sorted_by(held => held.0) {
-        notices.tell(edit db, edit tx, member.id, letter)
+        notices.tell(edit db.outbox, edit tx, member.id, letter)
       }
     }
   })

@@ -8,7 +8,7 @@ import ./shares { Share, Shares }
 import ./access
 import ./account
 import ./agreeing
-import ./notices
+import ./notices { Outbox }
 import ./roles { Role }
 import ./rows
 import ./rules
@@ -49,7 +49,7 @@ export mutation add(_: Staff, edit db: State, edit tx: Tx, listing: Listing) -> 
 
   db.shares.insert(id, Private(id, listed))
   db.awaited.insert(id, Private(id, awaited))
-  tell_of_changes(edit db, edit tx, id, [], listed)
+  tell_of_changes(edit db.outbox, edit tx, id, [], listed)
   id
 }
 
@@ -96,7 +96,7 @@ export mutation update(
 
     db.shares.put(id, Private(id, listed))
     db.awaited.put(id, Private(id, awaited))
-    tell_of_changes(edit db, edit tx, id, books.shares, listed)
+    tell_of_changes(edit db.outbox, edit tx, id, books.shares, listed)
   }
 
   db.quilts.put(id, quilt)
@@ -109,16 +109,22 @@ export mutation update(
   listing
 }
 
-fn tell_of_changes(edit db: State, edit tx: Tx, quilt_id: Str, earlier: [Share], listed: [Share]) {
+fn tell_of_changes(
+  edit outbox: Outbox,
+  edit tx: Tx,
+  quilt_id: Str,
+  earlier: [Share],
+  listed: [Share],
+) {
   for share in listed {
     if is_new(share, earlier) {
-      notices.tell(edit db, edit tx, share.maker_id, :about_share(quilt_id, :agreement_wanted))
+      notices.tell(edit outbox, edit tx, share.maker_id, :about_share(quilt_id, :agreement_wanted))
     }
   }
 
   for was in earlier {
     if not listed.any(share => share.maker_id == was.maker_id) {
-      notices.tell(edit db, edit tx, was.maker_id, :about_share(quilt_id, :taken_off))
+      notices.tell(edit outbox, edit tx, was.maker_id, :about_share(quilt_id, :taken_off))
     }
   }
 }

@@ -3,6 +3,7 @@
 import server/backend { Tx }
 import server/jobs
 import server/private_rows
+import server/store
 import ./roles { Role }
 import ./state { State }
 
@@ -24,20 +25,22 @@ pub type Letter =
   | about_share(quilt_id: Text, news: ShareNews)
   | about_payment(news: PaymentNews)
 
+pub type Outbox = store.Table<(Text, Text), Letter>
+
 // A queue's jobs run in any order. So each person has one job at most, which holds their id and
 // sends their oldest letter.
 pub data Deliveries {}
 
 pub Deliveries is jobs.Queue { name = "deliveries" }
 
-pub fn tell(edit db: State, edit tx: Tx, recipient_id: Str, letter: Letter) {
+pub fn tell(edit outbox: Outbox, edit tx: Tx, recipient_id: Str, letter: Letter) {
   // Someone who is disabled misses this letter, which may have overtaken any that are held up.
   if tx.members.get(recipient_id)?.disabled == true {
-    for key in db.outbox.all().under(recipient_id).keys() { db.outbox.remove(key) }
+    for key in outbox.all().under(recipient_id).keys() { outbox.remove(key) }
     return
   }
 
-  db.outbox.insert((recipient_id, tx.new_id()), letter)
+  outbox.insert((recipient_id, tx.new_id()), letter)
   if Deliveries {}.count_for(tx, recipient_id) == 0 {
     Deliveries {}.add(edit tx, recipient_id, recipient_id)
   }
@@ -48,14 +51,14 @@ pub fn tell_makers(edit db: State, edit tx: Tx, quilt_id: Str, offer_id: Str, ne
   stored = db.shares.get(quilt_id) else panic("every quilt has shares")
   listed = stored.read(private_rows.read_as(quilt_id)) else panic("a quilt owns its shares")
   for share in listed {
-    tell(edit db, edit tx, share.maker_id, :about_offer(offer_id, news))
+    tell(edit db.outbox, edit tx, share.maker_id, :about_offer(offer_id, news))
   }
 }
 
-pub fn tell_coordinators(edit db: State, edit tx: Tx, offer_id: Str) {
+pub fn tell_coordinators(edit outbox: Outbox, edit tx: Tx, offer_id: Str) {
   for member in tx.members.list().items {
     if member.role >= Role.coordinator.rank() {
-      tell(edit db, edit tx, member.id, :about_offer(offer_id, :decision_wanted))
+      tell(edit outbox, edit tx, member.id, :about_offer(offer_id, :decision_wanted))
     }
   }
 }

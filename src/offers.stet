@@ -106,6 +106,9 @@ export mutation volunteer(
 
   earlier = tally.stage(db, case)
   db.concede(id, user.id, Private(case.offer.terms.quilt_id, amount))
-  if Int(tally.stage(db, case)) > Int(earlier) { notices.tell_coordinators(edit db, edit tx, id) }
+  if Int(tally.stage(db, case)) > Int(earlier) {
+    notices.tell_coordinators(edit db.outbox, edit tx, id)
+  }
+
   amount
 }

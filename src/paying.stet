@@ -100,7 +100,7 @@ export mutation to_maker(
   id = tx.new_id()
   payment = Payment { transfer: :to_maker(maker_id, by_sale), recorded: Entry(tx, note) }
   db.payments.insert(id, Private(quilt_id, payment))
-  notices.tell(edit db, edit tx, maker_id, :about_payment(:recorded))
+  notices.tell(edit db.outbox, edit tx, maker_id, :about_payment(:recorded))
   prove every other: Text {
     every sale: Text {
       every maker: Text {
@@ -170,7 +170,8 @@ export mutation void(staff: Staff, edit db: State, edit tx: Tx, id: Text, reason
       "A maker has been paid for that sale. Void the payments to its makers first."
     )
     :from_buyer(offer_id, amount) => db.paid_in.put(offer_id, db.paid_for(offer_id) - amount)
-    :to_maker(maker_id, _) => notices.tell(edit db, edit tx, maker_id, :about_payment(:voided))
+    :to_maker(maker_id, _) =>
+      notices.tell(edit db.outbox, edit tx, maker_id, :about_payment(:voided))
   }
 
   db.payments.put(id, Private(stored.owner, Payment { ..payment, voided: Entry(tx, reason) }))
