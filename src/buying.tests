@@ -91,6 +91,23 @@ test "a buyer's eleventh offer in a day has to wait" {
   })
 }
 
+test "the ten offers of a day are counted across quilts, and for each buyer alone" {
+  play(() => {
+    (team, dot, gil) = (collective(), joined("Dot"), joined("Gil"))
+    quilts = [copy team.star, on_board(team.cora, "Geese", [(team.ann, 200)])]
+    offerings = quilts.map(id => Server.buying.make_offer(id, 100))
+    for offering in offerings {
+      for _ in 0..5 { dot.send(Server.buying.withdraw(dot.send(offering))) }
+    }
+
+    for offering in offerings {
+      expect dot.send(offering) fails e
+        and e.message == "You've made 10 offers in a day. Please try again tomorrow."
+      _ = gil.send(offering)
+    }
+  })
+}
+
 test "an offer is made once, even if it's sent again after the server is killed" {
   play(() => {
     (star, pat) = (collective().star, joined("pat"))
@@ -138,6 +155,20 @@ test "a visitor joins from a quilt's screen, makes an offer, and withdraws it" w
     expect tab.is_visible("Withdrawn")
     tab.click("Evening Star")
     expect tab.is_visible("Send offer")
+  })
+}
+
+test "an offer's note has up to 500 characters, however many bytes they take" with test_tabs {
+  play(() => {
+    (star, dot) = (collective().star, joined("Dot"))
+    tab = dot.open_tab("/quilts/{star}")
+    tab.type("Your offer", "510")
+    tab.type("A note for the makers, if you like", "é".repeat(501))
+    tab.click("Send offer")
+    expect tab.is_visible("Keep it to 500 characters.") and statuses(dot) == []
+    tab.type("A note for the makers, if you like", "é".repeat(500))
+    tab.click("Send offer")
+    expect dot.send(Server.buying.mine()).map(it => it.note) == ["é".repeat(500)]
   })
 }
 

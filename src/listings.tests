@@ -130,3 +130,49 @@ test "two makers who have the same name are told apart by their addresses" {
       == ["Ann (ann.lee@example.com)", "Ann (ann@example.com)", "Bea", "Coordinator", "Cy"]
   })
 }
+
+test "a title, a story and a width are taken up to their limits, and refused past them"
+    with test_tabs {
+  set_time_limit(2m)
+  (title, story, inches) = (
+    "Enter a title of up to 80 characters.",
+    "Keep the story to 2,000 characters.",
+    "Enter a whole number of inches, from 1 to 300.",
+  )
+  cases: List<(Text, Text, Text?)> = [
+    ("Title", "T".repeat(80), none),
+    ("Title", "T".repeat(81), title),
+    ("Its story", "s".repeat(2_000), none),
+    ("Its story", "s".repeat(2_001), story),
+    ("Width in inches", "0", inches),
+    ("Width in inches", "1", none),
+    ("Width in inches", "300", none),
+    ("Width in inches", "301", inches),
+  ]
+  (field, typed, refusal) = cases[each(0..8)]
+  play(() => {
+    team = collective()
+    tab = team.cora.open_tab("/new-quilt")
+    tab.type("Title", "Geese")
+    tab.type("Width in inches", "72")
+    tab.type("Length in inches", "90")
+    add_share(tab, "Bea", "pieced", "200")
+    tab.type(field, typed)
+    tab.click("Ask the makers to agree")
+    if refusal is some(words) { expect tab.is_visible(words) }
+    expect team.cora.send(Server.board.list()).size == if refusal is none { 2 } else { 1 }
+  })
+}
+
+test "a share says each job that its maker did" with test_tabs {
+  play(() => {
+    team = collective()
+    id = team.cora.send(Server.listings.add(listing("Geese", [
+      ShareLine { maker_id: team.ann.id, amount: 90, pieced: true, quilted: true, bound: true },
+      ShareLine { maker_id: team.bea.id, amount: 60, pieced: true, bound: true },
+      ShareLine { maker_id: team.cy.id, amount: 50, quilted: true, bound: true },
+    ])))
+    expect team.cora.open_tab("/quilts/{id}").texts(css(".shares small"))
+      == ["Pieced, quilted and bound", "Pieced and bound", "Quilted and bound"]
+  })
+}

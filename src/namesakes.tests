@@ -68,6 +68,23 @@ test "a coordinator sees namesakes' addresses on an offer, a quilt and Waiting, 
   })
 }
 
+test "a buyer who takes a maker's name is told from her in Payments, and isn't compared in Sales" {
+  play(() => {
+    (team, dot) = (collective(), joined("Dot"))
+    _ = receive(team, sell_star(team, dot), 510)
+    rename(dot, "Ann")
+    office = team.cora.open_tab("/payments")
+    expect office.texts(css(".due .who, .due strong"))[..2] == [ann, "$270"]
+    expect office.is_visible("From Ann (dot@example.com)")
+
+    office.visit("/sales")
+    expect office.texts(css("tbody td:nth-child(2)")) == ["Ann", "Bea", "Cy"]
+    office.visit("/new-quilt")
+    office.type("Add a maker", "Ann")
+    expect office.texts(css("[role=option]")) == ["Ann"]
+  })
+}
+
 // One Ann is a coordinator too, so that she's named for what she has recorded and cancelled.
 test "no screen names a namesake to a coordinator without her address, or gives a maker one" {
   set_time_limit(5m)

@@ -2,6 +2,7 @@ import calls { Edit }
 import server/scenarios {
   Behavior, Checkpoint, checkpoint, kill, set_peer, set_peer_behavior, start, wait,
 }
+import ../share/money { Amount }
 import ./account { joined }
 import ./agreeing { set_shares, with_anns }
 import ./helpers {
@@ -31,6 +32,14 @@ fn mail(subject: Str, words: Str, path: Str) -> Mail {
   Mail { subject, body: "{words}\n\nhttps://app.example{path}\n" }
 }
 
+fn answer_wanted(amount: Str, offer_id: Str) -> Mail {
+  mail(
+    "An offer on Evening Star",
+    "A buyer has offered {amount} for Evening Star. Please say how much of your share you would give up, if any.",
+    "/offers/{offer_id}",
+  )
+}
+
 fn decision_wanted(amount: Str, offer_id: Str) -> Mail {
   mail(
     "An offer on Evening Star needs your decision",
@@ -52,12 +61,7 @@ test "a lower offer is mailed to its makers, and to the coordinator once the gap
     (team, pat, _) = (collective(), joined("pat"), maker("Di"))
     since = checkpoint()
     id = pat.send(Server.buying.make_offer(team.star, 510))
-    asking = mail(
-      "An offer on Evening Star",
-      "A buyer has offered $510 for Evening Star. Please say how much of your share you would give up, if any.",
-      "/offers/{id}",
-    )
-    for name in ["ann", "bea", "cy"] { expect mail_to(name, since) == [asking] }
+    for name in ["ann", "bea", "cy"] { expect mail_to(name, since) == [answer_wanted("$510", id)] }
 
     answer(team.ann, id, 50)
     expect mail_to("admin", since).is_empty()
@@ -89,6 +93,18 @@ test "the coordinator is mailed again if the gap is closed after every maker has
     answer(team.ann, id, 70)
     answer(team.bea, id, 20)
     expect mail_to("admin", since) == [decision_wanted("$510", id)]
+  })
+}
+
+test "the coordinator is mailed each time that the gap is closed, and not for other changes" {
+  play(() => {
+    (team, since) = (collective(), checkpoint())
+    id = offer_from("dot", team.star, 510)
+    answers: List<(Amount, Size)> = [(90, 1), (100, 1), (89.99, 1), (90, 2)]
+    for (amount, mails) in answers {
+      answer(team.ann, id, amount)
+      expect mail_to("admin", since) == List.filled(mails, decision_wanted("$510", id))
+    }
   })
 }
 
@@ -387,6 +403,23 @@ test "after an outage, the last mail about a quilt that was sold again says how 
         == ["The sale of Evening Star was cancelled", "Evening Star has sold"]
       expect mail_to(name, since)[1].body.starts_with("Evening Star has sold for $600.")
     }
+  })
+}
+
+test "after an outage and a restart, the makers are only asked about the offer that's still open" {
+  play(() => {
+    (team, dot, gil) = (collective(), joined("dot"), joined("gil"))
+    wait(1m)
+    since = checkpoint()
+    set_peer("smtp", :down)
+    dot.send(Server.buying.withdraw(dot.send(Server.buying.make_offer(team.star, 510))))
+    id = gil.send(Server.buying.make_offer(team.star, 500))
+    kill()
+    start([])
+    set_peer("smtp", :ok)
+    wait(1h)
+    for name in ["ann", "bea", "cy"] { expect mail_to(name, since) == [answer_wanted("$500", id)] }
+    expect since.outgoing_calls("MAIL").size == 3
   })
 }
 

@@ -6,8 +6,10 @@ import ./helpers {
   answer, as_shown, collective, maker, offer_from, on_board, statuses, volunteered, receive,
   sell_star,
 }
+import ./ledger
 import ./main { play }
 import ./buying
+import ./offers
 import ./people
 import ./deciding
 import ../share/money { Price }
@@ -249,5 +251,39 @@ test "a coordinator voids a deposit, is asked before she cancels the sale, and i
     expect anns.is_visible("She moved away")
       and anns.has_text(css("aside"), "Coordinator, Mar 1, 2027")
     expect anns.texts(css("tbody strong")) == ["$270.00", "$220.00", "$20.00"]
+  })
+}
+
+// Gives reasons that are too long and blank, and then the longest that's allowed.
+fn try_reasons(office: BrowserTab, button: Str) {
+  for refused in ["é".repeat(501), "  "] {
+    office.type("The reason", refused)
+    office.click(button)
+    expect office.has_text(css("dialog"), "Give a reason, of up to 500 characters.")
+  }
+
+  office.type("The reason", "é".repeat(500))
+  office.click(button)
+}
+
+test "a payment's note and a reason have up to 500 characters, and a reason isn't blank" {
+  play(() => {
+    team = collective()
+    (sale, longest) = (sell_star(team, joined("Dot")), "é".repeat(500))
+    office = team.cora.open_tab("/offers/{sale}")
+    office.type("Amount received", "200")
+    office.type("A note for the coordinators, if you like", "é".repeat(501))
+    office.click("Record the payment")
+    expect office.is_visible("Keep it to 500 characters.")
+    office.type("A note for the coordinators, if you like", longest)
+    office.click("Record the payment")
+
+    office.click("Void $200 from Dot")
+    try_reasons(office, "Void it")
+    office.click("Cancel the sale…")
+    try_reasons(office, "Cancel the sale")
+    [payment] = team.cora.send(Server.ledger.payments()) else panic("there's one payment")
+    expect payment.recorded.words == longest and payment.voided?.words == longest
+    expect team.cora.send(Server.offers.one(sale)).cancelled?.words == longest
   })
 }
