@@ -5,15 +5,16 @@ import server/scenarios { TestClient, anonymous }
 import server/two_worlds
 import ./account { joined, signed_in }
 import ./deciding { Answers }
-import ./helpers { Maker, agree, answer, listing, on_board, pieced }
+import ./helpers {
+  Maker, agree, answer, as_upload, listing, on_board, pieced, small_png, try_coordinators_calls,
+}
 import ./main { play }
 import ./people { invited }
-import ./photos { as_upload, small_png }
 import ./roles { Role }
-import ./secrets { try_coordinators_calls }
 import ./listings
 import ./buying
 import ./paying
+import ./photos
 
 // This fails if a user can see or change what's another's, or use what's only for the collective.
 // It finds each export by itself, including any that's added later.

@@ -4,31 +4,19 @@ import test_tabs { css }
 import server/scenarios { anonymous, becomes_true, kill, start, wait }
 import ./account { joined, signed_in }
 import ./helpers {
-  Collective, Maker, agree, as_shown, collective, just_listed, listing, maker, offer_from, pieced,
+  Collective, Maker, agree, as_shown, as_upload, collective, just_listed, listing, maker,
+  offer_from, pieced, set_shares, small_png, with_anns,
 }
 import ./listings { ShareLine }
 import ./main { play }
 import ./people { id_of }
-import ./photos { as_upload, small_png }
 import ./board
 import ./books
 import ./buying
 import ./deciding
+import ./photos
 
 with scenarios
-
-// The quilt's shares as they stand, but with this amount for Ann.
-pub fn with_anns(team: Collective, amount: Price) -> List<ShareLine> {
-  var lines = team.cora.send(Server.listings.one(team.star)).shares
-  lines[0].amount = amount
-  lines
-}
-
-pub fn set_shares(team: Collective, lines: List<ShareLine>) {
-  was = team.cora.send(Server.listings.one(team.star))
-  change = Edit.of(was, listing(was.description.title, lines))
-  _ = team.cora.send(Server.listings.update(team.star, change))
-}
 
 fn awaited(team: Collective, quilt_id: Str) -> List<Text> {
   shares = team.cora.send(Server.books.of_quilt(quilt_id))?.shares else panic("she sees them all")

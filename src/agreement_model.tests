@@ -5,7 +5,7 @@ import server/scenarios { Reply, TestClient, anonymous, checkpoint, kill, start,
 import ../share/money { Price }
 import ./account { joined }
 import ./agreeing { OwnShare }
-import ./helpers { Collective, collective, listing, pieced }
+import ./helpers { Collective, check_reply, collective, listing, pieced }
 import ./main { play }
 import ./board
 import ./books
@@ -69,7 +69,7 @@ fn take_step(edit model: Model, team: Collective, dot: TestClient, step: Step) {
       agree_to(edit model, team, maker, model.makers[model.place(maker)].share else 1)
     :agree_to(maker, part) => agree_to(edit model, team, maker, part.amount)
     :take_down => {
-      if check(team.cora.post_call(Server.deciding.take_down(team.star)), model.is_up) {
+      if check_reply(team.cora.post_call(Server.deciding.take_down(team.star)), model.is_up) {
         model.is_up = false
       }
     }
@@ -78,7 +78,7 @@ fn take_step(edit model: Model, team: Collective, dot: TestClient, step: Step) {
       model.is_up = true
     }
     :offer => {
-      if check(dot.post_call(Server.buying.make_offer(team.star, 1)), model.is_on_board()) {
+      if check_reply(dot.post_call(Server.buying.make_offer(team.star, 1)), model.is_on_board()) {
         model.has_had_offer = true
         dot.send(Server.buying.withdraw(dot.send(Server.buying.mine())[0].id))
       }
@@ -95,7 +95,7 @@ fn relist(edit model: Model, team: Collective, makers: List<Standing>) {
   lines = makers.filter_map(it => it.share.map(share => pieced(account_of(team, it.maker), share)))
   change = Edit.of(team.cora.send(Server.listings.one(team.star)), listing("Evening Star", lines))
   reply = team.cora.post_call(Server.listings.update(team.star, change))
-  if check(reply, not model.has_had_offer and not lines.is_empty()) { model.makers = makers }
+  if check_reply(reply, not model.has_had_offer and not lines.is_empty()) { model.makers = makers }
 }
 
 fn agree_to(edit model: Model, team: Collective, maker: Maker, amount: Price) {
@@ -104,14 +104,9 @@ fn agree_to(edit model: Model, team: Collective, maker: Maker, amount: Price) {
   reply = account_of(team, maker).client.post_call(Server.agreeing.agree(shown))
   if hers.share is none {
     expect reply.status() == 404
-  } else if check(reply, hers.share == amount) {
+  } else if check_reply(reply, hers.share == amount) {
     hers.agreed_to = amount
   }
-}
-
-fn check(reply: Reply, is_valid: Bool) -> Bool {
-  expect reply.status() == if is_valid { 200 } else { 400 }
-  is_valid
 }
 
 fn compare(model: Model, team: Collective) {

@@ -4,10 +4,9 @@ import test_tabs
 import server/scenarios { TestClient, anonymous, checkpoint, kill, move_clock, start, wait }
 import ../share/money { Amount }
 import ./account { joined }
-import ./agreeing { set_shares, with_anns }
 import ./helpers {
   Collective, Maker, answer, as_shown, collective, line_states, offer_from, on_board, pay, receive,
-  rename, sell_star, statuses, undo, volunteered,
+  rename, sell_star, set_shares, statuses, undo, volunteered, with_anns,
 }
 import ./main { play }
 import ./offers

@@ -6,11 +6,9 @@ import test_tabs { css }
 import server/scenarios { Checkpoint, TestClient, anonymous, kill, start, wait }
 import ./account { signed_in }
 import ./deciding { Answers }
-import ./helpers { rename }
+import ./helpers { figures, rename, subjects }
 import ./main { play_on }
-import ./notices { subjects }
 import ./people { id_of }
-import ./receipts { figures }
 import ./balances
 import ./board
 import ./books
@@ -19,6 +17,7 @@ import ./ledger
 import ./offers
 import ./paying
 import ./sales
+import ./receipts
 
 with scenarios
 

@@ -1,6 +1,8 @@
-// The collective that the scenes are played in.
+// The collective that the scenes are played in, and the steps that they share. Only the starter's
+// helpers for accounts are elsewhere, in account.tests and people.tests, as Stet's guide has them.
 import calls { Edit, Seen }
-import server/scenarios { TestClient }
+import codec
+import server/scenarios { Behavior, Checkpoint, Reply, TestClient, set_peer, set_peer_behavior }
 import ../share/description { Description, Title }
 import ../share/money { Amount, Price }
 import ./account { UserName, joined, signed_in }
@@ -10,12 +12,16 @@ import ./listings { Listing, ShareLine }
 import ./offer { Status }
 import ./payment { Reason }
 import ./people { invited }
+import ./photos
+import ./receipts
 import ./sales { LineState }
 import ./board
 import ./books
 import ./buying
 import ./offers
 import ./paying
+
+// ## The collective
 
 pub data Maker { client: TestClient, id: Text }
 
@@ -45,6 +51,12 @@ pub fn just_listed() -> Collective {
   Collective { cora, ann, bea, cy, star }
 }
 
+pub fn rename(client: TestClient, name: UserName) {
+  _ = client.send(Server.account.rename(Edit.of(client.send(Server.account.my_name()), name)))
+}
+
+// ## Quilts
+
 pub fn listing(title: Title, shares: List<ShareLine>) -> Listing {
   Listing { description: Description { title, width: 60, length: 80 }, shares }
 }
@@ -68,14 +80,37 @@ pub fn on_board(cora: TestClient, title: Title, shares: [(Maker, Price)]) -> Tex
   id
 }
 
-pub fn rename(client: TestClient, name: UserName) {
-  _ = client.send(Server.account.rename(Edit.of(client.send(Server.account.my_name()), name)))
-}
-
 pub fn retitle(team: Collective, quilt_id: Str, title: Title) {
   was = team.cora.send(Server.listings.one(quilt_id))
   _ = team.cora.send(Server.listings.update(quilt_id, Edit.of(was, listing(title, was.shares))))
 }
+
+// The quilt's shares as they stand, but with this amount for Ann.
+pub fn with_anns(team: Collective, amount: Price) -> List<ShareLine> {
+  var lines = team.cora.send(Server.listings.one(team.star)).shares
+  lines[0].amount = amount
+  lines
+}
+
+pub fn set_shares(team: Collective, lines: List<ShareLine>) {
+  was = team.cora.send(Server.listings.one(team.star))
+  change = Edit.of(was, listing(was.description.title, lines))
+  _ = team.cora.send(Server.listings.update(team.star, change))
+}
+
+// Two pixels, and a note that they were taken on Elm Street.
+pub fn small_png() -> List<u8> {
+  codec.from_base64(
+    "iVBORw0KGgoAAAANSUhEUgAAAAIAAAABCAIAAAB7QOjdAAAAEHRFWHRQbGFjZQBFbG0gU3RyZWV0"
+      + "tCSD7QAAAA9JREFUeJxjmGOlp2QSBwAGtQG5E9q3iwAAAABJRU5ErkJggg=="
+  ) else panic("that's base64")
+}
+
+pub fn as_upload(bytes: List<u8>) -> calls.Upload<5_000_000> {
+  calls.Upload { client_file_name: "star.png", client_content_type: "image/png", bytes }
+}
+
+// ## Offers and sales
 
 // How a buyer's offers stand, newest first.
 pub fn statuses(buyer: TestClient) -> List<Status> {
@@ -125,6 +160,8 @@ pub fn sell_new(
   id
 }
 
+// ## Payments
+
 // Has Cora record a payment from a sale's buyer, and returns its id.
 pub fn receive(team: Collective, offer_id: Str, amount: Price) -> Text {
   team.cora.send(Server.paying.from_buyer(offer_id, amount))
@@ -144,6 +181,45 @@ pub fn line_states(client: TestClient) -> List<LineState> {
   client.send(Server.sales.earnings()).map(it => it.state)
 }
 
+// A receipt's payments, and then what's paid and owed.
+pub fn figures(client: TestClient, sale: Str) -> List<Text> {
+  shown = client.send(Server.receipts.one(sale))
+  lines =
+    shown.payments.map(it => "{it.number}: {it.amount}{if it.is_void { " void" } else { "" }}")
+  lines + ["paid {shown.paid}", "owed {shown.owed}"]
+}
+
+// ## Mail
+
+// The subjects of someone's mail, oldest first.
+pub fn subjects(name: Str, since: Checkpoint) -> List<Text> {
+  since.outgoing_calls("MAIL {name}@example.com").map(call => call.header("Subject"))
+}
+
+// The same, without a copy that came straight after itself, as one may if the relay's answer is
+// lost.
+pub fn inbox(name: Str, since: Checkpoint) -> List<Text> {
+  var arrived = List<Text>(), last_id = ""
+  for call in since.outgoing_calls("MAIL {name}@example.com") {
+    if call.header("Message-ID") != last_id { arrived.push(call.header("Subject")) }
+    last_id = call.header("Message-ID")
+  }
+
+  arrived
+}
+
+// Has the relay answer with this code for one address, and take everyone else's mail.
+pub fn turn_away(name: Str, code: Int) {
+  set_peer("smtp", :ok)
+  set_peer_behavior(
+    "smtp",
+    Behavior { response: :status(code), path: "{name}@example.com" },
+    optional: true,
+  )
+}
+
+// ## For tests of the whole app
+
 // The path of each screen that shows what has been saved. Add any new one.
 pub fn every_screen(team: Collective) -> List<Text> {
   var paths: List<Text> = [
@@ -160,4 +236,24 @@ pub fn every_screen(team: Collective) -> List<Text> {
   }
 
   paths
+}
+
+// `two_worlds` can't make these calls up by itself, since they need a real offer or a file.
+pub fn try_coordinators_calls(outsider: TestClient, offer_id: Str, guess: List<Amount?>) {
+  seen = Seen.of(Answers { offer_id, volunteered: guess })
+  expect outsider.send(Server.deciding.confirm(seen)) fails _
+  expect outsider.send(Server.deciding.decline(seen)) fails _
+  expect outsider.send(Server.deciding.cancel_sale(offer_id, "Any")) fails _
+  expect outsider.send(Server.deciding.take_down("any")) fails _
+  expect outsider.send(Server.deciding.put_back("any")) fails _
+  expect outsider.send(Server.paying.from_buyer(offer_id, 1)) fails _
+  expect outsider.send(Server.paying.to_maker("any", [offer_id])) fails _
+  expect outsider.send(Server.paying.void("any", "Any")) fails _
+  expect outsider.send(Server.photos.set("any", as_upload(small_png()))) fails _
+}
+
+// Expects the server to have accepted a step exactly if a plain model does, and returns whether.
+pub fn check_reply(reply: Reply, is_valid: Bool) -> Bool {
+  expect reply.status() == if is_valid { 200 } else { 400 }
+  is_valid
 }

@@ -6,10 +6,10 @@ import server/scenarios {
 }
 import ./account { joined }
 import ./helpers {
-  Collective, as_shown, collective, listing, on_board, pay, pieced, receive, sell_new, undo,
+  Collective, as_shown, collective, inbox, listing, on_board, pay, pieced, receive, sell_new,
+  turn_away, undo,
 }
 import ./main { play }
-import ./notices { inbox, turn_away }
 import ./buying
 import ./deciding
 import ./listings

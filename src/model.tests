@@ -6,7 +6,7 @@ import server/scenarios { TestClient, kill, move_clock, start, wait }
 import ../share/money { Amount, Price, Usd }
 import ./account { joined, signed_in }
 import ./deciding { Answers }
-import ./helpers { Collective, collective, statuses }
+import ./helpers { Collective, check_reply, collective, statuses }
 import ./main { play }
 import ./offer { Status }
 import ./people { id_of }
@@ -88,7 +88,7 @@ fn take_step(edit model: Model, edit team: Collective, edit buyers: [TestClient]
     :offer(buyer, bid) => {
       has_open = model.offers.any(it => it.buyer == buyer and it.status is :open)
       reply = buyers[Int(buyer)].post_call(Server.buying.make_offer(team.star, bid.amount))
-      if check(reply, is_for_sale and not has_open and bid.amount <= 600) {
+      if check_reply(reply, is_for_sale and not has_open and bid.amount <= 600) {
         id = buyers[Int(buyer)].send(Server.buying.mine())[0].id
         model.offers.push(Bidding { id, buyer, amount: bid.amount })
       }
@@ -96,7 +96,7 @@ fn take_step(edit model: Model, edit team: Collective, edit buyers: [TestClient]
     :withdraw(buyer) => {
       edit bidding = model.offers[model.latest(buyer) else return]
       reply = buyers[Int(buyer)].post_call(Server.buying.withdraw(bidding.id))
-      if check(reply, bidding.status is :open) { bidding.status = :withdrawn }
+      if check_reply(reply, bidding.status is :open) { bidding.status = :withdrawn }
     }
     :answer(buyer, maker, gift) => {
       edit bidding = model.offers[model.latest(buyer) else return]
@@ -105,7 +105,7 @@ fn take_step(edit model: Model, edit team: Collective, edit buyers: [TestClient]
       reply = [team.ann, team.bea, team.cy][place].client.post_call(
         Server.offers.volunteer(bidding.id, change)
       )
-      if check(
+      if check_reply(
         reply,
         bidding.status is :open and bidding.amount < 600 and gift.amount <= star_shares[place],
       ) {
@@ -123,12 +123,12 @@ fn take_step(edit model: Model, edit team: Collective, edit buyers: [TestClient]
     :decline(buyer) => {
       edit bidding = model.offers[model.latest(buyer) else return]
       reply = team.cora.post_call(Server.deciding.decline(seen(bidding)))
-      if check(reply, bidding.status is :open) { bidding.status = :declined }
+      if check_reply(reply, bidding.status is :open) { bidding.status = :declined }
     }
     :cancel(buyer) => {
       edit bidding = model.offers[model.latest(buyer) else return]
       reply = team.cora.post_call(Server.deciding.cancel_sale(bidding.id, "Never paid"))
-      if check(reply, bidding.status is :accepted) {
+      if check_reply(reply, bidding.status is :accepted) {
         bidding.status = :cancelled
         model.paid = []
       }
@@ -144,11 +144,14 @@ fn take_step(edit model: Model, edit team: Collective, edit buyers: [TestClient]
         if bidding.buyer == buyer and bidding.status is :open { bidding.status = :declined }
       }
     }
-    :take_down => if check(team.cora.post_call(Server.deciding.take_down(team.star)), is_for_sale) {
+    :take_down => if check_reply(
+      team.cora.post_call(Server.deciding.take_down(team.star)),
+      is_for_sale,
+    ) {
       model.is_up = false
       model.close_all(:taken_down)
     }
-    :put_back => if check(
+    :put_back => if check_reply(
       team.cora.post_call(Server.deciding.put_back(team.star)),
       model.paid.is_empty(),
     ) {
@@ -178,16 +181,11 @@ fn confirm(edit model: Model, team: Collective, buyer: Buyer, disabled: Maker?) 
   is_fair =
     due is some(paid) and (disabled.map(it => paid[Int(it)] == star_shares[Int(it)]) else true)
   reply = team.cora.post_call(Server.deciding.confirm(seen(model.offers[at])))
-  if check(reply, model.offers[at].status is :open and is_fair) {
+  if check_reply(reply, model.offers[at].status is :open and is_fair) {
     model.paid = due else panic("it's covered")
     model.offers[at].status = :accepted
     model.close_all(:sold_elsewhere)
   }
-}
-
-fn check(reply: scenarios.Reply, is_valid: Bool) -> Bool {
-  expect reply.status() == if is_valid { 200 } else { 400 }
-  is_valid
 }
 
 fn seen(bidding: Bidding) -> Seen<Answers> {

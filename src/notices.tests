@@ -4,10 +4,10 @@ import server/scenarios {
 }
 import ../share/money { Amount }
 import ./account { joined }
-import ./agreeing { set_shares, with_anns }
 import ./helpers {
-  Collective, agree, just_listed, listing, pieced, answer, as_shown, collective, maker, offer_from,
-  on_board, pay, receive, sell_new, sell_star, undo,
+  Collective, agree, answer, as_shown, collective, inbox, just_listed, listing, maker, offer_from,
+  on_board, pay, pieced, receive, sell_new, sell_star, set_shares, subjects, turn_away, undo,
+  with_anns,
 }
 import ./main { play }
 import ./buying
@@ -344,33 +344,6 @@ test "the buyer and the makers are mailed of a cancellation, and no longer that 
 }
 
 // ## Mail that's held up
-
-// Oldest first.
-pub fn subjects(name: Str, since: Checkpoint) -> List<Text> {
-  since.outgoing_calls("MAIL {name}@example.com").map(call => call.header("Subject"))
-}
-
-// The same, without a copy that came straight after itself, as one may if the relay's answer is
-// lost.
-pub fn inbox(name: Str, since: Checkpoint) -> List<Text> {
-  var arrived = List<Text>(), last_id = ""
-  for call in since.outgoing_calls("MAIL {name}@example.com") {
-    if call.header("Message-ID") != last_id { arrived.push(call.header("Subject")) }
-    last_id = call.header("Message-ID")
-  }
-
-  arrived
-}
-
-// Has the relay answer with this code for one address, and take everyone else's mail.
-pub fn turn_away(name: Str, code: Int) {
-  set_peer("smtp", :ok)
-  set_peer_behavior(
-    "smtp",
-    Behavior { response: :status(code), path: "{name}@example.com" },
-    optional: true,
-  )
-}
 
 test "after an outage, the last mail about a quilt that was sold again says how it stands" {
   (is_dot_again, restarts) = (each(true, false), each(true, false))

@@ -4,7 +4,8 @@ import server/scenarios { TestClient, kill, start }
 import ../share/money { Usd }
 import ./account { joined }
 import ./helpers {
-  Collective, Maker, answer, as_shown, collective, line_states, on_board, rename, retitle,
+  Collective, Maker, answer, as_shown, check_reply, collective, line_states, on_board, rename,
+  retitle,
 }
 import ./main { play }
 import ./sales { LineState }
@@ -95,7 +96,7 @@ fn take_step(edit model: Model, cast: Cast, step: Step) {
 
       if amount <= 0 { return }
       reply = cora.post_call(Server.paying.from_buyer(sale.id, amount))
-      if check(reply, not sale.is_cancelled and amount <= owed) {
+      if check_reply(reply, not sale.is_cancelled and amount <= owed) {
         model.last_number += 1
         model.payments.push(Paid {
           id: newest_payment(cora),
@@ -111,7 +112,7 @@ fn take_step(edit model: Model, cast: Cast, step: Step) {
         [first, second].map(pick => model.sales[from_end(model.sales.size, pick)].id)
       chosen = model.sales.filter(sale => ids.has(sale.id))
       reply = cora.post_call(Server.paying.to_maker(cast.makers[maker].id, ids))
-      if check(reply, chosen.all(sale => model.state(sale, maker) is some(:due))) {
+      if check_reply(reply, chosen.all(sale => model.state(sale, maker) is some(:due))) {
         amount = chosen.sum(sale => sale.final_shares[maker])
         model.payments.push(Paid { id: newest_payment(cora), maker, sales: ids, amount })
       }
@@ -124,7 +125,7 @@ fn take_step(edit model: Model, cast: Cast, step: Step) {
       })
 
       reply = cora.post_call(Server.paying.void(payment.id, "A mistake"))
-      if check(reply, not payment.is_void and not is_relied_on) {
+      if check_reply(reply, not payment.is_void and not is_relied_on) {
         model.payments[at].is_void = true
       }
     }
@@ -132,7 +133,7 @@ fn take_step(edit model: Model, cast: Cast, step: Step) {
       at = from_end(model.sales.size, pick)
       sale = copy model.sales[at]
       reply = cora.post_call(Server.deciding.cancel_sale(sale.id, "Never paid"))
-      if check(reply, not sale.is_cancelled and model.standing(sale).is_empty()) {
+      if check_reply(reply, not sale.is_cancelled and model.standing(sale).is_empty()) {
         model.sales[at].is_cancelled = true
       }
     }
@@ -163,11 +164,6 @@ fn sell(edit model: Model, cast: Cast, quilt_id: Str, final_shares: List<Usd>) {
 }
 
 fn newest_payment(cora: TestClient) -> Text { cora.send(Server.ledger.payments())[0].id }
-
-fn check(reply: scenarios.Reply, is_valid: Bool) -> Bool {
-  expect reply.status() == if is_valid { 200 } else { 400 }
-  is_valid
-}
 
 fn compare(model: Model, cast: Cast) {
   (sold, paid) = (model.sales.reversed(), model.payments.reversed())

@@ -1,23 +1,10 @@
-import codec
 import test_tabs { css }
 import server/scenarios { anonymous, becomes_true, kill, start }
 import ./account { joined }
-import ./helpers { collective }
+import ./helpers { as_upload, collective, small_png }
 import ./main { play }
 
 with scenarios
-
-// Two pixels, and a note that they were taken on Elm Street.
-pub fn small_png() -> List<u8> {
-  codec.from_base64(
-    "iVBORw0KGgoAAAANSUhEUgAAAAIAAAABCAIAAAB7QOjdAAAAEHRFWHRQbGFjZQBFbG0gU3RyZWV0"
-      + "tCSD7QAAAA9JREFUeJxjmGOlp2QSBwAGtQG5E9q3iwAAAABJRU5ErkJggg=="
-  ) else panic("that's base64")
-}
-
-pub fn as_upload(bytes: List<u8>) -> calls.Upload<5_000_000> {
-  calls.Upload { client_file_name: "star.png", client_content_type: "image/png", bytes }
-}
 
 test "a coordinator's photo is shown to anyone, lasts through a restart, and can be removed" {
   play(() => {

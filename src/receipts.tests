@@ -1,20 +1,12 @@
 import server/scenarios { TestClient, anonymous, kill, start }
 import ./account { joined }
-import ./helpers { collective, pay, receive, sell_new, sell_star, undo }
+import ./helpers { collective, figures, pay, receive, sell_new, sell_star, undo }
 import ./main { play }
 import ./people { id_of, invited }
 import ./buying
 import ./deciding
 
 with scenarios
-
-// Its payments, and then what's paid and owed.
-pub fn figures(client: TestClient, sale: Str) -> List<Text> {
-  shown = client.send(Server.receipts.one(sale))
-  lines =
-    shown.payments.map(it => "{it.number}: {it.amount}{if it.is_void { " void" } else { "" }}")
-  lines + ["paid {shown.paid}", "owed {shown.owed}"]
-}
 
 test "each receipt has its own sale's payments, under the collective's numbers" {
   play(() => {

@@ -4,18 +4,16 @@ import calls { Edit, Seen }
 import test_tabs { BrowserTab }
 import server/scenarios { TestClient, anonymous, wait }
 import server/two_worlds
-import ../share/money { Amount }
 import ./account { joined }
 import ./agreeing { OwnShare }
 import ./deciding { Answers }
 import ./helpers {
-  agree, answer, as_shown, collective, just_listed, listing, maker, offer_from, on_board, pieced,
-  pay, receive, sell_new, sell_star, statuses, undo,
+  agree, answer, as_shown, as_upload, collective, just_listed, listing, maker, offer_from, on_board,
+  pay, pieced, receive, sell_new, sell_star, small_png, statuses, try_coordinators_calls, undo,
 }
 import ./main { play }
 import ./offer { Status }
 import ./people { id_of }
-import ./photos { as_upload, small_png }
 import ./listings
 import ./buying
 import ./offers
@@ -25,20 +23,6 @@ import ./paying
 import ./receipts
 
 with scenarios
-
-// The test can't make these calls up by itself, since they need a real offer or a file.
-pub fn try_coordinators_calls(outsider: TestClient, offer_id: Str, guess: List<Amount?>) {
-  seen = Seen.of(Answers { offer_id, volunteered: guess })
-  expect outsider.send(Server.deciding.confirm(seen)) fails _
-  expect outsider.send(Server.deciding.decline(seen)) fails _
-  expect outsider.send(Server.deciding.cancel_sale(offer_id, "Any")) fails _
-  expect outsider.send(Server.deciding.take_down("any")) fails _
-  expect outsider.send(Server.deciding.put_back("any")) fails _
-  expect outsider.send(Server.paying.from_buyer(offer_id, 1)) fails _
-  expect outsider.send(Server.paying.to_maker("any", [offer_id])) fails _
-  expect outsider.send(Server.paying.void("any", "Any")) fails _
-  expect outsider.send(Server.photos.set("any", as_upload(small_png()))) fails _
-}
 
 test "a buyer can't tell how a price is shared, or among whom" {
   set_time_limit(5m)
