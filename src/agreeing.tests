@@ -4,8 +4,8 @@ import test_tabs { css }
 import server/scenarios { anonymous, becomes_true, kill, start, wait }
 import ./account { joined, signed_in }
 import ./helpers {
-  Collective, Maker, agree, as_shown, as_upload, collective, just_listed, listing, maker,
-  offer_from, pieced, set_shares, small_png, with_anns,
+  Collective, Maker, agree, as_shown, as_upload, collective, confirm_sale, just_listed, listing,
+  maker, offer_from, pieced, set_shares, small_png, with_anns,
 }
 import ./listings { ShareLine }
 import ./main { play }
@@ -161,7 +161,7 @@ test "agreeing again does no harm, even once the quilt has an offer or is sold" 
     agree(team.ann, team.star)
     id = offer_from("Dot", team.star, 600)
     agree(team.ann, team.star)
-    team.cora.send(Server.deciding.confirm(as_shown(team, id)))
+    confirm_sale(team, id)
     agree(team.ann, team.star)
     expect anonymous().send(Server.board.one(team.star)).availability is :sold
   })

@@ -3,11 +3,11 @@ import test_tabs { css, open_tab }
 import server/scenarios { anonymous, becomes_true, kill, move_clock, start, wait }
 import ./account { join_by_form, joined, sign_in_by_form }
 import ./helpers {
-  answer, as_shown, collective, listing, on_board, pieced, receive, sell_star, statuses, undo,
+  answer, as_shown, cancel, collective, confirm_sale, listing, on_board, pieced, receive, sell_star,
+  statuses, undo,
 }
 import ./main { play }
 import ./listings
-import ./deciding
 import ./paying
 
 with scenarios
@@ -73,8 +73,7 @@ test "an offer that has lapsed can't buy the quilt, even if the clock is set bac
     answer(team.ann, id, 90)
     wait(168h + 1m)
     move_clock(-1h)
-    expect team.cora.send(Server.deciding.confirm(as_shown(team, id))) fails e
-      and e.message == "That offer has lapsed."
+    expect confirm_sale(team, id) fails e and e.message == "That offer has lapsed."
     expect statuses(pat) == [:lapsed]
   })
 }
@@ -236,7 +235,7 @@ test "a buyer sees what she has paid and still owes, or that her sale was cancel
     expect tab.texts(css(".stats dd")) == ["$200", "$310"]
 
     undo(team, deposit, "A private reason")
-    team.cora.send(Server.deciding.cancel_sale(sale, "A private matter"))
+    cancel(team, sale, "A private matter")
     wait(5s)
     expect tab.is_visible("Sale cancelled") and tab.count(css(".stats")) == 0
     expect not tab.received_text().contains("A private")

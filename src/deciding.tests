@@ -5,8 +5,9 @@ import server/scenarios { TestClient, anonymous, checkpoint, kill, move_clock, s
 import ../share/money { Amount }
 import ./account { joined }
 import ./helpers {
-  Collective, Maker, answer, as_shown, collective, line_states, offer_from, on_board, pay, receive,
-  rename, sell_star, set_shares, statuses, undo, volunteered, with_anns,
+  Collective, Maker, answer, as_shown, cancel, collective, confirm_sale, decline_offer, line_states,
+  offer_for_star, offer_from, on_board, pay, receive, rename, sell_star, set_shares, statuses, undo,
+  volunteered, with_anns,
 }
 import ./main { play }
 import ./offers
@@ -26,12 +27,10 @@ fn final_shares(team: Collective, id: Str) -> List<Amount?> {
 test "a sale spreads the gap, closes the other offers, and is still there after a restart" {
   play(() => {
     (team, pat, quinn) = (collective(), joined("pat"), joined("quinn"))
-    id = pat.send(Server.buying.make_offer(team.star, 510))
+    id = offer_for_star(team, pat)
     rival = quinn.send(Server.buying.make_offer(team.star, 400))
-    answer(team.ann, id, 40)
-    answer(team.cy, id, 80)
     answer(team.bea, rival, 200)
-    team.cora.send(Server.deciding.confirm(as_shown(team, id)))
+    confirm_sale(team, id)
     kill()
     start([])
 
@@ -53,7 +52,7 @@ test "a sold quilt leads to the offer that bought it, and a rival that was cover
     team = collective()
     (id, rival) = (offer_from("pat", team.star, 600), offer_from("quinn", team.star, 550))
     answer(team.ann, rival, 50)
-    team.cora.send(Server.deciding.confirm(as_shown(team, id)))
+    confirm_sale(team, id)
     expect team.cora.send(Server.books.of_quilt(team.star))?.offers.map(it => it.id) == [id]
     expect final_shares(team, rival) == [none, none, none]
   })
@@ -65,7 +64,7 @@ test "a sale is refused while the makers are a cent short, whatever they gave fo
     (id, rival) = (offer_from("pat", team.star, 510), offer_from("quinn", team.star, 400))
     answer(team.ann, id, 89.99)
     answer(team.bea, rival, 200)
-    expect team.cora.send(Server.deciding.confirm(as_shown(team, id))) fails e
+    expect confirm_sale(team, id) fails e
       and e.message == "The makers haven't volunteered enough to close the gap."
   })
 }
@@ -75,7 +74,7 @@ test "an offer of the asking price needs no answers, and takes none" {
     team = collective()
     id = offer_from("pat", team.star, 600)
     expect answer(team.ann, id, 50) fails e and e.message.ends_with("nothing to give up.")
-    team.cora.send(Server.deciding.confirm(as_shown(team, id)))
+    confirm_sale(team, id)
     expect final_shares(team, id) == [some(300), some(220), some(80)]
   })
 }
@@ -111,13 +110,11 @@ test "an offer that has lapsed or been declined can't be confirmed" {
     (team, pat) = (collective(), joined("pat"))
     (declined, lapsing) =
       (pat.send(Server.buying.make_offer(team.star, 600)), offer_from("quinn", team.star, 600))
-    team.cora.send(Server.deciding.decline(as_shown(team, declined), "It's promised to a show."))
+    decline_offer(team, declined, "It's promised to a show.")
     expect pat.send(Server.buying.mine())[0].reply == "It's promised to a show."
-    expect team.cora.send(Server.deciding.confirm(as_shown(team, declined))) fails e
-      and e.message == "That offer has been declined."
+    expect confirm_sale(team, declined) fails e and e.message == "That offer has been declined."
     wait(168h)
-    expect team.cora.send(Server.deciding.confirm(as_shown(team, lapsing))) fails e
-      and e.message == "That offer has lapsed."
+    expect confirm_sale(team, lapsing) fails e and e.message == "That offer has lapsed."
   })
 }
 
@@ -221,18 +218,16 @@ test "a quilt is sold again from no concessions, and nothing meant for its first
   play(() => {
     (team, dot) = (collective(), joined("Dot"))
     first = sell_star(team, dot)
-    team.cora.send(Server.deciding.cancel_sale(first, "Never paid"))
+    cancel(team, first)
     second = dot.send(Server.buying.make_offer(team.star, 510))
     expect volunteered(team, second) == [none, none, none]
     for id in [copy first, copy second] {
-      expect team.cora.send(Server.deciding.confirm(as_shown(team, id))) fails e
-        and e.kind is :invalid
+      expect confirm_sale(team, id) fails e and e.kind is :invalid
     }
 
     answer(team.bea, second, 90)
-    team.cora.send(Server.deciding.confirm(as_shown(team, second)))
-    expect team.cora.send(Server.deciding.cancel_sale(first, "Again")) fails e
-      and e.message == "That sale has been cancelled."
+    confirm_sale(team, second)
+    expect cancel(team, first, "Again") fails e and e.message == "That sale has been cancelled."
     expect receive(team, first, 510) fails e and e.message == "That sale has been cancelled."
     expect final_shares(team, first) == [some(270), some(220), some(20)]
     expect final_shares(team, second) == [some(300), some(130), some(80)]
@@ -318,14 +313,6 @@ test "a sale is saved whole and once, even if the server crashes or its disk fai
 
 // ## A maker who is disabled
 
-// Dot has offered $510. Ann has volunteered $40 and Cy $80, and Bea hasn't answered.
-fn the_offer(team: Collective, dot: TestClient) -> Text {
-  id = dot.send(Server.buying.make_offer(team.star, 510))
-  answer(team.ann, id, 40)
-  answer(team.cy, id, 80)
-  id
-}
-
 fn set_disabled(team: Collective, who: Maker, is_disabled: Bool) {
   team.cora.send(Server.people.set_disabled(who.id, is_disabled))
 }
@@ -334,7 +321,7 @@ test "a sale that would cost a disabled maker waits until she's enabled, and its
     with test_tabs {
   play(() => {
     (team, dot) = (collective(), joined("Dot"))
-    id = the_offer(team, dot)
+    id = offer_for_star(team, dot)
     wait(1m)
     (dots_offers, since) = (dot.send(Server.buying.mine()), checkpoint())
     set_disabled(team, team.cy, true)
@@ -365,7 +352,7 @@ test "a disabled maker stops no sale if she would lose nothing, even having volu
     answer(team.ann, id, if beas == some(0.01) { 300 } else { 90 })
     if beas is some(amount) { answer(team.bea, id, amount) }
     set_disabled(team, team.bea, true)
-    team.cora.send(Server.deciding.confirm(as_shown(team, id)))
+    confirm_sale(team, id)
     expect final_shares(team, id) == [some(210), some(220), some(80)]
   })
 }
@@ -374,15 +361,15 @@ test "the offer is confirmed without a disabled Bea, or declined and made again 
   is_bea = each(true, false)
   play(() => {
     (team, dot) = (collective(), joined("Dot"))
-    var id = the_offer(team, dot)
+    var id = offer_for_star(team, dot)
     set_disabled(team, if is_bea { team.bea } else { team.cy }, true)
     if not is_bea {
-      team.cora.send(Server.deciding.decline(as_shown(team, id)))
+      decline_offer(team, id)
       id = dot.send(Server.buying.make_offer(team.star, 510))
       answer(team.ann, id, 90)
     }
 
-    team.cora.send(Server.deciding.confirm(as_shown(team, id)))
+    confirm_sale(team, id)
     expect final_shares(team, id).filter_map(it => it)
       == if is_bea { [270, 220, 20] } else { [210, 220, 80] }
   })
@@ -391,10 +378,10 @@ test "the offer is confirmed without a disabled Bea, or declined and made again 
 test "the refusal names each disabled maker who would lose, and tells her from a namesake" {
   play(() => {
     team = collective()
-    id = the_offer(team, joined("Dot"))
+    id = offer_for_star(team, joined("Dot"))
     rename(team.bea.client, "Ann")
     for who in [copy team.ann, copy team.bea, copy team.cy] { set_disabled(team, who, true) }
-    expect team.cora.send(Server.deciding.confirm(as_shown(team, id))) fails e
+    expect confirm_sale(team, id) fails e
       and e.message.starts_with("Ann (ann@example.com) and Cy are disabled,")
   })
 }
@@ -402,7 +389,7 @@ test "the refusal names each disabled maker who would lose, and tells her from a
 test "if a maker is disabled as her sale is confirmed, it's either made whole or refused" {
   play(() => {
     (team, dot) = (collective(), joined("Dot"))
-    confirming = Server.deciding.confirm(as_shown(team, the_offer(team, dot)))
+    confirming = Server.deciding.confirm(as_shown(team, offer_for_star(team, dot)))
     simulate(only: [], () => {
       replies = tasks.map_index(2, i => match i {
         0 => team.cora.post_call(confirming)

@@ -5,13 +5,12 @@ import unicode
 import server/scenarios
 import ./account { UserName, joined, name_of }
 import ./helpers {
-  answer, collective, every_screen, listing, pay, pieced, receive, rename, sell_new, sell_star,
-  undo,
+  answer, cancel, collective, every_screen, listing, pay, pieced, receive, rename, sell_new,
+  sell_star, undo,
 }
 import ./main { play }
 import ./state { sample_state }
 import ./buying
-import ./deciding
 import ./listings
 
 with scenarios, test_tabs
@@ -77,7 +76,7 @@ test "no name or note disturbs a sentence, on any screen or in any question" {
       rename(client, "\u{2069}\u{202b}{shown_names[i]}\u{2067}\u{202e}")
     }
 
-    team.cora.send(Server.deciding.cancel_sale(sell_star(team, dot), "Never paid"))
+    cancel(team, sell_star(team, dot))
     open = dot.send(Server.buying.make_offer(team.star, 520, note))
     answer(team.cy, open, 80)
     geese = sell_new(team, dot, "Geese", [(team.ann, 100), (team.bea, 50)])

@@ -9,7 +9,7 @@ import ./account { UserName, joined, signed_in }
 import ./agreeing { OwnShare }
 import ./deciding { Answers }
 import ./listings { Listing, ShareLine }
-import ./offer { Status }
+import ./offer { Note, Status }
 import ./payment { Reason }
 import ./people { invited }
 import ./photos
@@ -138,12 +138,31 @@ pub fn as_shown(team: Collective, offer_id: Str) -> Seen<Answers> {
   Seen.of(Answers { offer_id, volunteered: volunteered(team, offer_id) })
 }
 
-// Sells `star` for $510, with final shares of $270, $220 and $20. Returns the offer's id.
-pub fn sell_star(team: Collective, buyer: TestClient) -> Text {
+// Has Cora look at an offer, and confirm it as it's shown.
+pub fn confirm_sale(team: Collective, offer_id: Str) {
+  team.cora.send(Server.deciding.confirm(as_shown(team, offer_id)))
+}
+
+pub fn decline_offer(team: Collective, offer_id: Str, reply: Note = "") {
+  team.cora.send(Server.deciding.decline(as_shown(team, offer_id), reply))
+}
+
+pub fn cancel(team: Collective, offer_id: Str, reason: Reason = "Never paid") {
+  team.cora.send(Server.deciding.cancel_sale(offer_id, reason))
+}
+
+// Offers $510 for `star`. Ann volunteers $40 and Cy $80, and Bea doesn't answer. Returns its id.
+pub fn offer_for_star(team: Collective, buyer: TestClient) -> Text {
   id = buyer.send(Server.buying.make_offer(team.star, 510))
   answer(team.ann, id, 40)
   answer(team.cy, id, 80)
-  team.cora.send(Server.deciding.confirm(as_shown(team, id)))
+  id
+}
+
+// Confirms that offer, with final shares of $270, $220 and $20. Returns its id.
+pub fn sell_star(team: Collective, buyer: TestClient) -> Text {
+  id = offer_for_star(team, buyer)
+  confirm_sale(team, id)
   id
 }
 
@@ -156,7 +175,7 @@ pub fn sell_new(
 ) -> Text {
   quilt_id = on_board(team.cora, title, shares)
   id = buyer.send(Server.buying.make_offer(quilt_id, shares.sum(share => share.1)))
-  team.cora.send(Server.deciding.confirm(as_shown(team, id)))
+  confirm_sale(team, id)
   id
 }
 

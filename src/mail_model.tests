@@ -6,12 +6,11 @@ import server/scenarios {
 }
 import ./account { joined }
 import ./helpers {
-  Collective, as_shown, collective, inbox, listing, on_board, pay, pieced, receive, sell_new,
-  turn_away, undo,
+  Collective, as_shown, cancel, collective, confirm_sale, inbox, listing, on_board, pay, pieced,
+  receive, sell_new, turn_away, undo,
 }
 import ./main { play }
 import ./buying
-import ./deciding
 import ./listings
 
 with scenarios
@@ -49,7 +48,7 @@ const has_sold = "Evening Star has sold"
 
 fn World.sell_or_cancel(edit self) {
   if @star_sale.take() is some(sale) {
-    @team.cora.send(Server.deciding.cancel_sale(sale, "Never paid"))
+    cancel(@team, sale)
     for edit earlier in @news {
       if earlier.subject == yours or earlier.subject == has_sold { earlier.is_overtaken = true }
     }
@@ -58,7 +57,7 @@ fn World.sell_or_cancel(edit self) {
     @tell(["ann", "cy"], "The sale of Evening Star was cancelled")
   } else {
     sale = @dot.send(Server.buying.make_offer(@team.star, 600))
-    @team.cora.send(Server.deciding.confirm(as_shown(@team, sale)))
+    confirm_sale(@team, sale)
     @star_sale = sale
     @tell(["dot"], yours)
     @tell(["ann", "cy"], has_sold)

@@ -4,8 +4,8 @@ import test_tabs { css }
 import server/scenarios
 import ./account { UserName, joined }
 import ./helpers {
-  Collective, Maker, answer, collective, every_screen, listing, maker, offer_from, on_board, pay,
-  pieced, receive, rename, sell_new, sell_star, undo,
+  Collective, Maker, answer, collective, every_screen, listing, maker, offer_for_star, offer_from,
+  on_board, pay, pieced, receive, rename, sell_new, sell_star, undo,
 }
 import ./main { play }
 import ./people { invited }
@@ -40,9 +40,7 @@ test "a character that doesn't show doesn't hide a namesake from whoever writes 
 test "a coordinator sees namesakes' addresses on an offer, a quilt and Waiting, and a maker doesn't" {
   play(() => {
     team = collective()
-    id = offer_from("Dot", team.star, 510)
-    answer(team.ann, id, 40)
-    answer(team.cy, id, 80)
+    id = offer_for_star(team, joined("Dot"))
     rename(team.bea.client, "Ann")
     bea = "Ann (bea@example.com)"
     office = team.cora.open_tab("/offers/{id}")

@@ -5,9 +5,9 @@ import server/scenarios {
 import ../share/money { Amount }
 import ./account { joined }
 import ./helpers {
-  Collective, agree, answer, as_shown, collective, inbox, just_listed, listing, maker, offer_from,
-  on_board, pay, pieced, receive, sell_new, sell_star, set_shares, subjects, turn_away, undo,
-  with_anns,
+  Collective, agree, answer, as_shown, cancel, collective, confirm_sale, decline_offer, inbox,
+  just_listed, listing, maker, offer_from, on_board, pay, pieced, receive, sell_new, sell_star,
+  set_shares, subjects, turn_away, undo, with_anns,
 }
 import ./main { play }
 import ./buying
@@ -126,8 +126,8 @@ test "each buyer is told how their own offer ended, and the makers are told of t
     for offer_id in [copy id, copy declined, copy rival] { answer(team.ann, offer_id, 200) }
     wait(1m)
     since = checkpoint()
-    team.cora.send(Server.deciding.decline(as_shown(team, declined)))
-    team.cora.send(Server.deciding.confirm(as_shown(team, id)))
+    decline_offer(team, declined)
+    confirm_sale(team, id)
     expect mail_to("pat", since) == [
       offer_closed(
         "$510",
@@ -170,7 +170,7 @@ test "no share, concession or final share reaches any part of a mail, or the log
     answer(team.ann, id, 83.71)
     answer(team.bea, id, 47.39)
     wait(1m)
-    team.cora.send(Server.deciding.confirm(as_shown(team, id)))
+    confirm_sale(team, id)
     wait(1m)
 
     expect since.places_reached("601.93").has(:mail("pat@example.com"))
@@ -322,7 +322,7 @@ test "the buyer and the makers are mailed of a cancellation, and no longer that 
     sale = sell_star(team, dot)
     wait(1m)
     since = checkpoint()
-    team.cora.send(Server.deciding.cancel_sale(sale, "Her check bounced"))
+    cancel(team, sale, "Her check bounced")
     set_peer("smtp", :ok)
     wait(1h)
     expect mail_to("dot", since) == [
@@ -353,10 +353,10 @@ test "after an outage, the last mail about a quilt that was sold again says how 
     wait(1m)
     since = checkpoint()
     set_peer("smtp", :down)
-    team.cora.send(Server.deciding.cancel_sale(first, "Never paid"))
+    cancel(team, first)
     wait(100s)
     second = (if is_dot_again { dot } else { gil }).send(Server.buying.make_offer(team.star, 600))
-    team.cora.send(Server.deciding.confirm(as_shown(team, second)))
+    confirm_sale(team, second)
     if restarts {
       kill()
       start([])

@@ -3,15 +3,14 @@ import test_tabs { BrowserTab, css }
 import server/scenarios { becomes_true, wait }
 import ./account { joined }
 import ./helpers {
-  answer, as_shown, collective, maker, offer_from, on_board, statuses, volunteered, receive,
-  sell_star,
+  answer, as_shown, collective, confirm_sale, maker, offer_from, on_board, receive, sell_star,
+  statuses, volunteered,
 }
 import ./ledger
 import ./main { play }
 import ./buying
 import ./offers
 import ./people
-import ./deciding
 import ../share/money { Price }
 
 with scenarios, test_tabs
@@ -174,7 +173,7 @@ test "all fifty makers of a million-dollar quilt are listed, and paid to the cen
     quilt = on_board(team.cora, "Raffle", makers.map(it => (it, Price(20_000))))
     id = offer_from("pat", quilt, 0.01)
     for each_maker in makers { answer(each_maker, id, 20_000) }
-    team.cora.send(Server.deciding.confirm(as_shown(team, id)))
+    confirm_sale(team, id)
     paid = column(team.cora.open_tab("/offers/{id}"), 5)
     expect paid.size == 50 and paid.count(it => it == "$0.00") == 49 and paid[49] == "$0.01"
   })

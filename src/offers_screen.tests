@@ -2,9 +2,10 @@
 import test_tabs { BrowserTab, css }
 import server/scenarios { becomes_true, wait }
 import ./account { joined }
-import ./helpers { answer, as_shown, collective, maker, offer_from, on_board, statuses }
+import ./helpers {
+  answer, as_shown, collective, decline_offer, maker, offer_from, on_board, statuses,
+}
 import ./main { play }
-import ./deciding
 import ./offers
 import ./buying
 
@@ -47,7 +48,7 @@ test "a closed or lapsed offer moves to the past ones, of which a maker sees onl
     _ = offer_from("pat", team.star, 450)
     wait(168h)
     declined = offer_from("quinn", team.star, 300.50)
-    team.cora.send(Server.deciding.decline(as_shown(team, declined)))
+    decline_offer(team, declined)
 
     tab = team.bea.client.open_tab("/offers")
     expect tab.is_visible("There are no open offers. New ones will appear here.")

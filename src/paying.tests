@@ -3,15 +3,14 @@ import server/scenarios { TestClient, kill, move_clock, start, wait }
 import ../share/money { Amount }
 import ./account { joined }
 import ./helpers {
-  Maker, answer, as_shown, collective, line_states, offer_from, pay, receive, sell_new, sell_star,
-  undo,
+  Maker, answer, as_shown, collective, confirm_sale, line_states, offer_from, pay, receive,
+  sell_new, sell_star, undo,
 }
 import ./main { play }
 import ./people { id_of, invited }
 import ./balances
 import ./buying
 import ./ledger
-import ./deciding
 
 with scenarios
 
@@ -141,7 +140,7 @@ test "a share of $0 is paid with no payment, and disabled people pay and are pai
     team = collective()
     sale = offer_from("Dot", team.star, 520)
     answer(team.cy, sale, 80)
-    team.cora.send(Server.deciding.confirm(as_shown(team, sale)))
+    confirm_sale(team, sale)
     for name in ["Dot", "Bea"] {
       team.cora.send(Server.people.set_disabled(id_of(team.cora, name), true))
     }
@@ -224,7 +223,7 @@ test "a share of $0 doesn't stop a buyer's payment from being voided, and then a
     team = collective()
     sale = offer_from("Dot", team.star, 520)
     answer(team.cy, sale, 80)
-    team.cora.send(Server.deciding.confirm(as_shown(team, sale)))
+    confirm_sale(team, sale)
     undo(team, receive(team, sale, 520))
     expect line_states(team.cy.client) == [:awaiting_buyer]
   })

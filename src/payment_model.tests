@@ -4,8 +4,8 @@ import server/scenarios { TestClient, kill, start }
 import ../share/money { Usd }
 import ./account { joined }
 import ./helpers {
-  Collective, Maker, answer, as_shown, check_reply, collective, line_states, on_board, rename,
-  retitle,
+  Collective, Maker, answer, as_shown, check_reply, collective, confirm_sale, line_states, on_board,
+  rename, retitle,
 }
 import ./main { play }
 import ./sales { LineState }
@@ -158,7 +158,7 @@ fn sell(edit model: Model, cast: Cast, quilt_id: Str, final_shares: List<Usd>) {
   if model.sales.any(it => it.quilt_id == quilt_id and not it.is_cancelled) { return }
   id = cast.dot.send(Server.buying.make_offer(quilt_id, final_shares.sum()))
   if quilt_id == cast.team.star { answer(cast.team.cy, id, 80) }
-  cast.team.cora.send(Server.deciding.confirm(as_shown(cast.team, id)))
+  confirm_sale(cast.team, id)
   title: Text = "{if quilt_id == cast.geese { "Geese" } else { "Star" }} {model.renamings}"
   model.sales.push(Sold { id, quilt_id, title, buyer: "Dot {model.renamings}", final_shares })
 }

@@ -3,7 +3,7 @@ import csv
 import test_tabs { BrowserTab, css }
 import server/scenarios { wait }
 import ./account { joined }
-import ./helpers { Collective, collective, pay, receive, sell_new, sell_star }
+import ./helpers { Collective, collective, pay, receive, rename, sell_new, sell_star }
 import ./main { play }
 import ./people { invited }
 import ./ledger
@@ -75,7 +75,7 @@ test "a maker sees the payments to her and their notes, and nobody else's" {
 test "people who have the same name are told apart in the spreadsheet of payments" {
   play(() => {
     team = after_paying_ann()
-    _ = team.ann.client.send(Server.account.rename(Edit.of("Ann", "dot")))
+    rename(team.ann.client, "dot")
     office = team.cora.open_tab("/payments")
     office.click("Download")
     expect csv.rows(office.downloads()[0].text(), ',').map(row => "{row[2]}|{row[5]}|{row[6]}") == [

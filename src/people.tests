@@ -3,7 +3,9 @@ import test_tabs { css, open_tab }
 import unicode
 import server/scenarios { TestClient, anonymous, checkpoint, wait }
 import ./account { Me, joined, mailed_code, signed_in }
-import ./helpers { answer, as_shown, collective, listing, offer_from, on_board, statuses }
+import ./helpers {
+  answer, as_shown, collective, confirm_sale, listing, offer_from, on_board, statuses,
+}
 import ./listings { ShareLine }
 import ./main { play }
 import ./people
@@ -260,8 +262,7 @@ test "disabling a buyer declines her open offer for good, and leaves a rival's o
     answer(team.ann, offer_id, 90)
     for is_disabled in [true, false] {
       team.cora.send(Server.people.set_disabled(dot_id, is_disabled))
-      expect team.cora.send(Server.deciding.confirm(as_shown(team, offer_id))) fails e
-        and e.message == "That offer has been declined."
+      expect confirm_sale(team, offer_id) fails e and e.message == "That offer has been declined."
     }
 
     [own] = signed_in("Dot").send(Server.buying.mine()) else panic("she made one offer")

@@ -2,12 +2,12 @@ import test_tabs { BrowserTab, css }
 import server/scenarios { anonymous, kill, start, wait }
 import ./account { joined }
 import ./helpers {
-  answer, as_shown, collective, receive, rename, retitle, sell_new, sell_star, undo,
+  answer, as_shown, cancel, collective, confirm_sale, receive, rename, retitle, sell_new, sell_star,
+  undo,
 }
 import ./main { play }
 import ./people { invited }
 import ./buying
-import ./deciding
 import ./paying
 
 with scenarios, test_tabs
@@ -22,7 +22,7 @@ test "a buyer opens her receipt from My offers, and it follows her payments" {
     sale = dot.send(Server.buying.make_offer(team.star, 510))
     answer(team.ann, sale, 90)
     wait(24h)  // So the sale's date isn't the offer's.
-    team.cora.send(Server.deciding.confirm(as_shown(team, sale)))
+    confirm_sale(team, sale)
     tab = dot.open_tab("/my-offers")
     tab.click("Receipt for Evening Star")
     expect terms(tab) == ["Evening Star", "Dot", "Mar 2, 2027", "$510"]
@@ -49,10 +49,10 @@ test "a cancelled sale keeps its receipt, and the quilt's next sale has its own"
       team.cora.send(Server.paying.from_buyer(first, 200, "A private note")),
       "A private reason",
     )
-    team.cora.send(Server.deciding.cancel_sale(first, "A private matter"))
+    cancel(team, first, "A private matter")
     wait(24h)
     second = dot.send(Server.buying.make_offer(team.star, 600))
-    team.cora.send(Server.deciding.confirm(as_shown(team, second)))
+    confirm_sale(team, second)
     _ = receive(team, second, 600)
 
     tab = dot.open_tab("/my-offers")
@@ -147,9 +147,9 @@ test "a receipt keeps the name and the title of its sale, while other screens ha
     expect dot.open_tab("/").texts(css("h3")) == ["Morning Star"]
     expect team.cora.open_tab("/offers/{first}").is_visible("Someone Else offered $510")
 
-    team.cora.send(Server.deciding.cancel_sale(first, "Never paid"))
+    cancel(team, first)
     second = dot.send(Server.buying.make_offer(team.star, 600))
-    team.cora.send(Server.deciding.confirm(as_shown(team, second)))
+    confirm_sale(team, second)
     expect terms(dot.open_tab("/receipts/{first}"))[..2] == ["Evening Star", "Dot"]
     expect terms(dot.open_tab("/receipts/{second}"))[..2] == ["Morning Star", "Someone Else"]
   })

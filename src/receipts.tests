@@ -1,10 +1,9 @@
 import server/scenarios { TestClient, anonymous, kill, start }
 import ./account { joined }
-import ./helpers { collective, figures, pay, receive, sell_new, sell_star, undo }
+import ./helpers { cancel, collective, figures, pay, receive, sell_new, sell_star, undo }
 import ./main { play }
 import ./people { id_of, invited }
 import ./buying
-import ./deciding
 
 with scenarios
 
@@ -77,7 +76,7 @@ test "if a quilt sells again to someone else, neither buyer can open the other's
   play(() => {
     (team, dot, gil) = (collective(), joined("Dot"), joined("Gil"))
     first = sell_star(team, dot)
-    team.cora.send(Server.deciding.cancel_sale(first, "Never paid"))
+    cancel(team, first)
     second = sell_star(team, gil)
     _ = receive(team, second, 10)
     expect figures(dot, first) == ["paid 0.00", "owed 0.00"]

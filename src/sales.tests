@@ -4,12 +4,11 @@ import test_tabs { css }
 import server/scenarios { wait }
 import ./account { UserName, joined }
 import ./helpers {
-  Collective, answer, as_shown, collective, maker, offer_from, on_board, pay, receive, sell_new,
-  sell_star,
+  Collective, answer, as_shown, cancel, collective, confirm_sale, maker, offer_from, on_board, pay,
+  receive, rename, sell_new, sell_star,
 }
 import ./main { play }
 import ./buying
-import ./deciding
 import ./people
 
 with scenarios, test_tabs
@@ -24,9 +23,9 @@ fn after_two_sales() -> Collective {
   answer(team.ann, for_geese, 20)
   answer(team.ann, for_star, 40)
   answer(team.cy, for_star, 80)
-  team.cora.send(Server.deciding.confirm(as_shown(team, for_star)))
+  confirm_sale(team, for_star)
   wait(24h)
-  team.cora.send(Server.deciding.confirm(as_shown(team, for_geese)))
+  confirm_sale(team, for_geese)
   team
 }
 
@@ -56,7 +55,7 @@ test "a coordinator sees everyone's, narrows them to one maker, and downloads th
 test "two makers who have the same name aren't paid as one" {
   play(() => {
     team = after_two_sales()
-    _ = team.bea.client.send(Server.account.rename(Edit.of("Bea", "Cy")))
+    rename(team.bea.client, "Cy")
     tab = team.cora.open_tab("/sales")
     tab.type("Search", "Cy")
     wait(1s)
@@ -78,10 +77,10 @@ test "whatever makers call themselves, the coordinator can tell whom she lists a
     team = collective()
     id = offer_from("pat", team.star, 510)
     answer(team.ann, id, 90)
-    team.cora.send(Server.deciding.confirm(as_shown(team, id)))
-    _ = team.ann.client.send(Server.account.rename(Edit.of("Ann", anns)))
-    _ = team.bea.client.send(Server.account.rename(Edit.of("Bea", beas)))
-    _ = team.cy.client.send(Server.account.rename(Edit.of("Cy", "Cy Lee")))
+    confirm_sale(team, id)
+    rename(team.ann.client, anns)
+    rename(team.bea.client, beas)
+    rename(team.cy.client, "Cy Lee")
     expect are_told_apart(team.cora.send(Server.people.makers()).map(it => it.name))
 
     tab = team.cora.open_tab("/sales")
@@ -135,14 +134,14 @@ test "Sales and its spreadsheet give each line's state, and the totals follow th
 test "a cancelled sale keeps its lines and their figures, and counts in no total" {
   play(() => {
     (team, dot) = (collective(), joined("Dot"))
-    team.cora.send(Server.deciding.cancel_sale(sell_star(team, dot), "Never paid"))
+    cancel(team, sell_star(team, dot))
     tab = team.cora.open_tab("/sales")
     expect tab.texts(css("tbody .badge")) == ["Cancelled", "Cancelled", "Cancelled"]
     expect tab.texts(css(".stats dd")) == ["0", "$0", "$0", "$0", "$0", "$0", "$0"]
 
     again = dot.send(Server.buying.make_offer(team.star, 510))
     answer(team.bea, again, 90)
-    team.cora.send(Server.deciding.confirm(as_shown(team, again)))
+    confirm_sale(team, again)
     wait(5s)
     expect tab.texts(css("tbody strong"))
       == ["$300.00", "$130.00", "$80.00", "$270.00", "$220.00", "$20.00"]

@@ -8,8 +8,9 @@ import ./account { joined }
 import ./agreeing { OwnShare }
 import ./deciding { Answers }
 import ./helpers {
-  agree, answer, as_shown, as_upload, collective, just_listed, listing, maker, offer_from, on_board,
-  pay, pieced, receive, sell_new, sell_star, small_png, statuses, try_coordinators_calls, undo,
+  agree, answer, as_shown, as_upload, collective, confirm_sale, decline_offer, just_listed, listing,
+  maker, offer_from, on_board, pay, pieced, receive, sell_new, sell_star, small_png, statuses,
+  try_coordinators_calls, undo,
 }
 import ./main { play }
 import ./offer { Status }
@@ -91,7 +92,7 @@ test "after a sale, its buyer can't tell whose share came down" {
       () => team.ann.client.post_call(conceding),
       () => team.bea.client.post_call(conceding),
     )
-    team.cora.send(Server.deciding.confirm(as_shown(team, id)))
+    confirm_sale(team, id)
     try_coordinators_calls(pat, id, [some(90), none, none])
   })
 }
@@ -107,10 +108,9 @@ test "however an offer fails, its buyer can't tell whether the gap had been clos
     })
 
     match ending {
-      :declined => team.cora.send(Server.deciding.decline(as_shown(team, id)))
+      :declined => decline_offer(team, id)
       :lapsed => wait(168h)
-      :sold_elsewhere =>
-        team.cora.send(Server.deciding.confirm(as_shown(team, offer_from("quinn", team.star, 600))))
+      :sold_elsewhere => confirm_sale(team, offer_from("quinn", team.star, 600))
       :taken_down => team.cora.send(Server.deciding.take_down(team.star))
       else => pat.send(Server.buying.withdraw(id))
     }
@@ -262,7 +262,7 @@ test "a buyer's open page hears nothing of the answers, and then only that the o
       else => answer(team.cy, id, 13.57)
     })
 
-    team.cora.send(Server.deciding.confirm(as_shown(team, id)))
+    confirm_sale(team, id)
     wait(5s)
     expect tab.is_visible("Accepted")
     received = tab.received_text()
