@@ -150,7 +150,7 @@ These are proved of the secrets.
 
 ## What's only tested
 - That a call which should work does, and that the lists of waiting quilts, offers, sales and payments
-  leave nothing out. src/model.tests, src/agreement_model.tests and src/payment_model.tests compare
+  leave nothing out. src/offer_model.tests, src/agreement_model.tests and src/payment_model.tests compare
   generated steps with plain models. The first includes setting the clock back.
 - The figures in the list of payments, what each buyer is shown to owe, what's due to each maker,
   what the collective holds, the totals in Sales, and both spreadsheets.

@@ -1,5 +1,5 @@
-// model.tests begins with a quilt's first offer. This does the same for what comes before that: it
-// plays generated steps on the server and on a plain model of who has agreed to what.
+// offer_model.tests begins with a quilt's first offer. This does the same for what comes before
+// that: it plays generated steps on the server and on a plain model of who has agreed to what.
 import calls { Edit, Seen }
 import server/scenarios { Reply, TestClient, anonymous, checkpoint, kill, start, wait }
 import ../share/money { Price }

@@ -1,6 +1,4 @@
-// The server starts on data that commit c7397ac saved, in a scene of its own. There Cora listed
-// `collective()`'s quilt, Dot offered $510, and Ann volunteered $90 for that. Then Pat offered $600
-// and was disabled, which left his offer open.
+// The server starts on data that earlier releases saved. Each journal came from a scene of its own.
 import calls { Seen }
 import test_tabs { css }
 import server/scenarios { Checkpoint, TestClient, anonymous, kill, start, wait }
@@ -21,9 +19,7 @@ import ./receipts
 
 with scenarios
 
-const journal: [u8] = embed "earlier_data.journal"
-
-fn play_on_earlier_data(saved: [u8] = journal, scene: fn()) {
+fn play_on_earlier_data(saved: [u8], scene: fn()) {
   play_on([("data/state.0", saved)], () => {
     wait(48h)  // Every scene uses the same idempotency keys, so the saved ones have to expire.
     scene()
@@ -36,8 +32,13 @@ fn offer_by(buyer: Str, cora: TestClient) -> Seen<Answers> {
   Seen.of(Answers { offer_id: tally.id, volunteered: tally.lines.map(line => line.volunteered) })
 }
 
+// Commit c7397ac saved this, before makers were asked to agree. Cora listed `collective()`'s quilt,
+// Dot offered $510, and Ann volunteered $90 for that. Then Pat offered $600 and was disabled, which
+// left his offer open.
+const journal_with_offers: [u8] = embed "earlier_offers.journal"
+
 test "shares that were listed before makers were asked count as agreed" {
-  play_on_earlier_data(() => {
+  play_on_earlier_data(journal_with_offers, () => {
     cora = signed_in("admin")
     [star] = anonymous().send(Server.board.list()) else panic("there's one quilt")
     expect star.availability is :for_sale and star.price == 600
@@ -51,7 +52,7 @@ test "shares that were listed before makers were asked count as agreed" {
 }
 
 test "an earlier offer can't be confirmed while its buyer is disabled" {
-  play_on_earlier_data(() => {
+  play_on_earlier_data(journal_with_offers, () => {
     cora = signed_in("admin")
     confirming = Server.deciding.confirm(offer_by("Pat", cora))
     expect cora.send(confirming) fails e
