@@ -66,11 +66,13 @@ fn set_up_users(name: Str) -> Customer {
       "/_calls/people/*", "/_calls/listings/*", "/_calls/offers/*", "/_calls/sales/*",
       "/_calls/photos/*", "/_calls/deciding/*", "/_calls/agreeing/*", "/_calls/books/waiting",
       "/_calls/books/my_turns", "/_calls/paying/*", "/_calls/ledger/*", "/_calls/balances/*",
+      "/_calls/namesakes/*",
     ],
     refused: [
       (signed_out, "/_calls/account/my_name"),
       (maker, "/_calls/people/* /_calls/listings/* /_calls/deciding/* /_calls/photos/*"),
       (maker, "/_calls/paying/* /_calls/ledger/of_sale /_calls/ledger/paid_for /_calls/balances/*"),
+      (maker, "/_calls/namesakes/*"),
     ],
     leavers: [(leaver, admin.new_call(Server.people.set_disabled(leaver_id, true)))],
   }

@@ -8,10 +8,10 @@ import ./access
 import ./access { Books, Case }
 import ./account
 import ./agreeing
+import ./namesakes
 import ./notices
 import ./offer { Note, Offer, Status }
 import ./payment { Entry, Reason }
-import ./people
 import ./receipts
 import ./rows
 import ./rules
@@ -97,8 +97,8 @@ fn check_disabled_lose_nothing(
   }
 
   if losers.is_empty() { return }
-  names = people.maker_names(staff, db, tx.members)
-  who = losers.map(id => names.get(id) else account.name_of(db, id)).join(" and ")
+  names = namesakes.names_in(staff, db, tx.members, :makers)
+  who = losers.map(id => names.shown(id, account.name_of(db, id))).join(" and ")
   fail calls.invalid(
     if losers.size == 1 {
       "{who} is disabled, and this sale would bring down her share. Enable her first, or decline the offer."

@@ -121,12 +121,15 @@ test "a coordinator replaces one of a quilt's makers with herself" with test_tab
   })
 }
 
-test "two makers who have the same name are told apart by their addresses" {
+test "two makers who have the same name are told apart by their addresses" with test_tabs {
   play(() => {
     team = collective()
     _ = invited("Pat")
     team.cora.send(Server.people.invite("Ann", "ann.lee@example.com", :maker))
-    expect team.cora.send(Server.people.makers()).map(maker => maker.name)
+    office = team.cora.open_tab("/new-quilt")
+    office.click("Add a maker")
+    office.press("down")
+    expect office.texts(css("[role=option]"))
       == ["Ann (ann.lee@example.com)", "Ann (ann@example.com)", "Bea", "Coordinator", "Cy"]
   })
 }

@@ -5,9 +5,8 @@
 // read what's private to them. People choose their own passwords, by a link that's mailed to them.
 import calls
 import fields
-import unicode
 import server/backend { After, Now, Staff, Tx, User }
-import server/members { Members }
+import server/members
 import server/password_reset
 import ./access
 import ./account
@@ -44,11 +43,8 @@ pub data Person {
 pub Person is fields.Fields
 
 export query list(staff: Staff) -> List<Person> {
-  described(staff, database.state(), database.members())
-}
-
-fn described(staff: Staff, db: State, accounts: Members) -> List<Person> {
-  accounts.list().items.map(member => Person {
+  db = database.state()
+  database.members().list().items.map(member => Person {
     id: member.id,
     name: account.name_of(db, member.id),
     email: member.name,
@@ -68,54 +64,6 @@ export query buyer_email(staff: Staff, offer_id: Text) -> Text {
 // How many offers would be declined if this person were disabled now.
 export query open_offer_count(_: Staff, db: State, now: Now, id: Text) -> Int {
   db.open_offer_count(id, now)
-}
-
-pub data Maker { key id: Text, name: Text }
-
-// Everyone who can be given a share.
-export query makers(staff: Staff) -> List<Maker> {
-  maker_names(staff, database.state(), database.members())
-    .map((id, name) => Maker { id, name })
-    .sorted_by(maker => maker.name.lower_ascii())
-}
-
-// By id. They may have addresses in them, which is why this takes `Staff`.
-pub fn maker_names(staff: Staff, db: State, accounts: Members) -> Map<Text, Text> {
-  told_apart(described(staff, db, accounts).filter(person => person.role is not :buyer))
-}
-
-// By id, for the lists of who has paid and been paid.
-export query clear_names(staff: Staff) -> Map<Text, Text> { told_apart(list(staff)) }
-
-// Their names, by id. Two who have the same name are told apart by their addresses.
-fn told_apart(everyone: [Person]) -> Map<Text, Text> {
-  var counts = Map<Text, Int>()
-  for person in everyone { counts.get_or_insert(as_read(person.name), 0) += 1 }
-
-  Map.of(everyone, person => {
-    // A name that has an address in it could pass for someone else's name and address.
-    letters = as_read(person.name)
-    is_unclear = counts.get(letters) != 1 or letters.is_empty() or letters.has('@')
-    (person.id, if is_unclear { "{person.name} ({person.email})" } else { person.name })
-  })
-}
-
-// Someone who reads a name takes no notice of its case, its spacing or what doesn't show.
-fn as_read(name: Str) -> Text {
-  var letters = ""
-  for letter in name.chars {
-    if leaves_a_mark(letter) { letters.push_char(letter) }
-  }
-
-  unicode.name_key(letters)
-}
-
-fn leaves_a_mark(letter: Char) -> Bool {
-  // A blank in Braille, the stand-in for an object, and a note with no head.
-  if letter is '\u{2800}' | '\u{fffc}' | '\u{1d159}' { return false }
-  unicode.category(letter) is not :control | :format
-    and not letter.is_space()
-    and not unicode.is_default_ignorable(letter)
 }
 
 // Adds a member, and mails them a link. Until they've used it, inviting them again sends a new one.

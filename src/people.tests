@@ -2,6 +2,7 @@ import tasks
 import test_tabs { css, open_tab }
 import unicode
 import server/scenarios { TestClient, anonymous, checkpoint, wait }
+import ../share/names { Contact, told_apart }
 import ./account { Me, joined, mailed_code, signed_in }
 import ./helpers {
   answer, as_shown, collective, confirm_sale, listing, offer_from, on_board, statuses,
@@ -334,17 +335,7 @@ test "People asks before disabling a buyer who has open offers, even ones made s
 
 // ## Names that read the same
 
-fn maker_called(name: Str, id: Str) -> Person {
-  Person {
-    id,
-    name,
-    email: "{id}@example.com",
-    role: :maker,
-    is_invited: false,
-    is_disabled: false,
-    may_change: true,
-  }
-}
+fn maker_called(name: Str, id: Str) -> Contact { Contact { id, name, email: "{id}@example.com" } }
 
 // Unicode's own lists, and three symbols that are drawn as nothing.
 fn unseen_characters() -> List<Char> {
@@ -361,11 +352,12 @@ test "no character that doesn't show makes a name different, wherever it's put" 
   for unseen in unseen_characters() {
     name: Text = "{start}{unseen}{end}"
     everyone = [maker_called("Zoé", "zoe"), maker_called(name, "bea"), maker_called("Zoe", "cy")]
-    expect told_apart(everyone).values()
+    expect told_apart(everyone).by_id.values()
       == ["Zoé (zoe@example.com)", "{name} (bea@example.com)", "Zoe"]
   }
 }
 
 test "someone whose name doesn't show at all goes by her address" {
-  expect told_apart([maker_called("\u{200b}", "bea")]).values() == ["\u{200b} (bea@example.com)"]
+  expect told_apart([maker_called("\u{200b}", "bea")]).by_id.values()
+    == ["\u{200b} (bea@example.com)"]
 }

@@ -13,6 +13,7 @@ import ./deciding
 import ./lapsing
 import ./ledger
 import ./listings
+import ./namesakes
 import ./notice_mail
 import ./offers
 import ./paying
@@ -41,6 +42,7 @@ pub fn add(edit router: backend.Router) {
   deciding.add_routes(edit router)
   ledger.add_routes(edit router)
   listings.add_routes(edit router)
+  namesakes.add_routes(edit router)
   offers.add_routes(edit router)
   paying.add_routes(edit router)
   people.add_routes(edit router)

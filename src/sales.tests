@@ -9,6 +9,7 @@ import ./helpers {
 }
 import ./main { play }
 import ./buying
+import ./namesakes
 import ./people
 
 with scenarios, test_tabs
@@ -81,7 +82,7 @@ test "whatever makers call themselves, the coordinator can tell whom she lists a
     rename(team.ann.client, anns)
     rename(team.bea.client, beas)
     rename(team.cy.client, "Cy Lee")
-    expect are_told_apart(team.cora.send(Server.people.makers()).map(it => it.name))
+    expect are_told_apart(team.cora.send(Server.namesakes.names(:makers)).by_id.values())
 
     tab = team.cora.open_tab("/sales")
     tab.click("Download")

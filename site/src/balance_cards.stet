@@ -2,28 +2,23 @@
 import widgets/dialog
 import widgets/toasts
 import ../../share/money { Usd, dollars }
+import ../../share/names { Names }
 import ../../src/balances { Balance, Balances }
 import ../../src/ledger { Part }
 import ../../src/paying
 
-data Named { key person_id: Text, name: Text, parts: List<Part> }
-
-fn by_name(listed: [Balance], names: Map<Text, Text>) -> List<Named> {
+fn by_name(listed: [Balance], names: Names) -> List<Balance> {
   listed
-    .map(it => Named {
-      person_id: it.person_id,
-      name: names.get(it.person_id) else "",
-      parts: it.parts,
-    })
+    .map(it => Balance { ..it, name: names.shown(it.person_id, it.name) })
     .sorted_by(it => it.name.lower_ascii())
 }
 
 fn total(parts: [Part]) -> Usd { parts.sum(part => part.amount) }
 
-pub view BalanceCards(standing: Balances, names: Map<Text, Text>) {
+pub view BalanceCards(standing: Balances, names: Names) {
   // This is a copy from when she pressed Pay, so the form doesn't change while she's writing the
   // check.
-  var payee: Named? = none
+  var payee: Balance? = none
 
   <div class="card">
     <dl class="stats">
@@ -66,7 +61,7 @@ pub view BalanceCards(standing: Balances, names: Map<Text, Text>) {
   }
 }
 
-view BalanceLine(balance: Named) {
+view BalanceLine(balance: Balance) {
   <div>
     <span class="who">{balance.name}</span>
     for part in balance.parts {
@@ -76,7 +71,7 @@ view BalanceLine(balance: Named) {
   <strong class="number">{dollars(total(balance.parts))}</strong>
 }
 
-view PayDialog(maker: Named, on.close) {
+view PayDialog(maker: Balance, on.close) {
   var left_out = Set<Text>()
   live chosen = maker.parts.filter(part => not @left_out.has(part.offer_id))
 

@@ -3,11 +3,11 @@ import calls
 import locale
 import widgets/dialog
 import ../../share/money { dollars }
-import ../../share/names { isolated }
+import ../../share/names { Names, isolated }
 import ../../src/deciding { Answers }
 import ../../src/tally { Tally }
 
-pub view DecisionCard(tally: Tally) {
+pub view DecisionCard(tally: Tally, names: Names) {
   live answers = Answers {
     offer_id: tally.id,
     volunteered: tally.lines.map(line => line.volunteered),
@@ -18,7 +18,7 @@ pub view DecisionCard(tally: Tally) {
 
   <div class="card stack">
     <h2>"Your decision"</h2>
-    <p class="advice">{advice(tally)}</p>
+    <p class="advice">{advice(tally, names)}</p>
     if @is_declining {
       <form on.submit={await Server.deciding.decline(@decision.seen, form)}>
         <div>
@@ -45,7 +45,7 @@ pub view DecisionCard(tally: Tally) {
             shown = calls.Seen.of(@answers)
             if await dialog.confirm(
               question(tally),
-              detail: consequences(tally),
+              detail: consequences(tally, names),
               accept: "Sell it",
             ) {
               await Server.deciding.confirm(shown)
@@ -60,8 +60,8 @@ pub view DecisionCard(tally: Tally) {
   </div>
 }
 
-fn advice(tally: Tally) -> Text {
-  silent = tally.lines.filter(line => line.volunteered is none).map(line => isolated(line.name))
+fn advice(tally: Tally, names: Names) -> Text {
+  silent = tally.lines.filter(line => line.volunteered is none).map(line => isolated(names.shown(line.maker_id, line.name)))
   if tally.gap == 0 { return "No answers are needed." }
   if silent.is_empty() and tally.is_covered { return "Every maker has answered." }
   if silent.is_empty() {
@@ -80,9 +80,9 @@ fn question(tally: Tally) -> Text {
   "Sell {tally.quilt.description.title} to {tally.buyer} for {dollars(tally.amount)}?"
 }
 
-fn consequences(tally: Tally) -> Text {
+fn consequences(tally: Tally, names: Names) -> Text {
   payments = tally.lines.filter_map(
-    line => line.final_share.map(paid => "{isolated(line.name)} {dollars(paid)}")
+    line => line.final_share.map(paid => "{isolated(names.shown(line.maker_id, line.name))} {dollars(paid)}")
   )
   "The collective will owe {locale.list(payments)}. Those figures can't be changed, and any other offers will close for good."
 }

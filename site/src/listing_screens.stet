@@ -4,13 +4,13 @@ import router
 import ../../share/description { Colorway, Description, Pattern }
 import ../../src/books
 import ../../src/listings { Listing }
-import ../../src/people { Maker }
+import ../../src/namesakes
 import ./layout { Field, Shell }
 import ./share_fields { ShareFields }
 import ./sketch { Sketch }
 
 view NewListingScreen() at "/new-quilt" in Shell {
-  live makers = await Server.people.makers()
+  live makers = await Server.namesakes.names(:makers)
   var draft = Draft<Listing>.blank()
 
   <title>"List a quilt"</title>
@@ -35,7 +35,7 @@ view NewListingScreen() at "/new-quilt" in Shell {
 
 view EditListingScreen(id: Text) at "/quilts/{id}/edit" in Shell {
   live listing = await Server.listings.one(id)
-  live makers = await Server.people.makers()
+  live makers = await Server.namesakes.names(:makers)
   live opened = await Server.books.of_quilt(id)
   live are_shares_fixed = @opened?.are_shares_fixed == true
   var draft = Draft.of(@listing)

@@ -3,6 +3,7 @@ import icons { Icon }
 import locale
 import extra/data_table
 import ../../share/money { Usd, dollars, dollars_and_cents }
+import ../../share/names { Names }
 import ../../share/split { max_makers }
 import ../../src/account
 import ../../src/offers
@@ -11,12 +12,11 @@ import ./answer_form { AnswerForm }
 import ./decision_card { DecisionCard }
 import ./gap_meter { GapMeter, Swatch }
 import ./layout { Shell }
-import ./maker_names { MakerNames }
 import ./offer_parts { Quote, StageBadge }
-import ./payment_table
 import ./quilt_parts { Picture }
 import ./receipt_screen { ReceiptLink }
 import ./sale_cards { CancelledCard, SalePayments, SoldCard }
+import ./with_names { WithNames }
 
 view OfferScreen(id: Text) at "/offers/{id}" in Shell {
   live tally = await Server.offers.one(id)
@@ -25,22 +25,14 @@ view OfferScreen(id: Text) at "/offers/{id}" in Shell {
 
   <title>"Offer on {@tally.quilt.description.title}"</title>
   <Heading tally={@tally}/>
-  <MakerNames is_coordinator={@is_coordinator}>
+  <WithNames among={:makers} is_coordinator={@is_coordinator}>
     view content(names) {
-      <Details tally={renamed(@tally, names)} is_coordinator={@is_coordinator}/>
+      <Details tally={@tally} names={names} is_coordinator={@is_coordinator}/>
     }
-  </MakerNames>
+  </WithNames>
 }
 
-fn renamed(tally: Tally, names: Map<Text, Text>) -> Tally {
-  Tally {
-    ..tally,
-    lines: tally.lines.map(line => Line { ..line, name: names.get(line.maker_id) else line.name }),
-    cancelled: tally.cancelled.map(entry => payment_table.renamed(entry, names)),
-  }
-}
-
-view Details(tally: Tally, is_coordinator: Bool) {
+view Details(tally: Tally, names: Names, is_coordinator: Bool) {
   live is_sale = tally.status is :accepted | :cancelled
 
   <div class="offer">
@@ -51,10 +43,10 @@ view Details(tally: Tally, is_coordinator: Bool) {
         if tally.lines.find_where(line => line.is_mine) is some(place) and tally.gap > 0 {
           <AnswerForm tally={tally} place={place} key={tally.id}/>
         }
-        if is_coordinator { <DecisionCard tally={tally}/> }
+        if is_coordinator { <DecisionCard tally={tally} names={names}/> }
       }
       if tally.status is :accepted and is_coordinator { <SoldCard tally={tally}/> }
-      if tally.cancelled is some(entry) { <CancelledCard entry={entry}/> }
+      if tally.cancelled is some(entry) { <CancelledCard entry={entry} names={names}/> }
       if @is_sale and is_coordinator {
         <ReceiptLink offer_id={tally.id} title={tally.quilt.description.title}/>
       }
@@ -63,7 +55,7 @@ view Details(tally: Tally, is_coordinator: Bool) {
         <Icon name={icons.eye_off}/>"The buyer never sees the shares or the answers."
       </small>
     </aside>
-    <Breakdown tally={tally}/>
+    <Breakdown tally={tally} names={names}/>
   </div>
   if @is_sale and is_coordinator { <SalePayments offer_id={tally.id}/> }
 }
@@ -100,7 +92,8 @@ view Figures(tally: Tally) {
   </div>
 }
 
-view Breakdown(tally: Tally) {
+view Breakdown(tally: Tally, names: Names) {
+  live rows = tally.lines.map(line => Line { ..line, name: names.shown(line.maker_id, line.name) })
   live columns = [
     data_table.column("name", "Maker", sortable: false),
     figure("share", "Share"),
@@ -112,14 +105,14 @@ view Breakdown(tally: Tally) {
     ),
   ]
   live one_page = data_table.Query { page_size: max_makers }
-  live table = data_table.table(tally.lines, line => line.maker_id, @columns, @one_page)
+  live table = data_table.table(@rows, line => line.maker_id, @columns, @one_page)
 
   <div class="card stack breakdown">
     <h2>"Whose share comes down"</h2>
     <data_table.Table table={@table} label="Each maker's share">
       view cell(line, field) {
         match field {
-          "name" => <MakerCell line={line} place={tally.lines.find(line) else 0}/>
+          "name" => <MakerCell line={line} place={@rows.find(line) else 0}/>
           "share" => "{dollars_and_cents(line.share)}"
           "volunteered" => <Figure amount={line.volunteered} missing="No answer"/>
           "loss" => <Figure amount={line.final_share.map(paid => line.share - paid)}/>

@@ -7,6 +7,7 @@ import locale
 import time
 import extra/data_table { DataTable }
 import ../../share/money { Usd, dollars, dollars_and_cents }
+import ../../share/names { Names }
 import ../../src/ledger { Direction, ListedPayment, NamedEntry }
 import ../../src/paying
 import ./reason_dialog { ReasonDialog }
@@ -24,7 +25,7 @@ data Row {
 
 Row is fields.Fields
 
-fn Row.new(payment: ListedPayment, names: Map<Text, Text>) -> Row {
+fn Row.new(payment: ListedPayment, names: Names) -> Row {
   ListedPayment { id, number, direction, person_id, person, amount, parts, recorded, voided } =
     payment
   quilts = parts.map(part => if parts.size == 1 {
@@ -37,16 +38,16 @@ fn Row.new(payment: ListedPayment, names: Map<Text, Text>) -> Row {
     id,
     number,
     direction,
-    person: names.get(person_id) else person,
+    person: names.shown(person_id, person),
     quilts: quilts.join(", "),
     amount,
-    recorded: renamed(recorded, names),
-    voided: voided.map(entry => renamed(entry, names)),
+    recorded: as_shown(recorded, names),
+    voided: voided.map(entry => as_shown(entry, names)),
   }
 }
 
-pub fn renamed(entry: NamedEntry, names: Map<Text, Text>) -> NamedEntry {
-  NamedEntry { ..entry, name: names.get(entry.by) else entry.name }
+fn as_shown(entry: NamedEntry, names: Names) -> NamedEntry {
+  NamedEntry { ..entry, name: names.shown(entry.by, entry.name) }
 }
 
 fn Row.in_words(self) -> Text {
@@ -59,8 +60,8 @@ fn Row.fits_number(self, typed: Str) -> Bool {
   digits.is_empty() or (@number is not none and @number == digits.to_int())
 }
 
-// A coordinator has `names`, which tell two people apart. A maker's payments have no numbers.
-pub view PaymentTable(payments: List<ListedPayment>, names: Map<Text, Text>, is_coordinator: Bool) {
+// A maker's payments have no numbers.
+pub view PaymentTable(payments: List<ListedPayment>, names: Names, is_coordinator: Bool) {
   live columns = [
     data_table.column("person", "From or to", also_shows: ["number"]),
     data_table.column("quilts", "For", cell_class: "wrap"),

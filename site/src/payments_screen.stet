@@ -1,11 +1,12 @@
 // A coordinator's view of the collective's money, or a maker's of the payments to her.
+import ../../share/names { Names }
 import ../../src/account
 import ../../src/balances
 import ../../src/ledger { ListedPayment }
-import ../../src/people
 import ./balance_cards { BalanceCards }
 import ./layout { Shell }
 import ./payment_table { PaymentTable }
+import ./with_names { WithNames }
 
 view PaymentsScreen() at "/payments" in Shell {
   live payments = await Server.ledger.payments()
@@ -28,24 +29,27 @@ view PaymentsScreen() at "/payments" in Shell {
   if @is_coordinator {
     <Everyones payments={@payments}/>
   } else {
-    <Payments payments={@payments} names={Map()} is_coordinator={false}/>
+    <Payments payments={@payments} names={Names {}} is_coordinator={false}/>
   }
 }
 
 view Everyones(payments: List<ListedPayment>) {
-  live names = Server.people.clear_names()
   live standing = Server.balances.all()
 
-  if @names is some(names) and @standing is some(standing) {
-    <BalanceCards standing={standing} names={names}/>
-    <section>
-      <h2>"Every payment"</h2>
-      <Payments payments={payments} names={names} is_coordinator={true}/>
-    </section>
-  }
+  <WithNames among={:everyone} is_coordinator={true}>
+    view content(names) {
+      if @standing is some(standing) {
+        <BalanceCards standing={standing} names={names}/>
+        <section>
+          <h2>"Every payment"</h2>
+          <Payments payments={payments} names={names} is_coordinator={true}/>
+        </section>
+      }
+    }
+  </WithNames>
 }
 
-view Payments(payments: List<ListedPayment>, names: Map<Text, Text>, is_coordinator: Bool) {
+view Payments(payments: List<ListedPayment>, names: Names, is_coordinator: Bool) {
   if payments.is_empty() {
     <p class="empty">"No payments have been recorded yet."</p>
   } else {

@@ -5,9 +5,9 @@ import ../../share/money { dollars }
 import ../../src/board { BoardQuilt }
 import ../../src/books { QuiltBooks }
 import ../../src/deciding
-import ./maker_names { MakerNames }
 import ./offer_parts { StageBadge }
 import ./share_list { ShareList }
+import ./with_names { WithNames }
 
 pub view CoordinatorButtons(quilt: BoardQuilt) {
   <div class="row">
@@ -69,10 +69,10 @@ pub view SharesCard(quilt: BoardQuilt, inside: QuiltBooks, is_coordinator: Bool)
       <h2>"Shares"</h2>
       <small class="muted end with-icon"><Icon name={icons.eye_off}/>"Hidden from buyers"</small>
     </div>
-    <MakerNames is_coordinator={is_coordinator}>
+    <WithNames among={:makers} is_coordinator={is_coordinator}>
       view content(names) {
         <ShareList quilt={quilt} shares={inside.shares} names={names}/>
       }
-    </MakerNames>
+    </WithNames>
   </div>
 }

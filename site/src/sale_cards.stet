@@ -2,7 +2,7 @@
 import locale
 import widgets/toasts
 import ../../share/money { dollars }
-import ../../share/names { isolated }
+import ../../share/names { Names, isolated }
 import ../../src/deciding
 import ../../src/ledger { NamedEntry }
 import ../../src/paying
@@ -12,6 +12,7 @@ import ./layout { Field }
 import ./offer_parts { MoneyField, Quote }
 import ./payment_table { PaymentTable }
 import ./reason_dialog { ReasonDialog }
+import ./with_names { WithNames }
 
 // Where a coordinator records the buyer's payments, or cancels the sale.
 pub view SoldCard(tally: Tally) {
@@ -70,22 +71,27 @@ view PaymentForm(offer_id: Str) {
   </form>
 }
 
-pub view CancelledCard(entry: NamedEntry) {
+pub view CancelledCard(entry: NamedEntry, names: Names) {
+  live name = names.shown(entry.by, entry.name)
+
   <div class="card stack">
     <h2>"This sale was cancelled"</h2>
-    <Quote words={entry.words} by="{isolated(entry.name)}, {locale.date_time(entry.at)}"/>
+    <Quote words={entry.words} by="{isolated(@name)}, {locale.date_time(entry.at)}"/>
   </div>
 }
 
 // For a coordinator.
 pub view SalePayments(offer_id: Str) {
   live payments = Server.ledger.of_sale(offer_id)
-  live names = Server.people.clear_names()
 
-  if @payments is some(payments) and @names is some(names) and not payments.is_empty() {
-    <div class="card stack sale-payments">
-      <h2>"Payments for this sale"</h2>
-      <PaymentTable payments={payments} names={names} is_coordinator={true}/>
-    </div>
-  }
+  <WithNames among={:everyone} is_coordinator={true}>
+    view content(names) {
+      if @payments is some(payments) and not payments.is_empty() {
+        <div class="card stack sale-payments">
+          <h2>"Payments for this sale"</h2>
+          <PaymentTable payments={payments} names={names} is_coordinator={true}/>
+        </div>
+      }
+    }
+  </WithNames>
 }

@@ -9,7 +9,7 @@ import ../../share/money { dollars, dollars_and_cents }
 import ../../src/account
 import ../../src/sales { Earning, LineState }
 import ./layout { Shell }
-import ./maker_names { MakerNames }
+import ./with_names { WithNames }
 
 view SalesScreen() at "/sales" in Shell {
   live earnings = await Server.sales.earnings()
@@ -32,13 +32,13 @@ view SalesScreen() at "/sales" in Shell {
   if @earnings.is_empty() {
     <p class="empty">"Nothing has been sold yet. Confirmed sales will be listed here."</p>
   } else {
-    <MakerNames is_coordinator={@is_coordinator}>
+    <WithNames among={:makers} is_coordinator={@is_coordinator}>
       view content(names) {
         rows =
-          @earnings.map(row => Earning { ..row, maker: names.get(row.maker_id) else row.maker })
+          @earnings.map(row => Earning { ..row, maker: names.shown(row.maker_id, row.maker) })
         <Earnings rows={rows} shows_makers={@is_coordinator}/>
       }
-    </MakerNames>
+    </WithNames>
   }
 }
 

@@ -4,12 +4,17 @@ import icons { Icon }
 import text_search
 import widgets/combobox { Combobox }
 import ../../share/money { dollars }
+import ../../share/names { Names }
 import ../../src/listings { ShareLine }
-import ../../src/people { Maker }
 
-pub view ShareFields(edit lines: Draft<List<ShareLine>>, makers: List<Maker>) {
+data Choice { key id: Text, name: Text }
+
+// `makers` has everyone who can be given a share.
+pub view ShareFields(edit lines: Draft<List<ShareLine>>, makers: Names) {
   var search = ""
-  live matches = makers.filter(maker => {
+  live choices =
+    makers.by_id.map((id, name) => Choice { id, name }).sorted_by(it => it.name.lower_ascii())
+  live matches = @choices.filter(maker => {
     text_search.contains(maker.name, @search)
       and not @lines.any(line => line.maker_id.text() == maker.id)
   })
@@ -22,8 +27,7 @@ pub view ShareFields(edit lines: Draft<List<ShareLine>>, makers: List<Maker>) {
       </p>
     </hgroup>
     for i, line in @lines {
-      name =
-        makers.first_where(maker => maker.id == line.maker_id.text())?.name else "A former maker"
+      name = makers.shown(line.maker_id.text(), "A former maker")
       <ShareRow line={edit @lines[i]} name={name} on.remove={_ = @lines.remove(i)}/>
     }
     <div class="row">

@@ -4,28 +4,23 @@ import calls
 import locale
 import widgets/dialog
 import ../../share/money { Price, dollars }
-import ../../share/names { isolated }
+import ../../share/names { Names, isolated }
 import ../../src/agreeing { OwnShare }
 import ../../src/board { BoardQuilt }
 import ../../src/books { NamedShare }
 
-fn name_of(share: NamedShare, names: Map<Text, Text>) -> Text {
-  names.get(share.maker_id) else share.name
-}
-
-// `names` are from MakerNames.
-pub view ShareList(quilt: BoardQuilt, shares: List<NamedShare>, names: Map<Text, Text>) {
+pub view ShareList(quilt: BoardQuilt, shares: List<NamedShare>, names: Names) {
   live awaited = shares.filter(share => not share.is_agreed)
 
   if not @awaited.is_empty() {
-    whom = locale.list(@awaited.map(share => isolated(name_of(share, names))))
+    whom = locale.list(@awaited.map(share => isolated(names.shown(share.maker_id, share.name))))
     <p class="awaited">"Waiting for {whom} to agree."</p>
   }
   <ul class="list shares">
     for share in shares {
       <li>
         <Avatar name={share.name}/>
-        <div>{name_of(share, names)}<small>{share.work}</small></div>
+        <div>{names.shown(share.maker_id, share.name)}<small>{share.work}</small></div>
         if share.is_agreed and not @awaited.is_empty() {
           <span class="badge success">"Agreed"</span>
         }

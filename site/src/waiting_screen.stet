@@ -1,11 +1,12 @@
 // The quilts that are waiting for their makers to agree, with those that need the reader first.
 import ../../share/money { dollars }
+import ../../share/names { Names }
 import ../../src/account
 import ../../src/books { WaitingQuilt }
 import ./layout { Shell }
-import ./maker_names { MakerNames }
 import ./quilt_parts { Picture, pattern_and_size }
 import ./share_list { ShareList }
+import ./with_names { WithNames }
 
 view WaitingScreen() at "/waiting" in Shell {
   live quilts = await Server.books.waiting()
@@ -20,7 +21,7 @@ view WaitingScreen() at "/waiting" in Shell {
     </hgroup>
   </header>
   if @still_up.is_empty() { <p class="empty">"No quilts are waiting just now."</p> }
-  <MakerNames is_coordinator={@me?.role is some(:coordinator)}>
+  <WithNames among={:makers} is_coordinator={@me?.role is some(:coordinator)}>
     view content(names) {
       <WaitingCards title="Your turn" quilts={@still_up.filter(it => it.is_my_turn)} names={names}/>
       <WaitingCards
@@ -34,10 +35,10 @@ view WaitingScreen() at "/waiting" in Shell {
         names={names}
       />
     }
-  </MakerNames>
+  </WithNames>
 }
 
-view WaitingCards(title: Str, quilts: List<WaitingQuilt>, names: Map<Text, Text>) {
+view WaitingCards(title: Str, quilts: List<WaitingQuilt>, names: Names) {
   if not quilts.is_empty() {
     <section aria-label={title}>
       <h2>{title}</h2>
