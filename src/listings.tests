@@ -3,9 +3,9 @@ import server/scenarios { anonymous }
 import ./account { joined }
 import ./helpers { Maker, agree, collective, listing, pieced }
 import ./main { play }
-import ./people { invited }
 import ./board
 import ./books
+import ./people { invited }
 
 with scenarios
 
@@ -118,19 +118,6 @@ test "a coordinator replaces one of a quilt's makers with herself" with test_tab
     expect tab.texts(css(".shares strong")) == ["$300", "$80", "$200"]
     expect tab.texts(css(".price")) == ["$580"]
     expect team.bea.client.send(Server.books.of_quilt(team.star)) is none
-  })
-}
-
-test "two makers who have the same name are told apart by their addresses" with test_tabs {
-  play(() => {
-    team = collective()
-    _ = invited("Pat")
-    team.cora.send(Server.people.invite("Ann", "ann.lee@example.com", :maker))
-    office = team.cora.open_tab("/new-quilt")
-    office.click("Add a maker")
-    office.press("down")
-    expect office.texts(css("[role=option]"))
-      == ["Ann (ann.lee@example.com)", "Ann (ann@example.com)", "Bea", "Coordinator", "Cy"]
   })
 }
 

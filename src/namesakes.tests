@@ -1,11 +1,12 @@
-// How a coordinator tells apart two makers whose names read the same.
+// How a coordinator tells apart two people whose names read the same.
 import csv
 import test_tabs { css }
-import server/scenarios
+import unicode
+import server/scenarios { wait }
 import ./account { UserName, joined }
 import ./helpers {
-  Collective, Maker, answer, collective, every_screen, listing, maker, offer_for_star, offer_from,
-  on_board, pay, pieced, receive, rename, sell_new, sell_star, undo,
+  Collective, Maker, answer, collective, confirm_sale, every_screen, listing, maker, offer_for_star,
+  offer_from, on_board, pay, pieced, receive, rename, sell_new, sell_star, undo,
 }
 import ./main { play }
 import ./people { invited }
@@ -15,6 +16,114 @@ import ./listings
 with scenarios, test_tabs
 
 const ann = "Ann (ann@example.com)"
+
+// ## Which names read the same
+
+fn maker_called(name: Str, id: Str) -> Contact { Contact { id, name, email: "{id}@example.com" } }
+
+// Unicode's own lists, and three symbols that are drawn as nothing.
+fn unseen_characters() -> List<Char> {
+  List.filled_by(0x110000, code => code).filter_map(code => Char.of(code)).filter(it => {
+    unicode.is_default_ignorable(it)
+      or it.is_space()
+      or unicode.category(it) is :control | :format
+      or it is '\u{2800}' | '\u{fffc}' | '\u{1d159}'
+  })
+}
+
+test "no character that doesn't show makes a name different, wherever it's put" {
+  (start, end) = each(("", "Zoé"), ("Z", "oé"), ("Zoe", "\u{301}"), ("Zoé", ""))
+  for unseen in unseen_characters() {
+    name: Text = "{start}{unseen}{end}"
+    everyone = [maker_called("Zoé", "zoe"), maker_called(name, "bea"), maker_called("Zoe", "cy")]
+    expect told_apart(everyone).by_id.values()
+      == ["Zoé (zoe@example.com)", "{name} (bea@example.com)", "Zoe"]
+  }
+}
+
+test "someone whose name doesn't show at all goes by her address" {
+  expect told_apart([maker_called("\u{200b}", "bea")]).by_id.values()
+    == ["\u{200b} (bea@example.com)"]
+}
+
+// ## Listing a quilt, and paying its makers
+
+test "two makers who have the same name are told apart by their addresses" {
+  play(() => {
+    team = collective()
+    _ = invited("Pat")
+    team.cora.send(Server.people.invite("Ann", "ann.lee@example.com", :maker))
+    office = team.cora.open_tab("/new-quilt")
+    office.click("Add a maker")
+    office.press("down")
+    expect office.texts(css("[role=option]"))
+      == ["Ann (ann.lee@example.com)", "Ann (ann@example.com)", "Bea", "Coordinator", "Cy"]
+  })
+}
+
+test "two makers who have the same name aren't paid as one" {
+  play(() => {
+    team = collective()
+    _ = sell_star(team, joined("Dot"))
+    _ = sell_new(team, joined("Gil"), "Geese", [(team.ann, 200)])
+    rename(team.bea.client, "Cy")
+    tab = team.cora.open_tab("/sales")
+    tab.type("Search", "Cy")
+    wait(1s)
+    tab.click("Download")
+    expect csv.rows(tab.downloads()[0].text(), ',')[1..].map(row => "{row[1]}: {row[6]}")
+      == ["Cy (bea@example.com): 220.00", "Cy (cy@example.com): 20.00"]
+  })
+}
+
+// A reader can't see case or spacing, and a spreadsheet's sums ignore case too.
+fn are_told_apart(shown: [Text]) -> Bool {
+  Set.of(shown.map(name => name.lower_ascii().replace(" ", ""))).size == shown.size
+}
+
+test "whatever makers call themselves, the coordinator can tell whom she lists and whom she pays" {
+  typed: List<UserName> = ["Di", "Cy Lee", "cy lee", "Cy  Lee ", "Cy Lee (cy@example.com)"]
+  (anns, beas) = (typed[each(0..5)], typed[each(0..5)])
+  play(() => {
+    team = collective()
+    id = offer_from("pat", team.star, 510)
+    answer(team.ann, id, 90)
+    confirm_sale(team, id)
+    rename(team.ann.client, anns)
+    rename(team.bea.client, beas)
+    rename(team.cy.client, "Cy Lee")
+    expect are_told_apart(team.cora.send(Server.namesakes.names(:makers)).by_id.values())
+
+    tab = team.cora.open_tab("/sales")
+    tab.click("Download")
+    payees = csv.rows(tab.downloads()[0].text(), ',')[1..].map(row => row[1])
+    expect are_told_apart(payees)
+    expect are_told_apart(tab.texts(css("tbody td:nth-child(2)")))
+
+    tab.click("Filter by Maker")
+    tab.click(payees[2])
+    expect tab.texts(css(".stats dd")) == ["1", "$80", "$0", "$80", "$80", "$0", "$0"]
+  })
+}
+
+test "people who have the same name are told apart in the spreadsheet of payments" {
+  play(() => {
+    team = collective()
+    sale = sell_star(team, joined("Dot"))
+    _ = receive(team, sale, 200)
+    _ = receive(team, sale, 310)
+    _ = pay(team, team.ann, [sale])
+    rename(team.ann.client, "dot")
+    office = team.cora.open_tab("/payments")
+    office.click("Download")
+    expect csv.rows(office.downloads()[0].text(), ',').map(row => "{row[2]}|{row[5]}|{row[6]}") == [
+      "From or to|Received|Paid out",
+      "dot (ann@example.com)||270.00",
+      "Dot (dot@example.com)|310.00|",
+      "Dot (dot@example.com)|200.00|",
+    ]
+  })
+}
 
 test "a character that doesn't show doesn't hide a namesake from whoever writes the checks" {
   name: UserName = each("Ann\u{200b}", "An\u{ad}n", "Ann\u{2060}")
@@ -36,6 +145,25 @@ test "a character that doesn't show doesn't hide a namesake from whoever writes 
     expect office.texts(css("[role=option]")) == [ann, bea]
   })
 }
+
+test "a buyer who takes a maker's name is told from her in Payments, and isn't compared in Sales" {
+  play(() => {
+    (team, dot) = (collective(), joined("Dot"))
+    _ = receive(team, sell_star(team, dot), 510)
+    rename(dot, "Ann")
+    office = team.cora.open_tab("/payments")
+    expect office.texts(css(".due .who, .due strong"))[..2] == [ann, "$270"]
+    expect office.is_visible("From Ann (dot@example.com)")
+
+    office.visit("/sales")
+    expect office.texts(css("tbody td:nth-child(2)")) == ["Ann", "Bea", "Cy"]
+    office.visit("/new-quilt")
+    office.type("Add a maker", "Ann")
+    expect office.texts(css("[role=option]")) == ["Ann"]
+  })
+}
+
+// ## The other screens
 
 test "a coordinator sees namesakes' addresses on an offer, a quilt and Waiting, and a maker doesn't" {
   play(() => {
@@ -63,23 +191,6 @@ test "a coordinator sees namesakes' addresses on an offer, a quilt and Waiting, 
     cys.visit("/quilts/{team.star}")
     expect cys.texts(css(".shares li > div")) == ["Ann Pieced", "Ann Quilted", "Cy Bound"]
     expect not cys.received_text().contains("@example.com")
-  })
-}
-
-test "a buyer who takes a maker's name is told from her in Payments, and isn't compared in Sales" {
-  play(() => {
-    (team, dot) = (collective(), joined("Dot"))
-    _ = receive(team, sell_star(team, dot), 510)
-    rename(dot, "Ann")
-    office = team.cora.open_tab("/payments")
-    expect office.texts(css(".due .who, .due strong"))[..2] == [ann, "$270"]
-    expect office.is_visible("From Ann (dot@example.com)")
-
-    office.visit("/sales")
-    expect office.texts(css("tbody td:nth-child(2)")) == ["Ann", "Bea", "Cy"]
-    office.visit("/new-quilt")
-    office.type("Add a maker", "Ann")
-    expect office.texts(css("[role=option]")) == ["Ann"]
   })
 }
 

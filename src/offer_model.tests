@@ -1,6 +1,6 @@
 // The rules would all hold on a server that refused everything. So this plays generated offers,
-// answers and decisions on the server and on a plain model of NOTES.md. They have to accept the same
-// ones, and give the same final shares.
+// answers and decisions on the server and on a plain model of NOTES.md. They have to accept the
+// same ones, and give the same final shares.
 import calls { Edit, Seen }
 import server/scenarios { TestClient, kill, move_clock, start, wait }
 import ../share/money { Amount, Price, Usd }
@@ -245,7 +245,8 @@ fn sign_in_again(edit team: Collective) {
   team.cy.client = signed_in("Cy")
 }
 
-test "the server agrees with a plain model of the offers" (first: [Gift; 3], steps: Steps) with scenarios {
+test "the server agrees with a plain model of the offers" (first: [Gift; 3], steps: Steps)
+    with scenarios {
   set_time_limit(5m)
   play_both(first, steps)
 }

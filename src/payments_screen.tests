@@ -72,21 +72,6 @@ test "a maker sees the payments to her and their notes, and nobody else's" {
   })
 }
 
-test "people who have the same name are told apart in the spreadsheet of payments" {
-  play(() => {
-    team = after_paying_ann()
-    rename(team.ann.client, "dot")
-    office = team.cora.open_tab("/payments")
-    office.click("Download")
-    expect csv.rows(office.downloads()[0].text(), ',').map(row => "{row[2]}|{row[5]}|{row[6]}") == [
-      "From or to|Received|Paid out",
-      "dot (ann@example.com)||270.00",
-      "Dot (dot@example.com)|310.00|",
-      "Dot (dot@example.com)|200.00|",
-    ]
-  })
-}
-
 // ## Numbers
 
 fn numbers(tab: BrowserTab) -> List<Text> { tab.texts(css(".payment-number")) }

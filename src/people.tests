@@ -1,8 +1,6 @@
 import tasks
 import test_tabs { css, open_tab }
-import unicode
 import server/scenarios { TestClient, anonymous, checkpoint, wait }
-import ../share/names { Contact, told_apart }
 import ./account { Me, joined, mailed_code, signed_in }
 import ./helpers {
   answer, as_shown, collective, confirm_sale, listing, offer_from, on_board, statuses,
@@ -331,33 +329,4 @@ test "People asks before disabling a buyer who has open offers, even ones made s
     office.click("Disable")
     expect office.is_visible("Disabled")
   })
-}
-
-// ## Names that read the same
-
-fn maker_called(name: Str, id: Str) -> Contact { Contact { id, name, email: "{id}@example.com" } }
-
-// Unicode's own lists, and three symbols that are drawn as nothing.
-fn unseen_characters() -> List<Char> {
-  List.filled_by(0x110000, code => code).filter_map(code => Char.of(code)).filter(it => {
-    unicode.is_default_ignorable(it)
-      or it.is_space()
-      or unicode.category(it) is :control | :format
-      or it is '\u{2800}' | '\u{fffc}' | '\u{1d159}'
-  })
-}
-
-test "no character that doesn't show makes a name different, wherever it's put" {
-  (start, end) = each(("", "Zoé"), ("Z", "oé"), ("Zoe", "\u{301}"), ("Zoé", ""))
-  for unseen in unseen_characters() {
-    name: Text = "{start}{unseen}{end}"
-    everyone = [maker_called("Zoé", "zoe"), maker_called(name, "bea"), maker_called("Zoe", "cy")]
-    expect told_apart(everyone).by_id.values()
-      == ["Zoé (zoe@example.com)", "{name} (bea@example.com)", "Zoe"]
-  }
-}
-
-test "someone whose name doesn't show at all goes by her address" {
-  expect told_apart([maker_called("\u{200b}", "bea")]).by_id.values()
-    == ["\u{200b} (bea@example.com)"]
 }

@@ -9,8 +9,6 @@ import ./helpers {
 }
 import ./main { play }
 import ./buying
-import ./namesakes
-import ./people
 
 with scenarios, test_tabs
 
@@ -50,49 +48,6 @@ test "a coordinator sees everyone's, narrows them to one maker, and downloads th
     tab.click("Download")
     expect tab.downloads()[0].text().lines()[1..]
       == ["Evening Star,Cy,2027-03-01,510.00,80.00,60.00,20.00,Awaiting buyer"]
-  })
-}
-
-test "two makers who have the same name aren't paid as one" {
-  play(() => {
-    team = after_two_sales()
-    rename(team.bea.client, "Cy")
-    tab = team.cora.open_tab("/sales")
-    tab.type("Search", "Cy")
-    wait(1s)
-    tab.click("Download")
-    expect csv.rows(tab.downloads()[0].text(), ',')[1..].map(row => "{row[1]}: {row[6]}")
-      == ["Cy (bea@example.com): 220.00", "Cy (cy@example.com): 20.00"]
-  })
-}
-
-// A reader can't see case or spacing, and a spreadsheet's sums ignore case too.
-fn are_told_apart(names: [Text]) -> Bool {
-  Set.of(names.map(name => name.lower_ascii().replace(" ", ""))).size == names.size
-}
-
-test "whatever makers call themselves, the coordinator can tell whom she lists and whom she pays" {
-  names: List<UserName> = ["Di", "Cy Lee", "cy lee", "Cy  Lee ", "Cy Lee (cy@example.com)"]
-  (anns, beas) = (names[each(0..5)], names[each(0..5)])
-  play(() => {
-    team = collective()
-    id = offer_from("pat", team.star, 510)
-    answer(team.ann, id, 90)
-    confirm_sale(team, id)
-    rename(team.ann.client, anns)
-    rename(team.bea.client, beas)
-    rename(team.cy.client, "Cy Lee")
-    expect are_told_apart(team.cora.send(Server.namesakes.names(:makers)).by_id.values())
-
-    tab = team.cora.open_tab("/sales")
-    tab.click("Download")
-    payees = csv.rows(tab.downloads()[0].text(), ',')[1..].map(row => row[1])
-    expect are_told_apart(payees)
-    expect are_told_apart(tab.texts(css("tbody td:nth-child(2)")))
-
-    tab.click("Filter by Maker")
-    tab.click(payees[2])
-    expect tab.texts(css(".stats dd")) == ["1", "$80", "$0", "$80", "$80", "$0", "$0"]
   })
 }
 

@@ -61,7 +61,9 @@ pub view DecisionCard(tally: Tally, names: Names) {
 }
 
 fn advice(tally: Tally, names: Names) -> Text {
-  silent = tally.lines.filter(line => line.volunteered is none).map(line => isolated(names.shown(line.maker_id, line.name)))
+  silent = tally.lines
+    .filter(line => line.volunteered is none)
+    .map(line => isolated(names.shown(line.maker_id, line.name)))
   if tally.gap == 0 { return "No answers are needed." }
   if silent.is_empty() and tally.is_covered { return "Every maker has answered." }
   if silent.is_empty() {
@@ -82,7 +84,9 @@ fn question(tally: Tally) -> Text {
 
 fn consequences(tally: Tally, names: Names) -> Text {
   payments = tally.lines.filter_map(
-    line => line.final_share.map(paid => "{isolated(names.shown(line.maker_id, line.name))} {dollars(paid)}")
+    line => line.final_share.map(
+      paid => "{isolated(names.shown(line.maker_id, line.name))} {dollars(paid)}"
+    )
   )
   "The collective will owe {locale.list(payments)}. Those figures can't be changed, and any other offers will close for good."
 }

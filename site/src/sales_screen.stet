@@ -34,8 +34,7 @@ view SalesScreen() at "/sales" in Shell {
   } else {
     <WithNames among={:makers} is_coordinator={@is_coordinator}>
       view content(names) {
-        rows =
-          @earnings.map(row => Earning { ..row, maker: names.shown(row.maker_id, row.maker) })
+        rows = @earnings.map(row => Earning { ..row, maker: names.shown(row.maker_id, row.maker) })
         <Earnings rows={rows} shows_makers={@is_coordinator}/>
       }
     </WithNames>
