@@ -4,7 +4,8 @@ import calls
 import server/backend { Tx, User }
 import server/private_rows { Reader }
 import ../share/money { Amount, Price }
-import ./offer { Offer, Status }
+import ../share/offer_status { Status }
+import ./offer { Offer }
 import ./payment { Installment, Payment }
 import ./roles { Role }
 import ./rows
@@ -183,18 +184,23 @@ pub fn Case.cancelled_sale(self, db: State) -> CancelledSale? {
   stored.read(@books.reader)
 }
 
-pub fn Case.sale(self, db: State) -> Sale? { sale_from(db, @books.reader, @id, @offer.status) }
+pub fn Case.sale(self, db: State) -> Sale {
+  proved require @offer.status.became_sale()
+
+  sale_from(db, @books.reader, @id, @offer.status)
+}
 
 // This offer's own sale, even if that was cancelled and the quilt has been sold again.
-fn sale_from(db: State, reader: Reader, offer_id: Str, status: Status) -> Sale? {
+fn sale_from(db: State, reader: Reader, offer_id: Str, status: Status) -> Sale {
+  proved require status.became_sale()
+
   if status is :cancelled {
-    record = try db.cancelled_sales.get(offer_id)
-    return record.read(reader)?.sale
+    if db.cancelled_sales.get(offer_id)?.read(reader) is some(record) { return record.sale }
+  } else if db.sales.get(reader.owner)?.read(reader) is some(sale) and sale.offer_id == offer_id {
+    return sale
   }
 
-  stored = try db.sales.get(reader.owner)
-  sale = try stored.read(reader)
-  if sale.offer_id == offer_id { sale } else { none }
+  panic("only a sale makes an offer accepted")
 }
 
 pub fn standing_sale(db: State, user: User, offer_id: Str) -> Case {
@@ -247,9 +253,8 @@ pub fn find_purchase(db: State, user: User, offer_id: Str) -> Purchase? {
 
   saved = try db.offers.get(offer_id)
   if saved.terms.buyer_id != user.id and not is_coordinator(user) { return none }
-  if saved.status is not :accepted | :cancelled { return none }
+  if not saved.status.became_sale() { return none }
   sale = sale_from(db, private_rows.read_as(saved.terms.quilt_id), offer_id, saved.status)
-    else panic("only a sale makes an offer accepted")
   ids = db.payments.all_with_key(it => it.sale, offer_id).keys()
   var payments = List<Installment>()
   for done, id in ids {

@@ -2,10 +2,11 @@
 import calls
 import server/backend { Now, Tx, User }
 import ../share/money { Amount, Price, dollars }
+import ../share/offer_status { Status }
 import ./access
 import ./board { BoardQuilt }
 import ./notices
-import ./offer { Note, Offer, Status, Terms, offer_lifetime }
+import ./offer { Note, Offer, Terms, offer_lifetime }
 import ./state { State }
 
 // Every offer asks several people for a decision, so one buyer mustn't be able to flood them.

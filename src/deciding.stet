@@ -4,13 +4,14 @@ import calls { Seen }
 import server/backend { Staff, Tx, User }
 import server/private_rows { Private }
 import ../share/money { Amount }
+import ../share/offer_status { Status }
 import ./access
 import ./access { Books, Case }
 import ./account
 import ./agreeing
 import ./namesakes
 import ./notices
-import ./offer { Note, Offer, Status }
+import ./offer { Note, Offer }
 import ./payment { Entry, Reason }
 import ./receipts
 import ./rows
@@ -153,7 +154,7 @@ export mutation cancel_sale(
   }
 
   quilt_id = sold.offer.terms.quilt_id
-  sale = sold.sale(db) else panic("only a sale makes an offer accepted")
+  sale = sold.sale(db)
   quilt = access.quilt(db, quilt_id)
   if quilt.availability is not :sold { panic("a quilt is sold while its sale stands") }
   db.quilts.put(quilt_id, back_on_board(db, quilt, sold.books))

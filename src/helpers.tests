@@ -5,11 +5,12 @@ import codec
 import server/scenarios { Behavior, Checkpoint, Reply, TestClient, set_peer, set_peer_behavior }
 import ../share/description { Description, Title }
 import ../share/money { Amount, Price }
+import ../share/offer_status { Status }
 import ./account { UserName, joined, signed_in }
 import ./agreeing { OwnShare }
 import ./deciding { Answers }
 import ./listings { Listing, ShareLine }
-import ./offer { Note, Status }
+import ./offer { Note }
 import ./payment { Reason }
 import ./people { invited }
 import ./photos

@@ -8,9 +8,10 @@ import server/jobs { Job, Queue }
 import server/mail
 import server/members { Member }
 import ../share/money { dollars }
+import ../share/offer_status { Status }
 import ./mail_settings { Mailer }
 import ./notices { Deliveries, Letter, News, PaymentNews, ShareNews }
-import ./offer { Offer, Status }
+import ./offer { Offer }
 import ./roles { Role }
 import ./state { State, database }
 

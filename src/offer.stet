@@ -1,22 +1,11 @@
 // A buyer's offer, as it's saved.
 import server/store
 import ../share/money { Price }
+import ../share/offer_status { Status }
 
 pub const offer_lifetime = 168h
 
 pub type Note = Text where it.char_count() <= 500, "Keep it to 500 characters."
-
-// lapsing.stet saves `lapsed`, but it may run late, so ask `status_at` how an offer stands. One
-// that's `cancelled` was accepted, and its sale then fell through.
-pub type Status =
-  | open
-  | lapsed
-  | withdrawn
-  | declined
-  | accepted
-  | sold_elsewhere
-  | taken_down
-  | cancelled
 
 // What the buyer offered, which never changes.
 pub data Terms {

@@ -4,11 +4,11 @@
 import calls { Edit, Seen }
 import server/scenarios { TestClient, kill, move_clock, start, wait }
 import ../share/money { Amount, Price, Usd }
+import ../share/offer_status { Status }
 import ./account { joined, signed_in }
 import ./deciding { Answers }
 import ./helpers { Collective, check_reply, collective, statuses }
 import ./main { play }
-import ./offer { Status }
 import ./people { id_of }
 import ./buying
 import ./offers

@@ -4,11 +4,11 @@ import fields
 import server/backend { Now, Tx, User }
 import server/private_rows { Private }
 import ../share/money { Amount, Price, dollars }
+import ../share/offer_status { Status }
 import ./access
 import ./access { Case }
 import ./account
 import ./notices
-import ./offer { Status }
 import ./rows
 import ./shares
 import ./state { State }

@@ -143,7 +143,7 @@ fn amount_due(db: State, user: User, offer_id: Str, maker_id: Str) -> Price {
   claim if succeeds { rows.is_due(db, offer_id, maker_id, result) }
 
   sold = access.standing_sale(db, user, offer_id)
-  sale = sold.sale(db) else panic("only a sale makes an offer accepted")
+  sale = sold.sale(db)
   payout = sale.payouts.first_where(it => it.maker_id == maker_id)
     else fail calls.invalid("That maker has no share of that sale.")
   if sales.state_of(db, sold, payout) is not :due {

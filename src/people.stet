@@ -8,12 +8,13 @@ import fields
 import server/backend { After, Now, Staff, Tx, User }
 import server/members
 import server/password_reset
+import ../share/offer_status { Status }
 import ./access
 import ./account
 import ./account { UserName }
 import ./account_mail
 import ./deciding
-import ./offer { Offer, Status }
+import ./offer { Offer }
 import ./roles
 import ./roles { Role }
 import ./state { database, State }

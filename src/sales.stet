@@ -76,7 +76,7 @@ export query earnings(user: User, db: State) -> List<Earning> {
 
   var all = List<Earning>()
   for case in access.cases(db, user) {
-    if case.offer.status is :accepted | :cancelled { all.append(earnings_from(db, case)) }
+    if case.offer.status.became_sale() { all.append(earnings_from(db, case)) }
   }
 
   all.retain(earning => earning.maker_id == user.id or access.is_coordinator(user))
@@ -84,12 +84,12 @@ export query earnings(user: User, db: State) -> List<Earning> {
 }
 
 fn earnings_from(db: State, case: Case) -> List<Earning> {
-  proved require case.is_from(db) and case.offer.status is :accepted | :cancelled
+  proved require case.is_from(db) and case.offer.status.became_sale()
   claim if succeeds {
     every earning in result { earning.is_true_to(db) }
   }
 
-  sale = case.sale(db) else panic("only a sale makes an offer accepted")
+  sale = case.sale(db)
   title = access.quilt(db, case.offer.terms.quilt_id).description.title
   var earned = List<Earning>()
   for i, payout in sale.payouts {

@@ -4,6 +4,7 @@ import calls { Edit, Seen }
 import test_tabs { BrowserTab }
 import server/scenarios { TestClient, anonymous, wait }
 import server/two_worlds
+import ../share/offer_status { Status }
 import ./account { joined }
 import ./agreeing { OwnShare }
 import ./deciding { Answers }
@@ -13,7 +14,6 @@ import ./helpers {
   try_coordinators_calls, undo,
 }
 import ./main { play }
-import ./offer { Status }
 import ./people { id_of }
 import ./listings
 import ./buying

@@ -1,6 +1,7 @@
 // These tests break each rule in `State.rules` on purpose. The mutations never do, so nothing else
 // would notice if a rule were weakened or removed.
-import ./offer { Status, Terms }
+import ../share/offer_status { Status }
+import ./offer { Terms }
 import ./payment { Entry, Transfer }
 import ./shares { Share }
 

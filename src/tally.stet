@@ -3,12 +3,12 @@
 import fields
 import server/backend { User }
 import ../share/money { Amount, Price, Usd }
+import ../share/offer_status { Status }
 import ./access
 import ./access { Case }
 import ./account
 import ./board { BoardQuilt }
 import ./ledger { NamedEntry }
-import ./offer { Status }
 import ./rows
 import ./settlement { Payout }
 import ./shares
@@ -93,9 +93,9 @@ pub fn Tally.new(db: State, user: User, case: Case, now: Moment) -> Tally {
   (terms, status) = (case.offer.terms, case.offer.status_at(now))
   quilt = access.quilt(db, terms.quilt_id)
   paid = payouts(db, case)
-  shown = match status {
+  shown: List<Payout>? = match status {
     :open => copy paid
-    :accepted | :cancelled => case.sale(db)?.payouts
+    _ if status.became_sale() => case.sale(db).payouts
     else => none
   }
 

@@ -95,7 +95,7 @@ view OwnOfferDetails(own: OwnOffer) {
   if own.status is :cancelled {
     <p class="alert">"This sale was cancelled, so you owe nothing for it."</p>
   }
-  if own.status is :accepted | :cancelled {
+  if own.status.became_sale() {
     <ReceiptLink offer_id={own.id} title={own.quilt.description.title}/>
   }
   if own.status is :open {

@@ -1,5 +1,5 @@
 // The pieces that show an offer, both to its buyer and to the collective.
-import ../../src/offer { Status }
+import ../../share/offer_status { Status }
 import ../../src/tally { Tally }
 
 table label(status: Status) -> Str {

@@ -33,7 +33,7 @@ view OfferScreen(id: Text) at "/offers/{id}" in Shell {
 }
 
 view Details(tally: Tally, names: Names, is_coordinator: Bool) {
-  live is_sale = tally.status is :accepted | :cancelled
+  live is_sale = tally.status.became_sale()
 
   <div class="offer">
     <Figures tally={tally}/>
@@ -99,10 +99,7 @@ view Breakdown(tally: Tally, names: Names) {
     figure("share", "Share"),
     figure("volunteered", "Volunteered"),
     figure("loss", "Comes down by"),
-    figure(
-      "final",
-      if tally.status is :accepted | :cancelled { "Final share" } else { "Would be paid" },
-    ),
+    figure("final", if tally.status.became_sale() { "Final share" } else { "Would be paid" }),
   ]
   live one_page = data_table.Query { page_size: max_makers }
   live table = data_table.table(@rows, line => line.maker_id, @columns, @one_page)
