@@ -4,6 +4,7 @@ import server/request_search
 import server/scenarios { TestClient, anonymous }
 import server/two_worlds
 import ./account { joined, signed_in }
+import ./cancelling
 import ./deciding { Answers }
 import ./helpers {
   Maker, agree, answer, as_upload, listing, on_board, pieced, small_png, try_coordinators_calls,
@@ -66,13 +67,13 @@ fn set_up_users(name: Str) -> Customer {
       "/_calls/people/*", "/_calls/listings/*", "/_calls/offers/*", "/_calls/sales/*",
       "/_calls/photos/*", "/_calls/deciding/*", "/_calls/agreeing/*", "/_calls/books/waiting",
       "/_calls/books/my_turns", "/_calls/paying/*", "/_calls/ledger/*", "/_calls/balances/*",
-      "/_calls/namesakes/*",
+      "/_calls/namesakes/*", "/_calls/cancelling/*",
     ],
     refused: [
       (signed_out, "/_calls/account/my_name"),
       (maker, "/_calls/people/* /_calls/listings/* /_calls/deciding/* /_calls/photos/*"),
       (maker, "/_calls/paying/* /_calls/ledger/of_sale /_calls/ledger/paid_for /_calls/balances/*"),
-      (maker, "/_calls/namesakes/*"),
+      (maker, "/_calls/namesakes/* /_calls/cancelling/*"),
     ],
     leavers: [(leaver, admin.new_call(Server.people.set_disabled(leaver_id, true)))],
   }
@@ -104,5 +105,5 @@ fn decide_offers(admin: TestClient, buyer: TestClient, piecer: Maker) {
   _ = admin.send(Server.paying.to_maker(piecer.id, [offer_id]))
   unpaid = buyer.send(Server.buying.make_offer(cabin, 200))
   admin.send(Server.deciding.confirm(Seen.of(Answers { offer_id: unpaid, volunteered: [none] })))
-  admin.send(Server.deciding.cancel_sale(unpaid, "Never paid"))
+  admin.send(Server.cancelling.cancel_sale(unpaid, "Never paid"))
 }

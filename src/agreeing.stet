@@ -4,6 +4,7 @@ import server/backend { User }
 import server/private_rows { Private }
 import ../share/money { Price }
 import ./access
+import ./access { Books }
 import ./rows
 import ./rules
 import ./shares
@@ -49,4 +50,10 @@ export mutation agree(user: User, edit db: State, seen: Seen<OwnShare>) {
 // How a quilt stands if it's neither sold nor taken down.
 pub fn availability(awaited: [Text]) -> Availability {
   if awaited.is_empty() { :for_sale } else { :waiting }
+}
+
+// For a quilt that was taken down or sold. It goes on waiting if an agreement is missing.
+pub fn back_on_board(db: State, quilt: Quilt, books: Books) -> Quilt {
+  awaited = shares.makers_of(books.shares, share => books.awaits(db, share))
+  Quilt { ..quilt, availability: availability(awaited) }
 }

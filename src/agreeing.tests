@@ -13,7 +13,6 @@ import ./people { id_of }
 import ./board
 import ./books
 import ./buying
-import ./deciding
 import ./photos
 
 with scenarios
@@ -35,7 +34,7 @@ test "a coordinator can't lower a maker's share and sell the quilt without askin
     if each(true, false) {
       set_shares(team, lowered)
     } else {
-      team.cora.send(Server.deciding.take_down(team.star))
+      team.cora.send(Server.listings.take_down(team.star))
       quilt = team.cora.send(Server.listings.add(listing("Evening Star", lowered)))
     }
 
@@ -99,17 +98,17 @@ test "agreeing doesn't put a quilt back, and putting it back doesn't skip the wa
   play(() => {
     team = collective()
     _ = offer_from("Dot", team.star, 500)
-    team.cora.send(Server.deciding.take_down(team.star))
+    team.cora.send(Server.listings.take_down(team.star))
     again = team.cora.send(Server.listings.add(listing("Evening Star", with_anns(team, 210))))
     expect awaited(team, again) == ["Ann", "Bea", "Cy"]
-    team.cora.send(Server.deciding.take_down(again))
-    team.cora.send(Server.deciding.put_back(again))
+    team.cora.send(Server.listings.take_down(again))
+    team.cora.send(Server.listings.put_back(again))
     expect prices_on_board() == [] and awaited(team, again) == ["Ann", "Bea", "Cy"]
 
-    team.cora.send(Server.deciding.take_down(again))
+    team.cora.send(Server.listings.take_down(again))
     for by in [copy team.ann, copy team.bea, copy team.cy] { agree(by, again) }
     expect prices_on_board() == []
-    team.cora.send(Server.deciding.put_back(again))
+    team.cora.send(Server.listings.put_back(again))
     expect prices_on_board() == [510]
   })
 }

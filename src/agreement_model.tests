@@ -10,7 +10,6 @@ import ./main { play }
 import ./board
 import ./books
 import ./buying
-import ./deciding
 import ./listings
 
 type Maker = ann | bea | cy
@@ -69,12 +68,12 @@ fn take_step(edit model: Model, team: Collective, dot: TestClient, step: Step) {
       agree_to(edit model, team, maker, model.makers[model.place(maker)].share else 1)
     :agree_to(maker, part) => agree_to(edit model, team, maker, part.amount)
     :take_down => {
-      if check_reply(team.cora.post_call(Server.deciding.take_down(team.star)), model.is_up) {
+      if check_reply(team.cora.post_call(Server.listings.take_down(team.star)), model.is_up) {
         model.is_up = false
       }
     }
     :put_back => {
-      team.cora.send(Server.deciding.put_back(team.star))
+      team.cora.send(Server.listings.put_back(team.star))
       model.is_up = true
     }
     :offer => {

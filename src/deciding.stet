@@ -1,24 +1,20 @@
-// What a coordinator decides: whether an offer is accepted, whether its sale stands, and whether a
-// quilt is for sale at all.
+// What a coordinator decides about an open offer: to confirm it as a sale, or to decline it.
 import calls { Seen }
 import server/backend { Staff, Tx, User }
 import server/private_rows { Private }
 import ../share/money { Amount }
-import ../share/offer_status { Status }
 import ./access
-import ./access { Books, Case }
+import ./access { Case }
 import ./account
-import ./agreeing
+import ./closing
 import ./namesakes
 import ./notices
 import ./offer { Note, Offer }
-import ./payment { Entry, Reason }
-import ./receipts
 import ./rows
 import ./rules
 import ./settlement { Payout }
 import ./shares { Share }
-import ./state { CancelledSale, Quilt, Sale, State }
+import ./state { Quilt, Sale, State }
 import ./tally
 
 // All that can change about an open offer: what each maker has volunteered, in the shares' order.
@@ -52,7 +48,7 @@ export mutation confirm(staff: Staff, edit db: State, edit tx: Tx, seen: Seen<An
     else fail calls.invalid("The makers haven't volunteered enough to close the gap.")
   check_disabled_lose_nothing(staff, db, tx, case.books.shares, payouts)
 
-  heading = receipts.heading_today(db, case.offer.terms)
+  heading = db.heading_today(case.offer.terms)
   sale = Sale { offer_id: case.id, sold_at: tx.now, payouts, heading }
 
   // The `prove` lines are for `State.rules`, whose proof would otherwise get lost in the edits.
@@ -64,7 +60,7 @@ export mutation confirm(staff: Staff, edit db: State, edit tx: Tx, seen: Seen<An
   db.quilts.put(quilt_id, Quilt { ..quilt, availability: :sold })
 
   // This offer is closed along with its rivals, and then marked as the one that was accepted.
-  close_open_offers(edit db, edit tx, db.offers_on(quilt_id), :sold_elsewhere)
+  closing.close_open_offers(edit db, edit tx, db.offers_on(quilt_id), :sold_elsewhere)
   db.offers.put(case.id, Offer { ..case.offer, status: :accepted })
   notices.tell_makers(edit db, edit tx, quilt_id, case.id, :sale_made)
   prove db.sales.differs_only_at((old db).sales, quilt_id) and (old db).sales.row(quilt_id) is none
@@ -130,65 +126,6 @@ export mutation decline(
   )
 }
 
-// This goes by the offer, so that a screen that's out of date can't cancel the quilt's next sale.
-export mutation cancel_sale(
-  staff: Staff,
-  edit db: State,
-  edit tx: Tx,
-  offer_id: Text,
-  reason: Reason,
-) {
-  // Only this offer changes, and neither it nor its quilt is given the reason, since buyers read
-  // them.
-  claim db.offers.differs_only_at((old db).offers, offer_id)
-  claim if succeeds {
-    (old db).offers.row(offer_id) is some(was)
-      and db.offers.row(offer_id) == Offer { ..was, status: :cancelled }
-      and db.quilts.row(was.terms.quilt_id) is some(back)
-      and (old db).quilts.row(was.terms.quilt_id) == Quilt { ..back, availability: :sold }
-  }
-
-  sold = access.standing_sale(db, User.of_staff(staff), offer_id)
-  if db.paid_for(offer_id) > 0 or db.has_paid_out(offer_id) {
-    fail calls.invalid("That sale has payments. Void them before you cancel it.")
-  }
-
-  quilt_id = sold.offer.terms.quilt_id
-  sale = sold.sale(db)
-  quilt = access.quilt(db, quilt_id)
-  if quilt.availability is not :sold { panic("a quilt is sold while its sale stands") }
-  db.quilts.put(quilt_id, back_on_board(db, quilt, sold.books))
-  db.sales.remove(quilt_id)
-  record = CancelledSale { sale, cancelled: Entry(tx, reason) }
-  db.cancelled_sales.insert(offer_id, Private(quilt_id, record))
-  db.offers.put(offer_id, Offer { ..sold.offer, status: :cancelled })
-  notices.tell(
-    edit db.outbox,
-    edit tx,
-    sold.offer.terms.buyer_id,
-    :about_offer(offer_id, :purchase_cancelled),
-  )
-  notices.tell_makers(edit db, edit tx, quilt_id, offer_id, :sale_cancelled)
-}
-
-export mutation take_down(_: Staff, edit db: State, edit tx: Tx, id: Text) {
-  quilt = access.quilt_to_take_down(db, id)
-  db.quilts.put(id, Quilt { ..quilt, availability: :taken_down })
-  close_open_offers(edit db, edit tx, db.offers_on(id), :taken_down)
-}
-
-export mutation put_back(staff: Staff, edit db: State, id: Text) {
-  quilt = access.quilt(db, id)
-  if quilt.availability is :sold { fail calls.invalid("That quilt has been sold.") }
-  if quilt.availability is not :taken_down { return }
-  db.quilts.put(id, back_on_board(db, quilt, access.books(db, User.of_staff(staff), id)))
-}
-
-fn back_on_board(db: State, quilt: Quilt, books: Books) -> Quilt {
-  awaited = shares.makers_of(books.shares, share => books.awaits(db, share))
-  Quilt { ..quilt, availability: agreeing.availability(awaited) }
-}
-
 // Refuses if the offer has closed, or a maker has changed her answer, since the coordinator looked.
 fn case_as_seen(db: State, staff: Staff, now: Moment, seen: Seen<Answers>) -> Case {
   case = access.case(db, User.of_staff(staff), seen.value.offer_id)
@@ -198,41 +135,4 @@ fn case_as_seen(db: State, staff: Staff, now: Moment, seen: Seen<Answers>) -> Ca
     message: "A maker has just changed her answer. Look at the figures again before you decide.",
   )
   case
-}
-
-// This saves any lapse that lapsing.stet hasn't reached yet, so that no offer is left open.
-pub fn close_open_offers(edit db: State, edit tx: Tx, ids: List<Text>, status: Status) {
-  require status is not :open
-  claim if succeeds {
-    every key: Text {
-      if (old db).offers.row(key) is some(was) and was.status is :open and ids.has(key) {
-        ended: Status = if was.is_open_at(tx.now) { status } else { :lapsed }
-        db.offers.row(key) == Offer { ..was, status: ended }
-      } else {
-        db.offers.row(key) == (old db).offers.row(key)
-      }
-    }
-  }
-
-  for done, id in ids {
-    // No offer changes but by being closed while it's open, or by lapsing when its time is up.
-    invariant every key: Text {
-      db.offers.row(key) == (old db).offers.row(key)
-        or ((old db).offers.row(key) is some(was)
-          and was.status is :open
-          and ids.has(key)
-          and db.offers.row(key)
-            == Offer { ..was, status: if was.is_open_at(tx.now) { status } else { :lapsed } })
-    }
-
-    invariant every i in 0..done { db.offers.row(ids[i])?.status != some(:open) }
-
-    other = db.offers.get(id) else continue
-    if other.is_open_at(tx.now) {
-      db.offers.put(id, Offer { ..other, status })
-      notices.tell(edit db.outbox, edit tx, other.terms.buyer_id, :about_offer(id, :offer_closed))
-    } else if other.status is :open {
-      db.offers.put(id, Offer { ..other, status: :lapsed })
-    }
-  }
 }

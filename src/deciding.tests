@@ -4,25 +4,21 @@ import test_tabs
 import server/scenarios { TestClient, anonymous, checkpoint, kill, move_clock, start, wait }
 import ../share/money { Amount }
 import ./account { joined }
+import ./cancelling
 import ./helpers {
-  Collective, Maker, answer, as_shown, cancel, collective, confirm_sale, decline_offer, line_states,
-  offer_for_star, offer_from, on_board, pay, receive, rename, sell_star, set_shares, statuses, undo,
-  volunteered, with_anns,
+  Collective, Maker, answer, as_shown, cancel, collective, confirm_sale, decline_offer,
+  final_shares, line_states, offer_for_star, offer_from, on_board, pay, receive, rename, sell_star,
+  set_shares, statuses, undo, volunteered, with_anns,
 }
+import ./listings
 import ./main { play }
 import ./offers
 import ./buying
 import ./board
 import ./books
-import ./paying
 import ./people
-import ./sales
 
 with scenarios
-
-fn final_shares(team: Collective, id: Str) -> List<Amount?> {
-  team.cora.send(Server.offers.one(id)).lines.map(line => line.final_share)
-}
 
 test "a sale spreads the gap, closes the other offers, and is still there after a restart" {
   play(() => {
@@ -42,7 +38,7 @@ test "a sale spreads the gap, closes the other offers, and is still there after 
       and e.message == "That offer has already been accepted."
     expect quinn.send(Server.buying.make_offer(team.star, 600)) fails e
       and e.message == "That quilt has been sold."
-    expect team.cora.send(Server.deciding.put_back(team.star)) fails e
+    expect team.cora.send(Server.listings.put_back(team.star)) fails e
       and e.message == "That quilt has been sold."
   })
 }
@@ -118,30 +114,6 @@ test "an offer that has lapsed or been declined can't be confirmed" {
   })
 }
 
-test "taking a quilt down hides it and closes its offers, which putting it back doesn't reopen" {
-  play(() => {
-    (team, pat) = (collective(), joined("pat"))
-    _ = pat.send(Server.buying.make_offer(team.star, 510))
-    team.cora.send(Server.deciding.take_down(team.star))
-    expect pat.send(Server.board.list()).is_empty()
-      and team.cora.send(Server.board.list()).size == 1
-    expect pat.send(Server.buying.make_offer(team.star, 600)) fails e
-      and e.message == "That quilt has been taken down."
-    team.cora.send(Server.deciding.put_back(team.star))
-    expect pat.send(Server.board.list()).size == 1 and statuses(pat) == [:taken_down]
-  })
-}
-
-test "taking a quilt down leaves the offers on other quilts open" {
-  play(() => {
-    (team, pat) = (collective(), joined("pat"))
-    geese = on_board(team.cora, "Geese", [(team.ann, 200)])
-    _ = pat.send(Server.buying.make_offer(geese, 150))
-    team.cora.send(Server.deciding.take_down(team.star))
-    expect statuses(pat) == [:open]
-  })
-}
-
 test "a lapsed offer doesn't reopen on a quilt that was sold or taken down, if the clock goes back" {
   (is_sold, is_sudden) = (each(true, false), each(true, false))
   play(() => {
@@ -155,7 +127,7 @@ test "a lapsed offer doesn't reopen on a quilt that was sold or taken down, if t
     if is_sold {
       team.cora.send(Server.deciding.confirm(rival))
     } else {
-      team.cora.send(Server.deciding.take_down(team.star))
+      team.cora.send(Server.listings.take_down(team.star))
     }
 
     move_clock(-1h)
@@ -170,9 +142,9 @@ test "neither a maker nor a buyer can decide anything" {
     decisions = [
       Server.deciding.confirm(seen),
       Server.deciding.decline(seen),
-      Server.deciding.cancel_sale(seen.value.offer_id, "Never paid"),
-      Server.deciding.take_down(team.star),
-      Server.deciding.put_back(team.star),
+      Server.cancelling.cancel_sale(seen.value.offer_id, "Never paid"),
+      Server.listings.take_down(team.star),
+      Server.listings.put_back(team.star),
     ]
 
     for decision in decisions {
@@ -183,84 +155,7 @@ test "neither a maker nor a buyer can decide anything" {
   })
 }
 
-// ## A sale that falls through
-
-test "a sale is cancelled once its payments are void, and its quilt is back with the same shares" {
-  play(() => {
-    (team, dot, gil) = (collective(), joined("Dot"), joined("Gil"))
-    _ = gil.send(Server.buying.make_offer(team.star, 500))
-    sale = sell_star(team, dot)
-    (deposit, cancelling) =
-      (receive(team, sale, 200), Server.deciding.cancel_sale(sale, "She moved"))
-    expect team.cora.send(cancelling) fails e
-      and e.message == "That sale has payments. Void them before you cancel it."
-    undo(team, deposit, "refunded")
-    team.cora.send(cancelling)
-    kill()
-    start([])
-
-    [star] = anonymous().send(Server.board.list()) else panic("there's one quilt")
-    expect star.availability is :for_sale and star.price == 600
-    expect team.cora.send(Server.books.waiting()).is_empty()
-    expect set_shares(team, with_anns(team, 210)) fails e
-      and e.message == "This quilt has had an offer, so its shares can no longer be changed."
-    expect statuses(dot) == [:cancelled] and statuses(gil) == [:sold_elsewhere]
-    expect receive(team, sale, 200) fails e and e.message == "That sale has been cancelled."
-    expect pay(team, team.ann, [sale]) fails e and e.kind is :invalid
-    expect line_states(team.cora) == [:cancelled, :cancelled, :cancelled]
-    expect team.cora.send(Server.offers.one(sale)).cancelled is some(entry)
-      and entry.name == "Coordinator"
-      and entry.words == "She moved"
-  })
-}
-
-test "a quilt is sold again from no concessions, and nothing meant for its first sale reaches that" {
-  play(() => {
-    (team, dot) = (collective(), joined("Dot"))
-    first = sell_star(team, dot)
-    cancel(team, first)
-    second = dot.send(Server.buying.make_offer(team.star, 510))
-    expect volunteered(team, second) == [none, none, none]
-    for id in [copy first, copy second] {
-      expect confirm_sale(team, id) fails e and e.kind is :invalid
-    }
-
-    answer(team.bea, second, 90)
-    confirm_sale(team, second)
-    expect cancel(team, first, "Again") fails e and e.message == "That sale has been cancelled."
-    expect receive(team, first, 510) fails e and e.message == "That sale has been cancelled."
-    expect final_shares(team, first) == [some(270), some(220), some(20)]
-    expect final_shares(team, second) == [some(300), some(130), some(80)]
-    expect team.cora.send(Server.offers.one(first)).cancelled?.words == "Never paid"
-    expect dot.send(Server.buying.mine()).map(it => "{it.status.name} {it.paid}")
-      == ["accepted 0.00", "cancelled 0.00"]
-
-    _ = receive(team, second, 510)
-    expect pay(team, team.ann, [first]) fails e and e.kind is :invalid
-    expect team.ann.client.send(Server.sales.earnings())
-        .map(it => "{it.state.name} {it.final_share}")
-      == ["due 300.00", "cancelled 270.00"]
-  })
-}
-
 // ## At the same moment
-
-test "if a sale is cancelled as its buyer's payment is recorded, only one of them happens" {
-  play(() => {
-    (team, dot) = (collective(), joined("Dot"))
-    sale = sell_star(team, dot)
-    simulate(only: [], () => {
-      replies = tasks.map_index(2, i => match i {
-        0 => team.cora.post_call(Server.paying.from_buyer(sale, 510))
-        else => team.cora.post_call(Server.deciding.cancel_sale(sale, "Never paid"))
-      })
-
-      expect replies.map(reply => reply.status()).sorted() == [200, 400]
-      expect line_states(team.ann.client)
-        == [if replies[0].status() == 200 { :due } else { :cancelled }]
-    })
-  })
-}
 
 test "of two offers that are confirmed at once, exactly one buys the quilt" {
   play(() => {

@@ -3,6 +3,7 @@ import calls { Seen }
 import test_tabs { css }
 import server/scenarios { Checkpoint, TestClient, anonymous, kill, start, wait }
 import ./account { signed_in }
+import ./cancelling
 import ./deciding { Answers }
 import ./helpers { figures, rename, subjects }
 import ./main { play_on }
@@ -76,7 +77,7 @@ test "an earlier sale starts with no payments, mails nobody, and can be cancelle
     expect signed_in("Dot").send(Server.buying.mine()).map(it => it.amount - it.paid) == [510]
     expect Checkpoint {}.outgoing_calls("MAIL").is_empty()
 
-    cora.send(Server.deciding.cancel_sale(lines[0].offer_id, "Never paid"))
+    cora.send(Server.cancelling.cancel_sale(lines[0].offer_id, "Never paid"))
     [star] = anonymous().send(Server.board.list()) else panic("there's one quilt")
     expect star.availability is :for_sale and star.price == 600
   })

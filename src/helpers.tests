@@ -8,6 +8,7 @@ import ../share/money { Amount, Price }
 import ../share/offer_status { Status }
 import ./account { UserName, joined, signed_in }
 import ./agreeing { OwnShare }
+import ./cancelling
 import ./deciding { Answers }
 import ./listings { Listing, ShareLine }
 import ./offer { Note }
@@ -134,6 +135,10 @@ pub fn volunteered(team: Collective, offer_id: Str) -> List<Amount?> {
   team.cora.send(Server.offers.one(offer_id)).lines.map(line => line.volunteered)
 }
 
+pub fn final_shares(team: Collective, offer_id: Str) -> List<Amount?> {
+  team.cora.send(Server.offers.one(offer_id)).lines.map(line => line.final_share)
+}
+
 // What the coordinator's screen would send with a decision.
 pub fn as_shown(team: Collective, offer_id: Str) -> Seen<Answers> {
   Seen.of(Answers { offer_id, volunteered: volunteered(team, offer_id) })
@@ -149,7 +154,7 @@ pub fn decline_offer(team: Collective, offer_id: Str, reply: Note = "") {
 }
 
 pub fn cancel(team: Collective, offer_id: Str, reason: Reason = "Never paid") {
-  team.cora.send(Server.deciding.cancel_sale(offer_id, reason))
+  team.cora.send(Server.cancelling.cancel_sale(offer_id, reason))
 }
 
 // Offers $510 for `star`. Ann volunteers $40 and Cy $80, and Bea doesn't answer. Returns its id.
@@ -263,9 +268,9 @@ pub fn try_coordinators_calls(outsider: TestClient, offer_id: Str, guess: List<A
   seen = Seen.of(Answers { offer_id, volunteered: guess })
   expect outsider.send(Server.deciding.confirm(seen)) fails _
   expect outsider.send(Server.deciding.decline(seen)) fails _
-  expect outsider.send(Server.deciding.cancel_sale(offer_id, "Any")) fails _
-  expect outsider.send(Server.deciding.take_down("any")) fails _
-  expect outsider.send(Server.deciding.put_back("any")) fails _
+  expect outsider.send(Server.cancelling.cancel_sale(offer_id, "Any")) fails _
+  expect outsider.send(Server.listings.take_down("any")) fails _
+  expect outsider.send(Server.listings.put_back("any")) fails _
   expect outsider.send(Server.paying.from_buyer(offer_id, 1)) fails _
   expect outsider.send(Server.paying.to_maker("any", [offer_id])) fails _
   expect outsider.send(Server.paying.void("any", "Any")) fails _

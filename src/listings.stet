@@ -1,9 +1,10 @@
-// How a coordinator puts a quilt on the board, and corrects it.
+// How a coordinator lists a quilt, corrects it, takes it down and puts it back.
 import calls { Edit }
 import server/backend { Staff, Tx, User }
 import server/private_rows { Private }
 import ../share/description { Description }
 import ../share/money { Price }
+import ./closing
 import ./shares { Share, Shares }
 import ./access
 import ./account
@@ -107,6 +108,19 @@ export mutation update(
   prove rules.keeps_agreements(old db, db, reader)
   prove rules.waits_rightly(db, reader) or not rules.waits_rightly(old db, reader)
   listing
+}
+
+export mutation take_down(_: Staff, edit db: State, edit tx: Tx, id: Text) {
+  quilt = access.quilt_to_take_down(db, id)
+  db.quilts.put(id, Quilt { ..quilt, availability: :taken_down })
+  closing.close_open_offers(edit db, edit tx, db.offers_on(id), :taken_down)
+}
+
+export mutation put_back(staff: Staff, edit db: State, id: Text) {
+  quilt = access.quilt(db, id)
+  if quilt.availability is :sold { fail calls.invalid("That quilt has been sold.") }
+  if quilt.availability is not :taken_down { return }
+  db.quilts.put(id, agreeing.back_on_board(db, quilt, access.books(db, User.of_staff(staff), id)))
 }
 
 fn tell_of_changes(

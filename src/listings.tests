@@ -1,7 +1,8 @@
 import test_tabs { BrowserTab, css, role }
 import server/scenarios { anonymous }
 import ./account { joined }
-import ./helpers { Maker, agree, collective, listing, pieced }
+import ./buying
+import ./helpers { Maker, agree, collective, listing, on_board, pieced, statuses }
 import ./main { play }
 import ./board
 import ./books
@@ -70,6 +71,30 @@ test "neither a maker nor a buyer can list a quilt, or open or change a listing"
       expect client.send(Server.listings.update(team.star, Edit.of(was, greedy))) fails e
         and e.kind is :forbidden
     }
+  })
+}
+
+test "taking a quilt down hides it and closes its offers, which putting it back doesn't reopen" {
+  play(() => {
+    (team, pat) = (collective(), joined("pat"))
+    _ = pat.send(Server.buying.make_offer(team.star, 510))
+    team.cora.send(Server.listings.take_down(team.star))
+    expect pat.send(Server.board.list()).is_empty()
+      and team.cora.send(Server.board.list()).size == 1
+    expect pat.send(Server.buying.make_offer(team.star, 600)) fails e
+      and e.message == "That quilt has been taken down."
+    team.cora.send(Server.listings.put_back(team.star))
+    expect pat.send(Server.board.list()).size == 1 and statuses(pat) == [:taken_down]
+  })
+}
+
+test "taking a quilt down leaves the offers on other quilts open" {
+  play(() => {
+    (team, pat) = (collective(), joined("pat"))
+    geese = on_board(team.cora, "Geese", [(team.ann, 200)])
+    _ = pat.send(Server.buying.make_offer(geese, 150))
+    team.cora.send(Server.listings.take_down(team.star))
+    expect statuses(pat) == [:open]
   })
 }
 

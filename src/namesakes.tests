@@ -4,13 +4,13 @@ import test_tabs { css }
 import unicode
 import server/scenarios { wait }
 import ./account { UserName, joined }
+import ./cancelling
 import ./helpers {
   Collective, Maker, answer, collective, confirm_sale, every_screen, listing, maker, offer_for_star,
   offer_from, on_board, pay, pieced, receive, rename, sell_new, sell_star, undo,
 }
 import ./main { play }
 import ./people { invited }
-import ./deciding
 import ./listings
 
 with scenarios, test_tabs
@@ -201,7 +201,7 @@ test "no screen names a namesake to a coordinator without her address, or gives 
     (client, id) = invited("Eve", :coordinator)
     (team, dot, eve) = (collective(), joined("Dot"), Maker { client, id })
     cancelled = sell_star(team, dot)
-    eve.client.send(Server.deciding.cancel_sale(cancelled, "Never paid"))
+    eve.client.send(Server.cancelling.cancel_sale(cancelled, "Never paid"))
     answer(team.ann, offer_from("Gil", team.star, 510), 90)
     geese = sell_new(team, dot, "Geese", [(team.ann, 100), (eve, 50), (team.cy, 20)])
     _ = receive(team, geese, 170)

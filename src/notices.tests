@@ -11,7 +11,6 @@ import ./helpers {
 }
 import ./main { play }
 import ./buying
-import ./deciding
 import ./offers
 import ./paying
 import ./listings { ShareLine }
@@ -154,7 +153,7 @@ test "when a quilt is taken down, its buyers are told, but not one whose offer h
     _ = pat.send(Server.buying.make_offer(team.star, 450))
     wait(168h)
     answer(team.ann, quinn.send(Server.buying.make_offer(team.star, 510)), 90)
-    team.cora.send(Server.deciding.take_down(team.star))
+    team.cora.send(Server.listings.take_down(team.star))
     expect mail_to("quinn", since)
       == [offer_closed("$510", "We're sorry, but it's no longer for sale.")]
     expect mail_to("pat", since).is_empty()

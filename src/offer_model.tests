@@ -6,8 +6,10 @@ import server/scenarios { TestClient, kill, move_clock, start, wait }
 import ../share/money { Amount, Price, Usd }
 import ../share/offer_status { Status }
 import ./account { joined, signed_in }
+import ./cancelling
 import ./deciding { Answers }
 import ./helpers { Collective, check_reply, collective, statuses }
+import ./listings
 import ./main { play }
 import ./people { id_of }
 import ./buying
@@ -127,7 +129,7 @@ fn take_step(edit model: Model, edit team: Collective, edit buyers: [TestClient]
     }
     :cancel(buyer) => {
       edit bidding = model.offers[model.latest(buyer) else return]
-      reply = team.cora.post_call(Server.deciding.cancel_sale(bidding.id, "Never paid"))
+      reply = team.cora.post_call(Server.cancelling.cancel_sale(bidding.id, "Never paid"))
       if check_reply(reply, bidding.status is :accepted) {
         bidding.status = :cancelled
         model.paid = []
@@ -145,14 +147,14 @@ fn take_step(edit model: Model, edit team: Collective, edit buyers: [TestClient]
       }
     }
     :take_down => if check_reply(
-      team.cora.post_call(Server.deciding.take_down(team.star)),
+      team.cora.post_call(Server.listings.take_down(team.star)),
       is_for_sale,
     ) {
       model.is_up = false
       model.close_all(:taken_down)
     }
     :put_back => if check_reply(
-      team.cora.post_call(Server.deciding.put_back(team.star)),
+      team.cora.post_call(Server.listings.put_back(team.star)),
       model.paid.is_empty(),
     ) {
       model.is_up = true

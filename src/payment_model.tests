@@ -3,6 +3,7 @@
 import server/scenarios { TestClient, kill, start }
 import ../share/money { Usd }
 import ./account { joined }
+import ./cancelling
 import ./helpers {
   Collective, Maker, answer, as_shown, check_reply, collective, confirm_sale, line_states, on_board,
   rename, retitle,
@@ -11,7 +12,6 @@ import ./main { play }
 import ./sales { LineState }
 import ./balances
 import ./buying
-import ./deciding
 import ./ledger
 import ./paying
 import ./receipts
@@ -132,7 +132,7 @@ fn take_step(edit model: Model, cast: Cast, step: Step) {
     :cancel(pick) => {
       at = from_end(model.sales.size, pick)
       sale = copy model.sales[at]
-      reply = cora.post_call(Server.deciding.cancel_sale(sale.id, "Never paid"))
+      reply = cora.post_call(Server.cancelling.cancel_sale(sale.id, "Never paid"))
       if check_reply(reply, not sale.is_cancelled and model.standing(sale).is_empty()) {
         model.sales[at].is_cancelled = true
       }

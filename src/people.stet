@@ -13,7 +13,7 @@ import ./access
 import ./account
 import ./account { UserName }
 import ./account_mail
-import ./deciding
+import ./closing
 import ./offer { Offer }
 import ./roles
 import ./roles { Role }
@@ -122,7 +122,7 @@ export mutation set_disabled(
 
   if is_disabled {
     members.disable(edit tx, id, members.as_staff(staff), database)
-    deciding.close_open_offers(edit db, edit tx, db.offers_by(id), :declined)
+    closing.close_open_offers(edit db, edit tx, db.offers_by(id), :declined)
   } else {
     members.enable(edit tx, id, members.as_staff(staff), database)
   }

@@ -4,10 +4,9 @@ import server/backend { User }
 import ../share/money { Amount, Price }
 import ../share/names
 import ./access
-import ./offer { Terms }
 import ./payment { Installment }
 import ./rows
-import ./state { Heading, State }
+import ./state { State }
 
 // `payments` are oldest first.
 pub data Receipt {
@@ -63,7 +62,7 @@ export query one(user: User, db: State, offer_id: Text) -> Receipt {
     panic("what a buyer has paid is the total of their payments that stand")
   }
 
-  heading = bought.heading else heading_today(db, terms)
+  heading = bought.heading else db.heading_today(terms)
   Receipt {
     title: heading.title,
     buyer: names.plain(heading.buyer),
@@ -73,12 +72,5 @@ export query one(user: User, db: State, offer_id: Text) -> Receipt {
     payments: bought.payments,
     paid,
     owed: if is_cancelled { 0 } else { terms.amount - paid },
-  }
-}
-
-pub fn heading_today(db: State, terms: Terms) -> Heading {
-  Heading {
-    title: access.quilt(db, terms.quilt_id).description.title,
-    buyer: db.names.get(terms.buyer_id) else "",
   }
 }

@@ -9,6 +9,7 @@ import ./balances
 import ./board
 import ./books
 import ./buying
+import ./cancelling
 import ./deciding
 import ./lapsing
 import ./ledger
@@ -39,6 +40,7 @@ pub fn add(edit router: backend.Router) {
   board.add_routes(edit router)
   books.add_routes(edit router)
   buying.add_routes(edit router)
+  cancelling.add_routes(edit router)
   deciding.add_routes(edit router)
   ledger.add_routes(edit router)
   listings.add_routes(edit router)

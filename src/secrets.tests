@@ -7,7 +7,7 @@ import server/two_worlds
 import ../share/offer_status { Status }
 import ./account { joined }
 import ./agreeing { OwnShare }
-import ./deciding { Answers }
+import ./cancelling
 import ./helpers {
   agree, answer, as_shown, as_upload, collective, confirm_sale, decline_offer, just_listed, listing,
   maker, offer_from, on_board, pay, pieced, receive, sell_new, sell_star, small_png, statuses,
@@ -111,7 +111,7 @@ test "however an offer fails, its buyer can't tell whether the gap had been clos
       :declined => decline_offer(team, id)
       :lapsed => wait(168h)
       :sold_elsewhere => confirm_sale(team, offer_from("quinn", team.star, 600))
-      :taken_down => team.cora.send(Server.deciding.take_down(team.star))
+      :taken_down => team.cora.send(Server.listings.take_down(team.star))
       else => pat.send(Server.buying.withdraw(id))
     }
 
@@ -208,8 +208,8 @@ test "a buyer can't tell why their sale was cancelled" {
     _ = worlds.secretly_either(
       owner: team.cora,
       outsiders: [dot, anonymous()],
-      () => team.cora.post_call(Server.deciding.cancel_sale(sale, "Never paid")),
-      () => team.cora.post_call(Server.deciding.cancel_sale(sale, "Rude")),
+      () => team.cora.post_call(Server.cancelling.cancel_sale(sale, "Never paid")),
+      () => team.cora.post_call(Server.cancelling.cancel_sale(sale, "Rude")),
     )
     try_coordinators_calls(dot, sale, [])
   })

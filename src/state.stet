@@ -9,7 +9,7 @@ import ../share/description { Description }
 import ../share/money { Amount, Price }
 import ./notices { Letter }
 import ./numbering
-import ./offer { Offer, OfferIndexes }
+import ./offer { Offer, OfferIndexes, Terms }
 import ./payment { Entry, Payment, PaymentIndexes }
 import ./roles { Role }
 import ./rows
@@ -324,6 +324,12 @@ pub fn State.has_had_offer(self, quilt_id: Str) -> Bool {
 
 pub fn State.open_offer_count(self, buyer_id: Str, now: Moment) -> Int {
   @offers.all_with_key(it => it.buyer, buyer_id).values().count(offer => offer.is_open_at(now))
+}
+
+// What a sale on these terms would save as its heading, if it were confirmed now.
+pub fn State.heading_today(self, terms: Terms) -> Heading {
+  quilt = @quilts.get(terms.quilt_id) else panic("a quilt is never removed")
+  Heading { title: quilt.description.title, buyer: @names.get(terms.buyer_id) else "" }
 }
 
 pub fn State.paid_for(self, offer_id: Str) -> Amount { @paid_in.get(offer_id) else 0 }

@@ -1,7 +1,6 @@
 // These tests break each rule in `State.rules` on purpose. The mutations never do, so nothing else
 // would notice if a rule were weakened or removed.
 import ../share/offer_status { Status }
-import ./offer { Terms }
 import ./payment { Entry, Transfer }
 import ./shares { Share }
 

@@ -4,7 +4,6 @@ import server/scenarios { becomes_true }
 import ./account { joined, sign_in_by_form }
 import ./helpers { agree, just_listed, listing, maker, on_board, pieced }
 import ./main { play }
-import ./deciding
 import ./listings
 
 with scenarios, test_tabs
@@ -22,8 +21,8 @@ test "a maker finds her own waiting quilts, with those that need her first, and 
       listing("Cabin", [pieced(di, 900)]),
     ].map(it => team.cora.send(Server.listings.add(it))) else panic("there are three")
     agree(team.ann, geese)
-    team.cora.send(Server.deciding.take_down(dropped))
-    team.cora.send(Server.deciding.take_down(on_board(team.cora, "Agreed", [(team.ann, 40)])))
+    team.cora.send(Server.listings.take_down(dropped))
+    team.cora.send(Server.listings.take_down(on_board(team.cora, "Agreed", [(team.ann, 40)])))
 
     tab = team.ann.client.open_tab("/")
     expect tab.texts(css("nav .badge")) == ["1"]

@@ -4,7 +4,7 @@ import widgets/dialog
 import ../../share/money { dollars }
 import ../../src/board { BoardQuilt }
 import ../../src/books { QuiltBooks }
-import ../../src/deciding
+import ../../src/listings
 import ./offer_parts { StageBadge }
 import ./share_list { ShareList }
 import ./with_names { WithNames }
@@ -17,13 +17,13 @@ pub view CoordinatorButtons(quilt: BoardQuilt) {
         on.click={
           (question, detail) = taking_down(quilt)
           if await dialog.confirm(question, detail: detail, accept: "Take it down") {
-            await Server.deciding.take_down(quilt.id)
+            await Server.listings.take_down(quilt.id)
           }
         }
       >
         "Take down"
       </button>
-      :taken_down => <button on.click={await Server.deciding.put_back(quilt.id)}>
+      :taken_down => <button on.click={await Server.listings.put_back(quilt.id)}>
         "Put back on the board"
       </button>
       :sold => {}

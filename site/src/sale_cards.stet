@@ -3,7 +3,7 @@ import locale
 import widgets/toasts
 import ../../share/money { dollars }
 import ../../share/names { Names, isolated }
-import ../../src/deciding
+import ../../src/cancelling
 import ../../src/ledger { NamedEntry }
 import ../../src/paying
 import ../../src/people
@@ -51,7 +51,7 @@ pub view SoldCard(tally: Tally) {
       question="Cancel the sale of {tally.quilt.description.title} to {tally.buyer}?"
       detail="The quilt will go back on the board at {dollars(tally.quilt.price)}. This can't be undone. Its makers can read the reason, and the buyer can't."
       accept="Cancel the sale"
-      on.accept={await Server.deciding.cancel_sale(tally.id, value)}
+      on.accept={await Server.cancelling.cancel_sale(tally.id, value)}
       on.close={@is_cancelling = false}
     />
   }
