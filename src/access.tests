@@ -72,8 +72,8 @@ fn set_up_users(name: Str) -> Customer {
     refused: [
       (signed_out, "/_calls/account/my_name"),
       (maker, "/_calls/people/* /_calls/listings/* /_calls/deciding/* /_calls/photos/*"),
-      (maker, "/_calls/paying/* /_calls/ledger/of_sale /_calls/ledger/paid_for /_calls/balances/*"),
-      (maker, "/_calls/namesakes/* /_calls/cancelling/*"),
+      (maker, "/_calls/paying/* /_calls/ledger/of_sale /_calls/ledger/paid_by_buyer"),
+      (maker, "/_calls/balances/* /_calls/namesakes/* /_calls/cancelling/*"),
     ],
     leavers: [(leaver, admin.new_call(Server.people.set_disabled(leaver_id, true)))],
   }

@@ -47,7 +47,7 @@ export query all(staff: Staff, db: State) -> Balances {
 fn owing(db: State, user: User) -> List<Balance> {
   var by_buyer = Map<Text, List<Part>>()
   for case in access.cases(db, user) {
-    unpaid = case.offer.terms.amount - db.paid_for(case.id)
+    unpaid = case.offer.terms.amount - db.paid_by_buyer(case.id)
     if case.offer.status is :accepted and unpaid > 0 {
       by_buyer.get_or_insert(case.offer.terms.buyer_id, []).push(Part(db, case.id, unpaid))
     }

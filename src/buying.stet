@@ -40,7 +40,7 @@ export query mine(user: User, db: State, now: Now) -> List<OwnOffer> {
       lapses_at,
       status,
       reply: saved.reply,
-      paid: db.paid_for(id),
+      paid: db.paid_by_buyer(id),
     })
   }
 

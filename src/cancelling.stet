@@ -28,7 +28,7 @@ export mutation cancel_sale(
   }
 
   sold = access.standing_sale(db, User.of_staff(staff), offer_id)
-  if db.paid_for(offer_id) > 0 or db.has_paid_out(offer_id) {
+  if db.paid_by_buyer(offer_id) > 0 or db.is_any_maker_paid(offer_id) {
     fail calls.invalid("That sale has payments. Void them before you cancel it.")
   }
 

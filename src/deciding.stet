@@ -27,7 +27,7 @@ export mutation confirm(staff: Staff, edit db: State, edit tx: Tx, seen: Seen<An
     (old db).offers.row(offer_id) is some(sold)
       and rows.sale_of(db, sold.terms.quilt_id) is some(made)
       and made.offer_id == offer_id
-      and made.payouts == rows.due(old db, offer_id)
+      and made.payouts == rows.payouts_if_sold(old db, offer_id)
       and rows.shares_of(db, sold.terms.quilt_id) is some(listed)
       and seen.value.volunteered
         == listed.map(share => rows.concession(old db, offer_id, share.maker_id))

@@ -47,7 +47,9 @@ export query of_sale(staff: Staff, db: State, offer_id: Text) -> List<ListedPaym
   listed(db, User.of_staff(staff), db.payments.all_with_key(it => it.sale, offer_id).keys())
 }
 
-export query paid_for(_: Staff, db: State, offer_id: Text) -> Amount { db.paid_for(offer_id) }
+export query paid_by_buyer(_: Staff, db: State, offer_id: Text) -> Amount {
+  db.paid_by_buyer(offer_id)
+}
 
 fn listed(db: State, user: User, ids: [Text]) -> List<ListedPayment> {
   ids.reversed()

@@ -63,7 +63,8 @@ data Bidding {
   answers: List<Amount?> = [none, none, none],
 }
 
-data Model { offers: List<Bidding> = [], is_up: Bool = true, paid: List<Usd> = [] }
+// `sold_for` has the final shares of the sale that stands, if one does.
+data Model { offers: List<Bidding> = [], is_up: Bool = true, sold_for: List<Usd> = [] }
 
 fn Model.latest(self, buyer: Buyer) -> Size? { @offers.find_last_where(it => it.buyer == buyer) }
 
@@ -85,7 +86,7 @@ fn final_shares(bidding: Bidding) -> List<Usd>? {
 
 // Takes a step on both, and expects the server to accept it exactly if the model does.
 fn take_step(edit model: Model, edit team: Collective, edit buyers: [TestClient], step: Step) {
-  is_for_sale = model.is_up and model.paid.is_empty()
+  is_for_sale = model.is_up and model.sold_for.is_empty()
   match step {
     :offer(buyer, bid) => {
       has_open = model.offers.any(it => it.buyer == buyer and it.status is :open)
@@ -132,7 +133,7 @@ fn take_step(edit model: Model, edit team: Collective, edit buyers: [TestClient]
       reply = team.cora.post_call(Server.cancelling.cancel_sale(bidding.id, "Never paid"))
       if check_reply(reply, bidding.status is :accepted) {
         bidding.status = :cancelled
-        model.paid = []
+        model.sold_for = []
       }
     }
     :disable_and_enable(buyer) => {
@@ -155,7 +156,7 @@ fn take_step(edit model: Model, edit team: Collective, edit buyers: [TestClient]
     }
     :put_back => if check_reply(
       team.cora.post_call(Server.listings.put_back(team.star)),
-      model.paid.is_empty(),
+      model.sold_for.is_empty(),
     ) {
       model.is_up = true
     }
@@ -179,12 +180,12 @@ fn take_step(edit model: Model, edit team: Collective, edit buyers: [TestClient]
 
 fn confirm(edit model: Model, team: Collective, buyer: Buyer, disabled: Maker?) {
   at = model.latest(buyer) else return
-  due = final_shares(model.offers[at])
-  is_fair =
-    due is some(paid) and (disabled.map(it => paid[Int(it)] == star_shares[Int(it)]) else true)
+  if_sold = final_shares(model.offers[at])
+  is_fair = if_sold is some(parts)
+    and (disabled.map(it => parts[Int(it)] == star_shares[Int(it)]) else true)
   reply = team.cora.post_call(Server.deciding.confirm(seen(model.offers[at])))
   if check_reply(reply, model.offers[at].status is :open and is_fair) {
-    model.paid = due else panic("it's covered")
+    model.sold_for = if_sold else panic("it's covered")
     model.offers[at].status = :accepted
     model.close_all(:sold_elsewhere)
   }
@@ -209,7 +210,7 @@ fn compare(model: Model, team: Collective, buyers: [TestClient]) {
   }
 
   lines = team.cora.send(Server.sales.earnings())
-  expect lines.filter(it => it.state is not :cancelled).map(it => it.final_share) == model.paid
+  expect lines.filter(it => it.state is not :cancelled).map(it => it.final_share) == model.sold_for
   for bidding in model.offers {
     kept = lines.filter(it => it.offer_id == bidding.id and it.state is :cancelled)
     expect kept.map(it => it.final_share)

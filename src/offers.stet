@@ -87,7 +87,9 @@ export mutation volunteer(
     and identical(db.offers, (old db).offers)
 
   // No sale is lost because the coordinators weren't told that it had become possible.
-  claim if succeeds and rows.due(old db, id) is none and rows.due(db, id) is not none {
+  claim if succeeds
+      and rows.payouts_if_sold(old db, id) is none
+      and rows.payouts_if_sold(db, id) is not none {
     notices.tell_coordinators(offer_id: id) called
   }
 

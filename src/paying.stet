@@ -34,7 +34,7 @@ export mutation from_buyer(
   claim keeps_public_words(old db, db)
 
   terms = access.standing_sale(db, User.of_staff(staff), offer_id).offer.terms
-  paid = db.paid_for(offer_id)
+  paid = db.paid_by_buyer(offer_id)
   if amount > terms.amount - paid {
     fail calls.invalid(
       "That's more than the {dollars(terms.amount - paid)} that's still owed.",
@@ -104,11 +104,11 @@ export mutation to_maker(
   prove every other: Text {
     every sale: Text {
       every maker: Text {
-        if rows.paid(db, other, sale, maker) is some(amount) {
+        if rows.paid_to_maker(db, other, sale, maker) is some(amount) {
           if other == id {
             rows.is_due(old db, sale, maker, amount)
           } else {
-            rows.paid(old db, other, sale, maker) == amount
+            rows.paid_to_maker(old db, other, sale, maker) == amount
           }
         }
       }
@@ -166,10 +166,10 @@ export mutation void(staff: Staff, edit db: State, edit tx: Tx, id: Text, reason
   payment = access.find_payment(db, User.of_staff(staff), id) else fail calls.not_found()
   if payment.voided is not none { fail calls.invalid("That payment has already been voided.") }
   match payment.transfer {
-    :from_buyer(offer_id, _) if db.has_paid_out(offer_id) => fail calls.invalid(
+    :from_buyer(offer_id, _) if db.is_any_maker_paid(offer_id) => fail calls.invalid(
       "A maker has been paid for that sale. Void the payments to its makers first."
     )
-    :from_buyer(offer_id, amount) => db.paid_in.put(offer_id, db.paid_for(offer_id) - amount)
+    :from_buyer(offer_id, amount) => db.paid_in.put(offer_id, db.paid_by_buyer(offer_id) - amount)
     :to_maker(maker_id, _) =>
       notices.tell(edit db.outbox, edit tx, maker_id, :about_payment(:voided))
   }

@@ -57,7 +57,7 @@ export query one(user: User, db: State, offer_id: Text) -> Receipt {
 
   bought = access.find_purchase(db, user, offer_id) else fail calls.not_found()
   (terms, is_cancelled) = (bought.offer.terms, bought.offer.status is :cancelled)
-  paid = db.paid_for(offer_id)
+  paid = db.paid_by_buyer(offer_id)
   if paid != bought.payments.sum(it => if it.is_void { 0 } else { it.amount }) {
     panic("what a buyer has paid is the total of their payments that stand")
   }

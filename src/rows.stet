@@ -47,7 +47,7 @@ pub spec fn concession(db: State, offer_id: Str, maker_id: Str) -> Amount? {
 // What a sale of this offer would pay, or none if its gap isn't closed. The claims on `settle` say
 // what that is. The two tests are what it requires, and the rules keep any saved row from failing
 // them.
-pub spec fn due(db: State, offer_id: Str) -> List<Payout>? {
+pub spec fn payouts_if_sold(db: State, offer_id: Str) -> List<Payout>? {
   opaque
 
   offer = try db.offers.row(offer_id)
@@ -64,12 +64,12 @@ pub spec fn payment_with(db: State, id: Str) -> Payment? {
 }
 
 // What the payment `id` pays a maker for a sale, or none if it doesn't or is void.
-pub spec fn paid(db: State, id: Str, offer_id: Str, maker_id: Str) -> Price? {
+pub spec fn paid_to_maker(db: State, id: Str, offer_id: Str, maker_id: Str) -> Price? {
   (try payment_with(db, id)).paid_to(maker_id, offer_id)
 }
 
-pub spec fn is_paid(db: State, offer_id: Str, maker_id: Str) -> Bool {
-  any id: Text { paid(db, id, offer_id, maker_id) is not none }
+pub spec fn is_maker_paid(db: State, offer_id: Str, maker_id: Str) -> Bool {
+  any id: Text { paid_to_maker(db, id, offer_id, maker_id) is not none }
 }
 
 // Whether this is her final share of a sale that stands, and whose whole price is in.
@@ -81,10 +81,11 @@ pub spec fn is_earned(db: State, offer_id: Str, maker_id: Str, amount: Amount) -
     and sale.payouts.any(payout => payout.maker_id == maker_id and payout.amount == amount)
 }
 
+// Whether her line is Due: she has earned this, and hasn't been paid it.
 pub spec fn is_due(db: State, offer_id: Str, maker_id: Str, amount: Amount) -> Bool {
   is_earned(db, offer_id, maker_id, amount)
-    and not db.has_paid(offer_id, maker_id)
-    and not is_paid(db, offer_id, maker_id)
+    and not db.is_maker_paid(offer_id, maker_id)
+    and not is_maker_paid(db, offer_id, maker_id)
 }
 
 pub spec fn is_from_buyer(db: State, id: Str, offer_id: Str) -> Bool {

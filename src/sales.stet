@@ -13,8 +13,8 @@ pub type LineState = awaiting_buyer | due | paid | cancelled
 
 pub fn state_of(db: State, sold: Case, payout: Payout) -> LineState {
   if sold.offer.status is :cancelled { return :cancelled }
-  if db.paid_for(sold.id) != sold.offer.terms.amount { return :awaiting_buyer }
-  if payout.amount == 0 or db.has_paid(sold.id, payout.maker_id) { :paid } else { :due }
+  if db.paid_by_buyer(sold.id) != sold.offer.terms.amount { return :awaiting_buyer }
+  if payout.amount == 0 or db.is_maker_paid(sold.id, payout.maker_id) { :paid } else { :due }
 }
 
 // One maker's part of one sale.
@@ -45,7 +45,7 @@ spec fn Earning.is_true_to(self, db: State) -> Bool {
     :cancelled
   } else if db.paid_in.row(@offer_id) != sold.terms.amount {
     :awaiting_buyer
-  } else if @final_share == 0 or rows.is_paid(db, @offer_id, @maker_id) {
+  } else if @final_share == 0 or rows.is_maker_paid(db, @offer_id, @maker_id) {
     :paid
   } else {
     :due

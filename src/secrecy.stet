@@ -52,7 +52,8 @@ fn outcome<T, E>(call: fn() -> T fails E) -> Outcome<T, E> {
   :replied(call() catch failure { return :refused(failure) })
 }
 
-fn agree<T, E>(db: State, other: State, call: fn(State) -> T fails E) -> ProofOnly<Bool> {
+// Whether the call comes out the same if the store has the secrets of `other`.
+fn is_unaffected<T, E>(db: State, other: State, call: fn(State) -> T fails E) -> ProofOnly<Bool> {
   mixed = with_secrets_of(db, other)
   (first, second) = (outcome(() => call(db)), outcome(() => call(mixed)))
   proof_only(identical(first, second))
@@ -85,10 +86,10 @@ pub fn open_queries_tell_nothing(
 
   if is_insider(user) { return proof_only(true) }
   match asked {
-    :me => agree(db, other, it => account.me(user, it))
-    :board_list => agree(db, other, it => board.list(user, it))
-    :board_one(id) => agree(db, other, it => board.one(user, it, id))
-    :books_of_quilt(id) => agree(db, other, it => books.of_quilt(user, it, now, id))
+    :me => is_unaffected(db, other, it => account.me(user, it))
+    :board_list => is_unaffected(db, other, it => board.list(user, it))
+    :board_one(id) => is_unaffected(db, other, it => board.one(user, it, id))
+    :books_of_quilt(id) => is_unaffected(db, other, it => books.of_quilt(user, it, now, id))
   }
 }
 
@@ -103,20 +104,20 @@ pub fn users_queries_tell_nothing(
 
   if is_insider(user) { return proof_only(true) }
   match asked {
-    :my_name => agree(db, other, it => account.my_name(user, it))
-    :own_offers => agree(db, other, it => buying.mine(user, it, now))
-    :waiting_quilts => agree(db, other, it => books.waiting(user, it))
-    :turns_to_agree => agree(db, other, it => books.my_turns(user, it))
-    :open_offers => agree(db, other, it => offers.open(user, it, now))
-    :my_turns => agree(db, other, it => offers.my_turns(user, it, now))
-    :past_offers => agree(db, other, it => offers.past(user, it, now))
-    :one_offer(id) => agree(db, other, it => offers.one(user, it, now, id))
-    :earnings => agree(db, other, it => sales.earnings(user, it))
-    :payments => agree(db, other, it => ledger.payments(user, it))
+    :my_name => is_unaffected(db, other, it => account.my_name(user, it))
+    :own_offers => is_unaffected(db, other, it => buying.mine(user, it, now))
+    :waiting_quilts => is_unaffected(db, other, it => books.waiting(user, it))
+    :turns_to_agree => is_unaffected(db, other, it => books.my_turns(user, it))
+    :open_offers => is_unaffected(db, other, it => offers.open(user, it, now))
+    :my_turns => is_unaffected(db, other, it => offers.my_turns(user, it, now))
+    :past_offers => is_unaffected(db, other, it => offers.past(user, it, now))
+    :one_offer(id) => is_unaffected(db, other, it => offers.one(user, it, now, id))
+    :earnings => is_unaffected(db, other, it => sales.earnings(user, it))
+    :payments => is_unaffected(db, other, it => ledger.payments(user, it))
 
     // `receipts.one` claims all that's in a buyer's own.
     :receipt(id) if db.offers.get(id)?.terms.buyer_id == user.id => proof_only(true)
-    :receipt(id) => agree(db, other, it => receipts.one(user, it, id))
+    :receipt(id) => is_unaffected(db, other, it => receipts.one(user, it, id))
   }
 }
 
@@ -140,7 +141,7 @@ pub fn mutations_tell_nothing(
   claim result
 
   if is_insider(user) { return proof_only(true) }
-  is_same = agree(db, other, it => {
+  is_same = is_unaffected(db, other, it => {
     var changed = copy it, own_tx = copy tx
 
     // allow(lost-edit): the mail that it queues isn't compared.

@@ -9,9 +9,9 @@ pub spec fn is_solvent(db: State) -> Bool {
   every id: Text {
     every offer_id: Text {
       every maker_id: Text {
-        if rows.paid(db, id, offer_id, maker_id) is some(amount) {
+        if rows.paid_to_maker(db, id, offer_id, maker_id) is some(amount) {
           rows.is_earned(db, offer_id, maker_id, amount) and every other: Text {
-            other == id or rows.paid(db, other, offer_id, maker_id) is none
+            other == id or rows.paid_to_maker(db, other, offer_id, maker_id) is none
           }
         }
       }
@@ -19,7 +19,8 @@ pub spec fn is_solvent(db: State) -> Bool {
   }
 }
 
-// A new server has no payments, and nor has the data that an earlier release saved.
+// A new server has no payments, so it starts solvent. This says nothing of the payments that an
+// earlier release saved, which the proof takes on trust.
 pub proof fn starts_solvent(db: State) {
   require db.payments.size() == 0
   claim is_solvent(db)

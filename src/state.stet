@@ -63,7 +63,8 @@ pub type State {
   // By id. A payment is in its first quilt's books, but `access.find_payment` says who may see it.
   pub payments: store.Table<Text, Private<Payment>, store.InMemory, PaymentIndexes> = store.Table(),
 
-  // By offer, what its buyer has paid. It's all that they may know of the payments.
+  // By offer, the total that its buyer has paid. It isn't a private row, since they're shown it.
+  // Their receipt lists the payments themselves, which it gets from `access.find_purchase`.
   pub paid_in: store.Table<Text, Amount> = store.Table(),
 
   // The mail that has yet to go, by its recipient and then an id, so each person's is in order.
@@ -332,7 +333,22 @@ pub fn State.heading_today(self, terms: Terms) -> Heading {
   Heading { title: quilt.description.title, buyer: @names.get(terms.buyer_id) else "" }
 }
 
-pub fn State.paid_for(self, offer_id: Str) -> Amount { @paid_in.get(offer_id) else 0 }
+// What the buyer has paid the collective for this sale. These three leave out void payments.
+pub fn State.paid_by_buyer(self, offer_id: Str) -> Amount { @paid_in.get(offer_id) else 0 }
+
+// Whether the collective has made a payment to any maker for this sale.
+pub fn State.is_any_maker_paid(self, offer_id: Str) -> Bool {
+  claim result or every maker_id: Text { not rows.is_maker_paid(self, offer_id, maker_id) }
+
+  @payments.count_by(it => it.paid_out, offer_id) > 0
+}
+
+// Whether it has made one to this maker.
+pub fn State.is_maker_paid(self, offer_id: Str, maker_id: Str) -> Bool {
+  claim result == rows.is_maker_paid(self, offer_id, maker_id)
+
+  @payments.count_by(it => it.line, (offer_id, maker_id)) > 0
+}
 
 // A buyer's payment is numbered by its place among all the buyers' payments. None is ever erased,
 // and a new one goes last, so that never changes. Payments to makers aren't counted, or a gap in
@@ -347,16 +363,4 @@ pub fn State.payment_number(self, id: Str) -> Int {
 
   proof numbering.same_size(counted.plan.rows, numbering.up_to(self, id))
   counted.count()
-}
-
-pub fn State.has_paid_out(self, offer_id: Str) -> Bool {
-  claim result or every maker_id: Text { not rows.is_paid(self, offer_id, maker_id) }
-
-  @payments.count_by(it => it.paid_out, offer_id) > 0
-}
-
-pub fn State.has_paid(self, offer_id: Str, maker_id: Str) -> Bool {
-  claim result == rows.is_paid(self, offer_id, maker_id)
-
-  @payments.count_by(it => it.line, (offer_id, maker_id)) > 0
 }

@@ -53,8 +53,8 @@ pub spec fn Tally.is_true_to(self, db: State, now: Moment) -> Bool {
   saved = db.offers.row(@id) else return false
   quilt = db.quilts.row(saved.terms.quilt_id) else return false
   listed = rows.shares_of(db, saved.terms.quilt_id) else return false
-  paid = match saved.status_at(now) {
-    :open => rows.due(db, @id)
+  final_shares = match saved.status_at(now) {
+    :open => rows.payouts_if_sold(db, @id)
     :accepted | :cancelled => rows.sale_from(db, @id)?.payouts
     else => none
   }
@@ -63,23 +63,23 @@ pub spec fn Tally.is_true_to(self, db: State, now: Moment) -> Bool {
     and @status == saved.status_at(now)
     and @gap == quilt.price - @amount
     and @volunteered == @lines.sum(line => line.volunteered else 0)
-    and @is_covered == (rows.due(db, @id) is not none)
+    and @is_covered == (rows.payouts_if_sold(db, @id) is not none)
     and @lines.size == listed.size
     and every i, line in @lines {
       line.maker_id == listed[i].maker_id
         and line.name == rows.name(db, line.maker_id)
         and line.share == listed[i].amount
         and line.volunteered == rows.concession(db, @id, line.maker_id)
-        and line.final_share == paid?.get(i)?.amount
+        and line.final_share == final_shares?.get(i)?.amount
     }
 }
 
 // What the makers would be paid if the offer were accepted now.
 pub fn payouts(db: State, case: Case) -> List<Payout>? {
-  claim if case.is_from(db) { result == rows.due(db, case.id) }
-  claim if result is some(paid) {
+  claim if case.is_from(db) { result == rows.payouts_if_sold(db, case.id) }
+  claim if result is some(final_shares) {
     every i, share in case.books.shares {
-      share.amount - paid[i].amount <= (case.answer_of(db, share.maker_id) else 0)
+      share.amount - final_shares[i].amount <= (case.answer_of(db, share.maker_id) else 0)
     }
   }
 
@@ -92,14 +92,14 @@ pub fn Tally.new(db: State, user: User, case: Case, now: Moment) -> Tally {
 
   (terms, status) = (case.offer.terms, case.offer.status_at(now))
   quilt = access.quilt(db, terms.quilt_id)
-  paid = payouts(db, case)
-  shown: List<Payout>? = match status {
-    :open => copy paid
+  if_sold = payouts(db, case)
+  final_shares: List<Payout>? = match status {
+    :open => copy if_sold
     _ if status.became_sale() => case.sale(db).payouts
     else => none
   }
 
-  lines = lines_of(db, user, case, shown)
+  lines = lines_of(db, user, case, final_shares)
   Tally {
     id: case.id,
     quilt: BoardQuilt(terms.quilt_id, quilt),
@@ -113,7 +113,7 @@ pub fn Tally.new(db: State, user: User, case: Case, now: Moment) -> Tally {
     cancelled: case.cancelled_sale(db).map(it => NamedEntry(db, it.cancelled)),
     gap: quilt.price - terms.amount,
     volunteered: lines.sum(line => line.volunteered else 0),
-    is_covered: paid is not none,
+    is_covered: if_sold is not none,
     is_my_turn: status is :open and is_turn_of(db, user, case),
     lines,
   }
@@ -123,7 +123,9 @@ pub fn Tally.new(db: State, user: User, case: Case, now: Moment) -> Tally {
 pub type Stage = waiting | falls_short | covered
 
 pub fn stage(db: State, case: Case) -> Stage {
-  claim if case.is_from(db) { (result is :covered) == (rows.due(db, case.id) is not none) }
+  claim if case.is_from(db) {
+    (result is :covered) == (rows.payouts_if_sold(db, case.id) is not none)
+  }
 
   if payouts(db, case) is not none { return :covered }
   if case.answers(db).all(answer => answer is not none) { :falls_short } else { :waiting }
@@ -137,13 +139,13 @@ fn is_turn_of(db: State, user: User, case: Case) -> Bool {
   owes_answer or (access.is_coordinator(user) and stage(db, case) is not :waiting)
 }
 
-fn lines_of(db: State, user: User, case: Case, paid: List<Payout>?) -> List<Line> {
+fn lines_of(db: State, user: User, case: Case, final_shares: List<Payout>?) -> List<Line> {
   claim result.size == case.books.shares.size and every i, share in case.books.shares {
     result[i].maker_id == share.maker_id
       and result[i].name == account.name_of(db, share.maker_id)
       and result[i].share == share.amount
       and result[i].volunteered == case.answer_of(db, share.maker_id)
-      and result[i].final_share == paid?.get(i)?.amount
+      and result[i].final_share == final_shares?.get(i)?.amount
   }
 
   answers = case.answers(db)
@@ -155,7 +157,7 @@ fn lines_of(db: State, user: User, case: Case, paid: List<Payout>?) -> List<Line
       work: share.work(),
       share: share.amount,
       volunteered: answers[i],
-      final_share: paid.map(all => all[i].amount),
+      final_share: final_shares.map(all => all[i].amount),
       is_mine: share.maker_id == user.id,
     })
   }

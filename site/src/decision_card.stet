@@ -83,10 +83,10 @@ fn question(tally: Tally) -> Text {
 }
 
 fn consequences(tally: Tally, names: Names) -> Text {
-  payments = tally.lines.filter_map(
-    line => line.final_share.map(
-      paid => "{isolated(names.shown(line.maker_id, line.name))} {dollars(paid)}"
-    )
-  )
-  "The collective will owe {locale.list(payments)}. Those figures can't be changed, and any other offers will close for good."
+  owed = tally.lines.filter_map(line => {
+    name = isolated(names.shown(line.maker_id, line.name))
+    line.final_share.map(amount => "{name} {dollars(amount)}")
+  })
+
+  "The collective will owe {locale.list(owed)}. Those figures can't be changed, and any other offers will close for good."
 }

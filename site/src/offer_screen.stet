@@ -112,16 +112,16 @@ view Breakdown(tally: Tally, names: Names) {
           "name" => <MakerCell line={line} place={@rows.find(line) else 0}/>
           "share" => "{dollars_and_cents(line.share)}"
           "volunteered" => <Figure amount={line.volunteered} missing="No answer"/>
-          "loss" => <Figure amount={line.final_share.map(paid => line.share - paid)}/>
+          "loss" => <Figure amount={line.final_share.map(amount => line.share - amount)}/>
           else => <strong><Figure amount={line.final_share}/></strong>
         }
       }
     </data_table.Table>
-    paid = tally.lines.filter_map(line => line.final_share)
-    if not paid.is_empty() {
+    final_shares = tally.lines.filter_map(line => line.final_share)
+    if not final_shares.is_empty() {
       <div class="row total">
         <span class="end muted">"Together"</span>
-        <strong>{dollars_and_cents(paid.sum(amount => amount))}</strong>
+        <strong>{dollars_and_cents(final_shares.sum(amount => amount))}</strong>
       </div>
     }
     <small class="muted">

@@ -17,7 +17,7 @@ import ./with_names { WithNames }
 // Where a coordinator records the buyer's payments, or cancels the sale.
 pub view SoldCard(tally: Tally) {
   live address = Server.people.buyer_email(tally.id)
-  live paid = Server.ledger.paid_for(tally.id)
+  live paid = Server.ledger.paid_by_buyer(tally.id)
   var is_cancelling = false
 
   <div class="card stack">
