@@ -32,11 +32,13 @@ pub fn send_letters() {
 
 // Returns the key of the letter that it's done with. If this fails, it's called again later.
 fn send_oldest(mailer: Mailer, site_url: Href, job: Job<Text>) -> (Text, Text)? {
+  // Only the oldest is sent. The next is fetched just to learn whether one is waiting behind it.
   keys = database.state().outbox.all().under(job.value).limit(2).keys()
   key = copy try keys.first()
   recipient = database.members().get(job.value) else return key
   message = compose(database.state(), key, recipient, site_url) else return key
-  is_out_of_time = keys.size > 1 and Clock.now() - job.added_at > patience
+  is_holding_up_another = keys.size > 1
+  is_out_of_time = is_holding_up_another and Clock.now() - job.added_at > patience
   match deliver(mailer, key.1, recipient, message) {
     :give_up(reason, _) => logging.warn("a mail was given up: {reason}")
     :retry(reason) if is_out_of_time => logging.warn("a mail was given up: {reason}")

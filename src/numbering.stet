@@ -5,6 +5,10 @@ import ./payment { Payment }
 import ./rows
 import ./state { State }
 
+// The store only promises to count this many rows, so a claim about a number that it has counted
+// has to stop there too. It's no limit on the collective, since far fewer rows fit in memory.
+pub const most_counted = 1 << 50
+
 pub spec fn is_numbered(db: State, id: Str) -> Bool {
   rows.payment_with(db, id)?.transfer is some(:from_buyer(_, _))
 }

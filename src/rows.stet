@@ -97,7 +97,7 @@ pub spec fn is_installment(db: State, id: Str, shown: Installment) -> Bool {
   Installment { number, at, amount, is_void } = shown
   saved = payment_with(db, id) else return false
   :from_buyer(_, received) = saved.transfer else return false
-  number == min(numbering.number(db, id), 1 << 50)
+  number == min(numbering.number(db, id), numbering.most_counted)
     and at == saved.recorded.at
     and amount == received
     and is_void == (saved.voided is not none)

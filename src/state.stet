@@ -354,7 +354,7 @@ pub fn State.is_maker_paid(self, offer_id: Str, maker_id: Str) -> Bool {
 // and a new one goes last, so that never changes. Payments to makers aren't counted, or a gap in
 // the numbers would tell a buyer of them.
 pub fn State.payment_number(self, id: Str) -> Int {
-  claim result == min(numbering.number(self, id), 1 << 50)
+  claim result == min(numbering.number(self, id), numbering.most_counted)
 
   counted = @payments.all_with_key(it => it.is_from_buyer, true).through(id)
   prove every key: Text {
