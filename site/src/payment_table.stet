@@ -1,16 +1,16 @@
 // A list of payments, which can be downloaded, and from which a coordinator voids one.
 import browser
-import csv
+import csv { ColumnFormat }
 import fields
 import icons { Icon }
 import locale
-import time
 import extra/data_table { DataTable }
 import ../../share/money { Usd, dollars, dollars_and_cents }
 import ../../share/names { Names }
 import ../../src/ledger { Direction, ListedPayment, NamedEntry }
 import ../../src/paying
 import ./reason_dialog { ReasonDialog }
+import ./spreadsheet
 
 data Row {
   id: Text,
@@ -99,11 +99,7 @@ pub view PaymentTable(payments: List<ListedPayment>, names: Names, is_coordinato
       }
     }
     view buttons() {
-      <button
-        on.click={Files.download(
-          File([spreadsheet(@table.matching_rows(), is_coordinator)], "payments.csv")
-        )}
-      >
+      <button on.click={Files.download(sheet_of(@table.matching_rows(), is_coordinator))}>
         <Icon name={icons.download}/>"Download"
       </button>
     }
@@ -164,40 +160,52 @@ view NoteCell(row: Row) {
   </div>
 }
 
-// Received and Paid out leave out what's void, so that they can be added up.
-fn spreadsheet(rows: [Row], has_numbers: Bool) -> Text {
-  var sheet = csv.Writer.for_people(',', [
-    :general, :words, :words, :words, :general, :general, :general, :words, :words, :general,
-    :words, :words, :general,
-  ])
-  width = if has_numbers { 13 } else { 12 }
-  headings: List<Text> = [
-    "Recorded", "Kind", "From or to", "For", "Amount", "Received", "Paid out", "Recorded by",
-    "Note", "Voided", "Voided by", "Reason", "Number",
-  ]
-  sheet.write_row(headings[..width])
-  for row in rows {
-    is_received = row.direction is :from_buyer
-    counted: Text = if row.voided is none { "{row.amount}" } else { "" }
-    cells: List<Text> = [
-      day_of(row.recorded),
-      if is_received { "From a buyer" } else { "To a maker" },
-      row.person,
-      row.quilts,
-      "{row.amount}",
-      if is_received { counted } else { "" },
-      if is_received { "" } else { counted },
-      row.recorded.name,
-      row.recorded.words,
-      row.voided.map(day_of) else "",
-      row.voided?.name else "",
-      row.voided?.words else "",
-      row.number.map(number => "{number}") else "",
-    ]
-    sheet.write_row(cells[..width])
-  }
+// ## The spreadsheet
 
-  "\u{feff}{sheet.take_text()}"  // Without that mark, Excel garbles accents.
+table SheetColumn | heading: Str  | format: ColumnFormat {
+  recorded        | "Recorded"    | :general
+  kind            | "Kind"        | :words
+  person          | "From or to"  | :words
+  quilts          | "For"         | :words
+  amount          | "Amount"      | :general
+  received        | "Received"    | :general
+  paid_out        | "Paid out"    | :general
+  recorded_by     | "Recorded by" | :words
+  note            | "Note"        | :words
+  voided          | "Voided"      | :general
+  voided_by       | "Voided by"   | :words
+  reason          | "Reason"      | :words
+  number          | "Number"      | :general
 }
 
-fn day_of(entry: NamedEntry) -> Text { "{locale.local_date(entry.at) else time.date(entry.at)}" }
+fn sheet_cell(row: Row, column: SheetColumn) -> Text {
+  match column {
+    :recorded => spreadsheet.day(row.recorded.at)
+    :kind => if row.direction is :from_buyer { "From a buyer" } else { "To a maker" }
+    :person => row.person
+    :quilts => row.quilts
+    :amount => "{row.amount}"
+    :received => counted(row, :from_buyer)
+    :paid_out => counted(row, :to_maker)
+    :recorded_by => row.recorded.name
+    :note => row.recorded.words
+    :voided => row.voided.map(entry => spreadsheet.day(entry.at)) else ""
+    :voided_by => row.voided?.name else ""
+    :reason => row.voided?.words else ""
+    :number => row.number.map(number => "{number}") else ""
+  }
+}
+
+// Received and Paid out leave out what's void, so that they can be added up.
+fn counted(row: Row, direction: Direction) -> Text {
+  if row.direction == direction and row.voided is none { "{row.amount}" } else { "" }
+}
+
+fn sheet_of(rows: [Row], has_numbers: Bool) -> File {
+  columns = SheetColumn.all.filter(column => has_numbers or column is not :number)
+  spreadsheet.file(
+    "payments.csv",
+    columns.map(column => spreadsheet.Column { heading: column.heading, format: column.format }),
+    rows.map(row => columns.map(column => sheet_cell(row, column))),
+  )
+}

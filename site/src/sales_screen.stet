@@ -1,14 +1,14 @@
 // What each maker is owed for the quilts that have been sold.
 import browser
-import csv
+import csv { ColumnFormat }
 import icons { Icon }
 import locale
-import time
 import extra/data_table { DataTable }
 import ../../share/money { dollars, dollars_and_cents }
 import ../../src/account
 import ../../src/sales { Earning, LineState }
 import ./layout { Shell }
+import ./spreadsheet
 import ./with_names { WithNames }
 
 view SalesScreen() at "/sales" in Shell {
@@ -58,7 +58,7 @@ view Earnings(rows: List<Earning>, shows_makers: Bool) {
   <div class="card">
     <DataTable table={@table} label="Final shares">
       view buttons() {
-        <button on.click={Files.download(File([spreadsheet(@table.matching_rows())], "sales.csv"))}>
+        <button on.click={Files.download(sheet_of(@table.matching_rows()))}>
           <Icon name={icons.download}/>"Download"
         </button>
       }
@@ -113,24 +113,39 @@ view Totals(rows: List<Earning>) {
   </div>
 }
 
-fn spreadsheet(rows: [Earning]) -> Text {
-  var sheet = csv.Writer.for_people(',', [:words, :words])
-  sheet.write_row([
-    "Quilt", "Maker", "Sold", "Sale price", "Listed share", "Given up", "Final share", "State",
-  ])
-  for row in rows {
-    day = locale.local_date(row.sold_at) else time.date(row.sold_at)
-    sheet.write_row([
-      row.title,
-      row.maker,
-      "{day}",
-      "{row.sale_price}",
-      "{row.share}",
-      "{row.given_up}",
-      "{row.final_share}",
-      label(row.state),
-    ])
-  }
+// ## The spreadsheet
 
-  "\u{feff}{sheet.take_text()}"  // Without that mark, Excel garbles accents.
+table SheetColumn | heading: Str   | format: ColumnFormat {
+  title           | "Quilt"        | :words
+  maker           | "Maker"        | :words
+  sold            | "Sold"         | :general
+  sale_price      | "Sale price"   | :general
+  share           | "Listed share" | :general
+  given_up        | "Given up"     | :general
+  final_share     | "Final share"  | :general
+  state           | "State"        | :general
+}
+
+fn sheet_cell(row: Earning, column: SheetColumn) -> Text {
+  match column {
+    :title => row.title
+    :maker => row.maker
+    :sold => spreadsheet.day(row.sold_at)
+    :sale_price => "{row.sale_price}"
+    :share => "{row.share}"
+    :given_up => "{row.given_up}"
+    :final_share => "{row.final_share}"
+    :state => label(row.state)
+  }
+}
+
+fn sheet_of(rows: [Earning]) -> File {
+  spreadsheet.file(
+    "sales.csv",
+    SheetColumn.all.map(column => spreadsheet.Column {
+      heading: column.heading,
+      format: column.format,
+    }),
+    rows.map(row => SheetColumn.all.map(column => sheet_cell(row, column))),
+  )
 }
