@@ -174,7 +174,14 @@ export mutation void(staff: Staff, edit db: State, edit tx: Tx, id: Text, reason
       notices.tell(edit db.outbox, edit tx, maker_id, :about_payment(:voided))
   }
 
-  db.payments.put(id, Private(stored.owner, Payment { ..payment, voided: Entry(tx, reason) }))
+  voided = Entry(tx, reason)
+  db.payments.put(id, Private(stored.owner, Payment { ..payment, voided }))
+
+  // This is for `State.rules`.
+  prove rows.payment_with(db, id)?.voided is some(entry)
+    and entry.by == tx.user_id
+    and entry.at == tx.now
+    and not entry.words.is_blank()
 }
 
 // So no note or reason gets to where a buyer could read it.

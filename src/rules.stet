@@ -1,5 +1,5 @@
 // The rules that `State.rules` holds every change to. No mutation calls these, so a slip in one of
-// those can't bend its rule too.
+// those can't bend its rule too. Each rule in NOTES.md names its checks.
 //
 // `all_changes` tests each row that changed, which is none before it's added and after it's
 // removed. `open` gives a Reader for a quilt's private rows.
@@ -15,6 +15,8 @@ import ./state { CancelledSale, Heading, Quilt, Sale, State }
 
 fn is_by_coordinator(tx: Tx) -> Bool { tx.role >= Role.coordinator.rank() }
 
+// ## Accounts
+
 pub fn names_are_own(before: State, after: State, tx: Tx) -> Bool {
   after.names.all_changes(before.names, (id, _, _) => id == tx.user_id or is_by_coordinator(tx))
 }
@@ -22,15 +24,6 @@ pub fn names_are_own(before: State, after: State, tx: Tx) -> Bool {
 // Every account starts as a buyer's, so only going back to that would take setting the role.
 pub fn nobody_is_made_a_buyer(tx: Tx) -> Bool {
   tx.members.new_roles().all(given => given.role >= Role.maker.rank())
-}
-
-// A letter joins the end of its recipient's line, and leaves from the front.
-pub fn mail_keeps_its_order(before: State, after: State) -> Bool {
-  after.outbox.all_changes(before.outbox, (key, was, now) => match (was, now) {
-    (none, _) => before.outbox.all().under(key.0).after(key).count() == 0
-    (_, none) => after.outbox.all().under(key.0).before(key).count() == 0
-    else => was == now
-  })
 }
 
 // ## Quilts
@@ -274,27 +267,6 @@ pub fn buyers_are_enabled(before: State, after: State, tx: Tx) -> Bool {
   })
 }
 
-pub fn disabled_makers_lose_nothing(
-  before: State,
-  after: State,
-  tx: Tx,
-  open: fn(Str) -> Reader,
-) -> Bool {
-  after.sales.all_changes(before.sales, (id, _, now) => {
-    if now is none { return true }
-    reader = open(id)
-    sale_in(after, reader) is some(sale) and spares_the_disabled(before, tx, reader, sale)
-  })
-}
-
-pub fn spares_the_disabled(db: State, tx: Tx, reader: Reader, sale: Sale) -> Bool {
-  shares = shares_in(db, reader)
-  every i in 0..shares.size {
-    tx.members.get(shares[i].maker_id)?.disabled != true
-      or sale.payouts.get(i)?.amount == shares[i].amount
-  }
-}
-
 pub fn sales_are_recorded(before: State, after: State, open: fn(Str) -> Reader) -> Bool {
   quilts_agree = after.quilts.all_changes(before.quilts, (id, was, now) => {
     (was_sold, is_sold) = (was?.availability == some(:sold), now?.availability == some(:sold))
@@ -310,11 +282,7 @@ pub fn sales_are_recorded(before: State, after: State, open: fn(Str) -> Reader) 
 }
 
 pub fn nobody_loses_more(before: State, after: State, open: fn(Str) -> Reader) -> Bool {
-  after.sales.all_changes(before.sales, (id, _, now) => {
-    if now is none { return true }
-    reader = open(id)
-    sale_in(after, reader) is some(sale) and keeps_to_concessions(before, reader, sale)
-  })
+  all_new_sales(before, after, open, (reader, sale) => keeps_to_concessions(before, reader, sale))
 }
 
 pub fn keeps_to_concessions(db: State, reader: Reader, sale: Sale) -> Bool {
@@ -334,21 +302,37 @@ fn conceded(db: State, reader: Reader, offer_id: Str, maker_id: Str) -> Amount {
   stored.read(reader) else 0
 }
 
+pub fn disabled_makers_lose_nothing(
+  before: State,
+  after: State,
+  tx: Tx,
+  open: fn(Str) -> Reader,
+) -> Bool {
+  all_new_sales(
+    before,
+    after,
+    open,
+    (reader, sale) => spares_the_disabled(before, tx, reader, sale),
+  )
+}
+
+pub fn spares_the_disabled(db: State, tx: Tx, reader: Reader, sale: Sale) -> Bool {
+  shares = shares_in(db, reader)
+  every i in 0..shares.size {
+    tx.members.get(shares[i].maker_id)?.disabled != true
+      or sale.payouts.get(i)?.amount == shares[i].amount
+  }
+}
+
 pub fn sales_add_up(before: State, after: State, open: fn(Str) -> Reader) -> Bool {
-  after.sales.all_changes(before.sales, (id, _, now) => {
-    if now is none { return true }
-    sale = sale_in(after, open(id)) else return false
+  all_new_sales(before, after, open, (_, sale) => {
     offer = after.offers.get(sale.offer_id) else return false
     sale.payouts.sum(payout => payout.amount) == offer.terms.amount
   })
 }
 
 pub fn sales_are_in_proportion(before: State, after: State, open: fn(Str) -> Reader) -> Bool {
-  after.sales.all_changes(before.sales, (id, _, now) => {
-    if now is none { return true }
-    reader = open(id)
-    sale_in(after, reader) is some(sale) and follows_concessions(before, reader, sale)
-  })
+  all_new_sales(before, after, open, (reader, sale) => follows_concessions(before, reader, sale))
 }
 
 pub fn follows_concessions(db: State, reader: Reader, sale: Sale) -> Bool {
@@ -387,10 +371,7 @@ pub fn is_in_proportion(
 
 // Buyers read the heading, and this leaves no room in it for anything from the books.
 pub fn sales_keep_headings(before: State, after: State, open: fn(Str) -> Reader) -> Bool {
-  after.sales.all_changes(before.sales, (id, _, now) => {
-    if now is none { return true }
-    sale_in(after, open(id)) is some(sale) and has_heading_from(before, id, sale)
-  })
+  all_new_sales(before, after, open, (reader, sale) => has_heading_from(before, reader.owner, sale))
 }
 
 pub fn has_heading_from(db: State, quilt_id: Str, sale: Sale) -> Bool {
@@ -400,50 +381,23 @@ pub fn has_heading_from(db: State, quilt_id: Str, sale: Sale) -> Bool {
   sale.heading == Heading { title: quilt.description.title, buyer }
 }
 
+// Tests each sale that this change makes, with the Reader for its quilt.
+fn all_new_sales(
+  before: State,
+  after: State,
+  open: fn(Str) -> Reader,
+  holds: fn(Reader, Sale) -> Bool,
+) -> Bool {
+  after.sales.all_changes(before.sales, (id, _, now) => {
+    if now is none { return true }
+    reader = open(id)
+    sale_in(after, reader) is some(sale) and holds(reader, sale)
+  })
+}
+
 fn sale_in(db: State, reader: Reader) -> Sale? {
   stored = try db.sales.get(reader.owner)
   stored.read(reader)
-}
-
-// ## Cancelled sales
-
-// Removing a sale, recording it as cancelled and marking its offer only ever happen together.
-pub fn cancelled_sales_are_kept(
-  before: State,
-  after: State,
-  tx: Tx,
-  open: fn(Str) -> Reader,
-) -> Bool {
-  sales_agree = after.sales.all_changes(before.sales, (id, _, now) => {
-    now is not none or cancelled_offer(before, after, tx, open(id)) is not none
-  })
-
-  records_agree = after.cancelled_sales.all_changes(before.cancelled_sales, (id, was, now) => {
-    was is none
-      and now is some(stored)
-      and cancelled_offer(before, after, tx, open(stored.owner)) == id
-  })
-
-  sales_agree and records_agree and after.offers.all_changes(before.offers, (id, _, now) => {
-    offer = now else return true
-    offer.status is not :cancelled
-      or cancelled_offer(before, after, tx, open(offer.terms.quilt_id)) == id
-  })
-}
-
-// If this change cancels the quilt's sale as it should, returns the id of that sale's offer.
-pub fn cancelled_offer(before: State, after: State, tx: Tx, reader: Reader) -> Text? {
-  id = (try sale_in(before, reader)).offer_id
-  stored = try after.cancelled_sales.get(id)
-  CancelledSale { sale, cancelled } = try stored.read(reader)
-  is_right = sale_in(before, reader) == sale
-    and is_explained(cancelled, tx)
-    and not after.sales.has(reader.owner)
-    and after.offers.get(id)?.status == some(:cancelled)
-    and after.quilts.get(reader.owner)?.availability is some(:for_sale | :waiting)
-    and (after.paid_in.get(id) else 0) == 0
-    and after.payments.count_by(it => it.paid_out, id) == 0
-  if is_right { id } else { none }
 }
 
 // ## Payments
@@ -546,4 +500,56 @@ pub fn paid_out_stays_paid_in(before: State, after: State) -> Bool {
 fn opened(row: Private<Payment>?, open: fn(Str) -> Reader) -> Payment? {
   stored = try row
   stored.read(open(stored.owner))
+}
+
+// ## Cancelled sales
+
+// Removing a sale, recording it as cancelled and marking its offer only ever happen together.
+pub fn cancelled_sales_are_kept(
+  before: State,
+  after: State,
+  tx: Tx,
+  open: fn(Str) -> Reader,
+) -> Bool {
+  sales_agree = after.sales.all_changes(before.sales, (id, _, now) => {
+    now is not none or cancelled_offer(before, after, tx, open(id)) is not none
+  })
+
+  records_agree = after.cancelled_sales.all_changes(before.cancelled_sales, (id, was, now) => {
+    was is none
+      and now is some(stored)
+      and cancelled_offer(before, after, tx, open(stored.owner)) == id
+  })
+
+  sales_agree and records_agree and after.offers.all_changes(before.offers, (id, _, now) => {
+    offer = now else return true
+    offer.status is not :cancelled
+      or cancelled_offer(before, after, tx, open(offer.terms.quilt_id)) == id
+  })
+}
+
+// If this change cancels the quilt's sale as it should, returns the id of that sale's offer.
+pub fn cancelled_offer(before: State, after: State, tx: Tx, reader: Reader) -> Text? {
+  id = (try sale_in(before, reader)).offer_id
+  stored = try after.cancelled_sales.get(id)
+  CancelledSale { sale, cancelled } = try stored.read(reader)
+  is_right = sale_in(before, reader) == sale
+    and is_explained(cancelled, tx)
+    and not after.sales.has(reader.owner)
+    and after.offers.get(id)?.status == some(:cancelled)
+    and after.quilts.get(reader.owner)?.availability is some(:for_sale | :waiting)
+    and (after.paid_in.get(id) else 0) == 0
+    and after.payments.count_by(it => it.paid_out, id) == 0
+  if is_right { id } else { none }
+}
+
+// ## Mail
+
+// A letter joins the end of its recipient's line, and leaves from the front.
+pub fn mail_keeps_its_order(before: State, after: State) -> Bool {
+  after.outbox.all_changes(before.outbox, (key, was, now) => match (was, now) {
+    (none, _) => before.outbox.all().under(key.0).after(key).count() == 0
+    (_, none) => after.outbox.all().under(key.0).before(key).count() == 0
+    else => was == now
+  })
 }

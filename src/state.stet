@@ -3,7 +3,7 @@
 import server/backend_uploads { SavedFile }
 import server/members
 import server/private_rows { Private, read_as }
-import server/saved_state
+import server/saved_state { Tx }
 import server/store
 import ../share/description { Description }
 import ../share/money { Amount, Price }
@@ -91,8 +91,8 @@ pub State is saved_state.Stored {
   staff_role = Role.coordinator.rank()
 
   // This runs after every change, whichever mutation, job or sign-up made it. If a rule is broken,
-  // nothing is saved. `proved require` also shows that no mutation can break it.
-  fn rules(before: State, after: State, edit tx: saved_state.Tx) {
+  // nothing is saved.
+  fn rules(before: State, after: State, edit tx: Tx) {
     // A new table won't compile until it's listed here, so that it isn't left without a rule.
     State {
       names: _,
@@ -108,203 +108,239 @@ pub State is saved_state.Stored {
       outbox: _,
     } = after
 
-    tx.guard_rule(
-      "only a coordinator sets someone else's name",
-      rules.names_are_own(before, after, tx),
-    )
+    keep_account_rules(before, after, edit tx)
+    keep_quilt_rules(before, after, edit tx)
+    keep_agreement_rules(before, after, edit tx)
+    keep_offer_rules(before, after, edit tx)
+    keep_concession_rules(before, after, edit tx)
+    keep_sale_rules(before, after, edit tx)
+    keep_payment_rules(before, after, edit tx)
+    keep_cancellation_rules(before, after, edit tx)
+    keep_mail_rules(before, after, edit tx)
 
-    tx.guard_rule("each person's mail keeps its order", rules.mail_keeps_its_order(before, after))
-
-    // main.stet has the claim that proves this one.
-    tx.guard_rule("nobody goes back to being a buyer", rules.nobody_is_made_a_buyer(tx))
-
-    kept_listing = tx.keeps_rule(
-      "only a coordinator lists or changes a quilt",
-      rules.coordinators_list(before, after, tx),
-    )
-    proved require kept_listing
-
-    kept_prices = tx.keeps_rule(
-      "a quilt's price is the total of its shares",
-      rules.prices_add_up(before, after, id => read_as(id)),
-    )
-    proved require kept_prices
-
-    kept_shares = tx.keeps_rule(
-      "shares never change once there has been an offer",
-      rules.shares_are_fixed(before, after),
-    )
-    proved require kept_shares
-
-    kept_consent = tx.keeps_rule(
-      "only a maker herself agrees to her share, as it stands",
-      rules.agreements_are_own(before, after, tx, id => read_as(id)),
-    )
-    proved require kept_consent
-
-    kept_agreements = tx.keeps_rule(
-      "an agreement stands until her amount changes",
-      rules.agreements_stand(before, after, id => read_as(id)),
-    )
-    proved require kept_agreements
-
-    kept_waiting = tx.keeps_rule(
-      "a quilt waits until all its makers have agreed, and no longer",
-      rules.quilts_wait_for_makers(before, after, id => read_as(id)),
-    )
-    proved require kept_waiting
-
-    kept_offers = tx.keeps_rule(
-      "an offer is a buyer's own, and its terms never change",
-      rules.offers_are_buyers_own(before, after, tx),
-    )
-    proved require kept_offers
-
-    kept_closings = tx.keeps_rule(
-      "an offer is closed once, by its buyer or a coordinator",
-      rules.offers_close_once(before, after, tx),
-    )
-    proved require kept_closings
-
-    kept_deadlines = tx.keeps_rule(
-      "an offer lapses seven days after it's made",
-      rules.offers_lapse_on_time(before, after, tx),
-    )
-    proved require kept_deadlines
-
-    kept_endings = tx.keeps_rule(
-      "a quilt that's sold or taken down has no open offers",
-      rules.offers_end_with_quilt(before, after),
-    )
-    proved require kept_endings
-
-    kept_reasons = tx.keeps_rule(
-      "an offer only ends with its own quilt",
-      rules.offers_end_truthfully(before, after),
-    )
-    proved require kept_reasons
-
-    kept_replies = tx.keeps_rule(
-      "only an offer that's declined is given a reply",
-      rules.replies_come_with_declining(before, after),
-    )
-    proved require kept_replies
-
-    kept_concessions = tx.keeps_rule(
-      "nobody concedes on another maker's behalf",
-      rules.concessions_are_own(before, after, tx),
-    )
-    proved require kept_concessions
-
-    kept_limits = tx.keeps_rule(
-      "a concession is for an open offer, and within her share",
-      rules.concessions_fit(before, after, tx, id => read_as(id)),
-    )
-    proved require kept_limits
-
-    kept_sales = tx.keeps_rule(
-      "a coordinator confirms a sale, once, of an open offer",
-      rules.sales_are_confirmed(before, after, tx, id => read_as(id)),
-    )
-    proved require kept_sales
-
-    kept_availability = tx.keeps_rule(
-      "only a quilt that's for sale is sold",
-      rules.sold_quilts_were_for_sale(before, after),
-    )
-    proved require kept_availability
-
-    kept_buyers = tx.keeps_rule(
-      "no quilt is sold to a disabled buyer",
-      rules.buyers_are_enabled(before, after, tx),
-    )
-    proved require kept_buyers
-
-    kept_records = tx.keeps_rule(
-      "only a sale makes a quilt sold or an offer accepted",
-      rules.sales_are_recorded(before, after, id => read_as(id)),
-    )
-    proved require kept_records
-
-    kept_promises = tx.keeps_rule(
-      "no maker loses more than she volunteered for that offer",
-      rules.nobody_loses_more(before, after, id => read_as(id)),
-    )
-    proved require kept_promises
-
-    kept_disabled = tx.keeps_rule(
-      "no sale brings down the share of a maker who is disabled",
-      rules.disabled_makers_lose_nothing(before, after, tx, id => read_as(id)),
-    )
-    proved require kept_disabled
-
-    kept_totals = tx.keeps_rule(
-      "the final shares add up to the sale price",
-      rules.sales_add_up(before, after, id => read_as(id)),
-    )
-    proved require kept_totals
-
-    kept_proportion = tx.keeps_rule(
-      "the reduction is in proportion to what each maker volunteered",
-      rules.sales_are_in_proportion(before, after, id => read_as(id)),
-    )
-    proved require kept_proportion
-
-    kept_headings = tx.keeps_rule(
-      "a sale keeps its quilt's title and its buyer's name",
-      rules.sales_keep_headings(before, after, id => read_as(id)),
-    )
-    proved require kept_headings
-
-    kept_payments = tx.keeps_rule(
-      "a coordinator records a payment, and it's never edited or erased",
-      rules.payments_are_kept(before, after, tx, id => read_as(id)),
-    )
-    proved require kept_payments
-
-    kept_order = tx.keeps_rule(
-      "a buyer's payment goes after all the earlier ones",
-      rules.new_payments_go_last(before, after, id => read_as(id)),
-    )
-    proved require kept_order
-
-    kept_receipts = tx.keeps_rule(
-      "what a buyer has paid is the total of their payments that stand",
-      rules.paid_in_adds_up(before, after, id => read_as(id)),
-    )
-    proved require kept_receipts
-
-    kept_within_price = tx.keeps_rule(
-      "a buyer pays for a sale that stands, and no more than its price",
-      rules.buyers_pay_within_price(before, after),
-    )
-    proved require kept_within_price
-
-    kept_payouts = tx.keeps_rule(
-      "a maker is paid once for a sale that's paid for, and exactly her final share",
-      rules.makers_are_paid_what_is_due(before, after, id => read_as(id)),
-    )
-    proved require kept_payouts
-
-    kept_cover = tx.keeps_rule(
-      "a buyer's payment stands while a payment to a maker for that sale does",
-      rules.paid_out_stays_paid_in(before, after),
-    )
-    proved require kept_cover
-
-    kept_cancellations = tx.keeps_rule(
-      "a coordinator cancels a sale that has no payments, and it stays on record",
-      rules.cancelled_sales_are_kept(before, after, tx, id => read_as(id)),
-    )
-    proved require kept_cancellations
-
-    // The `if` leaves out the tests that break a rule on purpose.
+    // These are about all the payments at once, so they're proved and never run. The `if` leaves
+    // out the tests that break a rule on purpose.
     if not tx.skips_proof {
       proved require if solvency.is_solvent(before) { solvency.is_solvent(after) }
       proved require numbering.only_appends(before, after)
     }
   }
 }
+
+// ## The rules, by subject
+// Each rule has the words that the log gives if it's broken, and then its check. rules.stet has the
+// checks and state.tests breaks them, both by the same subjects. `guard_rule` checks each change as
+// it's saved. `keeps_rule` does too, and its `proved require` shows that no mutation can break it.
+
+fn keep_account_rules(before: State, after: State, edit tx: Tx) {
+  tx.guard_rule(
+    "only a coordinator sets someone else's name",
+    rules.names_are_own(before, after, tx),
+  )
+
+  // main.stet has the claim that proves this one.
+  tx.guard_rule("nobody goes back to being a buyer", rules.nobody_is_made_a_buyer(tx))
+}
+
+fn keep_quilt_rules(before: State, after: State, edit tx: Tx) {
+  coordinators_list = tx.keeps_rule(
+    "only a coordinator lists or changes a quilt",
+    rules.coordinators_list(before, after, tx),
+  )
+  proved require coordinators_list
+
+  prices_add_up = tx.keeps_rule(
+    "a quilt's price is the total of its shares",
+    rules.prices_add_up(before, after, id => read_as(id)),
+  )
+  proved require prices_add_up
+
+  shares_are_fixed = tx.keeps_rule(
+    "shares never change once there has been an offer",
+    rules.shares_are_fixed(before, after),
+  )
+  proved require shares_are_fixed
+}
+
+fn keep_agreement_rules(before: State, after: State, edit tx: Tx) {
+  agreements_are_own = tx.keeps_rule(
+    "only a maker herself agrees to her share, as it stands",
+    rules.agreements_are_own(before, after, tx, id => read_as(id)),
+  )
+  proved require agreements_are_own
+
+  agreements_stand = tx.keeps_rule(
+    "an agreement stands until her amount changes",
+    rules.agreements_stand(before, after, id => read_as(id)),
+  )
+  proved require agreements_stand
+
+  quilts_wait_for_makers = tx.keeps_rule(
+    "a quilt waits until all its makers have agreed, and no longer",
+    rules.quilts_wait_for_makers(before, after, id => read_as(id)),
+  )
+  proved require quilts_wait_for_makers
+}
+
+fn keep_offer_rules(before: State, after: State, edit tx: Tx) {
+  offers_are_buyers_own = tx.keeps_rule(
+    "an offer is a buyer's own, and its terms never change",
+    rules.offers_are_buyers_own(before, after, tx),
+  )
+  proved require offers_are_buyers_own
+
+  offers_close_once = tx.keeps_rule(
+    "an offer is closed once, by its buyer or a coordinator",
+    rules.offers_close_once(before, after, tx),
+  )
+  proved require offers_close_once
+
+  offers_lapse_on_time = tx.keeps_rule(
+    "an offer lapses seven days after it's made",
+    rules.offers_lapse_on_time(before, after, tx),
+  )
+  proved require offers_lapse_on_time
+
+  offers_end_with_quilt = tx.keeps_rule(
+    "a quilt that's sold or taken down has no open offers",
+    rules.offers_end_with_quilt(before, after),
+  )
+  proved require offers_end_with_quilt
+
+  offers_end_truthfully = tx.keeps_rule(
+    "an offer only ends with its own quilt",
+    rules.offers_end_truthfully(before, after),
+  )
+  proved require offers_end_truthfully
+
+  replies_come_with_declining = tx.keeps_rule(
+    "only an offer that's declined is given a reply",
+    rules.replies_come_with_declining(before, after),
+  )
+  proved require replies_come_with_declining
+}
+
+fn keep_concession_rules(before: State, after: State, edit tx: Tx) {
+  concessions_are_own = tx.keeps_rule(
+    "nobody concedes on another maker's behalf",
+    rules.concessions_are_own(before, after, tx),
+  )
+  proved require concessions_are_own
+
+  concessions_fit = tx.keeps_rule(
+    "a concession is for an open offer, and within her share",
+    rules.concessions_fit(before, after, tx, id => read_as(id)),
+  )
+  proved require concessions_fit
+}
+
+fn keep_sale_rules(before: State, after: State, edit tx: Tx) {
+  sales_are_confirmed = tx.keeps_rule(
+    "a coordinator confirms a sale, once, of an open offer",
+    rules.sales_are_confirmed(before, after, tx, id => read_as(id)),
+  )
+  proved require sales_are_confirmed
+
+  sold_quilts_were_for_sale = tx.keeps_rule(
+    "only a quilt that's for sale is sold",
+    rules.sold_quilts_were_for_sale(before, after),
+  )
+  proved require sold_quilts_were_for_sale
+
+  buyers_are_enabled = tx.keeps_rule(
+    "no quilt is sold to a disabled buyer",
+    rules.buyers_are_enabled(before, after, tx),
+  )
+  proved require buyers_are_enabled
+
+  sales_are_recorded = tx.keeps_rule(
+    "only a sale makes a quilt sold or an offer accepted",
+    rules.sales_are_recorded(before, after, id => read_as(id)),
+  )
+  proved require sales_are_recorded
+
+  nobody_loses_more = tx.keeps_rule(
+    "no maker loses more than she volunteered for that offer",
+    rules.nobody_loses_more(before, after, id => read_as(id)),
+  )
+  proved require nobody_loses_more
+
+  disabled_makers_lose_nothing = tx.keeps_rule(
+    "no sale brings down the share of a maker who is disabled",
+    rules.disabled_makers_lose_nothing(before, after, tx, id => read_as(id)),
+  )
+  proved require disabled_makers_lose_nothing
+
+  sales_add_up = tx.keeps_rule(
+    "the final shares add up to the sale price",
+    rules.sales_add_up(before, after, id => read_as(id)),
+  )
+  proved require sales_add_up
+
+  sales_are_in_proportion = tx.keeps_rule(
+    "the reduction is in proportion to what each maker volunteered",
+    rules.sales_are_in_proportion(before, after, id => read_as(id)),
+  )
+  proved require sales_are_in_proportion
+
+  sales_keep_headings = tx.keeps_rule(
+    "a sale keeps its quilt's title and its buyer's name",
+    rules.sales_keep_headings(before, after, id => read_as(id)),
+  )
+  proved require sales_keep_headings
+}
+
+fn keep_payment_rules(before: State, after: State, edit tx: Tx) {
+  payments_are_kept = tx.keeps_rule(
+    "a coordinator records a payment, and it's never edited or erased",
+    rules.payments_are_kept(before, after, tx, id => read_as(id)),
+  )
+  proved require payments_are_kept
+
+  new_payments_go_last = tx.keeps_rule(
+    "a buyer's payment goes after all the earlier ones",
+    rules.new_payments_go_last(before, after, id => read_as(id)),
+  )
+  proved require new_payments_go_last
+
+  paid_in_adds_up = tx.keeps_rule(
+    "what a buyer has paid is the total of their payments that stand",
+    rules.paid_in_adds_up(before, after, id => read_as(id)),
+  )
+  proved require paid_in_adds_up
+
+  buyers_pay_within_price = tx.keeps_rule(
+    "a buyer pays for a sale that stands, and no more than its price",
+    rules.buyers_pay_within_price(before, after),
+  )
+  proved require buyers_pay_within_price
+
+  makers_are_paid_what_is_due = tx.keeps_rule(
+    "a maker is paid once for a sale that's paid for, and exactly her final share",
+    rules.makers_are_paid_what_is_due(before, after, id => read_as(id)),
+  )
+  proved require makers_are_paid_what_is_due
+
+  paid_out_stays_paid_in = tx.keeps_rule(
+    "a buyer's payment stands while a payment to a maker for that sale does",
+    rules.paid_out_stays_paid_in(before, after),
+  )
+  proved require paid_out_stays_paid_in
+}
+
+fn keep_cancellation_rules(before: State, after: State, edit tx: Tx) {
+  cancelled_sales_are_kept = tx.keeps_rule(
+    "a coordinator cancels a sale that has no payments, and it stays on record",
+    rules.cancelled_sales_are_kept(before, after, tx, id => read_as(id)),
+  )
+  proved require cancelled_sales_are_kept
+}
+
+fn keep_mail_rules(before: State, after: State, edit tx: Tx) {
+  tx.guard_rule("each person's mail keeps its order", rules.mail_keeps_its_order(before, after))
+}
+
+// ## Using the tables
 
 // This is the only way to change a concession, and main.stet says who may call it.
 pub fn State.concede(edit self, offer_id: Str, maker_id: Str, take amount: Private<Amount>) {

@@ -38,6 +38,8 @@ fn broken_rule(
   tx.broken_rule.map(rule => "{rule.text()}")
 }
 
+// ## Accounts
+
 test "only a coordinator sets someone else's name" {
   expect broken_rule(each("ann", "cora"), db => db.names.put("ann", "Ann")) is none
   expect broken_rule("bea", db => db.names.put("ann", "Ann"))
@@ -59,16 +61,7 @@ test "nobody goes back to being a buyer" {
     == if role is :buyer { some("nobody goes back to being a buyer") } else { none }
 }
 
-test "each person's mail keeps its order" {
-  rule = "each person's mail keeps its order"
-  (recorded, voided) = (Letter.about_payment(:recorded), Letter.about_payment(:voided))
-  var held = sample_state()
-  for key in [("ann", "2"), ("ann", "4"), ("bea", "5")] { held.outbox.insert(key, recorded) }
-  expect broken_rule("cora", held, db => db.outbox.put((each("ann", "cy"), "5"), voided)) is none
-  expect broken_rule("cora", held, db => db.outbox.put(("ann", each("3", "4")), voided)) == rule
-  expect broken_rule("", held, db => db.outbox.remove(each(("ann", "2"), ("bea", "5")))) is none
-  expect broken_rule("", held, db => db.outbox.remove(("ann", "4"))) == rule
-}
+// ## Quilts
 
 fn set_availability(edit db: State, availability: Availability) {
   _ = db.quilts.update("star", quilt => { quilt.availability = availability })
@@ -97,6 +90,11 @@ test "a quilt's price is the total of its shares" {
   expect broken_rule("cora", db => {
     _ = db.quilts.update("star", quilt => { quilt.price = 599 })
   }) == rule
+}
+
+test "shares never change once there has been an offer" {
+  expect broken_rule("cora", offered(), db => set_shares(edit db, 500, 100))
+    == "shares never change once there has been an offer"
 }
 
 // ## Agreements
@@ -196,11 +194,6 @@ fn offered() -> State {
 
 fn close(edit db: State, status: Status) {
   _ = db.offers.update("pats", it => { it.status = status })
-}
-
-test "shares never change once there has been an offer" {
-  expect broken_rule("cora", offered(), db => set_shares(edit db, 500, 100))
-    == "shares never change once there has been an offer"
 }
 
 test "an offer is a buyer's own, and its terms never change" {
@@ -645,4 +638,17 @@ test "a sale is cancelled for good, and takes no payments" {
     == "an offer is closed once, by its buyer or a coordinator"
   expect broken_rule("cora", gone, db => pay_in(edit db, 1))
     == "a buyer pays for a sale that stands, and no more than its price"
+}
+
+// ## Mail
+
+test "each person's mail keeps its order" {
+  rule = "each person's mail keeps its order"
+  (recorded, voided) = (Letter.about_payment(:recorded), Letter.about_payment(:voided))
+  var held = sample_state()
+  for key in [("ann", "2"), ("ann", "4"), ("bea", "5")] { held.outbox.insert(key, recorded) }
+  expect broken_rule("cora", held, db => db.outbox.put((each("ann", "cy"), "5"), voided)) is none
+  expect broken_rule("cora", held, db => db.outbox.put(("ann", each("3", "4")), voided)) == rule
+  expect broken_rule("", held, db => db.outbox.remove(each(("ann", "2"), ("bea", "5")))) is none
+  expect broken_rule("", held, db => db.outbox.remove(("ann", "4"))) == rule
 }
