@@ -84,7 +84,7 @@ export query earnings(user: User, db: State) -> List<Earning> {
 }
 
 fn earnings_from(db: State, case: Case) -> List<Earning> {
-  proved require case.is_from(db) and case.offer.status.became_sale()
+  proved require case.is_from(db) and case.offer.status is :accepted | :cancelled
   claim if succeeds {
     every earning in result { earning.is_true_to(db) }
   }
