@@ -40,7 +40,7 @@ table is_right_to_left(letter: Char) -> Bool {
 }
 
 // ## Telling namesakes apart
-// Every reply has plain names. A coordinator's screen also gets `Names`, which add an email address
+// A name in a reply is plain. A coordinator's screen also gets `Names`, which add an email address
 // to each name that's unclear, and it shows each name through `Names.shown`.
 
 // Whose names are compared. Shares and sales are only about `makers`, which here includes the

@@ -2,17 +2,12 @@
 import server/backend { Staff, User }
 import ../share/money { Usd }
 import ./access
-import ./account
 import ./ledger { Part }
 import ./sales
 import ./state { State }
 
 // What one person owes or is due, sale by sale.
-pub data Balance { key person_id: Text, name: Text, parts: List<Part> }
-
-fn Balance.new(db: State, person_id: Str, parts: List<Part>) -> Balance {
-  Balance { person_id, name: account.name_of(db, person_id), parts }
-}
+pub data Balance { key person_id: Text, parts: List<Part> }
 
 pub data Balances {
   received: Usd,
@@ -53,7 +48,7 @@ fn owing(db: State, user: User) -> List<Balance> {
     }
   }
 
-  by_buyer.map((person_id, parts) => Balance(db, person_id, parts))
+  by_buyer.map((person_id, parts) => Balance { person_id, parts })
 }
 
 fn due(db: State, user: User) -> List<Balance> {
@@ -64,5 +59,5 @@ fn due(db: State, user: User) -> List<Balance> {
     by_maker.get_or_insert(line.maker_id, []).push(part)
   }
 
-  by_maker.map((person_id, parts) => Balance(db, person_id, parts))
+  by_maker.map((person_id, parts) => Balance { person_id, parts })
 }

@@ -7,9 +7,15 @@ import ../../src/balances { Balance, Balances }
 import ../../src/ledger { Part }
 import ../../src/paying
 
-fn by_name(listed: [Balance], names: Names) -> List<Balance> {
+data Named { key person_id: Text, name: Text, parts: List<Part> }
+
+fn by_name(listed: [Balance], names: Names) -> List<Named> {
   listed
-    .map(it => Balance { ..it, name: names.shown(it.person_id, it.name) })
+    .map(it => Named {
+      person_id: it.person_id,
+      name: names.shown(it.person_id, ""),
+      parts: it.parts,
+    })
     .sorted_by(it => it.name.lower_ascii())
 }
 
@@ -18,7 +24,7 @@ fn total(parts: [Part]) -> Usd { parts.sum(part => part.amount) }
 pub view BalanceCards(standing: Balances, names: Names) {
   // This is a copy from when she pressed Pay, so the form doesn't change while she's writing the
   // check.
-  var payee: Balance? = none
+  var payee: Named? = none
 
   <div class="card">
     <dl class="stats">
@@ -61,7 +67,7 @@ pub view BalanceCards(standing: Balances, names: Names) {
   }
 }
 
-view BalanceLine(balance: Balance) {
+view BalanceLine(balance: Named) {
   <div>
     <span class="who">{balance.name}</span>
     for part in balance.parts {
@@ -71,7 +77,7 @@ view BalanceLine(balance: Balance) {
   <strong class="number">{dollars(total(balance.parts))}</strong>
 }
 
-view PayDialog(maker: Balance, on.close) {
+view PayDialog(maker: Named, on.close) {
   var left_out = Set<Text>()
   live chosen = maker.parts.filter(part => not @left_out.has(part.offer_id))
 
