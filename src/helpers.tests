@@ -1,5 +1,6 @@
-// The collective that the scenes are played in, and the steps that they share. Only the starter's
-// helpers for accounts are elsewhere, in account.tests and people.tests, as Stet's guide has them.
+// The collective that the scenes are played in, and the steps that they share. The starter's own
+// helpers are where Stet's guide has them: `play` in main.tests, and those that add or sign in a
+// user in account.tests and people.tests.
 import calls { Edit, Seen }
 import codec
 import server/scenarios { Behavior, Checkpoint, Reply, TestClient, set_peer, set_peer_behavior }

@@ -4,6 +4,7 @@ import ../share/offer_status { Status }
 import ./payment { Entry, Transfer }
 import ./shares { Share }
 
+// This can't go in helpers.tests, since only this module can build a State.
 pub fn sample_state() -> State {
   var sample = State {}
   description = Description { title: "Star", width: 60, length: 80 }
