@@ -10,7 +10,7 @@ import ./helpers {
   Maker, agree, answer, as_upload, listing, on_board, pieced, small_png, try_coordinators_calls,
 }
 import ./main { play }
-import ./people { invited }
+import ./people { id_of, invited }
 import ./roles { Role }
 import ./listings
 import ./buying
@@ -43,6 +43,10 @@ test "only a coordinator can tell what someone's email address is" with scenario
       () => admin.post_call(Server.people.invite("Ann", "amy@example.com", :maker)),
     )
     try_coordinators_calls(bo, "no-such-offer", [])
+
+    // The test can't make up a listing that would work, since that needs a real maker's id.
+    herself = Maker { client: admin, id: id_of(admin, "admin") }
+    expect bo.send(Server.listings.add(listing("Star", [pieced(herself, 300)]))) fails _
   })
 }
 
